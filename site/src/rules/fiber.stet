@@ -1,0 +1,104 @@
+// One nerve fiber, and the pulses on it. A fiber is a row of segments, each of which is bare or
+// insulated. A pulse creeps over a bare segment a step at a time, and leaps an insulated one whole.
+
+pub const steps_per_segment = 5
+
+// `number` counts the pulses that the fiber had launched before this one, and `position` is in
+// steps from the fiber's start. `origin` is the tick of the touch that set the pulse off.
+pub data Pulse { number: Int, position: Int, origin: Int }
+
+// `pulses` are the ones that are traveling, with the leader first. `delivered` is the pulse that
+// reached the end in the latest tick, if any did.
+pub type Fiber {
+  pub readonly insulation: List<Bool>,
+  pub readonly pulses: List<Pulse> = [],
+  pub readonly delivered: Pulse? = none,
+  pub readonly launched: Int = 0,
+  pub readonly arrived: Int = 0,
+}
+  claim @insulation.size > 0
+  // Every pulse that was launched is either traveling or has arrived.
+  claim @launched == @arrived + @pulses.size
+  claim every pulse in @pulses { 0 <= pulse.position < @insulation.size * steps_per_segment }
+  // The pulses lie along the fiber in the order of their launch, and no two are level.
+  claim every k in 0..@pulses.size { @pulses[k].number == @arrived + k }
+  claim every k in 1..@pulses.size { @pulses[k].position < @pulses[k - 1].position }
+
+pub fn Fiber.new(segments: Size, is_insulated: Bool) -> Fiber {
+  require segments > 0
+  claim result.pulses.is_empty() and result.launched == 0 and result.delivered is none
+
+  Fiber { insulation: List.filled(segments, is_insulated) }
+}
+
+// Painting changes the speed of what's to come, and leaves every pulse where it is.
+pub fn Fiber.paint(edit self, segment: Size, is_insulated: Bool) {
+  require segment < @insulation.size
+  claim @insulation.size == old @insulation.size and @insulation[segment] == is_insulated
+  claim every k in 0..@insulation.size { k == segment or @insulation[k] == (old @insulation)[k] }
+  claim identical(self, Fiber { ..old self, insulation: @insulation })
+
+  @insulation[segment] = is_insulated
+}
+
+// How many ticks a pulse takes from end to end, when there's none in its way.
+pub fn Fiber.travel_ticks(self) -> Int {
+  @insulation.sum(is_insulated => if is_insulated { 1 } else { steps_per_segment })
+}
+
+// Where a pulse gets to in one tick, when there's none in its way.
+fn next_position(insulation: [Bool], position: Int) -> Int {
+  require 0 <= position < insulation.size * steps_per_segment
+  claim position < result <= insulation.size * steps_per_segment
+
+  segment = position / steps_per_segment
+  if insulation[segment] { (segment + 1) * steps_per_segment } else { position + 1 }
+}
+
+// A pulse that's no further back, on a fiber with no less insulation, is still no further back a
+// tick later. So painting can't make a lone pulse late.
+pub proof fn insulation_never_slows(less: [Bool], more: [Bool], behind: Int, ahead: Int) {
+  require less.size == more.size and 0 <= behind <= ahead < less.size * steps_per_segment
+  require every k in 0..less.size { more[k] or not less[k] }
+  claim next_position(less, behind) <= next_position(more, ahead)
+}
+
+// Moves every pulse on, and then launches a new one if there's an `origin` for it.
+pub fn Fiber.tick(edit self, origin: Int?) {
+  claim @insulation == old @insulation
+  claim @launched == old @launched + (if origin is none { 0 } else { 1 })
+  claim @arrived == old @arrived + (if @delivered is none { 0 } else { 1 })
+
+  // Pulses arrive in the order of their launch, and only by reaching the end.
+  claim if @delivered is some(pulse) {
+    pulse.number == old @arrived and pulse.position == @insulation.size * steps_per_segment
+  }
+
+  // No pulse ever stalls, or outruns its insulation.
+  claim every before in old @pulses {
+    k = before.number - @arrived
+    k < 0 or before.position < @pulses[k].position <= next_position(@insulation, before.position)
+  }
+
+  end = @insulation.size * steps_per_segment
+  advance(edit @pulses, @insulation)
+  @delivered = none
+  if @pulses.size > 0 and @pulses[0].position == end {
+    @delivered = @pulses.remove(0)
+    @arrived += 1
+  }
+
+  if origin is some(tick) {
+    @pulses.push(Pulse { number: @launched, position: 0, origin: tick })
+    @launched += 1
+  }
+}
+
+// A leap would bring a pulse level with the one ahead if both were on a segment when it was
+// painted, so each stops at least a step behind.
+fn advance(edit pulses: [Pulse], insulation: [Bool]) {
+  for k in 0..pulses.size {
+    wanted = next_position(insulation, pulses[k].position)
+    pulses[k].position = if k == 0 { wanted } else { min(wanted, pulses[k - 1].position - 1) }
+  }
+}
