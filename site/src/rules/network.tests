@@ -1,0 +1,62 @@
+import ./junction { window }
+
+// What reaches the brain within 300 ticks, as (sense, tick, origin), when the links that `touches`
+// names are each touched at the tick beside them.
+fn felt(take network: Network, touches: [(Int, Int)]) -> List<(Sense, Int, Int)> {
+  var arrivals = List<(Sense, Int, Int)>()
+  for now in 1..=300 {
+    network.tick(touches.filter(((_, tick)) => tick == now).map(((id, _)) => id))
+    for link in network.links {
+      if link.target is :brain(sense) and link.fiber.delivered is some(pulse) {
+        arrivals.push((sense, now, pulse.origin))
+      }
+    }
+  }
+
+  arrivals
+}
+
+test "insulating the longer fiber brings two pulses to a junction together" {
+  var network = Network()
+  meeting = network.add_junction(2, window)
+  short = network.add_link(:skin, :excite(meeting), 10)
+  long = network.add_link(:skin, :excite(meeting), 20)
+  _ = network.add_link(:junction(meeting), :brain(:chord), 2)
+  expect felt(network, [(short, 1), (long, 1)]) == []
+
+  // The long fiber now takes 60 ticks, the junction one, and the last fiber ten.
+  for segment in 0..10 { network.paint(1, segment, true) }
+  expect felt(network, [(short, 1), (long, 1)]) == [(:chord, 72, 1)]
+}
+
+test "a blocking pulse shuts a junction only if it comes in time" {
+  var network = Network()
+  gate = network.add_junction(1, window)
+  ache = network.add_link(:skin, :excite(gate), 20)
+  rub = network.add_link(:skin, :block(gate), 2)
+  _ = network.add_link(:junction(gate), :brain(:ache), 2)
+  expect felt(network, [(ache, 1), (rub, 1)]) == [(:ache, 112, 1)]
+  expect felt(network, [(ache, 1), (rub, 91)]) == []
+}
+
+test "a fiber that's cut delivers the pulses that it has, takes no more, and then goes" {
+  var network = Network()
+  id = network.add_link(:skin, :brain(:touch), 4)
+  network.tick([id])
+  network.cut(0)
+  network.sweep()
+  expect felt(network, [(id, 5)]) == [(:touch, 20, 1)]
+
+  for _ in 0..20 { network.tick([]) }
+  network.sweep()
+  expect network.links.is_empty() and network.launched == 1 and network.arrived == 1
+}
+
+test "a loop keeps one touch going round" {
+  var network = Network()
+  echo = network.add_junction(1, window)
+  id = network.add_link(:skin, :excite(echo), 1)
+  _ = network.add_link(:junction(echo), :excite(echo), 20)
+  _ = network.add_link(:junction(echo), :brain(:touch), 1)
+  expect felt(network, [(id, 1)]) == [(:touch, 12, 1), (:touch, 113, 1), (:touch, 214, 1)]
+}
