@@ -1,0 +1,12 @@
+// Which part of the world the window shows.
+import shading { Camera2d, Vec2, vec2 }
+import ./figure { world_size }
+
+// `window` is the window's size in CSS pixels.
+pub data Camera { window: Vec2 = vec2(1280, 800) }
+
+// The whole figure fits in the window, whatever its shape.
+pub fn Camera.view(self) -> Camera2d {
+  size = @window * max(world_size.x / @window.x, world_size.y / @window.y)
+  Camera2d { top_left: (world_size - size) / 2, size }
+}

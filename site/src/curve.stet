@@ -1,0 +1,28 @@
+// Curves, which are lists of points that straight lines join.
+import shading { Vec2, saturate, vec2 }
+
+// Points are written as pairs of whole numbers, which are easier to read in a long list.
+pub fn points(pairs: [(Int, Int)]) -> List<Vec2> { pairs.map(((x, y)) => vec2(F32(x), F32(y))) }
+
+// A smooth curve through the points, with `pieces` lines from each to the next. It's a Catmull-Rom
+// spline.
+pub fn smooth(through: [Vec2], pieces: Size) -> List<Vec2> {
+  last = through.size - 1
+  var curve = [through[0]].list()
+  for k in 0..last {
+    (a, b, c, d) = (through[max(k - 1, 0)], through[k], through[k + 1], through[min(k + 2, last)])
+    for piece in 1..=pieces {
+      t = F32(piece) / F32(pieces)
+      bend = a * 2 - b * 5 + c * 4 - d + ((b - c) * 3 + d - a) * t
+      curve.push(b + (c - a + bend * t) * (t / 2))
+    }
+  }
+
+  curve
+}
+
+// The shortest way from a point to the line between two others.
+pub fn distance_to_line(at: Vec2, from: Vec2, to: Vec2) -> F32 {
+  along = saturate((at - from).dot(to - from) / max((to - from).length_squared(), 1e-6))
+  (at - from.mix(to, along)).length()
+}
