@@ -3,6 +3,7 @@ import browser
 import gpu
 import graphics
 import shading { vec2 }
+import ./anatomy
 import ./camera { Camera }
 import ./draw/painter { Painter }
 
@@ -25,12 +26,12 @@ task find_gpu {
 task play {
   run while @has_gpu == true and @screen is some(canvas)
 
-  painter = Painter()
+  (painter, nerves) = (Painter(), anatomy.grow())
   loop {
     now = await Window.next_frame()
     graphics.resize_to_display(canvas)
     window = vec2(F32(max(canvas.client_width, 1)), F32(max(canvas.client_height, 1)))
-    painter.draw(canvas, Camera { window }.view(), F32(now / 1000.0))
+    painter.draw(canvas, nerves, Camera { window }.view(), F32(now / 1000.0))
   }
 }
 

@@ -26,3 +26,34 @@ pub fn distance_to_line(at: Vec2, from: Vec2, to: Vec2) -> F32 {
   along = saturate((at - from).dot(to - from) / max((to - from).length_squared(), 1e-6))
   (at - from.mix(to, along)).length()
 }
+
+pub fn length(curve: [Vec2]) -> F32 {
+  var total: F32 = 0
+  for k in 1..curve.size { total += (curve[k] - curve[k - 1]).length() }
+  total
+}
+
+// The same curve, with the same ends, in equal pieces that are each about `spacing` long.
+pub fn evenly_spaced(curve: [Vec2], spacing: F32) -> List<Vec2> {
+  total = length(curve)
+  pieces = max((total / spacing).round().to_int_clamped(), 1)
+  var even = [curve[0]].list(), covered: F32 = 0
+  for k in 1..curve.size {
+    reach = (curve[k] - curve[k - 1]).length()
+    while even.size < pieces {
+      into = total * F32(even.size) / F32(pieces) - covered
+      if into >= reach { break }
+      even.push(curve[k - 1].mix(curve[k], into / reach))
+    }
+
+    covered += reach
+  }
+
+  even.push(curve[curve.size - 1])
+  even
+}
+
+// The direction that's square to the curve at one of its points, and to the right of its travel.
+pub fn sideways(curve: [Vec2], k: Size) -> Vec2 {
+  (curve[min(k + 1, curve.size - 1)] - curve[max(k - 1, 0)]).normalize_or_zero().perpendicular()
+}

@@ -11,3 +11,9 @@ test "the distance to a line is to its nearest part, which may be an end" {
   expect distance_to_line(vec2(13, 4), from, to) == 5
   expect distance_to_line(vec2(3, 4), from, from) == 5
 }
+
+test "even spacing keeps the ends, and shares out the length" {
+  uneven = points([(0, 0), (3, 0), (3, 0), (20, 0), (20, 20)])
+  expect evenly_spaced(uneven, 10) == points([(0, 0), (10, 0), (20, 0), (20, 10), (20, 20)])
+  expect evenly_spaced(points([(5, 5)]), 10) == points([(5, 5), (5, 5)])
+}

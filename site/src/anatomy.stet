@@ -1,0 +1,157 @@
+// The nerves that the figure starts with. Each limb has a circuit that shows one idea.
+import shading { vec2 }
+import ./bundle
+import ./curve { points }
+import ./nerves { Kind, Nerves, Site, brain_area }
+import ./rules/junction { Threshold, window }
+import ./rules/network { Sense }
+
+// The places that the lessons point to.
+pub const toe = vec2(146, 803)
+pub const shin = vec2(440, 764)
+pub const knee = vec2(1376, 624)
+pub const wrist = vec2(1424, 312)
+pub const numb_hand = vec2(566, 460)
+
+type Points = [(Int, Int)]
+
+pub fn grow() -> Nerves {
+  var nerves = Nerves()
+  wire_back_leg(edit nerves)
+  wire_knee(edit nerves)
+  wire_hand(edit nerves)
+  wire_forearm(edit nerves)
+  wire_hips_and_body(edit nerves)
+  wire_face(edit nerves)
+
+  // The back arm is numb. Its relay is ready for a learner to draw a fiber to.
+  spare = add_junction(edit nerves, 952, 352, :touch)
+  add_tract(edit nerves, spare, :touch, 1, [(1000, 330), (1030, 280), (1032, 215)])
+  nerves
+}
+
+// Touch runs on insulated fibers, and the ache on bare ones to a gate that touch can shut.
+fn wire_back_leg(edit nerves: Nerves) {
+  relay = add_junction(edit nerves, 964, 660, :touch)
+  sole = [(134, 806), (178, 808), (238, 806), (330, 792), (395, 790), (455, 784), (520, 780)]
+  thigh = [(596, 784), (690, 772)]
+  trunk = [(150, 802), (290, 779), (440, 752), (610, 738), (780, 704), (890, 676)]
+  add_nerve(edit nerves, relay, sole[..] + thigh, trunk)
+  add_tract(edit nerves, relay, :touch, 2, [(984, 570), (1008, 450), (1038, 330), (1040, 230)])
+
+  gate = add_junction(edit nerves, 914, 586, :ache)
+  tender = [(130, 796), (156, 784), (186, 770), (256, 738), (430, 712), (530, 698)]
+  bare_trunk = [(160, 792), (290, 769), (440, 732), (610, 716), (770, 668), (862, 630)]
+  add_nerve(edit nerves, gate, tender, bare_trunk)
+  add_tract(edit nerves, gate, :ache, 2, [(950, 530), (982, 440), (1016, 330), (1020, 240)])
+  add_blocker(edit nerves, relay, gate, (927, 634))
+  add_blocker(edit nerves, relay, gate, (952, 614))
+}
+
+// Three fibers of different lengths leave the knee, for a junction that needs all three at once.
+fn wire_knee(edit nerves: Nerves) {
+  junction = add_junction(edit nerves, 1076, 622, :chord, threshold: 3)
+  short = [(1372, 608), (1310, 592), (1230, 583), (1140, 590), (1076, 622)]
+  winding = [
+    (1362, 626), (1330, 612), (1304, 640), (1274, 608), (1246, 642), (1216, 606), (1188, 642),
+    (1160, 612), (1130, 632), (1076, 622),
+  ]
+  detour = [
+    (1388, 630), (1422, 690), (1458, 756), (1484, 812), (1464, 818), (1428, 766), (1384, 706),
+    (1330, 670), (1230, 667), (1140, 662), (1076, 622),
+  ]
+
+  for through in [points(short), points(winding), points(detour)] {
+    nerves.add_fiber(:skin, :excite(junction), curve.smooth(through, 8), :chord)
+  }
+
+  add_tract(edit nerves, junction, :chord, 2, [(1052, 550), (1050, 450), (1068, 330), (1070, 230)])
+}
+
+// The hand has the same race and gate as the foot, over a shorter course.
+fn wire_hand(edit nerves: Nerves) {
+  relay = add_junction(edit nerves, 1098, 402, :touch)
+  fingers = [(1556, 241), (1535, 228), (1561, 265), (1552, 290), (1476, 238), (1300, 418)]
+  trunk = [(1530, 262), (1448, 309), (1350, 366), (1270, 404), (1170, 396)]
+  add_nerve(edit nerves, relay, fingers, trunk)
+  add_tract(edit nerves, relay, :touch, 2, [(1066, 360), (1056, 300), (1055, 230)])
+
+  gate = add_junction(edit nerves, 1092, 464, :ache)
+  bare_trunk = [(1520, 280), (1452, 320), (1350, 386), (1272, 425), (1160, 418), (1124, 434)]
+  add_nerve(edit nerves, gate, [(1545, 247), (1514, 298)], bare_trunk)
+  add_tract(edit nerves, gate, :ache, 1, [(1046, 436), (1027, 350), (1028, 240)])
+  add_blocker(edit nerves, relay, gate, (1084, 432))
+}
+
+// These fibers start at different distances from their junction, so a finger that moves up the arm
+// as fast as the first pulse lines them all up.
+fn wire_forearm(edit nerves: Nerves) {
+  junction = add_junction(edit nerves, 1108, 350, :stroke, threshold: 3)
+  endings = [(1424, 307), (1340, 343), (1262, 376), (1180, 355)]
+  add_nerve(edit nerves, junction, endings, [(1420, 314), (1340, 357), (1264, 387), (1180, 372)])
+  add_tract(edit nerves, junction, :stroke, 2, [(1086, 310), (1084, 250), (1098, 205)])
+}
+
+fn wire_hips_and_body(edit nerves: Nerves) {
+  hips = add_junction(edit nerves, 1018, 578, :touch)
+  foot = [(1646, 944), (1596, 946), (1552, 866), (1502, 912), (1420, 818), (1372, 664), (1180, 708)]
+  trunk = [
+    (1630, 932), (1510, 868), (1404, 782), (1320, 692), (1220, 690), (1070, 688), (1028, 640),
+  ]
+  add_nerve(edit nerves, hips, foot, trunk)
+  thigh = [(780, 762), (856, 752), (930, 730)]
+  add_nerve(edit nerves, hips, thigh, [(790, 750), (900, 722), (990, 690), (1008, 640)])
+  add_tract(edit nerves, hips, :touch, 2, [(1028, 450), (1047, 330), (1048, 230)])
+
+  belly = add_junction(edit nerves, 1076, 524, :touch)
+  lap = [(1270, 573), (1180, 566), (1093, 546)]
+  add_nerve(edit nerves, belly, lap, [(1260, 574), (1180, 571), (1104, 574), (1082, 556)])
+  add_tract(edit nerves, belly, :touch, 1, [(1042, 470), (1052, 340), (1053, 230)])
+
+  back = add_junction(edit nerves, 950, 424, :touch)
+  waist = [(850, 580), (884, 534), (918, 494)]
+  add_nerve(edit nerves, back, waist, [(872, 562), (920, 514), (942, 470)])
+  add_tract(edit nerves, back, :touch, 1, [(992, 382), (1028, 320), (1036, 230)])
+}
+
+// The face is so near the brain that its ache is hardly late.
+fn wire_face(edit nerves: Nerves) {
+  trunk = points([(1164, 230), (1112, 230), (1068, 200)]) + [brain_area(:touch)]
+  for path in bundle.gather(points([(1173, 220), (1160, 262)]), trunk, 1) {
+    nerves.add_fiber(:skin, :brain(:touch), path, :touch, is_insulated: true)
+  }
+
+  nose = points([(1186, 196), (1130, 210), (1050, 204)]) + [brain_area(:ache)]
+  nerves.add_fiber(:skin, :brain(:ache), curve.smooth(nose, 8), :ache)
+}
+
+// These junctions rest for a third of a window, so they pass on a pulse as a burst of three.
+fn add_junction(edit nerves: Nerves, x: F32, y: F32, kind: Kind, threshold: Threshold = 1) -> Size {
+  nerves.add_junction(Site { at: vec2(x, y), kind }, threshold, window / 3)
+}
+
+// Fibers from endings in the skin, which gather into one trunk and run to a junction.
+fn add_nerve(edit nerves: Nerves, junction: Size, endings: Points, trunk: Points) {
+  Site { at, kind } = nerves.sites[junction]
+  for path in bundle.gather(points(endings), points(trunk) + [at], waviness(kind)) {
+    nerves.add_fiber(:skin, :excite(junction), path, kind, is_insulated: kind == :touch)
+  }
+}
+
+// Fibers that climb from a junction to the brain.
+fn add_tract(edit nerves: Nerves, junction: Size, sense: Sense, count: Size, through: Points) {
+  Site { at, kind } = nerves.sites[junction]
+  trunk = [at] + points(through) + [brain_area(sense)]
+  for path in bundle.gather(List.filled(count, at), trunk, waviness(kind)) {
+    nerves.add_fiber(:junction(junction), :brain(sense), path, kind, is_insulated: kind != :ache)
+  }
+}
+
+fn add_blocker(edit nerves: Nerves, from: Size, to: Size, through: (Int, Int)) {
+  path = [nerves.sites[from].at] + points([through]) + [nerves.sites[to].at]
+  nerves.add_fiber(:junction(from), :block(to), curve.smooth(path, 8), :blocker)
+}
+
+fn waviness(kind: Kind) -> F32 {
+  if kind == :ache { 7 } else { 3 }
+}

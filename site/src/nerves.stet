@@ -1,0 +1,64 @@
+// The network, laid out in the world: where each fiber runs, and where each junction sits.
+import shading { Vec2, vec2 }
+import ./curve
+import ./rules/junction { Threshold }
+import ./rules/network { Link, Network, Sense, Source, Target }
+
+pub const ticks_per_second = 120
+pub const segment_length = 10
+
+// What a fiber or a junction is for. That sets its color, and whether a light touch stirs it.
+pub type Kind = touch | ache | chord | stroke | blocker | drawn
+
+// `path` has a point at each end of each of the fiber's segments.
+pub data Route { path: List<Vec2>, kind: Kind }
+pub data Site { at: Vec2, kind: Kind }
+
+// `routes` has each link's route by its id, and `sites` is in the order of the junctions.
+pub type Nerves {
+  pub readonly network: Network = Network(),
+  routes: Map<Int, Route> = Map(),
+  pub readonly sites: List<Site> = [],
+}
+
+pub fn Nerves.new() -> Nerves { Nerves {} }
+
+pub table brain_area(sense: Sense) -> Vec2 {
+  :ache   => vec2(1004, 168)
+  :touch  => vec2(1040, 150)
+  :chord  => vec2(1080, 148)
+  :stroke => vec2(1116, 160)
+}
+
+pub fn Nerves.route(self, link: Link) -> read Route {
+  @routes.get(link.id) else panic("every link is given a route")
+}
+
+pub fn Nerves.place_of(self, target: Target) -> Vec2 {
+  match target {
+    :excite(j) | :block(j) => @sites[j].at
+    :brain(sense) => brain_area(sense)
+  }
+}
+
+pub fn Nerves.add_junction(edit self, site: Site, threshold: Threshold, rest: Size) -> Size {
+  @sites.push(site)
+  @network.add_junction(threshold, rest)
+}
+
+pub fn Nerves.add_fiber(
+  edit self,
+  source: Source,
+  target: Target,
+  along: [Vec2],
+  kind: Kind,
+  is_insulated: Bool = false,
+) {
+  path = curve.evenly_spaced(along, segment_length)
+  segments = path.size - 1
+  id = @network.add_link(source, target, segments)
+  @routes[id] = Route { path, kind }
+  for segment in 0..segments {
+    @network.paint(@network.links.size - 1, segment, is_insulated)
+  }
+}
