@@ -1,17 +1,20 @@
 // The network, laid out in the world: where each fiber runs, and where each junction sits.
 import shading { Vec2, vec2 }
 import ./curve
+import ./rules/fiber { Fiber, steps_per_segment }
 import ./rules/junction { Threshold }
 import ./rules/network { Link, Network, Sense, Source, Target }
 
 pub const ticks_per_second = 120
 pub const segment_length = 10
+const long_ago = -100_000
 
 // What a fiber or a junction is for. That sets its color, and whether a light touch stirs it.
 pub type Kind = touch | ache | chord | stroke | blocker | drawn
 
-// `path` has a point at each end of each of the fiber's segments.
-pub data Route { path: List<Vec2>, kind: Kind }
+// `path` has a point at each end of each of the fiber's segments. `lit_at` has the tick at which a
+// pulse last passed each of those points.
+pub data Route { path: List<Vec2>, lit_at: List<Int>, kind: Kind }
 pub data Site { at: Vec2, kind: Kind }
 
 // `routes` has each link's route by its id, and `sites` is in the order of the junctions.
@@ -57,8 +60,25 @@ pub fn Nerves.add_fiber(
   path = curve.evenly_spaced(along, segment_length)
   segments = path.size - 1
   id = @network.add_link(source, target, segments)
-  @routes[id] = Route { path, kind }
+  @routes[id] = Route { path, lit_at: List.filled(path.size, long_ago), kind }
   for segment in 0..segments {
     @network.paint(@network.links.size - 1, segment, is_insulated)
   }
+}
+
+// `touched` has the ids of the links whose endings are stirred.
+pub fn Nerves.tick(edit self, touched: [Int]) {
+  @network.tick(touched)
+  for link in @network.links {
+    if link.fiber.pulses.is_empty() and link.fiber.delivered is none { continue }
+    if edit @routes.get(link.id) is some(route) { route.light(link.fiber, @network.now) }
+  }
+}
+
+fn Route.light(edit self, fiber: Fiber, now: Int) {
+  for pulse in fiber.pulses {
+    if pulse.position % steps_per_segment == 0 { @lit_at[pulse.position / steps_per_segment] = now }
+  }
+
+  if fiber.delivered is not none { @lit_at[@lit_at.size - 1] = now }
 }

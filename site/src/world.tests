@@ -1,0 +1,91 @@
+import shading { Vec2, vec2 }
+import ./anatomy { knee, numb_hand, shin, toe, wrist }
+import ./nerves { ticks_per_second }
+import ./rules/network { Sense }
+
+fn run(edit world: World, ticks: Int) {
+  for _ in 0..ticks { world.tick() }
+}
+
+fn bump(edit world: World, at: Vec2) { world.touch(Contact { at, is_bump: true }) }
+
+// Moves a finger lightly from one place to another.
+fn rub(edit world: World, from: Vec2, to: Vec2, ticks: Int) {
+  for k in 0..ticks {
+    world.touch(Contact { at: from.mix(to, F32(k) / F32(ticks)), is_bump: false })
+    world.tick()
+  }
+}
+
+// How long the first pulse of a sense took to reach the brain, in seconds.
+fn first_felt(world: World, sense: Sense) -> F64? {
+  F64((try world.record.marks.first_where(mark => mark.sense == sense)).delay())
+    / F64(ticks_per_second)
+}
+
+test "a bump on the toe is felt some seconds before its ache" {
+  var world = World()
+  bump(edit world, toe)
+  run(edit world, 840)
+  expect first_felt(world, :touch) is some(touch) and 1.0 < touch < 1.4
+  expect first_felt(world, :ache) is some(ache) and 5.0 < ache < 5.8
+  expect world.nerves.network.traveling() == 0
+}
+
+test "rubbing the shin blocks the toe's ache, and rubbing the other leg doesn't" {
+  for (place, is_blocked) in [(shin, true), (vec2(1420, 810), false)] {
+    var world = World()
+    bump(edit world, toe)
+    run(edit world, 180)
+    rub(edit world, place, place + vec2(30, 0), 360)
+    run(edit world, 400)
+    expect (first_felt(world, :ache) is none) == is_blocked
+  }
+}
+
+test "a light touch doesn't ache" {
+  var world = World()
+  rub(edit world, toe, toe, 10)
+  run(edit world, 840)
+  expect first_felt(world, :touch) is not none and first_felt(world, :ache) is none
+}
+
+test "the knee's three pulses are too far apart to make a chord" {
+  var world = World()
+  bump(edit world, knee)
+  world.tick()
+  runners = world.nerves.network.links.filter(link => world.nerves.route(link).kind == :chord)
+  expect runners.sum(link => link.fiber.pulses.size) == 3
+  run(edit world, 600)
+  expect first_felt(world, :chord) is none
+}
+
+test "a stroke is felt when a finger goes up the arm, but not down it, or in a flick" {
+  shoulder = vec2(1170, 390)
+  for (from, to, ticks, is_felt) in [
+    (wrist, shoulder, 130, true),
+    (shoulder, wrist, 130, false),
+    (wrist, shoulder, 20, false),
+  ] {
+    var world = World()
+    rub(edit world, from, to, ticks)
+    run(edit world, 400)
+    expect (first_felt(world, :stroke) is not none) == is_felt
+  }
+}
+
+test "the back hand is numb" {
+  var world = World()
+  bump(edit world, numb_hand)
+  run(edit world, 5)
+  expect world.nerves.network.launched == 0
+}
+
+test "the record keeps a mark for fifteen seconds" {
+  var world = World()
+  bump(edit world, vec2(1160, 262))
+  run(edit world, 1800)
+  expect not world.record.marks.is_empty()
+  run(edit world, 120)
+  expect world.record.marks.is_empty()
+}
