@@ -33,14 +33,14 @@ pub fn grow() -> Nerves {
 // Touch runs on insulated fibers, and the ache on bare ones to a gate that touch can shut.
 fn wire_back_leg(edit nerves: Nerves) {
   relay = add_junction(edit nerves, 964, 660, :touch)
-  sole = [(134, 806), (178, 808), (238, 806), (330, 792), (395, 790), (455, 784), (520, 780)]
-  thigh = [(596, 784), (690, 772)]
+  foot = [(132, 808), (158, 808), (196, 804), (246, 803)]
+  leg = [(330, 792), (400, 790), (470, 784), (560, 780), (670, 776)]
   trunk = [(150, 802), (290, 779), (440, 752), (610, 738), (780, 704), (890, 676)]
-  add_nerve(edit nerves, relay, sole[..] + thigh, trunk)
+  add_nerve(edit nerves, relay, foot[..] + leg, trunk)
   add_tract(edit nerves, relay, :touch, 2, [(984, 570), (1008, 450), (1038, 330), (1040, 230)])
 
   gate = add_junction(edit nerves, 914, 586, :ache)
-  tender = [(130, 796), (156, 784), (186, 770), (256, 738), (430, 712), (530, 698)]
+  tender = [(128, 798), (146, 787), (168, 775), (200, 768), (256, 738), (430, 712), (530, 698)]
   bare_trunk = [(160, 792), (290, 769), (440, 732), (610, 716), (770, 668), (862, 630)]
   add_nerve(edit nerves, gate, tender, bare_trunk)
   add_tract(edit nerves, gate, :ache, 2, [(950, 530), (982, 440), (1016, 330), (1020, 240)])

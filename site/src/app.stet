@@ -1,11 +1,9 @@
-// The page: it finds a GPU, and draws the world on each frame.
+// The page: it finds a GPU, passes on the pointer, and moves and draws the world on each frame.
 import browser
 import gpu
 import graphics
-import shading { vec2 }
-import ./anatomy
-import ./camera { Camera }
 import ./draw/painter { Painter }
+import ./session
 
 var screen: HTMLCanvasElement? = none
 var has_gpu: Bool? = none
@@ -26,12 +24,15 @@ task find_gpu {
 task play {
   run while @has_gpu == true and @screen is some(canvas)
 
-  (painter, nerves) = (Painter(), anatomy.grow())
+  painter = Painter()
+  var last_frame = await Window.next_frame()
   loop {
     now = await Window.next_frame()
     graphics.resize_to_display(canvas)
-    window = vec2(F32(max(canvas.client_width, 1)), F32(max(canvas.client_height, 1)))
-    painter.draw(canvas, nerves, Camera { window }.view(), F32(now / 1000.0))
+    session.resize(canvas.client_width, canvas.client_height)
+    session.advance((now - last_frame) / 1000.0)
+    last_frame = now
+    painter.draw(canvas, session.world, session.camera.view())
   }
 }
 
@@ -39,8 +40,13 @@ view Page() {
   <main>
     <canvas
       role="img"
-      aria-label="A leaping figure of dark glass."
+      aria-label="A leaping figure of dark glass, whose nerves carry pulses of light to its brain. Tap it to bump it, or drag to rub it."
       on.mount={@screen = element}
+      on.pointerdown={session.press(event)}
+      on.pointermove={session.move(event)}
+      on.pointerup={session.release()}
+      on.pointercancel={session.leave()}
+      on.pointerleave={session.leave()}
     ></canvas>
     if @has_gpu == false { <p>"This page needs WebGPU."</p> }
   </main>

@@ -1,41 +1,44 @@
-import test_tabs { BrowserTab, TestColor, css, open_blank_tab, open_tab, wait }
+import test_tabs { open_tab }
+import ./looking { brightest, brightness, color_at, look, open_world, pass_time, tap }
 
-// The window is half the size of the world, so a place in the world is easy to find in it.
-fn open_world() -> BrowserTab {
-  tab = open_blank_tab()
-  tab.add_gpu()
-  tab.resize(860, 510)
-  tab.visit("/")
-  wait(50ms)
-  tab
-}
+with test_tabs
 
-fn color_at(tab: BrowserTab, x: F64, y: F64) -> TestColor {
-  tab.color_at(css("canvas"), x / 2.0, y / 2.0)
-}
-
-// A fiber is thinner than a pixel, so this looks a little way up and down.
-fn brightest_near(tab: BrowserTab, x: F64, y: F64) -> TestColor {
-  colors = List.filled_by(7, k => color_at(tab, x, y + F64(k - 3) * 2.0))
-  colors.max_by(color => color.r + color.g + color.b) else TestColor {}
-}
-
-test "the figure stands out from the sky" with test_tabs {
-  set_time_limit(120s)
-  tab = open_world()
-  (sky, top_of_arm) = (color_at(tab, 760, 320), color_at(tab, 760, 388))
-  expect sky.b > 10 and top_of_arm.b > sky.b + 40
-}
-
-test "a browser without WebGPU is told so" with test_tabs {
+test "a browser without WebGPU is told so" {
   expect open_tab("/").is_visible("This page needs WebGPU.")
 }
 
-test "each kind of fiber is drawn in its color" with test_tabs {
+test "the figure stands out from the sky, and each kind of fiber has its color" {
   set_time_limit(120s)
   tab = open_world()
-  ache = brightest_near(tab, 770, 660)
+  look(tab)
+  (sky, top_of_arm) = (color_at(tab, 760, 320), brightest(tab, (760, 376), (760, 392)))
+  expect sky.b > 10 and top_of_arm.b > sky.b + 40
+  ache = brightest(tab, (770, 646), (770, 672))
   expect ache.r > ache.g + 40 and ache.r > ache.b + 20
-  touch = brightest_near(tab, 780, 706)
-  expect touch.b > touch.r + 30 and touch.g > 110
+  touch = brightest(tab, (780, 700), (780, 712))
+  expect touch.b > touch.r + 30 and touch.g > 100
+}
+
+test "a tap flashes, and then its ache creeps up the leg" {
+  set_time_limit(120s)
+  tab = open_world()
+  tap(tab, 146, 803)
+  look(tab)
+  expect brightness(color_at(tab, 146, 803)) > 650
+
+  // A bare fiber carries a pulse 240 units in a second.
+  pass_time(tab, 1950ms)
+  look(tab)
+  expect brightest(tab, (590, 714), (630, 710)).r > 245
+  expect brightest(tab, (800, 640), (800, 664)).r < 200
+}
+
+test "the world is drawn again after the GPU is lost" {
+  set_time_limit(120s)
+  tab = open_world()
+  tab.set_frame_rate(2)
+  tab.set_gpu_drawing(true)
+  tab.lose_gpu(missing_for: 1s)
+  test_tabs.wait(3500ms)
+  expect brightest(tab, (760, 376), (760, 392)).b > color_at(tab, 760, 320).b + 40
 }

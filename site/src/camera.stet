@@ -10,3 +10,8 @@ pub fn Camera.view(self) -> Camera2d {
   size = @window * max(world_size.x / @window.x, world_size.y / @window.y)
   Camera2d { top_left: (world_size - size) / 2, size }
 }
+
+// The width of one CSS pixel, in the world's units.
+pub fn Camera.pixel(self) -> F32 { @view().size.x / @window.x }
+
+pub fn Camera.to_world(self, in_window: Vec2) -> Vec2 { @view().top_left + in_window * @pixel() }

@@ -15,6 +15,13 @@ pub type Kind = touch | ache | chord | stroke | blocker | drawn
 // `path` has a point at each end of each of the fiber's segments. `lit_at` has the tick at which a
 // pulse last passed each of those points.
 pub data Route { path: List<Vec2>, lit_at: List<Int>, kind: Kind }
+
+// Where a pulse is, from its position in steps.
+pub fn Route.place_at(self, position: Int) -> Vec2 {
+  (segment, steps) = (position / steps_per_segment, position % steps_per_segment)
+  @path[segment].mix(@path[segment + 1], F32(steps) / steps_per_segment)
+}
+
 pub data Site { at: Vec2, kind: Kind }
 
 // `routes` has each link's route by its id, and `sites` is in the order of the junctions.

@@ -28,7 +28,7 @@ test "a bump on the toe is felt some seconds before its ache" {
   bump(edit world, toe)
   run(edit world, 840)
   expect first_felt(world, :touch) is some(touch) and 1.0 < touch < 1.4
-  expect first_felt(world, :ache) is some(ache) and 5.0 < ache < 5.8
+  expect first_felt(world, :ache) is some(ache) and 4.7 < ache < 5.2
   expect world.nerves.network.traveling() == 0
 }
 
@@ -88,4 +88,17 @@ test "the record keeps a mark for fifteen seconds" {
   expect not world.record.marks.is_empty()
   run(edit world, 120)
   expect world.record.marks.is_empty()
+}
+
+test "a tap is a bump, but a drag or a long press is a light touch" {
+  for (slip, ticks, does_ache) in [(3, 10, true), (20, 10, false), (3, 90, false)] {
+    var world = World()
+    world.press(toe, 7)
+    world.point(toe + vec2(F32(slip), 0))
+    run(edit world, ticks)
+    world.release()
+    run(edit world, 840)
+    expect first_felt(world, :touch) is not none
+    expect (first_felt(world, :ache) is not none) == does_ache
+  }
 }

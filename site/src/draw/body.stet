@@ -49,20 +49,19 @@ fn measure(outline: [Vec2], at: Vec2) -> Rgba {
   rgba(if is_inside { -nearest } else { nearest }, facing.x, facing.y, 1)
 }
 
-// `pixel` is the width of one pixel, in the world's units.
 pub fn color_at(shape: g.Texture, at: Vec2, time: F32, pixel: F32) -> Rgb {
   sample = shape.sample(at / world_size)
   beyond_picture = (at - at.max(vec2(0, 0)).min(world_size)).length()
   outside = sample.r + beyond_picture
-  aura = rgb(0.012, 0.02, 0.06) * exp(-max(outside, 0) / 46)
-  edge = rgb(0.16, 0.24, 0.5) * exp(-abs(outside) / max(0.9, pixel * 0.7))
+  aura = rgb(0.006, 0.011, 0.036) * exp(-max(outside, 0) / 46)
+  edge = rgb(0.1, 0.16, 0.38) * exp(-abs(outside) / max(0.9, pixel * 0.7))
   (sky(at, time) + aura).mix(glass(sample.gb(), outside), smoothstep(pixel, -pixel, outside)) + edge
 }
 
 fn sky(at: Vec2, time: F32) -> Rgb {
   clouds = noise(at / 420 + vec2(time * 0.02, 0)) * 0.65 + noise(at / 170 - time * 0.015) * 0.35
   nearness = exp(-(at - vec2(1000, 480)).length_squared() / 700_000)
-  dusk = rgb(0.004, 0.008, 0.026).mix(rgb(0.022, 0.007, 0.034), smoothstep(100, 1000, at.y))
+  dusk = rgb(0.002, 0.004, 0.015).mix(rgb(0.01, 0.0035, 0.019), smoothstep(100, 1000, at.y))
   dusk * (0.35 + nearness * (0.4 + clouds * 1.3))
 }
 
@@ -73,8 +72,8 @@ fn glass(facing: Vec2, outside: F32) -> Rgb {
   cool = saturate(facing.dot(vec2(-0.45, -0.89))).powi(2)
   warm = saturate(facing.dot(vec2(0.4, 0.91))).powi(3)
   contours = smoothstep(0.7, 1, sin(sqrt(1 - rim) * 44)) * smoothstep(-2, -8, outside) * rim
-  rgb(0.006, 0.011, 0.032)
-    + rgb(0.012, 0.024, 0.075) * (rim + contours * 0.5)
-    + rgb(0.035, 0.085, 0.19) * cool
-    + rgb(0.13, 0.04, 0.13) * warm
+  rgb(0.002, 0.004, 0.014)
+    + rgb(0.005, 0.011, 0.042) * (rim + contours * 0.5)
+    + rgb(0.014, 0.04, 0.11) * cool
+    + rgb(0.055, 0.014, 0.07) * warm
 }

@@ -1,5 +1,6 @@
-// The fibers at rest. A bare segment is a fine thread, and an insulated one is a bead of pearl.
-import shading { Quad, Rgb, Rgba, Vec2, abs, saturate, smoothstep }
+// The fibers. A bare segment is a fine thread, and an insulated one is a bead of pearl. Both go on
+// glowing for a moment after a pulse has passed.
+import shading { Quad, Rgb, Rgba, Vec2, exp, mix, saturate, smoothstep }
 import ../curve
 import ../nerves { Nerves }
 import ./palette { color_of, pearl }
@@ -7,15 +8,18 @@ import ./palette { color_of, pearl }
 const bead_radius: F32 = 2.1
 const thread_radius: F32 = 0.6
 
-pub data Segment { from: Vec2, to: Vec2, color: Rgb, is_insulated: Bool }
+// `ages` are the ticks since a pulse passed `from` and `to`.
+pub data Segment { from: Vec2, to: Vec2, ages: (F32, F32), color: Rgb, is_insulated: Bool }
 
 pub fn segments(nerves: Nerves) -> List<Segment> {
   var all = List<Segment>()
+  now = nerves.network.now
   for link in nerves.network.links {
     route = nerves.route(link)
     color = color_of(route.kind)
     for k, is_insulated in link.fiber.insulation {
-      all.push(Segment { from: route.path[k], to: route.path[k + 1], color, is_insulated })
+      ages = (F32(now - route.lit_at[k]), F32(now - route.lit_at[k + 1]))
+      all.push(Segment { from: route.path[k], to: route.path[k + 1], ages, color, is_insulated })
     }
   }
 
@@ -25,14 +29,18 @@ pub fn segments(nerves: Nerves) -> List<Segment> {
 pub fn Segment.quad(self, pixel: F32) -> Quad { Quad.stroke(@from, @to, bead_radius + pixel) }
 
 pub fn Segment.color_at(self, at: Vec2, pixel: F32) -> Rgba {
+  along = saturate((at - @from).length() / (@to - @from).length())
+  light = @color * mix(afterglow(@ages.0), afterglow(@ages.1), along)
   thread = smoothstep(pixel, -pixel, curve.distance_to_line(at, @from, @to) - thread_radius)
-  if not @is_insulated { return (@color * 0.55).with_alpha(thread) }
+  if not @is_insulated { return (@color * 0.4 + light * 2).with_alpha(thread) }
 
   // A bead is a little shorter than its segment, which leaves the gap that a pulse leaps to.
   distance = curve.distance_to_line(at, @from.mix(@to, 0.2), @to.mix(@from, 0.2))
   bead = smoothstep(pixel * 0.7, -pixel * 0.7, distance - bead_radius)
   roundness = 1 - saturate(distance / bead_radius).powi(2)
-  (@color.mix(pearl, 0.1 + roundness * 0.15) * (0.06 + roundness * 0.36)).with_alpha(
-    max(bead, thread * 0.7)
-  )
+  sheen = @color.mix(pearl, 0.05 + roundness * 0.15) * (0.03 + roundness * 0.2)
+  (sheen + light * (0.2 + roundness * 0.8)).with_alpha(max(bead, thread * 0.7))
 }
+
+// A flash that fades quickly, and a fainter trace that lingers.
+fn afterglow(age: F32) -> F32 { 3 * exp(-age / 7) + 0.45 * exp(-age / 50) }

@@ -2,26 +2,63 @@
 import browser
 import gpu
 import graphics as g
-import shading { Camera2d, black }
-import ../nerves { Nerves }
+import shading { Camera2d, black, transparent }
+import ../nerves { ticks_per_second }
+import ../world { World }
+import ./bloom
 import ./body
 import ./fibers
+import ./lights { Glow, Ring }
+import ./pulses
+import ./touches
 
 pub type Painter { shape: g.Texture }
 
 pub fn Painter.new() -> Painter { Painter { shape: body.bake_shape() } }
 
-pub fn Painter.draw(self, canvas: HTMLCanvasElement, nerves: Nerves, view: Camera2d, time: F32) {
-  frame = g.Frame.new(canvas)
+pub fn Painter.draw(self, canvas: HTMLCanvasElement, world: World, view: Camera2d) {
+  var frame = g.Frame.new(canvas)
   pixel = view.size.y / F32(frame.height)
-  frame.render_to_screen(black, (edit pass) => {
+  scene = frame.render_to_texture(frame.width, frame.height, transparent, (edit pass) => {
     pass.camera = view
-    pass.fill(fragment => body.color_at(@shape, fragment.position_2d(), time, pixel))
-    pass.draw_quads(
-      gpu.Buffer.of(fibers.segments(nerves)),
-      :alpha,
-      segment => segment.quad(pixel),
-      (fragment, segment) => segment.color_at(fragment.position_2d(), pixel),
-    )
+    @draw_figure(edit pass, world, pixel)
+    draw_nerves(edit pass, world, pixel)
+    draw_lights(edit pass, world, pixel)
   })
+
+  halo = bloom.spread(edit frame, scene)
+  frame.render_to_screen(black, (edit pass) => pass.fill(at => bloom.develop(at, scene, halo)))
+}
+
+// `pixel` is the width of one pixel in the world's units, here and throughout the drawing.
+fn Painter.draw_figure(self, edit pass: g.RenderPass, world: World, pixel: F32) {
+  time = F32(world.now()) / ticks_per_second
+  pass.fill(at => body.color_at(@shape, at.position_2d(), time, pixel))
+}
+
+fn draw_nerves(edit pass: g.RenderPass, world: World, pixel: F32) {
+  pass.draw_quads(
+    gpu.Buffer.of(fibers.segments(world.nerves)),
+    :alpha,
+    segment => segment.quad(pixel),
+    (at, segment) => segment.color_at(at.position_2d(), pixel),
+  )
+}
+
+fn draw_lights(edit pass: g.RenderPass, world: World, pixel: F32) {
+  var glows = List<Glow>(), rings = List<Ring>()
+  pulses.add_glows(edit glows, world.nerves)
+  touches.add_lights(edit glows, edit rings, world)
+  pass.draw_quads(
+    gpu.Buffer.of(glows),
+    :add,
+    glow => glow.quad(pixel),
+    (at, glow) => glow.color_at(at.position_2d(), pixel),
+  )
+  pass.draw_quads(
+    gpu.Buffer.of(rings),
+    :add,
+    ring => ring.quad(pixel),
+    (at, ring) => ring.color_at(at.position_2d(), pixel),
+  )
 }

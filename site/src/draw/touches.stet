@@ -1,0 +1,23 @@
+// What shows where the skin is touched.
+import shading { exp, rgb, smoothstep }
+import ../skin
+import ../world { World }
+import ./lights { Glow, Ring, spot }
+import ./palette { color_of }
+
+const bump_color = rgb(1, 0.8, 0.7)
+
+pub fn add_lights(edit glows: List<Glow>, edit rings: List<Ring>, world: World) {
+  for ripple in world.ripples {
+    age = F32(world.now() - ripple.tick)
+    spread = 1 - exp(-age / 22)
+    color = bump_color * (exp(-age / 18) * smoothstep(70, 30, age))
+    glows.push(spot(ripple.at, 16, color * (3 * exp(-age / 10))))
+    rings.push(Ring { at: ripple.at, radius: 4 + spread * skin.bump_reach, color: color * 1.6 })
+    rings.push(Ring { at: ripple.at, radius: 2 + spread * skin.reach, color })
+  }
+
+  if world.hand.rubbing(world.now()) is some(at) {
+    rings.push(Ring { at, radius: skin.reach, color: color_of(:touch) * 0.5 })
+  }
+}

@@ -1,0 +1,56 @@
+// Helpers for the page's tests. They take places in the world's units.
+import test_tabs { BrowserTab, TestColor, css, open_blank_tab, wait }
+
+// The window is half the size of the world, so a place in the world is easy to find in it.
+const scale = 0.5
+
+// Drawing is slow without a real GPU, so it's off except in `look`.
+pub fn open_world() -> BrowserTab {
+  tab = open_blank_tab()
+  tab.add_gpu()
+  tab.resize(860, 510)
+  tab.visit("/")
+  wait(50ms)
+  tab.set_gpu_drawing(false)
+  tab
+}
+
+// Draws the frames that `color_at` will read, which takes 34 ms of the page's time.
+pub fn look(tab: BrowserTab) {
+  tab.set_gpu_drawing(true)
+  wait(34ms)
+}
+
+pub fn pass_time(tab: BrowserTab, time: Duration) {
+  tab.set_gpu_drawing(false)
+  wait(time)
+}
+
+pub fn color_at(tab: BrowserTab, x: F64, y: F64) -> TestColor {
+  tab.color_at(css("canvas"), x * scale, y * scale)
+}
+
+pub fn brightness(color: TestColor) -> Int { color.r + color.g + color.b }
+
+// The brightest pixel on a line, for things that are thin or are moving.
+pub fn brightest(tab: BrowserTab, from: (F64, F64), to: (F64, F64)) -> TestColor {
+  (across, down) = (to.0 - from.0, to.1 - from.1)
+  steps = (max(across.abs(), down.abs()) * scale).to_int_clamped(1, 100)
+  colors = List.filled_by(steps + 1, k => {
+    part = F64(k) / F64(steps)
+    color_at(tab, from.0 + across * part, from.1 + down * part)
+  })
+
+  colors.max_by(brightness) else panic("there are at least two")
+}
+
+pub fn point(tab: BrowserTab, x: F64, y: F64) { tab.point_at(css("canvas"), x * scale, y * scale) }
+
+pub fn tap(tab: BrowserTab, x: F64, y: F64) { drag(tab, [(x, y)]) }
+
+pub fn drag(tab: BrowserTab, through: [(F64, F64)]) {
+  point(tab, through[0].0, through[0].1)
+  tab.pointer_down()
+  for (x, y) in through[1..] { point(tab, x, y) }
+  tab.pointer_up()
+}

@@ -1,0 +1,40 @@
+// The page's state: the world, the camera that shows it, and the clock that moves it.
+import shading { Vec2, vec2 }
+import ./camera { Camera }
+import ./nerves { ticks_per_second }
+import ./world { World }
+
+// A finger slips by a few pixels even in a tap.
+const slop_pixels = 7
+
+pub var world = World()
+pub var camera = Camera {}
+
+// The part of a tick that's left over from the last frame. It starts at a half so that a frame's
+// jitter doesn't change how many ticks it gets.
+var unspent_ticks = 0.5
+
+pub fn resize(width: Int, height: Int) {
+  @camera.window = vec2(F32(max(width, 1)), F32(max(height, 1)))
+}
+
+// A hidden tab gets no frames, so the time that one frame makes up is limited.
+pub fn advance(seconds: F64) {
+  @unspent_ticks += min(seconds, 0.25) * F64(ticks_per_second)
+  while @unspent_ticks >= 1.0 {
+    @world.tick()
+    @unspent_ticks -= 1.0
+  }
+}
+
+fn place_of(event: PointerEvent) -> Vec2 { @camera.to_world(vec2(F32(event.x), F32(event.y))) }
+
+pub fn press(event: PointerEvent) {
+  if event.button == 0 { @world.press(place_of(event), slop_pixels * @camera.pixel()) }
+}
+
+pub fn move(event: PointerEvent) { @world.point(place_of(event)) }
+
+pub fn release() { @world.release() }
+
+pub fn leave() { @world.leave() }
