@@ -1,5 +1,5 @@
 import test_tabs { open_tab }
-import ./looking { brightest, brightness, color_at, look, open_world, pass_time, tap }
+import ./looking { brightest, brightness, color_at, look, open_world, pass_time, point, tap }
 
 with test_tabs
 
@@ -41,4 +41,20 @@ test "the world is drawn again after the GPU is lost" {
   tab.lose_gpu(missing_for: 1s)
   test_tabs.wait(3500ms)
   expect brightest(tab, (760, 376), (760, 392)).b > color_at(tab, 760, 320).b + 40
+}
+
+test "the gate is dark when it's open, and violet while touch holds it shut" {
+  set_time_limit(120s)
+  tab = open_world()
+  look(tab)
+  ring = brightest(tab, (898, 586), (906, 586))
+  expect ring.r > 120 and ring.r > ring.b + 40
+  expect brightness(color_at(tab, 920, 586)) < 200
+
+  point(tab, 440, 770)
+  tab.pointer_down()
+  pass_time(tab, 1800ms)
+  look(tab)
+  iris = color_at(tab, 920, 586)
+  expect iris.b > 220 and iris.b > iris.g + 20
 }

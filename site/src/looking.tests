@@ -26,8 +26,9 @@ pub fn pass_time(tab: BrowserTab, time: Duration) {
   wait(time)
 }
 
+// This asks for the middle of a pixel, since its very edge can be rounded into the one before.
 pub fn color_at(tab: BrowserTab, x: F64, y: F64) -> TestColor {
-  tab.color_at(css("canvas"), x * scale, y * scale)
+  tab.color_at(css("canvas"), (x * scale).floor() + 0.5, (y * scale).floor() + 0.5)
 }
 
 pub fn brightness(color: TestColor) -> Int { color.r + color.g + color.b }

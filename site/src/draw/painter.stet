@@ -8,6 +8,7 @@ import ../world { World }
 import ./bloom
 import ./body
 import ./fibers
+import ./junctions
 import ./lights { Glow, Ring }
 import ./pulses
 import ./touches
@@ -43,11 +44,18 @@ fn draw_nerves(edit pass: g.RenderPass, world: World, pixel: F32) {
     segment => segment.quad(pixel),
     (at, segment) => segment.color_at(at.position_2d(), pixel),
   )
+  pass.draw_quads(
+    gpu.Buffer.of(junctions.dials(world.nerves)),
+    :alpha,
+    dial => dial.quad(pixel),
+    (at, dial) => dial.color_at(at.position_2d(), pixel),
+  )
 }
 
 fn draw_lights(edit pass: g.RenderPass, world: World, pixel: F32) {
   var glows = List<Glow>(), rings = List<Ring>()
   pulses.add_glows(edit glows, world.nerves)
+  for dial in junctions.dials(world.nerves) { dial.add_lights(edit glows, edit rings) }
   touches.add_lights(edit glows, edit rings, world)
   pass.draw_quads(
     gpu.Buffer.of(glows),

@@ -10,6 +10,6 @@ pub table color_of(kind: Kind) -> Rgb {
   :ache    => rgb(1, 0.13, 0.07)
   :chord   => rgb(1, 0.62, 0.08)
   :stroke  => rgb(0.12, 1, 0.36)
-  :blocker => rgb(0.5, 0.2, 1)
+  :blocker => rgb(0.24, 0.08, 1)
   :drawn   => rgb(1, 0.3, 0.7)
 }
