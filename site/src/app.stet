@@ -2,7 +2,10 @@
 import browser
 import gpu
 import graphics
+import widgets/tooltips
+import ./controls { Toolbar }
 import ./draw/painter { Painter }
+import ./labels { LaneLabels }
 import ./session
 
 var screen: HTMLCanvasElement? = none
@@ -48,6 +51,11 @@ view Page() {
       on.pointercancel={session.leave()}
       on.pointerleave={session.leave()}
     ></canvas>
-    if @has_gpu == false { <p>"This page needs WebGPU."</p> }
+    if @has_gpu == true {
+      <LaneLabels/>
+      <Toolbar/>
+      <tooltips.Tooltips/>
+    }
+    if @has_gpu == false { <p class="no-gpu">"This page needs WebGPU."</p> }
   </main>
 }

@@ -1,5 +1,7 @@
-import test_tabs { open_tab }
-import ./looking { brightest, brightness, color_at, look, open_world, pass_time, point, tap }
+import test_tabs { css, open_tab }
+import ./looking {
+  brightest, brightness, color_at, look, open_in_rain, open_world, pass_time, point, tap,
+}
 
 with test_tabs
 
@@ -57,4 +59,65 @@ test "the gate is dark when it's open, and violet while touch holds it shut" {
   look(tab)
   iris = color_at(tab, 920, 586)
   expect iris.b > 220 and iris.b > iris.g + 20
+}
+
+test "the record has a stripe for the bump and a later one for its ache, and says how late" {
+  set_time_limit(120s)
+  tab = open_world()
+  expect tab.texts(css(".lanes li")) == ["Touch 1.1 s", "Ache 4.9 s", "Chord", "Stroke"]
+  tap(tab, 1186, 196)
+  pass_time(tab, 2s)
+  expect tab.texts(css(".lanes li")) == ["Touch 0.1 s", "Ache 0.8 s", "Chord", "Stroke"]
+  tap(tab, 146, 803)
+  pass_time(tab, 9s)
+  look(tab)
+  expect tab.texts(css(".lanes li")) == ["Touch 1.1 s", "Ache 4.9 s", "Chord", "Stroke"]
+
+  // The record drifts 54 units in a second, from x = 956.
+  touch = brightest(tab, (526, 74), (546, 74))
+  expect touch.b > 150 and touch.b > touch.r + 60
+  ache = brightest(tab, (734, 110), (754, 110))
+  expect ache.r > 150 and ache.r > ache.b + 60
+  expect brightest(tab, (526, 110), (546, 110)).r < 70
+}
+
+test "a touch lights the twigs of its ending, and then its area of the brain" {
+  set_time_limit(120s)
+  tab = open_world()
+  look(tab)
+  twigs = brightest(tab, (1136, 250), (1136, 264))
+  area = brightest(tab, (1030, 90), (1050, 90))
+  tap(tab, 1160, 290)
+  look(tab)
+  expect brightest(tab, (1136, 250), (1136, 264)).b > twigs.b + 40
+
+  for _ in 0..4 {
+    pass_time(tab, 100ms)
+    tap(tab, 1160, 290)
+  }
+
+  look(tab)
+  expect brightest(tab, (1030, 90), (1050, 90)).b > area.b + 40
+}
+
+test "passing pulses throw sparks into the dark between the bundles" {
+  set_time_limit(120s)
+  tab = open_world()
+  tap(tab, 146, 803)
+  pass_time(tab, 1s)
+  look(tab)
+  greens = List.filled_by(60, k => color_at(tab, 740.0 + F64(k) * 2.0, 692.0 - F64(k) * 0.6).g)
+  expect List
+    .filled_by(54, k => greens[k + 3] - max(greens[k], greens[k + 6]))
+    .any(peak => peak > 40)
+}
+
+test "the page opens with a hailstone falling toward the toe, and Slow slows it" {
+  set_time_limit(120s)
+  tab = open_in_rain()
+  tab.click("Slow")
+  pass_time(tab, 2s)
+  look(tab)
+  expect tab.attribute("Slow", "aria-pressed") == "true"
+  expect brightness(brightest(tab, (202, 520), (214, 460))) > 700
 }

@@ -15,3 +15,5 @@ pub fn Camera.view(self) -> Camera2d {
 pub fn Camera.pixel(self) -> F32 { @view().size.x / @window.x }
 
 pub fn Camera.to_world(self, in_window: Vec2) -> Vec2 { @view().top_left + in_window * @pixel() }
+
+pub fn Camera.to_window(self, at: Vec2) -> Vec2 { (at - @view().top_left) / @pixel() }

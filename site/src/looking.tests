@@ -5,13 +5,24 @@ import test_tabs { BrowserTab, TestColor, css, open_blank_tab, wait }
 const scale = 0.5
 
 // Drawing is slow without a real GPU, so it's off except in `look`.
-pub fn open_world() -> BrowserTab {
+pub fn open_in_rain() -> BrowserTab {
   tab = open_blank_tab()
   tab.add_gpu()
   tab.resize(860, 510)
   tab.visit("/")
-  wait(50ms)
+  wait(20ms)
   tab.set_gpu_drawing(false)
+  tab
+}
+
+// The first hailstone is already falling, so this waits until its ache has left the record.
+pub fn open_world() -> BrowserTab {
+  tab = open_in_rain()
+  tab.click("Rain")
+  tab.set_frame_rate(4)
+  wait(23s)
+  tab.set_frame_rate(60)
+  wait(250ms)
   tab
 }
 

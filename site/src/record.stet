@@ -9,8 +9,8 @@ pub data Mark { sense: Sense, tick: Int, origin: Int }
 
 pub fn Mark.delay(self) -> Int { @tick - @origin }
 
-// `marks` has the oldest first.
-pub type Record { pub readonly marks: List<Mark> = [] }
+// `marks` has the oldest first. `latest` has, for each sense, the first mark of the latest touch.
+pub type Record { pub readonly marks: List<Mark> = [], latest: Map<Sense, Mark> = Map() }
 
 pub fn Record.new() -> Record { Record {} }
 
@@ -23,6 +23,13 @@ pub fn arrivals(network: Network) -> List<Mark> {
 }
 
 pub fn Record.add(edit self, arrived: [Mark], now: Int) {
+  for mark in arrived {
+    if mark.origin > (@latest.get(mark.sense)?.origin else -1) { @latest[mark.sense] = mark }
+  }
+
   @marks.extend(arrived)
   @marks.remove_range(0, @marks.partition_point(mark => mark.tick <= now - kept_ticks))
 }
+
+// How long the latest touch to be felt in this sense took to begin arriving.
+pub fn Record.latest_delay(self, sense: Sense) -> Int? { (try @latest.get(sense)).delay() }

@@ -7,8 +7,9 @@ import ./world { World }
 // A finger slips by a few pixels even in a tap.
 const slop_pixels = 7
 
-pub var world = World()
+pub var world = World(is_raining: true)
 pub var camera = Camera {}
+pub var is_slow = false
 
 // The part of a tick that's left over from the last frame. It starts at a half so that a frame's
 // jitter doesn't change how many ticks it gets.
@@ -20,12 +21,16 @@ pub fn resize(width: Int, height: Int) {
 
 // A hidden tab gets no frames, so the time that one frame makes up is limited.
 pub fn advance(seconds: F64) {
-  @unspent_ticks += min(seconds, 0.25) * F64(ticks_per_second)
+  @unspent_ticks += min(seconds, 0.25) * F64(ticks_per_second) * (if @is_slow { 0.25 } else { 1.0 })
   while @unspent_ticks >= 1.0 {
     @world.tick()
     @unspent_ticks -= 1.0
   }
 }
+
+pub fn toggle_rain() { @world.toggle_rain() }
+
+pub fn toggle_slow() { @is_slow = not @is_slow }
 
 fn place_of(event: PointerEvent) -> Vec2 { @camera.to_world(vec2(F32(event.x), F32(event.y))) }
 

@@ -2,14 +2,18 @@
 import shading { Vec2 }
 import ./anatomy
 import ./hand { Hand, Press }
-import ./nerves { Nerves }
+import ./nerves { Nerves, ticks_per_second }
+import ./rain { Rain }
 import ./record { Record }
 import ./skin { Contact }
 
 const ripple_ticks = 120
 
-// The mark that a bump leaves for a moment.
-pub data Ripple { at: Vec2, tick: Int }
+// The rain holds off for this long after each press, so that it doesn't muddle an experiment.
+const dry_ticks = 25 * ticks_per_second
+
+// The mark that a bump or a raindrop leaves for a moment.
+pub data Ripple { contact: Contact, tick: Int }
 
 // `contacts` are waiting for the next tick.
 pub type World {
@@ -17,20 +21,26 @@ pub type World {
   pub readonly record: Record = Record(),
   pub readonly hand: Hand = Hand {},
   pub readonly ripples: List<Ripple> = [],
+  pub readonly rain: Rain = Rain(),
+  pub readonly is_raining: Bool,
+  dry_until: Int = 0,
   contacts: List<Contact> = [],
 }
 
-pub fn World.new() -> World { World { nerves: anatomy.grow() } }
+pub fn World.new(is_raining: Bool = false) -> World { World { nerves: anatomy.grow(), is_raining } }
 
 pub fn World.now(self) -> Int { @nerves.network.now }
 
 pub fn World.touch(edit self, contact: Contact) {
   @contacts.push(contact)
-  if contact.is_bump { @ripples.push(Ripple { at: contact.at, tick: @now() }) }
+  @ripples.push(Ripple { contact, tick: @now() })
 }
 
 pub fn World.tick(edit self) {
-  if @hand.rubbing(@now()) is some(at) { @touch(Contact { at, is_bump: false }) }
+  if @hand.press is not none { @dry_until = @now() + dry_ticks }
+  if @is_raining and @now() >= @dry_until { @rain.fall(@nerves) }
+  for contact in @rain.land(@now()) { @touch(contact) }
+  if @hand.rubbing(@now()) is some(at) { @contacts.push(Contact { at, is_bump: false }) }
   @nerves.tick(skin.stirred(@nerves, @contacts))
   @contacts.clear()
 
@@ -39,12 +49,15 @@ pub fn World.tick(edit self) {
   @ripples.retain(ripple => now - ripple.tick < ripple_ticks)
 }
 
+pub fn World.toggle_rain(edit self) { (@is_raining, @dry_until) = (not @is_raining, 0) }
+
 // ## The pointer
 
 pub fn World.point(edit self, at: Vec2) { @hand.move(at) }
 
 pub fn World.press(edit self, at: Vec2, slop: F32) {
   @hand = Hand { at, press: Press { from: at, since: @now(), slop } }
+  @dry_until = @now() + dry_ticks
 }
 
 pub fn World.release(edit self) {

@@ -102,3 +102,24 @@ test "a tap is a bump, but a drag or a long press is a light touch" {
     expect (first_felt(world, :ache) is not none) == does_ache
   }
 }
+
+test "rain alone brings touches, aches and strokes, and nothing piles up" {
+  var world = World(is_raining: true), felt = Set<Sense>()
+  for _ in 0..6 {
+    run(edit world, 10 * ticks_per_second)
+    for mark in world.record.marks { felt.add(mark.sense) }
+    expect world.nerves.network.traveling() < 200 and world.rain.drops.size < 120
+  }
+
+  expect felt.has(:touch) and felt.has(:ache) and felt.has(:stroke)
+}
+
+test "the rain holds off after a press, and then comes back" {
+  var world = World(is_raining: true)
+  world.press(vec2(0, 0), 7)
+  world.release()
+  run(edit world, 24 * ticks_per_second)
+  expect world.nerves.network.launched == 0
+  run(edit world, 3 * ticks_per_second)
+  expect world.nerves.network.launched > 0
+}

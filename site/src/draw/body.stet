@@ -49,6 +49,11 @@ fn measure(outline: [Vec2], at: Vec2) -> Rgba {
   rgba(if is_inside { -nearest } else { nearest }, facing.x, facing.y, 1)
 }
 
+// 1 inside the figure, and 0 outside it.
+pub fn coverage(shape: g.Texture, at: Vec2) -> F32 {
+  smoothstep(0, -3, shape.sample(at / world_size).r)
+}
+
 pub fn color_at(shape: g.Texture, at: Vec2, time: F32, pixel: F32) -> Rgb {
   sample = shape.sample(at / world_size)
   beyond_picture = (at - at.max(vec2(0, 0)).min(world_size)).length()

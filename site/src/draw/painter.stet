@@ -11,11 +11,17 @@ import ./fibers
 import ./junctions
 import ./lights { Glow, Ring }
 import ./pulses
+import ./scarf { Scarf }
+import ./sparks
 import ./touches
+import ./twigs { Twig }
+import ./weather
 
-pub type Painter { shape: g.Texture }
+pub type Painter { shape: g.Texture, cortex: List<Twig>, tuft: List<Twig> }
 
-pub fn Painter.new() -> Painter { Painter { shape: body.bake_shape() } }
+pub fn Painter.new() -> Painter {
+  Painter { shape: body.bake_shape(), cortex: twigs.cortex(), tuft: twigs.tuft() }
+}
 
 pub fn Painter.draw(self, canvas: HTMLCanvasElement, world: World, view: Camera2d) {
   var frame = g.Frame.new(canvas)
@@ -23,6 +29,7 @@ pub fn Painter.draw(self, canvas: HTMLCanvasElement, world: World, view: Camera2
   scene = frame.render_to_texture(frame.width, frame.height, transparent, (edit pass) => {
     pass.camera = view
     @draw_figure(edit pass, world, pixel)
+    @draw_brain(edit pass, world, pixel)
     draw_nerves(edit pass, world, pixel)
     draw_lights(edit pass, world, pixel)
   })
@@ -35,6 +42,27 @@ pub fn Painter.draw(self, canvas: HTMLCanvasElement, world: World, view: Camera2
 fn Painter.draw_figure(self, edit pass: g.RenderPass, world: World, pixel: F32) {
   time = F32(world.now()) / ticks_per_second
   pass.fill(at => body.color_at(@shape, at.position_2d(), time, pixel))
+  pass.draw_quads(
+    gpu.Buffer.of(twigs.tufts(@tuft, world.nerves)),
+    :add,
+    twig => twig.quad(pixel),
+    (at, twig) => twig.color_at(at.position_2d(), pixel) * body.coverage(@shape, at.position_2d()),
+  )
+}
+
+fn Painter.draw_brain(self, edit pass: g.RenderPass, world: World, pixel: F32) {
+  counts = scarf.rows(world.record, world.now())
+  var glows = List<Glow>()
+  twigs.add_cortex(edit glows, @cortex, Scarf(world.now()), counts)
+  draw_glows(edit pass, glows, pixel)
+
+  rows = gpu.Buffer.of(counts)
+  pass.draw_quads(
+    gpu.Buffer.of([Scarf(world.now())]),
+    :add,
+    _ => scarf.quad(),
+    (at, cloth) => cloth.color_at(rows.items(), at.position_2d(), pixel),
+  )
 }
 
 fn draw_nerves(edit pass: g.RenderPass, world: World, pixel: F32) {
@@ -57,16 +85,23 @@ fn draw_lights(edit pass: g.RenderPass, world: World, pixel: F32) {
   pulses.add_glows(edit glows, world.nerves)
   for dial in junctions.dials(world.nerves) { dial.add_lights(edit glows, edit rings) }
   touches.add_lights(edit glows, edit rings, world)
-  pass.draw_quads(
-    gpu.Buffer.of(glows),
-    :add,
-    glow => glow.quad(pixel),
-    (at, glow) => glow.color_at(at.position_2d(), pixel),
-  )
+  weather.add_glows(edit glows, world.rain, world.now())
+  sparks.add_from_fibers(edit glows, world.nerves)
+  sparks.add_from_brain(edit glows, world.record, world.now())
+  draw_glows(edit pass, glows, pixel)
   pass.draw_quads(
     gpu.Buffer.of(rings),
     :add,
     ring => ring.quad(pixel),
     (at, ring) => ring.color_at(at.position_2d(), pixel),
+  )
+}
+
+fn draw_glows(edit pass: g.RenderPass, glows: [Glow], pixel: F32) {
+  pass.draw_quads(
+    gpu.Buffer.of(glows),
+    :add,
+    glow => glow.quad(pixel),
+    (at, glow) => glow.color_at(at.position_2d(), pixel),
   )
 }

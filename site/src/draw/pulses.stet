@@ -1,4 +1,4 @@
-// The bright head of each pulse. Its tail is the afterglow of the fiber behind it.
+// A dot for each ending, and the bright head of each pulse, whose tail is its fiber's afterglow.
 import shading { white }
 import ../nerves { Nerves }
 import ./lights { Glow, spot }
@@ -8,6 +8,7 @@ pub fn add_glows(edit glows: List<Glow>, nerves: Nerves) {
   for link in nerves.network.links {
     route = nerves.route(link)
     color = color_of(route.kind)
+    if link.source is :skin { glows.push(spot(route.path[0], 3, color * 1.2)) }
     for pulse in link.fiber.pulses {
       at = route.place_at(pulse.position)
       glows.push(spot(at, 8, color * 0.7))

@@ -9,12 +9,21 @@ const bump_color = rgb(1, 0.8, 0.7)
 
 pub fn add_lights(edit glows: List<Glow>, edit rings: List<Ring>, world: World) {
   for ripple in world.ripples {
-    age = F32(world.now() - ripple.tick)
+    (at, age) = (ripple.contact.at, F32(world.now() - ripple.tick))
     spread = 1 - exp(-age / 22)
-    color = bump_color * (exp(-age / 18) * smoothstep(70, 30, age))
-    glows.push(spot(ripple.at, 16, color * (3 * exp(-age / 10))))
-    rings.push(Ring { at: ripple.at, radius: 4 + spread * skin.bump_reach, color: color * 1.6 })
-    rings.push(Ring { at: ripple.at, radius: 2 + spread * skin.reach, color })
+    fade = exp(-age / 18) * smoothstep(70, 30, age)
+    if ripple.contact.is_bump {
+      glows.push(spot(at, 16, bump_color * (3 * fade * exp(-age / 10))))
+      rings.push(Ring {
+        at,
+        radius: 4 + spread * skin.bump_reach,
+        color: bump_color * (fade * 1.6),
+      })
+
+      rings.push(Ring { at, radius: 2 + spread * skin.reach, color: bump_color * fade })
+    } else {
+      rings.push(Ring { at, radius: 2 + spread * 24, color: color_of(:touch) * fade })
+    }
   }
 
   if world.hand.rubbing(world.now()) is some(at) {
