@@ -11,7 +11,7 @@
 
 html, body { margin: 0; height: 100%; overflow: hidden; }
 body { font: 15px/1.45 system-ui, sans-serif; color: var(--ink); background: #050818; }
-canvas { position: fixed; inset: 0; width: 100%; height: 100%; touch-action: none; }
+canvas { position: fixed; inset: 0; width: 100%; height: 100%; touch-action: none; cursor: crosshair; }
 
 .sense-touch { color: var(--touch); }
 .sense-ache { color: var(--ache); }
@@ -63,3 +63,15 @@ button { font: inherit; color: inherit; background: none; border: 0; cursor: poi
 
 .toolbar button:hover { color: var(--ink); }
 .toolbar button[aria-pressed="true"] { color: white; background: rgb(110 150 255 / 0.24); }
+
+.readout {
+  position: fixed;
+  margin: 0;
+  padding: 1px 8px;
+  translate: -50% -48px;
+  border-radius: 8px;
+  font-size: 12px;
+  white-space: nowrap;
+  background: rgb(10 13 36 / 0.8);
+  pointer-events: none;
+}

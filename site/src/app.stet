@@ -2,10 +2,9 @@
 import browser
 import gpu
 import graphics
-import widgets/tooltips
 import ./controls { Toolbar }
 import ./draw/painter { Painter }
-import ./labels { LaneLabels }
+import ./labels { LaneLabels, Readout }
 import ./session
 
 var screen: HTMLCanvasElement? = none
@@ -40,7 +39,7 @@ task play {
 }
 
 view Page() {
-  <main>
+  <main on.keydown={controls.press_key(event)}>
     <canvas
       role="img"
       aria-label="A leaping figure of dark glass, whose nerves carry pulses of light to its brain. Tap it to bump it, or drag to rub it."
@@ -54,7 +53,7 @@ view Page() {
     if @has_gpu == true {
       <LaneLabels/>
       <Toolbar/>
-      <tooltips.Tooltips/>
+      <Readout/>
     }
     if @has_gpu == false { <p class="no-gpu">"This page needs WebGPU."</p> }
   </main>

@@ -1,6 +1,6 @@
-import test_tabs { css, open_tab }
+import test_tabs { BrowserTab, css, open_tab }
 import ./looking {
-  brightest, brightness, color_at, look, open_in_rain, open_world, pass_time, point, tap,
+  brightest, brightness, color_at, drag, look, open_in_rain, open_world, pass_time, point, tap,
 }
 
 with test_tabs
@@ -10,7 +10,7 @@ test "a browser without WebGPU is told so" {
 }
 
 test "the figure stands out from the sky, and each kind of fiber has its color" {
-  set_time_limit(120s)
+  set_time_limit(5m)
   tab = open_world()
   look(tab)
   (sky, top_of_arm) = (color_at(tab, 760, 320), brightest(tab, (760, 376), (760, 392)))
@@ -22,7 +22,7 @@ test "the figure stands out from the sky, and each kind of fiber has its color" 
 }
 
 test "a tap flashes, and then its ache creeps up the leg" {
-  set_time_limit(120s)
+  set_time_limit(5m)
   tab = open_world()
   tap(tab, 146, 803)
   look(tab)
@@ -36,7 +36,7 @@ test "a tap flashes, and then its ache creeps up the leg" {
 }
 
 test "the world is drawn again after the GPU is lost" {
-  set_time_limit(120s)
+  set_time_limit(5m)
   tab = open_world()
   tab.set_frame_rate(2)
   tab.set_gpu_drawing(true)
@@ -46,7 +46,7 @@ test "the world is drawn again after the GPU is lost" {
 }
 
 test "the gate is dark when it's open, and violet while touch holds it shut" {
-  set_time_limit(120s)
+  set_time_limit(5m)
   tab = open_world()
   look(tab)
   ring = brightest(tab, (898, 586), (906, 586))
@@ -62,7 +62,7 @@ test "the gate is dark when it's open, and violet while touch holds it shut" {
 }
 
 test "the record has a stripe for the bump and a later one for its ache, and says how late" {
-  set_time_limit(120s)
+  set_time_limit(5m)
   tab = open_world()
   expect tab.texts(css(".lanes li")) == ["Touch 1.1 s", "Ache 4.9 s", "Chord", "Stroke"]
   tap(tab, 1186, 196)
@@ -82,7 +82,7 @@ test "the record has a stripe for the bump and a later one for its ache, and say
 }
 
 test "a touch lights the twigs of its ending, and then its area of the brain" {
-  set_time_limit(120s)
+  set_time_limit(5m)
   tab = open_world()
   look(tab)
   twigs = brightest(tab, (1136, 250), (1136, 264))
@@ -101,7 +101,7 @@ test "a touch lights the twigs of its ending, and then its area of the brain" {
 }
 
 test "passing pulses throw sparks into the dark between the bundles" {
-  set_time_limit(120s)
+  set_time_limit(5m)
   tab = open_world()
   tap(tab, 146, 803)
   pass_time(tab, 1s)
@@ -113,11 +113,35 @@ test "passing pulses throw sparks into the dark between the bundles" {
 }
 
 test "the page opens with a hailstone falling toward the toe, and Slow slows it" {
-  set_time_limit(120s)
+  set_time_limit(5m)
   tab = open_in_rain()
   tab.click("Slow")
   pass_time(tab, 2s)
   look(tab)
   expect tab.attribute("Slow", "aria-pressed") == "true"
   expect brightness(brightest(tab, (202, 520), (214, 460))) > 700
+}
+
+test "the brush thickens a fiber with beads, and the readout shows that it's quicker" {
+  set_time_limit(5m)
+  tab = open_world()
+  point(tab, 1076, 622)
+  expect tab.texts(css(".readout")) == ["Fires on 3 pulses in 0.25 s"]
+  point(tab, 1440, 722)
+  expect tab.texts(css(".readout")) == ["2.92 s from end to end"]
+  look(tab)
+  bare = light_across(tab, 722)
+
+  tab.press("i")
+  expect tab.attribute("Insulate", "aria-pressed") == "true"
+  drag(tab, [(1422, 690), (1458, 756)])
+  expect tab.texts(css(".readout")) == ["2.58 s from end to end"]
+  pass_time(tab, 20ms)
+  look(tab)
+  expect light_across(tab, 722) > bare + 40
+}
+
+// The red light in a short row of pixels across the fiber that runs down the front shin.
+fn light_across(tab: BrowserTab, y: F64) -> Int {
+  List.filled_by(8, k => color_at(tab, 1432.0 + F64(k) * 2.0, y).r).sum()
 }

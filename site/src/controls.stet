@@ -1,24 +1,64 @@
-// The toolbar.
+// The toolbar, and its keys.
 import icons { Icon }
+import widgets/shortcuts
+import widgets/tooltips
 import ./session
+import ./tools { Tool }
+
+var listener = shortcuts.Listener()
+
+live commands =
+  Tool.all.map(tool => shortcuts.Command { id: tool, label: tool.label, keys: tool.key })
+
+pub fn press_key(event: KeyEvent) {
+  if @listener.press(event, @commands) is some(tool) { session.choose(tool) }
+}
 
 pub view Toolbar() {
   <div class="toolbar">
-    <div role="group" aria-label="Settings">
-      <button
-        aria-pressed={session.world.is_raining}
-        data-tip="Rain falls whenever you leave the figure alone"
-        on.click={session.toggle_rain()}
-      >
-        <Icon name={icons.cloud_rain}/><span>"Rain"</span>
-      </button>
-      <button
-        aria-pressed={session.is_slow}
-        data-tip="Run at a quarter of the speed"
-        on.click={session.toggle_slow()}
-      >
-        <Icon name={icons.snail}/><span>"Slow"</span>
-      </button>
+    <div role="group" aria-label="Tools">
+      for tool in Tool.all {
+        <button
+          aria-pressed={session.world.tool == tool}
+          data-tip={tool.tip}
+          data-tip-keys={tool.key.upper_ascii()}
+          on.click={session.choose(tool)}
+        >
+          <ToolIcon tool={tool}/>
+          <span>{tool.label}</span>
+        </button>
+      }
     </div>
+    <Settings/>
+  </div>
+  <tooltips.Tooltips/>
+}
+
+view ToolIcon(tool: Tool) {
+  match tool {
+    :touch => <Icon name={icons.pointer}/>
+    :insulate => <Icon name={icons.paintbrush}/>
+    :strip => <Icon name={icons.eraser}/>
+  }
+}
+
+view Settings() {
+  <div role="group" aria-label="Settings">
+    <button
+      aria-pressed={session.world.is_raining}
+      data-tip="Rain falls whenever you leave the figure alone"
+      on.click={session.toggle_rain()}
+    >
+      <Icon name={icons.cloud_rain}/>
+      <span>"Rain"</span>
+    </button>
+    <button
+      aria-pressed={session.is_slow}
+      data-tip="Run at a quarter of the speed"
+      on.click={session.toggle_slow()}
+    >
+      <Icon name={icons.snail}/>
+      <span>"Slow"</span>
+    </button>
   </div>
 }

@@ -27,6 +27,15 @@ pub fn distance_to_line(at: Vec2, from: Vec2, to: Vec2) -> F32 {
   (at - from.mix(to, along)).length()
 }
 
+pub fn distance_to(curve: [Vec2], at: Vec2) -> F32 {
+  var least = (at - curve[0]).length()
+  for k in 1..curve.size {
+    least = min(least, distance_to_line(at, curve[k - 1], curve[k]))
+  }
+
+  least
+}
+
 pub fn length(curve: [Vec2]) -> F32 {
   var total: F32 = 0
   for k in 1..curve.size { total += (curve[k] - curve[k - 1]).length() }

@@ -4,20 +4,29 @@ import shading { Vec2 }
 // A press that lasts this long is no longer a tap.
 const hold_ticks = 48
 
-// `slop` is how far the pointer may slip before the press is a drag.
-pub data Press { from: Vec2, since: Int, slop: F32, is_drag: Bool = false }
+// `slop` is how far the pointer may slip before the press is a drag. `trail` is where it has been
+// since then, and begins where it was pressed.
+pub data Press { trail: List<Vec2>, since: Int, slop: F32 }
 
-pub fn Press.is_tap(self, now: Int) -> Bool { not @is_drag and now - @since < hold_ticks }
+pub fn Press.is_tap(self, now: Int) -> Bool { @trail.size == 1 and now - @since < hold_ticks }
 
 // `at` is none while the pointer is away.
 pub data Hand { at: Vec2? = none, press: Press? = none }
 
-pub fn Hand.move(edit self, to: Vec2) {
+// If this is part of a drag, it returns where the drag had got to before.
+pub fn Hand.move(edit self, to: Vec2) -> Vec2? {
   @at = to
-  if edit @press is some(press) and (to - press.from).length() > press.slop { press.is_drag = true }
+  if edit @press is some(press) {
+    from = press.trail[press.trail.size - 1]
+    if press.trail.size == 1 and (to - from).length() <= press.slop { return none }
+    press.trail.push(to)
+    return from
+  }
+
+  none
 }
 
-// Where the skin is being rubbed or held, if it is.
-pub fn Hand.rubbing(self, now: Int) -> Vec2? {
+// Where the pointer is being dragged or held, if it is.
+pub fn Hand.held_at(self, now: Int) -> Vec2? {
   if (try @press).is_tap(now) { none } else { @at }
 }

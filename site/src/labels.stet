@@ -1,10 +1,15 @@
 // The words that lie over the picture.
+import shading { Vec2 }
 import ./draw/scarf
-import ./nerves { ticks_per_second }
+import ./nerves { Nerves, ticks_per_second }
+import ./rules/junction { window }
 import ./rules/network { Sense }
 import ./session
+import ./tools
 
-pub fn in_seconds(ticks: Int) -> Text { "{(F64(ticks) / F64(ticks_per_second)).to_fixed(1)} s" }
+pub fn in_seconds(ticks: Int, places: Size = 1) -> Text {
+  "{(F64(ticks) / F64(ticks_per_second)).to_fixed(places)} s"
+}
 
 // Each lane of the record has its name, and how long its latest pulse took from the skin.
 pub view LaneLabels() {
@@ -21,4 +26,26 @@ pub view LaneLabels() {
       </li>
     }
   </ul>
+}
+
+// Says what's under the pointer.
+pub view Readout() {
+  world = session.world
+  at = world.hand.at else return
+  words = describe(world.nerves, at) else return
+  in_window = session.camera.to_window(at)
+
+  if world.rubbing() is none {
+    <p class="readout" style.left="{in_window.x}px" style.top="{in_window.y}px">{words}</p>
+  }
+}
+
+fn describe(nerves: Nerves, at: Vec2) -> Text? {
+  if tools.junction_at(nerves, at) is some(j) {
+    needed = nerves.network.junctions[j].threshold.with_noun("pulse", "pulses")
+    return "Fires on {needed} in {in_seconds(window, places: 2)}"
+  }
+
+  link = nerves.network.links[try tools.link_at(nerves, at)]
+  "{in_seconds(link.fiber.travel_ticks(), places: 2)} from end to end"
 }

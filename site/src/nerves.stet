@@ -73,6 +73,11 @@ pub fn Nerves.add_fiber(
   }
 }
 
+// `link` is a place in the network's list of links.
+pub fn Nerves.paint(edit self, link: Size, segment: Size, is_insulated: Bool) {
+  @network.paint(link, segment, is_insulated)
+}
+
 // `touched` has the ids of the links whose endings are stirred.
 pub fn Nerves.tick(edit self, touched: [Int]) {
   @network.tick(touched)

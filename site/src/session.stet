@@ -2,6 +2,7 @@
 import shading { Vec2, vec2 }
 import ./camera { Camera }
 import ./nerves { ticks_per_second }
+import ./tools { Tool }
 import ./world { World }
 
 // A finger slips by a few pixels even in a tap.
@@ -27,6 +28,8 @@ pub fn advance(seconds: F64) {
     @unspent_ticks -= 1.0
   }
 }
+
+pub fn choose(tool: Tool) { @world.choose(tool) }
 
 pub fn toggle_rain() { @world.toggle_rain() }
 

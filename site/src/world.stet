@@ -6,6 +6,7 @@ import ./nerves { Nerves, ticks_per_second }
 import ./rain { Rain }
 import ./record { Record }
 import ./skin { Contact }
+import ./tools { Tool }
 
 const ripple_ticks = 120
 
@@ -20,6 +21,7 @@ pub type World {
   pub readonly nerves: Nerves,
   pub readonly record: Record = Record(),
   pub readonly hand: Hand = Hand {},
+  pub readonly tool: Tool = :touch,
   pub readonly ripples: List<Ripple> = [],
   pub readonly rain: Rain = Rain(),
   pub readonly is_raining: Bool,
@@ -40,7 +42,7 @@ pub fn World.tick(edit self) {
   if @hand.press is not none { @dry_until = @now() + dry_ticks }
   if @is_raining and @now() >= @dry_until { @rain.fall(@nerves) }
   for contact in @rain.land(@now()) { @touch(contact) }
-  if @hand.rubbing(@now()) is some(at) { @contacts.push(Contact { at, is_bump: false }) }
+  if @rubbing() is some(at) { @contacts.push(Contact { at, is_bump: false }) }
   @nerves.tick(skin.stirred(@nerves, @contacts))
   @contacts.clear()
 
@@ -53,16 +55,26 @@ pub fn World.toggle_rain(edit self) { (@is_raining, @dry_until) = (not @is_raini
 
 // ## The pointer
 
-pub fn World.point(edit self, at: Vec2) { @hand.move(at) }
+pub fn World.choose(edit self, tool: Tool) { (@tool, @hand.press) = (tool, none) }
+
+pub fn World.rubbing(self) -> Vec2? {
+  if @tool == :touch { @hand.held_at(@now()) } else { none }
+}
+
+pub fn World.point(edit self, at: Vec2) {
+  from = @hand.move(at) else return
+  if @tool is :insulate | :strip { tools.brush(edit @nerves, from, at, @tool == :insulate) }
+}
 
 pub fn World.press(edit self, at: Vec2, slop: F32) {
-  @hand = Hand { at, press: Press { from: at, since: @now(), slop } }
+  @hand = Hand { at, press: Press { trail: [at], since: @now(), slop } }
   @dry_until = @now() + dry_ticks
 }
 
+// A tap bumps the skin even with a brush in hand, so that it's quick to try what's been painted.
 pub fn World.release(edit self) {
   press = @hand.press.take() else return
-  if press.is_tap(@now()) { @touch(Contact { at: press.from, is_bump: true }) }
+  if press.is_tap(@now()) { @touch(Contact { at: press.trail[0], is_bump: true }) }
 }
 
 // The pointer has gone, and whatever it was doing is dropped.

@@ -1,5 +1,6 @@
 import shading { Vec2, vec2 }
 import ./anatomy { knee, numb_hand, shin, toe, wrist }
+import ./curve
 import ./nerves { ticks_per_second }
 import ./rules/network { Sense }
 
@@ -122,4 +123,33 @@ test "the rain holds off after a press, and then comes back" {
   expect world.nerves.network.launched == 0
   run(edit world, 3 * ticks_per_second)
   expect world.nerves.network.launched > 0
+}
+
+fn drag(edit world: World, tool: Tool, through: [(Int, Int)]) {
+  world.choose(tool)
+  trail = curve.points(through)
+  world.press(trail[0], 7)
+  for at in trail { world.point(at) }
+  world.release()
+}
+
+test "insulating just enough of the knee's longer fibers makes a chord" {
+  var world = World()
+  drag(edit world, :insulate, [(1300, 625), (1200, 625)])
+  drag(edit world, :insulate, [
+    (1410, 666), (1484, 812), (1464, 818), (1384, 706), (1330, 670), (1290, 668),
+  ])
+  expect world.nerves.network.launched == 0
+
+  drag(edit world, :insulate, [(1376, 624)])
+  run(edit world, 400)
+  expect first_felt(world, :chord) is not none
+}
+
+test "stripping the touch fibers makes a bump late" {
+  var world = World()
+  drag(edit world, :strip, [(290, 782), (440, 756), (610, 742), (780, 708)])
+  bump(edit world, toe)
+  run(edit world, 840)
+  expect first_felt(world, :touch) is some(touch) and touch > 2.0
 }

@@ -1,9 +1,10 @@
 // What shows where the skin is touched.
 import shading { exp, rgb, smoothstep }
 import ../skin
+import ../tools
 import ../world { World }
 import ./lights { Glow, Ring, spot }
-import ./palette { color_of }
+import ./palette { color_of, pearl }
 
 const bump_color = rgb(1, 0.8, 0.7)
 
@@ -26,7 +27,11 @@ pub fn add_lights(edit glows: List<Glow>, edit rings: List<Ring>, world: World) 
     }
   }
 
-  if world.hand.rubbing(world.now()) is some(at) {
+  if world.rubbing() is some(at) {
     rings.push(Ring { at, radius: skin.reach, color: color_of(:touch) * 0.5 })
+  }
+
+  if world.hand.at is some(at) and world.tool is :insulate | :strip {
+    rings.push(Ring { at, radius: tools.brush_radius, color: pearl })
   }
 }

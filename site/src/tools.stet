@@ -1,0 +1,42 @@
+// What the learner's tools do to the nerves.
+import shading { Vec2 }
+import ./curve
+import ./nerves { Nerves }
+
+pub table Tool | label: Str | key: Str | tip: Str {
+  touch        | "Touch"    | "t"      | "Tap to bump the skin, or drag to rub it"
+  insulate     | "Insulate" | "i"      | "Brush a fiber to make it five times as quick"
+  strip        | "Strip"    | "s"      | "Brush the insulation off a fiber"
+}
+
+pub const brush_radius = 13
+
+// Paints every segment whose middle the brush passes over on its way from one place to another.
+pub fn brush(edit nerves: Nerves, from: Vec2, to: Vec2, is_insulated: Bool) {
+  for link in 0..nerves.network.links.size {
+    path = copy nerves.route(nerves.network.links[link]).path
+    for k in 1..path.size {
+      if curve.distance_to_line(path[k - 1].mix(path[k], 0.5), from, to) < brush_radius {
+        nerves.paint(link, k - 1, is_insulated)
+      }
+    }
+  }
+}
+
+// The place in the network's list of the nearest link, if one is under the pointer.
+pub fn link_at(nerves: Nerves, at: Vec2) -> Size? {
+  var nearest: Size? = none, least: F32 = brush_radius
+  for k, link in nerves.network.links {
+    if link.is_cut { continue }
+    distance = curve.distance_to(nerves.route(link).path, at)
+    if distance < least { (nearest, least) = (k, distance) }
+  }
+
+  nearest
+}
+
+const junction_reach = 20
+
+pub fn junction_at(nerves: Nerves, at: Vec2) -> Size? {
+  nerves.sites.find_where(site => (site.at - at).length() < junction_reach)
+}

@@ -1,0 +1,29 @@
+import shading { vec2 }
+import ./curve { points }
+
+// Two level fibers, each of 20 segments, at y = 0 and y = 40.
+fn two_fibers() -> Nerves {
+  var nerves = Nerves()
+  nerves.add_fiber(:skin, :brain(:touch), points([(0, 0), (200, 0)]), :touch)
+  nerves.add_fiber(:skin, :brain(:ache), points([(0, 40), (200, 40)]), :ache)
+  nerves
+}
+
+fn travel_times(nerves: Nerves) -> List<Int> {
+  nerves.network.links.map(link => link.fiber.travel_ticks())
+}
+
+test "the brush paints all that it passes over, however fast it moves, and nothing else" {
+  var nerves = two_fibers()
+  brush(edit nerves, vec2(60, 2), vec2(140, 2), true)
+  expect travel_times(nerves) == [60, 100]
+  expect nerves.network.links[0].fiber.insulation.find(true) == 5
+
+  brush(edit nerves, vec2(100, -50), vec2(100, 90), false)
+  expect travel_times(nerves) == [68, 100]
+}
+
+test "the pointer finds the nearest fiber, if there's one close by" {
+  expect link_at(two_fibers(), vec2(90, 32)) == 1
+  expect link_at(two_fibers(), vec2(90, 20)) is none
+}
