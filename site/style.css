@@ -27,7 +27,7 @@ canvas { position: fixed; inset: 0; width: 100%; height: 100%; touch-action: non
 button { font: inherit; color: inherit; background: none; border: 0; cursor: pointer; }
 :focus-visible { outline: 2px solid var(--touch); outline-offset: 1px; }
 
-.toolbar > div, .floating-panel {
+.toolbar > div, .floating-panel, .toast {
   color: var(--ink);
   background: rgb(10 13 36 / 0.82);
   border: 1px solid rgb(140 160 255 / 0.2);
@@ -35,6 +35,8 @@ button { font: inherit; color: inherit; background: none; border: 0; cursor: poi
 }
 
 .floating-panel { padding: 6px 12px; font-size: 13px; }
+.toasts { --toasts-inset: auto 16px 90px auto; border: 0; background: none; }
+.toast { display: flex; gap: 12px; margin-top: 6px; padding: 10px 16px; }
 
 .toolbar {
   position: fixed;

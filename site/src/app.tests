@@ -145,3 +145,23 @@ test "the brush thickens a fiber with beads, and the readout shows that it's qui
 fn light_across(tab: BrowserTab, y: F64) -> Int {
   List.filled_by(8, k => color_at(tab, 1432.0 + F64(k) * 2.0, y).r).sum()
 }
+
+test "a fiber can be drawn in the sky, where it grows a junction, and cut again" {
+  set_time_limit(5m)
+  tab = open_world()
+  tab.click("Blocker")
+  drag(tab, [(1300, 100), (1500, 100)])
+  expect tab.is_visible("A blocker has to end on the junction that it holds shut.")
+
+  tab.click("Fiber")
+  drag(tab, [(1300, 100), (1500, 100)])
+  look(tab)
+  expect brightest(tab, (1400, 96), (1400, 104)).r > 110
+  expect brightest(tab, (1500, 84), (1500, 92)).r > 150
+
+  tab.click("Cut")
+  tap(tab, 1400, 100)
+  look(tab)
+  expect brightest(tab, (1400, 96), (1400, 104)).r < 50
+  expect brightest(tab, (1500, 84), (1500, 92)).r < 50
+}

@@ -1,6 +1,7 @@
 // The toolbar, and its keys.
 import icons { Icon }
 import widgets/shortcuts
+import widgets/toasts
 import widgets/tooltips
 import ./session
 import ./tools { Tool }
@@ -32,6 +33,7 @@ pub view Toolbar() {
     <Settings/>
   </div>
   <tooltips.Tooltips/>
+  <toasts.ToastList/>
 }
 
 view ToolIcon(tool: Tool) {
@@ -39,6 +41,10 @@ view ToolIcon(tool: Tool) {
     :touch => <Icon name={icons.pointer}/>
     :insulate => <Icon name={icons.paintbrush}/>
     :strip => <Icon name={icons.eraser}/>
+    :fiber => <Icon name={icons.spline}/>
+    :blocker => <Icon name={icons.ban}/>
+    :tune => <Icon name={icons.circle_dashed}/>
+    :cut => <Icon name={icons.scissors}/>
   }
 }
 
@@ -59,6 +65,10 @@ view Settings() {
     >
       <Icon name={icons.snail}/>
       <span>"Slow"</span>
+    </button>
+    <button data-tip="Put the nerves back as they were" on.click={session.start_over()}>
+      <Icon name={icons.rotate_ccw}/>
+      <span>"Reset"</span>
     </button>
   </div>
 }

@@ -2,7 +2,7 @@
 import shading { Vec2, vec2 }
 import ./curve
 import ./rules/fiber { Fiber, steps_per_segment }
-import ./rules/junction { Threshold }
+import ./rules/junction { Threshold, window }
 import ./rules/network { Link, Network, Sense, Source, Target }
 
 pub const ticks_per_second = 120
@@ -56,6 +56,30 @@ pub fn Nerves.add_junction(edit self, site: Site, threshold: Threshold, rest: Si
   @network.add_junction(threshold, rest)
 }
 
+// A junction that has lost all of its fibers is out of sight, until its place is used again.
+pub fn Nerves.is_wired(self, j: Size) -> Bool {
+  @network.links.any(
+    link => link.source == :junction(j) or link.target == :excite(j) or link.target == :block(j)
+  )
+}
+
+// A learner's junction rests for a whole window, so it passes on one pulse as one.
+pub fn Nerves.grow_junction(edit self, at: Vec2) -> Size {
+  site = Site { at, kind: :drawn }
+  for j in 0..@sites.size {
+    if @is_wired(j) { continue }
+    @sites[j] = site
+    @network.renew_junction(j, 1, window)
+    return j
+  }
+
+  @add_junction(site, 1, window)
+}
+
+pub fn Nerves.set_threshold(edit self, j: Size, threshold: Threshold) {
+  @network.set_threshold(j, threshold)
+}
+
 pub fn Nerves.add_fiber(
   edit self,
   source: Source,
@@ -73,13 +97,21 @@ pub fn Nerves.add_fiber(
   }
 }
 
-// `link` is a place in the network's list of links.
+// `link` is a place in the network's list of links, here and in `cut`.
 pub fn Nerves.paint(edit self, link: Size, segment: Size, is_insulated: Bool) {
   @network.paint(link, segment, is_insulated)
 }
 
+pub fn Nerves.cut(edit self, link: Size) { @network.cut(link) }
+
 // `touched` has the ids of the links whose endings are stirred.
 pub fn Nerves.tick(edit self, touched: [Int]) {
+  @network.sweep()
+  if @routes.size > @network.links.size {
+    ids = Set.of(@network.links.map(link => link.id))
+    @routes.retain((id, _) => ids.has(id))
+  }
+
   @network.tick(touched)
   for link in @network.links {
     if link.fiber.pulses.is_empty() and link.fiber.delivered is none { continue }

@@ -1,5 +1,6 @@
 // The page's state: the world, the camera that shows it, and the clock that moves it.
 import shading { Vec2, vec2 }
+import widgets/toasts
 import ./camera { Camera }
 import ./nerves { ticks_per_second }
 import ./tools { Tool }
@@ -29,6 +30,8 @@ pub fn advance(seconds: F64) {
   }
 }
 
+pub fn start_over() { @world = World(is_raining: @world.is_raining) }
+
 pub fn choose(tool: Tool) { @world.choose(tool) }
 
 pub fn toggle_rain() { @world.toggle_rain() }
@@ -43,6 +46,8 @@ pub fn press(event: PointerEvent) {
 
 pub fn move(event: PointerEvent) { @world.point(place_of(event)) }
 
-pub fn release() { @world.release() }
+pub fn release() {
+  @world.release() catch refusal { toasts.show(refusal.message) }
+}
 
 pub fn leave() { @world.leave() }

@@ -1,12 +1,17 @@
 // What the learner's tools do to the nerves.
 import shading { Vec2 }
 import ./curve
-import ./nerves { Nerves }
+import ./nerves { Nerves, segment_length }
+import ./rules/junction { max_threshold }
 
 pub table Tool | label: Str | key: Str | tip: Str {
   touch        | "Touch"    | "t"      | "Tap to bump the skin, or drag to rub it"
   insulate     | "Insulate" | "i"      | "Brush a fiber to make it five times as quick"
   strip        | "Strip"    | "s"      | "Brush the insulation off a fiber"
+  fiber        | "Fiber"    | "f"      | "Draw a fiber from the skin or a junction"
+  blocker      | "Blocker"  | "b"      | "Draw a fiber whose pulses hold a junction shut"
+  tune         | "Tune"     | "u"      | "Tap a junction to change how many pulses it needs"
+  cut          | "Cut"      | "c"      | "Tap a fiber, or slice across several, to remove them"
 }
 
 pub const brush_radius = 13
@@ -35,8 +40,28 @@ pub fn link_at(nerves: Nerves, at: Vec2) -> Size? {
   nearest
 }
 
-const junction_reach = 20
+const junction_reach = 24
 
 pub fn junction_at(nerves: Nerves, at: Vec2) -> Size? {
-  nerves.sites.find_where(site => (site.at - at).length() < junction_reach)
+  for j, site in nerves.sites {
+    if (site.at - at).length() < junction_reach and nerves.is_wired(j) { return j }
+  }
+
+  none
+}
+
+// Each tap asks for one more pulse, until it goes round to one again.
+pub fn tune(edit nerves: Nerves, at: Vec2) {
+  j = junction_at(nerves, at) else return
+  nerves.set_threshold(j, nerves.network.junctions[j].threshold % max_threshold + 1)
+}
+
+// Cuts every fiber that a line crosses.
+pub fn slice(edit nerves: Nerves, from: Vec2, to: Vec2) {
+  for k in 0..nerves.network.links.size {
+    path = nerves.route(nerves.network.links[k]).path
+    if path.any(point => curve.distance_to_line(point, from, to) < segment_length * 0.6) {
+      nerves.cut(k)
+    }
+  }
 }

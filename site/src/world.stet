@@ -5,6 +5,7 @@ import ./hand { Hand, Press }
 import ./nerves { Nerves, ticks_per_second }
 import ./rain { Rain }
 import ./record { Record }
+import ./sketch
 import ./skin { Contact }
 import ./tools { Tool }
 
@@ -64,6 +65,7 @@ pub fn World.rubbing(self) -> Vec2? {
 pub fn World.point(edit self, at: Vec2) {
   from = @hand.move(at) else return
   if @tool is :insulate | :strip { tools.brush(edit @nerves, from, at, @tool == :insulate) }
+  if @tool == :cut { tools.slice(edit @nerves, from, at) }
 }
 
 pub fn World.press(edit self, at: Vec2, slop: F32) {
@@ -71,10 +73,24 @@ pub fn World.press(edit self, at: Vec2, slop: F32) {
   @dry_until = @now() + dry_ticks
 }
 
-// A tap bumps the skin even with a brush in hand, so that it's quick to try what's been painted.
+// This fails with a sketch.Refusal if the pointer has drawn a fiber that can't be added.
 pub fn World.release(edit self) {
   press = @hand.press.take() else return
-  if press.is_tap(@now()) { @touch(Contact { at: press.trail[0], is_bump: true }) }
+  if press.trail.size > 1 {
+    if @tool is :fiber | :blocker {
+      sketch.add_fiber(edit @nerves, press.trail, @tool == :blocker)
+    }
+
+    return
+  }
+
+  // A tap bumps the skin with most tools in hand, so that it's quick to try what's been made.
+  at = press.trail[0]
+  match @tool {
+    :tune => tools.tune(edit @nerves, at)
+    :cut => if tools.link_at(@nerves, at) is some(link) { @nerves.cut(link) }
+    else => if press.is_tap(@now()) { @touch(Contact { at, is_bump: true }) }
+  }
 }
 
 // The pointer has gone, and whatever it was doing is dropped.

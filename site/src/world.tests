@@ -153,3 +153,53 @@ test "stripping the touch fibers makes a bump late" {
   run(edit world, 840)
   expect first_felt(world, :touch) is some(touch) and touch > 2.0
 }
+
+test "a tuned gate needs more ache than one bump gives" {
+  var world = World()
+  for _ in 0..4 { drag(edit world, :tune, [(914, 586)]) }
+  bump(edit world, toe)
+  run(edit world, 840)
+  expect first_felt(world, :ache) is none
+
+  drag(edit world, :tune, [(914, 586)])
+  bump(edit world, toe)
+  run(edit world, 840)
+  expect first_felt(world, :ache) is not none
+}
+
+test "an ache that's on its way outlives the cutting of its fibers, but no other follows" {
+  var world = World()
+  bump(edit world, toe)
+  run(edit world, 60)
+  drag(edit world, :cut, [(700, 650), (700, 706)])
+  run(edit world, 780)
+  expect first_felt(world, :ache) is not none
+
+  run(edit world, 1800)
+  bump(edit world, toe)
+  run(edit world, 840)
+  expect first_felt(world, :touch) is not none and first_felt(world, :ache) is none
+}
+
+// These are in fifties of the world's units, so that strokes often meet the nerves and each other.
+type Column = Int where 16 <= it <= 24
+type Row = Int where 2 <= it <= 14
+type Trail = List<(Column, Row)> where 1 <= it.size <= 4
+type Strokes = List<(Tool, Trail)> where it.size <= 8
+
+test "whatever the learner does, each pulse is counted and each fiber has its route" (
+  strokes: Strokes,
+) {
+  var world = World()
+  for (tool, trail) in strokes {
+    drag(edit world, tool, trail.map(((x, y)) => (x * 50, y * 50))) catch _ {}
+    bump(edit world, curve.points([(trail[0].0 * 50, trail[0].1 * 50)])[0])
+    run(edit world, 25)
+  }
+
+  network = world.nerves.network
+  expect network.launched == network.arrived + network.traveling()
+  expect network.links.all(
+    link => world.nerves.route(link).path.size == link.fiber.insulation.size + 1
+  )
+}

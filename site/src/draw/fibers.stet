@@ -16,7 +16,7 @@ pub fn segments(nerves: Nerves) -> List<Segment> {
   now = nerves.network.now
   for link in nerves.network.links {
     route = nerves.route(link)
-    color = color_of(route.kind)
+    color = color_of(route.kind) * (if link.is_cut { 0.2 } else { 1 })
     for k, is_insulated in link.fiber.insulation {
       ages = (F32(now - route.lit_at[k]), F32(now - route.lit_at[k + 1]))
       all.push(Segment { from: route.path[k], to: route.path[k + 1], ages, color, is_insulated })

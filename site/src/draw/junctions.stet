@@ -12,17 +12,20 @@ const radius: F32 = 13
 pub data Dial { at: Vec2, color: Rgb, threshold: F32, charge: F32, shut: F32, flash: F32 }
 
 pub fn dials(nerves: Nerves) -> List<Dial> {
-  List.filled_by(nerves.sites.size, j => {
-    (site, junction) = (nerves.sites[j], nerves.network.junctions[j])
-    Dial {
-      at: site.at,
-      color: color_of(site.kind),
+  var all = List<Dial>()
+  for j, junction in nerves.network.junctions {
+    if not nerves.is_wired(j) { continue }
+    all.push(Dial {
+      at: nerves.sites[j].at,
+      color: color_of(nerves.sites[j].kind),
       threshold: F32(junction.threshold),
       charge: F32(junction.exciting() - junction.blocking()),
       shut: F32(junction.blocking()),
       flash: junction.last_fired.map(ago => exp(F32(ago) / -12)) else 0,
-    }
-  })
+    })
+  }
+
+  all
 }
 
 pub fn Dial.add_lights(self, edit glows: List<Glow>, edit rings: List<Ring>) {

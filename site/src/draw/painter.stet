@@ -84,7 +84,8 @@ fn draw_lights(edit pass: g.RenderPass, world: World, pixel: F32) {
   var glows = List<Glow>(), rings = List<Ring>()
   pulses.add_glows(edit glows, world.nerves)
   for dial in junctions.dials(world.nerves) { dial.add_lights(edit glows, edit rings) }
-  touches.add_lights(edit glows, edit rings, world)
+  touches.add_ripples(edit glows, edit rings, world)
+  touches.add_tool(edit glows, edit rings, world)
   weather.add_glows(edit glows, world.rain, world.now())
   sparks.add_from_fibers(edit glows, world.nerves)
   sparks.add_from_brain(edit glows, world.record, world.now())

@@ -1,5 +1,5 @@
-// What shows where the skin is touched.
-import shading { exp, rgb, smoothstep }
+// What shows where the skin is touched, and where the pointer is.
+import shading { Rgb, Vec2, exp, rgb, smoothstep }
 import ../skin
 import ../tools
 import ../world { World }
@@ -8,7 +8,7 @@ import ./palette { color_of, pearl }
 
 const bump_color = rgb(1, 0.8, 0.7)
 
-pub fn add_lights(edit glows: List<Glow>, edit rings: List<Ring>, world: World) {
+pub fn add_ripples(edit glows: List<Glow>, edit rings: List<Ring>, world: World) {
   for ripple in world.ripples {
     (at, age) = (ripple.contact.at, F32(world.now() - ripple.tick))
     spread = 1 - exp(-age / 22)
@@ -26,12 +26,34 @@ pub fn add_lights(edit glows: List<Glow>, edit rings: List<Ring>, world: World) 
       rings.push(Ring { at, radius: 2 + spread * 24, color: color_of(:touch) * fade })
     }
   }
+}
 
-  if world.rubbing() is some(at) {
-    rings.push(Ring { at, radius: skin.reach, color: color_of(:touch) * 0.5 })
+// What the tool in hand is doing, or is about to do.
+pub fn add_tool(edit glows: List<Glow>, edit rings: List<Ring>, world: World) {
+  at = world.hand.at else return
+  match world.tool {
+    :touch => if world.rubbing() is not none {
+      rings.push(Ring { at, radius: skin.reach, color: color_of(:touch) * 0.5 })
+    }
+    :insulate | :strip => rings.push(Ring { at, radius: tools.brush_radius, color: pearl })
+    :fiber | :blocker | :tune => {
+      color = color_of(if world.tool == :blocker { :blocker } else { :drawn })
+      if world.tool != :tune and world.hand.press is some(press) {
+        add_line(edit glows, press.trail, color)
+      }
+
+      if tools.junction_at(world.nerves, at) is some(j) {
+        rings.push(Ring { at: world.nerves.sites[j].at, radius: 22, color })
+      }
+    }
+    :cut => if tools.link_at(world.nerves, at) is some(k) {
+      add_line(edit glows, world.nerves.route(world.nerves.network.links[k]).path, pearl)
+    }
   }
+}
 
-  if world.hand.at is some(at) and world.tool is :insulate | :strip {
-    rings.push(Ring { at, radius: tools.brush_radius, color: pearl })
+fn add_line(edit glows: List<Glow>, line: [Vec2], color: Rgb) {
+  for k in 1..line.size {
+    glows.push(Glow { from: line[k - 1], to: line[k], radius: 1.3, color })
   }
 }

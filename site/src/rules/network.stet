@@ -49,6 +49,11 @@ pub fn Network.add_junction(edit self, threshold: Threshold, rest: Size) -> Size
   @junctions.size - 1
 }
 
+// Puts a fresh junction in the place of one that's no longer wanted.
+pub fn Network.renew_junction(edit self, junction: Size, threshold: Threshold, rest: Size) {
+  @junctions[junction] = Junction(threshold, rest)
+}
+
 // Returns the new link's id. The link goes at the end of `links`.
 pub fn Network.add_link(edit self, source: Source, target: Target, segments: Size) -> Int {
   require segments > 0

@@ -1,0 +1,38 @@
+import ./anatomy
+import ./curve { points }
+
+fn draw(edit nerves: Nerves, trail: [(Int, Int)], is_blocker: Bool = false) -> (Source, Target) {
+  add_fiber(edit nerves, points(trail), is_blocker)
+  link = nerves.network.links[nerves.network.links.size - 1]
+  (link.source, link.target)
+}
+
+test "a fiber's ends find the junctions and the areas of the brain that they're near" {
+  var nerves = Nerves()
+  expect draw(edit nerves, [(0, 0), (100, 0)]) == (:skin, :excite(0))
+  expect draw(edit nerves, [(110, 5), (300, 0)]) == (:junction(0), :excite(1))
+  expect draw(edit nerves, [(300, 0), (105, 0)], is_blocker: true) == (:junction(1), :block(0))
+  expect draw(edit nerves, [(300, 0), (400, 50), (300, 10)]) == (:junction(1), :excite(1))
+  expect draw(edit nerves, [(300, 0), (990, 160)]) == (:junction(1), :brain(:ache))
+  expect nerves.route(nerves.network.links[1]).path[0] == nerves.sites[0].at
+}
+
+test "a fiber that's refused leaves nothing behind" {
+  var nerves = Nerves()
+  expect draw(edit nerves, [(0, 0)]) fails Refusal.too_short
+  expect draw(edit nerves, [(0, 0), (2401, 0)]) fails Refusal.too_long
+  expect draw(edit nerves, [(0, 0), (100, 0)], is_blocker: true) fails Refusal.nothing_to_block
+  expect nerves.network.links.is_empty() and nerves.sites.is_empty()
+
+  for _ in 0..200 { _ = draw(edit nerves, [(0, 0), (100, 0)]) }
+  expect draw(edit nerves, [(0, 0), (100, 0)]) fails Refusal.too_many
+}
+
+test "a junction goes with its last fiber, and its place is used again" {
+  var nerves = anatomy.grow()
+  (_, target) = draw(edit nerves, [(0, 0), (100, 0)])
+  nerves.cut(nerves.network.links.size - 1)
+  nerves.tick([])
+  expect junction_at(nerves, points([(100, 0)])[0]) is none
+  expect draw(edit nerves, [(0, 0), (0, 300)]) == (:skin, target)
+}
