@@ -30,7 +30,7 @@ pub fn advance(seconds: F64) {
   }
 }
 
-pub fn start_over() { @world = World(is_raining: @world.is_raining) }
+pub fn start_over() { @world.start_over() }
 
 pub fn choose(tool: Tool) { @world.choose(tool) }
 

@@ -1,6 +1,7 @@
 // Everything that moves, a tick at a time. None of it needs a GPU or a page.
 import shading { Vec2 }
 import ./anatomy
+import ./course { Course }
 import ./hand { Hand, Press }
 import ./nerves { Nerves, ticks_per_second }
 import ./rain { Rain }
@@ -21,6 +22,7 @@ pub data Ripple { contact: Contact, tick: Int }
 pub type World {
   pub readonly nerves: Nerves,
   pub readonly record: Record = Record(),
+  pub readonly course: Course = Course(),
   pub readonly hand: Hand = Hand {},
   pub readonly tool: Tool = :touch,
   pub readonly ripples: List<Ripple> = [],
@@ -31,6 +33,17 @@ pub type World {
 }
 
 pub fn World.new(is_raining: Bool = false) -> World { World { nerves: anatomy.grow(), is_raining } }
+
+// The nerves go back to how they began, but the learner keeps the lessons that have been met.
+pub fn World.start_over(edit self) {
+  self = World {
+    nerves: anatomy.grow(),
+    course: Course(met: @course.met),
+    tool: @tool,
+    is_raining: @is_raining,
+    dry_until: dry_ticks,
+  }
+}
 
 pub fn World.now(self) -> Int { @nerves.network.now }
 
@@ -43,12 +56,17 @@ pub fn World.tick(edit self) {
   if @hand.press is not none { @dry_until = @now() + dry_ticks }
   if @is_raining and @now() >= @dry_until { @rain.fall(@nerves) }
   for contact in @rain.land(@now()) { @touch(contact) }
-  if @rubbing() is some(at) { @contacts.push(Contact { at, is_bump: false }) }
+  if @rubbing() is some(at) {
+    @contacts.push(Contact { at, is_bump: false })
+    @course.note_rub(at, @now())
+  }
+
   @nerves.tick(skin.stirred(@nerves, @contacts))
   @contacts.clear()
 
-  now = @now()
-  @record.add(record.arrivals(@nerves.network), now)
+  (now, arrived) = (@now(), record.arrivals(@nerves.network))
+  @record.add(arrived, now)
+  @course.watch(@nerves, arrived)
   @ripples.retain(ripple => now - ripple.tick < ripple_ticks)
 }
 
@@ -89,7 +107,10 @@ pub fn World.release(edit self) {
   match @tool {
     :tune => tools.tune(edit @nerves, at)
     :cut => if tools.link_at(@nerves, at) is some(link) { @nerves.cut(link) }
-    else => if press.is_tap(@now()) { @touch(Contact { at, is_bump: true }) }
+    else => if press.is_tap(@now()) {
+      @touch(Contact { at, is_bump: true })
+      @course.note_bump(at, @now() + 1)
+    }
   }
 }
 

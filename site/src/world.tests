@@ -2,11 +2,8 @@ import shading { Vec2, vec2 }
 import ./anatomy { knee, numb_hand, shin, toe, wrist }
 import ./curve
 import ./nerves { ticks_per_second }
+import ./playing { drag, run }
 import ./rules/network { Sense }
-
-fn run(edit world: World, ticks: Int) {
-  for _ in 0..ticks { world.tick() }
-}
 
 fn bump(edit world: World, at: Vec2) { world.touch(Contact { at, is_bump: true }) }
 
@@ -123,14 +120,6 @@ test "the rain holds off after a press, and then comes back" {
   expect world.nerves.network.launched == 0
   run(edit world, 3 * ticks_per_second)
   expect world.nerves.network.launched > 0
-}
-
-fn drag(edit world: World, tool: Tool, through: [(Int, Int)]) {
-  world.choose(tool)
-  trail = curve.points(through)
-  world.press(trail[0], 7)
-  for at in trail { world.point(at) }
-  world.release()
 }
 
 test "insulating just enough of the knee's longer fibers makes a chord" {

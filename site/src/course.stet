@@ -1,0 +1,104 @@
+// Watches what the learner does, and says which lessons have been met.
+import shading { Vec2 }
+import ./anatomy { knee, numb_hand, toe, wrist }
+import ./nerves { Nerves, ticks_per_second }
+import ./record { Mark }
+import ./rules/junction { window }
+import ./rules/network { Sense }
+
+pub type Lesson = stub | rub | hurry | chord | stroke | wake | echo
+
+// The learner's latest bump, and what has come of it. `delays` has how long each sense took to
+// begin, and `last_seen` is the latest tick at which any of its pulses was traveling.
+type Trial {
+  at: Vec2,
+  origin: Int,
+  last_seen: Int,
+  delays: Map<Sense, Int> = Map(),
+  met_shut_gate: Bool = false,
+}
+
+fn Trial.is_near(self, place: Vec2) -> Bool { (@at - place).length() < 100 }
+
+// `last_rub` is where and when the learner last rubbed the skin.
+pub type Course {
+  pub readonly met: Set<Lesson> = Set(),
+  trial: Trial? = none,
+  last_rub: (Vec2, Int)? = none,
+}
+
+pub fn Course.new(met: Set<Lesson> = Set()) -> Course { Course { met } }
+
+pub fn Course.note_bump(edit self, at: Vec2, origin: Int) {
+  @trial = Trial { at, origin, last_seen: origin }
+}
+
+pub fn Course.note_rub(edit self, at: Vec2, tick: Int) { @last_rub = (at, tick) }
+
+// Call this after each tick, with the pulses that reached the brain in it.
+pub fn Course.watch(edit self, nerves: Nerves, arrived: [Mark]) {
+  if edit @trial is some(trial) { trial.follow(nerves, arrived) }
+  for lesson in Lesson.all {
+    if not @met.has(lesson) and @is_met(lesson, nerves, arrived) { @met.add(lesson) }
+  }
+}
+
+fn Trial.follow(edit self, nerves: Nerves, arrived: [Mark]) {
+  for mark in arrived {
+    if mark.origin == @origin and not @delays.has(mark.sense) { @delays[mark.sense] = mark.delay() }
+  }
+
+  network = nerves.network
+  for link in network.links {
+    if link.fiber.pulses.any(pulse => pulse.origin == @origin) { @last_seen = network.now }
+    if link.fiber.delivered?.origin == @origin and link.target is :excite(j) {
+      if nerves.sites[j].kind == :ache and network.junctions[j].blocking() > 0 {
+        @met_shut_gate = true
+      }
+    }
+  }
+}
+
+fn Course.is_met(self, lesson: Lesson, nerves: Nerves, arrived: [Mark]) -> Bool {
+  match lesson {
+    :stub => @delay(toe, :ache) is not none
+    :rub => @was_soothed(nerves.network.now)
+    :hurry => @delay(toe, :ache) is some(ticks) and ticks < 3 * ticks_per_second
+    :chord => arrived.any(mark => mark.sense == :chord)
+      and @delay(knee, :chord) is not none
+      and is_dead_heat(knee_times(nerves))
+    :stroke => arrived.any(mark => mark.sense == :stroke and @was_on_arm_at(mark.origin))
+    :wake => Sense.all.any(sense => @delay(numb_hand, sense) is not none)
+    :echo => arrived.any(mark => mark.delay() >= 10 * ticks_per_second)
+  }
+}
+
+// How long the latest bump took to be felt in a sense, if it was near this place.
+fn Course.delay(self, place: Vec2, sense: Sense) -> Int? {
+  if @trial is some(trial) and trial.is_near(place) { trial.delays.get(sense) } else { none }
+}
+
+// An ache can still get through for a window after it arrives, so this waits for that to pass.
+fn Course.was_soothed(self, now: Int) -> Bool {
+  if @trial is some(trial) and @last_rub is some((_, rubbed)) {
+    is_over = now - trial.last_seen > window + 2
+    return is_over and rubbed > trial.origin and trial.met_shut_gate and not trial.delays.has(:ache)
+  }
+
+  false
+}
+
+fn Course.was_on_arm_at(self, tick: Int) -> Bool {
+  @last_rub is some((at, rubbed)) and rubbed + 1 >= tick and (at - wrist).length() < 500
+}
+
+// How long each fiber takes from the knee to its junction.
+pub fn knee_times(nerves: Nerves) -> List<Int> {
+  nerves.network.links
+    .filter(link => link.source is :skin and not link.is_cut and nerves.route(link).kind == :chord)
+    .map(link => link.fiber.travel_ticks())
+}
+
+pub fn is_dead_heat(times: [Int]) -> Bool {
+  times.size == 3 and times.all(a => times.all(b => a - b < window))
+}

@@ -1,0 +1,102 @@
+import shading { vec2 }
+import ./anatomy { shin }
+import ./playing { drag, run }
+import ./world { World }
+
+fn met(world: World) -> List<Lesson> { Lesson.all.filter(lesson => world.course.met.has(lesson)) }
+
+fn tap(edit world: World, at: Vec2) {
+  world.press(at, 7)
+  world.release()
+}
+
+fn rub(edit world: World, from: Vec2, to: Vec2, ticks: Int) {
+  world.press(from, 7)
+  for k in 0..ticks {
+    world.point(from.mix(to, F32(k) / F32(ticks)))
+    world.tick()
+  }
+
+  world.release()
+}
+
+test "the rain meets no lesson for the learner" {
+  var world = World(is_raining: true)
+  run(edit world, 60 * ticks_per_second)
+  expect met(world) == []
+}
+
+test "a rub that stops too soon doesn't soothe the toe, and one that lasts does" {
+  var world = World()
+  tap(edit world, toe)
+  rub(edit world, shin, shin + vec2(60, 0), 240)
+  run(edit world, 600)
+  expect met(world) == [:stub]
+
+  tap(edit world, toe)
+  run(edit world, 100)
+  rub(edit world, shin, shin + vec2(60, 0), 400)
+  run(edit world, 200)
+  expect met(world) == [:stub, :rub]
+}
+
+test "one sweep of the brush up the red fibers hurries the ache" {
+  var world = World()
+  drag(edit world, :insulate, [
+    (160, 788), (290, 764), (440, 724), (610, 706), (770, 660), (900, 598),
+  ])
+  tap(edit world, toe)
+  run(edit world, 400)
+  expect met(world) == [:stub, :hurry]
+}
+
+test "a chord counts only when it comes from a dead heat" {
+  var world = World()
+  for _ in 0..3 { drag(edit world, :tune, [(1076, 622)]) }
+  world.choose(:touch)
+  tap(edit world, knee)
+  run(edit world, 500)
+  expect world.record.latest_delay(:chord) is not none and met(world) == []
+
+  world.start_over()
+  drag(edit world, :insulate, [(1300, 625), (1200, 625)])
+  drag(edit world, :insulate, [
+    (1410, 666), (1484, 812), (1464, 818), (1384, 706), (1330, 670), (1290, 668),
+  ])
+  tap(edit world, knee)
+  run(edit world, 400)
+  expect met(world) == [:chord]
+}
+
+test "a stroke up the arm counts at a range of speeds" {
+  var world = World()
+  rub(edit world, wrist + vec2(30, -14), vec2(1160, 400), each(110, 150, 200))
+  run(edit world, 400)
+  expect met(world) == [:stroke]
+}
+
+test "a fiber wakes the numb hand, and a loop makes it echo until it's blocked" {
+  var world = World()
+  tap(edit world, numb_hand)
+  run(edit world, 400)
+  expect met(world) == []
+
+  drag(edit world, :fiber, [(566, 460), (760, 410), (952, 352)])
+  tap(edit world, numb_hand)
+  run(edit world, 400)
+  expect met(world) == [:wake]
+
+  drag(edit world, :fiber, [(952, 352), (850, 270), (780, 320), (940, 350)])
+  tap(edit world, numb_hand)
+  run(edit world, 1500)
+  expect met(world) == [:wake, :echo]
+
+  drag(edit world, :blocker, [(964, 660), (952, 352)])
+  world.choose(:touch)
+  rub(edit world, shin, shin + vec2(60, 0), 1200)
+  run(edit world, 500)
+  expect world.nerves.network.traveling() == 0
+
+  world.start_over()
+  expect met(world) == [:wake, :echo]
+}
