@@ -77,3 +77,66 @@ button { font: inherit; color: inherit; background: none; border: 0; cursor: poi
   background: rgb(10 13 36 / 0.8);
   pointer-events: none;
 }
+
+/* The guide grows with the picture, so that it keeps to the sky behind the figure. */
+.guide {
+  position: fixed;
+  left: 1.9em;
+  top: calc(50% - min(13.9vw, 23.5vh));
+  box-sizing: border-box;
+  width: 23.5em;
+  font-size: clamp(10px, min(1.04vw, 1.76vh), 20px);
+  pointer-events: none;
+  user-select: none;
+}
+
+.guide summary, .guide button { pointer-events: auto; }
+.guide summary { cursor: pointer; color: var(--muted); }
+.guide h1 { display: inline; font: italic 1.75em/1.2 Georgia, "Liberation Serif", serif; color: var(--ink); }
+.guide h2 { margin: 0; font-size: 1.15em; font-weight: 600; }
+.guide p { margin: 0.35em 0; color: #c3cbee; }
+.guide .done { color: #7f89b5; }
+.guide .moral { color: #ffe9b8; }
+.guide [role="tablist"] { display: flex; gap: 0.45em; margin: 0.7em 0 0.8em; }
+.guide [role="tab"] { padding: 0; border-radius: 50%; }
+
+.guide [role="tab"] span {
+  display: grid;
+  place-items: center;
+  width: 1.9em;
+  height: 1.9em;
+  border: 1px solid rgb(140 160 255 / 0.3);
+  border-radius: 50%;
+  color: var(--muted);
+}
+
+.guide [aria-selected="true"] span { color: white; border-color: white; }
+.guide [role="tab"] .met { color: #1a1400; background: var(--chord); }
+
+.next {
+  display: inline-flex;
+  align-items: center;
+  gap: 0.3em;
+  margin-top: 0.3em;
+  padding: 0.3em 0.9em;
+  border-radius: 1em;
+  color: #1a1400;
+  background: var(--chord);
+}
+
+.finish { margin: 0.5em 0; padding: 0; list-style: none; font-size: 0.9em; font-variant-numeric: tabular-nums; }
+.finish li { display: flex; gap: 0.8em; line-height: 1.3; }
+.finish .track { position: relative; flex: 1; }
+.finish .window { position: absolute; inset-block: 0; background: rgb(255 255 255 / 0.16); }
+.finish .bar { position: absolute; inset-block: 36%; border-radius: 1em; background: #a8873a; }
+.finish.tied .window { background: rgb(108 245 164 / 0.35); }
+.finish.tied .bar { background: var(--chord); }
+
+@media (orientation: portrait) {
+  .guide { inset: 12px 16px auto; width: auto; font-size: clamp(13px, 2.2vw, 18px); }
+}
+
+@media (max-width: 620px), (max-height: 560px) {
+  .toolbar { bottom: 6px; }
+  .toolbar button { min-width: 0; padding: 4px 7px 2px; font-size: 10px; }
+}

@@ -1,5 +1,5 @@
 // The nerves that the figure starts with. Each limb has a circuit that shows one idea.
-import shading { vec2 }
+import shading { Vec2, saturate, vec2 }
 import ./bundle
 import ./curve { points }
 import ./nerves { Kind, Nerves, Site, brain_area }
@@ -9,9 +9,24 @@ import ./rules/network { Sense }
 // The places that the lessons point to.
 pub const toe = vec2(146, 803)
 pub const shin = vec2(440, 764)
+pub const calf = vec2(520, 712)
 pub const knee = vec2(1376, 624)
 pub const wrist = vec2(1424, 312)
 pub const numb_hand = vec2(566, 460)
+pub const spare_junction = vec2(952, 352)
+
+// How long a stroke of the front arm takes if it keeps pace with a pulse.
+pub const stroke_ticks = 132
+
+// A place on the way from the front wrist to the shoulder, as `part` goes from 0 to 1.
+pub fn up_the_arm(part: F32) -> Vec2 {
+  elbow = vec2(1266, 386)
+  if part < 0.66 {
+    wrist.mix(elbow, saturate(part / 0.66))
+  } else {
+    elbow.mix(vec2(1174, 368), saturate((part - 0.66) / 0.34))
+  }
+}
 
 type Points = [(Int, Int)]
 
@@ -25,7 +40,7 @@ pub fn grow() -> Nerves {
   wire_face(edit nerves)
 
   // The back arm is numb. Its relay is ready for a learner to draw a fiber to.
-  spare = add_junction(edit nerves, 952, 352, :touch)
+  spare = add_junction(edit nerves, spare_junction.x, spare_junction.y, :touch)
   add_tract(edit nerves, spare, :touch, 1, [(1000, 330), (1030, 280), (1032, 215)])
   nerves
 }

@@ -4,6 +4,7 @@ import gpu
 import graphics
 import ./controls { Toolbar }
 import ./draw/painter { Painter }
+import ./guide { Guide }
 import ./labels { LaneLabels, Readout }
 import ./session
 
@@ -34,7 +35,7 @@ task play {
     session.resize(canvas.client_width, canvas.client_height)
     session.advance((now - last_frame) / 1000.0)
     last_frame = now
-    painter.draw(canvas, session.world, session.camera.view())
+    painter.draw(canvas, session.world, session.camera.view(), session.beacon)
   }
 }
 
@@ -52,6 +53,7 @@ view Page() {
     ></canvas>
     if @has_gpu == true {
       <LaneLabels/>
+      <Guide/>
       <Toolbar/>
       <Readout/>
     }

@@ -27,7 +27,7 @@ pub type Course {
   last_rub: (Vec2, Int)? = none,
 }
 
-pub fn Course.new(met: Set<Lesson> = Set()) -> Course { Course { met } }
+pub fn Course.new(take met: Set<Lesson> = Set()) -> Course { Course { met } }
 
 pub fn Course.note_bump(edit self, at: Vec2, origin: Int) {
   @trial = Trial { at, origin, last_seen: origin }

@@ -1,7 +1,7 @@
 // The weather, which touches the figure while nobody else does. Each spell begins with a hailstone
 // on the toe, and goes on to a shower that sweeps across the body, and a trickle up the arm.
 import shading { Vec2, mix, random, sin, vec2 }
-import ./anatomy { knee, toe, wrist }
+import ./anatomy { knee, stroke_ticks, toe }
 import ./figure { world_size }
 import ./nerves { Nerves, ticks_per_second }
 import ./skin { Contact }
@@ -62,8 +62,8 @@ fn hits(clock: Int, nerves: Nerves) -> List<Contact> {
   }
 
   since = tick - trickle_starts
-  if 0 <= since <= 132 and since % 22 == 0 {
-    contacts.push(Contact { at: wrist.mix(vec2(1170, 384), F32(since) / 132), is_bump: false })
+  if 0 <= since <= stroke_ticks and since % 22 == 0 {
+    contacts.push(Contact { at: anatomy.up_the_arm(F32(since) / stroke_ticks), is_bump: false })
   }
 
   contacts

@@ -2,6 +2,8 @@
 import shading { Vec2, vec2 }
 import widgets/toasts
 import ./camera { Camera }
+import ./course { Lesson }
+import ./lessons
 import ./nerves { ticks_per_second }
 import ./tools { Tool }
 import ./world { World }
@@ -12,6 +14,15 @@ const slop_pixels = 7
 pub var world = World(is_raining: true)
 pub var camera = Camera {}
 pub var is_slow = false
+pub var lesson = Lesson.stub
+pub var shows_guide = true
+
+// The lesson whose starting place is marked in the picture.
+pub live beacon = if @shows_guide and not @world.course.met.has(@lesson) {
+  some(@lesson)
+} else {
+  none
+}
 
 // The part of a tick that's left over from the last frame. It starts at a half so that a frame's
 // jitter doesn't change how many ticks it gets.
@@ -29,6 +40,13 @@ pub fn advance(seconds: F64) {
     @unspent_ticks -= 1.0
   }
 }
+
+pub fn open_lesson(chosen: Lesson) {
+  @lesson = chosen
+  @world.choose(lessons.card(chosen).tool)
+}
+
+pub fn toggle_guide() { @shows_guide = not @shows_guide }
 
 pub fn start_over() { @world.start_over() }
 

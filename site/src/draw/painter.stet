@@ -3,8 +3,10 @@ import browser
 import gpu
 import graphics as g
 import shading { Camera2d, black, transparent }
+import ../course { Lesson }
 import ../nerves { ticks_per_second }
 import ../world { World }
+import ./beacon
 import ./bloom
 import ./body
 import ./fibers
@@ -23,7 +25,13 @@ pub fn Painter.new() -> Painter {
   Painter { shape: body.bake_shape(), cortex: twigs.cortex(), tuft: twigs.tuft() }
 }
 
-pub fn Painter.draw(self, canvas: HTMLCanvasElement, world: World, view: Camera2d) {
+pub fn Painter.draw(
+  self,
+  canvas: HTMLCanvasElement,
+  world: World,
+  view: Camera2d,
+  lesson: Lesson?,
+) {
   var frame = g.Frame.new(canvas)
   pixel = view.size.y / F32(frame.height)
   scene = frame.render_to_texture(frame.width, frame.height, transparent, (edit pass) => {
@@ -31,7 +39,7 @@ pub fn Painter.draw(self, canvas: HTMLCanvasElement, world: World, view: Camera2
     @draw_figure(edit pass, world, pixel)
     @draw_brain(edit pass, world, pixel)
     draw_nerves(edit pass, world, pixel)
-    draw_lights(edit pass, world, pixel)
+    draw_lights(edit pass, world, lesson, pixel)
   })
 
   halo = bloom.spread(edit frame, scene)
@@ -80,12 +88,13 @@ fn draw_nerves(edit pass: g.RenderPass, world: World, pixel: F32) {
   )
 }
 
-fn draw_lights(edit pass: g.RenderPass, world: World, pixel: F32) {
+fn draw_lights(edit pass: g.RenderPass, world: World, lesson: Lesson?, pixel: F32) {
   var glows = List<Glow>(), rings = List<Ring>()
   pulses.add_glows(edit glows, world.nerves)
   for dial in junctions.dials(world.nerves) { dial.add_lights(edit glows, edit rings) }
   touches.add_ripples(edit glows, edit rings, world)
   touches.add_tool(edit glows, edit rings, world)
+  if lesson is some(marked) { beacon.add_rings(edit rings, marked, world.now()) }
   weather.add_glows(edit glows, world.rain, world.now())
   sparks.add_from_fibers(edit glows, world.nerves)
   sparks.add_from_brain(edit glows, world.record, world.now())

@@ -8,6 +8,7 @@ import ./palette { color_of }
 import ./scarf
 
 const life_ticks = 150
+const most_from_brain = 2000
 
 // A passing pulse throws a spark from about one point in three.
 pub fn add_from_fibers(edit glows: List<Glow>, nerves: Nerves) {
@@ -26,9 +27,10 @@ pub fn add_from_fibers(edit glows: List<Glow>, nerves: Nerves) {
 
 // A chord or a stroke is harder to come by than a touch, so it throws many more.
 pub fn add_from_brain(edit glows: List<Glow>, record: Record, now: Int) {
-  for mark in record.marks {
-    if now - mark.tick >= life_ticks { continue }
-    (count, spread) = if mark.sense is :chord | :stroke { (60, 260) } else { (3, 170) }
+  limit = glows.size + most_from_brain
+  for mark in reverse record.marks {
+    if now - mark.tick >= life_ticks or glows.size > limit { return }
+    (count, spread) = if mark.sense is :chord | :stroke { (170, 300) } else { (3, 170) }
     color = scarf.color_of_lane(Int(mark.sense)) * 1.5
     for k in 0..count {
       seed = mark.tick * 1009 + k * 3
