@@ -165,3 +165,13 @@ test "a fiber can be drawn in the sky, where it grows a junction, and cut again"
   expect brightest(tab, (1400, 96), (1400, 104)).r < 50
   expect brightest(tab, (1500, 84), (1500, 92)).r < 50
 }
+
+test "an ache that's felt washes red over the outline" {
+  set_time_limit(5m)
+  tab = open_world()
+  tap(tab, 146, 803)
+  pass_time(tab, 5600ms)
+  look(tab)
+  top_of_arm = brightest(tab, (760, 376), (760, 392))
+  expect top_of_arm.r > 180 and top_of_arm.r > top_of_arm.b
+}

@@ -14,7 +14,9 @@ pub fn spread(edit frame: g.Frame, scene: g.Texture) -> g.Texture {
       max(source.width / 2, 1),
       max(source.height / 2, 1),
       transparent,
-      (edit pass) => pass.fill(pixel => (blur(source, pixel.uv) - floor).max(black)),
+      (edit pass) => pass.fill(
+        pixel => (blur(source, pixel.uv, vec2(0.9, 0.9)) - floor).max(black)
+      ),
     )
     halves.push(last)
   }
@@ -25,19 +27,24 @@ pub fn spread(edit frame: g.Frame, scene: g.Texture) -> g.Texture {
       own.width,
       own.height,
       transparent,
-      (edit pass) => pass.fill(pixel => blur(wider, pixel.uv) + blur(own, pixel.uv)),
+      (edit pass) => pass.fill(
+        pixel => blur(wider, pixel.uv, vec2(0.4, 1)) + blur(own, pixel.uv, vec2(1.4, 0))
+      ),
     )
   }
 
   last
 }
 
-fn blur(picture: g.Texture, uv: Vec2) -> Rgb {
-  (x, y) = (0.9 / F32(picture.width), 0.9 / F32(picture.height))
-  sum = picture.sample(uv + vec2(x, y))
-    + picture.sample(uv + vec2(x, -y))
-    + picture.sample(uv + vec2(-x, y))
-    + picture.sample(uv + vec2(-x, -y))
+// The mean of four samples in a square, one of which is `offset` pixels away. Each use turns the
+// square differently, so that a halo comes out round.
+fn blur(picture: g.Texture, uv: Vec2, offset: Vec2) -> Rgb {
+  size = vec2(F32(picture.width), F32(picture.height))
+  (a, b) = (offset / size, offset.perpendicular() / size)
+  sum = picture.sample(uv + a)
+    + picture.sample(uv - a)
+    + picture.sample(uv + b)
+    + picture.sample(uv - b)
   sum.rgb() / 4
 }
 

@@ -54,13 +54,17 @@ pub fn coverage(shape: g.Texture, at: Vec2) -> F32 {
   smoothstep(0, -3, shape.sample(at / world_size).r)
 }
 
-pub fn color_at(shape: g.Texture, at: Vec2, time: F32, pixel: F32) -> Rgb {
+// `flush` is the light of whatever is being felt, which the outline takes on.
+pub fn color_at(shape: g.Texture, at: Vec2, time: F32, flush: Rgb, pixel: F32) -> Rgb {
   sample = shape.sample(at / world_size)
   beyond_picture = (at - at.max(vec2(0, 0)).min(world_size)).length()
   outside = sample.r + beyond_picture
   aura = rgb(0.006, 0.011, 0.036) * exp(-max(outside, 0) / 46)
-  edge = rgb(0.1, 0.16, 0.38) * exp(-abs(outside) / max(0.9, pixel * 0.7))
-  (sky(at, time) + aura).mix(glass(sample.gb(), outside), smoothstep(pixel, -pixel, outside)) + edge
+  blush = flush * (0.07 * exp(-abs(outside) / 12))
+  edge = (rgb(0.1, 0.16, 0.38) + flush) * exp(-abs(outside) / max(0.9, pixel * 0.7))
+  (sky(at, time) + aura).mix(glass(sample.gb(), outside), smoothstep(pixel, -pixel, outside))
+    + edge
+    + blush
 }
 
 fn sky(at: Vec2, time: F32) -> Rgb {

@@ -2,14 +2,14 @@
 // glowing for a moment after a pulse has passed.
 import shading { Quad, Rgb, Rgba, Vec2, exp, mix, saturate, smoothstep }
 import ../curve
-import ../nerves { Nerves }
+import ../nerves { Nerves, segment_length }
 import ./palette { color_of, pearl }
 
-const bead_radius: F32 = 2.1
-const thread_radius: F32 = 0.6
+const thread_radius: F32 = 0.5
 
-// `ages` are the ticks since a pulse passed `from` and `to`.
-pub data Segment { from: Vec2, to: Vec2, ages: (F32, F32), color: Rgb, is_insulated: Bool }
+// `ages` are the ticks since a pulse passed `from` and `to`. A bare segment's `bead_radius`
+// is 0.
+pub data Segment { from: Vec2, to: Vec2, ages: (F32, F32), color: Rgb, bead_radius: F32 }
 
 pub fn segments(nerves: Nerves) -> List<Segment> {
   var all = List<Segment>()
@@ -17,28 +17,35 @@ pub fn segments(nerves: Nerves) -> List<Segment> {
   for link in nerves.network.links {
     route = nerves.route(link)
     color = color_of(route.kind) * (if link.is_cut { 0.2 } else { 1 })
+
+    // Touch fibers lie in tight bundles, and need slimmer beads.
+    plumpness: F32 = if route.kind == :touch { 2.1 } else { 3.3 }
     for k, is_insulated in link.fiber.insulation {
       ages = (F32(now - route.lit_at[k]), F32(now - route.lit_at[k + 1]))
-      all.push(Segment { from: route.path[k], to: route.path[k + 1], ages, color, is_insulated })
+      bead_radius = if is_insulated { plumpness } else { 0 }
+      all.push(Segment { from: route.path[k], to: route.path[k + 1], ages, color, bead_radius })
     }
   }
 
   all
 }
 
-pub fn Segment.quad(self, pixel: F32) -> Quad { Quad.stroke(@from, @to, bead_radius + pixel) }
+pub fn Segment.quad(self, pixel: F32) -> Quad {
+  Quad.stroke(@from, @to, max(@bead_radius, thread_radius) + pixel)
+}
 
 pub fn Segment.color_at(self, at: Vec2, pixel: F32) -> Rgba {
   along = saturate((at - @from).length() / (@to - @from).length())
   light = @color * mix(afterglow(@ages.0), afterglow(@ages.1), along)
   thread = smoothstep(pixel, -pixel, curve.distance_to_line(at, @from, @to) - thread_radius)
-  if not @is_insulated { return (@color * 0.4 + light * 2).with_alpha(thread) }
+  if @bead_radius == 0 { return (@color * 0.4 + light * 2).with_alpha(thread) }
 
   // A bead is a little shorter than its segment, which leaves the gap that a pulse leaps to.
-  distance = curve.distance_to_line(at, @from.mix(@to, 0.2), @to.mix(@from, 0.2))
-  bead = smoothstep(pixel * 0.7, -pixel * 0.7, distance - bead_radius)
-  roundness = 1 - saturate(distance / bead_radius).powi(2)
-  sheen = @color.mix(pearl, 0.05 + roundness * 0.15) * (0.03 + roundness * 0.2)
+  inset = @bead_radius / segment_length
+  distance = curve.distance_to_line(at, @from.mix(@to, inset), @to.mix(@from, inset))
+  bead = smoothstep(pixel * 0.7, -pixel * 0.7, distance - @bead_radius)
+  roundness = 1 - saturate(distance / @bead_radius).powi(2)
+  sheen = @color * (0.04 + roundness * 0.16) + pearl * (roundness * @bead_radius / 4.2).powi(4)
   (sheen + light * (0.2 + roundness * 0.8)).with_alpha(max(bead, thread * 0.7))
 }
 

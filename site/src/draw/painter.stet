@@ -10,6 +10,7 @@ import ./beacon
 import ./bloom
 import ./body
 import ./fibers
+import ./flush
 import ./junctions
 import ./lights { Glow, Ring }
 import ./pulses
@@ -49,7 +50,12 @@ pub fn Painter.draw(
 // `pixel` is the width of one pixel in the world's units, here and throughout the drawing.
 fn Painter.draw_figure(self, edit pass: g.RenderPass, world: World, pixel: F32) {
   time = F32(world.now()) / ticks_per_second
-  pass.fill(at => body.color_at(@shape, at.position_2d(), time, pixel))
+  wave = gpu.Buffer.of(flush.rings(world.record, world.now()))
+  pass.fill(fragment => {
+    at = fragment.position_2d()
+    body.color_at(@shape, at, time, flush.color_at(wave.items(), at), pixel)
+  })
+
   pass.draw_quads(
     gpu.Buffer.of(twigs.tufts(@tuft, world.nerves)),
     :add,
