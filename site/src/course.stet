@@ -8,7 +8,7 @@ import ./rules/network { Sense }
 
 pub type Lesson = stub | rub | hurry | chord | stroke | wake | echo
 
-// The learner's latest bump, and what has come of it. `delays` has how long each sense took to
+// One of the learner's bumps, and what has come of it. `delays` has how long each sense took to
 // begin, and `last_seen` is the latest tick at which any of its pulses was traveling.
 type Trial {
   at: Vec2,
@@ -20,27 +20,36 @@ type Trial {
 
 fn Trial.is_near(self, place: Vec2) -> Bool { (@at - place).length() < 100 }
 
+// A pulse can still fire a junction for a window after it arrives, so this waits for that to pass.
+fn Trial.is_over(self, now: Int) -> Bool { now - @last_seen > window + 2 }
+
+// A learner may go on tapping while an earlier bump is on its way, so a few are followed at once.
+const max_trials = 8
+
 // `last_rub` is where and when the learner last rubbed the skin.
 pub type Course {
   pub readonly met: Set<Lesson> = Set(),
-  trial: Trial? = none,
+  trials: List<Trial> = [],
   last_rub: (Vec2, Int)? = none,
 }
 
 pub fn Course.new(take met: Set<Lesson> = Set()) -> Course { Course { met } }
 
 pub fn Course.note_bump(edit self, at: Vec2, origin: Int) {
-  @trial = Trial { at, origin, last_seen: origin }
+  if @trials.size == max_trials { _ = @trials.remove(0) }
+  @trials.push(Trial { at, origin, last_seen: origin })
 }
 
 pub fn Course.note_rub(edit self, at: Vec2, tick: Int) { @last_rub = (at, tick) }
 
 // Call this after each tick, with the pulses that reached the brain in it.
 pub fn Course.watch(edit self, nerves: Nerves, arrived: [Mark]) {
-  if edit @trial is some(trial) { trial.follow(nerves, arrived) }
+  for edit trial in @trials { trial.follow(nerves, arrived) }
   for lesson in Lesson.all {
     if not @met.has(lesson) and @is_met(lesson, nerves, arrived) { @met.add(lesson) }
   }
+
+  @trials.retain(trial => not trial.is_over(nerves.network.now))
 }
 
 fn Trial.follow(edit self, nerves: Nerves, arrived: [Mark]) {
@@ -62,30 +71,25 @@ fn Trial.follow(edit self, nerves: Nerves, arrived: [Mark]) {
 fn Course.is_met(self, lesson: Lesson, nerves: Nerves, arrived: [Mark]) -> Bool {
   match lesson {
     :stub => @delay(toe, :ache) is not none
-    :rub => @was_soothed(nerves.network.now)
+    :rub => @trials.any(trial => @has_soothed(trial, nerves.network.now))
     :hurry => @delay(toe, :ache) is some(ticks) and ticks < 3 * ticks_per_second
-    :chord => arrived.any(mark => mark.sense == :chord)
-      and @delay(knee, :chord) is not none
-      and is_dead_heat(knee_times(nerves))
+    :chord => @delay(knee, :chord) is not none and is_dead_heat(knee_times(nerves))
     :stroke => arrived.any(mark => mark.sense == :stroke and @was_on_arm_at(mark.origin))
     :wake => Sense.all.any(sense => @delay(numb_hand, sense) is not none)
     :echo => arrived.any(mark => mark.delay() >= 10 * ticks_per_second)
   }
 }
 
-// How long the latest bump took to be felt in a sense, if it was near this place.
+// The least time that a bump near this place has taken to be felt in a sense.
 fn Course.delay(self, place: Vec2, sense: Sense) -> Int? {
-  if @trial is some(trial) and trial.is_near(place) { trial.delays.get(sense) } else { none }
+  @trials
+    .filter_map(trial => if trial.is_near(place) { trial.delays.get(sense) } else { none })
+    .min()
 }
 
-// An ache can still get through for a window after it arrives, so this waits for that to pass.
-fn Course.was_soothed(self, now: Int) -> Bool {
-  if @trial is some(trial) and @last_rub is some((_, rubbed)) {
-    is_over = now - trial.last_seen > window + 2
-    return is_over and rubbed > trial.origin and trial.met_shut_gate and not trial.delays.has(:ache)
-  }
-
-  false
+fn Course.has_soothed(self, trial: Trial, now: Int) -> Bool {
+  was_rubbed = @last_rub is some((_, rubbed)) and rubbed > trial.origin
+  trial.is_over(now) and was_rubbed and trial.met_shut_gate and not trial.delays.has(:ache)
 }
 
 fn Course.was_on_arm_at(self, tick: Int) -> Bool {

@@ -100,3 +100,12 @@ test "a fiber wakes the numb hand, and a loop makes it echo until it's blocked" 
   world.start_over()
   expect met(world) == [:wake, :echo]
 }
+
+test "a bump still counts if the learner taps elsewhere while it's on its way" {
+  var world = World()
+  tap(edit world, toe)
+  run(edit world, 100)
+  tap(edit world, knee)
+  run(edit world, 600)
+  expect met(world) == [:stub]
+}
