@@ -90,6 +90,12 @@ button { font: inherit; color: inherit; background: none; border: 0; cursor: poi
   user-select: none;
 }
 
+.guide.over-figure {
+  background: rgb(10 13 36 / 0.86);
+  box-shadow: 0 0 0 0.9em rgb(10 13 36 / 0.86);
+  border-radius: 2px;
+}
+
 .guide summary, .guide button { pointer-events: auto; }
 .guide summary { cursor: pointer; color: var(--muted); }
 .guide h1 { display: inline; font: italic 1.75em/1.2 Georgia, "Liberation Serif", serif; color: var(--ink); }

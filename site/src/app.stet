@@ -47,9 +47,11 @@ view Page() {
       on.mount={@screen = element}
       on.pointerdown={session.press(event)}
       on.pointermove={session.move(event)}
-      on.pointerup={session.release()}
-      on.pointercancel={session.leave()}
-      on.pointerleave={session.leave()}
+      on.pointerup={session.release(event)}
+      on.pointercancel={session.leave(event)}
+      on.pointerleave={session.leave(event)}
+      on.wheel.prevent={session.turn_wheel(event)}
+      on.contextmenu={event.prevent_default()}
     ></canvas>
     if @has_gpu == true {
       <LaneLabels/>

@@ -175,3 +175,26 @@ test "an ache that's felt washes red over the outline" {
   top_of_arm = brightest(tab, (760, 376), (760, 392))
   expect top_of_arm.r > 180 and top_of_arm.r > top_of_arm.b
 }
+
+test "a pinch zooms without touching the skin, the wheel zooms out, and a finger taps" {
+  set_time_limit(5m)
+  tab = open_world()
+  canvas = css("canvas")
+  tab.finger_down(canvas, 538, 311)
+  tab.finger_down(canvas, 588, 311, finger: 2)
+  tab.finger_move(canvas, 638, 311, finger: 2)
+  tab.finger_up()
+  tab.finger_up(finger: 2)
+
+  // The gold junction has stayed under the first finger, so the gate is twice as far from it.
+  tab.point_at(canvas, 376, 275)
+  expect tab.texts(css(".readout")) == ["Fires on 1 pulse in 0.25 s"]
+  pass_time(tab, 2s)
+  expect tab.has_text(css(".lanes"), "Touch 1.1 s")
+
+  for _ in 0..8 { tab.scroll_by(canvas, 0, 100) }
+  tab.finger_down(canvas, 593, 98)
+  tab.finger_up()
+  pass_time(tab, 2s)
+  expect tab.has_text(css(".lanes"), "Ache 0.8 s")
+}

@@ -8,7 +8,7 @@ import ./rules/junction { window }
 import ./session
 
 pub view Guide() {
-  <details class="guide" open={session.shows_guide}>
+  <details class="guide" class.over-figure={session.camera.zoom > 1.02} open={session.shows_guide}>
     <summary on.click.prevent={session.toggle_guide()}><h1>"The Race From the Toe"</h1></summary>
     <tabs.Tabs
       id="lessons"

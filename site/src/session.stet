@@ -1,5 +1,6 @@
 // The page's state: the world, the camera that shows it, and the clock that moves it.
 import shading { Vec2, vec2 }
+import extra/gestures
 import widgets/toasts
 import ./camera { Camera }
 import ./course { Lesson }
@@ -56,16 +57,44 @@ pub fn toggle_rain() { @world.toggle_rain() }
 
 pub fn toggle_slow() { @is_slow = not @is_slow }
 
+// ## The pointer
+// One finger, or the main button, uses the tool. Two fingers, another button or the wheel move the
+// camera.
+
+var pointers = gestures.Pointers.new()
+
 fn place_of(event: PointerEvent) -> Vec2 { @camera.to_world(vec2(F32(event.x), F32(event.y))) }
 
 pub fn press(event: PointerEvent) {
-  if event.button == 0 { @world.press(place_of(event), slop_pixels * @camera.pixel()) }
+  @pointers.press(event)
+  if event.button == 0 and @pointers.count() == 1 {
+    @world.press(place_of(event), slop_pixels * @camera.pixel())
+  } else {
+    @world.leave()
+  }
 }
 
-pub fn move(event: PointerEvent) { @world.point(place_of(event)) }
+pub fn move(event: PointerEvent) {
+  if @pointers.move(event) is some(motion) and @world.hand.press is none {
+    move_camera(motion)
+  } else if @pointers.count() <= 1 {
+    @world.point(place_of(event))
+  }
+}
 
-pub fn release() {
+pub fn release(event: PointerEvent) {
+  @pointers.lift(event)
   @world.release() catch refusal { toasts.show(refusal.message) }
 }
 
-pub fn leave() { @world.leave() }
+pub fn leave(event: PointerEvent) {
+  @pointers.cancel(event)
+  @world.leave()
+}
+
+pub fn turn_wheel(event: PointerEvent) { move_camera(gestures.wheel(event, always_zooms: true)) }
+
+fn move_camera(motion: gestures.Motion) {
+  to = vec2(F32(motion.x), F32(motion.y))
+  @camera.follow(to - vec2(F32(motion.dx), F32(motion.dy)), to, F32(motion.scale))
+}
