@@ -101,7 +101,7 @@ button { font: inherit; color: inherit; background: none; border: 0; cursor: poi
 .guide h1 { display: inline; font: italic 1.75em/1.2 Georgia, "Liberation Serif", serif; color: var(--ink); }
 .guide h2 { margin: 0; font-size: 1.15em; font-weight: 600; }
 .guide p { margin: 0.35em 0; color: #c3cbee; }
-.guide .done { color: #7f89b5; }
+.guide .done, .guide small { color: #7f89b5; }
 .guide .moral { color: #ffe9b8; }
 .guide [role="tablist"] { display: flex; gap: 0.45em; margin: 0.7em 0 0.8em; }
 .guide [role="tab"] { padding: 0; border-radius: 50%; }

@@ -22,6 +22,7 @@ pub view Guide() {
       }
     </tabs.Tabs>
     <tabs.Panel id="lessons"><LessonCard lesson={session.lesson}/></tabs.Panel>
+    if session.lesson == :stub { <small>"Scroll or pinch to look closer."</small> }
   </details>
 }
 

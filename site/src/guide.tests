@@ -1,5 +1,5 @@
 import test_tabs { css }
-import ./looking { brightest, brightness, drag, look, open_world, pass_time, tap }
+import ./looking { brightest, brightness, drag, look, open_in_rain, open_world, pass_time, tap }
 
 with test_tabs
 
@@ -41,4 +41,18 @@ test "the dead heat shows the three times, and a chord bursts in gold above the 
   pass_time(tab, 20ms)
   tab.click("Reset")
   expect tab.count(css(".finish.tied")) == 0 and tab.texts(css(".met")) == ["4"]
+}
+
+test "on a phone the guide, the record's labels and the toolbar all fit, and keep apart" {
+  set_time_limit(5m)
+  tab = open_in_rain()
+  tab.resize(390, 800)
+  pass_time(tab, 50ms)
+  tab.click("4")
+  boxes = [".guide", ".sense-touch", ".toolbar"].map(part => tab.bounding_box(css(part)))
+  expect boxes.all(box => box.x >= 0 and box.x + box.width <= 390 and box.y + box.height <= 800)
+  expect not boxes[0].overlaps(boxes[1]) and not boxes[1].overlaps(boxes[2])
+
+  tab.click(css("summary"))
+  expect not tab.is_visible("A dead heat")
 }

@@ -16,11 +16,11 @@ pub view LaneLabels() {
   <ul
     class="lanes"
     aria-label="What reached the brain"
-    style.font-size="{17 / session.camera.pixel()}px"
+    style.font-size="{(17 / session.camera.pixel()).clamp(8, 20)}px"
   >
     for sense in Sense.all {
       at = session.camera.to_window(scarf.label_place(sense))
-      <li class="sense-{sense.name}" style.left="{at.x}px" style.top="{at.y}px">
+      <li class="sense-{sense.name}" style.left="max(7em, {at.x}px)" style.top="{at.y}px">
         <b>{sense.label}</b>
         if session.world.record.latest_delay(sense) is some(ticks) { " {in_seconds(ticks)}" }
       </li>
