@@ -63,8 +63,27 @@ pub proof fn insulation_never_slows(less: [Bool], more: [Bool], behind: Int, ahe
   claim next_position(less, behind) <= next_position(more, ahead)
 }
 
+// How a fiber's pulses at one tick relate to those at the next. Each has either arrived, or has got
+// further without outrunning its insulation. The leader goes just as far as its insulation allows.
+pub spec fn has_moved_on(before: Fiber, after: Fiber) -> Bool {
+  every pulse in before.pulses {
+    farthest = next_position(before.insulation, pulse.position)
+    k = pulse.number - after.arrived
+    if k < 0 {
+      farthest == before.insulation.size * steps_per_segment
+        and after.delivered == Pulse { ..pulse, position: farthest }
+    } else {
+      k < after.pulses.size
+        and after.pulses[k].origin == pulse.origin
+        and pulse.position < after.pulses[k].position <= farthest
+        and (pulse.number > before.arrived or after.pulses[k].position == farthest)
+    }
+  }
+}
+
 // Moves every pulse on, and then launches a new one if there's an `origin` for it.
 pub fn Fiber.tick(edit self, origin: Int?) {
+  claim has_moved_on(old self, self)
   claim @insulation == old @insulation
   claim @launched == old @launched + (if origin is none { 0 } else { 1 })
   claim @arrived == old @arrived + (if @delivered is none { 0 } else { 1 })
@@ -72,12 +91,6 @@ pub fn Fiber.tick(edit self, origin: Int?) {
   // Pulses arrive in the order of their launch, and only by reaching the end.
   claim if @delivered is some(pulse) {
     pulse.number == old @arrived and pulse.position == @insulation.size * steps_per_segment
-  }
-
-  // No pulse ever stalls, or outruns its insulation.
-  claim every before in old @pulses {
-    k = before.number - @arrived
-    k < 0 or before.position < @pulses[k].position <= next_position(@insulation, before.position)
   }
 
   end = @insulation.size * steps_per_segment
@@ -97,6 +110,19 @@ pub fn Fiber.tick(edit self, origin: Int?) {
 // A leap would bring a pulse level with the one ahead if both were on a segment when it was
 // painted, so each stops at least a step behind.
 fn advance(edit pulses: [Pulse], insulation: [Bool]) {
+  proved require every pulse in pulses { 0 <= pulse.position < insulation.size * steps_per_segment }
+  proved require every k in 1..pulses.size { pulses[k].position < pulses[k - 1].position }
+  claim every k, before in old pulses {
+    pulses[k].number == before.number
+      and pulses[k].origin == before.origin
+      and before.position < pulses[k].position <= next_position(insulation, before.position)
+  }
+
+  claim every k in 1..pulses.size { pulses[k].position < pulses[k - 1].position }
+  claim if pulses.size > 0 {
+    pulses[0].position == next_position(insulation, (old pulses)[0].position)
+  }
+
   for k in 0..pulses.size {
     wanted = next_position(insulation, pulses[k].position)
     pulses[k].position = if k == 0 { wanted } else { min(wanted, pulses[k - 1].position - 1) }

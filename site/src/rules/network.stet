@@ -1,6 +1,6 @@
 // Fibers and junctions joined into a nervous system. It knows nothing of where anything is, and
 // other modules can change it only through these methods, so its rules hold whatever they do.
-import ./fiber { Fiber }
+import ./fiber { Fiber, has_moved_on }
 import ./junction { Junction, Threshold, Volley, follows_rule }
 
 // The areas of the brain.
@@ -31,7 +31,14 @@ pub type Network {
 }
   // Every pulse that was ever launched is either traveling or has arrived.
   claim @launched == @arrived + @links.sum(link => link.fiber.pulses.size)
+  // No fiber leads from or to a junction that isn't there.
+  claim every link in @links { are_within(link.source, link.target, @junctions.size) }
   claim @origins.size == @junctions.size
+
+fn are_within(source: Source, target: Target, junctions: Size) -> Bool {
+  (source is not :junction(from) or from < junctions)
+    and (target is not :excite(to) | :block(to) or to < junctions)
+}
 
 pub fn Network.new() -> Network { Network {} }
 
@@ -56,7 +63,7 @@ pub fn Network.renew_junction(edit self, junction: Size, threshold: Threshold, r
 
 // Returns the new link's id. The link goes at the end of `links`.
 pub fn Network.add_link(edit self, source: Source, target: Target, segments: Size) -> Int {
-  require segments > 0
+  require segments > 0 and are_within(source, target, @junctions.size)
 
   @links.push(Link { id: @next_id, source, target, fiber: Fiber(segments, false) })
   @next_id += 1
@@ -89,7 +96,7 @@ pub fn Network.sweep(edit self) {
 spec fn is_set_off(link: Link, touched: [Int], junctions: [Junction]) -> Bool {
   not link.is_cut and match link.source {
     :skin => touched.has(link.id)
-    :junction(j) => j < junctions.size and junctions[j].last_fired == 0
+    :junction(j) => junctions[j].last_fired == 0
   }
 }
 
@@ -99,6 +106,14 @@ pub fn Network.tick(edit self, touched: [Int]) {
   claim every k, link in old @links {
     launches = @links[k].fiber.launched - link.fiber.launched
     launches == if is_set_off(link, touched, old @junctions) { 1 } else { 0 }
+  }
+
+  // Every fiber's pulses move on, and it's still joined to the same places.
+  claim every k, link in old @links {
+    after = @links[k]
+    after.source == link.source
+      and after.target == link.target
+      and has_moved_on(link.fiber, after.fiber)
   }
 
   // A pulse is counted as arrived only when a fiber delivers it.
@@ -114,7 +129,7 @@ pub fn Network.tick(edit self, touched: [Int]) {
     origin = match link.source {
       _ if link.is_cut => none
       :skin if touched.has(link.id) => some(@now)
-      :junction(j) if j < @junctions.size and @junctions[j].is_firing() => some(@origins[j])
+      :junction(j) if @junctions[j].is_firing() => some(@origins[j])
       else => none
     }
 
@@ -124,7 +139,7 @@ pub fn Network.tick(edit self, touched: [Int]) {
   }
 
   for link in @links {
-    if link.fiber.delivered is some(pulse) and link.target is :excite(j) and j < @origins.size {
+    if link.fiber.delivered is some(pulse) and link.target is :excite(j) {
       @origins[j] = pulse.origin
     }
   }
