@@ -198,3 +198,13 @@ test "a pinch zooms without touching the skin, the wheel zooms out, and a finger
   pass_time(tab, 2s)
   expect tab.has_text(css(".lanes"), "Ache 0.8 s")
 }
+
+test "sound is off at first, and the world goes on once it's turned on" {
+  set_time_limit(5m)
+  tab = open_in_rain()
+  expect tab.attribute("Sound", "aria-pressed") == "false"
+  tab.click("Sound")
+  pass_time(tab, 7s)
+  expect tab.attribute("Sound", "aria-pressed") == "true"
+    and tab.has_text(css(".lanes"), "Ache 4.9 s")
+}

@@ -66,6 +66,14 @@ view Settings() {
       <Icon name={icons.snail}/>
       <span>"Slow"</span>
     </button>
+    <button
+      aria-pressed={session.has_sound}
+      data-tip="Hear what reaches the brain"
+      on.click={session.toggle_sound()}
+    >
+      <Icon name={icons.music}/>
+      <span>"Sound"</span>
+    </button>
     <button data-tip="Put the nerves back as they were" on.click={session.start_over()}>
       <Icon name={icons.rotate_ccw}/>
       <span>"Reset"</span>

@@ -1,8 +1,10 @@
 // The page's state: the world, the camera that shows it, and the clock that moves it.
+import browser
 import shading { Vec2, vec2 }
 import extra/gestures
 import widgets/toasts
 import ./camera { Camera }
+import ./chimes
 import ./course { Lesson }
 import ./lessons
 import ./nerves { ticks_per_second }
@@ -15,6 +17,7 @@ const slop_pixels = 7
 pub var world = World(is_raining: true)
 pub var camera = Camera {}
 pub var is_slow = false
+pub var has_sound = false
 pub var lesson = Lesson.stub
 pub var shows_guide = true
 
@@ -29,6 +32,9 @@ pub live beacon = if @shows_guide and not @world.course.met.has(@lesson) {
 // jitter doesn't change how many ticks it gets.
 var unspent_ticks = 0.5
 
+// A browser allows sound only after a click, so this is made when sound is first turned on.
+var audio: AudioContext? = none
+
 pub fn resize(width: Int, height: Int) {
   @camera.window = vec2(F32(max(width, 1)), F32(max(height, 1)))
 }
@@ -36,9 +42,14 @@ pub fn resize(width: Int, height: Int) {
 // A hidden tab gets no frames, so the time that one frame makes up is limited.
 pub fn advance(seconds: F64) {
   @unspent_ticks += min(seconds, 0.25) * F64(ticks_per_second) * (if @is_slow { 0.25 } else { 1.0 })
+  since = @world.now()
   while @unspent_ticks >= 1.0 {
     @world.tick()
     @unspent_ticks -= 1.0
+  }
+
+  if @has_sound and @audio is some(context) {
+    for note in chimes.notes(@world.record, since) { chimes.play(context, note) }
   }
 }
 
@@ -54,6 +65,11 @@ pub fn start_over() { @world.start_over() }
 pub fn choose(tool: Tool) { @world.choose(tool) }
 
 pub fn toggle_rain() { @world.toggle_rain() }
+
+pub fn toggle_sound() {
+  if @audio is none and window.supports("AudioContext") { @audio = AudioContext() }
+  @has_sound = not @has_sound
+}
 
 pub fn toggle_slow() { @is_slow = not @is_slow }
 
