@@ -208,3 +208,13 @@ test "sound is off at first, and the world goes on once it's turned on" {
   expect tab.attribute("Sound", "aria-pressed") == "true"
     and tab.has_text(css(".lanes"), "Ache 4.9 s")
 }
+
+test "a fiber that doubles back, to a junction on the middle of a pixel, leaves the picture whole" {
+  set_time_limit(5m)
+  tab = open_world()
+  tab.click("Fiber")
+  drag(tab, [(1301, 101), (1401, 101)])
+  drag(tab, [(1401, 101), (1426, 101), (1401, 101)])
+  look(tab)
+  expect color_at(tab, 1401, 101).r > 150 and color_at(tab, 1401, 130).b > 10
+}

@@ -55,7 +55,7 @@ pub fn card(lesson: Lesson) -> Card {
       title: "An echo",
       tool: :fiber,
       place: anatomy.spare_junction,
-      task: "Draw a wide loop from that junction back to itself, and tap the hand. Keep one touch alive for 10 seconds.",
+      task: "With the hand awake, draw a wide loop from its junction back to itself, and tap the hand. Keep one touch alive for 10 seconds.",
       moral: "A loop is a memory. Can you draw a blocker that makes it forget? After that, the whole sky is yours to wire.",
     }
   }

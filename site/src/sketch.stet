@@ -7,7 +7,7 @@ import ./tools { junction_at }
 
 const shortest = 40
 
-// These keep a frame quick, however much is drawn.
+// These put a bound on the work in a frame, however much is drawn.
 const longest = 2400
 const max_fibers = 200
 

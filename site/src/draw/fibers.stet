@@ -35,7 +35,7 @@ pub fn Segment.quad(self, pixel: F32) -> Quad {
 }
 
 pub fn Segment.color_at(self, at: Vec2, pixel: F32) -> Rgba {
-  along = saturate((at - @from).length() / (@to - @from).length())
+  along = saturate((at - @from).length() / max((@to - @from).length(), 0.01))
   light = @color * mix(afterglow(@ages.0), afterglow(@ages.1), along)
   thread = smoothstep(pixel, -pixel, curve.distance_to_line(at, @from, @to) - thread_radius)
   if @bead_radius == 0 { return (@color * 0.4 + light * 2).with_alpha(thread) }

@@ -42,7 +42,8 @@ pub fn Dial.color_at(self, at: Vec2, pixel: F32) -> Rgba {
   distance = offset.length()
 
   // The arcs run clockwise from the top, and `turn` counts them.
-  turn = fract(offset.x.atan2(-offset.y) / tau) * @threshold
+  angle = if distance > 0.001 { offset.x.atan2(-offset.y) } else { 0 }
+  turn = fract(angle / tau) * @threshold
   from_gap = (0.5 - abs(fract(turn) - 0.5)) * tau * distance / @threshold
   arc = smoothstep(soft, -soft, abs(distance - radius + 2) - 1.7)
     * (if @threshold > 1 { smoothstep(-soft, soft, from_gap - 1.6) } else { 1 })
@@ -51,7 +52,7 @@ pub fn Dial.color_at(self, at: Vec2, pixel: F32) -> Rgba {
   core_color = @color * 0.5 + @color.mix(white, 0.3) * (@flash * 8)
   open = rgb(0.002, 0.003, 0.012).mix(arc_color, arc).mix(core_color, core)
 
-  blades = 0.65 + 0.35 * sin(offset.x.atan2(offset.y) * 6 + distance * 0.6)
+  blades = 0.65 + 0.35 * sin(angle * 6 + distance * 0.6)
   iris = smoothstep(soft, -soft, abs(distance - radius - 4) - 1)
     + smoothstep(soft, -soft, distance - radius + 5) * blades
   shut = iris * saturate(@shut)
