@@ -218,3 +218,29 @@ test "a fiber that doubles back, to a junction on the middle of a pixel, leaves 
   look(tab)
   expect color_at(tab, 1401, 101).r > 150 and color_at(tab, 1401, 130).b > 10
 }
+
+test "a junction lights one arc for its one recent pulse, clockwise from the top" {
+  set_time_limit(5m)
+  tab = open_world()
+  tap(tab, 1376, 624)
+  pass_time(tab, 1380ms)
+  look(tab)
+  (first, third) = (color_at(tab, 1085, 616), color_at(tab, 1066, 616))
+  expect first.r > 240 and 100 < third.r < 220
+}
+
+test "the brush shows its size, and a fiber shows while it's being drawn" {
+  set_time_limit(5m)
+  tab = open_world()
+  tab.click("Strip")
+  point(tab, 1400, 100)
+  look(tab)
+  expect brightest(tab, (1408, 100), (1416, 100)).r > 130 and color_at(tab, 1400, 100).r < 60
+
+  pass_time(tab, 20ms)
+  tab.press("f")
+  tab.pointer_down()
+  point(tab, 1500, 100)
+  look(tab)
+  expect brightest(tab, (1450, 96), (1450, 104)).r > 130
+}
