@@ -37,6 +37,8 @@ button { font: inherit; color: inherit; background: none; border: 0; cursor: poi
 .floating-panel { padding: 6px 12px; font-size: 13px; }
 .floating-panel kbd { margin-left: 0.5em; padding: 0 0.4em; border: 1px solid var(--muted); border-radius: 4px; }
 .toasts { --toasts-inset: 16px 16px auto auto; border: 0; background: none; }
+.toasts, .toast { pointer-events: none; }
+.toast button { pointer-events: auto; }
 .toast { display: flex; gap: 12px; margin-top: 6px; padding: 10px 16px; }
 
 .toolbar {
