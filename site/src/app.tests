@@ -31,7 +31,8 @@ test "a tap flashes, and then its ache creeps up the leg" {
   // A bare fiber carries a pulse 240 units in a second.
   pass_time(tab, 1950ms)
   look(tab)
-  expect brightest(tab, (590, 714), (630, 710)).r > 245
+  head = brightest(tab, (590, 714), (630, 710))
+  expect head.r > 245 and head.b > 220
   expect brightest(tab, (800, 640), (800, 664)).r < 200
 }
 
@@ -85,13 +86,15 @@ test "a touch lights the twigs of its ending, and then its area of the brain" {
   set_time_limit(5m)
   tab = open_world()
   look(tab)
-  twigs = brightest(tab, (1136, 250), (1136, 264))
+  twigs = brightest(tab, (1344, 646), (1380, 646))
   area = brightest(tab, (1030, 90), (1050, 90))
-  tap(tab, 1160, 290)
+  tap(tab, 1400, 570)
+  pass_time(tab, 250ms)
   look(tab)
-  expect brightest(tab, (1136, 250), (1136, 264)).b > twigs.b + 40
+  expect brightest(tab, (1344, 646), (1380, 646)).r > twigs.r + 60
 
-  for _ in 0..4 {
+  // The light takes half a second to get from the chin to the tips of the brain's branches.
+  for _ in 0..6 {
     pass_time(tab, 100ms)
     tap(tab, 1160, 290)
   }
@@ -243,4 +246,17 @@ test "the brush shows its size, and a fiber shows while it's being drawn" {
   point(tab, 1500, 100)
   look(tab)
   expect brightest(tab, (1450, 96), (1450, 104)).r > 130
+}
+
+test "a fiber glows behind a pulse, and not ahead of it" {
+  set_time_limit(5m)
+  tab = open_world()
+  tap(tab, 1376, 624)
+  pass_time(tab, 2200ms)
+  look(tab)
+
+  // The knee's last pulse is near x = 1245, and is moving to the left.
+  (behind, ahead) =
+    (brightest(tab, (1290, 660), (1290, 672)), brightest(tab, (1200, 660), (1200, 672)))
+  expect behind.r > ahead.r + 30
 }
