@@ -1,24 +1,9 @@
 import shading { vec2 }
 import ./anatomy { shin }
-import ./playing { drag, run }
+import ./playing { drag, rub, run, tap }
 import ./world { World }
 
 fn met(world: World) -> List<Lesson> { Lesson.all.filter(lesson => world.course.met.has(lesson)) }
-
-fn tap(edit world: World, at: Vec2) {
-  world.press(at, 7)
-  world.release()
-}
-
-fn rub(edit world: World, from: Vec2, to: Vec2, ticks: Int) {
-  world.press(from, 7)
-  for k in 0..ticks {
-    world.point(from.mix(to, F32(k) / F32(ticks)))
-    world.tick()
-  }
-
-  world.release()
-}
 
 test "the rain meets no lesson for the learner" {
   var world = World(is_raining: true)

@@ -1,4 +1,5 @@
 // Helpers for the tests that play with a world.
+import shading { Vec2 }
 import ./curve
 import ./tools { Tool }
 import ./world { World }
@@ -12,5 +13,20 @@ pub fn drag(edit world: World, tool: Tool, through: [(Int, Int)]) {
   trail = curve.points(through)
   world.press(trail[0], 7)
   for at in trail { world.point(at) }
+  world.release()
+}
+
+pub fn tap(edit world: World, at: Vec2) {
+  world.press(at, 7)
+  world.release()
+}
+
+pub fn rub(edit world: World, from: Vec2, to: Vec2, ticks: Int) {
+  world.press(from, 7)
+  for k in 0..ticks {
+    world.point(from.mix(to, F32(k) / F32(ticks)))
+    world.tick()
+  }
+
   world.release()
 }

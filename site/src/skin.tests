@@ -1,0 +1,60 @@
+// What the figure feels as it comes, wherever it's touched.
+import shading { vec2 }
+import ./anatomy
+import ./curve { points }
+import ./figure { world_size }
+import ./nerves { ticks_per_second }
+import ./playing { run, tap }
+import ./record { Record }
+import ./world { World }
+
+const fresh = World()
+
+// Places all over the picture, on the skin and off it.
+fn everywhere() -> List<Vec2> {
+  var places = List<Vec2>()
+  for x in 0..=world_size.x.to_int_clamped() by 4 {
+    for y in 0..=world_size.y.to_int_clamped() by 4 { places.push(vec2(F32(x), F32(y))) }
+  }
+
+  places
+}
+
+// The nerves can't tell apart two places that stir the same endings, so this keeps one of each
+// sort.
+fn one_of_each(places: [Vec2]) -> List<Vec2> {
+  Map
+    .of(places, at => {
+      stirs = [true, false].map(is_bump => stirred(fresh.nerves, [Contact { at, is_bump }]))
+      (stirs, at)
+    })
+    .values()
+}
+
+fn after_tap(at: Vec2) -> Record {
+  var world = fresh
+  tap(edit world, at)
+  run(edit world, 6 * ticks_per_second)
+  world.record
+}
+
+// A tap within 76 of one of these places aches, after this many ticks.
+const tender_places: List<(F32, F32, Int)> = [
+  (128, 798, 631), (146, 787, 621), (168, 775, 611), (200, 768, 591), (256, 738, 566),
+  (430, 712, 476), (530, 698, 421), (1545, 247, 431), (1514, 298, 401), (1186, 196, 100),
+]
+
+fn expected_ache(at: Vec2) -> Int? {
+  tender_places
+    .filter_map(((x, y, ticks)) => if (at - vec2(x, y)).length() < 76 { some(ticks) } else { none })
+    .min()
+}
+
+test "a tap aches just where the figure is tender, and its own bump never holds the ache up" {
+  set_time_limit(2m)
+  var places_by_ache = Map<Int?, List<Vec2>>()
+  for at in everywhere() { places_by_ache.get_or_insert(expected_ache(at), []).push(at) }
+  for ache, places in places_by_ache {
+    expect one_of_each(places).filter(at => after_tap(at).latest_delay(:ache) != ache) == []
+  }
+}
