@@ -3,6 +3,7 @@ import shading { vec2 }
 import ./anatomy
 import ./curve { points }
 import ./figure { world_size }
+import ./labels { in_seconds }
 import ./nerves { ticks_per_second }
 import ./playing { run, tap }
 import ./record { Record }
@@ -57,4 +58,12 @@ test "a tap aches just where the figure is tender, and its own bump never holds 
   for ache, places in places_by_ache {
     expect one_of_each(places).filter(at => after_tap(at).latest_delay(:ache) != ache) == []
   }
+}
+
+test "a bump on the calf, the heel, the wrist or the brow is felt before its ache" {
+  (x, y, seconds) =
+    each((520, 712, "3.5 s"), (256, 725, "4.7 s"), (1468, 321, "3.3 s"), (1173, 127, "0.8 s"))
+  record = after_tap(vec2(F32(x), F32(y)))
+  expect record.marks.first()?.sense == :touch
+  expect record.latest_delay(:ache).map(ticks => in_seconds(ticks)) == seconds
 }
