@@ -67,3 +67,14 @@ test "a bump on the calf, the heel, the wrist or the brow is felt before its ach
   expect record.marks.first()?.sense == :touch
   expect record.latest_delay(:ache).map(ticks => in_seconds(ticks)) == seconds
 }
+
+test "whenever a tap aches, its bump has been felt first" {
+  set_time_limit(2m)
+  unannounced = one_of_each(everywhere()).filter(at => {
+    record = after_tap(at)
+    ache = record.latest_delay(:ache) else return false
+    record.latest_delay(:touch) is not some(touch) or touch >= ache
+  })
+
+  expect unannounced == []
+}
