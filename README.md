@@ -35,6 +35,14 @@ These are only **tested**:
 
 The choice of notes is tested, but nobody has listened to them. The frame rate on a real GPU hasn't been measured.
 
+## The figure as it comes
+
+These hold until a learner paints, cuts or tunes it. They're **tested**, and not proved.
+
+- Whenever a tap aches, its bump has been felt first.
+
+To that end, each ache's ending is paired with the nearest ending for touch, which feels any bump that could hurt there.
+
 ## Where the brief was silent
 
 - Firing doesn't use up a junction's recent pulses. The figure's junctions rest for 10 ticks, so they turn one pulse into a burst of three. A junction that you draw rests for 30.

@@ -42,6 +42,8 @@ pub fn grow() -> Nerves {
   // The back arm is numb. Its relay is ready for a learner to draw a fiber to.
   spare = add_junction(edit nerves, spare_junction.x, spare_junction.y, :touch)
   add_tract(edit nerves, spare, :touch, 1, [(1000, 330), (1030, 280), (1032, 215)])
+
+  nerves.pair_endings()
   nerves
 }
 
@@ -50,8 +52,9 @@ fn wire_back_leg(edit nerves: Nerves) {
   relay = add_junction(edit nerves, 964, 660, :touch)
   foot = [(132, 808), (158, 808), (196, 804), (246, 803)]
   leg = [(330, 792), (400, 790), (470, 784), (560, 780), (670, 776)]
+  top_of_leg = [(462, 704)]
   trunk = [(150, 802), (290, 779), (440, 752), (610, 738), (780, 704), (890, 676)]
-  add_nerve(edit nerves, relay, foot[..] + leg, trunk)
+  add_nerve(edit nerves, relay, foot[..] + leg + top_of_leg, trunk)
   add_tract(edit nerves, relay, :touch, 2, [(984, 570), (1008, 450), (1038, 330), (1040, 230)])
 
   gate = add_junction(edit nerves, 914, 586, :ache)

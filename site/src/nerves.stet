@@ -13,8 +13,9 @@ const long_ago = -100_000
 pub type Kind = touch | ache | chord | stroke | blocker | drawn
 
 // `path` has a point at each end of each of the fiber's segments. `lit_at` has the tick at which a
-// pulse last passed each of those points.
-pub data Route { path: List<Vec2>, lit_at: List<Int>, kind: Kind }
+// pulse last passed each of those points. `tender_spots` are the aches' endings that this fiber's
+// ending is paired with.
+pub data Route { path: List<Vec2>, lit_at: List<Int>, kind: Kind, tender_spots: List<Vec2> = [] }
 
 // Where a pulse is, from its position in steps.
 pub fn Route.place_at(self, position: Int) -> Vec2 {
@@ -95,6 +96,23 @@ pub fn Nerves.add_fiber(
   for segment in 0..segments {
     @network.paint(@network.links.size - 1, segment, is_insulated)
   }
+}
+
+// Pairs each ache's ending with the nearest ending for touch, which then feels all that could hurt
+// there.
+pub fn Nerves.pair_endings(edit self) {
+  touch_endings = @endings(:touch)
+  for (_, spot) in @endings(:ache) {
+    (id, _) = touch_endings.min_by(((_, at)) => (at - spot).length()) else panic("no touch endings")
+    if edit @routes.get(id) is some(route) { route.tender_spots.push(spot) }
+  }
+}
+
+// The id of each link of this kind that starts in the skin, and where it starts.
+fn Nerves.endings(self, kind: Kind) -> List<(Int, Vec2)> {
+  @network.links
+    .filter(link => link.source is :skin and @route(link).kind == kind)
+    .map(link => (link.id, @route(link).path[0]))
 }
 
 // `link` is a place in the network's list of links, here and in `cut`.

@@ -27,6 +27,7 @@ pub fn stirred(nerves: Nerves, contacts: [Contact]) -> List<Int> {
 
 fn Contact.stirs(self, route: Route, tick: Int) -> Bool {
   distance = (@at - route.path[0]).length()
-  if @is_bump { return distance < bump_reach }
+  could_hurt = route.tender_spots.any(spot => (@at - spot).length() < bump_reach)
+  if @is_bump { return distance < bump_reach or could_hurt }
   distance < reach and route.kind != :ache and tick - route.lit_at[0] >= window
 }
