@@ -78,3 +78,34 @@ test "whenever a tap aches, its bump has been felt first" {
 
   expect unannounced == []
 }
+
+// Half a second after a tap, a finger rubs for four seconds, and then ten more pass. A finger
+// that's dragged onto its place is rubbing at once, but one that's held still could be a tap at
+// first.
+fn after_rubbed_tap(tapped: Vec2, rubbed: Vec2, is_dragged: Bool) -> Record {
+  var world = fresh
+  tap(edit world, tapped)
+  run(edit world, ticks_per_second / 2)
+  world.press(if is_dragged { rubbed + vec2(10, 0) } else { rubbed }, 7)
+  world.point(rubbed)
+  run(edit world, 4 * ticks_per_second)
+  world.release()
+  run(edit world, 10 * ticks_per_second)
+  world.record
+}
+
+// The tap's own pulses set off in the first tick.
+fn was_soothed(record: Record) -> Bool {
+  record.marks.any(mark => mark.sense == :touch and mark.origin > 1)
+    and record.latest_delay(:ache) is none
+}
+
+test "rubbing the calf, the heel or the wrist is felt, and keeps its ache from the brain" {
+  at = each(vec2(520, 712), vec2(256, 738), vec2(1468, 321))
+  expect was_soothed(after_rubbed_tap(at, at, each(true, false)))
+}
+
+test "rubbing the front shin leaves the toe's ache as it was" {
+  record = after_rubbed_tap(anatomy.toe, vec2(1469, 749), each(true, false))
+  expect record.latest_delay(:ache).map(ticks => in_seconds(ticks)) == "4.9 s"
+}
