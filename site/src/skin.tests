@@ -109,3 +109,28 @@ test "rubbing the front shin leaves the toe's ache as it was" {
   record = after_rubbed_tap(anatomy.toe, vec2(1469, 749), each(true, false))
   expect record.latest_delay(:ache).map(ticks => in_seconds(ticks)) == "4.9 s"
 }
+
+test "wherever a tap aches, but for the face, rubbing that spot keeps the ache from the brain" {
+  set_time_limit(2m)
+  is_dragged = each(true, false)
+  off_the_face = everywhere().filter(at => at.x > 1300 or at.y > 300)
+  aching = one_of_each(off_the_face).filter(at => after_tap(at).latest_delay(:ache) is not none)
+  expect not aching.is_empty()
+  expect aching.filter(at => not was_soothed(after_rubbed_tap(at, at, is_dragged))) == []
+}
+
+fn is_by_back_leg(at: Vec2) -> Bool { at.x < 850 and at.y > 590 }
+
+fn is_by_front_arm(at: Vec2) -> Bool { at.x > 1130 and at.y < 480 and (at.x > 1300 or at.y > 290) }
+
+test "a rub away from a limb doesn't block that limb's ache, or hold it up" {
+  set_time_limit(2m)
+  for (tapped, elsewhere) in [
+    (anatomy.calf, everywhere().filter(at => not is_by_back_leg(at))),
+    (vec2(1514, 298), everywhere().filter(at => not is_by_front_arm(at))),
+  ] {
+    expect one_of_each(elsewhere).filter(
+      at => after_rubbed_tap(tapped, at, true).latest_delay(:ache) != expected_ache(tapped)
+    ) == []
+  }
+}
