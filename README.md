@@ -40,8 +40,9 @@ The choice of notes is tested, but nobody has listened to them. The frame rate o
 These hold until a learner paints, cuts or tunes it. They're **tested**, and not proved.
 
 - Whenever a tap aches, its bump has been felt first.
+- Wherever a tap on a limb aches, rubbing that spot for four seconds, from half a second after the tap, keeps the ache from the brain. Rubbing another limb doesn't. The face has no junction, so its ache can't be blocked.
 
-To that end, each ache's ending is paired with the nearest ending for touch, which feels any bump that could hurt there.
+Each ache's ending is paired with the nearest ending for touch, which feels a bump or a rub wherever a bump would hurt, even just off the skin. A finger that's held still only counts as rubbing after 0.4 s, which on the calf is just in time.
 
 ## Where the brief was silent
 

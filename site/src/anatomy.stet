@@ -52,7 +52,10 @@ fn wire_back_leg(edit nerves: Nerves) {
   relay = add_junction(edit nerves, 964, 660, :touch)
   foot = [(132, 808), (158, 808), (196, 804), (246, 803)]
   leg = [(330, 792), (400, 790), (470, 784), (560, 780), (670, 776)]
-  top_of_leg = [(462, 704)]
+
+  // The calf's ache has the shortest way to the gate. A finger that's held still is slow to count
+  // as a rub, so the ending that's paired with that ache has a head start on it.
+  top_of_leg = [(456, 705), (590, 695)]
   trunk = [(150, 802), (290, 779), (440, 752), (610, 738), (780, 704), (890, 676)]
   add_nerve(edit nerves, relay, foot[..] + leg + top_of_leg, trunk)
   add_tract(edit nerves, relay, :touch, 2, [(984, 570), (1008, 450), (1038, 330), (1040, 230)])

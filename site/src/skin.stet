@@ -26,8 +26,11 @@ pub fn stirred(nerves: Nerves, contacts: [Contact]) -> List<Int> {
 }
 
 fn Contact.stirs(self, route: Route, tick: Int) -> Bool {
-  distance = (@at - route.path[0]).length()
-  could_hurt = route.tender_spots.any(spot => (@at - spot).length() < bump_reach)
-  if @is_bump { return distance < bump_reach or could_hurt }
-  distance < reach and route.kind != :ache and tick - route.lit_at[0] >= window
+  @reaches(route) and (@is_bump or (route.kind != :ache and tick - route.lit_at[0] >= window))
+}
+
+// Wherever a bump would hurt, even a light touch reaches the ending that's paired with that ache.
+fn Contact.reaches(self, route: Route) -> Bool {
+  (@at - route.path[0]).length() < (if @is_bump { bump_reach } else { reach })
+    or route.tender_spots.any(spot => (@at - spot).length() < bump_reach)
 }
