@@ -7,6 +7,7 @@ import ./labels { in_seconds }
 import ./nerves { ticks_per_second }
 import ./playing { run, tap }
 import ./record { Record }
+import ./rules/network { Sense }
 import ./world { World }
 
 const fresh = World()
@@ -133,4 +134,9 @@ test "a rub away from a limb doesn't block that limb's ache, or hold it up" {
       at => after_rubbed_tap(tapped, at, true).latest_delay(:ache) != expected_ache(tapped)
     ) == []
   }
+}
+
+test "a tap on the thigh, the scalp, the upper arm or the front shin is a touch, and nothing else" {
+  record = after_tap(each(vec2(704, 652), vec2(1066, 47), vec2(1213, 360), vec2(1469, 749)))
+  expect Sense.all.filter(sense => record.latest_delay(sense) is not none) == [:touch]
 }
