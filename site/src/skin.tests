@@ -1,7 +1,7 @@
 // What the figure feels as it comes, wherever it's touched.
 import shading { vec2 }
 import ./anatomy
-import ./curve { points }
+import ./curve
 import ./figure { world_size }
 import ./labels { in_seconds }
 import ./nerves { ticks_per_second }
@@ -139,4 +139,20 @@ test "a rub away from a limb doesn't block that limb's ache, or hold it up" {
 test "a tap on the thigh, the scalp, the upper arm or the front shin is a touch, and nothing else" {
   record = after_tap(each(vec2(704, 652), vec2(1066, 47), vec2(1213, 360), vec2(1469, 749)))
   expect Sense.all.filter(sense => record.latest_delay(sense) is not none) == [:touch]
+}
+
+// This is the part of the outline from the armpit, round the hand, to the foot of the neck.
+fn is_on_back_arm(at: Vec2) -> Bool {
+  if at.x < 700 { at.y < 530 } else { at.x < 912 and at.y < 460 or at.x < 990 and 285 < at.y < 350 }
+}
+
+test "a tap anywhere on the outline is felt as a touch, except on the back arm and its shoulder" {
+  set_time_limit(2m)
+  outline = curve.evenly_spaced(figure.outline(), 0.5)
+  rest = one_of_each(outline.filter(at => not is_on_back_arm(at)))
+  expect rest.filter(at => after_tap(at).latest_delay(:touch) is none) == []
+
+  // A bump carries some way, so the numbness may begin a little along from each end.
+  arm = outline.filter(at => is_on_back_arm(at) and at.x < (if at.y < 350 { 980 } else { 905 }))
+  expect arm.filter(at => stirred(fresh.nerves, [Contact { at, is_bump: true }]) != []) == []
 }
