@@ -41,6 +41,7 @@ These hold until a learner paints, cuts or tunes it. They're **tested**, and not
 
 - Whenever a tap aches, its bump has been felt first.
 - Wherever a tap on a limb aches, rubbing that spot for four seconds, from half a second after the tap, keeps the ache from the brain. Rubbing another limb doesn't. The face has no junction, so its ache can't be blocked.
+- A tap anywhere on the outline is felt as a touch, except on the back arm and its shoulder, which are numb from the armpit to the foot of the neck.
 
 Each ache's ending is paired with the nearest ending for touch, which feels a bump or a rub wherever a bump would hurt, even just off the skin. A finger that's held still only counts as rubbing after 0.4 s, which on the calf is just in time.
 

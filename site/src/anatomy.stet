@@ -32,6 +32,7 @@ type Points = [(Int, Int)]
 
 pub fn grow() -> Nerves {
   var nerves = Nerves()
+  wire_scalp_and_neck(edit nerves)
   wire_back_leg(edit nerves)
   wire_knee(edit nerves)
   wire_hand(edit nerves)
@@ -47,17 +48,33 @@ pub fn grow() -> Nerves {
   nerves
 }
 
+// These come first, so that they're drawn under the fibers that they cross. The scalp's skirt the
+// brain and go down through it as one, to hide little of it.
+fn wire_scalp_and_neck(edit nerves: Nerves) {
+  forehead = points([(1163, 108), (1148, 80), (1116, 61), (1078, 56), (1050, 70), (1043, 104)])
+  crown = points([(1056, 53), (1047, 72), (1043, 104)])
+  back_of_head = points([(972, 94), (996, 70), (1026, 60), (1043, 74), (1043, 104)])
+  nape = points([(997, 214), (1024, 194)])
+  throat = points([(1094, 308), (1066, 290), (1058, 230)])
+  for through in [forehead, crown, back_of_head, nape, throat] {
+    path = curve.smooth(through + [brain_area(:touch)], 8)
+    nerves.add_fiber(:skin, :brain(:touch), path, :touch, is_insulated: true)
+  }
+}
+
 // Touch runs on insulated fibers, and the ache on bare ones to a gate that touch can shut.
 fn wire_back_leg(edit nerves: Nerves) {
   relay = add_junction(edit nerves, 964, 660, :touch)
+
+  // The calf's last ache has the shortest way to the gate, and a finger that's held still is slow
+  // to count as a rub. So the ending that's paired with that ache has a head start on it.
+  top_of_leg = [(456, 705), (590, 695), (724, 651)]
+  add_nerve(edit nerves, relay, top_of_leg, [(440, 747), (610, 733), (780, 699), (890, 672)])
+
   foot = [(132, 808), (158, 808), (196, 804), (246, 803)]
   leg = [(330, 792), (400, 790), (470, 784), (560, 780), (670, 776)]
-
-  // The calf's ache has the shortest way to the gate. A finger that's held still is slow to count
-  // as a rub, so the ending that's paired with that ache has a head start on it.
-  top_of_leg = [(456, 705), (590, 695)]
   trunk = [(150, 802), (290, 779), (440, 752), (610, 738), (780, 704), (890, 676)]
-  add_nerve(edit nerves, relay, foot[..] + leg + top_of_leg, trunk)
+  add_nerve(edit nerves, relay, foot[..] + leg, trunk)
   add_tract(edit nerves, relay, :touch, 2, [(984, 570), (1008, 450), (1038, 330), (1040, 230)])
 
   gate = add_junction(edit nerves, 914, 586, :ache)
@@ -95,6 +112,9 @@ fn wire_hand(edit nerves: Nerves) {
   fingers = [(1556, 241), (1535, 228), (1561, 265), (1552, 290), (1476, 238), (1300, 418)]
   trunk = [(1530, 262), (1448, 309), (1350, 366), (1270, 404), (1170, 396)]
   add_nerve(edit nerves, relay, fingers, trunk)
+
+  // These share the fingers' lanes, since a wider nerve would crowd the red and green fibers.
+  add_nerve(edit nerves, relay, [(1388, 358), (1192, 410)], trunk)
   add_tract(edit nerves, relay, :touch, 2, [(1066, 360), (1056, 300), (1055, 230)])
 
   gate = add_junction(edit nerves, 1092, 464, :ache)
@@ -115,11 +135,14 @@ fn wire_forearm(edit nerves: Nerves) {
 
 fn wire_hips_and_body(edit nerves: Nerves) {
   hips = add_junction(edit nerves, 1018, 578, :touch)
-  foot = [(1646, 944), (1596, 946), (1552, 866), (1502, 912), (1420, 818), (1372, 664), (1180, 708)]
+  foot = [(1646, 944), (1596, 946), (1552, 866), (1502, 912), (1420, 818), (1370, 658), (1180, 708)]
   trunk = [
     (1630, 932), (1510, 868), (1404, 782), (1320, 692), (1220, 690), (1070, 688), (1028, 640),
   ]
   add_nerve(edit nerves, hips, foot, trunk)
+
+  // These share the foot's lanes, since a wider nerve would crowd the gold fibers.
+  add_nerve(edit nerves, hips, [(1466, 750), (1324, 714), (1060, 711)], trunk)
   thigh = [(780, 762), (856, 752), (930, 730)]
   add_nerve(edit nerves, hips, thigh, [(790, 750), (900, 722), (990, 690), (1008, 640)])
   add_tract(edit nerves, hips, :touch, 2, [(1028, 450), (1047, 330), (1048, 230)])
@@ -127,10 +150,11 @@ fn wire_hips_and_body(edit nerves: Nerves) {
   belly = add_junction(edit nerves, 1076, 524, :touch)
   lap = [(1270, 573), (1180, 566), (1093, 546)]
   add_nerve(edit nerves, belly, lap, [(1260, 574), (1180, 571), (1104, 574), (1082, 556)])
+  add_nerve(edit nerves, belly, [(1124, 464)], [(1112, 490), (1096, 510)])
   add_tract(edit nerves, belly, :touch, 1, [(1042, 470), (1052, 340), (1053, 230)])
 
   back = add_junction(edit nerves, 950, 424, :touch)
-  waist = [(850, 580), (884, 534), (918, 494)]
+  waist = [(850, 580), (884, 534), (919, 488)]
   add_nerve(edit nerves, back, waist, [(872, 562), (920, 514), (942, 470)])
   add_tract(edit nerves, back, :touch, 1, [(992, 382), (1028, 320), (1036, 230)])
 }

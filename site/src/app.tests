@@ -106,13 +106,22 @@ test "a touch lights the twigs of its ending, and then its area of the brain" {
 test "passing pulses throw sparks into the dark between the bundles" {
   set_time_limit(5m)
   tab = open_world()
+  look(tab)
+  at_rest = greens_between_bundles(tab)
+  pass_time(tab, 20ms)
   tap(tab, 146, 803)
   pass_time(tab, 1s)
   look(tab)
-  greens = List.filled_by(60, k => color_at(tab, 740.0 + F64(k) * 2.0, 692.0 - F64(k) * 0.6).g)
+  lit = greens_between_bundles(tab)
+  greens = List.filled_by(60, k => lit[k] - at_rest[k])
   expect List
     .filled_by(54, k => greens[k + 3] - max(greens[k], greens[k + 6]))
     .any(peak => peak > 40)
+}
+
+// The green light in a row of pixels up the back thigh, which one touch fiber crosses.
+fn greens_between_bundles(tab: BrowserTab) -> List<Int> {
+  List.filled_by(60, k => color_at(tab, 740.0 + F64(k) * 2.0, 692.0 - F64(k) * 0.6).g)
 }
 
 test "the page opens with a hailstone falling toward the toe, and Slow slows it" {
