@@ -82,6 +82,23 @@ test "the record has a stripe for the bump and a later one for its ache, and say
   expect brightest(tab, (526, 110), (546, 110)).r < 70
 }
 
+test "the record shows the calf's bump and then its ache, unless the spot is rubbed" {
+  set_time_limit(5m)
+  tab = open_world()
+  tap(tab, 520, 712)
+  pass_time(tab, 500ms)
+  tab.pointer_down()
+  pass_time(tab, 4s)
+  tab.pointer_up()
+  pass_time(tab, 2s)
+
+  // The ache that's shown is still the first hailstone's.
+  expect tab.texts(css(".lanes li")) == ["Touch 0.8 s", "Ache 4.9 s", "Chord", "Stroke"]
+  tap(tab, 520, 712)
+  pass_time(tab, 4s)
+  expect tab.texts(css(".lanes li")) == ["Touch 0.8 s", "Ache 3.5 s", "Chord", "Stroke"]
+}
+
 test "a touch lights the twigs of its ending, and then its area of the brain" {
   set_time_limit(5m)
   tab = open_world()
