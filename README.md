@@ -37,7 +37,7 @@ The choice of notes is tested, but nobody has listened to them. The frame rate o
 
 ## The figure as it comes
 
-These hold until a learner paints, cuts or tunes it. They're **tested**, and not proved.
+These hold of the figure at rest, with the rain off. A learner who paints, cuts or tunes may still make an ache come first or alone. They're **tested**, at every fourth unit across the picture and all round the outline, and not proved.
 
 - Whenever a tap aches, its bump has been felt first.
 - Wherever a tap on a limb aches, rubbing that spot for four seconds, from half a second after the tap, keeps the ache from the brain. Rubbing another limb doesn't. The face has no junction, so its ache can't be blocked.
@@ -59,7 +59,7 @@ Each ache's ending is paired with the nearest ending for touch, which feels a bu
 It's all in site/src.
 
 - rules/ has fibers, junctions and the network, in whole numbers.
-- nerves.stet lays the network out in the world, and anatomy.stet wires the figure.
+- nerves.stet lays the network out in the world, and anatomy.stet wires the figure. If you move an ending, skin.tests says whether the figure's rules still hold.
 - world.stet moves everything by a tick. It calls on the skin, the rain, the tools and the course.
 - draw/ has the shaders. Start with painter.stet.
 - app.stet is the page, session.stet its state, and guide, controls and labels its views.

@@ -3,7 +3,8 @@ import shading { Vec2 }
 import ./nerves { Nerves, Route }
 import ./rules/junction { window }
 
-// How far from an ending a light touch is felt, and how far a bump is.
+// How far from an ending a light touch is felt, and how far a bump is. An ending that's paired with
+// an ache's feels further.
 pub const reach = 48
 pub const bump_reach = 76
 
