@@ -27,6 +27,7 @@ pub type Fiber {
 pub fn Fiber.new(segments: Size, is_insulated: Bool) -> Fiber {
   require segments > 0
   claim result.pulses.is_empty() and result.launched == 0 and result.delivered is none
+  claim result.insulation.size == segments and result.insulation.all(each => each == is_insulated)
 
   Fiber { insulation: List.filled(segments, is_insulated) }
 }
@@ -46,9 +47,17 @@ pub fn Fiber.travel_ticks(self) -> Int {
   @insulation.sum(is_insulated => if is_insulated { 1 } else { steps_per_segment })
 }
 
-// Where a pulse gets to in one tick, when there's none in its way.
+// The rule for a pulse that has none in its way: in one tick it takes a step on a bare segment, or
+// goes to the end of an insulated one. The claims use this, and the code uses `next_position`, so a
+// slip in one can't hide in the other.
+pub spec fn unhindered(insulation: [Bool], position: Int) -> Int {
+  rest_of_segment = steps_per_segment - position % steps_per_segment
+  position + (if insulation[position / steps_per_segment] { rest_of_segment } else { 1 })
+}
+
 fn next_position(insulation: [Bool], position: Int) -> Int {
   require 0 <= position < insulation.size * steps_per_segment
+  claim result == unhindered(insulation, position)
   claim position < result <= insulation.size * steps_per_segment
 
   segment = position / steps_per_segment
@@ -60,38 +69,56 @@ fn next_position(insulation: [Bool], position: Int) -> Int {
 pub proof fn insulation_never_slows(less: [Bool], more: [Bool], behind: Int, ahead: Int) {
   require less.size == more.size and 0 <= behind <= ahead < less.size * steps_per_segment
   require every k in 0..less.size { more[k] or not less[k] }
-  claim next_position(less, behind) <= next_position(more, ahead)
+  claim unhindered(less, behind) <= unhindered(more, ahead)
 }
 
 // How a fiber's pulses at one tick relate to those at the next. Each has either arrived, or has got
-// further without outrunning its insulation. The leader goes just as far as its insulation allows.
+// further. It goes just as far as its insulation allows, unless it's right behind the one ahead.
 pub spec fn has_moved_on(before: Fiber, after: Fiber) -> Bool {
   every pulse in before.pulses {
-    farthest = next_position(before.insulation, pulse.position)
+    farthest = unhindered(before.insulation, pulse.position)
+    end = before.insulation.size * steps_per_segment
     k = pulse.number - after.arrived
     if k < 0 {
-      farthest == before.insulation.size * steps_per_segment
-        and after.delivered == Pulse { ..pulse, position: farthest }
+      farthest == end and after.delivered == Pulse { ..pulse, position: end }
     } else {
       k < after.pulses.size
         and after.pulses[k].origin == pulse.origin
-        and pulse.position < after.pulses[k].position <= farthest
+        and pulse.position < after.pulses[k].position
+        and after.pulses[k].position
+          == min(farthest, (if k == 0 { end } else { after.pulses[k - 1].position }) - 1)
         and (pulse.number > before.arrived or after.pulses[k].position == farthest)
     }
+  }
+}
+
+// Pulses arrive one at a time, in the order of their launch, and only by reaching the end.
+pub spec fn has_counted_arrival(before: Fiber, after: Fiber) -> Bool {
+  match after.delivered {
+    none => after.arrived == before.arrived
+    some(pulse) => after.arrived == before.arrived + 1
+      and before.pulses.size > 0
+      and pulse.number == before.arrived
+      and pulse.position == before.insulation.size * steps_per_segment
+  }
+}
+
+// If there's an `origin`, just one pulse has been launched, which has that origin and lies at the
+// fiber's start. Otherwise none has.
+pub spec fn has_launched(before: Fiber, origin: Int?, after: Fiber) -> Bool {
+  match origin {
+    none => after.launched == before.launched
+    some(tick) => after.launched == before.launched + 1
+      and after.pulses.last() == Pulse { number: before.launched, position: 0, origin: tick }
   }
 }
 
 // Moves every pulse on, and then launches a new one if there's an `origin` for it.
 pub fn Fiber.tick(edit self, origin: Int?) {
   claim has_moved_on(old self, self)
+  claim has_counted_arrival(old self, self)
+  claim has_launched(old self, origin, self)
   claim @insulation == old @insulation
-  claim @launched == old @launched + (if origin is none { 0 } else { 1 })
-  claim @arrived == old @arrived + (if @delivered is none { 0 } else { 1 })
-
-  // Pulses arrive in the order of their launch, and only by reaching the end.
-  claim if @delivered is some(pulse) {
-    pulse.number == old @arrived and pulse.position == @insulation.size * steps_per_segment
-  }
 
   end = @insulation.size * steps_per_segment
   advance(edit @pulses, @insulation)
@@ -115,12 +142,12 @@ fn advance(edit pulses: [Pulse], insulation: [Bool]) {
   claim every k, before in old pulses {
     pulses[k].number == before.number
       and pulses[k].origin == before.origin
-      and before.position < pulses[k].position <= next_position(insulation, before.position)
+      and before.position < pulses[k].position <= unhindered(insulation, before.position)
   }
 
-  claim every k in 1..pulses.size { pulses[k].position < pulses[k - 1].position }
-  claim if pulses.size > 0 {
-    pulses[0].position == next_position(insulation, (old pulses)[0].position)
+  claim every k, before in old pulses {
+    farthest = unhindered(insulation, before.position)
+    pulses[k].position == if k == 0 { farthest } else { min(farthest, pulses[k - 1].position - 1) }
   }
 
   for k in 0..pulses.size {

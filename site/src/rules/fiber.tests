@@ -44,3 +44,9 @@ test "pulses come out as they went in, however the fiber is painted" (steps: Lis
 
   expect received == sent
 }
+
+test "a pulse leaps insulation as quickly behind another as it does alone" {
+  var fiber = Fiber(4, true)
+  for origin in 0..3 { fiber.tick(origin) }
+  expect fiber.pulses.map(pulse => (pulse.origin, pulse.position)) == [(0, 10), (1, 5), (2, 0)]
+}
