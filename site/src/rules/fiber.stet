@@ -39,11 +39,22 @@ pub fn Fiber.paint(edit self, segment: Size, is_insulated: Bool) {
   claim every k in 0..@insulation.size { k == segment or @insulation[k] == (old @insulation)[k] }
   claim identical(self, Fiber { ..old self, insulation: @insulation })
 
+  // Insulating a bare segment always saves time, and stripping an insulated one always costs it.
+  claim if is_insulated != (old @insulation)[segment] {
+    @travel_ticks() == old @travel_ticks() + (if is_insulated { -4 } else { 4 })
+  }
+
   @insulation[segment] = is_insulated
 }
 
 // How many ticks a pulse takes from end to end, when there's none in its way.
 pub fn Fiber.travel_ticks(self) -> Int {
+  claim result == ticks_to_go(@insulation, 0)
+
+  // A bare segment takes five ticks, and an insulated one takes one.
+  claim result == 5 * @insulation.count(each => not each) + @insulation.count(each => each)
+
+  proof segments_add_up(@insulation, 0)
   @insulation.sum(is_insulated => if is_insulated { 1 } else { steps_per_segment })
 }
 
@@ -70,6 +81,24 @@ pub proof fn insulation_never_slows(less: [Bool], more: [Bool], behind: Int, ahe
   require less.size == more.size and 0 <= behind <= ahead < less.size * steps_per_segment
   require every k in 0..less.size { more[k] or not less[k] }
   claim unhindered(less, behind) <= unhindered(more, ahead)
+}
+
+// How many ticks a pulse that has none in its way takes to get from `position` to the end.
+pub spec fn ticks_to_go(insulation: [Bool], position: Int) -> Int {
+  decreases max(insulation.size * steps_per_segment - position, 0)
+  claim result >= (if 0 <= position < insulation.size * steps_per_segment { 1 } else { 0 })
+
+  if not (0 <= position < insulation.size * steps_per_segment) { return 0 }
+  1 + ticks_to_go(insulation, unhindered(insulation, position))
+}
+
+proof fn segments_add_up(insulation: [Bool], from: Int) {
+  require 0 <= from <= insulation.size
+  decreases insulation.size - from
+  claim ticks_to_go(insulation, from * steps_per_segment)
+    == 5 * insulation[from..].count(each => not each) + insulation[from..].count(each => each)
+
+  if from < insulation.size { segments_add_up(insulation, from + 1) }
 }
 
 // How a fiber's pulses at one tick relate to those at the next. Each has either arrived, or has got
@@ -119,6 +148,17 @@ pub fn Fiber.tick(edit self, origin: Int?) {
   claim has_counted_arrival(old self, self)
   claim has_launched(old self, origin, self)
   claim @insulation == old @insulation
+
+  // The leader arrives on time: each tick takes one off its time to go, and it's delivered with the
+  // last.
+  claim if (old @pulses).first() is some(leader) {
+    left = ticks_to_go(@insulation, leader.position) - 1
+    if left == 0 {
+      @delivered is not none
+    } else {
+      @delivered is none and ticks_to_go(@insulation, @pulses[0].position) == left
+    }
+  }
 
   end = @insulation.size * steps_per_segment
   advance(edit @pulses, @insulation)
