@@ -58,11 +58,7 @@ pub fn Nerves.add_junction(edit self, site: Site, threshold: Threshold, rest: Si
 }
 
 // A junction that has lost all of its fibers is out of sight, until its place is used again.
-pub fn Nerves.is_wired(self, j: Size) -> Bool {
-  @network.links.any(
-    link => link.source == :junction(j) or link.target == :excite(j) or link.target == :block(j)
-  )
-}
+pub fn Nerves.is_wired(self, j: Size) -> Bool { @network.is_wired(j) }
 
 // A learner's junction rests for a whole window, so it passes on one pulse as one.
 pub fn Nerves.grow_junction(edit self, at: Vec2) -> Size {

@@ -24,20 +24,31 @@ pub type Fiber {
   claim every k in 0..@pulses.size { @pulses[k].number == @arrived + k }
   claim every k in 1..@pulses.size { @pulses[k].position < @pulses[k - 1].position }
 
+// It has never had a pulse, and its segments are all alike.
+pub spec fn is_unused(fiber: Fiber, segments: Size, is_insulated: Bool) -> Bool {
+  fiber.pulses.is_empty()
+    and fiber.launched == 0
+    and fiber.delivered is none
+    and fiber.insulation.size == segments
+    and fiber.insulation.all(each => each == is_insulated)
+}
+
 pub fn Fiber.new(segments: Size, is_insulated: Bool) -> Fiber {
   require segments > 0
-  claim result.pulses.is_empty() and result.launched == 0 and result.delivered is none
-  claim result.insulation.size == segments and result.insulation.all(each => each == is_insulated)
+  claim is_unused(result, segments, is_insulated)
 
   Fiber { insulation: List.filled(segments, is_insulated) }
 }
 
-// Painting changes the speed of what's to come, and leaves every pulse where it is.
+// Painting changes the speed of what's to come on one segment, and leaves every pulse where it is.
+pub spec fn is_painted(before: Fiber, after: Fiber, segment: Size, is_insulated: Bool) -> Bool {
+  after.insulation == before.insulation.with_item_at(segment, is_insulated)
+    and identical(after, Fiber { ..before, insulation: after.insulation })
+}
+
 pub fn Fiber.paint(edit self, segment: Size, is_insulated: Bool) {
   require segment < @insulation.size
-  claim @insulation.size == old @insulation.size and @insulation[segment] == is_insulated
-  claim every k in 0..@insulation.size { k == segment or @insulation[k] == (old @insulation)[k] }
-  claim identical(self, Fiber { ..old self, insulation: @insulation })
+  claim is_painted(old self, self, segment, is_insulated)
 
   // Insulating a bare segment always saves time, and stripping an insulated one always costs it.
   claim if is_insulated != (old @insulation)[segment] {

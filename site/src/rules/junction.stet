@@ -19,15 +19,26 @@ pub type Junction {
 }
   claim @recent.size == window
 
+// It has heard nothing, and has never fired.
+pub spec fn is_fresh(junction: Junction, threshold: Threshold, rest: Size) -> Bool {
+  junction.threshold == threshold
+    and junction.rest == rest
+    and junction.last_fired is none
+    and every volley in junction.recent { volley == Volley {} }
+}
+
 pub fn Junction.new(threshold: Threshold, rest: Size) -> Junction {
-  claim result.threshold == threshold and result.rest == rest and result.last_fired is none
-  claim every volley in result.recent { volley == Volley {} }
+  claim is_fresh(result, threshold, rest)
 
   Junction { threshold, rest, recent: List.filled(window, Volley {}) }
 }
 
+pub spec fn is_retuned(before: Junction, after: Junction, threshold: Threshold) -> Bool {
+  identical(after, Junction { ..before, threshold })
+}
+
 pub fn Junction.set_threshold(edit self, threshold: Threshold) {
-  claim identical(self, Junction { ..old self, threshold })
+  claim is_retuned(old self, self, threshold)
 
   @threshold = threshold
 }

@@ -1,7 +1,7 @@
 // Fibers and junctions joined into a nervous system. It knows nothing of where anything is, and
 // other modules can change it only through these methods, so its rules hold whatever they do.
-import ./fiber { Fiber, has_moved_on }
-import ./junction { Junction, Threshold, Volley, follows_rule }
+import ./fiber { Fiber, has_moved_on, is_painted, is_unused }
+import ./junction { Junction, Threshold, Volley, follows_rule, is_fresh, is_retuned }
 
 // The areas of the brain.
 pub table Sense | label: Str {
@@ -34,13 +34,27 @@ pub type Network {
   // No fiber leads from or to a junction that isn't there.
   claim every link in @links { are_within(link.source, link.target, @junctions.size) }
   claim @origins.size == @junctions.size
+  // No two links have the same id, and an id is never given out again.
+  claim every later in 0..@links.size {
+    every earlier in 0..later { @links[earlier].id < @links[later].id }
+  }
+  claim every link in @links { link.id < @next_id }
+  // Only a tick moves the clock, or launches or counts a pulse.
+  claim every method except [tick] {
+    @now == old @now and @launched == old @launched and @arrived == old @arrived
+  }
 
 fn are_within(source: Source, target: Target, junctions: Size) -> Bool {
   (source is not :junction(from) or from < junctions)
     and (target is not :excite(to) | :block(to) or to < junctions)
 }
 
-pub fn Network.new() -> Network { Network {} }
+pub fn Network.new() -> Network {
+  claim result.links.is_empty() and result.junctions.is_empty()
+  claim result.now == 0 and result.launched == 0
+
+  Network {}
+}
 
 pub fn Network.traveling(self) -> Int {
   claim result == @launched - @arrived
@@ -48,46 +62,106 @@ pub fn Network.traveling(self) -> Int {
   @links.sum(link => link.fiber.pulses.size)
 }
 
+// Whether any fiber leads from or to a junction, even one that's cut and hasn't yet gone.
+pub fn Network.is_wired(self, j: Size) -> Bool {
+  claim result == any link in @links {
+    link.source is :junction(from) and from == j
+      or link.target is :excite(to) | :block(to) and to == j
+  }
+
+  @links.any(
+    link => link.source == :junction(j) or link.target == :excite(j) or link.target == :block(j)
+  )
+}
+
 // ## Building
 
+// Returns the new junction's place.
 pub fn Network.add_junction(edit self, threshold: Threshold, rest: Size) -> Size {
+  claim result == old @junctions.size and is_fresh(@junctions[result], threshold, rest)
+  claim identical(self, Network { ..old self, junctions: @junctions, origins: @origins })
+  claim @junctions.size == result + 1
+    and @junctions[..result] == old @junctions
+    and @origins[..result] == old @origins
+
   @junctions.push(Junction(threshold, rest))
   @origins.push(0)
   @junctions.size - 1
 }
 
-// Puts a fresh junction in the place of one that's no longer wanted.
+// Puts a fresh junction in the place of one that's no longer wanted. One that still had a fiber
+// would forget its recent pulses and its rest, so it can't be renewed.
 pub fn Network.renew_junction(edit self, junction: Size, threshold: Threshold, rest: Size) {
+  proved require not @is_wired(junction)
+  claim is_fresh(@junctions[junction], threshold, rest)
+  claim only_junction_differs(old self, self, junction)
+
   @junctions[junction] = Junction(threshold, rest)
 }
 
-// Returns the new link's id. The link goes at the end of `links`.
+// Returns the new link's id. The link goes at the end of `links`, and is bare and empty.
 pub fn Network.add_link(edit self, source: Source, target: Target, segments: Size) -> Int {
   require segments > 0 and are_within(source, target, @junctions.size)
+  spec place = old @links.size
+  claim @links.size == place + 1 and @links[..place] == old @links
+  claim @links[place]
+    == Link { id: result, source, target, fiber: @links[place].fiber, is_cut: false }
+  claim is_unused(@links[place].fiber, segments, false)
+  claim result == old @next_id
+  claim identical(self, Network { ..old self, links: @links, next_id: result + 1 })
 
   @links.push(Link { id: @next_id, source, target, fiber: Fiber(segments, false) })
   @next_id += 1
   @next_id - 1
 }
 
+// The junction keeps its recent pulses, and goes on resting.
 pub fn Network.set_threshold(edit self, junction: Size, threshold: Threshold) {
+  claim is_retuned((old @junctions)[junction], @junctions[junction], threshold)
+  claim only_junction_differs(old self, self, junction)
+
   @junctions[junction].set_threshold(threshold)
 }
 
 // `link` is a place in `links`, here and in `cut`.
 pub fn Network.paint(edit self, link: Size, segment: Size, is_insulated: Bool) {
+  spec before = (old @links)[link]
+  claim is_painted(before.fiber, @links[link].fiber, segment, is_insulated)
+  claim @links[link] == Link { ..before, fiber: @links[link].fiber }
+  claim only_link_differs(old self, self, link)
+
   @links[link].fiber.paint(segment, is_insulated)
 }
 
-pub fn Network.cut(edit self, link: Size) { @links[link].is_cut = true }
+pub fn Network.cut(edit self, link: Size) {
+  claim @links[link] == Link { ..(old @links)[link], is_cut: true }
+  claim only_link_differs(old self, self, link)
 
-// Drops the links that are cut and have emptied.
+  @links[link].is_cut = true
+}
+
+spec fn is_kept(link: Link) -> Bool { not link.is_cut or link.fiber.pulses.size > 0 }
+
+// Drops the links that are cut and have emptied, and keeps the rest as they are.
 pub fn Network.sweep(edit self) {
-  claim @launched == old @launched and @arrived == old @arrived
+  claim @links == (old @links).filter(is_kept)
+  claim identical(self, Network { ..old self, links: @links })
 
   for k in reverse 0..@links.size {
+    invariant @links == (old @links)[..k] + (old @links)[k..].filter(is_kept)
+
     if @links[k].is_cut and @links[k].fiber.pulses.is_empty() { _ = @links.remove(k) }
   }
+}
+
+pub spec fn only_link_differs(before: Network, after: Network, link: Size) -> Bool {
+  identical(after, Network { ..before, links: after.links })
+    and after.links == before.links.with_item_at(link, after.links[link])
+}
+
+pub spec fn only_junction_differs(before: Network, after: Network, j: Size) -> Bool {
+  identical(after, Network { ..before, junctions: after.junctions })
+    and after.junctions == before.junctions.with_item_at(j, after.junctions[j])
 }
 
 // ## Running
