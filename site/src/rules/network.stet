@@ -1,6 +1,6 @@
 // Fibers and junctions joined into a nervous system. It knows nothing of where anything is, and
 // other modules can change it only through these methods, so its rules hold whatever they do.
-import ./fiber { Fiber, has_moved_on, is_painted, is_unused }
+import ./fiber { Fiber, has_counted_arrival, has_launched, has_moved_on, is_painted, is_unused }
 import ./junction { Junction, Threshold, Volley, follows_rule, is_fresh, is_retuned }
 
 // The areas of the brain.
@@ -39,6 +39,12 @@ pub type Network {
     every earlier in 0..later { @links[earlier].id < @links[later].id }
   }
   claim every link in @links { link.id < @next_id }
+  // No pulse comes from a touch that's still to come, so no time in the record is below zero.
+  claim every link in @links {
+    link.fiber.pulses.all(pulse => pulse.origin <= @now)
+      and (link.fiber.delivered is not some(pulse) or pulse.origin < @now)
+  }
+  claim @now >= 0 and every origin in @origins { origin <= @now }
   // Only a tick moves the clock, or launches or counts a pulse.
   claim every method except [tick] {
     @now == old @now and @launched == old @launched and @arrived == old @arrived
@@ -166,28 +172,43 @@ pub spec fn only_junction_differs(before: Network, after: Network, j: Size) -> B
 
 // ## Running
 
-// A link launches a pulse when its patch of skin is touched, or its junction has just fired.
-spec fn is_set_off(link: Link, touched: [Int], junctions: [Junction]) -> Bool {
-  not link.is_cut and match link.source {
-    :skin => touched.has(link.id)
-    :junction(j) => junctions[j].last_fired == 0
+// A link launches a pulse when its patch of skin is touched, or its junction has just fired. This
+// is that pulse's origin in the tick after `before`, or none if there's no pulse.
+spec fn origin_due(link: Link, touched: [Int], before: Network) -> Int? {
+  if link.is_cut { return none }
+  match link.source {
+    :skin => if touched.has(link.id) { before.now + 1 } else { none }
+    :junction(j) => if before.junctions[j].last_fired == 0 { before.origins[j] } else { none }
+  }
+}
+
+// A junction takes the origin of a pulse that has just excited it, and otherwise keeps the one it
+// had.
+spec fn has_inherited(before: Int, links: [Link], j: Size, after: Int) -> Bool {
+  if links.any(link => link.target == :excite(j) and link.fiber.delivered is not none) {
+    links.any(link => link.target == :excite(j) and link.fiber.delivered?.origin == after)
+  } else {
+    after == before
   }
 }
 
 // Moves on by one tick. `touched` has the ids of the links whose skin is touched.
 pub fn Network.tick(edit self, touched: [Int]) {
+  claim @now == old @now + 1 and @next_id == old @next_id
   claim @links.size == old @links.size and @junctions.size == old @junctions.size
+
+  // Every link keeps its id, its ends and its insulation, and is cut only if it was before.
   claim every k, link in old @links {
-    launches = @links[k].fiber.launched - link.fiber.launched
-    launches == if is_set_off(link, touched, old @junctions) { 1 } else { 0 }
+    @links[k] == Link { ..link, fiber: @links[k].fiber }
+      and @links[k].fiber.insulation == link.fiber.insulation
   }
 
-  // Every fiber's pulses move on, and it's still joined to the same places.
   claim every k, link in old @links {
-    after = @links[k]
-    after.source == link.source
-      and after.target == link.target
-      and has_moved_on(link.fiber, after.fiber)
+    has_launched(link.fiber, origin_due(link, touched, old self), @links[k].fiber)
+  }
+
+  claim every k, link in old @links {
+    has_moved_on(link.fiber, @links[k].fiber) and has_counted_arrival(link.fiber, @links[k].fiber)
   }
 
   // A pulse is counted as arrived only when a fiber delivers it.
@@ -197,6 +218,8 @@ pub fn Network.tick(edit self, touched: [Int]) {
   claim every j, before in old @junctions {
     follows_rule(before, volley_at(@links, j), @junctions[j])
   }
+
+  claim every j, before in old @origins { has_inherited(before, @links, j, @origins[j]) }
 
   @now += 1
   for edit link in @links {

@@ -60,3 +60,18 @@ test "a loop keeps one touch going round" {
   _ = network.add_link(:junction(echo), :brain(:touch), 1)
   expect felt(network, [(id, 1)]) == [(:touch, 12, 1), (:touch, 113, 1), (:touch, 214, 1)]
 }
+
+test "a junction passes on the origin of the latest pulse to excite it, and never a blocker's" {
+  var network = Network()
+  meeting = network.add_junction(2, window)
+  slow = network.add_link(:skin, :excite(meeting), 4)
+  quick = network.add_link(:skin, :excite(meeting), 1)
+  blocker = network.add_link(:skin, :block(meeting), 1)
+  _ = network.add_link(:junction(meeting), :brain(:chord), 1)
+  expect felt(network, [(slow, 1), (quick, 10)]) == [(:chord, 27, 1)]
+  expect felt(network, [(slow, 1), (quick, 20)]) == [(:chord, 31, 20)]
+
+  // The last pulse to arrive is a block, and the junction fires when the first two wear off.
+  blocks = [(blocker, 1), (blocker, 2), (blocker, 20)]
+  expect felt(network, blocks[..] + [(quick, 10), (quick, 11), (quick, 12)]) == [(:chord, 43, 12)]
+}
