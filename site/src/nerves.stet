@@ -1,9 +1,9 @@
 // The network, laid out in the world: where each fiber runs, and where each junction sits.
 import shading { Vec2, vec2 }
 import ./curve
-import ./rules/fiber { Fiber, steps_per_segment }
-import ./rules/junction { Threshold, window }
-import ./rules/network { Link, Network, Sense, Source, Target }
+import ./rules/fiber { Fiber, has_launched, has_moved_on, steps_per_segment }
+import ./rules/junction { Threshold, is_fresh, window }
+import ./rules/network { Link, Network, Sense, Source, Target, is_kept }
 
 pub const ticks_per_second = 120
 pub const segment_length = 10
@@ -31,6 +31,20 @@ pub type Nerves {
   routes: Map<Int, Route> = Map(),
   pub readonly sites: List<Site> = [],
 }
+  // Each junction has its site.
+  claim @sites.size == @network.junctions.size
+  // Each fiber has its route, which has a point at each end of each of its segments.
+  claim every link in @network.links {
+    @routes.get(link.id) is some(route)
+      and route.path.size == link.fiber.insulation.size + 1
+      and route.lit_at.size == route.path.size
+  }
+  // Only a tick moves the clock, or launches or counts a pulse.
+  claim every method except [tick] {
+    @network.now == old @network.now
+      and @network.launched == old @network.launched
+      and @network.arrived == old @network.arrived
+  }
 
 pub fn Nerves.new() -> Nerves { Nerves {} }
 
@@ -53,6 +67,11 @@ pub fn Nerves.place_of(self, target: Target) -> Vec2 {
 }
 
 pub fn Nerves.add_junction(edit self, site: Site, threshold: Threshold, rest: Size) -> Size {
+  claim @sites.size == result + 1 and identical(@sites, old @sites + [site])
+  claim is_fresh(@network.junctions[result], threshold, rest)
+  claim @network.links == old @network.links
+    and @network.junctions[..result] == old @network.junctions
+
   @sites.push(site)
   @network.add_junction(threshold, rest)
 }
@@ -62,6 +81,16 @@ pub fn Nerves.is_wired(self, j: Size) -> Bool { @network.is_wired(j) }
 
 // A learner's junction rests for a whole window, so it passes on one pulse as one.
 pub fn Nerves.grow_junction(edit self, at: Vec2) -> Size {
+  claim identical(@sites[result].at, at) and is_fresh(@network.junctions[result], 1, 30)
+  claim @network.links == old @network.links
+
+  // It never takes the place of a junction that's in use.
+  claim every j, before in old @network.junctions {
+    if old @is_wired(j) {
+      j != result and @network.junctions[j] == before and identical(@sites[j], (old @sites)[j])
+    }
+  }
+
   site = Site { at, kind: :drawn }
   for j in 0..@sites.size {
     if @is_wired(j) { continue }
@@ -85,6 +114,18 @@ pub fn Nerves.add_fiber(
   kind: Kind,
   is_insulated: Bool = false,
 ) {
+  spec place = old @network.links.size
+  claim @network.links.size == place + 1 and @network.links[..place] == old @network.links
+  claim {
+    link = @network.links[place]
+    link.source == source and link.target == target and @routes.get(link.id)?.kind == kind
+  }
+
+  // It takes no other fiber's route.
+  claim every link in old @network.links {
+    identical(@routes.get(link.id), (old @routes).get(link.id))
+  }
+
   path = curve.evenly_spaced(along, segment_length)
   segments = path.size - 1
   id = @network.add_link(source, target, segments)
@@ -120,6 +161,18 @@ pub fn Nerves.cut(edit self, link: Size) { @network.cut(link) }
 
 // `touched` has the ids of the links whose endings are stirred.
 pub fn Nerves.tick(edit self, touched: [Int]) {
+  spec kept = (old @network.links).filter(is_kept)
+  claim @network.now == old @network.now + 1 and @network.links.size == kept.size
+
+  // Each fiber that stays moves on by one tick, and an ending sends a pulse just when it's stirred.
+  claim every k, link in kept {
+    after = @network.links[k]
+    origin = if touched.has(link.id) and not link.is_cut { some(@network.now) } else { none }
+    after.id == link.id
+      and has_moved_on(link.fiber, after.fiber)
+      and (link.source is not :skin or has_launched(link.fiber, origin, after.fiber))
+  }
+
   @network.sweep()
   if @routes.size > @network.links.size {
     ids = Set.of(@network.links.map(link => link.id))

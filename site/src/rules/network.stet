@@ -146,7 +146,7 @@ pub fn Network.cut(edit self, link: Size) {
   @links[link].is_cut = true
 }
 
-spec fn is_kept(link: Link) -> Bool { not link.is_cut or link.fiber.pulses.size > 0 }
+pub spec fn is_kept(link: Link) -> Bool { not link.is_cut or link.fiber.pulses.size > 0 }
 
 // Drops the links that are cut and have emptied, and keeps the rest as they are.
 pub fn Network.sweep(edit self) {
