@@ -11,24 +11,72 @@ pub fn Mark.delay(self) -> Int { @tick - @origin }
 
 // `marks` has the oldest first. `latest` has, for each sense, the first mark of the latest touch.
 pub type Record { pub readonly marks: List<Mark> = [], latest: Map<Sense, Mark> = Map() }
+  claim every later in 0..@marks.size {
+    every earlier in 0..later { @marks[earlier].tick <= @marks[later].tick }
+  }
 
 pub fn Record.new() -> Record { Record {} }
 
+// Whether `marks` has just one mark for each pulse that reached the brain in the latest tick, with
+// its sense and its origin.
+pub spec fn are_arrivals(marks: [Mark], network: Network) -> Bool {
+  marks.all(mark => mark.tick == network.now) and every sense: Sense {
+    every origin: Int {
+      marks.count(mark => mark.sense == sense and mark.origin == origin) == network.links.count(
+        link => link.target == :brain(sense) and link.fiber.delivered?.origin == origin
+      )
+    }
+  }
+}
+
 // The pulses that reached the brain in the latest tick.
 pub fn arrivals(network: Network) -> List<Mark> {
+  claim are_arrivals(result, network)
+
+  // Nothing is felt before its touch.
+  claim every mark in result { mark.origin < mark.tick }
+
   network.links.filter_map(link => {
     :brain(sense) = link.target else return none
     Mark { sense, tick: network.now, origin: (try link.fiber.delivered).origin }
   })
 }
 
+// A mark stays for fifteen seconds.
+pub spec fn is_kept(mark: Mark, now: Int) -> Bool { now - mark.tick < 15 * ticks_per_second }
+
 pub fn Record.add(edit self, arrived: [Mark], now: Int) {
-  for mark in arrived {
-    if mark.origin > (@latest.get(mark.sense)?.origin else -1) { @latest[mark.sense] = mark }
+  proved require @marks.all(mark => mark.tick <= now) and arrived.all(mark => mark.tick == now)
+
+  claim @marks == (old @marks).filter(mark => is_kept(mark, now)) + arrived
+
+  // A sense's latest mark is from the latest touch to be felt in it, and only a later touch
+  // replaces it.
+  claim every mark in arrived {
+    @latest.get(mark.sense) is some(latest) and latest.origin >= mark.origin
   }
 
+  claim every sense: Sense {
+    before = (old @latest).get(sense)
+    @latest.get(sense) == before
+      or @latest.get(sense) is some(mark)
+        and arrived.has(mark)
+        and mark.sense == sense
+        and (before is not some(earlier) or earlier.origin < mark.origin)
+  }
+
+  for mark in arrived {
+    if @latest.get(mark.sense) is not some(latest) or mark.origin > latest.origin {
+      @latest[mark.sense] = mark
+    }
+  }
+
+  expired = @marks.partition_point(mark => mark.tick <= now - kept_ticks)
+  proof filter_join(@marks[..expired], @marks[expired..], mark => is_kept(mark, now))
+  proof filter_none(@marks[..expired], mark => is_kept(mark, now))
+  proof filter_all(@marks[expired..], mark => is_kept(mark, now))
+  @marks.remove_range(0, expired)
   @marks.extend(arrived)
-  @marks.remove_range(0, @marks.partition_point(mark => mark.tick <= now - kept_ticks))
 }
 
 // How long the latest touch to be felt in this sense took to begin arriving.

@@ -5,7 +5,7 @@ import ./course { Course }
 import ./hand { Hand, Press }
 import ./nerves { Nerves, ticks_per_second }
 import ./rain { Rain }
-import ./record { Record }
+import ./record { Record, are_arrivals, is_kept }
 import ./sketch
 import ./skin { Contact }
 import ./tools { Tool }
@@ -31,6 +31,16 @@ pub type World {
   dry_until: Int = 0,
   contacts: List<Contact> = [],
 }
+  claim every mark in @record.marks { mark.origin < mark.tick <= @nerves.network.now }
+  // Whatever the learner does between ticks, no pulse is launched or lost, and the record stays as
+  // it is.
+  claim every method except [tick, start_over] {
+    (before, after) = (old @nerves.network, @nerves.network)
+    after.now == before.now
+      and after.launched == before.launched
+      and after.arrived == before.arrived
+      and @record.marks == old @record.marks
+  }
 
 pub fn World.new(is_raining: Bool = false) -> World { World { nerves: anatomy.grow(), is_raining } }
 
@@ -53,6 +63,13 @@ pub fn World.touch(edit self, contact: Contact) {
 }
 
 pub fn World.tick(edit self) {
+  spec kept = (old @record.marks).filter(mark => is_kept(mark, old @now() + 1))
+  claim @now() == old @now() + 1
+
+  // The record keeps its last fifteen seconds, and gains just what has reached the brain.
+  claim @record.marks.size >= kept.size and @record.marks[..kept.size] == kept
+  claim are_arrivals(@record.marks[kept.size..], @nerves.network)
+
   if @hand.press is not none { @dry_until = @now() + dry_ticks }
   if @is_raining and @now() >= @dry_until { @rain.fall(@nerves) }
   for contact in @rain.land(@now()) { @touch(contact) }
