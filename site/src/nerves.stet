@@ -56,6 +56,9 @@ pub table brain_area(sense: Sense) -> Vec2 {
 }
 
 pub fn Nerves.route(self, link: Link) -> read Route {
+  proved require @network.links.any(each => each.id == link.id)
+  claim never panics
+
   @routes.get(link.id) else panic("every link is given a route")
 }
 

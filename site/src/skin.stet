@@ -14,6 +14,26 @@ pub data Contact { at: Vec2, is_bump: Bool }
 
 // Returns the ids of the links whose endings are stirred in the coming tick.
 pub fn stirred(nerves: Nerves, contacts: [Contact]) -> List<Int> {
+  // A bump stirs every ending within 76 of it, and only a bump stirs an ache's.
+  claim every link in nerves.network.links {
+    ending = nerves.route(link).path[0]
+    if link.source is :skin
+        and contacts.any(each => each.is_bump and (each.at - ending).length() < 76) {
+      result.has(link.id)
+    }
+  }
+
+  claim every link in nerves.network.links {
+    if result.has(link.id) and nerves.route(link).kind == :ache {
+      contacts.any(each => each.is_bump)
+    }
+  }
+
+  // Nothing is stirred without a contact, or anywhere but in the skin.
+  claim every link in nerves.network.links {
+    if result.has(link.id) { link.source is :skin and not contacts.is_empty() }
+  }
+
   var ids = List<Int>()
   if contacts.is_empty() { return ids }
   tick = nerves.network.now + 1

@@ -156,3 +156,28 @@ test "a tap anywhere on the outline is felt as a touch, except on the back arm a
   arm = outline.filter(at => is_on_back_arm(at) and at.x < (if at.y < 350 { 980 } else { 905 }))
   expect arm.filter(at => stirred(fresh.nerves, [Contact { at, is_bump: true }]) != []) == []
 }
+
+// Nerves with one ending, which is at (0, 0).
+fn lone_ending() -> Nerves {
+  var nerves = Nerves()
+  nerves.add_fiber(:skin, :brain(:touch), curve.points([(0, 0), (200, 0)]), :touch)
+  nerves
+}
+
+test "a light touch carries for 48 units, and a bump for 76" {
+  (is_bump, distance) = each((false, 48), (true, 76))
+  for (y, count) in [(distance - 1, 1), (distance, 0)] {
+    expect stirred(lone_ending(), [Contact { at: vec2(0, F32(y)), is_bump }]).size == count
+  }
+}
+
+test "under a steady touch an ending sends one pulse in 30 ticks, however it's insulated" {
+  var nerves = lone_ending(), launches = List<Int>()
+  nerves.paint(0, 0, each(true, false))
+  for now in 1..=100 {
+    nerves.tick(stirred(nerves, [Contact { at: vec2(0, 0), is_bump: false }]))
+    if nerves.network.launched > launches.size { launches.push(now) }
+  }
+
+  expect launches == [1, 31, 61, 91]
+}
