@@ -122,6 +122,7 @@ pub fn Nerves.add_fiber(
   claim {
     link = @network.links[place]
     link.source == source and link.target == target and @routes.get(link.id)?.kind == kind
+      and link.fiber.insulation.size == curve.evenly_spaced(along, segment_length).size - 1
   }
 
   // It takes no other fiber's route.

@@ -1,11 +1,12 @@
 // Turns a line that the learner has drawn into a fiber.
 import shading { Vec2 }
 import ./curve
-import ./nerves { Nerves, brain_area }
+import ./nerves { Nerves, brain_area, segment_length }
 import ./rules/network { Sense, Source, Target }
 import ./tools { junction_at }
 
-const shortest = 40
+const fewest_segments = 4
+const shortest = fewest_segments * segment_length
 
 // These put a bound on the work in a frame, however much is drawn.
 const longest = 2400
@@ -23,6 +24,19 @@ pub table Refusal  | message: Str {
 // A fiber starts at a junction, or else as a new ending. It ends at a junction or an area of the
 // brain, or else a new junction grows for it.
 pub fn add_fiber(edit nerves: Nerves, trail: [Vec2], is_blocker: Bool) {
+  spec place = old nerves.network.links.size
+  claim if fails { identical(nerves, old nerves) }
+
+  // There's one more fiber, of at least four segments, and the others are as they were.
+  claim if succeeds {
+    links = nerves.network.links
+    links.size == place + 1
+      and links.size <= 200
+      and links[..place] == old nerves.network.links
+      and links[place].fiber.insulation.size >= 4
+      and (links[place].target is :block(_)) == is_blocker
+  }
+
   length = curve.length(trail)
   if length < shortest { fail Refusal.too_short }
   if length > longest { fail Refusal.too_long }
@@ -36,27 +50,25 @@ pub fn add_fiber(edit nerves: Nerves, trail: [Vec2], is_blocker: Bool) {
     (source, through[0]) = (:junction(j), nerves.sites[j].at)
   }
 
-  target = find_target(edit nerves, through[last], is_blocker)
-  through[last] = nerves.place_of(target)
-  nerves.add_fiber(
-    source,
-    target,
-    curve.smooth(through, 4),
-    if is_blocker { :blocker } else { :drawn },
-  )
+  found = find_target(nerves, through[last], is_blocker)
+  if found is some(target) { through[last] = nerves.place_of(target) }
+
+  // Ironing a line out, and snapping its ends, can leave little or nothing of it.
+  path = curve.smooth(through, 4)
+  if curve.evenly_spaced(path, segment_length).size - 1 < fewest_segments { fail Refusal.too_short }
+
+  target = found else :excite(nerves.grow_junction(through[last]))
+  nerves.add_fiber(source, target, path, if is_blocker { :blocker } else { :drawn })
 }
 
-fn find_target(edit nerves: Nerves, at: Vec2, is_blocker: Bool) -> Target {
+// This is none if a new junction has to grow.
+fn find_target(nerves: Nerves, at: Vec2, is_blocker: Bool) -> Target? {
   if junction_at(nerves, at) is some(j) {
     return if is_blocker { :block(j) } else { :excite(j) }
   }
 
   if is_blocker { fail Refusal.nothing_to_block }
 
-  nearest = Sense.all.min_by(sense => (brain_area(sense) - at).length())
-  if nearest is some(sense) and (brain_area(sense) - at).length() < brain_reach {
-    return :brain(sense)
-  }
-
-  :excite(nerves.grow_junction(at))
+  nearest = try Sense.all.min_by(sense => (brain_area(sense) - at).length())
+  if (brain_area(nearest) - at).length() < brain_reach { :brain(nearest) } else { none }
 }

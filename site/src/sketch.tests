@@ -36,3 +36,26 @@ test "a junction goes with its last fiber, and its place is used again" {
   expect junction_at(nerves, points([(100, 0)])[0]) is none
   expect draw(edit nerves, [(0, 0), (0, 300)]) == (:skin, target)
 }
+
+test "a line that's long enough, but that would make a fiber of under four segments, is refused" {
+  var nerves = Nerves()
+  _ = draw(edit nerves, [(0, 0), (100, 0)])
+  before = copy nerves
+
+  // Both ends snap to one junction, an end snaps to the brain, and a scribble is ironed out.
+  trail = each(
+    [(78, 0), (122, 0)].list(),
+    [(1004, 190), (1004, 148)].list(),
+    [(0, 300), (12, 300), (0, 300), (12, 300), (0, 300)].list(),
+  )
+  expect draw(edit nerves, trail) fails Refusal.too_short
+  expect nerves == before
+}
+
+test "the shortest line that's taken makes 4 segments, and the longest makes 240" {
+  var nerves = Nerves()
+  expect draw(edit nerves, [(0, 0), (39, 0)]) fails Refusal.too_short
+  _ = draw(edit nerves, [(0, 0), (40, 0)])
+  _ = draw(edit nerves, [(0, 500), (2400, 500)])
+  expect nerves.network.links.map(link => link.fiber.insulation.size) == [4, 240]
+}
