@@ -94,3 +94,15 @@ test "a bump still counts if the learner taps elsewhere while it's on its way" {
   run(edit world, 600)
   expect met(world) == [:stub]
 }
+
+test "a raindrop that lands as the numb hand is tapped doesn't pass for its waking" {
+  var rainy = World(is_raining: true)
+  run(edit rainy, 10 * ticks_per_second)
+  for _ in 0..60 {
+    rainy.tick()
+    var world = copy rainy
+    tap(edit world, numb_hand)
+    run(edit world, 2 * ticks_per_second)
+    expect met(world) == []
+  }
+}

@@ -72,7 +72,13 @@ pub fn World.tick(edit self) {
 
   if @hand.press is not none { @dry_until = @now() + dry_ticks }
   if @is_raining and @now() >= @dry_until { @rain.fall(@nerves) }
-  for contact in @rain.land(@now()) { @touch(contact) }
+
+  // A touch is known by its tick, so a drop waits for the next one if the learner's bump has this
+  // one.
+  if @contacts.is_empty() {
+    for contact in @rain.land(@now()) { @touch(contact) }
+  }
+
   if @rubbing() is some(at) {
     @contacts.push(Contact { at, is_bump: false })
     @course.note_rub(at, @now())
