@@ -1,10 +1,11 @@
 // Watches what the learner does, and says which lessons have been met.
 import shading { Vec2 }
-import ./anatomy { knee, numb_hand, toe, wrist }
+import ./anatomy { knee, numb_hand, toe }
 import ./nerves { Nerves, ticks_per_second }
 import ./record { Mark }
 import ./rules/junction { window }
 import ./rules/network { Sense }
+import ./skin
 
 pub type Lesson = stub | rub | hurry | chord | stroke | wake | echo
 
@@ -26,11 +27,16 @@ fn Trial.is_over(self, now: Int) -> Bool { now - @last_seen > window + 2 }
 // A learner may go on tapping while an earlier bump is on its way, so a few are followed at once.
 const max_trials = 8
 
-// `last_rub` is where and when the learner last rubbed the skin.
+// This is far longer than a stroke takes to reach the brain, even on bare fibers.
+const stroke_memory = 5 * ticks_per_second
+
+// `last_rub` is where and when the learner last rubbed the skin. `strokes` has the origins of the
+// recent rubs that reached a green ending, which tell the learner's stroke from the rain's.
 pub type Course {
   pub readonly met: Set<Lesson> = Set(),
   trials: List<Trial> = [],
   last_rub: (Vec2, Int)? = none,
+  strokes: List<Int> = [],
 }
 
 pub fn Course.new(take met: Set<Lesson> = Set()) -> Course { Course { met } }
@@ -44,12 +50,18 @@ pub fn Course.note_rub(edit self, at: Vec2, tick: Int) { @last_rub = (at, tick) 
 
 // Call this after each tick, with the pulses that reached the brain in it.
 pub fn Course.watch(edit self, nerves: Nerves, arrived: [Mark]) {
+  now = nerves.network.now
+  if @last_rub is some((at, rubbed)) and rubbed + 1 == now and is_by_green_ending(nerves, at) {
+    @strokes.push(now)
+  }
+
   for edit trial in @trials { trial.follow(nerves, arrived) }
   for lesson in Lesson.all {
     if not @met.has(lesson) and @is_met(lesson, nerves, arrived) { @met.add(lesson) }
   }
 
-  @trials.retain(trial => not trial.is_over(nerves.network.now))
+  @trials.retain(trial => not trial.is_over(now))
+  @strokes.retain(origin => now - origin < stroke_memory)
 }
 
 fn Trial.follow(edit self, nerves: Nerves, arrived: [Mark]) {
@@ -74,7 +86,7 @@ fn Course.is_met(self, lesson: Lesson, nerves: Nerves, arrived: [Mark]) -> Bool 
     :rub => @trials.any(trial => @has_soothed(trial, nerves.network.now))
     :hurry => @delay(toe, :ache) is some(ticks) and ticks < 3 * ticks_per_second
     :chord => @delay(knee, :chord) is not none and is_dead_heat(knee_times(nerves))
-    :stroke => arrived.any(mark => mark.sense == :stroke and @was_on_arm_at(mark.origin))
+    :stroke => arrived.any(mark => mark.sense == :stroke and @strokes.has(mark.origin))
     :wake => Sense.all.any(sense => @delay(numb_hand, sense) is not none)
     :echo => arrived.any(mark => mark.delay() >= 10 * ticks_per_second)
   }
@@ -92,8 +104,8 @@ fn Course.has_soothed(self, trial: Trial, now: Int) -> Bool {
   trial.is_over(now) and was_rubbed and trial.met_shut_gate and not trial.delays.has(:ache)
 }
 
-fn Course.was_on_arm_at(self, tick: Int) -> Bool {
-  @last_rub is some((at, rubbed)) and rubbed + 1 >= tick and (at - wrist).length() < 500
+fn is_by_green_ending(nerves: Nerves, at: Vec2) -> Bool {
+  nerves.endings(:stroke).any(((_, ending)) => (at - ending).length() < skin.reach)
 }
 
 // How long each fiber takes from the knee to its junction.

@@ -1,5 +1,5 @@
 import shading { vec2 }
-import ./anatomy { shin }
+import ./anatomy { shin, wrist }
 import ./playing { drag, rub, run, tap }
 import ./world { World }
 
@@ -105,4 +105,12 @@ test "a raindrop that lands as the numb hand is tapped doesn't pass for its waki
     run(edit world, 2 * ticks_per_second)
     expect met(world) == []
   }
+}
+
+test "the rain's trickle up the arm doesn't pass for a stroke, when the learner rubs nearby" {
+  var world = World(is_raining: true)
+  run(edit world, 21 * ticks_per_second + each(70, 150, 230, 310))
+  rub(edit world, vec2(1400, 100), vec2(1450, 100), 120)
+  run(edit world, 400)
+  expect world.record.latest_delay(:stroke) is not none and met(world) == []
 }

@@ -150,7 +150,7 @@ pub fn Nerves.pair_endings(edit self) {
 }
 
 // The id of each link of this kind that starts in the skin, and where it starts.
-fn Nerves.endings(self, kind: Kind) -> List<(Int, Vec2)> {
+pub fn Nerves.endings(self, kind: Kind) -> List<(Int, Vec2)> {
   @network.links
     .filter(link => link.source is :skin and @route(link).kind == kind)
     .map(link => (link.id, @route(link).path[0]))
