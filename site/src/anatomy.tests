@@ -29,3 +29,8 @@ test "every fiber is drawn from its source to its target, with a piece for each 
     if link.source is :junction(j) { expect (path[0] - nerves.sites[j].at).length() < 3 }
   }
 }
+
+test "the figure's junctions all rest for 10 ticks" {
+  junctions = grow().network.junctions
+  expect junctions.size == 10 and junctions.all(junction => junction.rest == 10)
+}

@@ -125,12 +125,21 @@ fn is_by_back_leg(at: Vec2) -> Bool { at.x < 850 and at.y > 590 }
 fn is_by_front_arm(at: Vec2) -> Bool { at.x > 1130 and at.y < 480 and (at.x > 1300 or at.y > 290) }
 
 test "a rub away from a limb doesn't block that limb's ache, or hold it up" {
-  set_time_limit(2m)
-  for (tapped, elsewhere) in [
-    (anatomy.calf, everywhere().filter(at => not is_by_back_leg(at))),
-    (vec2(1514, 298), everywhere().filter(at => not is_by_front_arm(at))),
-  ] {
-    expect one_of_each(elsewhere).filter(
+  set_time_limit(5m)
+  tender = tender_places.map(((x, y, _)) => vec2(x, y))
+  (taps, elsewhere) = if each(true, false) {
+    (
+      tender.filter(is_by_back_leg) + [anatomy.calf],
+      everywhere().filter(at => not is_by_back_leg(at)),
+    )
+  } else {
+    (tender.filter(is_by_front_arm), everywhere().filter(at => not is_by_front_arm(at)))
+  }
+
+  rubs = one_of_each(elsewhere)
+  expect taps.size >= 2
+  for tapped in taps {
+    expect rubs.filter(
       at => after_rubbed_tap(tapped, at, true).latest_delay(:ache) != expected_ache(tapped)
     ) == []
   }

@@ -27,3 +27,25 @@ test "the pointer finds the nearest fiber, if there's one close by" {
   expect link_at(two_fibers(), vec2(90, 32)) == 1
   expect link_at(two_fibers(), vec2(90, 20)) is none
 }
+
+test "a slice cuts the fibers that it crosses, and no others" {
+  var nerves = two_fibers()
+  slice(edit nerves, vec2(95, 20), vec2(95, 60))
+  expect nerves.network.links.map(link => link.is_cut) == [false, true]
+  expect link_at(nerves, vec2(90, 40)) is none
+}
+
+test "tuning goes round from one pulse to five, at just the junction that's tapped" {
+  var nerves = Nerves(), seen = List<(Int, Int)>()
+  for x in [100, 200] {
+    j = nerves.grow_junction(vec2(F32(x), 0))
+    nerves.add_fiber(:skin, :excite(j), points([(0, 0), (x, 0)]), :drawn)
+  }
+
+  for _ in 0..5 {
+    tune(edit nerves, vec2(210, 0))
+    seen.push((nerves.network.junctions[0].threshold, nerves.network.junctions[1].threshold))
+  }
+
+  expect seen == [(1, 2), (1, 3), (1, 4), (1, 5), (1, 1)]
+}
