@@ -72,9 +72,7 @@ pub fn Record.add(edit self, arrived: [Mark], now: Int) {
   }
 
   expired = @marks.partition_point(mark => mark.tick <= now - kept_ticks)
-  proof filter_join(@marks[..expired], @marks[expired..], mark => is_kept(mark, now))
   proof filter_none(@marks[..expired], mark => is_kept(mark, now))
-  proof filter_all(@marks[expired..], mark => is_kept(mark, now))
   @marks.remove_range(0, expired)
   @marks.extend(arrived)
 }
