@@ -121,7 +121,9 @@ pub fn Nerves.add_fiber(
   claim @network.links.size == place + 1 and @network.links[..place] == old @network.links
   claim {
     link = @network.links[place]
-    link.source == source and link.target == target and @routes.get(link.id)?.kind == kind
+    link.source == source
+      and link.target == target
+      and @routes.get(link.id)?.kind == kind
       and link.fiber.insulation.size == curve.evenly_spaced(along, segment_length).size - 1
   }
 

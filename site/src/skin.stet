@@ -25,7 +25,7 @@ pub fn stirred(nerves: Nerves, contacts: [Contact]) -> List<Int> {
 
   claim every link in nerves.network.links {
     if result.has(link.id) and nerves.route(link).kind == :ache {
-      contacts.any(each => each.is_bump)
+      contacts.any(each => each.is_bump and each.reaches(nerves.route(link)))
     }
   }
 
