@@ -21,17 +21,30 @@ Time moves in ticks, 120 to the second. A pulse takes five ticks to cross a bare
 These are **proved**, of the code in site/src/rules. The rest of the program can change a network only through that code.
 
 - In each tick, a junction fires exactly when its recent pulses, less the blocking ones, reach its threshold and it has rested. It hears just the pulses that its fibers delivered. It never fires out of silence.
-- Pulses on one fiber keep their order, however it's painted under them, and none ever stalls.
-- Every pulse launched is traveling or is counted as arrived, and it's counted only on reaching its fiber's end. So a fiber that's cut stays until its last pulse is home.
-- A fiber that isn't cut launches one pulse in each tick in which its ending is stirred or its junction has just fired, and none at any other time.
-- More insulation never puts a lone pulse further back a tick later.
+- Pulses on one fiber keep their order, however it's painted under them, and none ever stalls. Each goes just as far in a tick as its insulation allows, unless it has to stop a step short of the pulse ahead, or of the end that pulse has just reached.
+- A lone pulse takes five ticks for each bare segment and one for each insulated one, if its fiber isn't painted on the way, and that's the time that the fiber gives. More insulation never puts it further back a tick later.
+- Every pulse launched is traveling or is counted as arrived, and it's counted only on reaching its fiber's end.
+- A fiber that isn't cut launches one pulse, from its start, in each tick in which its ending is stirred or its junction has just fired, and none at any other time. No two fibers have the same id, which is how a touch names them.
+- A pulse from the skin carries the tick of its touch, as its origin. One from a junction carries the origin of the latest pulse to excite that junction, or of one of them if several tied.
+- Painting changes just one segment, tuning just one threshold, and cutting just marks one fiber as cut. A new fiber or junction starts empty, and a junction is only replaced once no fiber touches it. A fiber goes only when it's cut and its last pulse is home. A tick changes no wiring, insulation, threshold or cut.
+
+These are **proved** of the world around the network:
+
+- The record gains one mark for each pulse that reaches the brain, with that pulse's sense and origin and the tick of its arrival, and no others. It keeps each for 15 seconds, and none is earlier than its touch.
+- Nothing that the learner does between ticks changes those marks or the counts of pulses, except Reset, which starts a new network and record.
+- Each fiber has its route, with a piece for each segment, and each junction has its site. Looking up a route never fails.
+- A bump stirs every ending within 76 of it, and only a bump stirs an ache's ending.
+- A drawn line that's refused changes nothing. One that's taken adds one fiber, of at least 4 segments, and never a 201st.
+
+The proofs are about calls that return. That an edit names a fiber, a segment or a junction that's there is **checked at run time**, where the compiler can't prove it.
 
 These are only **tested**:
 
-- The numbers above, and that the time shown for a fiber is what a lone pulse takes.
-- Which endings a touch stirs, what the tools do, and how a drawn line becomes a fiber.
+- That there are 120 ticks to the second and 30 to a window, and how long the figure's junctions rest.
+- That the pointer and the rain reach the skin, which endings a light touch stirs, and how often.
+- Which segment, fiber or junction each tool picks, where a route runs, and which drawn lines are taken and what they join.
 - That the figure's own wiring does what the lessons say, and when a lesson counts as met.
-- That the scarf and its labels show what reached the brain, and that the picture shows the figure, fibers, pulses, junctions, sparks and hail. Those tests read pixels from a GPU that's drawn in software.
+- That the scarf and its labels show what's in the record, that the readout shows a fiber's time, and that the picture shows the figure, fibers, pulses, junctions, sparks and hail. Those tests read pixels from a GPU that's drawn in software.
 
 The choice of notes is tested, but nobody has listened to them. The frame rate on a real GPU hasn't been measured.
 
@@ -40,7 +53,7 @@ The choice of notes is tested, but nobody has listened to them. The frame rate o
 These hold of the figure at rest, with the rain off. A learner who paints, cuts or tunes may still make an ache come first or alone. They're **tested**, at every fourth unit across the picture and all round the outline, and not proved.
 
 - Whenever a tap aches, its bump has been felt first.
-- Wherever a tap on a limb aches, rubbing that spot for four seconds, from half a second after the tap, keeps the ache from the brain. Rubbing another limb doesn't. The face has no junction, so its ache can't be blocked.
+- Wherever a tap on a limb aches, rubbing that spot for four seconds, from half a second after the tap, keeps the ache from the brain. Rubbing another limb doesn't, which is tried with a tap on each of the aches' endings. The face has no junction, so its ache can't be blocked.
 - A tap anywhere on the outline is felt as a touch, except on the back arm and its shoulder, which are numb from the armpit to the foot of the neck.
 
 Each ache's ending is paired with the nearest ending for touch, which feels a bump or a rub wherever a bump would hurt, even just off the skin. A finger that's held still only counts as rubbing after 0.4 s, which on the calf is just in time.
@@ -50,8 +63,10 @@ Each ache's ending is paired with the nearest ending for touch, which feels a bu
 - Firing doesn't use up a junction's recent pulses. The figure's junctions rest for 10 ticks, so they turn one pulse into a burst of three. A junction that you draw rests for 30.
 - A blocking pulse cancels one exciting pulse. An ache that outlasts its block still gets through.
 - Under a steady touch, an ending sends one pulse in 30 ticks. Only a bump stirs an ache's ending.
-- The rain holds off for 25 seconds after each press. Nothing is saved when the page is closed.
-- A drawn fiber is from 4 to about 240 segments long, and there can be 200 fibers in all.
+- The rain holds off for 25 seconds after each press, though drops that are already falling still land. One that's due in the same tick as a tap lands a tick later, so that a lesson can tell them apart.
+- Only a rub that reaches the green endings counts as the lesson's stroke.
+- Nothing is saved when the page is closed.
+- A drawn fiber is from 4 to about 240 segments long, and there can be 200 fibers in all. A line is too short if fewer than 4 are left once it's been smoothed and its ends have snapped to what they join.
 - Real nerves are far quicker, and their insulation makes far more difference.
 
 ## The code
