@@ -286,3 +286,29 @@ test "a fiber glows behind a pulse, and not ahead of it" {
     (brightest(tab, (1290, 660), (1290, 672)), brightest(tab, (1200, 660), (1200, 672)))
   expect behind.r > ahead.r + 30
 }
+
+test "a mouse that's nudged while a finger is down doesn't cut what lies between them" {
+  set_time_limit(5m)
+  tab = open_in_rain()
+  tab.click("Cut")
+  point(tab, 1600, 720)
+  tab.finger_down(css("canvas"), 600, 380)
+  point(tab, 1602, 720)
+  tab.finger_up()
+  point(tab, 1440, 722)
+  expect tab.texts(css(".readout")) == ["2.92 s from end to end"]
+}
+
+test "a mouse that leaves the picture doesn't drop the fiber that a finger is drawing" {
+  set_time_limit(5m)
+  tab = open_in_rain()
+  tab.click("Fiber")
+  point(tab, 1600, 720)
+  tab.finger_down(css("canvas"), 650, 50)
+  tab.finger_move(css("canvas"), 700, 50)
+  tab.hover("Cut")
+  tab.finger_move(css("canvas"), 750, 50)
+  tab.finger_up()
+  point(tab, 1400, 100)
+  expect tab.texts(css(".readout")) == ["0.83 s from end to end"]
+}
