@@ -4,14 +4,22 @@ import shading { Vec2 }
 // A press that lasts this long is no longer a tap.
 const hold_ticks = 48
 
+// A mouse, a pen or one finger, by the browser's number for it.
+pub type Pointer = distinct Int
+
 // `slop` is how far the pointer may slip before the press is a drag. `trail` is where it has been
 // since then, and begins where it was pressed.
-pub data Press { trail: List<Vec2>, since: Int, slop: F32 }
+pub data Press { pointer: Pointer, trail: List<Vec2>, since: Int, slop: F32 }
 
 pub fn Press.is_tap(self, now: Int) -> Bool { @trail.size == 1 and now - @since < hold_ticks }
 
 // `at` is none while the pointer is away.
 pub data Hand { at: Vec2? = none, press: Press? = none }
+
+// A press belongs to the pointer that made it.
+pub spec fn is_held_by_another(hand: Hand, pointer: Pointer) -> Bool {
+  hand.press is some(press) and press.pointer != pointer
+}
 
 // If this is part of a drag, it returns where the drag had got to before.
 pub fn Hand.move(edit self, to: Vec2) -> Vec2? {

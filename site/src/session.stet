@@ -6,6 +6,7 @@ import widgets/toasts
 import ./camera { Camera }
 import ./chimes
 import ./course { Lesson }
+import ./hand { Pointer }
 import ./lessons
 import ./nerves { ticks_per_second }
 import ./tools { Tool }
@@ -84,9 +85,9 @@ fn place_of(event: PointerEvent) -> Vec2 { @camera.to_world(vec2(F32(event.x), F
 pub fn press(event: PointerEvent) {
   @pointers.press(event)
   if event.button == 0 and @pointers.count() == 1 {
-    @world.press(place_of(event), slop_pixels * @camera.pixel())
+    @world.press(Pointer(event.id), place_of(event), slop_pixels * @camera.pixel())
   } else {
-    @world.leave()
+    @world.let_go()
   }
 }
 
@@ -94,18 +95,18 @@ pub fn move(event: PointerEvent) {
   if @pointers.move(event) is some(motion) and @world.hand.press is none {
     move_camera(motion)
   } else if @pointers.count() <= 1 {
-    @world.point(place_of(event))
+    @world.point(Pointer(event.id), place_of(event))
   }
 }
 
 pub fn release(event: PointerEvent) {
   @pointers.lift(event)
-  @world.release() catch refusal { toasts.show(refusal.message) }
+  @world.release(Pointer(event.id)) catch refusal { toasts.show(refusal.message) }
 }
 
 pub fn leave(event: PointerEvent) {
   @pointers.cancel(event)
-  @world.leave()
+  @world.leave(Pointer(event.id))
 }
 
 pub fn turn_wheel(event: PointerEvent) { move_camera(gestures.wheel(event, always_zooms: true)) }

@@ -5,7 +5,7 @@ import ./curve
 import ./figure { world_size }
 import ./labels { in_seconds }
 import ./nerves { ticks_per_second }
-import ./playing { run, tap }
+import ./playing { finger, run, tap }
 import ./record { Record }
 import ./rules/network { Sense }
 import ./world { World }
@@ -87,10 +87,10 @@ fn after_rubbed_tap(tapped: Vec2, rubbed: Vec2, is_dragged: Bool) -> Record {
   var world = fresh
   tap(edit world, tapped)
   run(edit world, ticks_per_second / 2)
-  world.press(if is_dragged { rubbed + vec2(10, 0) } else { rubbed }, 7)
-  world.point(rubbed)
+  world.press(finger, if is_dragged { rubbed + vec2(10, 0) } else { rubbed }, 7)
+  world.point(finger, rubbed)
   run(edit world, 4 * ticks_per_second)
-  world.release()
+  world.release(finger)
   run(edit world, 10 * ticks_per_second)
   world.record
 }

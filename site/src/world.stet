@@ -2,7 +2,7 @@
 import shading { Vec2 }
 import ./anatomy
 import ./course { Course }
-import ./hand { Hand, Press }
+import ./hand { Hand, Pointer, Press, is_held_by_another }
 import ./nerves { Nerves, ticks_per_second }
 import ./rain { Rain }
 import ./record { Record, are_arrivals, is_kept }
@@ -96,6 +96,7 @@ pub fn World.tick(edit self) {
 pub fn World.toggle_rain(edit self) { (@is_raining, @dry_until) = (not @is_raining, 0) }
 
 // ## The pointer
+// While one pointer is pressed, another may move, lift or leave without changing anything.
 
 pub fn World.choose(edit self, tool: Tool) { (@tool, @hand.press) = (tool, none) }
 
@@ -103,19 +104,23 @@ pub fn World.rubbing(self) -> Vec2? {
   if @tool == :touch { @hand.held_at(@now()) } else { none }
 }
 
-pub fn World.point(edit self, at: Vec2) {
+pub fn World.point(edit self, pointer: Pointer, at: Vec2) {
+  claim if is_held_by_another(old @hand, pointer) { identical(self, old self) }
+
   from = @hand.move(at) else return
   if @tool is :insulate | :strip { tools.brush(edit @nerves, from, at, @tool == :insulate) }
   if @tool == :cut { tools.slice(edit @nerves, from, at) }
 }
 
-pub fn World.press(edit self, at: Vec2, slop: F32) {
-  @hand = Hand { at, press: Press { trail: [at], since: @now(), slop } }
+pub fn World.press(edit self, pointer: Pointer, at: Vec2, slop: F32) {
+  @hand = Hand { at, press: Press { pointer, trail: [at], since: @now(), slop } }
   @dry_until = @now() + dry_ticks
 }
 
 // This fails with a sketch.Refusal if the pointer has drawn a fiber that can't be added.
-pub fn World.release(edit self) {
+pub fn World.release(edit self, pointer: Pointer) {
+  claim if is_held_by_another(old @hand, pointer) { identical(self, old self) }
+
   press = @hand.press.take() else return
   if press.trail.size > 1 {
     if @tool is :fiber | :blocker {
@@ -138,4 +143,11 @@ pub fn World.release(edit self) {
 }
 
 // The pointer has gone, and whatever it was doing is dropped.
-pub fn World.leave(edit self) { @hand = Hand {} }
+pub fn World.leave(edit self, pointer: Pointer) {
+  claim if is_held_by_another(old @hand, pointer) { identical(self, old self) }
+
+  @hand = Hand {}
+}
+
+// Drops the press, whoever made it, as when it turns out to be the start of a pinch.
+pub fn World.let_go(edit self) { @hand = Hand {} }

@@ -2,7 +2,7 @@ import shading { Vec2, vec2 }
 import ./anatomy { knee, numb_hand, shin, toe, wrist }
 import ./curve
 import ./nerves { ticks_per_second }
-import ./playing { drag, run }
+import ./playing { drag, finger, run }
 import ./rules/network { Sense }
 
 fn bump(edit world: World, at: Vec2) { world.touch(Contact { at, is_bump: true }) }
@@ -91,10 +91,10 @@ test "the record keeps a mark for fifteen seconds" {
 test "a tap is a bump, but a drag or a long press is a light touch" {
   for (slip, ticks, does_ache) in [(3, 10, true), (20, 10, false), (3, 90, false)] {
     var world = World()
-    world.press(toe, 7)
-    world.point(toe + vec2(F32(slip), 0))
+    world.press(finger, toe, 7)
+    world.point(finger, toe + vec2(F32(slip), 0))
     run(edit world, ticks)
-    world.release()
+    world.release(finger)
     run(edit world, 840)
     expect first_felt(world, :touch) is not none
     expect (first_felt(world, :ache) is not none) == does_ache
@@ -114,8 +114,8 @@ test "rain alone brings touches, aches and strokes, and nothing piles up" {
 
 test "the rain holds off after a press, and then comes back" {
   var world = World(is_raining: true)
-  world.press(vec2(0, 0), 7)
-  world.release()
+  world.press(finger, vec2(0, 0), 7)
+  world.release(finger)
   run(edit world, 24 * ticks_per_second)
   expect world.nerves.network.launched == 0
   run(edit world, 3 * ticks_per_second)
