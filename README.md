@@ -32,6 +32,7 @@ These are **proved** of the world around the network:
 
 - The record gains one mark for each pulse that reaches the brain, with that pulse's sense and origin and the tick of its arrival, and no others. It keeps each for 15 seconds, and none is earlier than its touch.
 - Nothing that the learner does between ticks changes those marks or the counts of pulses, except Reset, which starts a new network and record.
+- While one pointer is pressed, another that moves, lifts or leaves changes nothing in the world.
 - Each fiber has its route, with a piece for each segment, and each junction has its site. Looking up a route never fails.
 - A bump stirs every ending within 76 of it, and only a bump stirs an ache's ending.
 - A drawn line that's refused changes nothing. One that's taken adds one fiber, of at least 4 segments, and never a 201st.

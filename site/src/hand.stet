@@ -21,6 +21,8 @@ pub spec fn is_held_by_another(hand: Hand, pointer: Pointer) -> Bool {
   hand.press is some(press) and press.pointer != pointer
 }
 
+pub fn Hand.follows(self, pointer: Pointer) -> Bool { (@press?.pointer else pointer) == pointer }
+
 // If this is part of a drag, it returns where the drag had got to before.
 pub fn Hand.move(edit self, to: Vec2) -> Vec2? {
   @at = to

@@ -107,6 +107,7 @@ pub fn World.rubbing(self) -> Vec2? {
 pub fn World.point(edit self, pointer: Pointer, at: Vec2) {
   claim if is_held_by_another(old @hand, pointer) { identical(self, old self) }
 
+  if not @hand.follows(pointer) { return }
   from = @hand.move(at) else return
   if @tool is :insulate | :strip { tools.brush(edit @nerves, from, at, @tool == :insulate) }
   if @tool == :cut { tools.slice(edit @nerves, from, at) }
@@ -121,6 +122,7 @@ pub fn World.press(edit self, pointer: Pointer, at: Vec2, slop: F32) {
 pub fn World.release(edit self, pointer: Pointer) {
   claim if is_held_by_another(old @hand, pointer) { identical(self, old self) }
 
+  if not @hand.follows(pointer) { return }
   press = @hand.press.take() else return
   if press.trail.size > 1 {
     if @tool is :fiber | :blocker {
@@ -146,7 +148,7 @@ pub fn World.release(edit self, pointer: Pointer) {
 pub fn World.leave(edit self, pointer: Pointer) {
   claim if is_held_by_another(old @hand, pointer) { identical(self, old self) }
 
-  @hand = Hand {}
+  if @hand.follows(pointer) { @let_go() }
 }
 
 // Drops the press, whoever made it, as when it turns out to be the start of a pinch.
