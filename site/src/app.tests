@@ -312,3 +312,17 @@ test "a mouse that leaves the picture doesn't drop the fiber that a finger is dr
   point(tab, 1400, 100)
   expect tab.texts(css(".readout")) == ["0.83 s from end to end"]
 }
+
+test "the brush paints while its key is held down" {
+  set_time_limit(5m)
+  tab = open_in_rain()
+  tab.key_down("i")
+  point(tab, 1422, 690)
+  tab.pointer_down()
+  tab.key_repeat("i")
+  point(tab, 1458, 756)
+  tab.pointer_up()
+  tab.key_up("i")
+  point(tab, 1440, 722)
+  expect tab.texts(css(".readout")) == ["2.58 s from end to end"]
+}
