@@ -98,7 +98,14 @@ pub fn World.toggle_rain(edit self) { (@is_raining, @dry_until) = (not @is_raini
 // ## The pointer
 // While one pointer is pressed, another may move, lift or leave without changing anything.
 
-pub fn World.choose(edit self, tool: Tool) { (@tool, @hand.press) = (tool, none) }
+// A press is dropped only by a change of tool, since a key that's held chooses its tool over and
+// over.
+pub fn World.choose(edit self, tool: Tool) {
+  claim @tool == tool
+  claim if tool == old @tool { identical(self, old self) } else { @hand.press is none }
+
+  (@tool, @hand.press) = (tool, none)
+}
 
 pub fn World.rubbing(self) -> Vec2? {
   if @tool == :touch { @hand.held_at(@now()) } else { none }
