@@ -104,7 +104,7 @@ pub fn World.choose(edit self, tool: Tool) {
   claim @tool == tool
   claim if tool == old @tool { identical(self, old self) } else { @hand.press is none }
 
-  (@tool, @hand.press) = (tool, none)
+  if tool != @tool { (@tool, @hand.press) = (tool, none) }
 }
 
 pub fn World.rubbing(self) -> Vec2? {
