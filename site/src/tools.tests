@@ -49,3 +49,14 @@ test "tuning goes round from one pulse to five, at just the junction that's tapp
 
   expect seen == [(1, 2), (1, 3), (1, 4), (1, 5), (1, 1)]
 }
+
+test "a tap on a junction's ring tunes that junction, and not an older one beside it" {
+  var nerves = Nerves()
+  for x in [100, 130] {
+    j = nerves.grow_junction(vec2(F32(x), 0))
+    nerves.add_fiber(:skin, :excite(j), points([(x, 100), (x, 0)]), :drawn)
+  }
+
+  tune(edit nerves, vec2(120, 0))
+  expect nerves.network.junctions.map(junction => junction.threshold) == [1, 2]
+}
