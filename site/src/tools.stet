@@ -42,7 +42,20 @@ pub fn link_at(nerves: Nerves, at: Vec2) -> Size? {
 
 const junction_reach = 24
 
+// Every tool, and the readout, finds its junction by this.
 pub fn junction_at(nerves: Nerves, at: Vec2) -> Size? {
+  // It's one that can be seen and is within 24, and no other such junction is nearer.
+  claim if result is some(j) {
+    j < nerves.sites.size and nerves.is_wired(j) and (nerves.sites[j].at - at).length() < 24
+  }
+
+  claim every k, site in nerves.sites {
+    distance = (site.at - at).length()
+    if nerves.is_wired(k) and distance < 24 {
+      result is some(j) and (nerves.sites[j].at - at).length() <= distance
+    }
+  }
+
   for j, site in nerves.sites {
     if (site.at - at).length() < junction_reach and nerves.is_wired(j) { return j }
   }
