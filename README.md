@@ -35,6 +35,7 @@ These are **proved** of the world around the network:
 - While one pointer is pressed, another that moves, lifts or leaves changes nothing in the world.
 - Each fiber has its route, with a piece for each segment, and each junction has its site. Looking up a route never fails.
 - A bump stirs every ending within 76 of it, and only a bump stirs an ache's ending.
+- The junction that's found under the pointer is the nearest within 24, of those that have a fiber.
 - A drawn line that's refused changes nothing. One that's taken adds one fiber, of at least 4 segments, and never a 201st.
 
 The proofs are about calls that return. That an edit names a fiber, a segment or a junction that's there is **checked at run time**, where the compiler can't prove it.
@@ -43,7 +44,7 @@ These are only **tested**:
 
 - That there are 120 ticks to the second and 30 to a window, and how long the figure's junctions rest.
 - That the pointer and the rain reach the skin, which endings a light touch stirs, and how often.
-- Which segment, fiber or junction each tool picks, where a route runs, and which drawn lines are taken and what they join.
+- Which segment or fiber each tool picks, that it acts on the junction that was found, where a route runs, and which drawn lines are taken and what they join.
 - That the figure's own wiring does what the lessons say, and when a lesson counts as met.
 - That the scarf and its labels show what's in the record, that the readout shows a fiber's time, and that the picture shows the figure, fibers, pulses, junctions, sparks and hail. Those tests read pixels from a GPU that's drawn in software.
 

@@ -56,11 +56,22 @@ pub fn junction_at(nerves: Nerves, at: Vec2) -> Size? {
     }
   }
 
+  var nearest: Size? = none, least: F32 = junction_reach
   for j, site in nerves.sites {
-    if (site.at - at).length() < junction_reach and nerves.is_wired(j) { return j }
+    invariant least <= 24 and match nearest {
+      none => least == 24
+      some(k) => k < j and nerves.is_wired(k) and least == (nerves.sites[k].at - at).length() < 24
+    }
+
+    invariant every k in 0..j {
+      not nerves.is_wired(k) or not ((nerves.sites[k].at - at).length() < least)
+    }
+
+    distance = (site.at - at).length()
+    if distance < least and nerves.is_wired(j) { (nearest, least) = (j, distance) }
   }
 
-  none
+  nearest
 }
 
 // Each tap asks for one more pulse, until it goes round to one again.
