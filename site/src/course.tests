@@ -114,3 +114,19 @@ test "the rain's trickle up the arm doesn't pass for a stroke, when the learner 
   run(edit world, 400)
   expect world.record.latest_delay(:stroke) is not none and met(world) == []
 }
+
+// These run along the red fibers, from the toe to the gate and from there to the brain.
+const red_nerve: List<(Int, Int)> = [
+  (128, 798), (160, 788), (290, 764), (440, 724), (610, 706), (770, 660), (900, 598),
+]
+
+const red_tract: List<(Int, Int)> = [(950, 530), (982, 440), (1016, 330), (1020, 240), (1004, 168)]
+
+test "the learner isn't told that the bump won when its ache came first" {
+  var world = World()
+  drag(edit world, :insulate, red_nerve + red_tract)
+  tap(edit world, toe)
+  run(edit world, 400)
+  expect world.record.marks.first()?.sense == :ache
+  expect met(world) == [:hurry]
+}
