@@ -130,3 +130,22 @@ test "the learner isn't told that the bump won when its ache came first" {
   expect world.record.marks.first()?.sense == :ache
   expect met(world) == [:hurry]
 }
+
+test "the first lesson is met just when the record shows a touch and then an ache" {
+  var world = World()
+  red = each([(0, 0)].list(), red_nerve, red_tract, red_nerve + red_tract)
+  drag(edit world, :insulate, red)
+  drag(edit world, each(:touch, :strip, :cut), [(780, 690), (780, 730), (610, 742), (440, 756)])
+  world.choose(:touch)
+  run(edit world, 1)
+
+  // A second tap can take the first one's place at a junction.
+  for _ in 0..each(1, 2) {
+    tap(edit world, toe)
+    run(edit world, 2)
+  }
+
+  run(edit world, 800)
+  senses = world.record.marks.map(mark => mark.sense)
+  expect world.course.met.has(:stub) == (senses.first() == :touch and senses.has(:ache))
+}
