@@ -16,6 +16,7 @@ type Trial {
   origin: Int,
   last_seen: Int,
   delays: Map<Sense, Int> = Map(),
+  has_bump_won: Bool = false,
   met_shut_gate: Bool = false,
 }
 
@@ -69,6 +70,10 @@ fn Trial.follow(edit self, nerves: Nerves, arrived: [Mark]) {
     if mark.origin == @origin and not @delays.has(mark.sense) { @delays[mark.sense] = mark.delay() }
   }
 
+  // A junction may pass the bump on under a later touch's origin.
+  is_felt = arrived.any(mark => mark.sense == :touch and mark.origin >= @origin)
+  if is_felt and not @delays.has(:ache) { @has_bump_won = true }
+
   network = nerves.network
   for link in network.links {
     if link.fiber.pulses.any(pulse => pulse.origin == @origin) { @last_seen = network.now }
@@ -82,7 +87,8 @@ fn Trial.follow(edit self, nerves: Nerves, arrived: [Mark]) {
 
 fn Course.is_met(self, lesson: Lesson, nerves: Nerves, arrived: [Mark]) -> Bool {
   match lesson {
-    :stub => @delay(toe, :ache) is not none
+    :stub =>
+      @trials.any(trial => trial.is_near(toe) and trial.has_bump_won and trial.delays.has(:ache))
     :rub => @trials.any(trial => @has_soothed(trial, nerves.network.now))
     :hurry => @delay(toe, :ache) is some(ticks) and ticks < 3 * ticks_per_second
     :chord => @delay(knee, :chord) is not none and is_dead_heat(knee_times(nerves))
