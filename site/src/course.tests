@@ -149,3 +149,21 @@ test "the first lesson is met just when the record shows a touch and then an ach
   senses = world.record.marks.map(mark => mark.sense)
   expect world.course.met.has(:stub) == (senses.first() == :touch and senses.has(:ache))
 }
+
+// The toe is tapped twice, `gap` ticks apart, and the shin is rubbed from `wait` ticks after that.
+fn after_double_tap(gap: Int, wait: Int, rub_ticks: Int) -> World {
+  var world = World()
+  tap(edit world, toe)
+  run(edit world, gap)
+  tap(edit world, toe)
+  run(edit world, wait)
+  rub(edit world, shin, shin + vec2(60, 0), rub_ticks)
+  run(edit world, 800)
+  world
+}
+
+test "the learner isn't told that no ache got through when a double tap's did" {
+  world = after_double_tap(25, 30, 260)
+  expect world.record.latest_delay(:ache) is not none
+  expect met(world) == [:stub]
+}
