@@ -167,3 +167,13 @@ test "the learner isn't told that no ache got through when a double tap's did" {
   expect world.record.latest_delay(:ache) is not none
   expect met(world) == [:stub]
 }
+
+test "a rub after two taps meets its lesson just when the record has no ache" {
+  set_time_limit(2m)
+  world = after_double_tap(each(1, 10, 25, 60), each(30, 230, 260, 290), each(0..=8) * 30 + 60)
+  expect world.course.met.has(:rub) == (world.record.latest_delay(:ache) is none)
+}
+
+test "an earlier tap's ache doesn't spoil a rub that keeps the next one out" {
+  expect met(after_double_tap(each(360, 480), 100, 400)) == [:stub, :rub]
+}
