@@ -10,7 +10,8 @@ import ./skin
 pub type Lesson = stub | rub | hurry | chord | stroke | wake | echo
 
 // One of the learner's bumps, and what has come of it. `delays` has how long each sense took to
-// begin, and `last_seen` is the latest tick at which any of its pulses was traveling.
+// begin, and `last_seen` is the latest tick at which any of its pulses was traveling. A gate mixes
+// the aches of several bumps, so once this one has met a shut gate, every ache counts as its own.
 type Trial {
   at: Vec2,
   origin: Int,
@@ -18,6 +19,7 @@ type Trial {
   delays: Map<Sense, Int> = Map(),
   has_bump_won: Bool = false,
   met_shut_gate: Bool = false,
+  has_gate_leaked: Bool = false,
 }
 
 fn Trial.is_near(self, place: Vec2) -> Bool { (@at - place).length() < 100 }
@@ -74,9 +76,15 @@ fn Trial.follow(edit self, nerves: Nerves, arrived: [Mark]) {
   is_felt = arrived.any(mark => mark.sense == :touch and mark.origin >= @origin)
   if is_felt and not @delays.has(:ache) { @has_bump_won = true }
 
+  if @met_shut_gate and arrived.any(mark => mark.sense == :ache) { @has_gate_leaked = true }
+
   network = nerves.network
   for link in network.links {
-    if link.fiber.pulses.any(pulse => pulse.origin == @origin) { @last_seen = network.now }
+    is_shared = @met_shut_gate and nerves.route(link).kind == :ache
+    if link.fiber.pulses.any(pulse => is_shared or pulse.origin == @origin) {
+      @last_seen = network.now
+    }
+
     if link.fiber.delivered?.origin == @origin and link.target is :excite(j) {
       if nerves.sites[j].kind == :ache and network.junctions[j].blocking() > 0 {
         @met_shut_gate = true
@@ -107,7 +115,8 @@ fn Course.delay(self, place: Vec2, sense: Sense) -> Int? {
 
 fn Course.has_soothed(self, trial: Trial, now: Int) -> Bool {
   was_rubbed = @last_rub is some((_, rubbed)) and rubbed > trial.origin
-  trial.is_over(now) and was_rubbed and trial.met_shut_gate and not trial.delays.has(:ache)
+  has_ached = trial.delays.has(:ache) or trial.has_gate_leaked
+  trial.is_over(now) and was_rubbed and trial.met_shut_gate and not has_ached
 }
 
 fn is_by_green_ending(nerves: Nerves, at: Vec2) -> Bool {
