@@ -177,3 +177,21 @@ test "a rub after two taps meets its lesson just when the record has no ache" {
 test "an earlier tap's ache doesn't spoil a rub that keeps the next one out" {
   expect met(after_double_tap(each(360, 480), 100, 400)) == [:stub, :rub]
 }
+
+const relays: List<(Int, Int)> = [(1600, 100), (100, 200), (700, 60)]
+
+// Bare fibers lead from an ending in the sky, through a junction at each relay, to the brain.
+fn long_way_round() -> World {
+  var world = World()
+  stops = [(100, 300)].list() + relays + [(1040, 150)]
+  for k in 1..stops.size { drag(edit world, :fiber, stops[k - 1..=k]) }
+  world
+}
+
+test "a touch that only takes a long way round isn't an echo" {
+  var world = long_way_round()
+  tap(edit world, vec2(100, 300))
+  run(edit world, 20 * ticks_per_second)
+  expect world.record.latest_delay(:touch) is some(ticks) and ticks > 10 * ticks_per_second
+  expect met(world) == []
+}
