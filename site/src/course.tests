@@ -195,3 +195,15 @@ test "a touch that only takes a long way round isn't an echo" {
   expect world.record.latest_delay(:touch) is some(ticks) and ticks > 10 * ticks_per_second
   expect met(world) == []
 }
+
+test "the last lesson is met just when the touch keeps reaching the brain" {
+  set_time_limit(2m)
+  var world = long_way_round()
+  (from, to) = (each(relays), each(relays))
+  drag(edit world, each(:fiber, :blocker), [from, (from.0, 450), (from.0 + 60, 450), to])
+  tap(edit world, vec2(100, 300))
+
+  // Without a loop, the touch has arrived and left the record by now.
+  run(edit world, 45 * ticks_per_second)
+  expect world.course.met.has(:echo) == (not world.record.marks.is_empty())
+}
