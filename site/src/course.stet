@@ -4,7 +4,7 @@ import ./anatomy { knee, numb_hand, toe }
 import ./nerves { Nerves, ticks_per_second }
 import ./record { Mark }
 import ./rules/junction { window }
-import ./rules/network { Sense }
+import ./rules/network { Network, Sense }
 import ./skin
 
 pub type Lesson = stub | rub | hurry | chord | stroke | wake | echo
@@ -102,7 +102,7 @@ fn Course.is_met(self, lesson: Lesson, nerves: Nerves, arrived: [Mark]) -> Bool 
     :chord => @delay(knee, :chord) is not none and is_dead_heat(knee_times(nerves))
     :stroke => arrived.any(mark => mark.sense == :stroke and @strokes.has(mark.origin))
     :wake => Sense.all.any(sense => @delay(numb_hand, sense) is not none)
-    :echo => arrived.any(mark => mark.delay() >= 10 * ticks_per_second)
+    :echo => has_echoed(nerves.network)
   }
 }
 
@@ -121,6 +121,34 @@ fn Course.has_soothed(self, trial: Trial, now: Int) -> Bool {
 
 fn is_by_green_ending(nerves: Nerves, at: Vec2) -> Bool {
   nerves.endings(:stroke).any(((_, ending)) => (at - ending).length() < skin.reach)
+}
+
+// Whether a touch that's ten seconds old has just reached the brain from a loop.
+fn has_echoed(network: Network) -> Bool {
+  network.links.any(
+    link => link.target is :brain(_)
+      and link.fiber.delivered is some(pulse)
+      and network.now - pulse.origin >= 10 * ticks_per_second
+      and link.source is :junction(j)
+      and fed_by_loops(network).has(j)
+  )
+}
+
+// The junctions that are on a loop or after one. They're what's left when those that no other
+// junction excites have been taken away, over and over.
+fn fed_by_loops(network: Network) -> Set<Int> {
+  var left = Set.of(List.filled_by(network.junctions.size, j => j))
+  loop {
+    var excited = Set<Int>()
+    for link in network.links {
+      if link.source is :junction(from) and left.has(from) and link.target is :excite(to) {
+        excited.add(to)
+      }
+    }
+
+    if excited.size == left.size { return left }
+    left = excited
+  }
 }
 
 // How long each fiber takes from the knee to its junction.
