@@ -207,3 +207,19 @@ test "the last lesson is met just when the touch keeps reaching the brain" {
   run(edit world, 45 * ticks_per_second)
   expect world.course.met.has(:echo) == (not world.record.marks.is_empty())
 }
+
+// A finger goes from one part of the arm to another, `start` ticks after the trickle begins to
+// fall.
+fn after_rub_in_trickle(start: Int, from: F32, to: F32) -> World {
+  var world = World(is_raining: true)
+  run(edit world, 21 * ticks_per_second + start)
+  rub(edit world, anatomy.up_the_arm(from), anatomy.up_the_arm(to), 130)
+  run(edit world, 400)
+  world
+}
+
+test "a finger that rests on the arm doesn't take the credit for the rain's trickle" {
+  world = after_rub_in_trickle(130, 1, 1)
+  expect world.record.latest_delay(:stroke) is not none
+  expect met(world) == []
+}
