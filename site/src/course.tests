@@ -223,3 +223,13 @@ test "a finger that rests on the arm doesn't take the credit for the rain's tric
   expect world.record.latest_delay(:stroke) is not none
   expect met(world) == []
 }
+
+test "a rub on the arm counts as a stroke in the rain just when it would in the dry" {
+  set_time_limit(2m)
+  parts: List<F32> = [0, 0.33, 0.66, 1]
+  (from, to) = (each(parts), each(parts))
+  var dry = World()
+  rub(edit dry, anatomy.up_the_arm(from), anatomy.up_the_arm(to), 130)
+  run(edit dry, 400)
+  expect met(after_rub_in_trickle(each(60, 130, 200), from, to)) == met(dry)
+}
