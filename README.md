@@ -66,7 +66,7 @@ Each ache's ending is paired with the nearest ending for touch, which feels a bu
 - A blocking pulse cancels one exciting pulse. An ache that outlasts its block still gets through.
 - Under a steady touch, an ending sends one pulse in 30 ticks. Only a bump stirs an ache's ending.
 - The rain holds off for 25 seconds after each press, though drops that are already falling still land. One that's due in the same tick as a tap lands a tick later, so that a lesson can tell them apart.
-- Only a rub that reaches the green endings counts as the lesson's stroke.
+- A lesson is met only when what it then says has happened. The bump has to beat its ache, no ache may follow the rub, the learner's own rub has to go up the arm past three green endings, and the echo has to come from a loop.
 - Nothing is saved when the page is closed.
 - A drawn fiber is from 4 to about 240 segments long, and there can be 200 fibers in all. A line is too short if fewer than 4 are left once it's been smoothed and its ends have snapped to what they join.
 - Real nerves are far quicker, and their insulation makes far more difference.

@@ -33,13 +33,17 @@ const max_trials = 8
 // This is far longer than a stroke takes to reach the brain, even on bare fibers.
 const stroke_memory = 5 * ticks_per_second
 
-// `last_rub` is where and when the learner last rubbed the skin. `strokes` has the origins of the
-// recent rubs that reached a green ending, which tell the learner's stroke from the rain's.
+// In the tick `origin`, the learner's rub reached a green ending. Those are numbered from the
+// wrist.
+data GreenRub { origin: Int, ending: Int }
+
+// `last_rub` is where and when the learner last rubbed the skin. `green_rubs` are the recent ones,
+// oldest first, which tell the learner's stroke from the rain's.
 pub type Course {
   pub readonly met: Set<Lesson> = Set(),
   trials: List<Trial> = [],
   last_rub: (Vec2, Int)? = none,
-  strokes: List<Int> = [],
+  green_rubs: List<GreenRub> = [],
 }
 
 pub fn Course.new(take met: Set<Lesson> = Set()) -> Course { Course { met } }
@@ -54,8 +58,10 @@ pub fn Course.note_rub(edit self, at: Vec2, tick: Int) { @last_rub = (at, tick) 
 // Call this after each tick, with the pulses that reached the brain in it.
 pub fn Course.watch(edit self, nerves: Nerves, arrived: [Mark]) {
   now = nerves.network.now
-  if @last_rub is some((at, rubbed)) and rubbed + 1 == now and is_by_green_ending(nerves, at) {
-    @strokes.push(now)
+  if @last_rub is some((at, rubbed)) and rubbed + 1 == now {
+    for ending, (_, place) in nerves.endings(:stroke) {
+      if (at - place).length() < skin.reach { @green_rubs.push(GreenRub { origin: now, ending }) }
+    }
   }
 
   for edit trial in @trials { trial.follow(nerves, arrived) }
@@ -64,7 +70,7 @@ pub fn Course.watch(edit self, nerves: Nerves, arrived: [Mark]) {
   }
 
   @trials.retain(trial => not trial.is_over(now))
-  @strokes.retain(origin => now - origin < stroke_memory)
+  @green_rubs.retain(rub => now - rub.origin < stroke_memory)
 }
 
 fn Trial.follow(edit self, nerves: Nerves, arrived: [Mark]) {
@@ -100,7 +106,7 @@ fn Course.is_met(self, lesson: Lesson, nerves: Nerves, arrived: [Mark]) -> Bool 
     :rub => @trials.any(trial => @has_soothed(trial, nerves.network.now))
     :hurry => @delay(toe, :ache) is some(ticks) and ticks < 3 * ticks_per_second
     :chord => @delay(knee, :chord) is not none and is_dead_heat(knee_times(nerves))
-    :stroke => arrived.any(mark => mark.sense == :stroke and @strokes.has(mark.origin))
+    :stroke => arrived.any(mark => mark.sense == :stroke and @has_stroked(mark.origin))
     :wake => Sense.all.any(sense => @delay(numb_hand, sense) is not none)
     :echo => has_echoed(nerves.network)
   }
@@ -119,8 +125,13 @@ fn Course.has_soothed(self, trial: Trial, now: Int) -> Bool {
   trial.is_over(now) and was_rubbed and trial.met_shut_gate and not has_ached
 }
 
-fn is_by_green_ending(nerves: Nerves, at: Vec2) -> Bool {
-  nerves.endings(:stroke).any(((_, ending)) => (at - ending).length() < skin.reach)
+// A raindrop can share its origin with a rub, so the rub has to have gone up past three endings
+// too.
+fn Course.has_stroked(self, origin: Int) -> Bool {
+  @green_rubs.any(rub => rub.origin == origin)
+    and @green_rubs.any(
+      low => @green_rubs.any(high => high.origin > low.origin and high.ending >= low.ending + 2)
+    )
 }
 
 // Whether a touch that's ten seconds old has just reached the brain from a loop.
