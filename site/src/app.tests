@@ -326,3 +326,19 @@ test "the brush paints while its key is held down" {
   point(tab, 1440, 722)
   expect tab.texts(css(".readout")) == ["2.58 s from end to end"]
 }
+
+test "one click on Reset loses nothing, until the learner agrees to start over" {
+  set_time_limit(5m)
+  tab = open_in_rain()
+  tab.click("Fiber")
+  drag(tab, [(1300, 100), (1500, 100)])
+  tab.click("Reset")
+  tab.press("escape")
+  point(tab, 1400, 100)
+  expect tab.texts(css(".readout")) == ["0.83 s from end to end"]
+
+  tab.click("Reset")
+  tab.click("Start over")
+  point(tab, 1400, 100)
+  expect tab.texts(css(".readout")) == []
+}
