@@ -67,7 +67,7 @@ Each ache's ending is paired with the nearest ending for touch, which feels a bu
 - Under a steady touch, an ending sends one pulse in 30 ticks. Only a bump stirs an ache's ending.
 - The rain holds off for 25 seconds after each press, though drops that are already falling still land. One that's due in the same tick as a tap lands a tick later, so that a lesson can tell them apart.
 - A lesson is met only when what it then says has happened. The bump has to beat its ache, no ache may follow the rub, the learner's own rub has to go up the arm past three green endings, and the echo has to come from a loop.
-- Nothing is saved when the page is closed.
+- Nothing is saved when the page is closed or reloaded, and there's no undo. Reset asks first.
 - A drawn fiber is from 4 to about 240 segments long, and there can be 200 fibers in all. A line is too short if fewer than 4 are left once it's been smoothed and its ends have snapped to what they join.
 - Real nerves are far quicker, and their insulation makes far more difference.
 
@@ -81,4 +81,4 @@ It's all in site/src.
 - draw/ has the shaders. Start with painter.stet.
 - app.stet is the page, session.stet its state, and guide, controls and labels its views.
 
-The page uses Stet's tabs, tooltips, toasts, shortcuts, icons and gestures. It leaves out extra/zoomable, which scales markup where this needs a camera, and whose drag would take the brush's. It keeps the graphics starter's bare style sheet, since its few controls lie over a night sky.
+The page uses Stet's tabs, tooltips, toasts, dialog, shortcuts, icons and gestures. It leaves out extra/zoomable, which scales markup where this needs a camera, and whose drag would take the brush's. It keeps the graphics starter's bare style sheet, since its few controls lie over a night sky.

@@ -27,7 +27,7 @@ canvas { position: fixed; inset: 0; width: 100%; height: 100%; touch-action: non
 button { font: inherit; color: inherit; background: none; border: 0; cursor: pointer; }
 :focus-visible { outline: 2px solid var(--touch); outline-offset: 1px; }
 
-.toolbar > div, .floating-panel, .toast {
+.toolbar > div, .floating-panel, .toast, dialog {
   color: var(--ink);
   background: rgb(10 13 36 / 0.82);
   border: 1px solid rgb(140 160 255 / 0.2);
@@ -40,6 +40,11 @@ button { font: inherit; color: inherit; background: none; border: 0; cursor: poi
 .toasts, .toast { pointer-events: none; }
 .toast button { pointer-events: auto; }
 .toast { display: flex; gap: 12px; margin-top: 6px; padding: 10px 16px; }
+
+dialog { max-width: 24em; padding: 16px 20px; }
+dialog::backdrop { background: rgb(5 8 24 / 0.6); }
+dialog h2 { margin: 0; font-size: 1.15em; }
+dialog button { margin-right: 0.5em; padding: 0.3em 0.9em; border-radius: 1em; background: rgb(110 150 255 / 0.24); }
 
 .toolbar {
   position: fixed;

@@ -2,6 +2,7 @@
 import browser
 import gpu
 import graphics
+import widgets/dialog
 import ./controls { Toolbar }
 import ./draw/painter { Painter }
 import ./guide { Guide }
@@ -60,5 +61,6 @@ view Page() {
       <Readout/>
     }
     if @has_gpu == false { <p class="no-gpu">"This page needs WebGPU."</p> }
+    <dialog.ConfirmDialog/>
   </main>
 }

@@ -40,6 +40,7 @@ test "the dead heat shows the three times, and a chord bursts in gold above the 
 
   pass_time(tab, 20ms)
   tab.click("Reset")
+  tab.click("Start over")
   expect tab.count(css(".finish.tied")) == 0 and tab.texts(css(".met")) == ["4"]
 }
 

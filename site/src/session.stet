@@ -2,6 +2,7 @@
 import browser
 import shading { Vec2, vec2 }
 import extra/gestures
+import widgets/dialog
 import widgets/toasts
 import ./camera { Camera }
 import ./chimes
@@ -61,7 +62,17 @@ pub fn open_lesson(chosen: Lesson) {
 
 pub fn toggle_guide() { @shows_guide = not @shows_guide }
 
-pub fn start_over() { @world.start_over() }
+pub action start_over() {
+  skip if running
+
+  is_agreed = await dialog.confirm(
+    "Put the nerves back as they were?",
+    detail: "All that you've drawn, painted, tuned and cut will be undone.",
+    accept: "Start over",
+    is_destructive: true,
+  )
+  if is_agreed { @world.start_over() }
+}
 
 pub fn choose(tool: Tool) { @world.choose(tool) }
 
