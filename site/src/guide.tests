@@ -57,3 +57,12 @@ test "on a phone the guide, the record's labels and the toolbar all fit, and kee
   tab.click(css("summary"))
   expect not tab.is_visible("A dead heat")
 }
+
+test "the first lesson can be met with the keyboard alone" {
+  set_time_limit(5m)
+  tab = open_in_rain()
+  tab.press("tab")
+  tab.press("space")
+  pass_time(tab, 6s)
+  expect tab.texts(css(".met")) == ["1"]
+}
