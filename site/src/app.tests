@@ -342,3 +342,73 @@ test "one click on Reset loses nothing, until the learner agrees to start over" 
   point(tab, 1400, 100)
   expect tab.texts(css(".readout")) == []
 }
+
+fn press_keys(tab: BrowserTab, key: Str, times: Int) {
+  for _ in 0..times { tab.press(key) }
+}
+
+// Each stride is 40 units.
+fn drag_by_keys(tab: BrowserTab, tool_key: Str, arrow: Str, strides: Int) {
+  tab.press(tool_key)
+  tab.key_down("space")
+  tab.key_repeat("space")
+  press_keys(tab, "shift+{arrow}", strides)
+  tab.key_up("space")
+}
+
+fn readout(tab: BrowserTab) -> Text { tab.texts(css(".readout")).join("") }
+
+test "the keys can draw, tune, paint, strip, block and cut, and read what's there" {
+  set_time_limit(5m)
+  tab = open_in_rain()
+  tab.press("tab")
+  press_keys(tab, "down", 10)
+  drag_by_keys(tab, "f", "right", 5)
+  expect readout(tab) == "Fires on 1 pulse in 0.25 s"
+  tab.press("u")
+  tab.press("space")
+  expect readout(tab) == "Fires on 2 pulses in 0.25 s"
+
+  drag_by_keys(tab, "i", "left", 5)
+  expect readout(tab) == "0.17 s from end to end"
+  drag_by_keys(tab, "s", "right", 2)
+  expect readout(tab) == "0.47 s from end to end"
+  tab.press("c")
+  tab.press("space")
+  expect readout(tab) == ""
+
+  drag_by_keys(tab, "b", "right", 2)
+  expect tab.is_visible("A blocker has to end on the junction that it holds shut.")
+}
+
+test "the keys can rub an ache away, and stop when the focus moves on" {
+  set_time_limit(5m)
+  tab = open_in_rain()
+  tab.press("tab")
+  tab.press("space")
+  tab.key_down("space")
+  pass_time(tab, 5s)
+  tab.press("tab")
+  tab.key_up("space")
+  pass_time(tab, 3s)
+  expect tab.texts(css(".met")) == ["2"]
+
+  tab.press("shift+tab")
+  tab.press("space")
+  pass_time(tab, 6s)
+  expect tab.texts(css(".met")) == ["1", "2"]
+}
+
+test "the keys zoom, and the picture follows them" {
+  set_time_limit(5m)
+  tab = open_in_rain()
+  tab.press("tab")
+  press_keys(tab, "+", 3)
+  press_keys(tab, "shift+right", 40)
+  expect tab.count(css(".guide.over-figure")) == 1
+  box = tab.bounding_box(css(".crosshair"))
+  expect 430 < box.x < 860 - box.width and 0 < box.y < 510 - box.height
+
+  tab.press("0")
+  expect tab.count(css(".guide.over-figure")) == 0
+}
