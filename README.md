@@ -8,7 +8,7 @@ A figure of dark glass leaps through the rain, with its nerves alight. Bump its 
 - Follow seven short lessons, from stubbing the toe to a loop that remembers a touch.
 - Or leave it alone, and watch the rain and hail play on it. Scroll or pinch to zoom.
 
-It needs a browser that has WebGPU, and a mouse or a finger.
+It needs a browser that has WebGPU. It takes a mouse, a finger or the keyboard: Tab brings up a crosshair, the arrows move it, Space is its button, and + and - zoom.
 
     stet run      # serves it at http://127.0.0.1:8080
     stet prove    # proves the rules
@@ -79,6 +79,6 @@ It's all in site/src.
 - nerves.stet lays the network out in the world, and anatomy.stet wires the figure. If you move an ending, skin.tests says whether the figure's rules still hold.
 - world.stet moves everything by a tick. It calls on the skin, the rain, the tools and the course.
 - draw/ has the shaders. Start with painter.stet.
-- app.stet is the page, session.stet its state, and guide, controls and labels its views.
+- app.stet is the page, session.stet its state, and guide, controls, crosshair and labels its views.
 
 The page uses Stet's tabs, tooltips, toasts, dialog, shortcuts, icons and gestures. It leaves out extra/zoomable, which scales markup where this needs a camera, and whose drag would take the brush's. It keeps the graphics starter's bare style sheet, since its few controls lie over a night sky.

@@ -86,6 +86,34 @@ dialog button { margin-right: 0.5em; padding: 0.3em 0.9em; border-radius: 1em; b
   pointer-events: none;
 }
 
+.crosshair {
+  position: fixed;
+  z-index: 1;
+  width: 21px;
+  height: 21px;
+  translate: -50% -50%;
+  border-radius: 50%;
+  background:
+    linear-gradient(white, white) center / 1px 100% no-repeat,
+    linear-gradient(white, white) center / 100% 1px no-repeat;
+  opacity: 0;
+  pointer-events: none;
+}
+
+#crosshair-keys {
+  display: none;
+  position: fixed;
+  inset: auto 8px 84px;
+  margin: 0;
+  text-align: center;
+  font-size: 13px;
+  color: var(--muted);
+  pointer-events: none;
+}
+
+.crosshair:focus { opacity: 1; }
+.crosshair:focus + #crosshair-keys { display: block; }
+
 /* The guide grows with the picture, so that it keeps to the sky behind the figure. */
 .guide {
   position: fixed;
@@ -145,6 +173,15 @@ dialog button { margin-right: 0.5em; padding: 0.3em 0.9em; border-radius: 1em; b
 .finish .bar { position: absolute; inset-block: 36%; border-radius: 1em; background: #a8873a; }
 .finish.tied .window { background: rgb(108 245 164 / 0.35); }
 .finish.tied .bar { background: var(--chord); }
+
+/* The toolbar takes two rows. */
+@media (max-width: 720px) {
+  #crosshair-keys { bottom: 144px; }
+}
+
+@media (pointer: coarse) {
+  .guide .keys { display: none; }
+}
 
 @media (orientation: portrait) {
   .guide { inset: 12px 16px auto; width: auto; font-size: clamp(13px, 2.2vw, 18px); }

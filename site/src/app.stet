@@ -4,6 +4,7 @@ import gpu
 import graphics
 import widgets/dialog
 import ./controls { Toolbar }
+import ./crosshair { Crosshair }
 import ./draw/painter { Painter }
 import ./guide { Guide }
 import ./labels { LaneLabels, Readout }
@@ -19,6 +20,9 @@ task find_gpu {
     if @has_gpu == true {
       await gpu.lost()
       @has_gpu = none
+
+      // The crosshair goes with the GPU, and won't hear its key being let go.
+      session.leave_crosshair()
     }
 
     await sleep(2s)
@@ -56,6 +60,7 @@ view Page() {
     ></canvas>
     if @has_gpu == true {
       <LaneLabels/>
+      <Crosshair/>
       <Guide/>
       <Toolbar/>
       <Readout/>

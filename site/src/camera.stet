@@ -30,3 +30,9 @@ pub fn Camera.follow(edit self, from: Vec2, to: Vec2, scale: F32) {
   margin = world_size / (2 * @zoom)
   @center = (@center + held - @to_world(to)).max(margin).min(world_size - margin)
 }
+
+// Moves just enough to keep a place clear of the window's edges.
+pub fn Camera.keep_in_view(edit self, at: Vec2) {
+  seen = @to_window(at)
+  @follow(seen, seen.max(@window * 0.2).min(@window * 0.8), 1)
+}

@@ -22,7 +22,11 @@ pub view Guide() {
       }
     </tabs.Tabs>
     <tabs.Panel id="lessons"><LessonCard lesson={session.lesson}/></tabs.Panel>
-    if session.lesson == :stub { <small>"Scroll or pinch to look closer."</small> }
+    if session.lesson == :stub {
+      <small>
+        "Scroll or pinch to look closer." <span class="keys">" No mouse? Press Tab."</span>
+      </small>
+    }
   </details>
 }
 

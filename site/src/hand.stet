@@ -4,8 +4,8 @@ import shading { Vec2 }
 // A press that lasts this long is no longer a tap.
 const hold_ticks = 48
 
-// A mouse, a pen or one finger, by the browser's number for it.
-pub type Pointer = distinct Int
+// A device is a mouse, a pen or one finger, by the browser's number for it.
+pub type Pointer = device(Int) | crosshair
 
 // `slop` is how far the pointer may slip before the press is a drag. `trail` is where it has been
 // since then, and begins where it was pressed.

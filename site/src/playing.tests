@@ -5,7 +5,7 @@ import ./hand { Pointer }
 import ./tools { Tool }
 import ./world { World }
 
-pub const finger = Pointer(1)
+pub const finger = Pointer.device(1)
 
 pub fn run(edit world: World, ticks: Int) {
   for _ in 0..ticks { world.tick() }

@@ -4,9 +4,11 @@ import shading { Vec2, vec2 }
 import extra/gestures
 import widgets/dialog
 import widgets/toasts
+import ./anatomy
 import ./camera { Camera }
 import ./chimes
 import ./course { Lesson }
+import ./figure { world_size }
 import ./hand { Pointer }
 import ./lessons
 import ./nerves { ticks_per_second }
@@ -96,7 +98,7 @@ fn place_of(event: PointerEvent) -> Vec2 { @camera.to_world(vec2(F32(event.x), F
 pub fn press(event: PointerEvent) {
   @pointers.press(event)
   if event.button == 0 and @pointers.count() == 1 {
-    @world.press(Pointer(event.id), place_of(event), slop_pixels * @camera.pixel())
+    @world.press(:device(event.id), place_of(event), slop_pixels * @camera.pixel())
   } else {
     @world.let_go()
   }
@@ -106,18 +108,22 @@ pub fn move(event: PointerEvent) {
   if @pointers.move(event) is some(motion) and @world.hand.press is none {
     move_camera(motion)
   } else if @pointers.count() <= 1 {
-    @world.point(Pointer(event.id), place_of(event))
+    @world.point(:device(event.id), place_of(event))
   }
 }
 
 pub fn release(event: PointerEvent) {
   @pointers.lift(event)
-  @world.release(Pointer(event.id)) catch refusal { toasts.show(refusal.message) }
+  lift(:device(event.id))
+}
+
+fn lift(pointer: Pointer) {
+  @world.release(pointer) catch refusal { toasts.show(refusal.message) }
 }
 
 pub fn leave(event: PointerEvent) {
   @pointers.cancel(event)
-  @world.leave(Pointer(event.id))
+  @world.leave(:device(event.id))
 }
 
 pub fn turn_wheel(event: PointerEvent) { move_camera(gestures.wheel(event, always_zooms: true)) }
@@ -125,4 +131,26 @@ pub fn turn_wheel(event: PointerEvent) { move_camera(gestures.wheel(event, alway
 fn move_camera(motion: gestures.Motion) {
   to = vec2(F32(motion.x), F32(motion.y))
   @camera.follow(to - vec2(F32(motion.dx), F32(motion.dy)), to, F32(motion.scale))
+}
+
+// ## The keyboard
+
+pub var crosshair = anatomy.toe
+
+// The closer the camera is, the finer the step.
+pub fn move_crosshair(step: Vec2) {
+  @crosshair = (@crosshair + step / @camera.zoom).max(Vec2.zero()).min(world_size)
+  @camera.keep_in_view(@crosshair)
+  @world.point(:crosshair, @crosshair)
+}
+
+pub fn press_crosshair() { @world.press(:crosshair, @crosshair, 0) }
+
+pub fn release_crosshair() { lift(:crosshair) }
+
+pub fn leave_crosshair() { @world.leave(:crosshair) }
+
+pub fn zoom_at_crosshair(scale: F32) {
+  at = @camera.to_window(@crosshair)
+  @camera.follow(at, at, scale)
 }
