@@ -44,6 +44,10 @@ pub fn length(curve: [Vec2]) -> F32 {
 
 // The same curve, with the same ends, in equal pieces that are each about `spacing` long.
 pub fn evenly_spaced(curve: [Vec2], spacing: F32) -> List<Vec2> {
+  require curve.size > 0
+  claim terminates
+  claim never panics
+
   total = length(curve)
   pieces = max((total / spacing).round().to_int_clamped(), 1)
   var even = [curve[0]].list(), covered: F32 = 0
