@@ -14,9 +14,19 @@ It needs a browser that has WebGPU. It takes a mouse, a finger or the keyboard: 
     stet prove    # proves the rules
     stet test     # runs the tests, some of them in Chromium
 
+## Open questions for the owner
+
+The brief doesn't settle these. Each says what's built, and then the alternative.
+
+1. **Should a learner's work be kept?** A reload loses the nerves and the lessons that were met, and only Reset brings back a fiber of the figure's that was cut. The page could save them and offer undo, though on a shared computer the next learner would then get the last one's figure.
+2. **Should rubbing the knee make a chord?** It does, with no paint, since a steady touch keeps a recent pulse from each of the three fibers. It doesn't meet the lesson. The gold endings could answer only to a bump, as the red ones do.
+3. **Should every ache yield to a rub?** The face's can't be blocked, and on the calf a finger that's held still has to be down within 0.52 s of the tap. The face could have a gate, and a hold could count sooner.
+4. **Should the whole figure feel?** The middle of the skull, the trunk, the hips and the thighs have patches that feel no tap, about a tenth of the outline feels a tap but no rub, and the front leg never aches. More endings would use up some of the 117 fibers that a learner may draw.
+5. **Should drawing stop at the picture's edge?** A tall or wide window has sky beyond it. What's drawn there can't always be zoomed in on, and is out of reach once the window changes shape, until it changes back. Such lines could be refused, or the camera could follow them.
+
 ## The rules
 
-Time moves in ticks, 120 to the second. A pulse takes five ticks to cross a bare segment, and one to cross an insulated one. It's recent at a junction for 30 ticks.
+Time moves in ticks, 120 to the second. A pulse takes five ticks to cross a bare segment, and one to cross an insulated one. It's recent at a junction for 30 ticks. Slow makes every time here four times as long, even that of a tap.
 
 These are **proved**, of the code in site/src/rules. The rest of the program can change a network only through that code.
 
@@ -32,7 +42,7 @@ These are **proved** of the world around the network:
 
 - The record gains one mark for each pulse that reaches the brain, with that pulse's sense and origin and the tick of its arrival, and no others. It keeps each for 15 seconds, and none is earlier than its touch.
 - Nothing that the learner does between ticks changes those marks or the counts of pulses, except Reset, which starts a new network and record.
-- While one pointer is pressed, another that moves, lifts or leaves changes nothing in the world.
+- While one pointer is pressed, another that moves, lifts or leaves changes nothing in the world. Nor does choosing the tool that's already in hand.
 - Each fiber has its route, with a piece for each segment, and each junction has its site. Looking up a route never fails.
 - A bump stirs every ending within 76 of it, and only a bump stirs an ache's ending.
 - The junction that's found under the pointer is the nearest within 24, of those that have a fiber.
@@ -43,12 +53,13 @@ The proofs are about calls that return. That an edit names a fiber, a segment or
 These are only **tested**:
 
 - That there are 120 ticks to the second and 30 to a window, and how long the figure's junctions rest.
-- That the pointer and the rain reach the skin, which endings a light touch stirs, and how often.
+- That the pointer, the keys and the rain reach the skin, and that the page tells one pointer from another.
+- That a bump stirs no ending further off, unless it's paired with an ache's, and which endings a light touch stirs, and how often.
 - Which segment or fiber each tool picks, that it acts on the junction that was found, where a route runs, and which drawn lines are taken and what they join.
 - That the figure's own wiring does what the lessons say, and when a lesson counts as met.
 - That the scarf and its labels show what's in the record, that the readout shows a fiber's time, and that the picture shows the figure, fibers, pulses, junctions, sparks and hail. Those tests read pixels from a GPU that's drawn in software.
 
-The choice of notes is tested, but nobody has listened to them. The frame rate on a real GPU hasn't been measured.
+The choice of notes is tested, but nobody has listened to them. The frame rate on a real GPU hasn't been measured. Apart from the GPU's work, a frame took about 4 ms in the profiler, and 12 ms with 200 fibers, most of them long and full of pulses.
 
 ## The figure as it comes
 
@@ -66,8 +77,9 @@ Each ache's ending is paired with the nearest ending for touch, which feels a bu
 - A blocking pulse cancels one exciting pulse. An ache that outlasts its block still gets through.
 - Under a steady touch, an ending sends one pulse in 30 ticks. Only a bump stirs an ache's ending.
 - The rain holds off for 25 seconds after each press, though drops that are already falling still land. One that's due in the same tick as a tap lands a tick later, so that a lesson can tell them apart.
-- A lesson is met only when what it then says has happened. The bump has to beat its ache, no ache may follow the rub, the learner's own rub has to go up the arm past three green endings, and the echo has to come from a loop.
-- Nothing is saved when the page is closed or reloaded, and there's no undo. Reset asks first.
+- To meet its lesson, the toe's bump has to beat its ache, a rub has to keep out every ache that's at the gate, the learner's own stroke has to go up the arm past three green endings, and an echo has to come from a loop.
+- A second finger turns a press into a pinch, and a change of tool ends it. Either drops a line that was being drawn.
+- Reset asks first, and keeps the lessons that were met.
 - A drawn fiber is from 4 to about 240 segments long, and there can be 200 fibers in all. A line is too short if fewer than 4 are left once it's been smoothed and its ends have snapped to what they join.
 - Real nerves are far quicker, and their insulation makes far more difference.
 
