@@ -14,16 +14,6 @@ It needs a browser that has WebGPU. It takes a mouse, a finger or the keyboard: 
     stet prove    # proves the rules
     stet test     # runs the tests, some of them in Chromium
 
-## Open questions for the owner
-
-The brief doesn't settle these. Each says what's built, and then the alternative.
-
-1. **Should a learner's work be kept?** A reload loses the nerves and the lessons that were met, and only Reset brings back a fiber of the figure's that was cut. The page could save them and offer undo, though on a shared computer the next learner would then get the last one's figure.
-2. **Should rubbing the knee make a chord?** It does, with no paint, since a steady touch keeps a recent pulse from each of the three fibers. It doesn't meet the lesson. The gold endings could answer only to a bump, as the red ones do.
-3. **Should every ache yield to a rub?** The face's can't be blocked, and on the calf a finger that's held still has to be down within 0.52 s of the tap. The face could have a gate, and a hold could count sooner.
-4. **Should the whole figure feel?** The middle of the skull, the trunk, the hips and the thighs have patches that feel no tap, about a tenth of the outline feels a tap but no rub, and the front leg never aches. More endings would use up some of the 117 fibers that a learner may draw.
-5. **Should drawing stop at the picture's edge?** A tall or wide window has sky beyond it. What's drawn there can't always be zoomed in on, and is out of reach once the window changes shape, until it changes back. Such lines could be refused, or the camera could follow them.
-
 ## The rules
 
 Time moves in ticks, 120 to the second. A pulse takes five ticks to cross a bare segment, and one to cross an insulated one. It's recent at a junction for 30 ticks. Slow makes every time here four times as long, even that of a tap.
@@ -69,11 +59,17 @@ These hold of the figure at rest, with the rain off. A learner who paints, cuts 
 - Wherever a tap on a limb aches, rubbing that spot for four seconds, from half a second after the tap, keeps the ache from the brain. Rubbing another limb doesn't, which is tried with a tap on each of the aches' endings. The face has no junction, so its ache can't be blocked.
 - A tap anywhere on the outline is felt as a touch, except on the back arm and its shoulder, which are numb from the armpit to the foot of the neck.
 
-Each ache's ending is paired with the nearest ending for touch, which feels a bump or a rub wherever a bump would hurt, even just off the skin. A finger that's held still only counts as rubbing after 0.4 s, which on the calf is just in time.
+Each ache's ending is paired with the nearest ending for touch, which feels a bump or a rub wherever a bump would hurt, even just off the skin. A finger that's held still only counts as rubbing after 0.4 s, so on the calf it has to be down within 0.52 s of the tap.
+
+The figure has these limits too:
+
+- A long rub on the knee makes a chord with no paint, since a steady touch keeps a recent pulse from each of the three fibers. It doesn't meet the lesson.
+- Patches in the middle of the skull, the trunk, the hips and the thighs feel nothing. About a tenth of the outline feels a tap but no rub, and the front leg never aches.
 
 ## Where the brief was silent
 
 - Firing doesn't use up a junction's recent pulses. The figure's junctions rest for 10 ticks, so they turn one pulse into a burst of three. A junction that you draw rests for 30.
+- When two touches excite a junction in the same tick, either may give the origin of what it sends on.
 - A blocking pulse cancels one exciting pulse. An ache that outlasts its block still gets through.
 - Under a steady touch, an ending sends one pulse in 30 ticks. Only a bump stirs an ache's ending.
 - The rain holds off for 25 seconds after each press, though drops that are already falling still land. One that's due in the same tick as a tap lands a tick later, so that a lesson can tell them apart.
