@@ -412,3 +412,23 @@ test "the keys zoom, and the picture follows them" {
   tab.press("0")
   expect tab.count(css(".guide.over-figure")) == 0
 }
+
+test "on an upright phone, a line far below the figure is refused, and leaves nothing" {
+  set_time_limit(5m)
+  tab = open_in_rain()
+  tab.resize(390, 800)
+  pass_time(tab, 50ms)
+  tab.click("Fiber")
+  canvas = css("canvas")
+  tab.point_at(canvas, 60, 600)
+  tab.pointer_down()
+  tab.point_at(canvas, 150, 620)
+  tab.point_at(canvas, 260, 600)
+  tab.pointer_up()
+
+  // The pointer is where the junction would be, and then on the fiber.
+  expect readout(tab) == ""
+  tab.point_at(canvas, 150, 620)
+  expect readout(tab) == ""
+  expect tab.is_visible("That would go past the picture's edge. Keep the whole line inside it.")
+}
