@@ -39,6 +39,11 @@ pub type Nerves {
       and route.path.size == link.fiber.insulation.size + 1
       and route.lit_at.size == route.path.size
   }
+  // Every fiber lies inside the picture, which is all that the camera is sure to reach.
+  claim every link in @network.links {
+    @routes.get(link.id) is some(route)
+      and route.path.all(at => 0 <= at.x <= 1720 and 0 <= at.y <= 1020)
+  }
   // Only a tick moves the clock, or launches or counts a pulse.
   claim every method except [tick] {
     @network.now == old @network.now
