@@ -34,6 +34,7 @@ These are **proved** of the world around the network:
 - Nothing that the learner does between ticks changes those marks or the counts of pulses, except Reset, which starts a new network and record.
 - While one pointer is pressed, another that moves, lifts or leaves changes nothing in the world. Nor does choosing the tool that's already in hand.
 - Each fiber has its route, with a piece for each segment, and each junction has its site. Looking up a route never fails.
+- Every fiber lies inside the picture, which is 1720 by 1020.
 - A bump stirs every ending within 76 of it, and only a bump stirs an ache's ending.
 - The junction that's found under the pointer is the nearest within 24, of those that have a fiber.
 - A drawn line that's refused changes nothing. One that's taken adds one fiber, of at least 4 segments, and never a 201st.
@@ -77,6 +78,7 @@ The figure has these limits too:
 - A second finger turns a press into a pinch, and a change of tool ends it. Either drops a line that was being drawn.
 - Reset asks first, and keeps the lessons that were met.
 - A drawn fiber is from 4 to about 240 segments long, and there can be 200 fibers in all. A line is too short if fewer than 4 are left once it's been smoothed and its ends have snapped to what they join.
+- A line is refused if any part of its fiber, once smoothed and snapped, would lie outside the picture. The edge itself is inside.
 - Real nerves are far quicker, and their insulation makes far more difference.
 
 ## The code

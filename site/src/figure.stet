@@ -5,6 +5,9 @@ import ./curve { points }
 
 pub const world_size = vec2(1720, 1020)
 
+// The picture runs from (0, 0) to `world_size`, and its edge counts as inside.
+pub fn is_in_picture(at: Vec2) -> Bool { 0 <= at.x <= world_size.x and 0 <= at.y <= world_size.y }
+
 // The outline runs clockwise, and ends where it starts.
 pub fn outline() -> List<Vec2> {
   front_hand = attach(points(hand), vec2(1448, 309), -0.5)

@@ -1,6 +1,7 @@
 // The network, laid out in the world: where each fiber runs, and where each junction sits.
 import shading { Vec2, vec2 }
 import ./curve
+import ./figure { is_in_picture }
 import ./rules/fiber { Fiber, has_launched, has_moved_on, steps_per_segment }
 import ./rules/junction { Threshold, is_fresh, window }
 import ./rules/network { Link, Network, Sense, Source, Target, is_kept }
@@ -114,6 +115,42 @@ pub fn Nerves.set_threshold(edit self, j: Size, threshold: Threshold) {
   @network.set_threshold(j, threshold)
 }
 
+// A fiber as the tools leave it, without its pulses. `path` and `tender_spots` are its route's.
+pub data FiberPlan {
+  source: Source,
+  target: Target,
+  kind: Kind,
+  path: List<Vec2>,
+  insulation: List<Bool>,
+  tender_spots: List<Vec2> = [],
+}
+
+pub fn Nerves.lay_fiber(edit self, plan: FiberPlan) {
+  proved require plan.path.size == plan.insulation.size + 1 and plan.path.all(is_in_picture)
+  spec place = old @network.links.size
+  claim @network.links.size == place + 1 and @network.links[..place] == old @network.links
+  claim {
+    link = @network.links[place]
+    link.source == plan.source
+      and link.target == plan.target
+      and @routes.get(link.id)?.kind == plan.kind
+      and link.fiber.insulation == plan.insulation
+  }
+
+  // It takes no other fiber's route.
+  claim every link in old @network.links {
+    identical(@routes.get(link.id), (old @routes).get(link.id))
+  }
+
+  FiberPlan { source, target, kind, path, insulation, tender_spots } = plan
+  id = @network.add_link(source, target, insulation.size)
+  @routes[id] = Route { path, lit_at: List.filled(path.size, long_ago), kind, tender_spots }
+  for segment, is_insulated in insulation {
+    @network.paint(@network.links.size - 1, segment, is_insulated)
+  }
+}
+
+// Lays one of the figure's own fibers along a curve.
 pub fn Nerves.add_fiber(
   edit self,
   source: Source,
@@ -122,28 +159,10 @@ pub fn Nerves.add_fiber(
   kind: Kind,
   is_insulated: Bool = false,
 ) {
-  spec place = old @network.links.size
-  claim @network.links.size == place + 1 and @network.links[..place] == old @network.links
-  claim {
-    link = @network.links[place]
-    link.source == source
-      and link.target == target
-      and @routes.get(link.id)?.kind == kind
-      and link.fiber.insulation.size == curve.evenly_spaced(along, segment_length).size - 1
-  }
-
-  // It takes no other fiber's route.
-  claim every link in old @network.links {
-    identical(@routes.get(link.id), (old @routes).get(link.id))
-  }
-
   path = curve.evenly_spaced(along, segment_length)
-  segments = path.size - 1
-  id = @network.add_link(source, target, segments)
-  @routes[id] = Route { path, lit_at: List.filled(path.size, long_ago), kind }
-  for segment in 0..segments {
-    @network.paint(@network.links.size - 1, segment, is_insulated)
-  }
+  if not path.all(is_in_picture) { panic("the figure lies inside the picture") }
+  insulation = List.filled(path.size - 1, is_insulated)
+  @lay_fiber(FiberPlan { source, target, kind, path, insulation })
 }
 
 // Pairs each ache's ending with the nearest ending for touch, which then feels all that could hurt

@@ -1,7 +1,8 @@
 // Turns a line that the learner has drawn into a fiber.
 import shading { Vec2 }
 import ./curve
-import ./nerves { Nerves, brain_area, segment_length }
+import ./figure { is_in_picture }
+import ./nerves { FiberPlan, Kind, Nerves, brain_area, segment_length }
 import ./rules/network { Sense, Source, Target }
 import ./tools { junction_at }
 
@@ -19,6 +20,7 @@ pub table Refusal  | message: Str {
   too_long         | "That fiber is too long. Draw it as two, with a junction between them."
   too_many         | "There's no room for another fiber. Cut one first."
   nothing_to_block | "A blocker has to end on the junction that it holds shut."
+  outside          | "That would go past the picture's edge. Keep the whole line inside it."
 }
 
 // A fiber starts at a junction, or else as a new ending. It ends at a junction or an area of the
@@ -53,12 +55,24 @@ pub fn add_fiber(edit nerves: Nerves, trail: [Vec2], is_blocker: Bool) {
   found = find_target(nerves, through[last], is_blocker)
   if found is some(target) { through[last] = nerves.place_of(target) }
 
-  // Ironing a line out, and snapping its ends, can leave little or nothing of it.
-  path = curve.smooth(through, 4)
-  if curve.evenly_spaced(path, segment_length).size - 1 < fewest_segments { fail Refusal.too_short }
+  // Smoothing rounds the far end a little, which could take it over an edge that it stops on.
+  var path = curve.evenly_spaced(curve.smooth(through, 4), segment_length)
+  segments = path.size - 1
+  path[segments] = through[last]
+
+  // Ironing a line out, and snapping its ends, can leave little or nothing of it, or swing it wide.
+  if segments < fewest_segments { fail Refusal.too_short }
+  if not path.all(is_in_picture) { fail Refusal.outside }
 
   target = found else :excite(nerves.grow_junction(through[last]))
-  nerves.add_fiber(source, target, path, if is_blocker { :blocker } else { :drawn })
+  kind: Kind = if is_blocker { :blocker } else { :drawn }
+  nerves.lay_fiber(FiberPlan {
+    source,
+    target,
+    kind,
+    path,
+    insulation: List.filled(segments, false),
+  })
 }
 
 // This is none if a new junction has to grow.

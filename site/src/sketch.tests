@@ -56,6 +56,37 @@ test "the shortest line that's taken makes 4 segments, and the longest makes 240
   var nerves = Nerves()
   expect draw(edit nerves, [(0, 0), (39, 0)]) fails Refusal.too_short
   _ = draw(edit nerves, [(0, 0), (40, 0)])
-  _ = draw(edit nerves, [(0, 500), (2400, 500)])
+  _ = draw(edit nerves, [(20, 100), (1700, 100), (1700, 820)])
   expect nerves.network.links.map(link => link.fiber.insulation.size) == [4, 240]
+}
+
+test "a fiber or a blocker is refused if any part of it would lie outside the picture" {
+  var nerves = Nerves()
+  _ = draw(edit nerves, [(1300, 100), (1500, 200)])
+  before = copy nerves
+
+  // Each edge is crossed by a middle, and then one by a start. The last line stays inside, but its
+  // corner swings wide once it's smoothed.
+  trail = each(
+    [(1300, 200), (1400, -60), (1500, 200)].list(),
+    [(1300, 900), (1400, 1080), (1500, 200)].list(),
+    [(100, 200), (-60, 300), (1500, 200)].list(),
+    [(1600, 300), (1780, 250), (1500, 200)].list(),
+    [(1500, -1), (1500, 200)].list(),
+    [(1260, 0), (1500, 0), (1500, 200)].list(),
+  )
+  expect draw(edit nerves, trail, is_blocker: each(false, true)) fails Refusal.outside
+  expect draw(edit nerves, [(1600, 500), (1721, 500)]) fails Refusal.outside
+  expect nerves == before
+}
+
+test "a line is taken if it comes near the picture's edge, runs along it, or stops on it" {
+  var nerves = Nerves()
+  expect draw(edit nerves, [(1300, 200), (1400, 20), (1500, 200)]) succeeds
+  expect draw(edit nerves, [(0, 1020), (1720, 1020)]) succeeds
+  for start in 0..200 {
+    nerves = Nerves()
+    expect draw(edit nerves, [(1650 - start * 7, 900 - start), (1720, 1020)]) succeeds
+    expect draw(edit nerves, [(70 + start * 7, 300 + start), (0, 0)]) succeeds
+  }
 }
