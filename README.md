@@ -78,7 +78,7 @@ The figure has these limits too:
 - A second finger turns a press into a pinch, and a change of tool ends it. Either drops a line that was being drawn.
 - Reset asks first, and keeps the lessons that were met.
 - A drawn fiber is from 4 to about 240 segments long, and there can be 200 fibers in all. A line is too short if fewer than 4 are left once it's been smoothed and its ends have snapped to what they join.
-- A line is refused if any part of its fiber, once smoothed and snapped, would lie outside the picture. The edge itself is inside.
+- A line is refused if any part of its fiber, once smoothed and snapped, would lie outside the picture. The edge itself is inside. It shows faintly while Fiber or Blocker is in hand, on each side that has sky beyond it.
 - Real nerves are far quicker, and their insulation makes far more difference.
 
 ## The code

@@ -432,3 +432,32 @@ test "on an upright phone, a line far below the figure is refused, and leaves no
   expect readout(tab) == ""
   expect tab.is_visible("That would go past the picture's edge. Keep the whole line inside it.")
 }
+
+// The most light within a pixel of a place in the window.
+fn light_near(tab: BrowserTab, x: F64, y: F64) -> Int {
+  [-1.0, 0.0, 1.0].map(step => brightness(tab.color_at(css("canvas"), x + step, y + step))).max()
+    else 0
+}
+
+test "the picture's edge shows while Fiber or Blocker is in hand, where there's sky beyond it" {
+  set_time_limit(5m)
+  tab = open_in_rain()
+
+  // Each window has places on the two edges that have sky beyond them, and on one that hasn't.
+  for (width, height, tool, edges, rim) in [
+    (390, 800, "Fiber", [(60.0, 284.5), (60.0, 515.5)], (1.5, 340.5)),
+    (800, 340, "Blocker", [(113.5, 200.0), (686.5, 100.0)], (600.5, 1.5)),
+  ] {
+    pass_time(tab, 20ms)
+    tab.resize(width, height)
+    tab.click("Tune")
+    look(tab)
+    expect edges.all(((x, y)) => light_near(tab, x, y) < 100)
+
+    pass_time(tab, 20ms)
+    tab.click(tool)
+    look(tab)
+    expect edges.all(((x, y)) => 150 < light_near(tab, x, y) < 300)
+    expect light_near(tab, rim.0, rim.1) < 100
+  }
+}

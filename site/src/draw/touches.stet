@@ -1,5 +1,6 @@
 // What shows where the skin is touched, and where the pointer is.
-import shading { Rgb, Vec2, exp, rgb, smoothstep }
+import shading { Camera2d, Rgb, Vec2, exp, rgb, smoothstep, vec2 }
+import ../figure { world_size }
 import ../skin
 import ../tools
 import ../world { World }
@@ -7,6 +8,7 @@ import ./lights { Glow, Ring, spot }
 import ./palette { color_of, pearl }
 
 const bump_color = rgb(1, 0.8, 0.7)
+const edge_color = rgb(0.04, 0.05, 0.1)
 
 pub fn add_ripples(edit glows: List<Glow>, edit rings: List<Ring>, world: World) {
   for ripple in world.ripples {
@@ -49,6 +51,20 @@ pub fn add_tool(edit glows: List<Glow>, edit rings: List<Ring>, world: World) {
     :cut => if tools.link_at(world.nerves, at) is some(k) {
       add_line(edit glows, world.nerves.route(world.nerves.network.links[k]).path, pearl)
     }
+  }
+}
+
+// Where drawing has to stop, on each side that has sky beyond it.
+pub fn add_edges(edit glows: List<Glow>, view: Camera2d, pixel: F32) {
+  (before, after) = (-view.top_left, view.top_left + view.size - world_size)
+  (top_right, bottom_left) = (vec2(world_size.x, 0), vec2(0, world_size.y))
+  for (sky, from, to) in [
+    (before.y, Vec2.zero(), top_right),
+    (before.x, Vec2.zero(), bottom_left),
+    (after.y, bottom_left, world_size),
+    (after.x, top_right, world_size),
+  ] {
+    if sky > pixel { glows.push(Glow { from, to, radius: pixel, color: edge_color }) }
   }
 }
 
