@@ -28,6 +28,16 @@ test "a fiber that's refused leaves nothing behind" {
   expect draw(edit nerves, [(0, 0), (100, 0)]) fails Refusal.too_many
 }
 
+test "the figure as it comes has room for 131 more fibers, and no more" {
+  var nerves = anatomy.grow()
+  for k in 0..131 {
+    expect draw(edit nerves, [(100, 10 + k), (150, 10 + k)]) succeeds
+  }
+
+  expect draw(edit nerves, [(100, 300), (150, 300)]) fails Refusal.too_many
+  expect nerves.network.links.size == 214
+}
+
 test "a junction goes with its last fiber, and its place is used again" {
   var nerves = anatomy.grow()
   (_, target) = draw(edit nerves, [(0, 0), (100, 0)])
