@@ -29,11 +29,14 @@ pub fn add_fiber(edit nerves: Nerves, trail: [Vec2], is_blocker: Bool) {
   spec place = old nerves.network.links.size
   claim if fails { identical(nerves, old nerves) }
 
+  // No line is refused for want of room until there are 214 fibers.
+  claim if fails Refusal.too_many { place >= 214 }
+
   // There's one more fiber, of at least four segments, and the others are as they were.
   claim if succeeds {
     links = nerves.network.links
     links.size == place + 1
-      and links.size <= 200
+      and links.size <= 214
       and links[..place] == old nerves.network.links
       and links[place].fiber.insulation.size >= 4
       and (links[place].target is :block(_)) == is_blocker
