@@ -37,7 +37,7 @@ These are **proved** of the world around the network:
 - Every fiber lies inside the picture, which is 1720 by 1020.
 - A bump stirs every ending within 76 of it, and only a bump stirs an ache's ending.
 - The junction that's found under the pointer is the nearest within 24, of those that have a fiber.
-- A drawn line that's refused changes nothing. One that's taken adds one fiber, of at least 4 segments, and never a 201st.
+- A drawn line that's refused changes nothing. One that's taken adds one fiber, of at least 4 segments, and never a 215th. None is refused for want of room until there are 214.
 
 The proofs are about calls that return. That an edit names a fiber, a segment or a junction that's there is **checked at run time**, where the compiler can't prove it.
 
@@ -77,7 +77,7 @@ The figure has these limits too:
 - To meet its lesson, the toe's bump has to beat its ache, a rub has to keep out every ache that's at the gate, the learner's own stroke has to go up the arm past three green endings, and an echo has to come from a loop.
 - A second finger turns a press into a pinch, and a change of tool ends it. Either drops a line that was being drawn.
 - Reset asks first, and keeps the lessons that were met.
-- A drawn fiber is from 4 to about 240 segments long, and there can be 200 fibers in all. A line is too short if fewer than 4 are left once it's been smoothed and its ends have snapped to what they join.
+- A drawn fiber is from 4 to about 240 segments long, and there can be 214 fibers in all, of which the figure comes with 83. One that's cut counts until its last pulse is home. A line is too short if fewer than 4 are left once it's been smoothed and its ends have snapped to what they join.
 - A line is refused if any part of its fiber, once smoothed and snapped, would lie outside the picture. The edge itself is inside. It shows faintly while Fiber or Blocker is in hand, on each side that has sky beyond it.
 - Real nerves are far quicker, and their insulation makes far more difference.
 

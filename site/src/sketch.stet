@@ -11,7 +11,7 @@ const shortest = fewest_segments * segment_length
 
 // These put a bound on the work in a frame, however much is drawn.
 const longest = 2400
-const max_fibers = 200
+const max_fibers = 214
 
 const brain_reach = 50
 

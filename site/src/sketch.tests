@@ -24,7 +24,7 @@ test "a fiber that's refused leaves nothing behind" {
   expect draw(edit nerves, [(0, 0), (100, 0)], is_blocker: true) fails Refusal.nothing_to_block
   expect nerves.network.links.is_empty() and nerves.sites.is_empty()
 
-  for _ in 0..200 { _ = draw(edit nerves, [(0, 0), (100, 0)]) }
+  for _ in 0..214 { _ = draw(edit nerves, [(0, 0), (100, 0)]) }
   expect draw(edit nerves, [(0, 0), (100, 0)]) fails Refusal.too_many
 }
 
