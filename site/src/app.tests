@@ -461,3 +461,50 @@ test "the picture's edge shows while Fiber or Blocker is in hand, where there's 
     expect light_near(tab, rim.0, rim.1) < 100
   }
 }
+
+test "a right click cuts nothing" {
+  set_time_limit(5m)
+  tab = open_in_rain()
+  tab.click("Fiber")
+  drag(tab, [(700, 510), (880, 510)])
+  tab.click("Cut")
+  point(tab, 860, 510)
+  tab.right_click(css("canvas"))
+  point(tab, 790, 510)
+  expect readout(tab) == "0.75 s from end to end"
+
+  tap(tab, 860, 510)
+  point(tab, 790, 510)
+  expect readout(tab) == ""
+}
+
+test "holding Space is one press, however often the key repeats" {
+  set_time_limit(5m)
+  tab = open_in_rain()
+  tab.set_frame_rate(10)
+  tab.press("tab")
+  tab.press("space")
+  tab.key_down("space")
+  for _ in 0..50 {
+    pass_time(tab, 100ms)
+    tab.key_repeat("space")
+  }
+
+  tab.key_up("space")
+  pass_time(tab, 7s)
+  expect tab.texts(css(".met")) == ["2"]
+}
+
+test "the race waits while its tab is hidden" {
+  set_time_limit(5m)
+  tab = open_world()
+  tap(tab, 146, 803)
+  pass_time(tab, 2s)
+  tab.hide()
+  pass_time(tab, 1m)
+  tab.show()
+  pass_time(tab, 100ms)
+  expect tab.texts(css(".met")) == []
+  pass_time(tab, 4s)
+  expect tab.texts(css(".met")) == ["1"]
+}

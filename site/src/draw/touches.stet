@@ -64,7 +64,9 @@ pub fn add_edges(edit glows: List<Glow>, view: Camera2d, pixel: F32) {
     (after.y, bottom_left, world_size),
     (after.x, top_right, world_size),
   ] {
-    if sky > pixel { glows.push(Glow { from, to, radius: pixel, color: edge_color }) }
+    if sky > pixel {
+      glows.push(Glow { from, to, radius: pixel, color: edge_color })
+    }
   }
 }
 
