@@ -125,17 +125,23 @@ pub data FiberPlan {
   tender_spots: List<Vec2> = [],
 }
 
+pub spec fn is_laid_as(nerves: Nerves, link: Link, plan: FiberPlan) -> Bool {
+  link.source == plan.source
+    and link.target == plan.target
+    and link.fiber.insulation == plan.insulation
+    and nerves.routes.get(link.id) is some(route)
+    and route.kind == plan.kind
+    and identical(route.path, plan.path)
+    and identical(route.tender_spots, plan.tender_spots)
+}
+
 pub fn Nerves.lay_fiber(edit self, plan: FiberPlan) {
   proved require plan.path.size == plan.insulation.size + 1 and plan.path.all(is_in_picture)
   spec place = old @network.links.size
   claim @network.links.size == place + 1 and @network.links[..place] == old @network.links
-  claim {
-    link = @network.links[place]
-    link.source == plan.source
-      and link.target == plan.target
-      and @routes.get(link.id)?.kind == plan.kind
-      and link.fiber.insulation == plan.insulation
-  }
+  claim is_laid_as(self, @network.links[place], plan)
+  claim not @network.links[place].is_cut and @network.links[place].fiber.pulses.is_empty()
+  claim identical(@sites, old @sites) and @network.junctions == old @network.junctions
 
   // It takes no other fiber's route.
   claim every link in old @network.links {

@@ -33,3 +33,19 @@ pub fn rub(edit world: World, from: Vec2, to: Vec2, ticks: Int) {
 
   world.release(finger)
 }
+
+// These are in fifties of the world's units, so that strokes often meet the nerves and each other.
+pub type Column = Int where 16 <= it <= 24
+pub type Row = Int where 2 <= it <= 14
+pub type Trail = List<(Column, Row)> where 1 <= it.size <= 4
+pub type Strokes = List<(Tool, Trail)> where it.size <= 8
+
+// Makes the strokes that edit the nerves, and so leaves them at rest. A line may be refused.
+pub fn play(edit world: World, strokes: Strokes) {
+  for (tool, trail) in strokes {
+    is_edit = tool is :tune | :cut or tool != :touch and trail.any(at => at != trail[0])
+    if not is_edit { continue }
+    drag(edit world, tool, trail.map(((x, y)) => (x * 50, y * 50))) catch _ {}
+    world.tick()
+  }
+}

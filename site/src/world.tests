@@ -2,7 +2,7 @@ import shading { Vec2, vec2 }
 import ./anatomy { knee, numb_hand, shin, toe, wrist }
 import ./curve
 import ./nerves { ticks_per_second }
-import ./playing { drag, finger, run }
+import ./playing { Strokes, drag, finger, run }
 import ./rules/network { Sense }
 
 fn bump(edit world: World, at: Vec2) { world.touch(Contact { at, is_bump: true }) }
@@ -169,12 +169,6 @@ test "an ache that's on its way outlives the cutting of its fibers, but no other
   run(edit world, 840)
   expect first_felt(world, :touch) is not none and first_felt(world, :ache) is none
 }
-
-// These are in fifties of the world's units, so that strokes often meet the nerves and each other.
-type Column = Int where 16 <= it <= 24
-type Row = Int where 2 <= it <= 14
-type Trail = List<(Column, Row)> where 1 <= it.size <= 4
-type Strokes = List<(Tool, Trail)> where it.size <= 8
 
 test "whatever the learner does, each pulse is counted and each fiber has its route" (
   strokes: Strokes,

@@ -50,7 +50,7 @@ pub type Network {
     @now == old @now and @launched == old @launched and @arrived == old @arrived
   }
 
-fn are_within(source: Source, target: Target, junctions: Size) -> Bool {
+pub fn are_within(source: Source, target: Target, junctions: Size) -> Bool {
   (source is not :junction(from) or from < junctions)
     and (target is not :excite(to) | :block(to) or to < junctions)
 }
