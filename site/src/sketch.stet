@@ -6,14 +6,14 @@ import ./nerves { FiberPlan, Kind, Nerves, brain_area, segment_length }
 import ./rules/network { Sense, Source, Target }
 import ./tools { junction_at }
 
-const fewest_segments = 4
+pub const fewest_segments = 4
 const shortest = fewest_segments * segment_length
 
 // These put a bound on the work in a frame, however much is drawn.
 const longest = 2400
-const max_fibers = 214
+pub const max_fibers = 214
 
-const brain_reach = 50
+pub const brain_reach = 50
 
 pub table Refusal  | message: Str {
   too_short        | "Drag a little further to draw a fiber."

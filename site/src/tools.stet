@@ -40,7 +40,7 @@ pub fn link_at(nerves: Nerves, at: Vec2) -> Size? {
   nearest
 }
 
-const junction_reach = 24
+pub const junction_reach = 24
 
 // Every tool, and the readout, finds its junction by this.
 pub fn junction_at(nerves: Nerves, at: Vec2) -> Size? {
