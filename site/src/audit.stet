@@ -17,7 +17,6 @@ const longest_piece = segment_length * 1.2
 
 // `original` is the plan of the figure as it comes.
 pub fn could_be_made(plan: Plan, original: Plan) -> Bool {
-  proved require original.can_be_built()
   claim if result { plan.can_be_built() and plan.fibers.size <= 214 }
   claim never panics
 

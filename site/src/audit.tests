@@ -4,10 +4,7 @@ import ./nerves { Site }
 import ./playing { Strokes, drag, play }
 import ./world { World }
 
-fn is_allowed(plan: Plan) -> Bool {
-  original = Plan.of(anatomy.grow())
-  original.can_be_built() and could_be_made(plan, original)
-}
+fn is_allowed(plan: Plan) -> Bool { could_be_made(plan, Plan.of(anatomy.grow())) }
 
 test "whatever the tools make of the figure is allowed" (strokes: Strokes) {
   var world = World()

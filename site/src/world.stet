@@ -1,14 +1,16 @@
 // Everything that moves, a tick at a time. None of it needs a GPU or a page.
 import shading { Vec2 }
 import ./anatomy
-import ./course { Course }
+import ./course { Course, Lesson }
 import ./hand { Hand, Pointer, Press, is_held_by_another }
 import ./nerves { Nerves, ticks_per_second }
+import ./plan { is_plan_of }
 import ./rain { Rain }
 import ./record { Record, are_arrivals, is_kept }
 import ./sketch
 import ./skin { Contact }
 import ./tools { Tool }
+import ./work { Work }
 
 const ripple_ticks = 120
 
@@ -43,6 +45,17 @@ pub type World {
   }
 
 pub fn World.new(is_raining: Bool = false) -> World { World { nerves: anatomy.grow(), is_raining } }
+
+// Takes up a learner's work again, at rest and with an empty record.
+pub fn World.resume(work: Work, is_raining: Bool = false) -> World {
+  proved require work.plan.can_be_built()
+  claim is_plan_of(work.plan, result.nerves)
+  claim every lesson: Lesson { result.course.met.has(lesson) == work.met.has(lesson) }
+  claim result.now() == 0 and result.nerves.network.launched == 0 and result.record.marks.is_empty()
+  claim never panics
+
+  World { nerves: work.plan.build(), course: Course(met: Set.of(work.met)), is_raining }
+}
 
 // The nerves go back to how they began, but the learner keeps the lessons that have been met.
 pub fn World.start_over(edit self) {
