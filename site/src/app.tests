@@ -1,6 +1,6 @@
 import test_tabs { BrowserTab, css, open_tab }
 import ./looking {
-  brightest, brightness, color_at, drag, look, open_in_rain, open_world, pass_time, point, tap,
+  brightest, brightness, color_at, drag, look, open_in_rain, open_undrawn, open_world, pass_time, point, readout, tap,
 }
 
 with test_tabs
@@ -356,8 +356,6 @@ fn drag_by_keys(tab: BrowserTab, tool_key: Str, arrow: Str, strides: Int) {
   tab.key_up("space")
 }
 
-fn readout(tab: BrowserTab) -> Text { tab.texts(css(".readout")).join("") }
-
 test "the keys can draw, tune, paint, strip, block and cut, and read what's there" {
   set_time_limit(5m)
   tab = open_in_rain()
@@ -415,7 +413,7 @@ test "the keys zoom, and the picture follows them" {
 
 test "on an upright phone, a line far below the figure is refused, and leaves nothing" {
   set_time_limit(5m)
-  tab = open_in_rain()
+  tab = open_undrawn()
   tab.resize(390, 800)
   pass_time(tab, 50ms)
   tab.click("Fiber")
@@ -464,7 +462,7 @@ test "the picture's edge shows while Fiber or Blocker is in hand, where there's 
 
 test "a right click cuts nothing" {
   set_time_limit(5m)
-  tab = open_in_rain()
+  tab = open_undrawn()
   tab.click("Fiber")
   drag(tab, [(700, 510), (880, 510)])
   tab.click("Cut")
@@ -480,7 +478,7 @@ test "a right click cuts nothing" {
 
 test "holding Space is one press, however often the key repeats" {
   set_time_limit(5m)
-  tab = open_in_rain()
+  tab = open_undrawn()
   tab.set_frame_rate(10)
   tab.press("tab")
   tab.press("space")

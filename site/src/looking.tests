@@ -15,6 +15,17 @@ pub fn open_in_rain() -> BrowserTab {
   tab
 }
 
+// This opens far sooner, but has no picture to `look` at.
+pub fn open_undrawn() -> BrowserTab {
+  tab = open_blank_tab()
+  tab.add_gpu()
+  tab.resize(860, 510)
+  tab.set_gpu_drawing(false)
+  tab.visit("/")
+  wait(20ms)
+  tab
+}
+
 // The first hailstone is already falling, so this waits until its ache has left the record.
 pub fn open_world() -> BrowserTab {
   tab = open_in_rain()
@@ -57,6 +68,8 @@ pub fn brightest(tab: BrowserTab, from: (F64, F64), to: (F64, F64)) -> TestColor
 }
 
 pub fn point(tab: BrowserTab, x: F64, y: F64) { tab.point_at(css("canvas"), x * scale, y * scale) }
+
+pub fn readout(tab: BrowserTab) -> Text { tab.texts(css(".readout")).join("") }
 
 pub fn tap(tab: BrowserTab, x: F64, y: F64) { drag(tab, [(x, y)]) }
 
