@@ -61,3 +61,78 @@ test "a reload keeps what was drawn, painted, tuned and cut, and the lesson that
   wait(2s)
   expect lanes(tab) == ["Touch 0.1 s", "Ache 4.9 s", "Chord", "Stroke"]
 }
+
+type Ending = lift | cancel | pinch | tool_key | lesson_tab | space
+
+// Ends the press of a finger, and then lifts whatever is left on the screen, unheard by the page
+// that was pressed.
+fn end_and_reload(tab: BrowserTab, ending: Ending) {
+  match ending {
+    :lift => tab.finger_up()
+    :cancel => tab.cancel_touch()
+    :pinch => tab.finger_down(css("canvas"), 800, 200, finger: 2)
+    :tool_key => tab.press("t")
+    :lesson_tab => tab.press_in("1", "right")
+    :space => {
+      tab.focus("Pointer")
+      tab.key_down("space")
+    }
+  }
+
+  reload(tab)
+  if ending == :space { tab.key_up("space") }
+  if ending is not :lift | :cancel { tab.cancel_touch() }
+}
+
+// The brush and the knife edit as they go, so what they've done stays however the press ends.
+test "an edit is kept as soon as its press ends, whatever ends it" {
+  set_time_limit(5m)
+  tab = open_undrawn()
+  for ending in Ending.all {
+    draw_in_sky(tab, 100)
+    for (tool, left) in [
+      ("Insulate", "0.17 s from end to end"),
+      ("Strip", "0.83 s from end to end"),
+      ("Cut", ""),
+    ] {
+      tab.click(tool)
+      tab.finger_down(css("canvas"), 650, 50)
+      tab.finger_move(css("canvas"), 750, 50)
+      end_and_reload(tab, ending)
+      expect (ending, tool, read_at(tab, 1400, 100)) == (ending, tool, left)
+    }
+  }
+}
+
+type KeyEnding = lift | blur | click | lost_gpu
+
+test "an edit by the keys is kept as soon as its press ends, whatever ends it" {
+  set_time_limit(5m)
+  tab = open_undrawn()
+  for ending in KeyEnding.all {
+    // The crosshair starts on the toe, and goes down across this fiber.
+    tab.click("Fiber")
+    drag(tab, [(46, 863), (246, 863)])
+    reload(tab)
+    tab.click("Cut")
+    expect read_at(tab, 146, 863) == "0.83 s from end to end"
+    tab.focus("Pointer")
+    tab.press("shift+down")
+    tab.key_down("space")
+    tab.press("shift+down")
+    match ending {
+      :lift => tab.key_up("space")
+      :blur => tab.press("tab")
+      :click => tab.finger_down(css("canvas"), 800, 200)
+      :lost_gpu => {
+        tab.lose_gpu(missing_for: 0s)
+        wait(20ms)
+      }
+    }
+
+    reload(tab)
+    if ending != :lift { tab.key_up("space") }
+    if ending == :click { tab.cancel_touch() }
+    expect (ending, read_at(tab, 146, 863)) == (ending, "")
+  }
+}
