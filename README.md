@@ -52,6 +52,16 @@ These are only **tested**:
 
 The choice of notes is tested, but nobody has listened to them. The frame rate on a real GPU hasn't been measured. Apart from the GPU's work, a frame took about 4 ms in the profiler, and 12 ms with 200 fibers, most of them long and full of pulses.
 
+## What's kept
+
+The browser keeps the learner's work, without being asked.
+
+- It keeps every fiber with its route, joins and insulation, every junction with its threshold and rest, and the lessons that were met. What was cut stays gone, even if pulses were still on it.
+- An edit is kept when its press ends, however that ends, and a lesson when it's met. Reset is kept too.
+- The page opens at rest, with no pulses and an empty record. The rain, the camera, the tool and the open lesson aren't kept.
+- If what was kept is damaged, or is something that the tools couldn't make, none of it is used. The figure opens as it comes, and says so at each visit until there's new work to keep. There's no checksum, so damage that leaves other work that the tools could make goes unnoticed.
+- If the browser won't keep the work, the page says so once in a visit, and tries again at each edit. A browser that crashes may lose its last minute.
+
 ## The figure as it comes
 
 These hold of the figure at rest, with the rain off. A learner who paints, cuts or tunes may still make an ache come first or alone. They're **tested**, at every fourth unit across the picture and all round the outline, and not proved.

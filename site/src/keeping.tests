@@ -17,7 +17,9 @@ fn met(tab: BrowserTab) -> List<Text> { tab.texts(css(".met")) }
 
 fn lanes(tab: BrowserTab) -> List<Text> { tab.texts(css(".lanes li")) }
 
-fn messages(tab: BrowserTab) -> List<Text> { tab.texts(css(".toast")) }
+fn messages(tab: BrowserTab) -> List<Text> {
+  tab.texts(css(".toast")).map(toast => toast.replace(" ×", ""))
+}
 
 fn draw_in_sky(tab: BrowserTab, y: F64) {
   tab.click("Fiber")
@@ -135,4 +137,65 @@ test "an edit by the keys is kept as soon as its press ends, whatever ends it" {
     if ending == :click { tab.cancel_touch() }
     expect (ending, read_at(tab, 146, 863)) == (ending, "")
   }
+}
+
+const unreadable = "Your earlier work couldn't be read, so this is the figure as it comes."
+const not_kept = "Your work isn't being kept, because this browser won't store it."
+
+fn kept_text(tab: BrowserTab) -> Text { tab.stored(:local, storage_key) else "" }
+
+test "none of damaged work is used, and the page says so until there's new work" {
+  set_time_limit(5m)
+  tab = open_and_work()
+  text = kept_text(tab)
+  for damaged in [
+    text.first_bytes(text.size / 2).text(),
+    text.replace(`{"excite":10}`, `{"excite":11}`),
+  ] {
+    tab.store(:local, storage_key, damaged)
+    reload(tab)
+    expect read_at(tab, 1400, 100) == "" and read_at(tab, 1130, 210) == "0.83 s from end to end"
+    expect met(tab) == [] and messages(tab) == [unreadable]
+  }
+
+  draw_in_sky(tab, 200)
+  reload(tab)
+  expect read_at(tab, 1400, 200) == "0.83 s from end to end" and messages(tab) == []
+}
+
+test "when storage is full the tools still work, the page says so once, and it tries again" {
+  set_time_limit(5m)
+  tab = open_undrawn()
+  tab.set_frame_rate(4)
+  tab.set_storage_full(true)
+  for y in [100.0, 200.0] { draw_in_sky(tab, y) }
+  expect [100.0, 200.0].all(y => read_at(tab, 1400, y) == "0.83 s from end to end")
+  expect messages(tab) == [not_kept]
+
+  wait(11s)
+  drag(tab, [(300, 950), (100, 950)])
+  expect messages(tab) == []
+
+  tab.set_storage_full(false)
+  drag(tab, [(1500, 450), (1700, 450)])
+  reload(tab)
+  expect [100.0, 200.0].all(y => read_at(tab, 1400, y) == "0.83 s from end to end")
+}
+
+test "there's room for 131 more fibers, and still no more after a reload" {
+  set_time_limit(5m)
+  tab = open_undrawn()
+  tab.click("Fiber")
+  no_room = "There's no room for another fiber. Cut one first."
+  for k in 0..132 {
+    expect messages(tab) == []
+    y = 20 + 2 * F64(k)
+    drag(tab, [(1600, y), (1660, y)])
+  }
+
+  expect messages(tab) == [no_room]
+  reload(tab)
+  expect work.parse(kept_text(tab), Work.of(World()).plan)?.plan.fibers.size == 214
+  draw_in_sky(tab, 100)
+  expect messages(tab) == [no_room]
 }

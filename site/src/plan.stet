@@ -24,7 +24,7 @@ pub spec fn is_plan_of(plan: Plan, nerves: Nerves) -> Bool {
 }
 
 pub fn Plan.of(nerves: Nerves) -> Plan {
-  claim is_plan_of(result, nerves)
+  claim is_plan_of(result, nerves) and result.can_be_built()
 
   fibers = nerves.network.links.filter(link => not link.is_cut).map(link => {
     Route { path, kind, tender_spots, .. } = nerves.route(link)

@@ -10,6 +10,7 @@ import ./chimes
 import ./course { Lesson }
 import ./figure { world_size }
 import ./hand { Pointer }
+import ./keeping { Keeper }
 import ./lessons
 import ./nerves { ticks_per_second }
 import ./tools { Tool }
@@ -18,7 +19,8 @@ import ./world { World }
 // A finger slips by a few pixels even in a tap.
 const slop_pixels = 7
 
-pub var world = World(is_raining: true)
+var keeper = Keeper()
+pub var world = World.resume(@keeper.work, is_raining: true)
 pub var camera = Camera {}
 pub var is_slow = false
 pub var has_sound = false
@@ -39,6 +41,20 @@ var unspent_ticks = 0.5
 // A browser allows sound only after a click, so this is made when sound is first turned on.
 var audio: AudioContext? = none
 
+// This stays until it's dismissed, since the page may take a while to appear.
+task report_unreadable_work {
+  if @keeper.was_unreadable {
+    toasts.show(
+      "Your earlier work couldn't be read, so this is the figure as it comes.",
+      kind: :warning,
+      duration: 0s,
+    )
+  }
+}
+
+// Call this wherever a press may have ended.
+fn keep_edits() { @keeper.keep_changes(@world) }
+
 pub fn resize(width: Int, height: Int) {
   @camera.window = vec2(F32(max(width, 1)), F32(max(height, 1)))
 }
@@ -52,6 +68,7 @@ pub fn advance(seconds: F64) {
     @unspent_ticks -= 1.0
   }
 
+  @keeper.keep_lessons(@world)
   if @has_sound and @audio is some(context) {
     for note in chimes.notes(@world.record, since) { chimes.play(context, note) }
   }
@@ -59,7 +76,7 @@ pub fn advance(seconds: F64) {
 
 pub fn open_lesson(chosen: Lesson) {
   @lesson = chosen
-  @world.choose(lessons.card(chosen).tool)
+  choose(lessons.card(chosen).tool)
 }
 
 pub fn toggle_guide() { @shows_guide = not @shows_guide }
@@ -73,10 +90,18 @@ pub action start_over() {
     accept: "Start over",
     is_destructive: true,
   )
-  if is_agreed { @world.start_over() }
+  if not is_agreed { return }
+  @world.start_over()
+
+  // Even if that changed nothing here, it replaces what another tab has kept.
+  @keeper.keep(@world)
 }
 
-pub fn choose(tool: Tool) { @world.choose(tool) }
+// A key that's held chooses its tool over and over, while the press goes on.
+pub fn choose(tool: Tool) {
+  @world.choose(tool)
+  if @world.hand.press is none { keep_edits() }
+}
 
 pub fn toggle_rain() { @world.toggle_rain() }
 
@@ -102,6 +127,8 @@ pub fn press(event: PointerEvent) {
   } else {
     @world.let_go()
   }
+
+  keep_edits()
 }
 
 pub fn move(event: PointerEvent) {
@@ -119,11 +146,13 @@ pub fn release(event: PointerEvent) {
 
 fn lift(pointer: Pointer) {
   @world.release(pointer) catch refusal { toasts.show(refusal.message) }
+  keep_edits()
 }
 
 pub fn leave(event: PointerEvent) {
   @pointers.cancel(event)
   @world.leave(:device(event.id))
+  keep_edits()
 }
 
 pub fn turn_wheel(event: PointerEvent) { move_camera(gestures.wheel(event, always_zooms: true)) }
@@ -144,11 +173,17 @@ pub fn move_crosshair(step: Vec2) {
   @world.point(:crosshair, @crosshair)
 }
 
-pub fn press_crosshair() { @world.press(:crosshair, @crosshair, 0) }
+pub fn press_crosshair() {
+  @world.press(:crosshair, @crosshair, 0)
+  keep_edits()
+}
 
 pub fn release_crosshair() { lift(:crosshair) }
 
-pub fn leave_crosshair() { @world.leave(:crosshair) }
+pub fn leave_crosshair() {
+  @world.leave(:crosshair)
+  keep_edits()
+}
 
 pub fn zoom_at_crosshair(scale: F32) {
   at = @camera.to_window(@crosshair)
