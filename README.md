@@ -59,6 +59,7 @@ The browser keeps the learner's work, without being asked.
 - It keeps every fiber with its route, joins and insulation, every junction with its threshold and rest, and the lessons that were met. What was cut stays gone, even if pulses were still on it.
 - An edit is kept when its press ends, however that ends, and a lesson when it's met. Reset is kept too.
 - The page opens at rest, with no pulses and an empty record. The rain, the camera, the tool and the open lesson aren't kept.
+- Tabs don't follow each other. The last to make an edit, meet a lesson or reset replaces all that was kept, and one that's left alone overwrites nothing. The rain can start an echo and so meet lesson 7, so a lesson that's met while the rain falls is kept only if no other tab has written since.
 - If what was kept is damaged, or is something that the tools couldn't make, none of it is used. The figure opens as it comes, and says so at each visit until there's new work to keep. There's no checksum, so damage that leaves other work that the tools could make goes unnoticed.
 - If the browser won't keep the work, the page says so once in a visit, and tries again at each edit. A browser that crashes may lose its last minute.
 

@@ -6,10 +6,12 @@ import ./world { World }
 
 const storage_key = "race-from-the-toe"
 
-// `work` is this tab's, as of the last time that it changed.
+// `work` is this tab's, as of the last time that it changed. `text` is what the browser had when
+// this tab last read or wrote it.
 pub type Keeper {
   pub readonly work: Work,
   pub readonly was_unreadable: Bool,
+  text: Text?,
   has_warned: Bool = false,
 }
   claim @work.plan.can_be_built()
@@ -21,7 +23,7 @@ pub fn Keeper.new() -> Keeper {
   fresh = Work.of(World())
   text = Storage.get(:local, storage_key)
   kept = if text is some(found) { work.parse(found, fresh.plan) } else { none }
-  Keeper { was_unreadable: text is not none and kept is none, work: kept else fresh }
+  Keeper { was_unreadable: text is not none and kept is none, work: kept else fresh, text }
 }
 
 pub fn Keeper.keep_changes(edit self, world: World) {
@@ -30,16 +32,27 @@ pub fn Keeper.keep_changes(edit self, world: World) {
 
 // This is cheap enough for every frame.
 pub fn Keeper.keep_lessons(edit self, world: World) {
-  if world.course.met.size != @work.met.size { @keep(world) }
+  if world.course.met.size == @work.met.size { return }
+
+  // The rain can start an echo, and so meet the last lesson in a tab that's been left alone.
+  if world.is_left_to_rain() and Storage.get(:local, storage_key) != @text {
+    @work = Work.of(world)
+  } else {
+    @keep(world)
+  }
 }
 
 pub fn Keeper.keep(edit self, world: World) {
   @work = Work.of(world)
-  if Storage.set(:local, storage_key, @work.text()) or @has_warned { return }
-  @has_warned = true
-  toasts.show(
-    "Your work isn't being kept, because this browser won't store it.",
-    kind: :warning,
-    duration: 10s,
-  )
+  text = @work.text()
+  if Storage.set(:local, storage_key, text) {
+    @text = text
+  } else if not @has_warned {
+    @has_warned = true
+    toasts.show(
+      "Your work isn't being kept, because this browser won't store it.",
+      kind: :warning,
+      duration: 10s,
+    )
+  }
 }

@@ -1,4 +1,4 @@
-import test_tabs { BrowserTab, css, wait }
+import test_tabs { BrowserTab, becomes_true, css, wait }
 import ./looking { drag, open_undrawn, point, readout, tap }
 
 with test_tabs
@@ -198,4 +198,89 @@ test "there's room for 131 more fibers, and still no more after a reload" {
   expect work.parse(kept_text(tab), Work.of(World()).plan)?.plan.fibers.size == 214
   draw_in_sky(tab, 100)
   expect messages(tab) == [no_room]
+}
+
+fn has_fiber_at(tab: BrowserTab, y: F64) -> Bool { read_at(tab, 1400, y) != "" }
+
+test "of two tabs, the last to make an edit, meet a lesson or reset wins" {
+  set_time_limit(5m)
+  (first, second) = (open_undrawn(), open_undrawn())
+  for tab in [first, second] { tab.set_frame_rate(4) }
+  draw_in_sky(first, 100)
+  tap(first, 146, 803)
+  draw_in_sky(second, 200)
+  witness = open_undrawn()
+  expect not has_fiber_at(witness, 100) and has_fiber_at(witness, 200)
+
+  witness.set_frame_rate(4)
+  wait(6s)
+  reload(witness)
+  expect has_fiber_at(witness, 100) and not has_fiber_at(witness, 200) and met(witness) == ["1"]
+
+  // The second tab's figure is as it comes after one Reset, and the next still counts.
+  for _ in 0..2 {
+    draw_in_sky(first, 60)
+    second.click("Reset")
+    second.click("Start over")
+    reload(witness)
+    expect not has_fiber_at(witness, 60) and met(witness) == []
+  }
+}
+
+test "a tab overwrites nothing when it's left alone, used without an edit, reloaded or closed" {
+  set_time_limit(5m)
+  (idle, busy) = (open_undrawn(), open_undrawn())
+  for tab in [idle, busy] { tab.set_frame_rate(4) }
+
+  // The idle tab has a fiber that's cut, and that goes only once its pulse is home.
+  draw_in_sky(idle, 100)
+  tap(idle, 1300, 100)
+  wait(250ms)
+  idle.click("Cut")
+  tap(idle, 1400, 100)
+  draw_in_sky(busy, 200)
+  text = kept_text(busy)
+  wait(30s)
+
+  for tool in ["Touch", "Insulate", "Strip", "Blocker", "Tune", "Cut"] {
+    idle.click(tool)
+    drag(idle, [(1300, 100), (1500, 100)])
+  }
+
+  idle.click("Reset")
+  idle.click("Cancel")
+  idle.hide()
+  idle.show()
+  reload(idle)
+  idle.close()
+  expect text != "" and kept_text(busy) == text
+}
+
+fn draw_echo(tab: BrowserTab) {
+  tab.click("Fiber")
+  drag(tab, [(566, 460), (760, 410), (952, 352)])
+  drag(tab, [(952, 352), (850, 270), (780, 320), (940, 350)])
+}
+
+test "a lesson that the rain meets is kept, but never over another tab's work" {
+  set_time_limit(5m)
+  for has_rival in [true, false] {
+    idle = open_undrawn()
+    idle.store(:local, storage_key, none)
+    reload(idle)
+    draw_echo(idle)
+    reload(idle)
+    idle.set_frame_rate(4)
+    if has_rival {
+      rival = open_undrawn()
+      draw_in_sky(rival, 100)
+      rival.close()
+    }
+
+    expect becomes_true(60s, () => met(idle) == ["7"])
+    idle.click("Strip")
+    reload(idle)
+    expect (has_fiber_at(idle, 100), met(idle) == ["7"]) == (has_rival, not has_rival)
+    idle.close()
+  }
 }

@@ -84,7 +84,7 @@ pub fn World.tick(edit self) {
   claim are_arrivals(@record.marks[kept.size..], @nerves.network)
 
   if @hand.press is not none { @dry_until = @now() + dry_ticks }
-  if @is_raining and @now() >= @dry_until { @rain.fall(@nerves) }
+  if @is_left_to_rain() { @rain.fall(@nerves) }
 
   // A touch is known by its tick, so a drop waits for the next one if the learner's bump has this
   // one.
@@ -105,6 +105,8 @@ pub fn World.tick(edit self) {
   @course.watch(@nerves, arrived)
   @ripples.retain(ripple => now - ripple.tick < ripple_ticks)
 }
+
+pub fn World.is_left_to_rain(self) -> Bool { @is_raining and @now() >= @dry_until }
 
 pub fn World.toggle_rain(edit self) { (@is_raining, @dry_until) = (not @is_raining, 0) }
 
