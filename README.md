@@ -87,7 +87,7 @@ The figure has these limits too:
 - The rain holds off for 25 seconds after each press, though drops that are already falling still land. One that's due in the same tick as a tap lands a tick later, so that a lesson can tell them apart.
 - To meet its lesson, the toe's bump has to beat its ache, a rub has to keep out every ache that's at the gate, the learner's own stroke has to go up the arm past three green endings, and an echo has to come from a loop.
 - A second finger turns a press into a pinch, and a change of tool ends it. Either drops a line that was being drawn.
-- Reset asks first, and keeps the lessons that were met.
+- Reset asks first. It keeps the lessons that were met, unless the learner ticks the box that forgets them.
 - A drawn fiber is from 4 to about 240 segments long, and there can be 214 fibers in all, of which the figure comes with 83. One that's cut counts until its last pulse is home. A line is too short if fewer than 4 are left once it's been smoothed and its ends have snapped to what they join.
 - A line is refused if any part of its fiber, once smoothed and snapped, would lie outside the picture. The edge itself is inside. It shows faintly while Fiber or Blocker is in hand, on each side that has sky beyond it.
 - Real nerves are far quicker, and their insulation makes far more difference.

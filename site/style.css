@@ -44,6 +44,7 @@ button { font: inherit; color: inherit; background: none; border: 0; cursor: poi
 dialog { max-width: 24em; padding: 16px 20px; }
 dialog::backdrop { background: rgb(5 8 24 / 0.6); }
 dialog h2 { margin: 0; font-size: 1.15em; }
+dialog label { display: flex; align-items: center; gap: 0.5em; margin-bottom: 1.1em; cursor: pointer; }
 dialog button { margin-right: 0.5em; padding: 0.3em 0.9em; border-radius: 1em; background: rgb(110 150 255 / 0.24); }
 
 .toolbar {

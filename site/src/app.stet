@@ -2,7 +2,6 @@
 import browser
 import gpu
 import graphics
-import widgets/dialog
 import ./controls { Toolbar }
 import ./crosshair { Crosshair }
 import ./draw/painter { Painter }
@@ -66,6 +65,5 @@ view Page() {
       <Readout/>
     }
     if @has_gpu == false { <p class="no-gpu">"This page needs WebGPU."</p> }
-    <dialog.ConfirmDialog/>
   </main>
 }

@@ -1,5 +1,6 @@
 // The toolbar, and its keys.
 import icons { Icon }
+import widgets/dialog
 import widgets/shortcuts
 import widgets/toasts
 import widgets/tooltips
@@ -7,6 +8,7 @@ import ./session
 import ./tools { Tool }
 
 var listener = shortcuts.Listener()
+var is_asking_to_reset = false
 
 live commands =
   Tool.all.map(tool => shortcuts.Command { id: tool, label: tool.label, keys: tool.key })
@@ -32,6 +34,7 @@ pub view Toolbar() {
     </div>
     <Settings/>
   </div>
+  if @is_asking_to_reset { <ResetQuestion/> }
   <tooltips.Tooltips/>
   <toasts.ToastList/>
 }
@@ -74,9 +77,33 @@ view Settings() {
       <Icon name={icons.music}/>
       <span>"Sound"</span>
     </button>
-    <button data-tip="Put the nerves back as they were" on.click={session.start_over()}>
+    <button data-tip="Put the nerves back as they were" on.click={@is_asking_to_reset = true}>
       <Icon name={icons.rotate_ccw}/>
       <span>"Reset"</span>
     </button>
   </div>
+}
+
+view ResetQuestion() {
+  var forgets_lessons = false
+
+  fn start_over() {
+    @is_asking_to_reset = false
+    session.start_over(@forgets_lessons)
+  }
+
+  <dialog.AlertDialog
+    aria-labelledby="reset-title"
+    aria-describedby="reset-detail"
+    on.close={@is_asking_to_reset = false}
+  >
+    <h2 id="reset-title">"Put the nerves back as they were?"</h2>
+    <p id="reset-detail">"All that you've drawn, painted, tuned and cut will be undone."</p>
+    <label>
+      <input type="checkbox" checked={edit @forgets_lessons}/>
+      "Forget the lessons too, for the next learner"
+    </label>
+    <button autofocus on.click={@is_asking_to_reset = false}>"Cancel"</button>
+    <button on.click={start_over()}>"Start over"</button>
+  </dialog.AlertDialog>
 }

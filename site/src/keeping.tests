@@ -284,3 +284,60 @@ test "a lesson that the rain meets is kept, but never over another tab's work" {
     idle.close()
   }
 }
+
+const forget = "Forget the lessons too, for the next learner"
+
+test "a reload silences a loop, and keeps its cutting, a Reset, and the forgetting of lessons" {
+  set_time_limit(5m)
+  tab = open_undrawn()
+  tab.set_frame_rate(4)
+  draw_echo(tab)
+  tap(tab, 566, 460)
+  wait(5s)
+  expect met(tab) == ["6"]
+
+  // Only the first hailstone is felt, since the rain is turned off as it falls.
+  reload(tab)
+  tab.set_frame_rate(4)
+  expect lanes(tab) == ["Touch", "Ache", "Chord", "Stroke"]
+  tab.click("Rain")
+  wait(15s)
+  expect lanes(tab) == ["Touch 1.1 s", "Ache 4.9 s", "Chord", "Stroke"] and met(tab) == ["6"]
+  tap(tab, 566, 460)
+  wait(5s)
+  expect read_at(tab, 850, 270) != ""
+
+  tab.click("Cut")
+  tap(tab, 850, 270)
+  reload(tab)
+  expect read_at(tab, 850, 270) == "" and read_at(tab, 760, 410) != ""
+
+  // A tick that was cancelled isn't there the next time.
+  tab.click("Reset")
+  tab.click(forget)
+  tab.click("Cancel")
+  tab.click("Reset")
+  expect tab.is_focused("Cancel") and not tab.is_checked(forget)
+  tab.click("Start over")
+  reload(tab)
+  expect read_at(tab, 760, 410) == "" and met(tab) == ["6"]
+  expect kept_text(tab) == Work { ..Work.of(World()), met: [:wake] }.text()
+
+  tab.click("Reset")
+  tab.click(forget)
+  tab.click("Start over")
+  expect met(tab) == []
+  reload(tab)
+  expect met(tab) == [] and messages(tab) == []
+}
+
+test "a tap starts a kept loop echoing again" {
+  set_time_limit(5m)
+  tab = open_undrawn()
+  draw_echo(tab)
+  reload(tab)
+  tab.set_frame_rate(4)
+  tap(tab, 566, 460)
+  wait(13s)
+  expect met(tab) == ["6", "7"]
+}

@@ -2,7 +2,6 @@
 import browser
 import shading { Vec2, vec2 }
 import extra/gestures
-import widgets/dialog
 import widgets/toasts
 import ./anatomy
 import ./camera { Camera }
@@ -81,17 +80,8 @@ pub fn open_lesson(chosen: Lesson) {
 
 pub fn toggle_guide() { @shows_guide = not @shows_guide }
 
-pub action start_over() {
-  skip if running
-
-  is_agreed = await dialog.confirm(
-    "Put the nerves back as they were?",
-    detail: "All that you've drawn, painted, tuned and cut will be undone.",
-    accept: "Start over",
-    is_destructive: true,
-  )
-  if not is_agreed { return }
-  @world.start_over()
+pub fn start_over(forgets_lessons: Bool) {
+  @world.start_over(forgets_lessons: forgets_lessons)
 
   // Even if that changed nothing here, it replaces what another tab has kept.
   @keeper.keep(@world)

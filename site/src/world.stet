@@ -57,11 +57,13 @@ pub fn World.resume(work: Work, is_raining: Bool = false) -> World {
   World { nerves: work.plan.build(), course: Course(met: Set.of(work.met)), is_raining }
 }
 
-// The nerves go back to how they began, but the learner keeps the lessons that have been met.
-pub fn World.start_over(edit self) {
+// The nerves go back to how they began.
+pub fn World.start_over(edit self, forgets_lessons: Bool = false) {
+  claim if forgets_lessons { @course.met.is_empty() } else { @course.met == old @course.met }
+
   self = World {
     nerves: anatomy.grow(),
-    course: Course(met: @course.met),
+    course: if forgets_lessons { Course() } else { Course(met: @course.met) },
     tool: @tool,
     is_raining: @is_raining,
     dry_until: dry_ticks,
