@@ -1,5 +1,6 @@
 import test_tabs { BrowserTab, becomes_true, css, wait }
-import ./looking { drag, open_undrawn, point, readout, tap }
+import ./looking { brightest, color_at, drag, look, open_undrawn, point, readout, tap }
+import ./playing
 
 with test_tabs
 
@@ -340,4 +341,36 @@ test "a tap starts a kept loop echoing again" {
   tap(tab, 566, 460)
   wait(13s)
   expect met(tab) == ["6", "7"]
+}
+
+test "the largest work opens, and is kept again after an edit" {
+  set_time_limit(5m)
+  var world = World()
+  for y in 0..1020 by 10 { playing.drag(edit world, :cut, [(0, y), (1720, y)]) }
+  world.tick()
+  for k in 0..214 {
+    playing.drag(edit world, :fiber, [(20, 10 + k), (1690, 13 + k), (1600, 730 + k)])
+  }
+
+  tab = open_undrawn()
+  tab.store(:local, storage_key, Work.of(world).text())
+  reload(tab)
+  expect read_at(tab, 1400, 100) == "9.88 s from end to end"
+  tab.click("Insulate")
+  drag(tab, [(1300, 100), (1500, 100)])
+  painted = read_at(tab, 1400, 100)
+  reload(tab)
+  expect painted != "9.88 s from end to end" and read_at(tab, 1400, 100) == painted
+  expect messages(tab) == []
+}
+
+test "the picture shows the figure and what was drawn, after a reload" {
+  set_time_limit(5m)
+  tab = open_undrawn()
+  draw_in_sky(tab, 100)
+  tab.set_gpu_drawing(true)
+  reload(tab)
+  look(tab)
+  expect brightest(tab, (1400, 96), (1400, 104)).r > 110 and color_at(tab, 1400, 140).r < 50
+  expect brightest(tab, (760, 376), (760, 392)).b > color_at(tab, 760, 320).b + 40
 }
