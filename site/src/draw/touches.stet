@@ -8,7 +8,7 @@ import ./lights { Glow, Ring, spot }
 import ./palette { color_of, pearl }
 
 const bump_color = rgb(1, 0.8, 0.7)
-const edge_color = rgb(0.04, 0.05, 0.1)
+const edge_color = rgb(0.025, 0.03, 0.065)
 
 pub fn add_ripples(edit glows: List<Glow>, edit rings: List<Ring>, world: World) {
   for ripple in world.ripples {
