@@ -6,6 +6,7 @@ A figure of dark glass leaps through the rain, with its nerves alight. Bump its 
 - **Insulate** or **strip** a fiber with the brush, to change when its pulses arrive.
 - **Draw** fibers and blockers, in the body or in the sky. **Tune** a junction's threshold, or **cut** a fiber.
 - Follow seven short lessons, from stubbing the toe to a loop that remembers a touch.
+- Come back later, and the browser has kept your work.
 - Or leave it alone, and watch the rain and hail play on it. Scroll or pinch to zoom.
 
 It needs a browser that has WebGPU. It takes a mouse, a finger or the keyboard: Tab brings up a crosshair, the arrows move it, Space is its button, and + and - zoom.
@@ -34,10 +35,16 @@ These are **proved** of the world around the network:
 - Nothing that the learner does between ticks changes those marks or the counts of pulses, except Reset, which starts a new network and record.
 - While one pointer is pressed, another that moves, lifts or leaves changes nothing in the world. Nor does choosing the tool that's already in hand.
 - Each fiber has its route, with a piece for each segment, and each junction has its site. Looking up a route never fails.
-- Every fiber lies inside the picture, which is 1720 by 1020.
+- Every fiber lies inside the picture, which is 1720 by 1020, from (0, 0). For the figure's own fibers, that's because each is checked as it's laid.
 - A bump stirs every ending within 76 of it, and only a bump stirs an ache's ending.
 - The junction that's found under the pointer is the nearest within 24, of those that have a fiber.
 - A drawn line that's refused changes nothing. One that's taken adds one fiber, of at least 4 segments, and never a 215th. None is refused for want of room until there are 214.
+
+These are **proved** of the work that's kept:
+
+- It has every junction, every fiber that isn't cut and every lesson that was met, and no others. A world that's resumed from it has just the same, in the same order, with the same routes, joins, insulation, thresholds and rests. That world has no pulses and an empty record. Writing the work as text and reading it back is only tested.
+- Whatever text the browser has, reading it and resuming from it never panic. What's used has at most 214 fibers, all inside the picture and joined to junctions that are there. It's built by the same code as any network, so the rules above hold of it.
+- Reading what was kept writes nothing. Reset keeps the lessons, or forgets them all if it's told to.
 
 The proofs are about calls that return. That an edit names a fiber, a segment or a junction that's there is **checked at run time**, where the compiler can't prove it.
 
@@ -47,10 +54,13 @@ These are only **tested**:
 - That the pointer, the keys and the rain reach the skin, and that the page tells one pointer from another.
 - That a bump stirs no ending further off, unless it's paired with an ache's, and which endings a light touch stirs, and how often.
 - Which segment or fiber each tool picks, that it acts on the junction that was found, where a route runs, and which drawn lines are taken and what they join.
+- That the same touch brings the same pulses after a reload, that whatever the tools make is read back, and that work they couldn't make is refused.
+- When work is kept, which of two tabs wins, and what the page says when work can't be read or kept.
+- That only the main button uses a tool, that a held Space is one press, and that the world waits while its tab is hidden.
 - That the figure's own wiring does what the lessons say, and when a lesson counts as met.
-- That the scarf and its labels show what's in the record, that the readout shows a fiber's time, and that the picture shows the figure, fibers, pulses, junctions, sparks and hail. Those tests read pixels from a GPU that's drawn in software.
+- That the scarf and its labels show what's in the record, that the readout shows a fiber's time, and that the picture shows the figure, fibers, pulses, junctions, sparks, hail and its own edge. Those tests read pixels from a GPU that's drawn in software.
 
-The choice of notes is tested, but nobody has listened to them. The frame rate on a real GPU hasn't been measured. Apart from the GPU's work, a frame took about 4 ms in the profiler, and 12 ms with 200 fibers, most of them long and full of pulses.
+The choice of notes is tested, but nobody has listened to them. The frame rate on a real GPU hasn't been measured. Apart from the GPU's work, a frame took about 4 ms in the profiler, and 12 ms with 200 fibers, most of them long and full of pulses. The largest work is 1.8 MB of text, which took about 40 ms to write out and 60 ms to read back, in Node.
 
 ## What's kept
 
@@ -60,7 +70,7 @@ The browser keeps the learner's work, without being asked.
 - An edit is kept when its press ends, however that ends, and a lesson when it's met. Reset is kept too.
 - The page opens at rest, with no pulses and an empty record. The rain, the camera, the tool and the open lesson aren't kept.
 - Tabs don't follow each other. The last to make an edit, meet a lesson or reset replaces all that was kept, and one that's left alone overwrites nothing. The rain can start an echo and so meet lesson 7, so a lesson that's met while the rain falls is kept only if no other tab has written since.
-- If what was kept is damaged, or is something that the tools couldn't make, none of it is used. The figure opens as it comes, and says so at each visit until there's new work to keep. There's no checksum, so damage that leaves other work that the tools could make goes unnoticed.
+- If what was kept is damaged, or is something that the tools couldn't make, none of it is used. The figure opens as it comes, and says so at each visit until there's new work to keep. A drawn route is judged by its ends, its length and its pieces, and not by how smooth it is. There's no checksum, so damage that leaves other such work goes unnoticed.
 - If the browser won't keep the work, the page says so once in a visit, and tries again at each edit. A browser that crashes may lose its last minute.
 
 ## The figure as it comes
@@ -99,7 +109,8 @@ It's all in site/src.
 - rules/ has fibers, junctions and the network, in whole numbers.
 - nerves.stet lays the network out in the world, and anatomy.stet wires the figure. If you move an ending, skin.tests says whether the figure's rules still hold.
 - world.stet moves everything by a tick. It calls on the skin, the rain, the tools and the course.
+- plan.stet takes the nerves' plan and builds from one, audit.stet says whether the tools could have made it, work.stet writes it as text, and keeping.stet stores that. Kept work has to match the figure, so a change to anatomy.stet has to let the old figure through the audit. work.tests fails to remind you.
 - draw/ has the shaders. Start with painter.stet.
 - app.stet is the page, session.stet its state, and guide, controls, crosshair and labels its views.
 
-The page uses Stet's tabs, tooltips, toasts, dialog, shortcuts, icons and gestures. It leaves out extra/zoomable, which scales markup where this needs a camera, and whose drag would take the brush's. It keeps the graphics starter's bare style sheet, since its few controls lie over a night sky.
+The page uses Stet's tabs, tooltips, toasts, dialog, shortcuts, icons and gestures. It leaves out extra/zoomable, which scales markup where this needs a camera, and whose drag would take the brush's. It uses `Storage` and not `storage.slot`, which would follow other tabs. It keeps the graphics starter's bare style sheet, since its few controls lie over a night sky.
