@@ -1,6 +1,7 @@
 import test_tabs { BrowserTab, css, open_tab }
 import ./looking {
-  brightest, brightness, color_at, drag, look, open_in_rain, open_undrawn, open_world, pass_time, point, readout, tap,
+  brightest, brightness, color_at, drag, look, open_in_rain, open_undrawn, open_world, pass_time,
+  point, readout, tap,
 }
 
 with test_tabs
