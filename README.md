@@ -5,6 +5,7 @@ A figure of dark glass leaps through the rain, with its nerves alight. Bump its 
 - **Touch** it: tap to bump, and drag to rub. Rubbing nearby holds the ache's junction shut.
 - **Insulate** or **strip** a fiber with the brush, to change when its pulses arrive.
 - **Draw** fibers and blockers, in the body or in the sky. **Tune** a junction's threshold, or **cut** a fiber.
+- **Watch** a junction, to see what it heard and why it did or didn't fire. **Pause** the world, and **step** through it.
 - Follow seven short lessons, from stubbing the toe to a loop that remembers a touch.
 - Come back later, and the browser has kept your work.
 - Or leave it alone, and watch the rain and hail play on it. Scroll or pinch to zoom.
@@ -62,6 +63,29 @@ These are only **tested**:
 
 The choice of notes is tested, but nobody has listened to them. The frame rate on a real GPU hasn't been measured. Apart from the GPU's work, a frame took about 4 ms in the profiler, and 12 ms with 200 fibers, most of them long and full of pulses. The largest work is 1.8 MB of text, which took about 40 ms to write out and 60 ms to read back, in Node.
 
+## Watch
+
+A tap on a junction with Watch (W) marks it and opens its panel. Anywhere else, Watch acts as Touch. One junction is watched at a time, through changes of tool, until its panel is closed or it goes out of sight.
+
+- The panel shows the junction's latest **round**, even one from before it was watched. A round begins when a pulse arrives or the junction fires. It ends after 3 seconds with neither, or when the junction is tuned, and stays on show until the next begins. A junction that grows has no round.
+- The chart covers the round, or the last 6 seconds of a longer one. The 3 quiet seconds are part of the round, and the scale counts from its start. There's a row each for firings, exciting pulses and blocking pulses, and a plot of the recent pulses, less the blocking ones, against the threshold that the junction had then.
+- The verdict judges the whole round so far, and is the first of these that applies. Before any round it's "Nothing yet."
+  - "Fired 3 times."
+  - "Held shut.", if in some tick the recent exciting pulses reached the threshold, but didn't once the blocking ones were taken off.
+  - "Resting.", if the threshold was reached only while it rested.
+  - "Too far apart: the closest 3 took 1.63 s.", if the round has enough exciting pulses. Of groups that tie, it's the latest. Each exciting fiber that delivered in that group's last tick is highlighted.
+  - "Too few: 1 of 2.", counting exciting pulses.
+- Pulses from just before a tuning are still recent after it. They count in the next round's plot and toward its threshold, but aren't among its pulses.
+- A press on a junction that doesn't move watches it, however long it lasts. It doesn't touch the skin or hold off the rain, since watching changes no outcome. A drag rubs, wherever it starts.
+
+## Pause
+
+- Pause (P) stops the world between ticks, rain and all, and starts it again. Step (the full stop) pauses, and runs 6 ticks, even in Slow.
+- The panel's "Next pulse" runs the world, and pauses it just after the next tick in which any pulse reaches that junction. Pause and Step cancel that. So does ending or moving the watch, and the world then runs on.
+- While it's paused, the camera and the tools work, and an edit shows and is kept at once. Taps are marked and wait, and are all felt in the next tick, as one touch.
+- Lessons can be met by stepping. When several taps are felt together, a lesson about one place counts only the pulses that came from there.
+- Reset and a reload end the watch, the rounds and the pause. None of those is kept, or counts as an edit.
+
 ## What's kept
 
 The browser keeps the learner's work, without being asked.
@@ -94,12 +118,12 @@ The figure has these limits too:
 - When two touches excite a junction in the same tick, either may give the origin of what it sends on.
 - A blocking pulse cancels one exciting pulse. An ache that outlasts its block still gets through.
 - Under a steady touch, an ending sends one pulse in 30 ticks. Only a bump stirs an ache's ending.
-- The rain holds off for 25 seconds after each press, though drops that are already falling still land. One that's due in the same tick as a tap lands a tick later, so that a lesson can tell them apart.
+- The rain holds off for 25 seconds after each press, other than one that watches a junction, though drops that are already falling still land. One that's due in the same tick as a tap lands a tick later, so that a lesson can tell them apart.
 - To meet its lesson, the toe's bump has to beat its ache, a rub has to keep out every ache that's at the gate, the learner's own stroke has to go up the arm past three green endings, and an echo has to come from a loop.
 - A second finger turns a press into a pinch, and a change of tool ends it. Either drops a line that was being drawn.
 - Reset asks first. It keeps the lessons that were met, unless the learner ticks the box that forgets them.
-- A drawn fiber is from 4 to about 240 segments long, and there can be 214 fibers in all, of which the figure comes with 83. One that's cut counts until its last pulse is home. A line is too short if fewer than 4 are left once it's been smoothed and its ends have snapped to what they join.
-- A line is refused if any part of its fiber, once smoothed and snapped, would lie outside the picture. The edge itself is inside. It shows faintly while Fiber or Blocker is in hand, on each side that has sky beyond it.
+- A drawn fiber is from 4 to about 240 segments long, and there can be 214 fibers in all, of which the figure comes with 83. One that's cut goes at once if it has no pulse, and otherwise counts until the tick after its last pulse is home. A line is too short if fewer than 4 are left once it's been smoothed and its ends have snapped to what they join.
+- A line is refused if any part of its fiber, once smoothed and snapped, would lie outside the picture. The edge itself is inside. It shows faintly while Fiber or Blocker is in hand, on each side that has sky beyond it, and breaks off where it would cross the guide.
 - Real nerves are far quicker, and their insulation makes far more difference.
 
 ## The code
