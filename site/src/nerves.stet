@@ -2,6 +2,7 @@
 import shading { Vec2, vec2 }
 import ./curve
 import ./figure { is_in_picture }
+import ./round { Round, Sample }
 import ./rules/fiber { Fiber, has_launched, has_moved_on, steps_per_segment }
 import ./rules/junction { Threshold, is_fresh, window }
 import ./rules/network { Link, Network, Sense, Source, Target, is_kept }
@@ -26,14 +27,17 @@ pub fn Route.place_at(self, position: Int) -> Vec2 {
 
 pub data Site { at: Vec2, kind: Kind }
 
-// `routes` has each link's route by its id, and `sites` is in the order of the junctions.
+// `routes` has each link's route by its id. `sites` is in the order of the junctions, and so is
+// `rounds`, which has the latest of each.
 pub type Nerves {
   pub readonly network: Network = Network(),
   routes: Map<Int, Route> = Map(),
   pub readonly sites: List<Site> = [],
+  pub readonly rounds: List<Round?> = [],
 }
   // Each junction has its site.
   claim @sites.size == @network.junctions.size
+  claim @rounds.size == @sites.size
   // Each fiber has its route, which has a point at each end of each of its segments.
   claim every link in @network.links {
     @routes.get(link.id) is some(route)
@@ -82,6 +86,7 @@ pub fn Nerves.add_junction(edit self, site: Site, threshold: Threshold, rest: Si
     and @network.junctions[..result] == old @network.junctions
 
   @sites.push(site)
+  @rounds.push(none)
   @network.add_junction(threshold, rest)
 }
 
@@ -104,6 +109,7 @@ pub fn Nerves.grow_junction(edit self, at: Vec2) -> Size {
   for j in 0..@sites.size {
     if @is_wired(j) { continue }
     @sites[j] = site
+    @rounds[j] = none
     @network.renew_junction(j, 1, window)
     return j
   }
@@ -113,6 +119,7 @@ pub fn Nerves.grow_junction(edit self, at: Vec2) -> Size {
 
 pub fn Nerves.set_threshold(edit self, j: Size, threshold: Threshold) {
   @network.set_threshold(j, threshold)
+  if edit @rounds[j] is some(latest) { latest.end_by_tuning() }
 }
 
 // A fiber as the tools leave it, without its pulses. `path` and `tender_spots` are its route's.
@@ -219,6 +226,10 @@ pub fn Nerves.tick(edit self, touched: [Int]) {
   for link in @network.links {
     if link.fiber.pulses.is_empty() and link.fiber.delivered is none { continue }
     if edit @routes.get(link.id) is some(route) { route.light(link.fiber, @network.now) }
+  }
+
+  for j in 0..@rounds.size {
+    round.follow(edit @rounds[j], Sample.of(@network, j), @network.junctions[j].threshold)
   }
 }
 
