@@ -202,6 +202,18 @@ pub fn Nerves.paint(edit self, link: Size, segment: Size, is_insulated: Bool) {
 
 pub fn Nerves.cut(edit self, link: Size) { @network.cut(link) }
 
+// Drops the fibers that are cut and have emptied, which moves the others up the list.
+pub fn Nerves.sweep(edit self) {
+  claim @network.links == (old @network.links).filter(is_kept)
+  claim @network.junctions == old @network.junctions and identical(@rounds, old @rounds)
+
+  @network.sweep()
+  if @routes.size > @network.links.size {
+    ids = Set.of(@network.links.map(link => link.id))
+    @routes.retain((id, _) => ids.has(id))
+  }
+}
+
 // `touched` has the ids of the links whose endings are stirred.
 pub fn Nerves.tick(edit self, touched: [Int]) {
   spec kept = (old @network.links).filter(is_kept)
@@ -216,12 +228,7 @@ pub fn Nerves.tick(edit self, touched: [Int]) {
       and (link.source is not :skin or has_launched(link.fiber, origin, after.fiber))
   }
 
-  @network.sweep()
-  if @routes.size > @network.links.size {
-    ids = Set.of(@network.links.map(link => link.id))
-    @routes.retain((id, _) => ids.has(id))
-  }
-
+  @sweep()
   @network.tick(touched)
   for link in @network.links {
     if link.fiber.pulses.is_empty() and link.fiber.delivered is none { continue }

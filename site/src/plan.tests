@@ -54,7 +54,9 @@ test "a fiber that's cut leaves the plan at once, and the plan stays the same as
   run(edit world, 60)
   drag(edit world, :cut, [(700, 650), (700, 706)])
   plan = Plan.of(world.nerves)
-  expect world.nerves.network.links.size == 83 and plan.fibers.size == 75
+
+  // Of the eight that were cut, four have a pulse.
+  expect world.nerves.network.links.size == 79 and plan.fibers.size == 75
 
   run(edit world, 780)
   expect world.nerves.network.links.size == 75 and Plan.of(world.nerves) == plan

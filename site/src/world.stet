@@ -134,7 +134,10 @@ pub fn World.point(edit self, pointer: Pointer, at: Vec2) {
   if not @hand.follows(pointer) { return }
   from = @hand.move(at) else return
   if @tool is :insulate | :strip { tools.brush(edit @nerves, from, at, @tool == :insulate) }
-  if @tool == :cut { tools.slice(edit @nerves, from, at) }
+  if @tool == :cut {
+    tools.slice(edit @nerves, from, at)
+    @sweep()
+  }
 }
 
 pub fn World.press(edit self, pointer: Pointer, at: Vec2, slop: F32) {
@@ -160,13 +163,19 @@ pub fn World.release(edit self, pointer: Pointer) {
   at = press.trail[0]
   match @tool {
     :tune => tools.tune(edit @nerves, at)
-    :cut => if tools.link_at(@nerves, at) is some(link) { @nerves.cut(link) }
+    :cut => if tools.link_at(@nerves, at) is some(link) {
+      @nerves.cut(link)
+      @sweep()
+    }
     else => if press.is_tap(@now()) {
       @touch(Contact { at, is_bump: true })
       @course.note_bump(at, @now() + 1)
     }
   }
 }
+
+// A fiber that's cut with no pulse on it doesn't wait for a tick, which may be long in coming.
+fn World.sweep(edit self) { @nerves.sweep() }
 
 // The pointer has gone, and whatever it was doing is dropped.
 pub fn World.leave(edit self, pointer: Pointer) {

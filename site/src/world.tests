@@ -186,3 +186,15 @@ test "whatever the learner does, each pulse is counted and each fiber has its ro
     link => world.nerves.route(link).path.size == link.fiber.insulation.size + 1
   )
 }
+
+test "a cut fiber that has no pulse goes before the next tick, and leaves room for another" {
+  var world = World()
+  for k in 0..131 {
+    drag(edit world, :fiber, [(1600, 20 + 2 * k), (1660, 20 + 2 * k)])
+  }
+
+  drag(edit world, :cut, each([(1620, 20)].list(), [(1620, 0), (1620, 15)].list()))
+  expect world.nerves.network.links.size == 213
+  drag(edit world, :fiber, [(1300, 100), (1500, 100)])
+  expect world.nerves.network.links.size == 214 and world.now() == 0
+}
