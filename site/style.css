@@ -27,7 +27,7 @@ canvas { position: fixed; inset: 0; width: 100%; height: 100%; touch-action: non
 button { font: inherit; color: inherit; background: none; border: 0; cursor: pointer; }
 :focus-visible { outline: 2px solid var(--touch); outline-offset: 1px; }
 
-.toolbar > div, .floating-panel, .toast, dialog {
+.toolbar > div, .watch, .floating-panel, .toast, dialog {
   color: var(--ink);
   background: rgb(10 13 36 / 0.82);
   border: 1px solid rgb(140 160 255 / 0.2);
@@ -175,6 +175,26 @@ dialog button { margin-right: 0.5em; padding: 0.3em 0.9em; border-radius: 1em; b
 .finish.tied .window { background: rgb(108 245 164 / 0.35); }
 .finish.tied .bar { background: var(--chord); }
 
+/* The panel keeps to the sky in front of the knee. --unit is one of the world's, unzoomed. */
+.watch {
+  --unit: min(100vw / 1720, 100vh / 1020);
+  position: fixed;
+  top: calc(50% - 140 * var(--unit));
+  right: 8px;
+  box-sizing: border-box;
+  width: clamp(16em, 50vw - 558 * var(--unit) - 8px, 32em);
+  display: grid;
+  grid-template: "verdict close" / 1fr auto;
+  gap: 0.3em 0.5em;
+  padding: 0.6em 0.8em;
+  font-size: clamp(10px, 16 * var(--unit), 18px);
+  user-select: none;
+}
+
+.verdict { grid-area: verdict; display: grid; align-items: center; min-height: 2.6em; margin: 0; line-height: 1.3; font-weight: 600; }
+.watch .close { grid-area: close; display: grid; place-items: center; min-width: 2.2em; padding: 0; color: var(--muted); }
+.watch .close:hover { color: var(--ink); }
+
 /* The toolbar takes two rows. */
 @media (max-width: 720px) {
   #crosshair-keys { bottom: 144px; }
@@ -186,6 +206,7 @@ dialog button { margin-right: 0.5em; padding: 0.3em 0.9em; border-radius: 1em; b
 
 @media (orientation: portrait) {
   .guide { inset: 12px 16px auto; width: auto; font-size: clamp(13px, 2.2vw, 18px); }
+  .watch { inset: auto 8px 122px; width: auto; max-width: 40em; margin: auto; font-size: clamp(12px, 1.8vw, 18px); }
 }
 
 @media (max-width: 620px), (max-height: 560px) {

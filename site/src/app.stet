@@ -7,6 +7,7 @@ import ./crosshair { Crosshair }
 import ./draw/painter { Painter }
 import ./guide { Guide }
 import ./labels { LaneLabels, Readout }
+import ./panel { WatchPanel }
 import ./session
 
 var screen: HTMLCanvasElement? = none
@@ -60,6 +61,7 @@ view Page() {
     if @has_gpu == true {
       <LaneLabels/>
       <Crosshair/>
+      <WatchPanel/>
       <Guide/>
       <Toolbar/>
       <Readout/>

@@ -48,6 +48,7 @@ view ToolIcon(tool: Tool) {
     :blocker => <Icon name={icons.ban}/>
     :tune => <Icon name={icons.circle_dashed}/>
     :cut => <Icon name={icons.scissors}/>
+    :watch => <Icon name={icons.eye}/>
   }
 }
 

@@ -27,14 +27,14 @@ pub fn card(lesson: Lesson) -> Card {
       title: "Hurry the ache",
       tool: :insulate,
       place: anatomy.calf,
-      task: "Brush insulation along the red fibers, then tap the toe. Get its ache to the brain in under 3 seconds.",
-      moral: "It hurts sooner now. Strip some off again, and you can time the ache so that its own bump blocks it.",
+      task: "Brush insulation along the red fibers, then tap the toe. Get its ache to the brain in under 3 seconds. Watch shows when it reaches the red junction.",
+      moral: "It hurts sooner now. Strip some off again, and you can time the ache so that its own bump blocks it. Watch the red junction to see if it's early or late.",
     }
     :chord => Card {
       title: "A dead heat",
       tool: :insulate,
       place: anatomy.knee,
-      task: "The gold junction needs three pulses within a quarter of a second. Paint the knee's gold fibers until they tie, then tap the knee.",
+      task: "The gold junction needs three pulses within a quarter of a second. Paint the knee's gold fibers until they tie, then tap the knee. Use Watch on the junction to see which came last.",
       moral: "Three routes, one moment. Real brains tune their insulation too, so that far and near signals arrive together.",
     }
     :stroke => Card {

@@ -102,6 +102,8 @@ pub fn toggle_sound() {
 
 pub fn toggle_slow() { @is_slow = not @is_slow }
 
+pub fn end_watch() { @world.end_watch() }
+
 // ## The pointer
 // One finger, or the main button, uses the tool. Two fingers, another button or the wheel move the
 // camera.

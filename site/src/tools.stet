@@ -12,6 +12,7 @@ pub table Tool | label: Str | key: Str | tip: Str {
   blocker      | "Blocker"  | "b"      | "Draw a fiber whose pulses hold a junction shut"
   tune         | "Tune"     | "u"      | "Tap a junction to change how many pulses it needs"
   cut          | "Cut"      | "c"      | "Tap a fiber, or slice across several, to remove them"
+  watch        | "Watch"    | "w"      | "Tap a junction to see why it does or doesn't fire"
 }
 
 pub const brush_radius = 13

@@ -20,7 +20,7 @@ const dry_ticks = 25 * ticks_per_second
 // The mark that a bump or a raindrop leaves for a moment.
 pub data Ripple { contact: Contact, tick: Int }
 
-// `contacts` are waiting for the next tick.
+// `contacts` are waiting for the next tick, and `watched` is a junction.
 pub type World {
   pub readonly nerves: Nerves,
   pub readonly record: Record = Record(),
@@ -30,6 +30,7 @@ pub type World {
   pub readonly ripples: List<Ripple> = [],
   pub readonly rain: Rain = Rain(),
   pub readonly is_raining: Bool,
+  pub readonly watched: Size? = none,
   dry_until: Int = 0,
   contacts: List<Contact> = [],
 }
@@ -85,7 +86,7 @@ pub fn World.tick(edit self) {
   claim @record.marks.size >= kept.size and @record.marks[..kept.size] == kept
   claim are_arrivals(@record.marks[kept.size..], @nerves.network)
 
-  if @hand.press is not none { @dry_until = @now() + dry_ticks }
+  @hold_off_rain()
   if @is_left_to_rain() { @rain.fall(@nerves) }
 
   // A touch is known by its tick, so a drop waits for the next one if the learner's bump has this
@@ -101,11 +102,17 @@ pub fn World.tick(edit self) {
 
   @nerves.tick(skin.stirred(@nerves, @contacts))
   @contacts.clear()
+  @end_lost_watch()
 
   (now, arrived) = (@now(), record.arrivals(@nerves.network))
   @record.add(arrived, now)
   @course.watch(@nerves, arrived)
   @ripples.retain(ripple => now - ripple.tick < ripple_ticks)
+}
+
+// Watching changes no outcome, so the press that begins it leaves the rain alone.
+fn World.hold_off_rain(edit self) {
+  if @hand.press is not none and @junction_to_watch() is none { @dry_until = @now() + dry_ticks }
 }
 
 pub fn World.is_left_to_rain(self) -> Bool { @is_raining and @now() >= @dry_until }
@@ -125,7 +132,7 @@ pub fn World.choose(edit self, tool: Tool) {
 }
 
 pub fn World.rubbing(self) -> Vec2? {
-  if @tool == :touch { @hand.held_at(@now()) } else { none }
+  if @tool is :touch | :watch and @junction_to_watch() is none { @hand.held_at(@now()) } else { none }
 }
 
 pub fn World.point(edit self, pointer: Pointer, at: Vec2) {
@@ -142,7 +149,7 @@ pub fn World.point(edit self, pointer: Pointer, at: Vec2) {
 
 pub fn World.press(edit self, pointer: Pointer, at: Vec2, slop: F32) {
   @hand = Hand { at, press: Press { pointer, trail: [at], since: @now(), slop } }
-  @dry_until = @now() + dry_ticks
+  @hold_off_rain()
 }
 
 // This fails with a sketch.Refusal if the pointer has drawn a fiber that can't be added.
@@ -150,6 +157,11 @@ pub fn World.release(edit self, pointer: Pointer) {
   claim if is_held_by_another(old @hand, pointer) { identical(self, old self) }
 
   if not @hand.follows(pointer) { return }
+  if @junction_to_watch() is some(j) {
+    @hand.press = none
+    @watch(j)
+  }
+
   press = @hand.press.take() else return
   if press.trail.size > 1 {
     if @tool is :fiber | :blocker {
@@ -175,7 +187,10 @@ pub fn World.release(edit self, pointer: Pointer) {
 }
 
 // A fiber that's cut with no pulse on it doesn't wait for a tick, which may be long in coming.
-fn World.sweep(edit self) { @nerves.sweep() }
+fn World.sweep(edit self) {
+  @nerves.sweep()
+  @end_lost_watch()
+}
 
 // The pointer has gone, and whatever it was doing is dropped.
 pub fn World.leave(edit self, pointer: Pointer) {
@@ -186,3 +201,27 @@ pub fn World.leave(edit self, pointer: Pointer) {
 
 // Drops the press, whoever made it, as when it turns out to be the start of a pinch.
 pub fn World.let_go(edit self) { @hand = Hand {} }
+
+// ## Watching
+
+// The junction that Watch is pressed on, until the press becomes a drag.
+fn World.junction_to_watch(self) -> Size? {
+  press = try @hand.press
+  if @tool != :watch or press.trail.size != 1 { return none }
+  tools.junction_at(@nerves, press.trail[0])
+}
+
+fn World.watch(edit self, junction: Size?) { @watched = junction }
+
+pub fn World.end_watch(edit self) { @watch(none) }
+
+// This can't be put off, since the next junction to grow may take the lost one's place.
+fn World.end_lost_watch(edit self) {
+  if @watched is some(j) and not @nerves.is_wired(j) { @end_watch() }
+}
+
+// The ids of the fibers to highlight, which came last when the pulses were too far apart.
+pub fn World.stragglers(self) -> List<Int> {
+  latest = @nerves.rounds[@watched else return []] else return []
+  if latest.verdict() is :too_far_apart(closest) { closest.stragglers } else { [] }
+}

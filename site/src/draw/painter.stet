@@ -18,6 +18,7 @@ import ./scarf { Scarf }
 import ./sparks
 import ./touches
 import ./twigs { Twig }
+import ./watching
 import ./weather
 
 pub type Painter { shape: g.Texture, cortex: List<Twig>, tuft: List<Twig> }
@@ -100,6 +101,7 @@ fn draw_lights(edit pass: g.RenderPass, world: World, lesson: Lesson?, pixel: F3
   for dial in junctions.dials(world.nerves) { dial.add_lights(edit glows, edit rings) }
   touches.add_ripples(edit glows, edit rings, world)
   touches.add_tool(edit glows, edit rings, world)
+  watching.add_lights(edit glows, edit rings, world)
   if world.tool is :fiber | :blocker { touches.add_edges(edit glows, pass.camera, pixel) }
   if lesson is some(marked) { beacon.add_rings(edit rings, marked, world.now()) }
   weather.add_glows(edit glows, world.rain, world.now())

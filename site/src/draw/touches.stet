@@ -34,8 +34,10 @@ pub fn add_ripples(edit glows: List<Glow>, edit rings: List<Ring>, world: World)
 pub fn add_tool(edit glows: List<Glow>, edit rings: List<Ring>, world: World) {
   at = world.hand.at else return
   match world.tool {
-    :touch => if world.rubbing() is not none {
+    :touch | :watch => if world.rubbing() is not none {
       rings.push(Ring { at, radius: skin.reach, color: color_of(:touch) * 0.5 })
+    } else if world.tool == :watch and tools.junction_at(world.nerves, at) is some(j) {
+      rings.push(Ring { at: world.nerves.sites[j].at, radius: 22, color: pearl * 0.5 })
     }
     :insulate | :strip => rings.push(Ring { at, radius: tools.brush_radius, color: pearl })
     :fiber | :blocker | :tune => {
@@ -70,7 +72,7 @@ pub fn add_edges(edit glows: List<Glow>, view: Camera2d, pixel: F32) {
   }
 }
 
-fn add_line(edit glows: List<Glow>, line: [Vec2], color: Rgb) {
+pub fn add_line(edit glows: List<Glow>, line: [Vec2], color: Rgb) {
   for k in 1..line.size {
     glows.push(Glow { from: line[k - 1], to: line[k], radius: 1.3, color })
   }
