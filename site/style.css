@@ -4,6 +4,7 @@
   --ache: #ff7a62;
   --chord: #ffd062;
   --stroke: #6cf5a4;
+  --blocker: #b69cff;
   --ink: #e4e9ff;
   --muted: #a0aad2;
   color-scheme: dark;
@@ -195,6 +196,19 @@ dialog button { margin-right: 0.5em; padding: 0.3em 0.9em; border-radius: 1em; b
 .watch .close { grid-area: close; display: grid; place-items: center; min-width: 2.2em; padding: 0; color: var(--muted); }
 .watch .close:hover { color: var(--ink); }
 
+.chart { grid-column: 1 / -1; display: grid; grid-template-rows: auto 0.9em auto 2em auto 2em auto 4.2em auto; font-size: 0.82em; line-height: 1.3; color: var(--muted); }
+.chart svg { width: 100%; height: 100%; overflow: visible; background: rgb(140 160 255 / 0.07); }
+.chart path { fill: none; stroke: currentColor; stroke-width: 1.5; vector-effect: non-scaling-stroke; }
+.chart .grid, .chart .zero { color: rgb(140 160 255 / 0.25); stroke-width: 1; }
+.chart .firings { color: var(--chord); }
+.chart .exciting { color: var(--touch); stroke-width: 4.5; stroke-linecap: round; }
+.chart .blocking { color: var(--blocker); stroke-width: 3.5; }
+.chart .charge { color: var(--ink); }
+.chart .threshold { color: var(--stroke); stroke-width: 1; stroke-dasharray: 4 3; }
+.chart .key { display: flex; justify-content: space-between; padding-bottom: 0.15em; white-space: nowrap; }
+.chart .scale { position: relative; height: 1.3em; }
+.chart .scale span { position: absolute; translate: -50%; white-space: nowrap; }
+
 /* The toolbar takes two rows. */
 @media (max-width: 720px) {
   #crosshair-keys { bottom: 144px; }
@@ -207,6 +221,9 @@ dialog button { margin-right: 0.5em; padding: 0.3em 0.9em; border-radius: 1em; b
 @media (orientation: portrait) {
   .guide { inset: 12px 16px auto; width: auto; font-size: clamp(13px, 2.2vw, 18px); }
   .watch { inset: auto 8px 122px; width: auto; max-width: 40em; margin: auto; font-size: clamp(12px, 1.8vw, 18px); }
+  .chart { grid-template: 1.1em 2em 2em 4em auto / 6.6em 1fr; gap: 2px 0.6em; align-items: center; padding-right: 0.5em; }
+  .chart .key { flex-direction: column; white-space: normal; }
+  .chart .scale { grid-column: 2; }
 }
 
 @media (max-width: 620px), (max-height: 560px) {

@@ -1,5 +1,6 @@
 // The panel that says why the watched junction did or didn't fire.
 import icons { Icon }
+import ./chart { Chart }
 import ./labels { in_seconds }
 import ./round { Round }
 import ./session
@@ -14,6 +15,7 @@ pub view WatchPanel() {
     <button class="close" aria-label="Close the panel" on.click={session.end_watch()}>
       <Icon name={icons.x}/>
     </button>
+    if latest is some(round) { <Chart round={round}/> }
   </section>
 }
 

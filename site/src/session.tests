@@ -78,3 +78,38 @@ test "lessons 3 and 4 mention Watch" {
     expect tab.has_text(css(".guide"), "Watch")
   }
 }
+
+fn drawn(tab: BrowserTab, part: Str) -> Text { tab.attribute(css("path.{part}"), "d") else "" }
+
+// The tick of each mark in one of the chart's rows, if the chart begins at `first`.
+fn marks(tab: BrowserTab, row: Str, first: Int) -> List<Int> {
+  drawn(tab, row).split('M').list().filter_map(mark => first + try mark.cut(' ').0.to_int())
+}
+
+test "the chart shows each pulse and firing, and the recent pulses against the threshold" {
+  set_time_limit(5m)
+  tab = open_dry()
+  watch(tab, 914, 586)
+  expect verdict(tab) == "Nothing yet." and tab.count(css(".chart")) == 0
+  tap(tab, 146, 803)
+  wait(2s)
+  expect verdict(tab) == "Too few: 0 of 1."
+
+  wait(10s)
+  expect verdict(tab) == "Fired 7 times."
+  expect marks(tab, "blocking", 129) == [129, 129, 139, 139, 149, 149, 159, 159]
+  expect marks(tab, "exciting", 129) == [370, 390, 400, 410]
+  expect marks(tab, "firings", 129) == [370, 380, 390, 400, 410, 420, 430]
+  expect drawn(tab, "charge")
+    == "M0 2H10V4H20V6H40V4H50V2H60V0H241V-1H261V-2H281V-3H291V-2H301V-1H311V0H661"
+  expect drawn(tab, "threshold") == "M0 -1H661"
+  expect tab.texts(css(".scale span")) == ["0 s", "1 s", "2 s", "3 s", "4 s", "5 s"]
+
+  // It shows the threshold that the junction had then.
+  before = tab.texts(css(".watch"))
+  tab.click("Tune")
+  tap(tab, 914, 586)
+  wait(1s)
+  expect tab.texts(css(".watch")) == before and tab.is_visible("Threshold 1")
+  expect drawn(tab, "threshold") == "M0 -1H661"
+}
