@@ -11,12 +11,14 @@ const thread_radius: F32 = 0.5
 // is 0.
 pub data Segment { from: Vec2, to: Vec2, ages: (F32, F32), color: Rgb, bead_radius: F32 }
 
-pub fn segments(nerves: Nerves) -> List<Segment> {
+// `highlighted` has the ids of the fibers that shine white.
+pub fn segments(nerves: Nerves, highlighted: [Int]) -> List<Segment> {
   var all = List<Segment>()
   now = nerves.network.now
   for link in nerves.network.links {
     route = nerves.route(link)
-    color = color_of(route.kind) * (if link.is_cut { 0.2 } else { 1 })
+    hue = if highlighted.has(link.id) { pearl * 5 } else { color_of(route.kind) }
+    color = hue * (if link.is_cut { 0.2 } else { 1 })
 
     // Touch fibers lie in tight bundles, and need slimmer beads.
     plumpness: F32 = if route.kind == :touch { 2.1 } else { 3.3 }

@@ -82,7 +82,7 @@ fn Painter.draw_brain(self, edit pass: g.RenderPass, world: World, pixel: F32) {
 
 fn draw_nerves(edit pass: g.RenderPass, world: World, pixel: F32) {
   pass.draw_quads(
-    gpu.Buffer.of(fibers.segments(world.nerves)),
+    gpu.Buffer.of(fibers.segments(world.nerves, world.stragglers())),
     :alpha,
     segment => segment.quad(pixel),
     (at, segment) => segment.color_at(at.position_2d(), pixel),

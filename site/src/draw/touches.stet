@@ -72,7 +72,7 @@ pub fn add_edges(edit glows: List<Glow>, view: Camera2d, pixel: F32) {
   }
 }
 
-pub fn add_line(edit glows: List<Glow>, line: [Vec2], color: Rgb) {
+fn add_line(edit glows: List<Glow>, line: [Vec2], color: Rgb) {
   for k in 1..line.size {
     glows.push(Glow { from: line[k - 1], to: line[k], radius: 1.3, color })
   }

@@ -1,12 +1,10 @@
-// What marks the junction that's watched, and the fibers that its verdict blames.
+// What marks the junction that's watched.
 import math { tau }
 import shading { direction, rgb }
 import ../world { World }
 import ./lights { Glow, Ring }
-import ./touches { add_line }
 
 const mark_color = rgb(1, 1, 1)
-const straggler_color = rgb(0.7, 0.7, 0.6)
 
 pub fn add_lights(edit glows: List<Glow>, edit rings: List<Ring>, world: World) {
   at = world.nerves.sites[world.watched else return].at
@@ -14,12 +12,5 @@ pub fn add_lights(edit glows: List<Glow>, edit rings: List<Ring>, world: World) 
   for k in 0..4 {
     way = direction((F32(k) + 0.5) * tau / 4)
     glows.push(Glow { from: at + way * 26, to: at + way * 36, radius: 1.6, color: mark_color })
-  }
-
-  stragglers = world.stragglers()
-  for link in world.nerves.network.links {
-    if stragglers.has(link.id) {
-      add_line(edit glows, world.nerves.route(link).path, straggler_color)
-    }
   }
 }
