@@ -185,7 +185,7 @@ dialog button { margin-right: 0.5em; padding: 0.3em 0.9em; border-radius: 1em; b
   box-sizing: border-box;
   width: clamp(16em, 50vw - 558 * var(--unit) - 8px, 32em);
   display: grid;
-  grid-template: "verdict close" / 1fr auto;
+  grid-template: "next close" "verdict verdict" "chart chart" / 1fr auto;
   gap: 0.3em 0.5em;
   padding: 0.6em 0.8em;
   font-size: clamp(10px, 16 * var(--unit), 18px);
@@ -196,7 +196,21 @@ dialog button { margin-right: 0.5em; padding: 0.3em 0.9em; border-radius: 1em; b
 .watch .close { grid-area: close; display: grid; place-items: center; min-width: 2.2em; padding: 0; color: var(--muted); }
 .watch .close:hover { color: var(--ink); }
 
-.chart { grid-column: 1 / -1; display: grid; grid-template-rows: auto 0.9em auto 2em auto 2em auto 4.2em auto; font-size: 0.82em; line-height: 1.3; color: var(--muted); }
+.next-pulse {
+  grid-area: next;
+  place-self: center start;
+  display: flex;
+  align-items: center;
+  gap: 0.4em;
+  padding: 0.3em 0.8em;
+  border-radius: 1em;
+  background: rgb(110 150 255 / 0.24);
+}
+
+.next-pulse svg { width: 1.1em; height: 1.1em; }
+.next-pulse.waiting { color: #1a1400; background: var(--chord); }
+
+.chart { grid-area: chart; display: grid; grid-template-rows: auto 0.9em auto 2em auto 2em auto 4.2em auto; font-size: 0.82em; line-height: 1.3; color: var(--muted); }
 .chart svg { width: 100%; height: 100%; overflow: visible; background: rgb(140 160 255 / 0.07); }
 .chart path { fill: none; stroke: currentColor; stroke-width: 1.5; vector-effect: non-scaling-stroke; }
 .chart .grid, .chart .zero { color: rgb(140 160 255 / 0.25); stroke-width: 1; }
@@ -210,7 +224,7 @@ dialog button { margin-right: 0.5em; padding: 0.3em 0.9em; border-radius: 1em; b
 .chart .scale span { position: absolute; translate: -50%; white-space: nowrap; }
 
 /* The toolbar takes two rows. */
-@media (max-width: 720px) {
+@media (max-width: 880px) {
   #crosshair-keys { bottom: 144px; }
 }
 
@@ -220,13 +234,28 @@ dialog button { margin-right: 0.5em; padding: 0.3em 0.9em; border-radius: 1em; b
 
 @media (orientation: portrait) {
   .guide { inset: 12px 16px auto; width: auto; font-size: clamp(13px, 2.2vw, 18px); }
-  .watch { inset: auto 8px 122px; width: auto; max-width: 40em; margin: auto; font-size: clamp(12px, 1.8vw, 18px); }
+
+  .watch {
+    inset: auto 8px var(--toolbar-room, 142px);
+    width: auto;
+    max-width: 40em;
+    margin: auto;
+    grid-template: "chart chart chart" "verdict next close" / 1fr auto auto;
+    font-size: clamp(12px, 1.8vw, 18px);
+  }
+
+  main:has(.watch) #crosshair-keys { bottom: calc(50% + 30vw); }
   .chart { grid-template: 1.1em 2em 2em 4em auto / 6.6em 1fr; gap: 2px 0.6em; align-items: center; padding-right: 0.5em; }
   .chart .key { flex-direction: column; white-space: normal; }
   .chart .scale { grid-column: 2; }
 }
 
 @media (max-width: 620px), (max-height: 560px) {
+  :root { --toolbar-room: 122px; }
   .toolbar { bottom: 6px; }
   .toolbar button { min-width: 0; padding: 4px 7px 2px; font-size: 10px; }
+}
+
+@media (max-width: 380px) {
+  .toolbar button { padding-inline: 4px; }
 }

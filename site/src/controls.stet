@@ -10,11 +10,22 @@ import ./tools { Tool }
 var listener = shortcuts.Listener()
 var is_asking_to_reset = false
 
-live commands =
-  Tool.all.map(tool => shortcuts.Command { id: tool, label: tool.label, keys: tool.key })
+type Order = choose(Tool) | pause | step
+
+live commands = Tool.all.map(
+  tool => shortcuts.Command { id: Order.choose(tool), label: tool.label, keys: tool.key }
+) + [
+  shortcuts.Command { id: Order.pause, label: "Pause", keys: "p" },
+  shortcuts.Command { id: Order.step, label: "Step", keys: "." },
+]
 
 pub fn press_key(event: KeyEvent) {
-  if @listener.press(event, @commands) is some(tool) { session.choose(tool) }
+  order = @listener.press(event, @commands) else return
+  match order {
+    :choose(tool) => session.choose(tool)
+    :pause => if not event.repeat { session.toggle_pause() }
+    :step => session.step()
+  }
 }
 
 pub view Toolbar() {
@@ -54,6 +65,19 @@ view ToolIcon(tool: Tool) {
 
 view Settings() {
   <div role="group" aria-label="Settings">
+    <button
+      aria-pressed={session.world.pace == :paused}
+      data-tip="Stop the world, or start it again"
+      data-tip-keys="P"
+      on.click={session.toggle_pause()}
+    >
+      <Icon name={icons.pause}/>
+      <span>"Pause"</span>
+    </button>
+    <button data-tip="Pause, and move on a twentieth of a second" data-tip-keys="." on.click={session.step()}>
+      <Icon name={icons.step_forward}/>
+      <span>"Step"</span>
+    </button>
     <button
       aria-pressed={session.world.is_raining}
       data-tip="Rain falls whenever you leave the figure alone"

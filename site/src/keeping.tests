@@ -374,3 +374,36 @@ test "the picture shows the figure and what was drawn, after a reload" {
   expect brightest(tab, (1400, 96), (1400, 104)).r > 110 and color_at(tab, 1400, 140).r < 50
   expect brightest(tab, (760, 376), (760, 392)).b > color_at(tab, 760, 320).b + 40
 }
+
+test "an edit is kept while it's paused, but a watch and a pause are neither kept nor edits" {
+  set_time_limit(5m)
+  first = open_undrawn()
+  first.set_frame_rate(4)
+  first.click("Pause")
+  first.click("Watch")
+  tap(first, 1076, 622)
+  expect first.is_visible("Nothing yet.")
+  draw_in_sky(first, 100)
+  reload(first)
+  expect has_fiber_at(first, 100) and first.count(css(".watch")) == 0
+  expect first.attribute("Pause", "aria-pressed") == "false"
+
+  second = open_undrawn()
+  draw_in_sky(second, 200)
+  text = kept_text(second)
+  for button in ["Rain", "Watch"] { first.click(button) }
+  tap(first, 1076, 622)
+  for button in ["Pause", "Step", "Close the panel"] { first.click(button) }
+  wait(1s)
+  expect kept_text(first) == text
+}
+
+test "a lesson that's met by stepping is kept" {
+  set_time_limit(5m)
+  tab = open_undrawn()
+  tab.click("Pause")
+  tap(tab, 146, 803)
+  for _ in 0..99 { tab.press(".") }
+  reload(tab)
+  expect met(tab) == ["1"]
+}

@@ -12,6 +12,14 @@ pub view WatchPanel() {
     <p class="verdict" role="status">
       if latest is some(round) { {verdict_text(round)} } else { "Nothing yet." }
     </p>
+    <button
+      class="next-pulse"
+      class.waiting={session.world.pace == :until_pulse}
+      on.click={session.run_until_pulse()}
+    >
+      <Icon name={icons.skip_forward}/>
+      "Next pulse"
+    </button>
     <button class="close" aria-label="Close the panel" on.click={session.end_watch()}>
       <Icon name={icons.x}/>
     </button>

@@ -1,4 +1,5 @@
-// What the panel has to show, played on a world. Times are in ticks from the one in which a touch is felt.
+// What the panel has to show, played on a world. Times are in ticks from the one in which a touch
+// is felt.
 import shading { Vec2, vec2 }
 import ./anatomy { knee, shin, toe }
 import ./course
@@ -6,7 +7,7 @@ import ./playing { drag, rub, run, tap }
 import ./round { Sample }
 import ./tools
 import ./work
-import ./world { World }
+import ./world { World, pass_ticks, take_step }
 
 const gold = vec2(1076, 622)
 const red = vec2(914, 586)
@@ -59,7 +60,8 @@ fn highlighted(world: World) -> List<Int> {
     .map(link => link.fiber.insulation.size)
 }
 
-// These fibers lie too close for the brush, so it paints the plan. The world that's resumed is at rest.
+// These fibers lie too close for the brush, so it paints the plan. The world that's resumed is at
+// rest.
 fn with_bare_ends(world: World, at: Vec2, bare: Int) -> World {
   var painted = work.Work.of(world)
   j = tools.junction_at(world.nerves, at) else panic("there's a junction there")
@@ -206,4 +208,89 @@ test "a press on a junction only watches it, however long it lasts, and a drag f
   dragged.choose(:watch)
   rub(edit dragged, belly, belly + vec2(20, 10), 20)
   expect dragged.watched is none and dragged.nerves.network.launched > 0
+}
+
+// Presses "Next pulse", and leaves the world for ten seconds.
+fn next_pulse(edit world: World) {
+  world.run_until_pulse()
+  pass_ticks(edit world, 1200)
+}
+
+test "Next pulse stops just after each one, and a tuning between two begins a round" {
+  var world = World()
+  draw_sky_fiber(edit world)
+  watch(edit world, sky_junction)
+  world.toggle_pause()
+  felt = bump(edit world, sky_ending)
+  take_step(edit world)
+  bump(edit world, sky_ending)
+  next_pulse(edit world)
+  expect (world.pace, world.now() - felt, verdict(world)) == (:paused, 100, "Fired 1 time.")
+
+  before = shown(world)
+  tune(edit world, sky_junction, 1)
+  expect shown(world)?.samples == before?.samples and shown(world)?.threshold == 1
+  expect verdict(world) == "Fired 1 time."
+  next_pulse(edit world)
+  expect (world.pace, world.now() - felt, verdict(world)) == (:paused, 106, "Resting.")
+  world.toggle_pause()
+  pass_ticks(edit world, 1200)
+  expect world.now() - felt == 1306 and verdict(world) == "Resting."
+
+  // The new junction takes the old one's place, before any tick has passed.
+  drag(edit world, :cut, [(1400, 100)])
+  draw_sky_fiber(edit world)
+  expect verdict(world) == "closed"
+  watch(edit world, sky_junction)
+  expect verdict(world) == "Nothing yet."
+}
+
+test "taps that wait out a pause are felt together" {
+  var world = World()
+  draw_sky_fiber(edit world)
+  drag(edit world, :fiber, [(1700, 100), (1500, 100)])
+  tune(edit world, sky_junction, 1)
+  watch(edit world, sky_junction)
+  world.toggle_pause()
+  felt = bump(edit world, sky_ending)
+  pass_ticks(edit world, 600)
+  bump(edit world, vec2(1700, 100))
+  expect world.ripples.size == 2 and world.nerves.network.launched == 0
+  next_pulse(edit world)
+  expect exciting(world, felt) == [100, 100] and verdict(world) == "Fired 1 time."
+}
+
+test "Next pulse stops for a blocking pulse, but not for a firing" {
+  var world = with_bare_ends(World(), red, 18)
+  watch(edit world, red)
+  felt = bump(edit world, toe)
+  var stops = List<Int>()
+  for _ in 0..9 {
+    next_pulse(edit world)
+    if world.pace == :paused { stops.push(world.now() - felt) }
+  }
+
+  expect stops == [129, 139, 146, 149, 150, 152, 154, 159] and firings(world, felt) == [179]
+}
+
+type Interruption = pause | step | close | move | same_junction
+
+test "Pause, Step, and ending or moving the watch cancel Next pulse" (interruption: Interruption) {
+  var world = World()
+  watch(edit world, gold)
+  bump(edit world, knee)
+  bump(edit world, toe)
+  world.run_until_pulse()
+  match interruption {
+    :pause => world.toggle_pause()
+    :step => take_step(edit world)
+    :close => world.end_watch()
+    :move => watch(edit world, red)
+    :same_junction => watch(edit world, gold)
+  }
+
+  expect (world.pace == :paused) == (interruption is :pause | :step)
+  if world.pace == :paused { world.toggle_pause() }
+  pass_ticks(edit world, 600)
+  expect (world.pace == :paused) == (interruption == :same_junction)
 }

@@ -13,7 +13,7 @@ import ./keeping { Keeper }
 import ./lessons
 import ./nerves { ticks_per_second }
 import ./tools { Tool }
-import ./world { World }
+import ./world { World, pass_ticks, take_step }
 
 // A finger slips by a few pixels even in a tap.
 const slop_pixels = 7
@@ -62,11 +62,20 @@ pub fn resize(width: Int, height: Int) {
 pub fn advance(seconds: F64) {
   @unspent_ticks += min(seconds, 0.25) * F64(ticks_per_second) * (if @is_slow { 0.25 } else { 1.0 })
   since = @world.now()
-  while @unspent_ticks >= 1.0 {
-    @world.tick()
-    @unspent_ticks -= 1.0
-  }
+  ticks = @unspent_ticks.floor()
+  @unspent_ticks -= ticks
+  pass_ticks(edit @world, ticks.to_int() else panic("a frame's time is a number"))
+  follow_ticks(since)
+}
 
+pub fn step() {
+  since = @world.now()
+  take_step(edit @world)
+  follow_ticks(since)
+}
+
+// Keeps the lessons that were met after the tick `since`, and sounds what reached the brain.
+fn follow_ticks(since: Int) {
   @keeper.keep_lessons(@world)
   if @has_sound and @audio is some(context) {
     for note in chimes.notes(@world.record, since) { chimes.play(context, note) }
@@ -101,6 +110,10 @@ pub fn toggle_sound() {
 }
 
 pub fn toggle_slow() { @is_slow = not @is_slow }
+
+pub fn toggle_pause() { @world.toggle_pause() }
+
+pub fn run_until_pulse() { @world.run_until_pulse() }
 
 pub fn end_watch() { @world.end_watch() }
 

@@ -1,6 +1,6 @@
 // Watching and pausing, on the page.
 import test_tabs { BrowserTab, css, wait }
-import ./looking { brightest, brightness, drag, look, open_undrawn, open_world, pass_time, tap }
+import ./looking { brightest, brightness, color_at, look, open_undrawn, open_world, pass_time, tap }
 
 with test_tabs
 
@@ -47,7 +47,7 @@ test "the picture marks the watched junction and the fiber to paint, until the p
   expect lines.all(((from, to)) => brightest(tab, from, to).b < 170)
 }
 
-test "a finger watches a junction, and the keys watch another and close the panel" {
+test "a finger watches a junction, and the keys watch another and work the panel" {
   set_time_limit(5m)
   tab = open_dry()
   tab.click("Watch")
@@ -65,8 +65,9 @@ test "a finger watches a junction, and the keys watch another and close the pane
   tab.press("space")
   expect verdict(tab) == "Fired 4 times."
 
-  tab.press("tab")
-  tab.press("enter")
+  for key in ["tab", "enter"] { tab.press(key) }
+  expect tab.is_focused("Next pulse") and tab.count(css(".waiting")) == 1
+  for key in ["tab", "enter"] { tab.press(key) }
   expect verdict(tab) == "closed"
 }
 
@@ -112,4 +113,65 @@ test "the chart shows each pulse and firing, and the recent pulses against the t
   wait(1s)
   expect tab.texts(css(".watch")) == before and tab.is_visible("Threshold 1")
   expect drawn(tab, "threshold") == "M0 -1H661"
+}
+
+fn is_paused(tab: BrowserTab) -> Bool { tab.attribute("Pause", "aria-pressed") == "true" }
+
+fn lanes(tab: BrowserTab) -> List<Text> { tab.texts(css(".lanes li"))[..2].list() }
+
+test "a tap waits out a pause, and takes 22 Steps to reach the brain, in Slow too" {
+  set_time_limit(5m)
+  tab = open_dry()
+  tab.set_frame_rate(4)
+  for is_slow in [false, true] {
+    if is_slow { tab.click("Slow") }
+    tab.click("Pause")
+    tap(tab, 146, 803)
+    wait(1m)
+    for _ in 0..20 { tab.press(".") }
+    tab.click("Step")
+    wait(1s)
+    expect is_paused(tab) and lanes(tab) == ["Touch", "Ache"]
+    tab.press(".")
+    expect lanes(tab) == ["Touch 1.1 s", "Ache"]
+
+    tab.press("p")
+    wait(if is_slow { 20s } else { 5s })
+    expect lanes(tab) == ["Touch 1.1 s", "Ache 4.9 s"] and tab.texts(css(".met")) == ["1"]
+    reset(tab)
+  }
+}
+
+test "a tap is marked in the picture for as long as it waits" {
+  set_time_limit(5m)
+  tab = open_world()
+  tab.press("p")
+  tap(tab, 700, 900)
+  pass_time(tab, 3s)
+  look(tab)
+  expect brightness(color_at(tab, 700, 900)) > 650
+}
+
+test "a held P pauses once, a held full stop steps on, and Reset ends the pause and the watch" {
+  set_time_limit(5m)
+  tab = open_dry()
+  watch(tab, 1076, 622)
+  tab.key_down("p")
+  tab.key_repeat("p")
+  tab.key_up("p")
+  expect is_paused(tab)
+
+  tap(tab, 1376, 624)
+  tab.key_down(".")
+  for _ in 0..25 { tab.key_repeat(".") }
+  tab.key_up(".")
+  expect verdict(tab) == "Too few: 1 of 3."
+  tab.click("Next pulse")
+  expect not is_paused(tab)
+  wait(5s)
+  expect is_paused(tab) and marks(tab, "exciting", 155) == [155, 195]
+  expect drawn(tab, "charge") == "M0 -1H30V0H40V-1H41"
+
+  reset(tab)
+  expect not is_paused(tab) and verdict(tab) == "closed"
 }

@@ -7,6 +7,7 @@ import ./nerves { Nerves, ticks_per_second }
 import ./plan { is_plan_of }
 import ./rain { Rain }
 import ./record { Record, are_arrivals, is_kept }
+import ./round { Sample }
 import ./sketch
 import ./skin { Contact }
 import ./tools { Tool }
@@ -16,6 +17,11 @@ const ripple_ticks = 120
 
 // The rain holds off for this long after each press, so that it doesn't muddle an experiment.
 const dry_ticks = 25 * ticks_per_second
+
+const step_ticks = 6
+
+// `until_pulse` runs until one reaches the watched junction, and then pauses.
+pub type Pace = running | until_pulse | paused
 
 // The mark that a bump or a raindrop leaves for a moment.
 pub data Ripple { contact: Contact, tick: Int }
@@ -31,6 +37,7 @@ pub type World {
   pub readonly rain: Rain = Rain(),
   pub readonly is_raining: Bool,
   pub readonly watched: Size? = none,
+  pub readonly pace: Pace = :running,
   dry_until: Int = 0,
   contacts: List<Contact> = [],
 }
@@ -103,6 +110,7 @@ pub fn World.tick(edit self) {
   @nerves.tick(skin.stirred(@nerves, @contacts))
   @contacts.clear()
   @end_lost_watch()
+  if @pace == :until_pulse and @has_watched_heard() { @pace = :paused }
 
   (now, arrived) = (@now(), record.arrivals(@nerves.network))
   @record.add(arrived, now)
@@ -211,7 +219,10 @@ fn World.junction_to_watch(self) -> Size? {
   tools.junction_at(@nerves, press.trail[0])
 }
 
-fn World.watch(edit self, junction: Size?) { @watched = junction }
+fn World.watch(edit self, junction: Size?) {
+  if junction != @watched and @pace == :until_pulse { @pace = :running }
+  @watched = junction
+}
 
 pub fn World.end_watch(edit self) { @watch(none) }
 
@@ -220,8 +231,33 @@ fn World.end_lost_watch(edit self) {
   if @watched is some(j) and not @nerves.is_wired(j) { @end_watch() }
 }
 
+// Whether a pulse reached the watched junction in the latest tick.
+fn World.has_watched_heard(self) -> Bool {
+  @watched is some(j) and Sample.of(@nerves.network, j).has_pulse()
+}
+
 // The ids of the fibers to highlight, which came last when the pulses were too far apart.
 pub fn World.stragglers(self) -> List<Int> {
   latest = @nerves.rounds[@watched else return []] else return []
   if latest.verdict() is :too_far_apart(closest) { closest.stragglers } else { [] }
+}
+
+// ## Pausing
+
+pub fn World.toggle_pause(edit self) { @pace = if @pace == :paused { :running } else { :paused } }
+
+pub fn World.run_until_pulse(edit self) {
+  if @watched is not none { @pace = :until_pulse }
+}
+
+// Lets some ticks pass, but none once it's paused.
+pub fn pass_ticks(edit world: World, ticks: Int) {
+  for _ in 0..ticks {
+    if world.pace != :paused { world.tick() }
+  }
+}
+
+pub fn take_step(edit world: World) {
+  if world.pace != :paused { world.toggle_pause() }
+  for _ in 0..step_ticks { world.tick() }
 }
