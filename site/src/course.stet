@@ -3,15 +3,19 @@ import shading { Vec2 }
 import ./anatomy { knee, numb_hand, toe }
 import ./nerves { Nerves, ticks_per_second }
 import ./record { Mark }
+import ./rules/fiber { Pulse }
 import ./rules/junction { window }
-import ./rules/network { Network, Sense }
-import ./skin
+import ./rules/network { Link, Network, Sense }
+import ./skin { Contact }
 
 pub type Lesson = stub | rub | hurry | chord | stroke | wake | echo
 
 // One of the learner's bumps, and what has come of it. `delays` has how long each sense took to
 // begin, and `last_seen` is the latest tick at which any of its pulses was traveling. A gate mixes
 // the aches of several bumps, so once this one has met a shut gate, every ache counts as its own.
+//
+// Taps that wait out a pause share their origin. So `reached` has the junctions that this one has
+// excited, and `strays` has, by a link's id, the number of its latest pulse that's from another.
 type Trial {
   at: Vec2,
   origin: Int,
@@ -20,6 +24,23 @@ type Trial {
   has_bump_won: Bool = false,
   met_shut_gate: Bool = false,
   has_gate_leaked: Bool = false,
+  reached: Set<Int> = Set(),
+  strays: Map<Int, Int> = Map(),
+}
+
+fn Trial.owns(self, link: Link, pulse: Pulse) -> Bool {
+  pulse.origin == @origin and (@strays.get(link.id) is not some(stray) or pulse.number > stray)
+}
+
+fn Trial.was_delivered(self, link: Link) -> Bool {
+  link.fiber.delivered is some(pulse) and @owns(link, pulse)
+}
+
+fn Trial.could_launch(self, link: Link, nerves: Nerves) -> Bool {
+  match link.source {
+    :skin => Contact { at: @at, is_bump: true }.reaches(nerves.route(link))
+    :junction(j) => @reached.has(j)
+  }
 }
 
 fn Trial.is_near(self, place: Vec2) -> Bool { (@at - place).length() < 100 }
@@ -27,8 +48,9 @@ fn Trial.is_near(self, place: Vec2) -> Bool { (@at - place).length() < 100 }
 // A pulse can still fire a junction for a window after it arrives, so this waits for that to pass.
 fn Trial.is_over(self, now: Int) -> Bool { now - @last_seen > window + 2 }
 
-// A learner may go on tapping while an earlier bump is on its way, so a few are followed at once.
-const max_trials = 8
+// A learner may go on tapping while an earlier bump is on its way, so a few touches are followed at
+// once. Taps that are felt together count as one.
+const max_touches = 8
 
 // This is far longer than a stroke takes to reach the brain, even on bare fibers.
 const stroke_memory = 5 * ticks_per_second
@@ -49,8 +71,11 @@ pub type Course {
 pub fn Course.new(take met: Set<Lesson> = Set()) -> Course { Course { met } }
 
 pub fn Course.note_bump(edit self, at: Vec2, origin: Int) {
-  if @trials.size == max_trials { _ = @trials.remove(0) }
   @trials.push(Trial { at, origin, last_seen: origin })
+  if Set.of(@trials.map(trial => trial.origin)).size > max_touches {
+    oldest = @trials[0].origin
+    @trials.retain(trial => trial.origin != oldest)
+  }
 }
 
 pub fn Course.note_rub(edit self, at: Vec2, tick: Int) { @last_rub = (at, tick) }
@@ -74,24 +99,30 @@ pub fn Course.watch(edit self, nerves: Nerves, arrived: [Mark]) {
 }
 
 fn Trial.follow(edit self, nerves: Nerves, arrived: [Mark]) {
-  for mark in arrived {
-    if mark.origin == @origin and not @delays.has(mark.sense) { @delays[mark.sense] = mark.delay() }
+  network = nerves.network
+  for link in network.links {
+    if link.fiber.pulses.last() is some(pulse) and pulse.position == 0 and pulse.origin == @origin {
+      if not @could_launch(link, nerves) { @strays[link.id] = pulse.number }
+    }
+
+    if link.target is :brain(sense) and @was_delivered(link) and not @delays.has(sense) {
+      @delays[sense] = network.now - @origin
+    }
   }
 
   // A junction may pass the bump on under a later touch's origin.
-  is_felt = arrived.any(mark => mark.sense == :touch and mark.origin >= @origin)
+  is_felt =
+    @delays.has(:touch) or arrived.any(mark => mark.sense == :touch and mark.origin > @origin)
   if is_felt and not @delays.has(:ache) { @has_bump_won = true }
 
   if @met_shut_gate and arrived.any(mark => mark.sense == :ache) { @has_gate_leaked = true }
 
-  network = nerves.network
   for link in network.links {
     is_shared = @met_shut_gate and nerves.route(link).kind == :ache
-    if link.fiber.pulses.any(pulse => is_shared or pulse.origin == @origin) {
-      @last_seen = network.now
-    }
+    if link.fiber.pulses.any(pulse => is_shared or @owns(link, pulse)) { @last_seen = network.now }
 
-    if link.fiber.delivered?.origin == @origin and link.target is :excite(j) {
+    if @was_delivered(link) and link.target is :excite(j) {
+      @reached.add(j)
       if nerves.sites[j].kind == :ache and network.junctions[j].blocking() > 0 {
         @met_shut_gate = true
       }

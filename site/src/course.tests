@@ -233,3 +233,40 @@ test "a rub on the arm counts as a stroke in the rain just when it would in the 
   run(edit dry, 400)
   expect met(after_rub_in_trickle(each(60, 130, 200), from, to)) == met(dry)
 }
+
+// Taps are felt in one tick when they've waited out a pause.
+test "taps that are felt together meet just the lessons that each would alone" {
+  (nose, hand) = (vec2(1186, 196), vec2(1545, 247))
+  for (places, lessons) in [
+    ([toe, nose].list(), [Lesson.stub].list()),
+    ([hand, toe].list(), [Lesson.stub].list()),
+    ([numb_hand, nose, knee].list(), List<Lesson>()),
+    ([toe].list() + List.filled(12, knee), [Lesson.stub].list()),
+  ] {
+    var world = World()
+    for at in places { tap(edit world, at) }
+    run(edit world, 900)
+    expect (places, met(world)) == (places, lessons)
+  }
+}
+
+test "the calf's ache doesn't pass for the toe's, though they're felt together and share a gate" {
+  var world = World()
+  drag(edit world, :insulate, [(950, 530), (982, 440), (1016, 330), (1020, 240)])
+  tap(edit world, toe)
+  tap(edit world, anatomy.calf)
+  run(edit world, 900)
+  expect world.record.latest_delay(:ache) is some(ticks) and ticks < 360
+  expect met(world) == [:stub]
+}
+
+test "the face's bump doesn't win the race for a toe that has only its ache" {
+  var world = World()
+  drag(edit world, :cut, [(984, 570)])
+  drag(edit world, :cut, [(984, 570)])
+  world.choose(:touch)
+  tap(edit world, toe)
+  tap(edit world, vec2(1160, 290))
+  run(edit world, 900)
+  expect world.record.marks.map(mark => mark.sense).has(:ache) and met(world) == []
+}

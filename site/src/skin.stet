@@ -51,7 +51,7 @@ fn Contact.stirs(self, route: Route, tick: Int) -> Bool {
 }
 
 // Wherever a bump would hurt, even a light touch reaches the ending that's paired with that ache.
-fn Contact.reaches(self, route: Route) -> Bool {
+pub fn Contact.reaches(self, route: Route) -> Bool {
   (@at - route.path[0]).length() < (if @is_bump { bump_reach } else { reach })
     or route.tender_spots.any(spot => (@at - spot).length() < bump_reach)
 }
