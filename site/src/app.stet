@@ -40,7 +40,7 @@ task play {
     session.resize(canvas.client_width, canvas.client_height)
     session.advance((now - last_frame) / 1000.0)
     last_frame = now
-    painter.draw(canvas, session.world, session.camera.view(), session.beacon)
+    painter.draw(canvas, session.world, session.camera.view(), session.beacon, guide.clearing())
   }
 }
 

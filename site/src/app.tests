@@ -445,7 +445,7 @@ test "the picture's edge shows while Fiber or Blocker is in hand, where there's 
   // Each window has places on the two edges that have sky beyond them, and on one that hasn't.
   for (width, height, tool, edges, rim) in [
     (390, 800, "Fiber", [(60.0, 284.5), (60.0, 515.5)], (1.5, 340.5)),
-    (800, 340, "Blocker", [(113.5, 200.0), (686.5, 100.0)], (600.5, 1.5)),
+    (800, 340, "Blocker", [(113.5, 260.0), (686.5, 100.0)], (600.5, 1.5)),
   ] {
     pass_time(tab, 20ms)
     tab.resize(width, height)
@@ -459,6 +459,25 @@ test "the picture's edge shows while Fiber or Blocker is in hand, where there's 
     expect edges.all(((x, y)) => 150 < light_near(tab, x, y) < 300)
     expect light_near(tab, rim.0, rim.1) < 100
   }
+}
+
+test "in a wide window, the picture's edge breaks off at the guide, for as far as that goes" {
+  set_time_limit(5m)
+  tab = open_in_rain()
+  tab.resize(1500, 700)
+  tab.click("6")
+  look(tab)
+
+  // The edge is at x = 159.8. These are the canvas's own pixels, without the words over them.
+  box = tab.bounding_box(css(".guide"))
+  expect box.x < 159 and 161 < box.x + box.width
+  expect [0.0, 0.3, 0.6, 1.0].all(part => light_near(tab, 159.5, box.y + box.height * part) < 100)
+  expect [box.y - 16, box.y + box.height + 16].all(y => light_near(tab, 159.5, y) > 150)
+
+  pass_time(tab, 20ms)
+  tab.click(css("summary"))
+  look(tab)
+  expect light_near(tab, 159.5, box.y + box.height) > 150
 }
 
 test "a right click cuts nothing" {

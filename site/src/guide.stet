@@ -1,7 +1,10 @@
 // The card that leads a learner through the lessons.
 import icons { Icon }
+import page
+import shading { vec2 }
 import widgets/tabs
 import ./course { Lesson }
+import ./draw/touches { Clearing }
 import ./labels { in_seconds }
 import ./lessons
 import ./rules/junction { window }
@@ -28,6 +31,22 @@ pub view Guide() {
       </small>
     }
   </details>
+}
+
+// The picture's edge stops this many pixels short of the guide.
+const margin = 8.0
+
+// Where the guide lies over the world. Measuring lays the page out, so it's done only while the
+// picture's edge shows.
+pub fn clearing() -> Clearing? {
+  if session.world.tool is not :fiber | :blocker { return none }
+  box = try page.rect(".guide")
+  top_left = vec2(F32(box.x - margin), F32(box.y - margin))
+  size = vec2(F32(box.width + 2 * margin), F32(box.height + 2 * margin))
+  Clearing {
+    top_left: session.camera.to_world(top_left),
+    bottom_right: session.camera.to_world(top_left + size),
+  }
 }
 
 view LessonCard(lesson: Lesson) {

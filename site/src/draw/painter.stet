@@ -16,7 +16,7 @@ import ./lights { Glow, Ring }
 import ./pulses
 import ./scarf { Scarf }
 import ./sparks
-import ./touches
+import ./touches { Clearing }
 import ./twigs { Twig }
 import ./watching
 import ./weather
@@ -33,6 +33,7 @@ pub fn Painter.draw(
   world: World,
   view: Camera2d,
   lesson: Lesson?,
+  clearing: Clearing?,
 ) {
   var frame = g.Frame.new(canvas)
   pixel = view.size.y / F32(frame.height)
@@ -41,7 +42,7 @@ pub fn Painter.draw(
     @draw_figure(edit pass, world, pixel)
     @draw_brain(edit pass, world, pixel)
     draw_nerves(edit pass, world, pixel)
-    draw_lights(edit pass, world, lesson, pixel)
+    draw_lights(edit pass, world, lesson, clearing, pixel)
   })
 
   halo = bloom.spread(edit frame, scene)
@@ -95,14 +96,14 @@ fn draw_nerves(edit pass: g.RenderPass, world: World, pixel: F32) {
   )
 }
 
-fn draw_lights(edit pass: g.RenderPass, world: World, lesson: Lesson?, pixel: F32) {
+fn draw_lights(edit pass: g.RenderPass, world: World, lesson: Lesson?, clearing: Clearing?, pixel: F32) {
   var glows = List<Glow>(), rings = List<Ring>()
   pulses.add_glows(edit glows, world.nerves)
   for dial in junctions.dials(world.nerves) { dial.add_lights(edit glows, edit rings) }
   touches.add_ripples(edit glows, edit rings, world)
   touches.add_tool(edit glows, edit rings, world)
   watching.add_lights(edit glows, edit rings, world)
-  if world.tool is :fiber | :blocker { touches.add_edges(edit glows, pass.camera, pixel) }
+  if world.tool is :fiber | :blocker { touches.add_edges(edit glows, pass.camera, clearing, pixel) }
   if lesson is some(marked) { beacon.add_rings(edit rings, marked, world.now()) }
   weather.add_glows(edit glows, world.rain, world.now())
   sparks.add_from_fibers(edit glows, world.nerves)

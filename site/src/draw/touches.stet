@@ -56,8 +56,11 @@ pub fn add_tool(edit glows: List<Glow>, edit rings: List<Ring>, world: World) {
   }
 }
 
+// A part of the world that has words over it.
+pub data Clearing { top_left: Vec2, bottom_right: Vec2 }
+
 // Where drawing has to stop, on each side that has sky beyond it.
-pub fn add_edges(edit glows: List<Glow>, view: Camera2d, pixel: F32) {
+pub fn add_edges(edit glows: List<Glow>, view: Camera2d, clearing: Clearing?, pixel: F32) {
   (before, after) = (-view.top_left, view.top_left + view.size - world_size)
   (top_right, bottom_left) = (vec2(world_size.x, 0), vec2(0, world_size.y))
   for (sky, from, to) in [
@@ -66,10 +69,19 @@ pub fn add_edges(edit glows: List<Glow>, view: Camera2d, pixel: F32) {
     (after.y, bottom_left, world_size),
     (after.x, top_right, world_size),
   ] {
-    if sky > pixel {
-      glows.push(Glow { from, to, radius: pixel, color: edge_color })
+    if sky <= pixel { continue }
+    for (start, end) in pieces_outside(clearing, from, to) {
+      glows.push(Glow { from: start, to: end, radius: pixel, color: edge_color })
     }
   }
+}
+
+// What's left of a line that runs straight down or straight to the right.
+fn pieces_outside(clearing: Clearing?, from: Vec2, to: Vec2) -> List<(Vec2, Vec2)> {
+  Clearing { top_left, bottom_right } = clearing else return [(from, to)]
+  (enters, leaves) = (top_left.max(from).min(to), bottom_right.max(from).min(to))
+  if enters != enters.max(top_left).min(bottom_right) { return [(from, to)] }
+  [(from, enters), (leaves, to)].filter(((start, end)) => start != end)
 }
 
 fn add_line(edit glows: List<Glow>, line: [Vec2], color: Rgb) {
