@@ -180,10 +180,10 @@ dialog button { margin-right: 0.5em; padding: 0.3em 0.9em; border-radius: 1em; b
 .watch {
   --unit: min(100vw / 1720, 100vh / 1020);
   position: fixed;
-  top: calc(50% - 140 * var(--unit));
+  top: min(50% - 148 * var(--unit), 100% - 20em - 64px);
   right: 8px;
   box-sizing: border-box;
-  width: clamp(16em, 50vw - 558 * var(--unit) - 8px, 32em);
+  width: clamp(16em, 50vw - 568 * var(--unit) - 8px, 32em);
   display: grid;
   grid-template: "next close" "verdict verdict" "chart chart" / 1fr auto;
   gap: 0.3em 0.5em;

@@ -1,5 +1,5 @@
 // Watching and pausing, on the page.
-import test_tabs { BrowserTab, css, wait }
+import test_tabs { BoundingBox, BrowserTab, css, wait }
 import ./looking { brightest, brightness, color_at, look, open_undrawn, open_world, pass_time, tap }
 
 with test_tabs
@@ -174,4 +174,34 @@ test "a held P pauses once, a held full stop steps on, and Reset ends the pause 
 
   reset(tab)
   expect not is_paused(tab) and verdict(tab) == "closed"
+}
+
+test "the panel covers no junction, and neither the guide nor the toolbar" {
+  set_time_limit(5m)
+  tab = open_dry()
+  tap(tab, 1376, 624)
+  wait(7s)
+  watch(tab, 1076, 622)
+  expect verdict(tab) == "Too far apart: the closest 3 took 1.63 s."
+  for (width, height) in [(1376, 816), (390, 800)] {
+    tab.resize(width, height)
+    wait(200ms)
+    panel = tab.bounding_box(css(".watch"))
+    parts = [panel].list() + tab.bounding_boxes(css(".toolbar > div"))
+    expect parts.all(box => box.x >= 0 and box.x + box.width <= F64(width))
+    expect parts.all(box => box.y >= 0 and box.y + box.height <= F64(height))
+    expect not parts[1..].any(box => box.overlaps(panel))
+
+    unzoomed = Camera { window: vec2(F32(width), F32(height)) }
+    for site in World().nerves.sites {
+      (corner, size) = (unzoomed.to_window(site.at - vec2(24, 24)), F64(48 / unzoomed.pixel()))
+      reach = BoundingBox { x: F64(corner.x), y: F64(corner.y), width: size, height: size }
+      expect not panel.overlaps(reach)
+    }
+
+    for each_lesson in 1..=7 {
+      tab.click("{each_lesson}")
+      expect not panel.overlaps(tab.bounding_box(css(".guide")))
+    }
+  }
 }
