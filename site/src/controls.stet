@@ -12,12 +12,15 @@ var is_asking_to_reset = false
 
 type Order = choose(Tool) | pause | step
 
-live commands = Tool.all.map(
-  tool => shortcuts.Command { id: Order.choose(tool), label: tool.label, keys: tool.key }
-) + [
-  shortcuts.Command { id: Order.pause, label: "Pause", keys: "p" },
-  shortcuts.Command { id: Order.step, label: "Step", keys: "." },
-]
+live commands = Tool.all.map(tool => shortcuts.Command {
+  id: Order.choose(tool),
+  label: tool.label,
+  keys: tool.key,
+})
+  + [
+    shortcuts.Command { id: Order.pause, label: "Pause", keys: "p" },
+    shortcuts.Command { id: Order.step, label: "Step", keys: "." },
+  ]
 
 pub fn press_key(event: KeyEvent) {
   order = @listener.press(event, @commands) else return
@@ -66,7 +69,7 @@ view ToolIcon(tool: Tool) {
 view Settings() {
   <div role="group" aria-label="Settings">
     <button
-      aria-pressed={session.world.pace == :paused}
+      aria-pressed={session.world.is_paused()}
       data-tip="Stop the world, or start it again"
       data-tip-keys="P"
       on.click={session.toggle_pause()}
@@ -74,7 +77,11 @@ view Settings() {
       <Icon name={icons.pause}/>
       <span>"Pause"</span>
     </button>
-    <button data-tip="Pause, and move on a twentieth of a second" data-tip-keys="." on.click={session.step()}>
+    <button
+      data-tip="Pause, and move on a twentieth of a second"
+      data-tip-keys="."
+      on.click={session.step()}
+    >
       <Icon name={icons.step_forward}/>
       <span>"Step"</span>
     </button>

@@ -1,11 +1,11 @@
 // Watches what the learner does, and says which lessons have been met.
 import shading { Vec2 }
 import ./anatomy { knee, numb_hand, toe }
-import ./nerves { Nerves, ticks_per_second }
+import ./nerves { Nerves, Route, ticks_per_second }
 import ./record { Mark }
 import ./rules/fiber { Pulse }
 import ./rules/junction { window }
-import ./rules/network { Link, Network, Sense }
+import ./rules/network { Link, Network, Sense, Source }
 import ./skin { Contact }
 
 pub type Lesson = stub | rub | hurry | chord | stroke | wake | echo
@@ -36,9 +36,9 @@ fn Trial.was_delivered(self, link: Link) -> Bool {
   link.fiber.delivered is some(pulse) and @owns(link, pulse)
 }
 
-fn Trial.could_launch(self, link: Link, nerves: Nerves) -> Bool {
-  match link.source {
-    :skin => Contact { at: @at, is_bump: true }.reaches(nerves.route(link))
+fn Trial.could_launch(self, source: Source, route: Route) -> Bool {
+  match source {
+    :skin => Contact { at: @at, is_bump: true }.reaches(route)
     :junction(j) => @reached.has(j)
   }
 }
@@ -102,7 +102,7 @@ fn Trial.follow(edit self, nerves: Nerves, arrived: [Mark]) {
   network = nerves.network
   for link in network.links {
     if link.fiber.pulses.last() is some(pulse) and pulse.position == 0 and pulse.origin == @origin {
-      if not @could_launch(link, nerves) { @strays[link.id] = pulse.number }
+      if not @could_launch(link.source, nerves.route(link)) { @strays[link.id] = pulse.number }
     }
 
     if link.target is :brain(sense) and @was_delivered(link) and not @delays.has(sense) {

@@ -2,7 +2,7 @@
 import shading { Vec2, vec2 }
 import ./curve
 import ./figure { is_in_picture }
-import ./round { Round, Sample }
+import ./round { Round, Sample, has_followed, is_ended, is_sample_of }
 import ./rules/fiber { Fiber, has_launched, has_moved_on, steps_per_segment }
 import ./rules/junction { Threshold, is_fresh, window }
 import ./rules/network { Link, Network, Sense, Source, Target, is_kept }
@@ -37,7 +37,10 @@ pub type Nerves {
 }
   // Each junction has its site.
   claim @sites.size == @network.junctions.size
-  claim @rounds.size == @sites.size
+  // A round that can still go on has the threshold that its junction has.
+  claim @rounds.size == @sites.size and every j, latest in @rounds {
+    latest is not some(each) or each.was_tuned or each.threshold == @network.junctions[j].threshold
+  }
   // Each fiber has its route, which has a point at each end of each of its segments.
   claim every link in @network.links {
     @routes.get(link.id) is some(route)
@@ -48,6 +51,10 @@ pub type Nerves {
   claim every link in @network.links {
     @routes.get(link.id) is some(route)
       and route.path.all(at => 0 <= at.x <= 1720 and 0 <= at.y <= 1020)
+  }
+  // Painting, cutting and laying fibers leave every round as it is.
+  claim every method except [tick, set_threshold, add_junction, grow_junction] {
+    identical(@rounds, old @rounds)
   }
   // Only a tick moves the clock, or launches or counts a pulse.
   claim every method except [tick] {
@@ -96,6 +103,7 @@ pub fn Nerves.is_wired(self, j: Size) -> Bool { @network.is_wired(j) }
 // A learner's junction rests for a whole window, so it passes on one pulse as one.
 pub fn Nerves.grow_junction(edit self, at: Vec2) -> Size {
   claim identical(@sites[result].at, at) and is_fresh(@network.junctions[result], 1, 30)
+  claim @rounds[result] is none
   claim @network.links == old @network.links
 
   // It never takes the place of a junction that's in use.
@@ -118,6 +126,9 @@ pub fn Nerves.grow_junction(edit self, at: Vec2) -> Size {
 }
 
 pub fn Nerves.set_threshold(edit self, j: Size, threshold: Threshold) {
+  claim is_ended((old @rounds)[j], @rounds[j])
+  claim identical(@rounds, (old @rounds).with_item_at(j, @rounds[j]))
+
   @network.set_threshold(j, threshold)
   if edit @rounds[j] is some(latest) { latest.end_by_tuning() }
 }
@@ -205,7 +216,7 @@ pub fn Nerves.cut(edit self, link: Size) { @network.cut(link) }
 // Drops the fibers that are cut and have emptied, which moves the others up the list.
 pub fn Nerves.sweep(edit self) {
   claim @network.links == (old @network.links).filter(is_kept)
-  claim @network.junctions == old @network.junctions and identical(@rounds, old @rounds)
+  claim @network.junctions == old @network.junctions
 
   @network.sweep()
   if @routes.size > @network.links.size {
@@ -226,6 +237,13 @@ pub fn Nerves.tick(edit self, touched: [Int]) {
     after.id == link.id
       and has_moved_on(link.fiber, after.fiber)
       and (link.source is not :skin or has_launched(link.fiber, origin, after.fiber))
+  }
+
+  // Each junction's round is given just what it heard and did.
+  claim every j, before in old @rounds {
+    sample = Sample.of(@network, j)
+    is_sample_of(sample, @network, j)
+      and has_followed(before, sample, @network.junctions[j].threshold, @rounds[j])
   }
 
   @sweep()

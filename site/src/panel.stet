@@ -6,7 +6,7 @@ import ./round { Round }
 import ./session
 
 pub view WatchPanel() {
-  latest = session.world.nerves.rounds[session.world.watched else return]
+  latest = session.world.nerves.rounds[session.world.watch.junction else return]
 
   <section class="watch" aria-label="The watched junction">
     <p class="verdict" role="status">
@@ -14,7 +14,7 @@ pub view WatchPanel() {
     </p>
     <button
       class="next-pulse"
-      class.waiting={session.world.pace == :until_pulse}
+      class.waiting={session.world.watch.pace == :until_pulse}
       on.click={session.run_until_pulse()}
     >
       <Icon name={icons.skip_forward}/>

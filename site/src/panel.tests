@@ -33,10 +33,10 @@ fn bump(edit world: World, at: Vec2) -> ignorable Int {
 
 fn draw_sky_fiber(edit world: World) { drag(edit world, :fiber, [(1300, 100), (1500, 100)]) }
 
-fn shown(world: World) -> Round? { world.nerves.rounds[try world.watched] }
+fn shown(world: World) -> Round? { world.nerves.rounds[try world.watch.junction] }
 
 fn verdict(world: World) -> Text {
-  if world.watched is none { return "closed" }
+  if world.watch.junction is none { return "closed" }
   verdict_text(shown(world) else return "Nothing yet.")
 }
 
@@ -56,7 +56,7 @@ fn firings(world: World, felt: Int) -> List<Int> {
 // How many segments each highlighted fiber has.
 fn highlighted(world: World) -> List<Int> {
   world.nerves.network.links
-    .filter(link => world.stragglers().has(link.id))
+    .filter(link => world.watch.stragglers(world.nerves).has(link.id))
     .map(link => link.fiber.insulation.size)
 }
 
@@ -202,12 +202,12 @@ test "a press on a junction only watches it, however long it lasts, and a drag f
   rub(edit watching, belly, belly, each(0, 200))
   run(edit watching, 900 - watching.now())
   run(edit alone, 900)
-  expect watching.watched is not none and watching.nerves == alone.nerves
+  expect watching.watch.junction is not none and watching.nerves == alone.nerves
 
   var dragged = World()
   dragged.choose(:watch)
   rub(edit dragged, belly, belly + vec2(20, 10), 20)
-  expect dragged.watched is none and dragged.nerves.network.launched > 0
+  expect dragged.watch.junction is none and dragged.nerves.network.launched > 0
 }
 
 // Presses "Next pulse", and leaves the world for ten seconds.
@@ -225,14 +225,14 @@ test "Next pulse stops just after each one, and a tuning between two begins a ro
   take_step(edit world)
   bump(edit world, sky_ending)
   next_pulse(edit world)
-  expect (world.pace, world.now() - felt, verdict(world)) == (:paused, 100, "Fired 1 time.")
+  expect (world.watch.pace, world.now() - felt, verdict(world)) == (:paused, 100, "Fired 1 time.")
 
   before = shown(world)
   tune(edit world, sky_junction, 1)
   expect shown(world)?.samples == before?.samples and shown(world)?.threshold == 1
   expect verdict(world) == "Fired 1 time."
   next_pulse(edit world)
-  expect (world.pace, world.now() - felt, verdict(world)) == (:paused, 106, "Resting.")
+  expect (world.watch.pace, world.now() - felt, verdict(world)) == (:paused, 106, "Resting.")
   world.toggle_pause()
   pass_ticks(edit world, 1200)
   expect world.now() - felt == 1306 and verdict(world) == "Resting."
@@ -267,7 +267,7 @@ test "Next pulse stops for a blocking pulse, but not for a firing" {
   var stops = List<Int>()
   for _ in 0..9 {
     next_pulse(edit world)
-    if world.pace == :paused { stops.push(world.now() - felt) }
+    if world.is_paused() { stops.push(world.now() - felt) }
   }
 
   expect stops == [129, 139, 146, 149, 150, 152, 154, 159] and firings(world, felt) == [179]
@@ -289,8 +289,8 @@ test "Pause, Step, and ending or moving the watch cancel Next pulse" (interrupti
     :same_junction => watch(edit world, gold)
   }
 
-  expect (world.pace == :paused) == (interruption is :pause | :step)
-  if world.pace == :paused { world.toggle_pause() }
+  expect world.is_paused() == (interruption is :pause | :step)
+  if world.is_paused() { world.toggle_pause() }
   pass_ticks(edit world, 600)
-  expect (world.pace == :paused) == (interruption == :same_junction)
+  expect world.is_paused() == (interruption == :same_junction)
 }

@@ -7,10 +7,10 @@ import ./nerves { Nerves, ticks_per_second }
 import ./plan { is_plan_of }
 import ./rain { Rain }
 import ./record { Record, are_arrivals, is_kept }
-import ./round { Sample }
 import ./sketch
 import ./skin { Contact }
 import ./tools { Tool }
+import ./watch { Watch, has_pulse_come, is_in_sight }
 import ./work { Work }
 
 const ripple_ticks = 120
@@ -20,13 +20,10 @@ const dry_ticks = 25 * ticks_per_second
 
 const step_ticks = 6
 
-// `until_pulse` runs until one reaches the watched junction, and then pauses.
-pub type Pace = running | until_pulse | paused
-
 // The mark that a bump or a raindrop leaves for a moment.
 pub data Ripple { contact: Contact, tick: Int }
 
-// `contacts` are waiting for the next tick, and `watched` is a junction.
+// `contacts` are waiting for the next tick.
 pub type World {
   pub readonly nerves: Nerves,
   pub readonly record: Record = Record(),
@@ -36,12 +33,12 @@ pub type World {
   pub readonly ripples: List<Ripple> = [],
   pub readonly rain: Rain = Rain(),
   pub readonly is_raining: Bool,
-  pub readonly watched: Size? = none,
-  pub readonly pace: Pace = :running,
+  pub readonly watch: Watch = Watch(),
   dry_until: Int = 0,
   contacts: List<Contact> = [],
 }
   claim every mark in @record.marks { mark.origin < mark.tick <= @nerves.network.now }
+  claim is_in_sight(@watch, @nerves)
   // Whatever the learner does between ticks, no pulse is launched or lost, and the record stays as
   // it is.
   claim every method except [tick, start_over] {
@@ -93,13 +90,17 @@ pub fn World.tick(edit self) {
   claim @record.marks.size >= kept.size and @record.marks[..kept.size] == kept
   claim are_arrivals(@record.marks[kept.size..], @nerves.network)
 
+  // It pauses just when "Next pulse" has been waiting, and a pulse has reached that junction.
+  claim @is_paused() == (old @is_paused() or has_pulse_come(old @watch, @nerves))
+
   @hold_off_rain()
   if @is_left_to_rain() { @rain.fall(@nerves) }
 
   // A touch is known by its tick, so a drop waits for the next one if the learner's bump has this
   // one.
   if @contacts.is_empty() {
-    for contact in @rain.land(@now()) { @touch(contact) }
+    @contacts = @rain.land(@now())
+    @ripples += @contacts.map(contact => Ripple { contact, tick: @now() })
   }
 
   if @rubbing() is some(at) {
@@ -109,8 +110,7 @@ pub fn World.tick(edit self) {
 
   @nerves.tick(skin.stirred(@nerves, @contacts))
   @contacts.clear()
-  @end_lost_watch()
-  if @pace == :until_pulse and @has_watched_heard() { @pace = :paused }
+  @watch.follow(@nerves)
 
   (now, arrived) = (@now(), record.arrivals(@nerves.network))
   @record.add(arrived, now)
@@ -140,7 +140,11 @@ pub fn World.choose(edit self, tool: Tool) {
 }
 
 pub fn World.rubbing(self) -> Vec2? {
-  if @tool is :touch | :watch and @junction_to_watch() is none { @hand.held_at(@now()) } else { none }
+  if @tool is :touch | :watch and @junction_to_watch() is none {
+    @hand.held_at(@now())
+  } else {
+    none
+  }
 }
 
 pub fn World.point(edit self, pointer: Pointer, at: Vec2) {
@@ -156,6 +160,8 @@ pub fn World.point(edit self, pointer: Pointer, at: Vec2) {
 }
 
 pub fn World.press(edit self, pointer: Pointer, at: Vec2, slop: F32) {
+  claim if @junction_to_watch() is not none { identical(self, World { ..old self, hand: @hand }) }
+
   @hand = Hand { at, press: Press { pointer, trail: [at], since: @now(), slop } }
   @hold_off_rain()
 }
@@ -164,10 +170,14 @@ pub fn World.press(edit self, pointer: Pointer, at: Vec2, slop: F32) {
 pub fn World.release(edit self, pointer: Pointer) {
   claim if is_held_by_another(old @hand, pointer) { identical(self, old self) }
 
+  claim if old @junction_to_watch() is some(j) and old @hand.follows(pointer) {
+    @watch.junction == j and differs_only_in_watch(World { ..old self, hand: @hand }, self)
+  }
+
   if not @hand.follows(pointer) { return }
   if @junction_to_watch() is some(j) {
     @hand.press = none
-    @watch(j)
+    @watch.move_to(j)
   }
 
   press = @hand.press.take() else return
@@ -197,7 +207,7 @@ pub fn World.release(edit self, pointer: Pointer) {
 // A fiber that's cut with no pulse on it doesn't wait for a tick, which may be long in coming.
 fn World.sweep(edit self) {
   @nerves.sweep()
-  @end_lost_watch()
+  @watch.end_if_lost(@nerves)
 }
 
 // The pointer has gone, and whatever it was doing is dropped.
@@ -212,6 +222,20 @@ pub fn World.let_go(edit self) { @hand = Hand {} }
 
 // ## Watching
 
+spec fn differs_only_in_watch(one: World, other: World) -> Bool {
+  identical(other, World { ..one, watch: other.watch })
+}
+
+// Only the prover calls this. What a tick does never depends on the watch or the pause.
+pub fn ticks_alike(take one: World, take other: World) -> ProofOnly<Bool> {
+  proved require differs_only_in_watch(one, other)
+  claim result
+
+  one.tick()
+  other.tick()
+  proof_only(differs_only_in_watch(one, other))
+}
+
 // The junction that Watch is pressed on, until the press becomes a drag.
 fn World.junction_to_watch(self) -> Size? {
   press = try @hand.press
@@ -219,45 +243,40 @@ fn World.junction_to_watch(self) -> Size? {
   tools.junction_at(@nerves, press.trail[0])
 }
 
-fn World.watch(edit self, junction: Size?) {
-  if junction != @watched and @pace == :until_pulse { @pace = :running }
-  @watched = junction
-}
+pub fn World.end_watch(edit self) {
+  claim @watch.junction is none and differs_only_in_watch(old self, self)
 
-pub fn World.end_watch(edit self) { @watch(none) }
-
-// This can't be put off, since the next junction to grow may take the lost one's place.
-fn World.end_lost_watch(edit self) {
-  if @watched is some(j) and not @nerves.is_wired(j) { @end_watch() }
-}
-
-// Whether a pulse reached the watched junction in the latest tick.
-fn World.has_watched_heard(self) -> Bool {
-  @watched is some(j) and Sample.of(@nerves.network, j).has_pulse()
-}
-
-// The ids of the fibers to highlight, which came last when the pulses were too far apart.
-pub fn World.stragglers(self) -> List<Int> {
-  latest = @nerves.rounds[@watched else return []] else return []
-  if latest.verdict() is :too_far_apart(closest) { closest.stragglers } else { [] }
+  @watch.move_to(none)
 }
 
 // ## Pausing
 
-pub fn World.toggle_pause(edit self) { @pace = if @pace == :paused { :running } else { :paused } }
+pub fn World.is_paused(self) -> Bool { @watch.pace == :paused }
+
+pub fn World.toggle_pause(edit self) {
+  claim @is_paused() != old @is_paused() and differs_only_in_watch(old self, self)
+
+  @watch.toggle_pause()
+}
 
 pub fn World.run_until_pulse(edit self) {
-  if @watched is not none { @pace = :until_pulse }
+  claim differs_only_in_watch(old self, self)
+
+  @watch.run_until_pulse()
 }
 
 // Lets some ticks pass, but none once it's paused.
 pub fn pass_ticks(edit world: World, ticks: Int) {
+  claim if old world.is_paused() { identical(world, old world) }
+
   for _ in 0..ticks {
-    if world.pace != :paused { world.tick() }
+    if not world.is_paused() { world.tick() }
   }
 }
 
 pub fn take_step(edit world: World) {
-  if world.pace != :paused { world.toggle_pause() }
+  claim world.is_paused() and world.now() == old world.now() + 6
+
+  if not world.is_paused() { world.toggle_pause() }
   for _ in 0..step_ticks { world.tick() }
 }

@@ -83,7 +83,7 @@ fn Painter.draw_brain(self, edit pass: g.RenderPass, world: World, pixel: F32) {
 
 fn draw_nerves(edit pass: g.RenderPass, world: World, pixel: F32) {
   pass.draw_quads(
-    gpu.Buffer.of(fibers.segments(world.nerves, world.stragglers())),
+    gpu.Buffer.of(fibers.segments(world.nerves, world.watch.stragglers(world.nerves))),
     :alpha,
     segment => segment.quad(pixel),
     (at, segment) => segment.color_at(at.position_2d(), pixel),
@@ -96,7 +96,13 @@ fn draw_nerves(edit pass: g.RenderPass, world: World, pixel: F32) {
   )
 }
 
-fn draw_lights(edit pass: g.RenderPass, world: World, lesson: Lesson?, clearing: Clearing?, pixel: F32) {
+fn draw_lights(
+  edit pass: g.RenderPass,
+  world: World,
+  lesson: Lesson?,
+  clearing: Clearing?,
+  pixel: F32,
+) {
   var glows = List<Glow>(), rings = List<Ring>()
   pulses.add_glows(edit glows, world.nerves)
   for dial in junctions.dials(world.nerves) { dial.add_lights(edit glows, edit rings) }

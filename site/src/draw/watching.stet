@@ -7,7 +7,7 @@ import ./lights { Glow, Ring }
 const mark_color = rgb(1, 1, 1)
 
 pub fn add_lights(edit glows: List<Glow>, edit rings: List<Ring>, world: World) {
-  at = world.nerves.sites[world.watched else return].at
+  at = world.nerves.sites[world.watch.junction else return].at
   rings.push(Ring { at, radius: 26, color: mark_color })
   for k in 0..4 {
     way = direction((F32(k) + 0.5) * tau / 4)
