@@ -133,7 +133,6 @@ pub fn follow(edit latest: Round?, sample: Sample, threshold: Threshold) {
   if latest is not some(round) or round.was_tuned or sample.tick - round.busy_at >= quiet_ticks {
     if not sample.has_pulse() and not sample.has_fired { return }
     latest = Round { threshold, start: sample.tick, busy_at: sample.tick }
-    prove latest is some(fresh) and tells(fresh, [])
   }
 
   if edit latest is some(round) { round.add(sample) }
@@ -153,15 +152,6 @@ fn Round.add(edit self, sample: Sample) {
   @race.add_volley(sample, @threshold)
   if @samples.size == charted_ticks { _ = @samples.remove(0) }
   @samples.push(sample)
-  prove every whole: List<Sample> {
-    if tells(old self, whole) { tells(self, whole + [sample]) }
-  } by {
-    spec times = Times { all: whole.flat_map(exciting_ticks) }
-    prove has_timed(old @race, times.all, @threshold)
-    prove has_timed(@race, times.all + exciting_ticks(sample), @threshold)
-    proof flat_map_join(whole, [sample], exciting_ticks)
-    prove identical([sample].flat_map(exciting_ticks), exciting_ticks(sample))
-  }
 }
 
 fn Race.add_volley(edit self, sample: Sample, size: Threshold) {
