@@ -30,10 +30,8 @@ pub fn Keeper.keep_changes(edit self, world: World) {
   if Work.of(world) != @work { @keep(world) }
 }
 
-// This is cheap enough for every frame.
+// Call this when a lesson has just been met.
 pub fn Keeper.keep_lessons(edit self, world: World) {
-  if world.course.met.size == @work.met.size { return }
-
   // The rain can start an echo, and so meet the last lesson in a tab that's been left alone.
   if world.is_left_to_rain() and Storage.get(:local, storage_key) != @text {
     @work = Work.of(world)

@@ -76,7 +76,8 @@ pub fn step() {
 
 // Keeps the lessons that were met after the tick `since`, and sounds what reached the brain.
 fn follow_ticks(since: Int) {
-  @keeper.keep_lessons(@world)
+  // Handing the world to the keeper copies it, rounds and all, which is too slow for every frame.
+  if @world.course.met.size != @keeper.work.met.size { @keeper.keep_lessons(@world) }
   if @has_sound and @audio is some(context) {
     for note in chimes.notes(@world.record, since) { chimes.play(context, note) }
   }
