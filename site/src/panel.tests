@@ -294,3 +294,31 @@ test "Pause, Step, and ending or moving the watch cancel Next pulse" (interrupti
   pass_ticks(edit world, 600)
   expect world.is_paused() == (interruption == :same_junction)
 }
+
+test "a tap that waits and is stepped brings the same pulses as one that isn't, rain or no rain" (
+  is_raining: Bool,
+) {
+  var plain = World(is_raining: is_raining)
+  run(edit plain, 50)
+  var stepped = copy plain
+  bump(edit plain, toe)
+  run(edit plain, 4000)
+
+  stepped.toggle_pause()
+  watch(edit stepped, red)
+  bump(edit stepped, toe)
+  pass_ticks(edit stepped, 7200)
+  expect stepped.now() == 50 and stepped.nerves.network.launched == 0
+  for _ in 0..22 { take_step(edit stepped) }
+  stepped.run_until_pulse()
+  pass_ticks(edit stepped, 100)
+  stepped.toggle_pause()
+  pass_ticks(edit stepped, 650 - stepped.now())
+  expect stepped.record.marks.first_where(mark => mark.sense == :ache and mark.origin == 51)?.tick
+    == 51 + 591
+
+  watch(edit stepped, gold)
+  pass_ticks(edit stepped, 4050 - stepped.now())
+  expect stepped.nerves == plain.nerves and stepped.record == plain.record
+  expect stepped.course.met == plain.course.met and stepped.course.met.has(:stub)
+}
