@@ -41,6 +41,14 @@ These are **proved** of the world around the network:
 - The junction that's found under the pointer is the nearest within 24, of those that have a fiber.
 - A drawn line that's refused changes nothing. One that's taken adds one fiber, of at least 4 segments, and never a 215th. None is refused for want of room until there are 214.
 
+These are **proved** of watching and pausing:
+
+- In each tick, each junction's round is given just the pulses that its fibers delivered, its recent pulses, and whether it fired. Rounds begin and end as "Watch" says below, and one that has ended stays as it is. Painting and cutting change no round, and a junction that grows has none.
+- A round has the threshold that its junction had throughout, and every tick of its last 6 seconds. Its verdict is the first that applies to the whole round, however long that is, with the right count or the closest group. Which fibers are highlighted, the verdict's words and the chart's drawing are only tested.
+- The junction that's watched is always in sight.
+- Whether a junction is watched or the world is paused makes no difference to what a tick does. The press that watches a junction changes only the watch and the pointer. Closing the panel, Pause and "Next pulse" change only the watch and the pause.
+- While it's paused, the passing of time changes nothing. Step leaves it paused, 6 ticks later. A tick pauses it just when "Next pulse" is waiting and a pulse reaches that junction. What cancels "Next pulse" is only tested.
+
 These are **proved** of the work that's kept:
 
 - It has every junction, every fiber that isn't cut and every lesson that was met, and no others. A world that's resumed from it has just the same, in the same order, with the same routes, joins, insulation, thresholds and rests. That world has no pulses and an empty record. Writing the work as text and reading it back is only tested.
@@ -58,10 +66,12 @@ These are only **tested**:
 - That the same touch brings the same pulses after a reload, that whatever the tools make is read back, and that work they couldn't make is refused.
 - When work is kept, which of two tabs wins, and what the page says when work can't be read or kept.
 - That only the main button uses a tool, that a held Space is one press, and that the world waits while its tab is hidden.
+- That rounds, verdicts and highlights match a plain model that keeps every tick. That taps wait out a pause, that an empty fiber goes as it's cut, and that the page's buttons and keys watch, pause and step.
+- That the panel keeps clear of the figure's junctions, the guide and the toolbar at 1376 by 816 and 390 by 800, and the picture's edge of the guide at 1500 by 700.
 - That the figure's own wiring does what the lessons say, and when a lesson counts as met.
-- That the scarf and its labels show what's in the record, that the readout shows a fiber's time, and that the picture shows the figure, fibers, pulses, junctions, sparks, hail and its own edge. Those tests read pixels from a GPU that's drawn in software.
+- That the scarf and its labels show what's in the record, that the readout shows a fiber's time, and that the picture shows the figure, fibers, pulses, junctions, sparks, hail, the watch's marks, a waiting tap and its own edge. Those tests read pixels from a GPU that's drawn in software.
 
-The choice of notes is tested, but nobody has listened to them. The frame rate on a real GPU hasn't been measured. Apart from the GPU's work, a frame took about 4 ms in the profiler, and 12 ms with 200 fibers, most of them long and full of pulses. The largest work is 1.8 MB of text, which took about 40 ms to write out and 60 ms to read back, in Node.
+The choice of notes is tested, but nobody has listened to them. The frame rate on a real GPU hasn't been measured. Apart from the GPU's work, a frame took about 4 ms in the profiler, and 12 ms with 200 fibers, most of them long and full of pulses. An open panel adds about 3 ms. The largest work is 1.8 MB of text, which took about 40 ms to write out and 60 ms to read back, in Node.
 
 ## Watch
 
@@ -82,8 +92,8 @@ A tap on a junction with Watch (W) marks it and opens its panel. Anywhere else, 
 
 - Pause (P) stops the world between ticks, rain and all, and starts it again. Step (the full stop) pauses, and runs 6 ticks, even in Slow.
 - The panel's "Next pulse" runs the world, and pauses it just after the next tick in which any pulse reaches that junction. Pause and Step cancel that. So does ending or moving the watch, and the world then runs on.
-- While it's paused, the camera and the tools work, and an edit shows and is kept at once. Taps are marked and wait, and are all felt in the next tick, as one touch.
-- Lessons can be met by stepping. When several taps are felt together, a lesson about one place counts only the pulses that came from there.
+- While it's paused, the camera and the tools work, and an edit shows and is kept at once. Taps are marked and wait, and are all felt in the next tick, as one touch. No time passes, so a press that doesn't move is a tap however long it's held.
+- Lessons can be met by stepping. When several taps are felt together, the pulses of one don't pass for another's, so the nose's quick ache doesn't hurry the toe's.
 - Reset and a reload end the watch, the rounds and the pause. None of those is kept, or counts as an edit.
 
 ## What's kept
@@ -133,8 +143,9 @@ It's all in site/src.
 - rules/ has fibers, junctions and the network, in whole numbers.
 - nerves.stet lays the network out in the world, and anatomy.stet wires the figure. If you move an ending, skin.tests says whether the figure's rules still hold.
 - world.stet moves everything by a tick. It calls on the skin, the rain, the tools and the course.
+- round.stet keeps and judges what a junction heard, and watch.stet has the watch and the pause.
 - plan.stet takes the nerves' plan and builds from one, audit.stet says whether the tools could have made it, work.stet writes it as text, and keeping.stet stores that. Kept work has to match the figure, so a change to anatomy.stet has to let the old figure through the audit. work.tests fails to remind you.
 - draw/ has the shaders. Start with painter.stet.
-- app.stet is the page, session.stet its state, and guide, controls, crosshair and labels its views.
+- app.stet is the page, session.stet its state, and guide, controls, crosshair, labels, panel and chart its views.
 
-The page uses Stet's tabs, tooltips, toasts, dialog, shortcuts, icons and gestures. It leaves out extra/zoomable, which scales markup where this needs a camera, and whose drag would take the brush's. It uses `Storage` and not `storage.slot`, which would follow other tabs. It keeps the graphics starter's bare style sheet, since its few controls lie over a night sky.
+The page uses Stet's tabs, tooltips, toasts, dialog, shortcuts, icons and gestures. It leaves out extra/zoomable, which scales markup where this needs a camera, and whose drag would take the brush's. The watch's panel isn't a dialog or a sheet, which would be modal, or one of extra/panes, which would take its room from the picture. There's no part for charts. It uses `Storage` and not `storage.slot`, which would follow other tabs. It keeps the graphics starter's bare style sheet, since its few controls lie over a night sky.
