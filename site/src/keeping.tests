@@ -174,7 +174,7 @@ test "when storage is full the tools still work, the page says so once, and it t
   expect messages(tab) == [not_kept]
 
   wait(11s)
-  drag(tab, [(300, 950), (100, 950)])
+  drag(tab, [(300, 880), (100, 880)])
   expect messages(tab) == []
 
   tab.set_storage_full(false)
