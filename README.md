@@ -4,7 +4,7 @@ A figure of dark glass leaps through the rain, with its nerves alight. Bump its 
 
 - **Touch** it: tap to bump, and drag to rub. Rubbing nearby holds the ache's junction shut.
 - **Insulate** or **strip** a fiber with the brush, to change when its pulses arrive.
-- **Draw** fibers and blockers, in the body or in the sky. **Tune** a junction's threshold, or **cut** a fiber.
+- **Draw** fibers and blockers, in the body or in the sky. **Tune** a junction's threshold, or **cut** a fiber. **Undo** a slip.
 - **Watch** a junction, to see what it heard and why it did or didn't fire. **Pause** the world, and **step** through it.
 - Follow seven short lessons, from stubbing the toe to a loop that remembers a touch.
 - Come back later, and the browser has kept your work.
@@ -96,14 +96,24 @@ A tap on a junction with Watch (W) marks it and opens its panel. Anywhere else, 
 - Lessons can be met by stepping. When several taps are felt together, the pulses of one don't pass for another's, so the nose's quick ache doesn't hurry the toe's.
 - Reset and a reload end the watch, the rounds and the pause. None of those is kept, or counts as an edit.
 
+## Undo
+
+Undo (Z, alone or with Ctrl or Cmd) takes back the latest **edit**, which is all that one press changed, however that press ended. The wiring, insulation and thresholds are then just what they were before it.
+
+- Only that one edit can be taken back, and there's no redo. There's none when the page opens, after an Undo or after Reset, and the button is then disabled.
+- A press that changes nothing isn't an edit, and leaves the one before it to be taken back. A cut fiber that still has a pulse can't be cut again, but it can be painted, and that's an edit.
+- Undo does nothing while a press is down, and a held Z counts once. A press that a pinch or a change of tool has ended is no longer down.
+- It leaves the tool, the pause, the rain, the record and the lessons as they are, and a panel that the edit closed stays closed.
+- It doesn't turn time back, so no pulse is lost or sent again. A fiber that comes back has the pulses that were still on it. One that was drawn goes as if it were cut: at once if it has no pulse, and otherwise once its last is home. Taking back a tuning ends that junction's round, as any tuning does.
+
 ## What's kept
 
 The browser keeps the learner's work, without being asked.
 
 - It keeps every fiber with its route, joins and insulation, every junction with its threshold and rest, and the lessons that were met. What was cut stays gone, even if pulses were still on it.
-- An edit is kept when its press ends, however that ends, and a lesson when it's met. Reset is kept too.
-- The page opens at rest, with no pulses and an empty record. The rain, the camera, the tool and the open lesson aren't kept.
-- Tabs don't follow each other. The last to make an edit, meet a lesson or reset replaces all that was kept, and one that's left alone overwrites nothing. The rain can start an echo and so meet lesson 7, so a lesson that's met while the rain falls is kept only if no other tab has written since.
+- An edit is kept when its press ends, however that ends, and a lesson when it's met. Undo and Reset are kept too.
+- The page opens at rest, with no pulses and an empty record. The rain, the camera, the tool, the open lesson and the edit to take back aren't kept.
+- Tabs don't follow each other. The last to make or undo an edit, meet a lesson or reset replaces all that was kept, and one that's left alone overwrites nothing. The rain can start an echo and so meet lesson 7, so a lesson that's met while the rain falls is kept only if no other tab has written since.
 - If what was kept is damaged, or is something that the tools couldn't make, none of it is used. The figure opens as it comes, and says so at each visit until there's new work to keep. A drawn route is judged by its ends, its length and its pieces, and not by how smooth it is. There's no checksum, so damage that leaves other such work goes unnoticed.
 - If the browser won't keep the work, the page says so once in a visit, and tries again at each edit. A browser that crashes may lose its last minute.
 
