@@ -53,7 +53,7 @@ pub type Nerves {
       and route.path.all(at => 0 <= at.x <= 1720 and 0 <= at.y <= 1020)
   }
   // Painting, cutting and laying fibers leave every round as it is.
-  claim every method except [tick, set_threshold, add_junction, grow_junction] {
+  claim every method except [tick, set_threshold, add_junction, grow_junction, rewire_as] {
     identical(@rounds, old @rounds)
   }
   // Only a tick moves the clock, or launches or counts a pulse.
@@ -222,6 +222,41 @@ pub fn Nerves.sweep(edit self) {
   if @routes.size > @network.links.size {
     ids = Set.of(@network.links.map(link => link.id))
     @routes.retain((id, _) => ids.has(id))
+  }
+}
+
+// A copy to go back to. It leaves out the rounds, which are large.
+pub fn Nerves.snapshot(self) -> Nerves {
+  Nerves {
+    network: @network,
+    routes: @routes,
+    sites: @sites,
+    rounds: List.filled(@sites.size, none),
+  }
+}
+
+// Puts the wiring, insulation and thresholds back as they were in a snapshot.
+pub fn Nerves.rewire_as(edit self, earlier: Nerves) {
+  // A round ends just if its junction's threshold changes, and is otherwise left as it is.
+  claim every j, before in old @rounds {
+    if @network.junctions[j].threshold == (old @network.junctions)[j].threshold {
+      identical(@rounds[j], before)
+    } else {
+      is_ended(before, @rounds[j])
+    }
+  }
+
+  for was in earlier.network.links {
+    if not was.is_cut and not @network.has_link(was.id) { @routes[was.id] = earlier.route(was) }
+  }
+
+  @network.rewire_as(earlier.network)
+
+  // One that was out of sight may have given its place to a new junction.
+  for j, was in earlier.network.junctions {
+    if earlier.is_wired(j) and @network.junctions[j].threshold != was.threshold {
+      @set_threshold(j, was.threshold)
+    }
   }
 }
 

@@ -26,3 +26,16 @@ test "a pulse is placed along its route, which lights up as it passes" {
   for _ in 0..20 { nerves.tick([]) }
   expect nerves.route(nerves.network.links[0]).lit_at == [1, 6, 7, 12, 17]
 }
+
+test "going back to a snapshot restores a route and a threshold" {
+  var nerves = Nerves()
+  j = nerves.grow_junction(vec2(40, 10))
+  nerves.add_fiber(:skin, :excite(j), points([(0, 10), (40, 10)]), :drawn)
+  add_level_fiber(edit nerves, 20)
+  earlier = nerves.snapshot()
+  nerves.set_threshold(j, 4)
+  nerves.cut(0)
+  nerves.sweep()
+  nerves.rewire_as(earlier)
+  expect nerves == earlier
+}

@@ -58,6 +58,21 @@ pub fn Fiber.paint(edit self, segment: Size, is_insulated: Bool) {
   @insulation[segment] = is_insulated
 }
 
+// Paints every segment at once.
+pub fn Fiber.repaint(edit self, insulation: [Bool]) {
+  require insulation.size == @insulation.size
+  claim @insulation == insulation and identical(self, Fiber { ..old self, insulation: @insulation })
+
+  @insulation = insulation
+}
+
+// The fiber as it is once all of its pulses are home.
+pub fn Fiber.emptied(self) -> Fiber {
+  claim result.insulation == @insulation and result.pulses.is_empty() and result.delivered is none
+
+  Fiber { insulation: @insulation, launched: @launched, arrived: @launched }
+}
+
 // How many ticks a pulse takes from end to end, when there's none in its way.
 pub fn Fiber.travel_ticks(self) -> Int {
   claim result == ticks_to_go(@insulation, 0)

@@ -170,6 +170,37 @@ pub spec fn only_junction_differs(before: Network, after: Network, j: Size) -> B
     and after.junctions == before.junctions.with_item_at(j, after.junctions[j])
 }
 
+// ## Going back
+// `earlier` is a copy that was taken of the same network. Its pulses are out of date, and are never
+// used.
+
+pub fn Network.has_link(self, id: Int) -> Bool { @links.any(link => link.id == id) }
+
+// Puts the links back as they were, and leaves every pulse where it is.
+pub fn Network.rewire_as(edit self, earlier: Network) {
+  for k in reverse 0..@links.size {
+    if not earlier.has_link(@links[k].id) { @withdraw(k) }
+  }
+
+  for was in earlier.links { @restore(was) }
+}
+
+// Cuts a link, and drops it if it has no pulse. Unlike a sweep, this hurries no other link away.
+fn Network.withdraw(edit self, link: Size) {
+  if @links[link].fiber.pulses.is_empty() { _ = @links.remove(link) } else { @cut(link) }
+}
+
+// A link that has gone comes back empty, to its old place in the order, unless it was already cut.
+fn Network.restore(edit self, was: Link) {
+  place = @links.partition_point(link => link.id < was.id)
+  if place < @links.size and @links[place].id == was.id {
+    @links[place].is_cut = was.is_cut
+    @links[place].fiber.repaint(was.fiber.insulation)
+  } else if not was.is_cut {
+    @links.insert(place, Link { ..was, fiber: was.fiber.emptied() })
+  }
+}
+
 // ## Running
 
 // A link launches a pulse when its patch of skin is touched, or its junction has just fired. This

@@ -75,3 +75,46 @@ test "a junction passes on the origin of the latest pulse to excite it, and neve
   blocks = [(blocker, 1), (blocker, 2), (blocker, 20)]
   expect felt(network, blocks[..] + [(quick, 10), (quick, 11), (quick, 12)]) == [(:chord, 43, 12)]
 }
+
+// Each has one pulse, which takes 20 ticks on the first and last, and 10 on the second.
+fn three_busy_links() -> Network {
+  var network = Network()
+  for segments in [4, 2, 4] { _ = network.add_link(:skin, :brain(:touch), segments) }
+  network.tick([0, 1, 2])
+  network
+}
+
+test "going back mends a cut link under its pulse, and brings back empty one that has gone" {
+  earlier = three_busy_links()
+  var network = copy earlier
+  for link in [0, 1] { network.cut(link) }
+  for _ in 0..10 { network.tick([]) }
+  network.sweep()
+  expect network.links.map(link => link.id) == [0, 2]
+
+  network.rewire_as(earlier)
+  expect network.links.map(link => (link.id, link.is_cut)) == [(0, false), (1, false), (2, false)]
+  expect felt(network, [(0, 2), (1, 2)])
+    == [(:touch, 10, 1), (:touch, 10, 1), (:touch, 12, 13), (:touch, 22, 13)]
+}
+
+test "going back takes a newer link away, but only once its pulse is home" {
+  earlier = Network()
+  var network = three_busy_links()
+  for _ in 0..10 { network.tick([]) }
+  network.rewire_as(earlier)
+  expect network.links.map(link => (link.id, link.is_cut)) == [(0, true), (2, true)]
+  expect felt(network, [(0, 2)]) == [(:touch, 10, 1), (:touch, 10, 1)]
+}
+
+test "going back leaves cut the links that were already, whether or not they've gone" {
+  var network = three_busy_links()
+  for link in [0, 1] { network.cut(link) }
+  earlier = copy network
+  for _ in 0..10 { network.tick([]) }
+  network.sweep()
+  network.paint(0, 3, true)
+  network.rewire_as(earlier)
+  expect network.links.map(link => (link.id, link.is_cut)) == [(0, true), (2, false)]
+  expect network.links[0].fiber.travel_ticks() == 20
+}
