@@ -9,7 +9,13 @@ pub type Pointer = device(Int) | crosshair
 
 // `slop` is how far the pointer may slip before the press is a drag. `trail` is where it has been
 // since then, and begins where it was pressed.
-pub data Press { pointer: Pointer, trail: List<Vec2>, since: Int, slop: F32 }
+pub data Press {
+  pointer: Pointer,
+  trail: List<Vec2>,
+  since: Int,
+  slop: F32,
+  has_edited: Bool = false,
+}
 
 pub fn Press.is_tap(self, now: Int) -> Bool { @trail.size == 1 and now - @since < hold_ticks }
 

@@ -23,7 +23,8 @@ const step_ticks = 6
 // The mark that a bump or a raindrop leaves for a moment.
 pub data Ripple { contact: Contact, tick: Int }
 
-// `contacts` are waiting for the next tick.
+// `contacts` are waiting for the next tick. `before_edit` has the nerves as they were just before
+// the edit that can be taken back.
 pub type World {
   pub readonly nerves: Nerves,
   pub readonly record: Record = Record(),
@@ -36,6 +37,7 @@ pub type World {
   pub readonly watch: Watch = Watch(),
   dry_until: Int = 0,
   contacts: List<Contact> = [],
+  before_edit: Nerves? = none,
 }
   claim every mark in @record.marks { mark.origin < mark.tick <= @nerves.network.now }
   claim is_in_sight(@watch, @nerves)
@@ -152,9 +154,13 @@ pub fn World.point(edit self, pointer: Pointer, at: Vec2) {
 
   if not @hand.follows(pointer) { return }
   from = @hand.move(at) else return
-  if @tool is :insulate | :strip { tools.brush(edit @nerves, from, at, @tool == :insulate) }
+  if @tool is :insulate | :strip {
+    is_insulated = @tool == :insulate
+    @use_tool((edit nerves) => tools.brush(edit nerves, from, at, is_insulated))
+  }
+
   if @tool == :cut {
-    tools.slice(edit @nerves, from, at)
+    @use_tool((edit nerves) => tools.slice(edit nerves, from, at))
     @sweep()
   }
 }
@@ -183,7 +189,8 @@ pub fn World.release(edit self, pointer: Pointer) {
   press = @hand.press.take() else return
   if press.trail.size > 1 {
     if @tool is :fiber | :blocker {
-      sketch.add_fiber(edit @nerves, press.trail, @tool == :blocker)
+      is_blocker = @tool == :blocker
+      @use_tool((edit nerves) => sketch.add_fiber(edit nerves, press.trail, is_blocker))
     }
 
     return
@@ -192,9 +199,9 @@ pub fn World.release(edit self, pointer: Pointer) {
   // A tap bumps the skin with most tools in hand, so that it's quick to try what's been made.
   at = press.trail[0]
   match @tool {
-    :tune => tools.tune(edit @nerves, at)
+    :tune => @use_tool((edit nerves) => tools.tune(edit nerves, at))
     :cut => if tools.link_at(@nerves, at) is some(link) {
-      @nerves.cut(link)
+      @use_tool((edit nerves) => nerves.cut(link))
       @sweep()
     }
     else => if press.is_tap(@now()) {
@@ -219,6 +226,29 @@ pub fn World.leave(edit self, pointer: Pointer) {
 
 // Drops the press, whoever made it, as when it turns out to be the start of a pinch.
 pub fn World.let_go(edit self) { @hand = Hand {} }
+
+// ## Undoing
+
+// Every tool changes the nerves through this. The first change that a press makes begins an edit,
+// so nothing is left to do when the press ends, however it ends.
+fn World.use_tool<E>(edit self, change: fn(edit Nerves) fails E) {
+  if @hand.press?.has_edited == true { return change(edit @nerves) }
+
+  before = @nerves.snapshot()
+  change(edit @nerves)
+  if @nerves.network == before.network { return }
+  @before_edit = before
+  if edit @hand.press is some(press) { press.has_edited = true }
+}
+
+pub fn World.has_edit_to_undo(self) -> Bool { @before_edit is not none }
+
+pub fn World.undo(edit self) {
+  if @hand.press is not none { return }
+  earlier = @before_edit.take() else return
+  @nerves.rewire_as(earlier)
+  @watch.end_if_lost(@nerves)
+}
 
 // ## Watching
 
