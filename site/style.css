@@ -74,6 +74,7 @@ dialog button { margin-right: 0.5em; padding: 0.3em 0.9em; border-radius: 1em; b
 }
 
 .toolbar button:hover { color: var(--ink); }
+.toolbar button:disabled { color: var(--muted); opacity: 0.4; cursor: default; }
 .toolbar button[aria-pressed="true"] { color: white; background: rgb(110 150 255 / 0.24); }
 
 .readout {
@@ -224,7 +225,7 @@ dialog button { margin-right: 0.5em; padding: 0.3em 0.9em; border-radius: 1em; b
 .chart .scale span { position: absolute; translate: -50%; white-space: nowrap; }
 
 /* The toolbar takes two rows. */
-@media (max-width: 880px) {
+@media (max-width: 940px) {
   #crosshair-keys { bottom: 144px; }
 }
 

@@ -10,7 +10,7 @@ import ./tools { Tool }
 var listener = shortcuts.Listener()
 var is_asking_to_reset = false
 
-type Order = choose(Tool) | pause | step
+type Order = choose(Tool) | pause | step | undo
 
 live commands = Tool.all.map(tool => shortcuts.Command {
   id: Order.choose(tool),
@@ -20,6 +20,8 @@ live commands = Tool.all.map(tool => shortcuts.Command {
   + [
     shortcuts.Command { id: Order.pause, label: "Pause", keys: "p" },
     shortcuts.Command { id: Order.step, label: "Step", keys: "." },
+    shortcuts.Command { id: Order.undo, label: "Undo", keys: "z" },
+    shortcuts.Command { id: Order.undo, label: "Undo", keys: "mod+z" },
   ]
 
 pub fn press_key(event: KeyEvent) {
@@ -28,6 +30,7 @@ pub fn press_key(event: KeyEvent) {
     :choose(tool) => session.choose(tool)
     :pause => if not event.repeat { session.toggle_pause() }
     :step => session.step()
+    :undo => if not event.repeat { session.undo() }
   }
 }
 
@@ -68,6 +71,15 @@ view ToolIcon(tool: Tool) {
 
 view Settings() {
   <div role="group" aria-label="Settings">
+    <button
+      disabled={not session.world.has_edit_to_undo()}
+      data-tip="Take back the latest edit"
+      data-tip-keys="Z"
+      on.click={session.undo()}
+    >
+      <Icon name={icons.undo_2}/>
+      <span>"Undo"</span>
+    </button>
     <button
       aria-pressed={session.world.is_paused()}
       data-tip="Stop the world, or start it again"

@@ -1,18 +1,8 @@
 import test_tabs { BrowserTab, becomes_true, css, wait }
-import ./looking { brightest, color_at, drag, look, open_undrawn, point, readout, tap }
+import ./looking { brightest, color_at, drag, look, open_undrawn, read_at, reload, tap }
 import ./playing
 
 with test_tabs
-
-fn reload(tab: BrowserTab) {
-  tab.reload()
-  wait(20ms)
-}
-
-fn read_at(tab: BrowserTab, x: F64, y: F64) -> Text {
-  point(tab, x, y)
-  readout(tab)
-}
 
 fn met(tab: BrowserTab) -> List<Text> { tab.texts(css(".met")) }
 

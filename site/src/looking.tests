@@ -37,6 +37,19 @@ pub fn open_world() -> BrowserTab {
   tab
 }
 
+pub fn reset(tab: BrowserTab) {
+  tab.click("Reset")
+  tab.click("Start over")
+}
+
+pub fn open_dry() -> BrowserTab {
+  tab = open_undrawn()
+  tab.click("Rain")
+  reset(tab)
+  tab.set_frame_rate(10)
+  tab
+}
+
 // Draws the frames that `color_at` will read, which takes 34 ms of the page's time.
 pub fn look(tab: BrowserTab) {
   tab.set_gpu_drawing(true)
@@ -70,6 +83,16 @@ pub fn brightest(tab: BrowserTab, from: (F64, F64), to: (F64, F64)) -> TestColor
 pub fn point(tab: BrowserTab, x: F64, y: F64) { tab.point_at(css("canvas"), x * scale, y * scale) }
 
 pub fn readout(tab: BrowserTab) -> Text { tab.texts(css(".readout")).join("") }
+
+pub fn reload(tab: BrowserTab) {
+  tab.reload()
+  wait(20ms)
+}
+
+pub fn read_at(tab: BrowserTab, x: F64, y: F64) -> Text {
+  point(tab, x, y)
+  readout(tab)
+}
 
 pub fn tap(tab: BrowserTab, x: F64, y: F64) { drag(tab, [(x, y)]) }
 

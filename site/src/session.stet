@@ -97,6 +97,12 @@ pub fn start_over(forgets_lessons: Bool) {
   @keeper.keep(@world)
 }
 
+// A press that's still down isn't kept until it ends.
+pub fn undo() {
+  @world.undo()
+  if @world.hand.press is none { keep_edits() }
+}
+
 // A key that's held chooses its tool over and over, while the press goes on.
 pub fn choose(tool: Tool) {
   @world.choose(tool)

@@ -1,21 +1,10 @@
 // Watching and pausing, on the page.
 import test_tabs { BoundingBox, BrowserTab, css, wait }
-import ./looking { brightest, brightness, color_at, look, open_undrawn, open_world, pass_time, tap }
+import ./looking {
+  brightest, brightness, color_at, look, open_dry, open_undrawn, open_world, pass_time, reset, tap,
+}
 
 with test_tabs
-
-fn reset(tab: BrowserTab) {
-  tab.click("Reset")
-  tab.click("Start over")
-}
-
-fn open_dry() -> BrowserTab {
-  tab = open_undrawn()
-  tab.click("Rain")
-  reset(tab)
-  tab.set_frame_rate(10)
-  tab
-}
 
 fn verdict(tab: BrowserTab) -> Text { tab.texts(css(".verdict")).first() else "closed" }
 
