@@ -1,11 +1,17 @@
 // Taking an edit back, played on a world.
 import shading { Vec2, vec2 }
 import ./anatomy { toe }
-import ./playing { drag, finger, run, tap }
+import ./nerves { FiberPlan }
+import ./plan { JunctionPlan, Plan }
+import ./playing { Trail, drag, finger, run, tap }
 import ./rules/network { Sense }
 import ./tools { Tool }
 import ./work { Work }
 import ./world { World }
+import ./rules/fiber { Pulse }
+import ./curve
+import ./skin
+import ./audit
 
 const sky_ending = vec2(1300, 100)
 const sky_junction = vec2(1500, 100)
@@ -152,6 +158,19 @@ test "Undo doesn't hurry away another fiber, whose last pulse is on show" {
 
 type Ending = lift | leave | pinch | change_of_tool | another_press
 
+fn end_press(edit world: World, ending: Ending) {
+  match ending {
+    :lift => world.release(finger) catch _ {}
+    :leave => world.leave(finger)
+    :pinch => world.let_go()
+    :change_of_tool => world.choose(if world.tool == :cut { :tune } else { :cut })
+    :another_press => {
+      world.press(:crosshair, toe, 0)
+      world.leave(:crosshair)
+    }
+  }
+}
+
 test "a stroke is one edit however it ends, and can't be taken back before then" (ending: Ending) {
   var world = with_sky_fiber()
   world.choose(:insulate)
@@ -163,17 +182,85 @@ test "a stroke is one edit however it ends, and can't be taken back before then"
     expect ticks_at(world, 1400, 100) == ticks
   }
 
-  match ending {
-    :lift => world.release(finger)
-    :leave => world.leave(finger)
-    :pinch => world.let_go()
-    :change_of_tool => world.choose(:cut)
-    :another_press => {
-      world.press(:crosshair, toe, 0)
-      world.release(:crosshair)
-    }
-  }
-
+  end_press(edit world, ending)
   world.undo()
   expect ticks_at(world, 1400, 100) == 100
+}
+
+// ## A plain model, which looks at the world before and after all that a press does
+
+// The fibers that aren't cut, in their order, and the junctions that they join.
+fn wiring(world: World) -> (List<FiberPlan>, List<JunctionPlan?>) {
+  plan = Plan.of(world.nerves)
+  ends = plan.fibers.flat_map(fiber => [
+    if fiber.source is :junction(j) { some(plan.junctions[j]) } else { none },
+    if fiber.target is :excite(j) | :block(j) { some(plan.junctions[j]) } else { none },
+  ])
+
+  (plan.fibers, ends)
+}
+
+// This also has what's on its way out, which can still be painted or tuned.
+fn has_changed(before: World, after: World) -> Bool {
+  (was, now) = (before.nerves.network, after.nerves.network)
+  wiring(before) != wiring(after)
+    or was.junctions.map(each => each.threshold) != now.junctions.map(each => each.threshold)
+    or was.links.any(
+      one => now.links.any(
+        other => one.id == other.id and one.fiber.insulation != other.fiber.insulation
+      )
+    )
+}
+
+fn pulses(world: World) -> List<(Int, List<Pulse>)> {
+  world.nerves.network.links
+    .filter(link => not link.fiber.pulses.is_empty())
+    .map(link => (link.id, link.fiber.pulses))
+}
+
+// Each turn bumps the skin, makes a press, waits, and may then undo.
+data Turn { tool: Tool, trail: Trail, ending: Ending?, wait: u8, undoes: Bool }
+type Turns = List<Turn> where it.size <= 6
+
+// Returns whether the press changed anything. Time passes while it's down.
+fn make_press(edit world: World, turn: Turn) -> Bool {
+  trail = curve.points(turn.trail.map(((x, y)) => (x * 50, y * 50)))
+  world.touch(skin.Contact { at: trail[0], is_bump: true })
+  world.choose(turn.tool)
+  world.press(finger, trail[0], 7)
+  var is_edit = false
+  for k in 0..=trail.size {
+    run(edit world, 3)
+    before = copy world
+    if k < trail.size {
+      world.point(finger, trail[k])
+    } else {
+      end_press(edit world, turn.ending else :lift)
+    }
+
+    if has_changed(before, world) { is_edit = true }
+  }
+
+  is_edit
+}
+
+test "Undo gives the wiring from before the latest press that changed it, and nothing else" (
+  turns: Turns,
+) {
+  set_time_limit(5m)
+  var world = World(), before_edit: World? = none
+  for turn in turns {
+    before_press = copy world
+    if make_press(edit world, turn) { before_edit = before_press }
+    run(edit world, turn.wait)
+    expect world.has_edit_to_undo() == (before_edit is not none)
+    if not turn.undoes { continue }
+
+    before = copy world
+    world.undo()
+    expect wiring(world) == wiring(before_edit.take() else before)
+      and pulses(world) == pulses(before)
+    expect world.record == before.record and world.course == before.course
+    expect audit.could_be_made(Plan.of(world.nerves), Plan.of(anatomy.grow()))
+  }
 }
