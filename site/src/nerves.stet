@@ -5,7 +5,9 @@ import ./figure { is_in_picture }
 import ./round { Round, Sample, has_followed, is_ended, is_sample_of }
 import ./rules/fiber { Fiber, has_launched, has_moved_on, steps_per_segment }
 import ./rules/junction { Threshold, is_fresh, window }
-import ./rules/network { Link, Network, Sense, Source, Target, is_kept }
+import ./rules/network {
+  Link, Network, Sense, Source, Target, has_links_of, has_pulses_of, is_kept,
+}
 
 pub const ticks_per_second = 120
 pub const segment_length = 10
@@ -128,9 +130,11 @@ pub fn Nerves.grow_junction(edit self, at: Vec2) -> Size {
 pub fn Nerves.set_threshold(edit self, j: Size, threshold: Threshold) {
   claim is_ended((old @rounds)[j], @rounds[j])
   claim identical(@rounds, (old @rounds).with_item_at(j, @rounds[j]))
+  claim keeps_way_back(old self, self)
 
   @network.set_threshold(j, threshold)
   if edit @rounds[j] is some(latest) { latest.end_by_tuning() }
+  proof way_back_is_kept(old self, self)
 }
 
 // A fiber as the tools leave it, without its pulses. `path` and `tender_spots` are its route's.
@@ -206,27 +210,106 @@ pub fn Nerves.endings(self, kind: Kind) -> List<(Int, Vec2)> {
     .map(link => (link.id, @route(link).path[0]))
 }
 
-// `link` is a place in the network's list of links, here and in `cut`.
-pub fn Nerves.paint(edit self, link: Size, segment: Size, is_insulated: Bool) {
-  @network.paint(link, segment, is_insulated)
+pub spec fn differs_only_in_network(one: Nerves, other: Nerves) -> Bool {
+  identical(other, Nerves { ..one, network: other.network })
 }
 
-pub fn Nerves.cut(edit self, link: Size) { @network.cut(link) }
+// `link` is a place in the network's list of links, here and in `cut`.
+pub fn Nerves.paint(edit self, link: Size, segment: Size, is_insulated: Bool) {
+  claim keeps_way_back(old self, self) and differs_only_in_network(old self, self)
+
+  @network.paint(link, segment, is_insulated)
+  proof way_back_is_kept(old self, self)
+}
+
+pub fn Nerves.cut(edit self, link: Size) {
+  claim keeps_way_back(old self, self) and differs_only_in_network(old self, self)
+
+  @network.cut(link)
+  proof way_back_is_kept(old self, self)
+}
 
 // Drops the fibers that are cut and have emptied, which moves the others up the list.
 pub fn Nerves.sweep(edit self) {
   claim @network.links == (old @network.links).filter(is_kept)
   claim @network.junctions == old @network.junctions
+  claim is_wired_as(old self, self) and keeps_way_back(old self, self)
 
   @network.sweep()
   if @routes.size > @network.links.size {
     ids = Set.of(@network.links.map(link => link.id))
     @routes.retain((id, _) => ids.has(id))
   }
+
+  proof way_back_is_kept(old self, self)
+}
+
+// A fiber that's in both has the same route.
+spec fn has_routes_of(earlier: Nerves, later: Nerves) -> Bool {
+  every was in earlier.network.links {
+    not later.network.has_link(was.id)
+      or earlier.routes.get(was.id) is some(one)
+        and later.routes.get(was.id) is some(other)
+        and identical(other, Route { ..one, lit_at: other.lit_at })
+  }
+}
+
+// Each junction that was in sight has the same site and rest.
+spec fn has_sites_of(earlier: Nerves, later: Nerves) -> Bool {
+  earlier.sites.size <= later.sites.size and every j, site in earlier.sites {
+    not earlier.is_wired(j)
+      or identical(later.sites[j], site)
+        and later.network.junctions[j].rest == earlier.network.junctions[j].rest
+  }
+}
+
+pub spec fn can_go_back_to(earlier: Nerves, later: Nerves) -> Bool {
+  opaque
+
+  network.has_come_from(earlier.network, later.network)
+    and has_routes_of(earlier, later)
+    and has_sites_of(earlier, later)
+}
+
+// Whatever `before` could go back to, so can `after`.
+pub spec fn keeps_way_back(before: Nerves, after: Nerves) -> Bool {
+  every earlier: Nerves {
+    not can_go_back_to(earlier, before) or can_go_back_to(earlier, after)
+  }
+}
+
+// That's so as long as no fiber is added, and none of them or of the junctions is moved.
+proof fn way_back_is_kept(before: Nerves, after: Nerves) {
+  require network.has_come_from(before.network, after.network) and has_routes_of(before, after)
+  require every link in after.network.links { before.network.has_link(link.id) }
+  require identical(after.sites, before.sites)
+  require every j, was in before.network.junctions { after.network.junctions[j].rest == was.rest }
+  claim keeps_way_back(before, after)
+}
+
+// The wiring, insulation and thresholds are the same.
+pub spec fn is_wired_as(earlier: Nerves, later: Nerves) -> Bool {
+  opaque
+
+  has_links_of(earlier.network, later.network)
+    and has_routes_of(earlier, later)
+    and has_sites_of(earlier, later)
+    and every j, was in earlier.network.junctions {
+      not earlier.is_wired(j) or later.network.junctions[j].threshold == was.threshold
+    }
+}
+
+pub spec fn is_snapshot_of(snapshot: Nerves, nerves: Nerves) -> Bool {
+  identical(snapshot.network, nerves.network)
+    and identical(snapshot.routes, nerves.routes)
+    and identical(snapshot.sites, nerves.sites)
 }
 
 // A copy to go back to. It leaves out the rounds, which are large.
 pub fn Nerves.snapshot(self) -> Nerves {
+  claim is_snapshot_of(result, self)
+  claim can_go_back_to(result, self)
+
   Nerves {
     network: @network,
     routes: @routes,
@@ -235,8 +318,10 @@ pub fn Nerves.snapshot(self) -> Nerves {
   }
 }
 
-// Puts the wiring, insulation and thresholds back as they were in a snapshot.
 pub fn Nerves.rewire_as(edit self, earlier: Nerves) {
+  proved require can_go_back_to(earlier, self)
+  claim is_wired_as(earlier, self) and has_pulses_of(old @network, @network)
+
   // A round ends just if its junction's threshold changes, and is otherwise left as it is.
   claim every j, before in old @rounds {
     if @network.junctions[j].threshold == (old @network.junctions)[j].threshold {
@@ -246,14 +331,44 @@ pub fn Nerves.rewire_as(edit self, earlier: Nerves) {
     }
   }
 
-  for was in earlier.network.links {
+  for k, was in earlier.network.links {
+    invariant identical(self, Nerves { ..old self, routes: @routes })
+    invariant every link in @network.links {
+      identical(@routes.get(link.id), (old @routes).get(link.id))
+    }
+
+    invariant every at in 0..k {
+      each = earlier.network.links[at]
+      each.is_cut
+        or @network.has_link(each.id)
+        or identical(@routes.get(each.id), earlier.routes.get(each.id))
+    }
+
     if not was.is_cut and not @network.has_link(was.id) { @routes[was.id] = earlier.route(was) }
   }
 
   @network.rewire_as(earlier.network)
 
   // One that was out of sight may have given its place to a new junction.
+  spec rewired = self
+  prove has_routes_of(earlier, self)
   for j, was in earlier.network.junctions {
+    invariant @network.links == rewired.network.links
+      and identical(@routes, rewired.routes)
+      and identical(@sites, rewired.sites)
+    invariant every k, before in old @network.junctions {
+      @network.junctions[k].rest == before.rest
+        and if k < j
+            and earlier.is_wired(k)
+            and before.threshold != earlier.network.junctions[k].threshold {
+              @network.junctions[k].threshold == earlier.network.junctions[k].threshold
+                and is_ended((old @rounds)[k], @rounds[k])
+            } else {
+              @network.junctions[k].threshold == before.threshold
+                and identical(@rounds[k], (old @rounds)[k])
+            }
+    }
+
     if earlier.is_wired(j) and @network.junctions[j].threshold != was.threshold {
       @set_threshold(j, was.threshold)
     }
@@ -264,6 +379,7 @@ pub fn Nerves.rewire_as(edit self, earlier: Nerves) {
 pub fn Nerves.tick(edit self, touched: [Int]) {
   spec kept = (old @network.links).filter(is_kept)
   claim @network.now == old @network.now + 1 and @network.links.size == kept.size
+  claim is_wired_as(old self, self) and keeps_way_back(old self, self)
 
   // Each fiber that stays moves on by one tick, and an ending sends a pulse just when it's stirred.
   claim every k, link in kept {
@@ -284,6 +400,8 @@ pub fn Nerves.tick(edit self, touched: [Int]) {
   @sweep()
   @network.tick(touched)
   for link in @network.links {
+    invariant has_routes_of(old self, self)
+
     if link.fiber.pulses.is_empty() and link.fiber.delivered is none { continue }
     if edit @routes.get(link.id) is some(route) { route.light(link.fiber, @network.now) }
   }
@@ -291,6 +409,8 @@ pub fn Nerves.tick(edit self, touched: [Int]) {
   for j in 0..@rounds.size {
     round.follow(edit @rounds[j], Sample.of(@network, j), @network.junctions[j].threshold)
   }
+
+  proof way_back_is_kept(old self, self)
 }
 
 fn Route.light(edit self, fiber: Fiber, now: Int) {

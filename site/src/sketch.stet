@@ -2,7 +2,7 @@
 import shading { Vec2 }
 import ./curve
 import ./figure { is_in_picture }
-import ./nerves { FiberPlan, Kind, Nerves, brain_area, segment_length }
+import ./nerves { FiberPlan, Kind, Nerves, brain_area, can_go_back_to, segment_length }
 import ./rules/network { Sense, Source, Target }
 import ./tools { junction_at }
 
@@ -41,6 +41,8 @@ pub fn add_fiber(edit nerves: Nerves, trail: [Vec2], is_blocker: Bool) {
       and links[place].fiber.insulation.size >= 4
       and (links[place].target is :block(_)) == is_blocker
   }
+
+  claim can_go_back_to(old nerves, nerves)
 
   length = curve.length(trail)
   if length < shortest { fail Refusal.too_short }

@@ -1,7 +1,7 @@
 // What the learner's tools do to the nerves.
 import shading { Vec2 }
 import ./curve
-import ./nerves { Nerves, segment_length }
+import ./nerves { Nerves, differs_only_in_network, keeps_way_back, segment_length }
 import ./rules/junction { max_threshold }
 
 pub table Tool | label: Str | key: Str | tip: Str {
@@ -19,6 +19,8 @@ pub const brush_radius = 13
 
 // Paints every segment whose middle the brush passes over on its way from one place to another.
 pub fn brush(edit nerves: Nerves, from: Vec2, to: Vec2, is_insulated: Bool) {
+  claim keeps_way_back(old nerves, nerves) and differs_only_in_network(old nerves, nerves)
+
   for link in 0..nerves.network.links.size {
     path = copy nerves.route(nerves.network.links[link]).path
     for k in 1..path.size {
@@ -31,6 +33,10 @@ pub fn brush(edit nerves: Nerves, from: Vec2, to: Vec2, is_insulated: Bool) {
 
 // The place in the network's list of the nearest link, if one is under the pointer.
 pub fn link_at(nerves: Nerves, at: Vec2) -> Size? {
+  claim if result is some(k) {
+    k < nerves.network.links.size and not nerves.network.links[k].is_cut
+  }
+
   var nearest: Size? = none, least: F32 = brush_radius
   for k, link in nerves.network.links {
     if link.is_cut { continue }
@@ -83,6 +89,8 @@ pub fn tune(edit nerves: Nerves, at: Vec2) {
 
 // Cuts every fiber that a line crosses.
 pub fn slice(edit nerves: Nerves, from: Vec2, to: Vec2) {
+  claim keeps_way_back(old nerves, nerves) and differs_only_in_network(old nerves, nerves)
+
   for k in 0..nerves.network.links.size {
     path = nerves.route(nerves.network.links[k]).path
     if path.any(point => curve.distance_to_line(point, from, to) < segment_length * 0.6) {

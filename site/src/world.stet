@@ -3,10 +3,11 @@ import shading { Vec2 }
 import ./anatomy
 import ./course { Course, Lesson }
 import ./hand { Hand, Pointer, Press, is_held_by_another }
-import ./nerves { Nerves, ticks_per_second }
+import ./nerves { Nerves, can_go_back_to, is_snapshot_of, is_wired_as, ticks_per_second }
 import ./plan { is_plan_of }
 import ./rain { Rain }
 import ./record { Record, are_arrivals, is_kept }
+import ./rules/network { has_pulses_of }
 import ./sketch
 import ./skin { Contact }
 import ./tools { Tool }
@@ -41,6 +42,7 @@ pub type World {
 }
   claim every mark in @record.marks { mark.origin < mark.tick <= @nerves.network.now }
   claim is_in_sight(@watch, @nerves)
+  claim @before_edit is not some(earlier) or can_go_back_to(earlier, @nerves)
   // Whatever the learner does between ticks, no pulse is launched or lost, and the record stays as
   // it is.
   claim every method except [tick, start_over] {
@@ -50,6 +52,14 @@ pub type World {
       and after.arrived == before.arrived
       and @record.marks == old @record.marks
   }
+  // Only a stroke or a slice edits while it's down, and it goes on with one edit until it ends.
+  claim not is_editing(self)
+    or (@tool is :insulate | :strip | :cut and @hand.press?.trail.size != 1)
+  claim every method except [press, point] {
+    @hand.press is none or is_editing(self) == is_editing(old self)
+  }
+  // Only a tool, Undo and Reset change the wiring, or what Undo would go back to.
+  claim every method except [point, release, undo, start_over] { makes_no_edit(old self, self) }
 
 pub fn World.new(is_raining: Bool = false) -> World { World { nerves: anatomy.grow(), is_raining } }
 
@@ -59,6 +69,7 @@ pub fn World.resume(work: Work, is_raining: Bool = false) -> World {
   claim is_plan_of(work.plan, result.nerves)
   claim every lesson: Lesson { result.course.met.has(lesson) == work.met.has(lesson) }
   claim result.now() == 0 and result.nerves.network.launched == 0 and result.record.marks.is_empty()
+  claim not result.has_edit_to_undo()
   claim never panics
 
   World { nerves: work.plan.build(), course: Course(met: Set.of(work.met)), is_raining }
@@ -67,6 +78,7 @@ pub fn World.resume(work: Work, is_raining: Bool = false) -> World {
 // The nerves go back to how they began.
 pub fn World.start_over(edit self, forgets_lessons: Bool = false) {
   claim if forgets_lessons { @course.met.is_empty() } else { @course.met == old @course.met }
+  claim not @has_edit_to_undo()
 
   self = World {
     nerves: anatomy.grow(),
@@ -151,22 +163,31 @@ pub fn World.rubbing(self) -> Vec2? {
 
 pub fn World.point(edit self, pointer: Pointer, at: Vec2) {
   claim if is_held_by_another(old @hand, pointer) { identical(self, old self) }
+  claim keeps_track_of_edit(old self, self)
 
   if not @hand.follows(pointer) { return }
   from = @hand.move(at) else return
-  if @tool is :insulate | :strip {
-    is_insulated = @tool == :insulate
-    @use_tool((edit nerves) => tools.brush(edit nerves, from, at, is_insulated))
+  if @tool is not :insulate | :strip | :cut { return }
+
+  // The first change that a press makes begins an edit, so there's nothing to do when it ends.
+  before = if @hand.press?.has_edited == true { none } else { some(@nerves.snapshot()) }
+  if @tool == :cut {
+    tools.slice(edit @nerves, from, at)
+  } else {
+    tools.brush(edit @nerves, from, at, @tool == :insulate)
   }
 
-  if @tool == :cut {
-    @use_tool((edit nerves) => tools.slice(edit nerves, from, at))
-    @sweep()
+  if before is some(earlier) and earlier.network != @nerves.network {
+    @before_edit = earlier
+    if edit @hand.press is some(press) { press.has_edited = true }
   }
+
+  if @tool == :cut { @sweep() }
 }
 
 pub fn World.press(edit self, pointer: Pointer, at: Vec2, slop: F32) {
   claim if @junction_to_watch() is not none { identical(self, World { ..old self, hand: @hand }) }
+  claim @hand.press is not none and not is_editing(self)
 
   @hand = Hand { at, press: Press { pointer, trail: [at], since: @now(), slop } }
   @hold_off_rain()
@@ -180,6 +201,8 @@ pub fn World.release(edit self, pointer: Pointer) {
     @watch.junction == j and differs_only_in_watch(World { ..old self, hand: @hand }, self)
   }
 
+  claim makes_no_edit(old self, self) or (not is_editing(old self) and begins_edit(old self, self))
+
   if not @hand.follows(pointer) { return }
   if @junction_to_watch() is some(j) {
     @hand.press = none
@@ -189,8 +212,9 @@ pub fn World.release(edit self, pointer: Pointer) {
   press = @hand.press.take() else return
   if press.trail.size > 1 {
     if @tool is :fiber | :blocker {
-      is_blocker = @tool == :blocker
-      @use_tool((edit nerves) => sketch.add_fiber(edit nerves, press.trail, is_blocker))
+      before = @nerves.snapshot()
+      sketch.add_fiber(edit @nerves, press.trail, @tool == :blocker)
+      @before_edit = before
     }
 
     return
@@ -199,9 +223,13 @@ pub fn World.release(edit self, pointer: Pointer) {
   // A tap bumps the skin with most tools in hand, so that it's quick to try what's been made.
   at = press.trail[0]
   match @tool {
-    :tune => @use_tool((edit nerves) => tools.tune(edit nerves, at))
+    :tune => if tools.junction_at(@nerves, at) is not none {
+      @before_edit = @nerves.snapshot()
+      tools.tune(edit @nerves, at)
+    }
     :cut => if tools.link_at(@nerves, at) is some(link) {
-      @use_tool((edit nerves) => nerves.cut(link))
+      @before_edit = @nerves.snapshot()
+      @nerves.cut(link)
       @sweep()
     }
     else => if press.is_tap(@now()) {
@@ -229,21 +257,49 @@ pub fn World.let_go(edit self) { @hand = Hand {} }
 
 // ## Undoing
 
-// Every tool changes the nerves through this. The first change that a press makes begins an edit,
-// so nothing is left to do when the press ends, however it ends.
-fn World.use_tool<E>(edit self, change: fn(edit Nerves) fails E) {
-  if @hand.press?.has_edited == true { return change(edit @nerves) }
+spec fn is_editing(world: World) -> Bool { world.hand.press is some(press) and press.has_edited }
 
-  before = @nerves.snapshot()
-  change(edit @nerves)
-  if @nerves.network == before.network { return }
-  @before_edit = before
-  if edit @hand.press is some(press) { press.has_edited = true }
+spec fn makes_no_edit(before: World, after: World) -> Bool {
+  is_wired_as(before.nerves, after.nerves) and identical(after.before_edit, before.before_edit)
+}
+
+spec fn begins_edit(before: World, after: World) -> Bool {
+  after.before_edit is some(earlier)
+    and is_snapshot_of(earlier, before.nerves)
+    and not is_wired_as(before.nerves, after.nerves)
+}
+
+// Undo would go back to just before the first change of the press, however many more it makes.
+spec fn keeps_track_of_edit(before: World, after: World) -> Bool {
+  if is_editing(before) {
+    is_editing(after) and identical(after.before_edit, before.before_edit)
+  } else if is_editing(after) {
+    begins_edit(before, after)
+  } else {
+    makes_no_edit(before, after)
+  }
 }
 
 pub fn World.has_edit_to_undo(self) -> Bool { @before_edit is not none }
 
 pub fn World.undo(edit self) {
+  claim if old @hand.press is none and old @before_edit is some(earlier) {
+    is_wired_as(earlier, @nerves) and not @has_edit_to_undo()
+  } else {
+    identical(self, old self)
+  }
+
+  // No pulse is lost or moved, no panel opens, and nothing else changes.
+  claim has_pulses_of(old @nerves.network, @nerves.network)
+  claim @is_paused() == old @is_paused()
+  claim @watch.junction is none or @watch.junction == old @watch.junction
+  claim identical(self, World {
+    ..old self,
+    nerves: @nerves,
+    watch: @watch,
+    before_edit: @before_edit,
+  })
+
   if @hand.press is not none { return }
   earlier = @before_edit.take() else return
   @nerves.rewire_as(earlier)

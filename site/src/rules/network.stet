@@ -176,22 +176,101 @@ pub spec fn only_junction_differs(before: Network, after: Network, j: Size) -> B
 
 pub fn Network.has_link(self, id: Int) -> Bool { @links.any(link => link.id == id) }
 
+// Each link of `later` is either newer than `earlier`, or has the ends and the length that it had.
+pub spec fn has_come_from(earlier: Network, later: Network) -> Bool {
+  earlier.next_id <= later.next_id
+    and earlier.junctions.size <= later.junctions.size
+    and every link in later.links {
+      link.id >= earlier.next_id or any was in earlier.links { is_same_link(was, link) }
+    }
+}
+
+spec fn is_same_link(was: Link, link: Link) -> Bool {
+  link.id == was.id
+    and link.source == was.source
+    and link.target == was.target
+    and link.fiber.insulation.size == was.fiber.insulation.size
+}
+
+// They differ at most in their pulses.
+pub spec fn is_alike(was: Link, link: Link) -> Bool {
+  is_same_link(was, link)
+    and link.is_cut == was.is_cut
+    and link.fiber.insulation == was.fiber.insulation
+}
+
+// They have the same links, apart from those that are cut and on their way out. Links are in the
+// order of their ids, so that's the same too.
+pub spec fn has_links_of(earlier: Network, later: Network) -> Bool {
+  (every was in earlier.links {
+    was.is_cut or any link in later.links { is_alike(was, link) }
+  })
+    and every link in later.links {
+      (link.is_cut and link.id >= earlier.next_id)
+        or any was in earlier.links { is_alike(was, link) }
+    }
+}
+
+pub spec fn has_pulses_of(before: Network, after: Network) -> Bool {
+  every was in before.links {
+    was.fiber.pulses.is_empty()
+      or any link in after.links { link.id == was.id and link.fiber.pulses == was.fiber.pulses }
+  }
+}
+
 // Puts the links back as they were, and leaves every pulse where it is.
 pub fn Network.rewire_as(edit self, earlier: Network) {
+  proved require has_come_from(earlier, self)
+  claim has_links_of(earlier, self) and has_pulses_of(old self, self)
+  claim identical(self, Network { ..old self, links: @links })
+
   for k in reverse 0..@links.size {
-    if not earlier.has_link(@links[k].id) { @withdraw(k) }
+    invariant k <= @links.size and has_come_from(earlier, self) and has_pulses_of(old self, self)
+    invariant identical(self, Network { ..old self, links: @links })
+    invariant every at in k..@links.size { @links[at].is_cut or @links[at].id < earlier.next_id }
+
+    if @links[k].id >= earlier.next_id { @withdraw(k) }
   }
 
-  for was in earlier.links { @restore(was) }
+  for k, was in earlier.links {
+    invariant has_come_from(earlier, self) and has_pulses_of(old self, self)
+    invariant identical(self, Network { ..old self, links: @links })
+    invariant every link in @links { link.is_cut or link.id < earlier.next_id }
+    invariant every at in 0..k { earlier.links[at].is_cut or @has_link(earlier.links[at].id) }
+    invariant every at in 0..k {
+      every link in @links {
+        link.id != earlier.links[at].id or is_alike(earlier.links[at], link)
+      }
+    }
+
+    @restore(was)
+  }
 }
 
 // Cuts a link, and drops it if it has no pulse. Unlike a sweep, this hurries no other link away.
 fn Network.withdraw(edit self, link: Size) {
+  claim has_pulses_of(old self, self)
+
   if @links[link].fiber.pulses.is_empty() { _ = @links.remove(link) } else { @cut(link) }
 }
 
 // A link that has gone comes back empty, to its old place in the order, unless it was already cut.
 fn Network.restore(edit self, was: Link) {
+  proved require was.id < @next_id and are_within(was.source, was.target, @junctions.size)
+  proved require every link in @links { link.id != was.id or is_same_link(was, link) }
+  claim was.is_cut or @has_link(was.id)
+  claim every link in @links {
+    if link.id == was.id { is_alike(was, link) } else { (old @links).has(link) }
+  }
+
+  claim every link in old @links {
+    any each in @links {
+      each.id == link.id and each.fiber.pulses == link.fiber.pulses
+    }
+  }
+
+  claim identical(self, Network { ..old self, links: @links })
+
   place = @links.partition_point(link => link.id < was.id)
   if place < @links.size and @links[place].id == was.id {
     @links[place].is_cut = was.is_cut
