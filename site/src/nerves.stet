@@ -219,14 +219,12 @@ pub fn Nerves.paint(edit self, link: Size, segment: Size, is_insulated: Bool) {
   claim keeps_way_back(old self, self) and differs_only_in_network(old self, self)
 
   @network.paint(link, segment, is_insulated)
-  proof way_back_is_kept(old self, self)
 }
 
 pub fn Nerves.cut(edit self, link: Size) {
   claim keeps_way_back(old self, self) and differs_only_in_network(old self, self)
 
   @network.cut(link)
-  proof way_back_is_kept(old self, self)
 }
 
 // Drops the fibers that are cut and have emptied, which moves the others up the list.

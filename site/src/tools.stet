@@ -70,6 +70,7 @@ pub fn junction_at(nerves: Nerves, at: Vec2) -> Size? {
       some(k) => k < j and nerves.is_wired(k) and least == (nerves.sites[k].at - at).length() < 24
     }
 
+    // None of those that it has passed is nearer.
     invariant every k in 0..j {
       not nerves.is_wired(k) or not ((nerves.sites[k].at - at).length() < least)
     }

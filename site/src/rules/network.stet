@@ -234,7 +234,6 @@ pub fn Network.rewire_as(edit self, earlier: Network) {
 
   for k, was in earlier.links {
     invariant has_come_from(earlier, self) and has_pulses_of(old self, self)
-    invariant identical(self, Network { ..old self, links: @links })
     invariant every link in @links { link.is_cut or link.id < earlier.next_id }
     invariant every at in 0..k { earlier.links[at].is_cut or @has_link(earlier.links[at].id) }
     invariant every at in 0..k {
