@@ -28,7 +28,7 @@ These are **proved**, of the code in site/src/rules. The rest of the program can
 - Every pulse launched is traveling or is counted as arrived, and it's counted only on reaching its fiber's end.
 - A fiber that isn't cut launches one pulse, from its start, in each tick in which its ending is stirred or its junction has just fired, and none at any other time. No two fibers have the same id, which is how a touch names them.
 - A pulse from the skin carries the tick of its touch, as its origin. One from a junction carries the origin of the latest pulse to excite that junction, or of one of them if several tied.
-- Painting changes just one segment, tuning just one threshold, and cutting just marks one fiber as cut. A new fiber or junction starts empty, and a junction is only replaced once no fiber touches it. A fiber goes only when it's cut and its last pulse is home. A tick changes no wiring, insulation, threshold or cut.
+- Painting changes just one segment, tuning just one threshold, and cutting just marks one fiber as cut. A new fiber or junction starts empty, and a junction is only replaced once no fiber touches it. A fiber goes only when it's cut or its drawing is undone, and its last pulse is home. A tick changes no wiring, insulation, threshold or cut.
 
 These are **proved** of the world around the network:
 
@@ -49,6 +49,13 @@ These are **proved** of watching and pausing:
 - Whether a junction is watched or the world is paused makes no difference to what a tick does. The press that watches a junction changes only the watch and the pointer. Closing the panel, Pause and "Next pulse" change only the watch and the pause.
 - While it's paused, the passing of time changes nothing. Step leaves it paused, 6 ticks later. A tick pauses it just when "Next pulse" is waiting and a pulse reaches that junction. What cancels "Next pulse" is only tested.
 
+These are **proved** of Undo:
+
+- The first change that a press makes notes the nerves as they were just before it, and its later changes leave that note alone. A press that changes nothing leaves the note that there was. Nothing but a tool, Undo and Reset changes the note, the wiring, the insulation or a threshold, and that includes a tick.
+- After Undo, the fibers that aren't cut are just those of the note, in the same order, with the same routes, joins and insulation. Each junction that was in sight has the same site, threshold and rest. A fiber that was cut before the edit isn't mended.
+- Undo loses no pulse, moves none and launches none. It changes nothing in the tool, the pause, the rain, the record or the lessons, and opens no panel. It ends a round just if it changes that junction's threshold.
+- While a press is down, or there's no note, Undo changes nothing. There's none after Undo or Reset, or in a world that's resumed.
+
 These are **proved** of the work that's kept:
 
 - It has every junction, every fiber that isn't cut and every lesson that was met, and no others. A world that's resumed from it has just the same, in the same order, with the same routes, joins, insulation, thresholds and rests. That world has no pulses and an empty record. Writing the work as text and reading it back is only tested.
@@ -67,11 +74,12 @@ These are only **tested**:
 - When work is kept, which of two tabs wins, and what the page says when work can't be read or kept.
 - That only the main button uses a tool, that a held Space is one press, and that the world waits while its tab is hidden.
 - That rounds, verdicts and highlights match a plain model that keeps every tick. That taps wait out a pause, that an empty fiber goes as it's cut, and that the page's buttons and keys watch, pause and step.
-- That the panel keeps clear of the figure's junctions, the guide and the toolbar at 1376 by 816 and 390 by 800, and the picture's edge of the guide at 1500 by 700.
+- That Undo's button and keys work, that the button is disabled when it should be, that the result is kept and can be read back, and that an undone fiber with no pulse goes at once. A plain model also checks whole presses, with pulses in flight.
+- That the toolbar all shows, and the panel keeps clear of the figure's junctions, the guide and the toolbar at 1376 by 816 and 390 by 800, and the picture's edge of the guide at 1500 by 700.
 - That the figure's own wiring does what the lessons say, and when a lesson counts as met.
 - That the scarf and its labels show what's in the record, that the readout shows a fiber's time, and that the picture shows the figure, fibers, pulses, junctions, sparks, hail, the watch's marks, a waiting tap and its own edge. Those tests read pixels from a GPU that's drawn in software.
 
-The choice of notes is tested, but nobody has listened to them. The frame rate on a real GPU hasn't been measured. Apart from the GPU's work, a frame took about 4 ms in the profiler, and 12 ms with 200 fibers, most of them long and full of pulses. An open panel adds about 3 ms. The largest work is 1.8 MB of text, which took about 40 ms to write out and 60 ms to read back, in Node.
+The choice of notes is tested, but nobody has listened to them. The frame rate on a real GPU hasn't been measured. Apart from the GPU's work, a frame took about 4 ms in the profiler, and 12 ms with 200 fibers, most of them long and full of pulses. An open panel adds about 3 ms. Taking back a slice across 214 long fibers took about 25 ms, most of it to keep the result. The largest work is 1.8 MB of text, which took about 40 ms to write out and 60 ms to read back, in Node.
 
 ## Watch
 
@@ -152,7 +160,7 @@ It's all in site/src.
 
 - rules/ has fibers, junctions and the network, in whole numbers.
 - nerves.stet lays the network out in the world, and anatomy.stet wires the figure. If you move an ending, skin.tests says whether the figure's rules still hold.
-- world.stet moves everything by a tick. It calls on the skin, the rain, the tools and the course.
+- world.stet moves everything by a tick. It calls on the skin, the rain, the tools and the course. For Undo, it keeps a snapshot of the nerves from just before the latest edit, which a new tool has to take too.
 - round.stet keeps and judges what a junction heard, and watch.stet has the watch and the pause.
 - plan.stet takes the nerves' plan and builds from one, audit.stet says whether the tools could have made it, work.stet writes it as text, and keeping.stet stores that. Kept work has to match the figure, so a change to anatomy.stet has to let the old figure through the audit. work.tests fails to remind you.
 - draw/ has the shaders. Start with painter.stet.
