@@ -8,7 +8,8 @@ const hold_ticks = 48
 pub type Pointer = device(Int) | crosshair
 
 // `slop` is how far the pointer may slip before the press is a drag. `trail` is where it has been
-// since then, and begins where it was pressed. `has_edited` is set by its first change to the nerves.
+// since then, and begins where it was pressed. `has_edited` is set by its first change to the
+// nerves.
 pub data Press {
   pointer: Pointer,
   trail: List<Vec2>,
