@@ -20,46 +20,53 @@ It needs a browser that has WebGPU. It takes a mouse, a finger or the keyboard: 
 
 Time moves in ticks, 120 to the second. A pulse takes five ticks to cross a bare segment, and one to cross an insulated one. It's recent at a junction for 30 ticks. Slow makes every time here four times as long, even that of a tap.
 
+An **ending** is where a fiber starts in the skin, and a touch **stirs** it to send a pulse. A pulse's **origin** is the tick of the touch that set it off. A junction is **in sight** while any fiber leads to or from it. Places and distances are in the picture's units.
+
 These are **proved**, of the code in site/src/rules. The rest of the program can change a network only through that code.
 
 - In each tick, a junction fires exactly when its recent pulses, less the blocking ones, reach its threshold and it has rested. It hears just the pulses that its fibers delivered. It never fires out of silence.
 - Pulses on one fiber keep their order, however it's painted under them, and none ever stalls. Each goes just as far in a tick as its insulation allows, unless it has to stop a step short of the pulse ahead, or of the end that pulse has just reached.
-- A lone pulse takes five ticks for each bare segment and one for each insulated one, if its fiber isn't painted on the way, and that's the time that the fiber gives. More insulation never puts it further back a tick later.
+- A lone pulse takes five ticks for each bare segment and one for each insulated one, if its fiber isn't painted on the way, and that's the time that's worked out for its readout. More insulation never puts it further back a tick later.
 - Every pulse launched is traveling or is counted as arrived, and it's counted only on reaching its fiber's end.
-- A fiber that isn't cut launches one pulse, from its start, in each tick in which its ending is stirred or its junction has just fired, and none at any other time. No two fibers have the same id, which is how a touch names them.
-- A pulse from the skin carries the tick of its touch, as its origin. One from a junction carries the origin of the latest pulse to excite that junction, or of one of them if several tied.
-- Painting changes just one segment, tuning just one threshold, and cutting just marks one fiber as cut. A new fiber or junction starts empty, and a junction is only replaced once no fiber touches it. A fiber goes only when it's cut or its drawing is undone, and its last pulse is home. A tick changes no wiring, insulation, threshold or cut.
+- A fiber that isn't cut launches one pulse, from its start, in each tick in which its ending is stirred or its junction has just fired, and none at any other time.
+- A pulse from the skin has the tick of its touch as its origin. One from a junction has the origin of the latest pulse to excite that junction, or of one of them if several tied.
+- Painting a segment, tuning a junction or cutting a fiber changes nothing else. A tick changes no wiring, insulation or threshold.
+- A new fiber or junction starts empty, and a junction that's in sight is never replaced.
+- A fiber goes only once it's been cut or undone, and its last pulse is home.
 
 These are **proved** of the world around the network:
 
 - The record gains one mark for each pulse that reaches the brain, with that pulse's sense and origin and the tick of its arrival, and no others. It keeps each for 15 seconds, and none is earlier than its touch.
-- Nothing that the learner does between ticks changes those marks or the counts of pulses, except Reset, which starts a new network and record.
+- Apart from Reset, nothing that the learner does between ticks changes those marks or the counts of pulses.
 - While one pointer is pressed, another that moves, lifts or leaves changes nothing in the world. Nor does choosing the tool that's already in hand.
-- Each fiber has its route, with a piece for each segment, and each junction has its site. Looking up a route never fails.
+- Each fiber has a route, with a piece for each segment, and each junction has a place.
 - Every fiber lies inside the picture, which is 1720 by 1020, from (0, 0). For the figure's own fibers, that's because each is checked as it's laid.
 - A bump stirs every ending within 76 of it, and only a bump stirs an ache's ending.
-- The junction that's found under the pointer is the nearest within 24, of those that have a fiber.
+- The junction that's found under the pointer is the nearest one in sight, within 24.
 - A drawn line that's refused changes nothing. One that's taken adds one fiber, of at least 4 segments, and never a 215th. None is refused for want of room until there are 214.
 
-These are **proved** of watching and pausing:
+These are **proved** of watching and pausing. A **round** is one spell of activity at a junction, as "Watch" says below.
 
-- In each tick, each junction's round is given just the pulses that its fibers delivered, its recent pulses, and whether it fired. Rounds begin and end as "Watch" says below, and one that has ended stays as it is. Painting and cutting change no round, and a junction that grows has none.
+- A round has just what its junction heard and did in each tick. It begins and ends when "Watch" says, and one that has ended stays as it is. Painting and cutting change no round, and a junction that grows has none.
 - A round has the threshold that its junction had throughout, and every tick of its last 6 seconds. Its verdict is the first that applies to the whole round, however long that is, with the right count or the closest group. Which fibers are highlighted, the verdict's words and the chart's drawing are only tested.
 - The junction that's watched is always in sight.
-- Whether a junction is watched or the world is paused makes no difference to what a tick does. The press that watches a junction changes only the watch and the pointer. Closing the panel, Pause and "Next pulse" change only the watch and the pause.
+- Whether a junction is watched or the world is paused makes no difference to what a tick does. Closing the panel, Pause and "Next pulse" change only the watch and the pause.
+- Pressing on a junction with Watch, and letting go, change only the watch and the pointer. Which presses those are, and that they don't rub the skin or hold off the rain while they're held, is only tested.
 - While it's paused, the passing of time changes nothing. Step leaves it paused, 6 ticks later. A tick pauses it just when "Next pulse" is waiting and a pulse reaches that junction. What cancels "Next pulse" is only tested.
 
-These are **proved** of Undo:
+These are **proved** of Undo. An **edit** is all that one press changed. When a press begins and ends is only tested.
 
-- The first change that a press makes notes the nerves as they were just before it, and its later changes leave that note alone. A press that changes nothing leaves the note that there was. Nothing but a tool, Undo and Reset changes the note, the wiring, the insulation or a threshold, and that includes a tick.
-- After Undo, the fibers that aren't cut are just those of the note, in the same order, with the same routes, joins and insulation. Each junction that was in sight has the same site, threshold and rest. A fiber that was cut before the edit isn't mended.
-- Undo loses no pulse, moves none and launches none. It changes nothing in the tool, the pause, the rain, the record or the lessons, and opens no panel. It ends a round just if it changes that junction's threshold.
-- While a press is down, or there's no note, Undo changes nothing. There's none after Undo or Reset, or in a world that's resumed.
+- Undo goes back to just before the latest edit, however many changes that press made. A press that changes nothing isn't an edit. Only a tool, Undo and Reset change the wiring, the insulation, a threshold or what Undo goes back to.
+- After Undo, the fibers that aren't cut are just those from before the edit, with the same routes, joins and insulation. Each junction that was in sight has the same place, threshold and rest. A fiber that was cut before the edit isn't mended.
+- Undo loses no pulse, moves none and launches none. So a drawn fiber that has a pulse is only cut, and it and its junction stay in sight until that pulse is home.
+- Undo leaves the tool, the pause, the rain, the record and the lessons alone, and opens no panel. It ends a round just if it changes that junction's threshold.
+- Undo changes nothing while a press is down, or when there's no edit to take back. There's none once it's been taken back, after Reset, or in a world that's built from kept work.
 
-These are **proved** of the work that's kept:
+These are **proved** of the work that's kept. It's only tested that the page copies the nerves as they now are, stores that copy as text, and reads the same back.
 
-- It has every junction, every fiber that isn't cut and every lesson that was met, and no others. A world that's resumed from it has just the same, in the same order, with the same routes, joins, insulation, thresholds and rests. That world has no pulses and an empty record. Writing the work as text and reading it back is only tested.
-- Whatever text the browser has, reading it and resuming from it never panic. What's used has at most 214 fibers, all inside the picture and joined to junctions that are there. It's built by the same code as any network, so the rules above hold of it.
+- The copy that's made for keeping has every junction, every fiber that isn't cut and every lesson that was met, and no others.
+- A world that's built from a copy has just the same, in the same order, with the same routes, joins, insulation, thresholds and rests. It has no pulses and an empty record.
+- Whatever text the browser has, reading it and building a world from it never crash. What's used has at most 214 fibers, all inside the picture and joined to junctions that are there. It's built by the same code as any network, so the rules above hold of it.
 - Reading what was kept writes nothing. Reset keeps the lessons, or forgets them all if it's told to.
 
 The proofs are about calls that return. That an edit names a fiber, a segment or a junction that's there is **checked at run time**, where the compiler can't prove it.
@@ -76,7 +83,7 @@ These are only **tested**:
 - That rounds, verdicts and highlights match a plain model that keeps every tick. That taps wait out a pause, that an empty fiber goes as it's cut, and that the page's buttons and keys watch, pause and step.
 - That Undo's button and keys work, that the button is disabled when it should be, that the result is kept and can be read back, and that an undone fiber with no pulse goes at once. A plain model also checks whole presses, with pulses in flight.
 - That the toolbar all shows, and the panel keeps clear of the figure's junctions, the guide and the toolbar at 1376 by 816 and 390 by 800, and the picture's edge of the guide at 1500 by 700.
-- That the figure's own wiring does what the lessons say, and when a lesson counts as met.
+- That the figure's own wiring does what the lessons say, and when a lesson counts as met. REVIEWS.md has cases in which lessons 1 and 2 are met wrongly.
 - That the scarf and its labels show what's in the record, that the readout shows a fiber's time, and that the picture shows the figure, fibers, pulses, junctions, sparks, hail, the watch's marks, a waiting tap and its own edge. Those tests read pixels from a GPU that's drawn in software.
 
 The choice of notes is tested, but nobody has listened to them. The frame rate on a real GPU hasn't been measured. Apart from the GPU's work, a frame took about 4 ms in the profiler, and 12 ms with 200 fibers, most of them long and full of pulses. An open panel adds about 3 ms. Taking back a slice across 214 long fibers took about 15 ms, most of it to keep the result. The largest work is 1.8 MB of text, which took about 40 ms to write out and 60 ms to read back, in Node.
