@@ -37,3 +37,59 @@ Each was seen, and breaks no written rule.
 - In Chromium: cutting every fiber and undoing that, and the same with a slice across 214 fibers that were echoing. Undo after a lost GPU, during a held Space, behind Reset's question, with full storage and in an old tab. 150 random steps, and the toolbar and panel at 16 sizes of window.
 - The test that cut every fiber stalled once, while other tests ran beside it. It passed when I ran the same steps three more times, and I don't know the cause.
 - I didn't try a real GPU, another browser, the sound or Caps Lock.
+
+## 2027-01-09, of 6de7e38
+
+A second review, which looked where the first didn't: lessons 3 to 7, the mouse's other buttons, the readout and the sound. Five bugs, each seen on the page in Chromium. None is in the brief's three rules. The code hasn't changed since the review above, so its two bugs stand.
+
+Places are in the world's units. Each case starts just after a Reset that forgets the lessons, with the rain off, unless it says otherwise.
+
+### Bugs
+
+**1. A tool goes on working after the main button is let go, if another button is down.**
+
+- Input: with Cut in hand, press the left button at (650, 560), in the sky. Press the right button, and let go of the left. Drag with the right alone to (650, 820), as if to move the camera, and let go.
+- Right answer: nothing is cut, since README.md says that "only the main button uses a tool". The same drag cuts nothing if the left button was never down.
+- What it did: it cut 17 fibers, and kept that. Undo brings them back, if it's used before the next edit. The middle button does the same.
+
+**2. Lesson 5, "Keep pace", is met by stroking down the arm twice.**
+
+- Input: open the page for the first time, with its rain, and leave it for 22.5 seconds, until the trickle is on the arm. With Touch, drag from the shoulder at (1174, 368) through (1266, 386) to the wrist at (1424, 312), in half a second. Lift, and 0.2 s later do the same again.
+- Right answer: lesson 5 isn't met, since README.md says that "the learner's own stroke has to go up the arm past three green endings". The finger never moved up the arm. One such stroke doesn't meet it.
+- What it did: it met lesson 5, and said "That junction knows one direction and one speed." That happened at 8 of 16 moments in the trickle, an eighth of a second apart.
+- Other inputs, with no rain: tune the green junction at (1108, 350) to 2 or 1, and two strokes down the arm meet it at every speed and gap that I tried, up to 3.3 s a stroke and 1 s between. Two quick ones also meet it at the threshold of 3, once the green fibers are insulated.
+
+**3. The readout runs off the window, which hides a fiber's time or leaves a wrong one.**
+
+- Input: at 390 by 800 pixels, with Insulate in hand as in lesson 3, hold a finger on the red fiber at (200, 768).
+- Right answer: "3.08 s from end to end", all of it in the window.
+- What it did: its first 31 pixels were off the left edge, so it read "8 s from end to end", with part of the 8 gone. At (160, 788) no digit shows. How much is lost depends on the font.
+- Another input: at 1376 by 816, draw from (1300, 20) to (1500, 20), and point at that fiber. The readout is wholly above the window.
+
+**4. Lesson 7, "An echo", is met by a loop that no pulse has ever entered.**
+
+- Input: draw (100, 40) to (1600, 100), from there to (100, 200), and from there to the brain at (1040, 150). Draw (500, 600) to (600, 560), a loop from there through (660, 520) and (700, 580) and back, and a fiber from there to (100, 200). Tap (100, 40), and wait 20 seconds.
+- Right answer: lesson 7 isn't met, since README.md says that "an echo has to come from a loop". One pulse took a long way round and arrived once. It isn't met without the last three fibers, which carry nothing.
+- What it did: it met lesson 7, said "A loop is a memory", and kept that through a reload. Watch says "Nothing yet." of the loop's junction.
+
+**5. Lesson 6, "Wake the numb hand", is met while the hand is still numb.**
+
+- Input: draw from (566, 620), in the sky below the hand, to the junction at (952, 352). Tap the hand at (566, 460), and nothing reaches the brain. Tap the sky at (566, 550).
+- Right answer: lesson 6 isn't met. It asks for a fiber from the hand and a tap on the hand, and had neither.
+- What it did: it met lesson 6, and said "It can feel."
+
+### For the owner to decide
+
+Each was seen, and breaks no written rule.
+
+- **A gold fiber that's cut and drawn again doesn't count for lesson 4.** Cut the longest at (1484, 812), draw from (1388, 630) through (1230, 680) to (1076, 622), and Insulate from (1300, 625) to (1260, 625). A tap on the knee now makes a chord from three fibers, but the card has two bars and the lesson isn't met. Undo no longer reaches the cut, and nothing says that only Reset will help.
+- **The chart of a busy junction is slow to paint.** With 10 loops echoing at one junction, opening its panel took the page from 33 frames a second to 15. With 65 it took it to 6, and with 130 to 3. Hiding the chart alone brought it back to 30 or more. Chromium was painting in software, so a real GPU may not show this.
+
+### What I tried
+
+- Lessons 5 to 7, both as their cards say and in ways that shouldn't count: strokes up the arm at 9 speeds and down it at 8, and loops of 4 sizes with and without rain. For lessons 3 and 4 I tried only repeated taps, taps beside the toe and a redrawn fiber, and none met them unearned.
+- The page as `stet run` serves it, with Chromium's own mouse, touch and key events: two buttons at once, a line drawn across the toolbar and out of the window, the wheel during a press, Caps Lock, and Ctrl+Z on a Russian layout.
+- The sound, by the notes that it starts. A tap on the toe gave high ones and then low ones 3.8 s later, and none once it was turned off. I didn't listen to it.
+- Windows from 1 by 1 to 3840 by 2160 at three times the density, and a browser that forbids storage altogether.
+- Five minutes of 214 fibers echoing, with rain, sound and an open panel. Nothing panicked, memory didn't grow, and the work came back after a reload.
+- Most of that ran with the scene's drawing turned off, for speed. I didn't try a real GPU, another browser or a pen.
