@@ -68,7 +68,8 @@ async function openPage(sendToBrowser) {
   const button = label => `[...document.querySelectorAll("button")].find(each => each.textContent == "${label}")`
   return {
     read,
-    click: label => read(`${button(label)}.click(), new Promise(requestAnimationFrame)`),
+    click: (label, times = 1) =>
+      read(`for (let k = 0; k < ${times}; k++) ${button(label)}.click(); new Promise(requestAnimationFrame)`),
     isDisabled: label => read(`${button(label)}.disabled`),
     moveTo(x, y) {
       at = { x: x * scale, y: y * scale }
