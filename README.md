@@ -14,7 +14,7 @@ It needs a browser that has WebGPU. It takes a mouse, a finger or the keyboard: 
 
     stet run      # serves it at http://127.0.0.1:8080
     stet prove    # proves the rules
-    stet test     # runs the tests, some of them in Chromium
+    stet test     # runs the tests, some of them in Chromium. With --scripts, it runs test/ too
 
 ## The rules
 
@@ -79,7 +79,7 @@ These are only **tested**:
 - Which segment or fiber each tool picks, that it acts on the junction that was found, where a route runs, and which drawn lines are taken and what they join.
 - That the same touch brings the same pulses after a reload, that whatever the tools make is read back, and that work they couldn't make is refused.
 - When work is kept, which of two tabs wins, and what the page says when work can't be read or kept.
-- That only the main button uses a tool, that a held Space is one press, and that the world waits while its tab is hidden.
+- That only the main button uses a tool, and none acts once that's up, in whatever order two buttons come and go. That a held Space is one press, and that the world waits while its tab is hidden.
 - That rounds, verdicts and highlights match a plain model that keeps every tick. That taps wait out a pause, that an empty fiber goes as it's cut, and that the page's buttons and keys watch, pause and step.
 - That Undo's button and keys work, that the button is disabled when it should be, that the result is kept and can be read back, and that an undone fiber with no pulse goes at once. A plain model also checks whole presses, with pulses in flight.
 - That the toolbar all shows, and the panel keeps clear of the figure's junctions, the guide and the toolbar at 1376 by 816 and 390 by 800, and the picture's edge of the guide at 1500 by 700.
@@ -117,7 +117,7 @@ Undo (Z, alone or with Ctrl or Cmd) takes back the latest **edit**, which is all
 
 - Only that one edit can be taken back, and there's no redo. There's none when the page opens, after an Undo or after Reset, and the button is then disabled.
 - A press that changes nothing isn't an edit, and leaves the one before it to be taken back. A cut fiber that still has a pulse can't be cut again, but it can be painted, and that's an edit.
-- Undo does nothing while a press is down, and a held Z counts once. A press that a pinch or a change of tool has ended is no longer down.
+- Undo does nothing while a press is down, and a held Z counts once. A press that a pinch, a second button or a change of tool has ended is no longer down.
 - It leaves the tool, the pause, the rain, the record and the lessons as they are, and a panel that the edit closed stays closed.
 - It doesn't turn time back, so no pulse is lost or sent again. A fiber that comes back has the pulses that were still on it. One that was drawn goes as if it were cut: at once if it has no pulse, and otherwise once its last is home. Taking back a tuning ends that junction's round, as any tuning does.
 
@@ -155,7 +155,7 @@ The figure has these limits too:
 - Under a steady touch, an ending sends one pulse in 30 ticks. Only a bump stirs an ache's ending.
 - The rain holds off for 25 seconds after each press, other than one that watches a junction, though drops that are already falling still land. One that's due in the same tick as a tap lands a tick later, so that a lesson can tell them apart.
 - To meet its lesson, the toe's bump has to beat its ache, a rub has to keep out every ache that's at the gate, the learner's own stroke has to go up the arm past three green endings, and an echo has to come from a loop.
-- A second finger turns a press into a pinch, and a change of tool ends it. Either drops a line that was being drawn.
+- A second finger turns a press into a pinch. A second mouse button ends it too, as does a change of tool, or a move with the main button up. Each drops a line that was being drawn, and keeps what had been painted or cut, as one edit.
 - Reset asks first. It keeps the lessons that were met, unless the learner ticks the box that forgets them.
 - A drawn fiber is from 4 to about 240 segments long, and there can be 214 fibers in all, of which the figure comes with 83. One that's cut goes at once if it has no pulse, and otherwise counts until the tick after its last pulse is home. A line is too short if fewer than 4 are left once it's been smoothed and its ends have snapped to what they join.
 - A line is refused if any part of its fiber, once smoothed and snapped, would lie outside the picture. The edge itself is inside. It shows faintly while Fiber or Blocker is in hand, on each side that has sky beyond it, and breaks off where it would cross the guide.
@@ -163,7 +163,7 @@ The figure has these limits too:
 
 ## The code
 
-It's all in site/src.
+It's all in site/src, but for test/, whose script holds down the mouse's other buttons, as a page test can't.
 
 - rules/ has fibers, junctions and the network, in whole numbers.
 - nerves.stet lays the network out in the world, and anatomy.stet wires the figure. If you move an ending, skin.tests says whether the figure's rules still hold.

@@ -143,7 +143,19 @@ pub fn press(event: PointerEvent) {
   keep_edits()
 }
 
+// A pen's tip counts as the main button.
+fn has_only_main_button(event: PointerEvent) -> Bool {
+  event.touch or browser.event_of(event.handle)?.as<MouseEvent>()?.buttons == 1
+}
+
 pub fn move(event: PointerEvent) {
+  // A browser reports only the first button to go down and the last to come up. Any other change of
+  // the buttons comes as a move, and ends the press as a second finger would.
+  if @world.hand.press?.pointer == :device(event.id) and not has_only_main_button(event) {
+    @world.let_go()
+    keep_edits()
+  }
+
   if @pointers.move(event) is some(motion) and @world.hand.press is none {
     move_camera(motion)
   } else if @pointers.count() <= 1 {
