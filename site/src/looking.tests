@@ -1,5 +1,7 @@
 // Helpers for the page's tests. They take places in the world's units.
+import shading { vec2 }
 import test_tabs { BrowserTab, TestColor, css, open_blank_tab, wait }
+import ./camera { Camera }
 
 // The window is half the size of the world, so a place in the world is easy to find in it.
 const scale = 0.5
@@ -48,6 +50,13 @@ pub fn open_dry() -> BrowserTab {
   reset(tab)
   tab.set_frame_rate(10)
   tab
+}
+
+// The other helpers here suit only the first size, so this returns a camera that finds places.
+pub fn resize(tab: BrowserTab, width: Int, height: Int) -> ignorable Camera {
+  tab.resize(width, height)
+  wait(200ms)
+  Camera { window: vec2(F32(width), F32(height)) }
 }
 
 // Draws the frames that `color_at` will read, which takes 34 ms of the page's time.
