@@ -78,10 +78,8 @@ dialog button { margin-right: 0.5em; padding: 0.3em 0.9em; border-radius: 1em; b
 .toolbar button[aria-pressed="true"] { color: white; background: rgb(110 150 255 / 0.24); }
 
 .readout {
-  position: fixed;
-  margin: 0;
   padding: 1px 8px;
-  translate: -50% -48px;
+  border: 0;
   border-radius: 8px;
   font-size: 12px;
   white-space: nowrap;

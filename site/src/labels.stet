@@ -1,5 +1,6 @@
 // The words that lie over the picture.
 import shading { Vec2 }
+import widgets/floating
 import ./draw/scarf
 import ./nerves { Nerves, ticks_per_second }
 import ./rules/junction { window }
@@ -28,6 +29,9 @@ pub view LaneLabels() {
   </ul>
 }
 
+// The readout keeps this many pixels from the pointer, so that a finger doesn't hide it.
+const finger_room = 28
+
 // Says what's under the pointer.
 pub view Readout() {
   world = session.world
@@ -36,7 +40,14 @@ pub view Readout() {
   in_window = session.camera.to_window(at)
 
   if world.rubbing() is none {
-    <p class="readout" style.left="{in_window.x}px" style.top="{in_window.y}px">{words}</p>
+    <floating.Panel
+      id="readout"
+      popup_class="readout"
+      anchor={:point(F64(in_window.x), F64(in_window.y))}
+      placement={floating.Placement { side: :top, align: :center, gap: finger_room }}
+    >
+      {words}
+    </floating.Panel>
   }
 }
 

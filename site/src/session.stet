@@ -157,7 +157,7 @@ pub fn move(event: PointerEvent) {
   }
 
   if @pointers.move(event) is some(motion) and @world.hand.press is none {
-    move_camera(motion)
+    move_camera(event, motion)
   } else if @pointers.count() <= 1 {
     @world.point(:device(event.id), place_of(event))
   }
@@ -179,11 +179,18 @@ pub fn leave(event: PointerEvent) {
   keep_edits()
 }
 
-pub fn turn_wheel(event: PointerEvent) { move_camera(gestures.wheel(event, always_zooms: true)) }
+pub fn turn_wheel(event: PointerEvent) {
+  move_camera(event, gestures.wheel(event, always_zooms: true))
+}
 
-fn move_camera(motion: gestures.Motion) {
+fn move_camera(event: PointerEvent, motion: gestures.Motion) {
   to = vec2(F32(motion.x), F32(motion.y))
   @camera.follow(to - vec2(F32(motion.dx), F32(motion.dy)), to, F32(motion.scale))
+
+  // A camera that's at its limit lets the picture slide under the pointer.
+  if @world.hand.press is none and @pointers.count() <= 1 {
+    @world.point(:device(event.id), place_of(event))
+  }
 }
 
 // ## The keyboard
