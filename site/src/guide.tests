@@ -1,5 +1,8 @@
 import test_tabs { css }
-import ./looking { brightest, brightness, drag, look, open_in_rain, open_world, pass_time, tap }
+import ./looking {
+  brightest, brightness, drag, look, open_dry, open_in_rain, open_world, pass_time, resize,
+  rub_it_better, tap, tap_by,
+}
 
 with test_tabs
 
@@ -65,4 +68,23 @@ test "the first lesson can be met with the keyboard alone" {
   tab.press("space")
   pass_time(tab, 6s)
   expect tab.texts(css(".met")) == ["1"]
+}
+
+test "on a small phone held sideways, the shin can be rubbed, and the panel covers no button" {
+  set_time_limit(5m)
+  for (width, height) in [(667, 375), (640, 360)] {
+    tab = open_dry()
+    camera = resize(tab, width, height)
+    tab.click("2")
+    rub_it_better(tab, camera)
+    expect tab.texts(css(".met")) == ["2"]
+
+    tab.click("Watch")
+    tap_by(tab, camera, vec2(914, 586))
+    buttons = tab.bounding_boxes(css(".toolbar button"))
+    covers = [".watch", ".guide"].map(part => tab.bounding_box(css(part)))
+    expect buttons.size == 15 and not buttons.any(box => covers.any(cover => cover.overlaps(box)))
+    tab.store(:local, "race-from-the-toe", none)
+    tab.close()
+  }
 }

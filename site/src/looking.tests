@@ -1,6 +1,7 @@
 // Helpers for the page's tests. They take places in the world's units.
-import shading { vec2 }
+import shading { Vec2, vec2 }
 import test_tabs { BrowserTab, TestColor, css, open_blank_tab, wait }
+import ./anatomy
 import ./camera { Camera }
 
 // The window is half the size of the world, so a place in the world is easy to find in it.
@@ -52,7 +53,7 @@ pub fn open_dry() -> BrowserTab {
   tab
 }
 
-// The other helpers here suit only the first size, so this returns a camera that finds places.
+// Most helpers here suit only the first size, so this returns a camera for those that take one.
 pub fn resize(tab: BrowserTab, width: Int, height: Int) -> ignorable Camera {
   tab.resize(width, height)
   wait(200ms)
@@ -109,5 +110,27 @@ pub fn drag(tab: BrowserTab, through: [(F64, F64)]) {
   point(tab, through[0].0, through[0].1)
   tab.pointer_down()
   for (x, y) in through[1..] { point(tab, x, y) }
+  tab.pointer_up()
+}
+
+// These three suit a window of any size.
+pub fn point_by(tab: BrowserTab, camera: Camera, place: Vec2) {
+  at = camera.to_window(place)
+  tab.point_at(css("canvas"), F64(at.x), F64(at.y))
+}
+
+pub fn tap_by(tab: BrowserTab, camera: Camera, place: Vec2) {
+  point_by(tab, camera, place)
+  tab.pointer_down()
+  tab.pointer_up()
+}
+
+// Taps the toe, and from half a second later rubs the shin for five.
+pub fn rub_it_better(tab: BrowserTab, camera: Camera) {
+  tap_by(tab, camera, anatomy.toe)
+  wait(500ms)
+  point_by(tab, camera, anatomy.shin)
+  tab.pointer_down()
+  wait(5s)
   tab.pointer_up()
 }
