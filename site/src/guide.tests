@@ -1,8 +1,14 @@
-import test_tabs { css }
+import shading { Vec2 }
+import test_tabs { BoundingBox, css }
+import ./anatomy
+import ./curve
+import ./figure
 import ./looking {
-  brightest, brightness, drag, look, open_dry, open_in_rain, open_world, pass_time, resize,
+  brightest, brightness, drag, look, open_dry, open_in_rain, open_world, pass_time, reload, resize,
   rub_it_better, tap, tap_by,
 }
+import ./work { Work }
+import ./world { World }
 
 with test_tabs
 
@@ -86,5 +92,49 @@ test "on a small phone held sideways, the shin can be rubbed, and the panel cove
     expect buttons.size == 15 and not buttons.any(box => covers.any(cover => cover.overlaps(box)))
     tab.store(:local, "race-from-the-toe", none)
     tab.close()
+  }
+}
+
+// The back leg's outline, and the middle of each lesson's ring, wherever that goes.
+fn places_to_touch() -> List<Vec2> {
+  curve.evenly_spaced(figure.outline(), 5).filter(at => at.x < 1000 and at.y > 600)
+    + Lesson.all.map(lesson => lessons.card(lesson).place)
+    + List.filled_by(11, k => anatomy.up_the_arm(F32(k) / 10))
+}
+
+test "each button shows, clear of the back leg, the rings, the guide and the panel" {
+  set_time_limit(5m)
+
+  // A card is at its longest once it's been met.
+  tab = open_dry()
+  tab.store(:local, "race-from-the-toe", Work { ..Work.of(World()), met: Lesson.all }.text())
+  reload(tab)
+  tab.set_frame_rate(10)
+  tab.click("Watch")
+  tap(tab, 1376, 624)
+  pass_time(tab, 7s)
+  tap(tab, 1076, 622)
+  expect tab.has_text(css(".verdict"), "Too far apart")
+
+  for (width, height) in [(667, 375), (640, 360), (740, 360), (844, 390), (390, 800), (1376, 816)] {
+    camera = resize(tab, width, height)
+    buttons = tab.bounding_boxes(css(".toolbar button"))
+    expect buttons.size == 15 and not tab.overflows_horizontally(css(".toolbar button"))
+    expect buttons.all(box => box.x >= 0 and box.x + box.width <= F64(width))
+    expect buttons.all(box => box.y >= 0 and box.y + box.height <= F64(height))
+
+    var others = places_to_touch().map(place => {
+      at = camera.to_window(place)
+      BoundingBox { x: F64(at.x), y: F64(at.y), width: 1, height: 1 }
+    })
+
+    others.push(tab.bounding_box(css(".watch")))
+    for number in 1..=7 {
+      tab.click("{number}")
+      others += tab.bounding_boxes(css(".guide, .next"))
+    }
+
+    bars = tab.bounding_boxes(css(".toolbar > div"))
+    expect (width, others.first_where(box => bars.any(bar => bar.overlaps(box)))) == (width, none)
   }
 }
