@@ -83,7 +83,8 @@ These are only **tested**:
 - That rounds, verdicts and highlights match a plain model that keeps every tick. That taps wait out a pause, that an empty fiber goes as it's cut, and that the page's buttons and keys watch, pause and step.
 - That Undo's button and keys work, that the button is disabled when it should be, that the result is kept and can be read back, and that an undone fiber with no pulse goes at once. A plain model also checks whole presses, with pulses in flight.
 - That the readout is all in the window and beside the pointer, from 320 by 320 up and at each end of the zoom.
-- That the toolbar all shows, and the panel keeps clear of the figure's junctions, the guide and the toolbar at 1376 by 816 and 390 by 800, and the picture's edge of the guide at 1500 by 700.
+- That with no zoom every button shows, clear of the back leg, the middle of each lesson's ring, the guide and the panel, in six windows that include 667 by 375 and 640 by 360.
+- That the panel keeps clear of the figure's junctions, the guide and the toolbar at 1376 by 816 and 390 by 800, and the picture's edge of the guide at 1500 by 700.
 - That the figure's own wiring does what the lessons say, and when a lesson counts as met. REVIEWS.md has cases in which lessons 1 and 2 are met wrongly.
 - That the scarf and its labels show what's in the record, that the readout shows a fiber's time, and that the picture shows the figure, fibers, pulses, junctions, sparks, hail, the watch's marks, a waiting tap and its own edge. Those tests read pixels from a GPU that's drawn in software.
 
@@ -161,6 +162,7 @@ The figure has these limits too:
 - A drawn fiber is from 4 to about 240 segments long, and there can be 214 fibers in all, of which the figure comes with 83. One that's cut goes at once if it has no pulse, and otherwise counts until the tick after its last pulse is home. A line is too short if fewer than 4 are left once it's been smoothed and its ends have snapped to what they join.
 - A line is refused if any part of its fiber, once smoothed and snapped, would lie outside the picture. The edge itself is inside. It shows faintly while Fiber or Blocker is in hand, on each side that has sky beyond it, and breaks off where it would cross the guide.
 - The readout lies above the pointer, or below it where there's no room, and moves aside to stay in the window.
+- On a small phone held sideways, the toolbar is one row, which covers the front foot. The guide's words lie over the back hand, though it can be touched through them, and an open panel hides the front knee and wrist.
 - Real nerves are far quicker, and their insulation makes far more difference.
 
 ## The code

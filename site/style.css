@@ -258,3 +258,19 @@ dialog button { margin-right: 0.5em; padding: 0.3em 0.9em; border-radius: 1em; b
 @media (max-width: 380px) {
   .toolbar button { padding-inline: 4px; }
 }
+
+/* On a small phone held sideways, there's room for just one row of buttons under the back leg. */
+@media (orientation: landscape) and (max-width: 740px) and (max-height: 560px) {
+  .toolbar > div, .toolbar button { flex: auto; }
+  .toolbar button { padding-inline: 1px; }
+  #crosshair-keys { bottom: 60px; }
+}
+
+/* The guide has to fit between the record's labels and that row. */
+@media (orientation: landscape) and (max-height: 440px) {
+  .guide { top: calc(50% - min(17.7vw, 29.8vh)); line-height: 1.25; }
+  .guide h1 { font-size: 1.4em; }
+  .guide [role="tablist"] { margin-block: 0.5em; }
+  .next { position: absolute; top: 2.2em; right: 0; margin: 0; }
+  .next svg { width: 1.3em; height: 1.3em; }
+}
