@@ -1,7 +1,7 @@
 import shading { vec2 }
-import test_tabs { BrowserTab, css }
+import test_tabs { BrowserTab, css, wait }
 import ./camera { Camera }
-import ./looking { drag, open_dry, readout, reload, resize }
+import ./looking { drag, open_dry, readout, reload, resize, rub_it_better, tap }
 import ./playing
 import ./work { Work }
 import ./world { World }
@@ -84,4 +84,26 @@ test "the readout stays by the pointer when zooming out slides the picture under
     tab.scroll_by(canvas, 0, 100)
     expect is_well_placed(tab, (860, 510), (430, 255))
   }
+}
+
+fn lanes(tab: BrowserTab) -> List<Text> { tab.texts(css(".lanes li"))[..2].list() }
+
+test "a lane's time goes with its last mark, so a soothed ache has none" {
+  set_time_limit(5m)
+  tab = open_dry()
+  tab.set_frame_rate(4)
+  tap(tab, 146, 803)
+  wait(10s)
+  expect lanes(tab) == ["Touch 1.1 s", "Ache 4.9 s"]
+  wait(8s)
+  expect lanes(tab) == ["Touch", "Ache 4.9 s"]
+  tab.click("Pause")
+  wait(1m)
+  expect lanes(tab) == ["Touch", "Ache 4.9 s"]
+  tab.click("Pause")
+  wait(3s)
+  expect lanes(tab) == ["Touch", "Ache"]
+
+  rub_it_better(tab, resize(tab, 1376, 816))
+  expect tab.texts(css(".met")) == ["1", "2"] and lanes(tab) == ["Touch 0.9 s", "Ache"]
 }
