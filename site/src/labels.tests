@@ -1,6 +1,5 @@
 import shading { vec2 }
 import test_tabs { BrowserTab, css, wait }
-import ./camera { Camera }
 import ./looking { drag, open_dry, readout, reload, resize, rub_it_better, tap }
 import ./playing
 import ./work { Work }

@@ -14,6 +14,7 @@ pub type Record { pub readonly marks: List<Mark> = [], latest: Map<Sense, Mark> 
   claim every later in 0..@marks.size {
     every earlier in 0..later { @marks[earlier].tick <= @marks[later].tick }
   }
+  claim every mark in @marks { @latest.has(mark.sense) }
 
 pub fn Record.new() -> Record { Record {} }
 
@@ -78,4 +79,10 @@ pub fn Record.add(edit self, arrived: [Mark], now: Int) {
 }
 
 // How long the latest touch to be felt in this sense took to begin arriving.
-pub fn Record.latest_delay(self, sense: Sense) -> Int? { (try @latest.get(sense)).delay() }
+pub fn Record.latest_delay(self, sense: Sense) -> Int? {
+  // A lane has a time just while it has a mark.
+  claim (result is not none) == any mark in @marks { mark.sense == sense }
+  claim result is none or result == @latest.get(sense)?.delay()
+
+  (try @latest.get(sense)).delay()
+}
