@@ -37,6 +37,7 @@ These are **proved**, of the code in site/src/rules. The rest of the program can
 These are **proved** of the world around the network:
 
 - The record gains one mark for each pulse that reaches the brain, with that pulse's sense and origin and the tick of its arrival, and no others. It keeps each for 15 seconds, and none is earlier than its touch.
+- The record gives a time for a sense just while it has a mark of that sense.
 - Apart from Reset, nothing that the learner does between ticks changes those marks or the counts of pulses.
 - While one pointer is pressed, another that moves, lifts or leaves changes nothing in the world. Nor does choosing the tool that's already in hand.
 - Each fiber has a route, with a piece for each segment, and each junction has a place.
@@ -161,6 +162,7 @@ The figure has these limits too:
 - Reset asks first. It keeps the lessons that were met, unless the learner ticks the box that forgets them.
 - A drawn fiber is from 4 to about 240 segments long, and there can be 214 fibers in all, of which the figure comes with 83. One that's cut goes at once if it has no pulse, and otherwise counts until the tick after its last pulse is home. A line is too short if fewer than 4 are left once it's been smoothed and its ends have snapped to what they join.
 - A line is refused if any part of its fiber, once smoothed and snapped, would lie outside the picture. The edge itself is inside. It shows faintly while Fiber or Blocker is in hand, on each side that has sky beyond it, and breaks off where it would cross the guide.
+- A lane of the record that has marks is labeled with how long the latest touch took to be felt there. One that has none shows its name alone.
 - The readout lies above the pointer, or below it where there's no room, and moves aside to stay in the window.
 - On a small phone held sideways, the toolbar is one row, which covers the front foot. The guide's words lie over the back hand, though it can be touched through them, and an open panel hides the front knee and wrist.
 - Real nerves are far quicker, and their insulation makes far more difference.

@@ -66,7 +66,7 @@ test "the gate is dark when it's open, and violet while touch holds it shut" {
 test "the record has a stripe for the bump and a later one for its ache, and says how late" {
   set_time_limit(5m)
   tab = open_world()
-  expect tab.texts(css(".lanes li")) == ["Touch 1.1 s", "Ache 4.9 s", "Chord", "Stroke"]
+  expect tab.texts(css(".lanes li")) == ["Touch", "Ache", "Chord", "Stroke"]
   tap(tab, 1186, 196)
   pass_time(tab, 2s)
   expect tab.texts(css(".lanes li")) == ["Touch 0.1 s", "Ache 0.8 s", "Chord", "Stroke"]
@@ -92,9 +92,7 @@ test "the record shows the calf's bump and then its ache, unless the spot is rub
   pass_time(tab, 4s)
   tab.pointer_up()
   pass_time(tab, 2s)
-
-  // The ache that's shown is still the first hailstone's.
-  expect tab.texts(css(".lanes li")) == ["Touch 0.8 s", "Ache 4.9 s", "Chord", "Stroke"]
+  expect tab.texts(css(".lanes li")) == ["Touch 0.8 s", "Ache", "Chord", "Stroke"]
   tap(tab, 520, 712)
   pass_time(tab, 4s)
   expect tab.texts(css(".lanes li")) == ["Touch 0.8 s", "Ache 3.5 s", "Chord", "Stroke"]
@@ -220,7 +218,7 @@ test "a pinch zooms without touching the skin, the wheel zooms out, and a finger
   tab.point_at(canvas, 376, 275)
   expect tab.texts(css(".readout")) == ["Fires on 1 pulse in 0.25 s"]
   pass_time(tab, 2s)
-  expect tab.has_text(css(".lanes"), "Touch 1.1 s")
+  expect tab.texts(css(".sense-touch")) == ["Touch"]
 
   for _ in 0..8 { tab.scroll_by(canvas, 0, 100) }
   tab.finger_down(canvas, 593, 98)

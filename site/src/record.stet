@@ -84,5 +84,5 @@ pub fn Record.latest_delay(self, sense: Sense) -> Int? {
   claim (result is not none) == any mark in @marks { mark.sense == sense }
   claim result is none or result == @latest.get(sense)?.delay()
 
-  (try @latest.get(sense)).delay()
+  if @marks.any(mark => mark.sense == sense) { @latest.get(sense)?.delay() } else { none }
 }
