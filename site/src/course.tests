@@ -270,3 +270,56 @@ test "the face's bump doesn't win the race for a toe that has only its ache" {
   run(edit world, 900)
   expect world.record.marks.map(mark => mark.sense).has(:ache) and met(world) == []
 }
+
+const scalp = vec2(1056, 53)
+const blue_tract: List<(Int, Int)> = [(984, 570), (1008, 450), (1038, 330), (1040, 230)]
+
+// What has become of the toe's bump. A `weak` one is too little to fire its junction.
+type Bump = whole | cut_off | overtaken | weak
+
+fn with_bump(bump: Bump) -> World {
+  var world = World()
+  match bump {
+    :whole => {}
+    :cut_off => for _ in 0..2 { drag(edit world, :cut, [(984, 570)]) }
+    :overtaken => {
+      drag(edit world, :strip, blue_tract)
+      drag(edit world, :insulate, red_nerve + red_tract)
+    }
+    :weak => for _ in 0..4 { drag(edit world, :tune, [(964, 660)]) }
+  }
+
+  world.choose(:touch)
+  world
+}
+
+test "a tap on the scalp doesn't win the race for a bump that's cut off or overtaken" {
+  for (bump, gap, fibers, lessons) in [
+    (Bump.whole, 120, 83, [Lesson.stub].list()),
+    (Bump.cut_off, 120, 81, List<Lesson>()),
+    (Bump.overtaken, 60, 83, [Lesson.hurry].list()),
+  ] {
+    var world = with_bump(bump)
+    tap(edit world, toe)
+    run(edit world, gap)
+    tap(edit world, scalp)
+    run(edit world, 7 * ticks_per_second)
+    expect world.nerves.network.links.size == fibers
+      and world.record.latest_delay(:ache) is not none
+    expect (bump, met(world)) == (bump, lessons)
+  }
+}
+
+test "the rain neither wins the race for the toe's bump nor loses it, at any second of a spell" {
+  set_time_limit(2m)
+  bump = each(Bump.whole, Bump.cut_off)
+  var rainy = with_bump(bump)
+  rainy.toggle_rain()
+  for second in 0..26 {
+    var world = copy rainy
+    tap(edit world, toe)
+    run(edit world, 7 * ticks_per_second)
+    expect (second, world.course.met.has(:stub)) == (second, bump == :whole)
+    run(edit rainy, ticks_per_second)
+  }
+}
