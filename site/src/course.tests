@@ -323,3 +323,22 @@ test "the rain neither wins the race for the toe's bump nor loses it, at any sec
     run(edit rainy, ticks_per_second)
   }
 }
+
+// The shin shares the toe's junction, and the calf its gate too.
+test "another touch makes no difference to the toe's lessons, wherever and whenever it is" {
+  set_time_limit(2m)
+  var alone = with_bump(each(Bump.all))
+  var before = copy alone
+  tap(edit alone, toe)
+  run(edit alone, 800)
+
+  other = each(scalp, vec2(1186, 196), vec2(1646, 944), vec2(330, 800), anatomy.calf)
+  for lead in [-60, -35, -5, 0, 5, 35, 60] {
+    var world = copy before
+    tap(edit world, if lead < 0 { other } else { toe })
+    run(edit world, lead.abs())
+    tap(edit world, if lead < 0 { toe } else { other })
+    run(edit world, 800)
+    expect (lead, met(world)) == (lead, met(alone))
+  }
+}
