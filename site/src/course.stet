@@ -1,11 +1,11 @@
 // Watches what the learner does, and says which lessons have been met.
 import shading { Vec2 }
 import ./anatomy { knee, numb_hand, toe }
-import ./nerves { Nerves, Route, ticks_per_second }
+import ./lineage { Lineage }
+import ./nerves { Nerves, ticks_per_second }
 import ./record { Mark }
-import ./rules/fiber { Pulse }
 import ./rules/junction { window }
-import ./rules/network { Link, Network, Sense, Source }
+import ./rules/network { Network, Sense }
 import ./skin { Contact }
 
 pub type Lesson = stub | rub | hurry | chord | stroke | wake | echo
@@ -13,34 +13,14 @@ pub type Lesson = stub | rub | hurry | chord | stroke | wake | echo
 // One of the learner's bumps, and what has come of it. `delays` has how long each sense took to
 // begin, and `last_seen` is the latest tick at which any of its pulses was traveling. A gate mixes
 // the aches of several bumps, so once this one has met a shut gate, every ache counts as its own.
-//
-// Taps that wait out a pause share their origin. So `reached` has the junctions that this one has
-// excited, and `strays` has, by a link's id, the number of its latest pulse that's from another.
 type Trial {
   at: Vec2,
   origin: Int,
   last_seen: Int,
+  own: Lineage = Lineage(),
   delays: Map<Sense, Int> = Map(),
-  has_bump_won: Bool = false,
   met_shut_gate: Bool = false,
   has_gate_leaked: Bool = false,
-  reached: Set<Int> = Set(),
-  strays: Map<Int, Int> = Map(),
-}
-
-fn Trial.owns(self, link: Link, pulse: Pulse) -> Bool {
-  pulse.origin == @origin and (@strays.get(link.id) is not some(stray) or pulse.number > stray)
-}
-
-fn Trial.was_delivered(self, link: Link) -> Bool {
-  link.fiber.delivered is some(pulse) and @owns(link, pulse)
-}
-
-fn Trial.could_launch(self, source: Source, route: Route) -> Bool {
-  match source {
-    :skin => Contact { at: @at, is_bump: true }.reaches(route)
-    :junction(j) => @reached.has(j)
-  }
 }
 
 fn Trial.is_near(self, place: Vec2) -> Bool { (@at - place).length() < 100 }
@@ -100,40 +80,42 @@ pub fn Course.watch(edit self, nerves: Nerves, arrived: [Mark]) {
 
 fn Trial.follow(edit self, nerves: Nerves, arrived: [Mark]) {
   network = nerves.network
-  for link in network.links {
-    if link.fiber.pulses.last() is some(pulse) and pulse.position == 0 and pulse.origin == @origin {
-      if not @could_launch(link.source, nerves.route(link)) { @strays[link.id] = pulse.number }
-    }
-
-    if link.target is :brain(sense) and @was_delivered(link) and not @delays.has(sense) {
+  @own.follow(network, if network.now == @origin { @stirred(nerves) } else { [] })
+  for sense in Sense.all {
+    if @own.is_felt(sense, network.now) and not @delays.has(sense) {
       @delays[sense] = network.now - @origin
     }
   }
 
-  // A junction may pass the bump on under a later touch's origin.
-  is_felt =
-    @delays.has(:touch) or arrived.any(mark => mark.sense == :touch and mark.origin > @origin)
-  if is_felt and not @delays.has(:ache) { @has_bump_won = true }
-
   if @met_shut_gate and arrived.any(mark => mark.sense == :ache) { @has_gate_leaked = true }
+  if @own.is_traveling() or (@met_shut_gate and is_ache_traveling(nerves)) {
+    @last_seen = network.now
+  }
 
-  for link in network.links {
-    is_shared = @met_shut_gate and nerves.route(link).kind == :ache
-    if link.fiber.pulses.any(pulse => is_shared or @owns(link, pulse)) { @last_seen = network.now }
-
-    if @was_delivered(link) and link.target is :excite(j) {
-      @reached.add(j)
-      if nerves.sites[j].kind == :ache and network.junctions[j].blocking() > 0 {
-        @met_shut_gate = true
-      }
+  for j, _ in @own.exciting() {
+    if nerves.sites[j].kind == :ache and network.junctions[j].blocking() > 0 {
+      @met_shut_gate = true
     }
   }
 }
 
+fn Trial.stirred(self, nerves: Nerves) -> List<Int> {
+  skin.stirred(nerves, [Contact { at: @at, is_bump: true }])
+}
+
+fn is_ache_traveling(nerves: Nerves) -> Bool {
+  nerves.network.links.any(
+    link => not link.fiber.pulses.is_empty() and nerves.route(link).kind == :ache
+  )
+}
+
+fn Trial.has_bump_won(self) -> Bool {
+  @delays.get(:touch) is some(bump) and @delays.get(:ache) is some(ache) and bump < ache
+}
+
 fn Course.is_met(self, lesson: Lesson, nerves: Nerves, arrived: [Mark]) -> Bool {
   match lesson {
-    :stub =>
-      @trials.any(trial => trial.is_near(toe) and trial.has_bump_won and trial.delays.has(:ache))
+    :stub => @trials.any(trial => trial.is_near(toe) and trial.has_bump_won())
     :rub => @trials.any(trial => @has_soothed(trial, nerves.network.now))
     :hurry => @delay(toe, :ache) is some(ticks) and ticks < 3 * ticks_per_second
     :chord => @delay(knee, :chord) is not none and is_dead_heat(knee_times(nerves))
