@@ -1,6 +1,6 @@
 import shading { vec2 }
 import ./anatomy { shin, wrist }
-import ./playing { drag, rub, run, tap }
+import ./playing { drag, finger, rub, run, tap }
 import ./world { World }
 
 fn met(world: World) -> List<Lesson> { Lesson.all.filter(lesson => world.course.met.has(lesson)) }
@@ -341,4 +341,44 @@ test "another touch makes no difference to the toe's lessons, wherever and whene
     run(edit world, 800)
     expect (lead, met(world)) == (lead, met(alone))
   }
+}
+
+// One press, whose finger takes `ticks` to go from each part of the arm to the next.
+fn stroke(edit world: World, parts: [F32], ticks: Int) {
+  world.press(finger, anatomy.up_the_arm(parts[0]), 7)
+  for leg in 1..parts.size {
+    for k in 1..=ticks {
+      part = parts[leg - 1] + (parts[leg] - parts[leg - 1]) * F32(k) / F32(ticks)
+      world.point(finger, anatomy.up_the_arm(part))
+      world.tick()
+    }
+  }
+
+  world.release(finger)
+}
+
+fn with_green_threshold(threshold: Int) -> World {
+  var world = World()
+  for _ in 0..(threshold + 2) % 5 { drag(edit world, :tune, [(1108, 350)]) }
+  world.choose(:touch)
+  world
+}
+
+test "two strokes down the arm don't meet its lesson, tuned to 2 or in the trickle, and one up does" {
+  is_raining = each(false, true)
+  var world = if is_raining { World(is_raining: true) } else { with_green_threshold(2) }
+  run(edit world, 2700)
+  before = copy world
+  for _ in 0..2 {
+    stroke(edit world, [1, 0], 60)
+    run(edit world, 24)
+  }
+
+  run(edit world, 600)
+  expect world.record.latest_delay(:stroke) is not none and met(world) == []
+
+  if is_raining { world = before }
+  stroke(edit world, [0, 1], 132)
+  run(edit world, 600)
+  expect met(world) == [:stroke]
 }
