@@ -382,3 +382,51 @@ test "two strokes down the arm don't meet its lesson, tuned to 2 or in the trick
   run(edit world, 600)
   expect met(world) == [:stroke]
 }
+
+// At a threshold of 1 every rub on the arm is felt as a stroke, so only the finger's way counts.
+test "a stroke counts just when one of its presses goes up past three green endings" {
+  set_time_limit(2m)
+  parts: List<F32> = [0, 0.33, 0.66, 1]
+  presses = [(each(0..4), each(0..4)), (each(0..4), each(0..4))]
+  var world = with_green_threshold(1)
+  for (from, to) in presses {
+    stroke(edit world, [parts[from], parts[to]], 60)
+    run(edit world, 24)
+  }
+
+  run(edit world, 300)
+  expect world.course.met.has(:stroke) == presses.any(((from, to)) => to - from >= 2)
+}
+
+test "a finger that only comes down the arm, and goes back by the sky, hasn't gone up it" {
+  var world = with_green_threshold(each(1, 2, 3))
+  world.press(finger, vec2(1300, 100), 7)
+  for _ in 0..3 {
+    for k in reverse 0..=60 {
+      world.point(finger, anatomy.up_the_arm(F32(k) / 60))
+      world.tick()
+    }
+
+    world.point(finger, vec2(1300, 100))
+    run(edit world, 20)
+  }
+
+  world.release(finger)
+  run(edit world, 400)
+  expect met(world) == []
+}
+
+test "a stroke up the arm counts just when it's in pace, whatever the rain or the last press left" {
+  set_time_limit(2m)
+  (ticks, is_in_pace) = each((12, false), (110, true), (132, true), (170, true), (400, false))
+  var rainy = World(is_raining: true)
+  run(edit rainy, 20 * ticks_per_second)
+  for moment in 0..60 {
+    run(edit rainy, 7)
+    var world = copy rainy
+    if moment % 3 == 0 { stroke(edit world, [1, 0], 40) }
+    stroke(edit world, [0, 1], ticks)
+    run(edit world, 300)
+    expect (moment, world.course.met.has(:stroke)) == (moment, is_in_pace)
+  }
+}
