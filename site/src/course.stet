@@ -7,6 +7,7 @@ import ./record { Mark }
 import ./rules/junction { window }
 import ./rules/network { Network, Sense }
 import ./skin { Contact }
+import ./stroke { Stroke }
 
 pub type Lesson = stub | rub | hurry | chord | stroke | wake | echo
 
@@ -28,24 +29,18 @@ fn Trial.is_near(self, place: Vec2) -> Bool { (@at - place).length() < 100 }
 // A pulse can still fire a junction for a window after it arrives, so this waits for that to pass.
 fn Trial.is_over(self, now: Int) -> Bool { now - @last_seen > window + 2 }
 
-// A learner may go on tapping while an earlier bump is on its way, so a few touches are followed at
-// once. Taps that are felt together count as one.
+// A learner may go on tapping while an earlier bump is on its way, so a few taps and a few rubs are
+// followed at once. Taps that are felt together count as one.
 const max_touches = 8
 
-// This is far longer than a stroke takes to reach the brain, even on bare fibers.
-const stroke_memory = 5 * ticks_per_second
+// One press that has rubbed. It went down after the tick `since`, and last rubbed in `until`.
+type Rub { since: Int, until: Int = 0, stroke: Stroke = Stroke() }
 
-// In the tick `origin`, the learner's rub reached a green ending. Those are numbered from the
-// wrist.
-data GreenRub { origin: Int, ending: Int }
-
-// `last_rub` is where and when the learner last rubbed the skin. `green_rubs` are the recent ones,
-// oldest first, which tell the learner's stroke from the rain's.
+// `trials` and `rubs` have the oldest first.
 pub type Course {
   pub readonly met: Set<Lesson> = Set(),
   trials: List<Trial> = [],
-  last_rub: (Vec2, Int)? = none,
-  green_rubs: List<GreenRub> = [],
+  rubs: List<Rub> = [],
 }
 
 pub fn Course.new(take met: Set<Lesson> = Set()) -> Course { Course { met } }
@@ -58,24 +53,24 @@ pub fn Course.note_bump(edit self, at: Vec2, origin: Int) {
   }
 }
 
-pub fn Course.note_rub(edit self, at: Vec2, tick: Int) { @last_rub = (at, tick) }
+// Call this before each tick in which a press rubs.
+pub fn Course.note_rub(edit self, nerves: Nerves, at: Vec2, since: Int) {
+  if @rubs.last()?.since != since { @rubs.push(Rub { since }) }
+  if @rubs.size > max_touches { _ = @rubs.remove(0) }
+  edit rub = @rubs[@rubs.size - 1]
+  rub.until = nerves.network.now + 1
+  rub.stroke.move_to(nerves, at)
+}
 
 // Call this after each tick, with the pulses that reached the brain in it.
 pub fn Course.watch(edit self, nerves: Nerves, arrived: [Mark]) {
   now = nerves.network.now
-  if @last_rub is some((at, rubbed)) and rubbed + 1 == now {
-    for ending, (_, place) in nerves.endings(:stroke) {
-      if (at - place).length() < skin.reach { @green_rubs.push(GreenRub { origin: now, ending }) }
-    }
-  }
-
   for edit trial in @trials { trial.follow(nerves, arrived) }
   for lesson in Lesson.all {
     if not @met.has(lesson) and @is_met(lesson, nerves, arrived) { @met.add(lesson) }
   }
 
   @trials.retain(trial => not trial.is_over(now))
-  @green_rubs.retain(rub => now - rub.origin < stroke_memory)
 }
 
 fn Trial.follow(edit self, nerves: Nerves, arrived: [Mark]) {
@@ -133,18 +128,14 @@ fn Course.delay(self, place: Vec2, sense: Sense) -> Int? {
 }
 
 fn Course.has_soothed(self, trial: Trial, now: Int) -> Bool {
-  was_rubbed = @last_rub is some((_, rubbed)) and rubbed > trial.origin
+  was_rubbed = @rubs.any(rub => rub.until > trial.origin)
   has_ached = trial.delays.has(:ache) or trial.has_gate_leaked
   trial.is_over(now) and was_rubbed and trial.met_shut_gate and not has_ached
 }
 
-// A raindrop can share its origin with a rub, so the rub has to have gone up past three endings
-// too.
+// A raindrop can share its origin with a rub, so the rub has to be a stroke by itself too.
 fn Course.has_stroked(self, origin: Int) -> Bool {
-  @green_rubs.any(rub => rub.origin == origin)
-    and @green_rubs.any(
-      low => @green_rubs.any(high => high.origin > low.origin and high.ending >= low.ending + 2)
-    )
+  @rubs.any(rub => rub.since < origin <= rub.until and rub.stroke.is_earned())
 }
 
 // Whether a touch that's ten seconds old has just reached the brain from a loop.

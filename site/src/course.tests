@@ -344,7 +344,7 @@ test "another touch makes no difference to the toe's lessons, wherever and whene
 }
 
 // One press, whose finger takes `ticks` to go from each part of the arm to the next.
-fn stroke(edit world: World, parts: [F32], ticks: Int) {
+fn stroke_arm(edit world: World, parts: [F32], ticks: Int) {
   world.press(finger, anatomy.up_the_arm(parts[0]), 7)
   for leg in 1..parts.size {
     for k in 1..=ticks {
@@ -370,7 +370,7 @@ test "two strokes down the arm don't meet its lesson, tuned to 2 or in the trick
   run(edit world, 2700)
   before = copy world
   for _ in 0..2 {
-    stroke(edit world, [1, 0], 60)
+    stroke_arm(edit world, [1, 0], 60)
     run(edit world, 24)
   }
 
@@ -378,7 +378,7 @@ test "two strokes down the arm don't meet its lesson, tuned to 2 or in the trick
   expect world.record.latest_delay(:stroke) is not none and met(world) == []
 
   if is_raining { world = before }
-  stroke(edit world, [0, 1], 132)
+  stroke_arm(edit world, [0, 1], 132)
   run(edit world, 600)
   expect met(world) == [:stroke]
 }
@@ -390,7 +390,7 @@ test "a stroke counts just when one of its presses goes up past three green endi
   presses = [(each(0..4), each(0..4)), (each(0..4), each(0..4))]
   var world = with_green_threshold(1)
   for (from, to) in presses {
-    stroke(edit world, [parts[from], parts[to]], 60)
+    stroke_arm(edit world, [parts[from], parts[to]], 60)
     run(edit world, 24)
   }
 
@@ -424,8 +424,8 @@ test "a stroke up the arm counts just when it's in pace, whatever the rain or th
   for moment in 0..60 {
     run(edit rainy, 7)
     var world = copy rainy
-    if moment % 3 == 0 { stroke(edit world, [1, 0], 40) }
-    stroke(edit world, [0, 1], ticks)
+    if moment % 3 == 0 { stroke_arm(edit world, [1, 0], 40) }
+    stroke_arm(edit world, [0, 1], ticks)
     run(edit world, 300)
     expect (moment, world.course.met.has(:stroke)) == (moment, is_in_pace)
   }

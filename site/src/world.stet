@@ -117,9 +117,9 @@ pub fn World.tick(edit self) {
     @ripples += @contacts.map(contact => Ripple { contact, tick: @now() })
   }
 
-  if @rubbing() is some(at) {
+  if @rubbing() is some(at) and @hand.press is some(press) {
     @contacts.push(Contact { at, is_bump: false })
-    @course.note_rub(at, @now())
+    @course.note_rub(@nerves, at, press.since)
   }
 
   @nerves.tick(skin.stirred(@nerves, @contacts))
