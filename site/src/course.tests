@@ -430,3 +430,16 @@ test "a stroke up the arm counts just when it's in pace, whatever the rain or th
     expect (moment, world.course.met.has(:stroke)) == (moment, is_in_pace)
   }
 }
+
+fn rub_sky(edit world: World) { rub(edit world, vec2(1300, 100), vec2(1400, 100), 24) }
+
+test "a rub in the sky doesn't take the credit when the toe's own bump blocks its ache" {
+  var world = World()
+  drag(edit world, :insulate, red_nerve[..6])
+  world.choose(:touch)
+  tap(edit world, toe)
+  run(edit world, 60)
+  rub_sky(edit world)
+  run(edit world, 840)
+  expect world.record.latest_delay(:ache) is none and met(world) == []
+}
