@@ -443,3 +443,37 @@ test "a rub in the sky doesn't take the credit when the toe's own bump blocks it
   run(edit world, 840)
   expect world.record.latest_delay(:ache) is none and met(world) == []
 }
+
+// Taps on the leg shut the gate as well as a rub does.
+test "a rub meets its lesson just when it would have with no other tap to shut the gate" {
+  set_time_limit(2m)
+  place = each(shin, toe, vec2(1469, 749), vec2(1300, 100))
+  (start, ticks) = each((60, 400), (60, 100), (200, 80), (261, 18), (281, 18), (260, 120))
+  outcomes = [false, true].map(has_taps => {
+    var world = World()
+    tap(edit world, toe)
+    while world.now() < 900 {
+      if world.now() == start { rub(edit world, place, place + vec2(20, 0), ticks) }
+      if has_taps and 280 <= world.now() < 400 and world.now() % 20 == 0 {
+        tap(edit world, vec2(670, 790))
+      }
+
+      world.tick()
+    }
+
+    (world.course.met.has(:rub), world.record.latest_delay(:ache) is none)
+  })
+
+  [(is_met, was_soothed), (is_met_with_taps, _)] = outcomes else panic("there are two")
+  expect is_met == was_soothed and is_met_with_taps == is_met
+}
+
+test "an ache that's rubbed away meets the lesson only if it's the toe's" {
+  at = each(toe, anatomy.calf, vec2(1545, 247))
+  var world = World()
+  tap(edit world, at)
+  run(edit world, 30)
+  rub(edit world, at, at + vec2(20, 0), 480)
+  run(edit world, 400)
+  expect world.record.latest_delay(:ache) is none and world.course.met.has(:rub) == (at == toe)
+}
