@@ -12,16 +12,20 @@ import ./stroke { Stroke }
 pub type Lesson = stub | rub | hurry | chord | stroke | wake | echo
 
 // One of the learner's bumps, and what has come of it. `delays` has how long each sense took to
-// begin, and `last_seen` is the latest tick at which any of its pulses was traveling. A gate mixes
-// the aches of several bumps, so once this one has met a shut gate, every ache counts as its own.
+// begin, and `last_seen` is the latest tick at which any of its pulses was traveling.
+//
+// If it's on the toe, `rubs` follows all the rubbing since, and `was_rubbed` is set once its ache
+// has met their blocking pulses at a gate. A gate mixes the aches of several bumps, so from then on
+// every ache counts as its own.
 type Trial {
   at: Vec2,
   origin: Int,
   last_seen: Int,
   own: Lineage = Lineage(),
   delays: Map<Sense, Int> = Map(),
-  met_shut_gate: Bool = false,
-  has_gate_leaked: Bool = false,
+  rubs: Lineage = Lineage(),
+  was_rubbed: Bool = false,
+  has_rub_failed: Bool = false,
 }
 
 fn Trial.is_near(self, place: Vec2) -> Bool { (@at - place).length() < 100 }
@@ -29,18 +33,18 @@ fn Trial.is_near(self, place: Vec2) -> Bool { (@at - place).length() < 100 }
 // A pulse can still fire a junction for a window after it arrives, so this waits for that to pass.
 fn Trial.is_over(self, now: Int) -> Bool { now - @last_seen > window + 2 }
 
-// A learner may go on tapping while an earlier bump is on its way, so a few taps and a few rubs are
-// followed at once. Taps that are felt together count as one.
+// A learner may go on tapping while an earlier bump is on its way, so a few touches are followed at
+// once. Taps that are felt together count as one.
 const max_touches = 8
 
-// One press that has rubbed. It went down after the tick `since`, and last rubbed in `until`.
-type Rub { since: Int, until: Int = 0, stroke: Stroke = Stroke() }
-
-// `trials` and `rubs` have the oldest first.
+// `rubbed` has the endings that a rub stirs in the coming tick. `stroke` is the latest press to
+// rub, and `stroked` has the first and last ticks of the latest that was a stroke up the arm.
 pub type Course {
   pub readonly met: Set<Lesson> = Set(),
   trials: List<Trial> = [],
-  rubs: List<Rub> = [],
+  rubbed: List<Int> = [],
+  stroke: Stroke = Stroke(0),
+  stroked: (Int, Int)? = none,
 }
 
 pub fn Course.new(take met: Set<Lesson> = Set()) -> Course { Course { met } }
@@ -53,19 +57,24 @@ pub fn Course.note_bump(edit self, at: Vec2, origin: Int) {
   }
 }
 
-// Call this before each tick in which a press rubs.
+// Call this before each tick in which a press rubs. It's known by the tick `since`, after which it
+// went down.
 pub fn Course.note_rub(edit self, nerves: Nerves, at: Vec2, since: Int) {
-  if @rubs.last()?.since != since { @rubs.push(Rub { since }) }
-  if @rubs.size > max_touches { _ = @rubs.remove(0) }
-  edit rub = @rubs[@rubs.size - 1]
-  rub.until = nerves.network.now + 1
-  rub.stroke.move_to(nerves, at)
+  @rubbed = skin.stirred(nerves, [Contact { at, is_bump: false }])
+  if @stroke.since != since { @stroke = Stroke(since) }
+  @stroke.move_to(nerves, at)
+  if @stroke.is_earned() { @stroked = (since + 1, nerves.network.now + 1) }
 }
 
 // Call this after each tick, with the pulses that reached the brain in it.
 pub fn Course.watch(edit self, nerves: Nerves, arrived: [Mark]) {
   now = nerves.network.now
-  for edit trial in @trials { trial.follow(nerves, arrived) }
+  for edit trial in @trials {
+    trial.follow(nerves)
+    if trial.is_near(toe) { trial.follow_rubs(nerves, @rubbed, arrived) }
+  }
+
+  @rubbed.clear()
   for lesson in Lesson.all {
     if not @met.has(lesson) and @is_met(lesson, nerves, arrived) { @met.add(lesson) }
   }
@@ -73,7 +82,7 @@ pub fn Course.watch(edit self, nerves: Nerves, arrived: [Mark]) {
   @trials.retain(trial => not trial.is_over(now))
 }
 
-fn Trial.follow(edit self, nerves: Nerves, arrived: [Mark]) {
+fn Trial.follow(edit self, nerves: Nerves) {
   network = nerves.network
   @own.follow(network, if network.now == @origin { @stirred(nerves) } else { [] })
   for sense in Sense.all {
@@ -82,16 +91,25 @@ fn Trial.follow(edit self, nerves: Nerves, arrived: [Mark]) {
     }
   }
 
-  if @met_shut_gate and arrived.any(mark => mark.sense == :ache) { @has_gate_leaked = true }
-  if @own.is_traveling() or (@met_shut_gate and is_ache_traveling(nerves)) {
-    @last_seen = network.now
-  }
+  if @own.is_traveling() or (@was_rubbed and is_ache_traveling(nerves)) { @last_seen = network.now }
+}
 
-  for j, _ in @own.exciting() {
-    if nerves.sites[j].kind == :ache and network.junctions[j].blocking() > 0 {
-      @met_shut_gate = true
-    }
+// Its own bump may help a rub to hold the gate shut, but no other touch may.
+fn Trial.follow_rubs(edit self, nerves: Nerves, rubbed: [Int], arrived: [Mark]) {
+  @rubs.follow(nerves.network, rubbed)
+  if @was_rubbed and arrived.any(mark => mark.sense == :ache) { @has_rub_failed = true }
+  for j, aches in @own.exciting() {
+    if nerves.sites[j].kind != :ache { continue }
+    if not @rubs.blocking(j).is_empty() { @was_rubbed = true }
+
+    // A pulse may belong to both, and counts once.
+    blocking = Set.of(@rubs.blocking(j) + @own.blocking(j)).size
+    if aches - blocking >= nerves.network.junctions[j].threshold { @has_rub_failed = true }
   }
+}
+
+fn Trial.is_soothed(self, now: Int) -> Bool {
+  @is_over(now) and @was_rubbed and not @has_rub_failed and not @delays.has(:ache)
 }
 
 fn Trial.stirred(self, nerves: Nerves) -> List<Int> {
@@ -111,7 +129,7 @@ fn Trial.has_bump_won(self) -> Bool {
 fn Course.is_met(self, lesson: Lesson, nerves: Nerves, arrived: [Mark]) -> Bool {
   match lesson {
     :stub => @trials.any(trial => trial.is_near(toe) and trial.has_bump_won())
-    :rub => @trials.any(trial => @has_soothed(trial, nerves.network.now))
+    :rub => @trials.any(trial => trial.is_soothed(nerves.network.now))
     :hurry => @delay(toe, :ache) is some(ticks) and ticks < 3 * ticks_per_second
     :chord => @delay(knee, :chord) is not none and is_dead_heat(knee_times(nerves))
     :stroke => arrived.any(mark => mark.sense == :stroke and @has_stroked(mark.origin))
@@ -127,15 +145,9 @@ fn Course.delay(self, place: Vec2, sense: Sense) -> Int? {
     .min()
 }
 
-fn Course.has_soothed(self, trial: Trial, now: Int) -> Bool {
-  was_rubbed = @rubs.any(rub => rub.until > trial.origin)
-  has_ached = trial.delays.has(:ache) or trial.has_gate_leaked
-  trial.is_over(now) and was_rubbed and trial.met_shut_gate and not has_ached
-}
-
 // A raindrop can share its origin with a rub, so the rub has to be a stroke by itself too.
 fn Course.has_stroked(self, origin: Int) -> Bool {
-  @rubs.any(rub => rub.since < origin <= rub.until and rub.stroke.is_earned())
+  @stroked is some((first, last)) and first <= origin <= last
 }
 
 // Whether a touch that's ten seconds old has just reached the brain from a loop.

@@ -477,3 +477,11 @@ test "an ache that's rubbed away meets the lesson only if it's the toe's" {
   run(edit world, 400)
   expect world.record.latest_delay(:ache) is none and world.course.met.has(:rub) == (at == toe)
 }
+
+test "a rub may be many short presses, as it is when the world is stepped" {
+  var world = World()
+  tap(edit world, toe)
+  for _ in 0..80 { rub(edit world, shin, shin + vec2(60, 0), 6) }
+  run(edit world, 200)
+  expect met(world) == [:rub]
+}

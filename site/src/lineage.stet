@@ -62,6 +62,11 @@ pub fn Lineage.exciting(self) -> Map<Size, Int> {
   counts
 }
 
+// Its blocking pulses that are recent at a junction.
+pub fn Lineage.blocking(self, j: Size) -> List<Arrival> {
+  @recent.filter(arrival => arrival.target == :block(j))
+}
+
 // Whether one of its pulses reached this area of the brain in the tick `now`.
 pub fn Lineage.is_felt(self, sense: Sense, now: Int) -> Bool {
   @recent.any(arrival => arrival.tick == now and arrival.target == :brain(sense))

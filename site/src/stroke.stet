@@ -6,12 +6,13 @@ import ./nerves { Nerves }
 import ./rules/junction { window }
 import ./skin { Contact }
 
-// `ending` is the id of the latest green ending that the finger was at, and `climb` counts those
-// that it passed in a row, up the arm, to get there.
+// `since` is when it was pressed. `ending` is the id of the latest green ending that the finger was
+// at, and `climb` counts those that it passed in a row, up the arm, to get there.
 //
 // If nothing else touched the arm, `sent` would have when each fiber last sent a pulse, by its id,
 // and `due` when the latest pulses reach the green junction.
 pub type Stroke {
+  pub readonly since: Int,
   ending: Int? = none,
   climb: Int = 0,
   has_gone_up: Bool = false,
@@ -20,7 +21,7 @@ pub type Stroke {
   has_kept_pace: Bool = false,
 }
 
-pub fn Stroke.new() -> Stroke { Stroke {} }
+pub fn Stroke.new(since: Int) -> Stroke { Stroke { since } }
 
 // It has gone up past three green endings, and by itself is enough to fire their junction.
 pub fn Stroke.is_earned(self) -> Bool { @has_gone_up and @has_kept_pace }
