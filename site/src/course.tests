@@ -485,3 +485,16 @@ test "a rub may be many short presses, as it is when the world is stepped" {
   run(edit world, 200)
   expect met(world) == [:rub]
 }
+
+const spare = (952, 352)
+
+test "a fiber and a tap in the sky don't wake the hand" {
+  var world = World()
+  drag(edit world, :fiber, [(566, 620), spare])
+  tap(edit world, numb_hand)
+  run(edit world, 400)
+  expect world.record.marks.is_empty()
+  tap(edit world, vec2(566, 550))
+  run(edit world, 400)
+  expect not world.record.marks.is_empty() and met(world) == []
+}
