@@ -1,5 +1,7 @@
 import shading { vec2 }
 import ./anatomy { shin, wrist }
+import ./curve
+import ./figure
 import ./playing { drag, finger, rub, run, tap }
 import ./world { World }
 
@@ -497,4 +499,29 @@ test "a fiber and a tap in the sky don't wake the hand" {
   tap(edit world, vec2(566, 550))
   run(edit world, 400)
   expect not world.record.marks.is_empty() and met(world) == []
+}
+
+fn after_drawing_and_tap(from: Vec2, tapped: Vec2) -> World {
+  var world = World()
+  drag(edit world, :fiber, [(from.x.to_int_clamped(), from.y.to_int_clamped()), spare])
+  tap(edit world, tapped)
+  run(edit world, 400)
+  world
+}
+
+test "a fiber from anywhere on the hand wakes it, and none does that leaves it numb" {
+  set_time_limit(2m)
+  outline = figure.outline().filter(at => at.x < 616 and at.y < 560)
+  for at in curve.evenly_spaced(outline, 12) {
+    expect (at, met(after_drawing_and_tap(at, at))) == (at, [Lesson.wake].list())
+  }
+
+  for x in 400..=720 by 20 {
+    for y in 300..=620 by 20 {
+      from = vec2(F32(x), F32(y))
+      if met(after_drawing_and_tap(from, from.mix(numb_hand, 0.4))) == [] { continue }
+      felt = [numb_hand, vec2(520, 472)].map(at => after_drawing_and_tap(from, at).record)
+      expect (from, felt.any(each => not each.marks.is_empty())) == (from, true)
+    }
+  }
 }
