@@ -86,7 +86,7 @@ These are only **tested**:
 - That the readout is all in the window and beside the pointer, from 320 by 320 up and at each end of the zoom.
 - That with no zoom every button shows, clear of the back leg, the middle of each lesson's ring, the guide and the panel, in six windows that include 667 by 375 and 640 by 360.
 - That the panel keeps clear of the figure's junctions, the guide and the toolbar at 1376 by 816 and 390 by 800, and the picture's edge of the guide at 1500 by 700.
-- That the figure's own wiring does what the lessons say, and when a lesson counts as met. REVIEWS.md has cases in which lessons 6 and 7 are met wrongly.
+- That the figure's own wiring does what the lessons say, and when a lesson counts as met. REVIEWS.md has cases in which lesson 7 is met wrongly.
 - That the scarf and its labels show what's in the record, that the readout shows a fiber's time, and that the picture shows the figure, fibers, pulses, junctions, sparks, hail, the watch's marks, a waiting tap and its own edge. Those tests read pixels from a GPU that's drawn in software.
 
 The choice of notes is tested, but nobody has listened to them. The frame rate on a real GPU hasn't been measured. Apart from the GPU's work, a frame took about 4 ms in the profiler, and 12 ms with 200 fibers, most of them long and full of pulses. An open panel adds about 3 ms. Taking back a slice across 214 long fibers took about 15 ms, most of it to keep the result. The largest work is 1.8 MB of text, which took about 40 ms to write out and 60 ms to read back, in Node.
@@ -99,6 +99,7 @@ A lesson is judged by the **own pulses** of the learner's touch. Those are the o
 - Lesson 1: a tap on the toe has to be felt as a touch, and later as an ache, both by its own pulses.
 - Lesson 2: after a tap on the toe, a rub's own blocking pulses have to meet that tap's ache at the gate, and every ache that's there has to be kept out. The tap's own bump may help to hold the gate shut, but no other tap may. Several rubs count as one.
 - Lesson 5: one unbroken press has to go up the arm past three green endings, with no turn back to a lower one, and be felt as a stroke. Its pace has to be one that would fire the green junction if nothing else touched the arm, so separate presses don't add up, and the rain neither helps nor hinders.
+- Lesson 6: a tap on the back hand has to be felt, through an ending that a tap on its palm or its fingers would stir.
 - Lesson 7: an echo has to come from a loop.
 
 ## Watch

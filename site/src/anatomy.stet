@@ -13,6 +13,7 @@ pub const calf = vec2(520, 712)
 pub const knee = vec2(1376, 624)
 pub const wrist = vec2(1424, 312)
 pub const numb_hand = vec2(566, 460)
+pub const numb_fingers = vec2(520, 472)
 pub const spare_junction = vec2(952, 352)
 
 // How long a stroke of the front arm takes if it keeps pace with a pulse.

@@ -1,6 +1,6 @@
 // Watches what the learner does, and says which lessons have been met.
 import shading { Vec2 }
-import ./anatomy { knee, numb_hand, toe }
+import ./anatomy { knee, numb_fingers, numb_hand, toe }
 import ./lineage { Lineage }
 import ./nerves { Nerves, ticks_per_second }
 import ./record { Mark }
@@ -112,8 +112,15 @@ fn Trial.is_soothed(self, now: Int) -> Bool {
   @is_over(now) and @was_rubbed and not @has_rub_failed and not @delays.has(:ache)
 }
 
+// A tap by the numb hand counts only at the endings that its palm or its fingers would stir.
 fn Trial.stirred(self, nerves: Nerves) -> List<Int> {
-  skin.stirred(nerves, [Contact { at: @at, is_bump: true }])
+  ids = stirred_by_taps(nerves, [@at])
+  if not @is_near(numb_hand) { return ids }
+  stirred_by_taps(nerves, [numb_hand, numb_fingers]).filter(id => ids.has(id))
+}
+
+fn stirred_by_taps(nerves: Nerves, places: [Vec2]) -> List<Int> {
+  skin.stirred(nerves, places.map(at => Contact { at, is_bump: true }))
 }
 
 fn is_ache_traveling(nerves: Nerves) -> Bool {
