@@ -182,20 +182,20 @@ test "an earlier tap's ache doesn't spoil a rub that keeps the next one out" {
 
 const relays: List<(Int, Int)> = [(1600, 100), (100, 200), (700, 60)]
 
-// Bare fibers lead from an ending in the sky, through a junction at each relay, to the brain.
+// Bare fibers lead from the numb hand, through a junction at each relay, to the brain.
 fn long_way_round() -> World {
   var world = World()
-  stops = [(100, 300)].list() + relays + [(1040, 150)]
+  stops = [(566, 460)].list() + relays + [(1040, 150)]
   for k in 1..stops.size { drag(edit world, :fiber, stops[k - 1..=k]) }
   world
 }
 
 test "a touch that only takes a long way round isn't an echo" {
   var world = long_way_round()
-  tap(edit world, vec2(100, 300))
+  tap(edit world, numb_hand)
   run(edit world, 20 * ticks_per_second)
   expect world.record.latest_delay(:touch) is some(ticks) and ticks > 10 * ticks_per_second
-  expect met(world) == []
+  expect met(world) == [:wake]
 }
 
 test "the last lesson is met just when the touch keeps reaching the brain" {
@@ -203,7 +203,7 @@ test "the last lesson is met just when the touch keeps reaching the brain" {
   var world = long_way_round()
   (from, to) = (each(relays), each(relays))
   drag(edit world, each(:fiber, :blocker), [from, (from.0, 450), (from.0 + 60, 450), to])
-  tap(edit world, vec2(100, 300))
+  tap(edit world, numb_hand)
 
   // Without a loop, the touch has arrived and left the record by now.
   run(edit world, 45 * ticks_per_second)
@@ -524,4 +524,36 @@ test "a fiber from anywhere on the hand wakes it, and none does that leaves it n
       expect (from, felt.any(each => not each.marks.is_empty())) == (from, true)
     }
   }
+}
+
+test "a loop that no pulse has entered doesn't make a long way round an echo" {
+  var world = long_way_round()
+  drag(edit world, :fiber, [(300, 600), (400, 600)])
+  drag(edit world, :fiber, [(400, 600), (460, 660), (340, 680), (400, 600)])
+  drag(edit world, :fiber, [(400, 600), (100, 200)])
+  tap(edit world, numb_hand)
+  run(edit world, 20 * ticks_per_second)
+  expect world.record.latest_delay(:touch) is some(ticks) and ticks > 10 * ticks_per_second
+  expect met(world) == [:wake]
+}
+
+fn with_echo_drawn() -> World {
+  var world = World()
+  drag(edit world, :fiber, [(566, 460), (760, 410), spare])
+  drag(edit world, :fiber, [spare, (850, 270), (780, 320), (940, 350)])
+  world.choose(:touch)
+  world
+}
+
+test "an echo that the rain starts meets no lesson, until the learner taps the hand" {
+  var world = with_echo_drawn()
+  world.toggle_rain()
+  run(edit world, 60 * ticks_per_second)
+  expect world.record.marks.any(mark => mark.delay() > 10 * ticks_per_second) and met(world) == []
+
+  tap(edit world, numb_hand)
+  run(edit world, 9 * ticks_per_second)
+  expect met(world) == [:wake]
+  run(edit world, 2 * ticks_per_second)
+  expect met(world) == [:wake, :echo]
 }
