@@ -557,3 +557,31 @@ test "an echo that the rain starts meets no lesson, until the learner taps the h
   run(edit world, 2 * ticks_per_second)
   expect met(world) == [:wake, :echo]
 }
+
+// The loops are at the junctions of the hand and of the toe, whose way on may pass the hand's.
+test "the last lesson is met just when the hand is tapped and its own junction has a loop" {
+  set_time_limit(2m)
+  (has_hand_loop, has_toe_loop, is_joined) =
+    (each(false, true), each(false, true), each(false, true))
+  var world = World(is_raining: each(false, true))
+  drag(edit world, :fiber, [(566, 460), spare])
+  if has_hand_loop {
+    drag(edit world, :fiber, [spare, (850, 270), (780, 320), spare])
+  }
+
+  if has_toe_loop {
+    drag(edit world, :fiber, [(964, 660), (900, 850), (1020, 850), (964, 660)])
+  }
+
+  if is_joined { drag(edit world, :fiber, [(964, 660), spare]) }
+
+  // The taps that follow are more than the course can follow at once.
+  first = each(numb_hand, toe, scalp)
+  for at in [first].list() + List.filled(12, toe) {
+    tap(edit world, at)
+    run(edit world, 20)
+  }
+
+  run(edit world, 40 * ticks_per_second)
+  expect world.course.met.has(:echo) == (first == numb_hand and has_hand_loop)
+}
