@@ -86,7 +86,7 @@ These are only **tested**:
 - That the readout is all in the window and beside the pointer, from 320 by 320 up and at each end of the zoom.
 - That with no zoom every button shows, clear of the back leg, the middle of each lesson's ring, the guide and the panel, in six windows that include 667 by 375 and 640 by 360.
 - That the panel keeps clear of the figure's junctions, the guide and the toolbar at 1376 by 816 and 390 by 800, and the picture's edge of the guide at 1500 by 700.
-- That the figure's own wiring does what the lessons say, and when a lesson counts as met. REVIEWS.md has cases in which lesson 7 is met wrongly.
+- That the figure's own wiring does what the lessons say, and when a lesson counts as met.
 - That the scarf and its labels show what's in the record, that the readout shows a fiber's time, and that the picture shows the figure, fibers, pulses, junctions, sparks, hail, the watch's marks, a waiting tap and its own edge. Those tests read pixels from a GPU that's drawn in software.
 
 The choice of notes is tested, but nobody has listened to them. The frame rate on a real GPU hasn't been measured. Apart from the GPU's work, a frame took about 4 ms in the profiler, and 12 ms with 200 fibers, most of them long and full of pulses. An open panel adds about 3 ms. Taking back a slice across 214 long fibers took about 15 ms, most of it to keep the result. The largest work is 1.8 MB of text, which took about 40 ms to write out and 60 ms to read back, in Node.
@@ -98,9 +98,11 @@ A lesson is judged by the **own pulses** of the learner's touch. Those are the o
 - Where a junction mixes touches, it passes on each whose own recent pulses, less the blocking ones, are enough to fire it. From then until none of them is recent, whatever it fires is that touch's own, and may be another's too.
 - Lesson 1: a tap on the toe has to be felt as a touch, and later as an ache, both by its own pulses.
 - Lesson 2: after a tap on the toe, a rub's own blocking pulses have to meet that tap's ache at the gate, and every ache that's there has to be kept out. The tap's own bump may help to hold the gate shut, but no other tap may. Several rubs count as one.
+- Lessons 3 and 4: the quick ache has to be the toe's own, and the chord the knee's own, with its three gold fibers in a dead heat.
 - Lesson 5: one unbroken press has to go up the arm past three green endings, with no turn back to a lower one, and be felt as a stroke. Its pace has to be one that would fire the green junction if nothing else touched the arm, so separate presses don't add up, and the rain neither helps nor hinders.
 - Lesson 6: a tap on the back hand has to be felt, through an ending that a tap on its palm or its fingers would stir.
-- Lesson 7: an echo has to come from a loop.
+- Lesson 7: ten seconds or more after such a tap, one of its own pulses has to reach the brain from a loop that they've been round. An echo that the rain or another touch starts doesn't count.
+- A tap within 100 of the toe, the knee or the back hand is on it, and the latest eight on each are followed.
 
 ## Watch
 
@@ -142,7 +144,7 @@ The browser keeps the learner's work, without being asked.
 - It keeps every fiber with its route, joins and insulation, every junction with its threshold and rest, and the lessons that were met. What was cut stays gone, even if pulses were still on it.
 - An edit is kept when its press ends, however that ends, and a lesson when it's met. Undo and Reset are kept too.
 - The page opens at rest, with no pulses and an empty record. The rain, the camera, the tool, the open lesson and the edit to take back aren't kept.
-- Tabs don't follow each other. The last to make or undo an edit, meet a lesson or reset replaces all that was kept, and one that's left alone overwrites nothing. The rain can start an echo and so meet lesson 7, so a lesson that's met while the rain falls is kept only if no other tab has written since.
+- Tabs don't follow each other. The last to make or undo an edit, meet a lesson or reset replaces all that was kept, and one that's left alone overwrites nothing. A tap may meet its lesson after the tab has been left, so a lesson that's met while the rain falls is kept only if no other tab has written since.
 - If what was kept is damaged, or is something that the tools couldn't make, none of it is used. The figure opens as it comes, and says so at each visit until there's new work to keep. A drawn route is judged by its ends, its length and its pieces, and not by how smooth it is. There's no checksum, so damage that leaves other such work goes unnoticed.
 - If the browser won't keep the work, the page says so once in a visit, and tries again at each edit. A browser that crashes may lose its last minute.
 

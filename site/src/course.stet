@@ -11,13 +11,15 @@ import ./stroke { Stroke }
 
 pub type Lesson = stub | rub | hurry | chord | stroke | wake | echo
 
-// One of the learner's bumps, and what has come of it. `delays` has how long each sense took to
-// begin, and `last_seen` is the latest tick at which any of its pulses was traveling.
+// One of the learner's bumps, `at` or near a lesson's `place`, and what has come of it. `delays`
+// has how long each sense took to begin, and `last_seen` is the latest tick at which any of its
+// pulses was traveling.
 //
 // If it's on the toe, `rubs` follows all the rubbing since, and `was_rubbed` is set once its ache
 // has met their blocking pulses at a gate. A gate mixes the aches of several bumps, so from then on
 // every ache counts as its own.
 type Trial {
+  place: Vec2,
   at: Vec2,
   origin: Int,
   last_seen: Int,
@@ -28,14 +30,12 @@ type Trial {
   has_rub_failed: Bool = false,
 }
 
-fn Trial.is_near(self, place: Vec2) -> Bool { (@at - place).length() < 100 }
-
 // A pulse can still fire a junction for a window after it arrives, so this waits for that to pass.
 fn Trial.is_over(self, now: Int) -> Bool { now - @last_seen > window + 2 }
 
-// A learner may go on tapping while an earlier bump is on its way, so a few touches are followed at
-// once. Taps that are felt together count as one.
-const max_touches = 8
+// A learner may go on tapping while an earlier bump is on its way, so this many are followed at
+// each place that a lesson asks for.
+const max_taps = 8
 
 // `rubbed` has the endings that a rub stirs in the coming tick. `stroke` is the latest press to
 // rub, and `stroked` has the first and last ticks of the latest that was a stroke up the arm.
@@ -50,10 +50,11 @@ pub type Course {
 pub fn Course.new(take met: Set<Lesson> = Set()) -> Course { Course { met } }
 
 pub fn Course.note_bump(edit self, at: Vec2, origin: Int) {
-  @trials.push(Trial { at, origin, last_seen: origin })
-  if Set.of(@trials.map(trial => trial.origin)).size > max_touches {
-    oldest = @trials[0].origin
-    @trials.retain(trial => trial.origin != oldest)
+  place = [toe, knee, numb_hand].first_where(each => (at - each).length() < 100) else return
+  @trials.push(Trial { place, at, origin, last_seen: origin })
+  if @trials.count(trial => trial.place == place) > max_taps
+      and @trials.find_where(trial => trial.place == place) is some(oldest) {
+    _ = @trials.remove(oldest)
   }
 }
 
@@ -71,7 +72,7 @@ pub fn Course.watch(edit self, nerves: Nerves, arrived: [Mark]) {
   now = nerves.network.now
   for edit trial in @trials {
     trial.follow(nerves)
-    if trial.is_near(toe) { trial.follow_rubs(nerves, @rubbed, arrived) }
+    if trial.place == toe { trial.follow_rubs(nerves, @rubbed, arrived) }
   }
 
   @rubbed.clear()
@@ -115,7 +116,7 @@ fn Trial.is_soothed(self, now: Int) -> Bool {
 // A tap by the numb hand counts only at the endings that its palm or its fingers would stir.
 fn Trial.stirred(self, nerves: Nerves) -> List<Int> {
   ids = stirred_by_taps(nerves, [@at])
-  if not @is_near(numb_hand) { return ids }
+  if @place != numb_hand { return ids }
   stirred_by_taps(nerves, [numb_hand, numb_fingers]).filter(id => ids.has(id))
 }
 
@@ -133,56 +134,32 @@ fn Trial.has_bump_won(self) -> Bool {
   @delays.get(:touch) is some(bump) and @delays.get(:ache) is some(ache) and bump < ache
 }
 
+fn Trial.has_echoed(self, network: Network) -> Bool {
+  network.now - @origin >= 10 * ticks_per_second and @own.is_felt_from_loop(network)
+}
+
 fn Course.is_met(self, lesson: Lesson, nerves: Nerves, arrived: [Mark]) -> Bool {
   match lesson {
-    :stub => @trials.any(trial => trial.is_near(toe) and trial.has_bump_won())
+    :stub => @trials.any(trial => trial.place == toe and trial.has_bump_won())
     :rub => @trials.any(trial => trial.is_soothed(nerves.network.now))
     :hurry => @delay(toe, :ache) is some(ticks) and ticks < 3 * ticks_per_second
     :chord => @delay(knee, :chord) is not none and is_dead_heat(knee_times(nerves))
     :stroke => arrived.any(mark => mark.sense == :stroke and @has_stroked(mark.origin))
     :wake => Sense.all.any(sense => @delay(numb_hand, sense) is not none)
-    :echo => has_echoed(nerves.network)
+    :echo => @trials.any(trial => trial.place == numb_hand and trial.has_echoed(nerves.network))
   }
 }
 
 // The least time that a bump near this place has taken to be felt in a sense.
 fn Course.delay(self, place: Vec2, sense: Sense) -> Int? {
   @trials
-    .filter_map(trial => if trial.is_near(place) { trial.delays.get(sense) } else { none })
+    .filter_map(trial => if trial.place == place { trial.delays.get(sense) } else { none })
     .min()
 }
 
 // A raindrop can share its origin with a rub, so the rub has to be a stroke by itself too.
 fn Course.has_stroked(self, origin: Int) -> Bool {
   @stroked is some((first, last)) and first <= origin <= last
-}
-
-// Whether a touch that's ten seconds old has just reached the brain from a loop.
-fn has_echoed(network: Network) -> Bool {
-  network.links.any(
-    link => link.target is :brain(_)
-      and link.fiber.delivered is some(pulse)
-      and network.now - pulse.origin >= 10 * ticks_per_second
-      and link.source is :junction(j)
-      and fed_by_loops(network).has(j)
-  )
-}
-
-// The junctions that are on a loop or after one. They're what's left when those that no other
-// junction excites have been taken away, over and over.
-fn fed_by_loops(network: Network) -> Set<Int> {
-  var left = Set.of(List.filled_by(network.junctions.size, j => j))
-  loop {
-    var excited = Set<Int>()
-    for link in network.links {
-      if link.source is :junction(from) and left.has(from) and link.target is :excite(to) {
-        excited.add(to)
-      }
-    }
-
-    if excited.size == left.size { return left }
-    left = excited
-  }
 }
 
 // How long each fiber takes from the knee to its junction.

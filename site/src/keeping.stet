@@ -32,7 +32,7 @@ pub fn Keeper.keep_changes(edit self, world: World) {
 
 // Call this when a lesson has just been met.
 pub fn Keeper.keep_lessons(edit self, world: World) {
-  // The rain can start an echo, and so meet the last lesson in a tab that's been left alone.
+  // A tap's pulses may take so long to meet a lesson that the tab has been left alone since.
   if world.is_left_to_rain() and Storage.get(:local, storage_key) != @text {
     @work = Work.of(world)
   } else {

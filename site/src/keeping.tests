@@ -253,7 +253,7 @@ fn draw_echo(tab: BrowserTab) {
   drag(tab, [(952, 352), (850, 270), (780, 320), (940, 350)])
 }
 
-test "a lesson that the rain meets is kept, but never over another tab's work" {
+test "a lesson that's met once the rain is back is kept, but never over another tab's work" {
   set_time_limit(5m)
   for has_rival in [true, false] {
     idle = open_undrawn()
@@ -262,16 +262,20 @@ test "a lesson that the rain meets is kept, but never over another tab's work" {
     draw_echo(idle)
     reload(idle)
     idle.set_frame_rate(4)
+    tap(idle, 566, 460)
+
+    // Turning the rain on brings it back at once.
+    for _ in 0..2 { idle.click("Rain") }
     if has_rival {
       rival = open_undrawn()
       draw_in_sky(rival, 100)
       rival.close()
     }
 
-    expect becomes_true(60s, () => met(idle) == ["7"])
+    expect becomes_true(60s, () => met(idle) == ["6", "7"])
     idle.click("Strip")
     reload(idle)
-    expect (has_fiber_at(idle, 100), met(idle) == ["7"]) == (has_rival, not has_rival)
+    expect (has_fiber_at(idle, 100), met(idle) == ["6", "7"]) == (has_rival, not has_rival)
     idle.close()
   }
 }

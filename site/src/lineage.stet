@@ -12,10 +12,12 @@ pub data Arrival { link: Int, target: Target, tick: Int }
 //
 // A junction is one of the `carriers` from when the touch's own recent pulses, less all blocking
 // ones, reach its threshold, until none of them is recent. What it fires meanwhile is the touch's.
+// `relays` has the id of each link that has ever brought one of its pulses to a carrier.
 pub type Lineage {
   traveling: Map<Int, List<Int>> = Map(),
   recent: List<Arrival> = [],
   carriers: Set<Size> = Set(),
+  relays: Set<Int> = Set(),
 }
 
 pub fn Lineage.new() -> Lineage { Lineage {} }
@@ -42,6 +44,9 @@ pub fn Lineage.follow(edit self, network: Network, stirred: [Int]) {
   }
 
   @carriers = carriers
+  for arrival in @recent {
+    if arrival.target is :excite(j) and @carriers.has(j) { @relays.add(arrival.link) }
+  }
 }
 
 fn Lineage.deliver(edit self, link: Link, pulse: Pulse, now: Int) {
@@ -73,3 +78,30 @@ pub fn Lineage.is_felt(self, sense: Sense, now: Int) -> Bool {
 }
 
 pub fn Lineage.is_traveling(self) -> Bool { not @traveling.is_empty() }
+
+// Whether one of its pulses has just reached the brain from a loop that the touch has been round.
+pub fn Lineage.is_felt_from_loop(self, network: Network) -> Bool {
+  network.links.any(
+    link => link.target is :brain(_)
+      and link.source is :junction(j)
+      and @recent.has(Arrival { link: link.id, target: link.target, tick: network.now })
+      and @fed_by_loops(network).has(j)
+  )
+}
+
+// The junctions that are on a loop of its relays or after one. They're what's left when those that
+// no other junction excites have been taken away, over and over.
+fn Lineage.fed_by_loops(self, network: Network) -> Set<Int> {
+  var left = Set.of(List.filled_by(network.junctions.size, j => j))
+  loop {
+    var excited = Set<Int>()
+    for link in network.links {
+      if link.source is :junction(from) and left.has(from) and link.target is :excite(to) {
+        if @relays.has(link.id) { excited.add(to) }
+      }
+    }
+
+    if excited.size == left.size { return left }
+    left = excited
+  }
+}
