@@ -52,15 +52,16 @@ async function openPage(sendToBrowser) {
 
   const held = new Set()
   let at = { x: 0, y: 0 }
-  const mouse = async (type, button) => {
+  const mouse = (type, button) => {
     const buttons = [...held].reduce((bits, each) => bits | buttonBits[each], 0)
-    await send("Input.dispatchMouseEvent", { type, button, buttons, ...at })
-    await read("new Promise(requestAnimationFrame)")
+    return send("Input.dispatchMouseEvent", { type, button, buttons, ...at })
   }
 
   // Drawing is slow without a real GPU.
   await send("Page.enable")
-  await send("Page.addScriptToEvaluateOnNewDocument", { source: "GPUQueue.prototype.submit = () => {}" })
+  await send("Page.addScriptToEvaluateOnNewDocument", {
+    source: "for (const name of ['draw', 'drawIndexed']) GPURenderPassEncoder.prototype[name] = () => {}",
+  })
   await send("Emulation.setDeviceMetricsOverride", { width, height, deviceScaleFactor: 1, mobile: false })
   await send("Page.navigate", { url: `http://127.0.0.1:${process.env.PORT}/` })
   while (!await read("new Promise(requestAnimationFrame).then(() => !!document.querySelector('.toolbar'))"));
@@ -93,7 +94,9 @@ export async function withPage(play) {
   ], { stdio: ["ignore", "ignore", "ignore", "pipe", "pipe"], timeout: 300_000 })
   const closed = once(browser, "close").then(() => server.close())
   try {
-    await play(await openPage(connect(browser)))
+    const page = await openPage(connect(browser))
+    await play(page)
+    if (await page.read("document.body.innerText.includes('Something went wrong')")) throw Error("the page panicked")
   } finally {
     browser.kill()
     await closed
