@@ -524,3 +524,27 @@ test "the race waits while its tab is hidden" {
   pass_time(tab, 4s)
   expect tab.texts(css(".met")) == ["1"]
 }
+
+test "the keys can stroke the arm, at full speed, in Slow and by stepping" {
+  set_time_limit(5m)
+  for (button, time) in [("Touch", 50ms), ("Slow", 200ms), ("Pause", 0s)] {
+    tab = open_undrawn()
+    tab.set_frame_rate(20)
+    tab.click(button)
+    tab.focus("Pointer")
+    press_keys(tab, "shift+right", 32)
+    press_keys(tab, "shift+up", 12)
+    tab.key_down("space")
+    for k in 0..34 {
+      if k < 21 { tab.press("left") }
+      if k < 8 { tab.press("down") }
+      if k < 21 and k % 2 == 0 { tab.press("left") }
+      if button == "Pause" { tab.press(".") } else { pass_time(tab, time) }
+    }
+
+    tab.key_up("space")
+    expect (button, tab.texts(css(".met")).join("")) == (button, "5")
+    tab.store(:local, "race-from-the-toe", none)
+    tab.close()
+  }
+}
