@@ -86,7 +86,7 @@ These are only **tested**:
 - That the readout is all in the window and beside the pointer, from 320 by 320 up and at each end of the zoom.
 - That with no zoom every button shows, clear of the back leg, the middle of each lesson's ring, the guide and the panel, in six windows that include 667 by 375 and 640 by 360.
 - That the panel keeps clear of the figure's junctions, the guide and the toolbar at 1376 by 816 and 390 by 800, and the picture's edge of the guide at 1500 by 700.
-- That the figure's own wiring does what the lessons say, and when a lesson counts as met.
+- That the figure's own wiring does what the lessons say, which pulses are a touch's own, and when a lesson counts as met.
 - That the scarf and its labels show what's in the record, that the readout shows a fiber's time, and that the picture shows the figure, fibers, pulses, junctions, sparks, hail, the watch's marks, a waiting tap and its own edge. Those tests read pixels from a GPU that's drawn in software.
 
 The choice of notes is tested, but nobody has listened to them. The frame rate on a real GPU hasn't been measured. Apart from the GPU's work, a frame took about 4 ms in the profiler, and 12 ms with 200 fibers, most of them long and full of pulses. An open panel adds about 3 ms. Taking back a slice across 214 long fibers took about 15 ms, most of it to keep the result. The largest work is 1.8 MB of text, which took about 40 ms to write out and 60 ms to read back, in Node.
@@ -163,6 +163,15 @@ The figure has these limits too:
 - A long rub on the knee makes a chord with no paint, since a steady touch keeps a recent pulse from each of the three fibers. It doesn't meet the lesson.
 - Patches in the middle of the skull, the trunk, the hips and the thighs feel nothing. About a tenth of the outline feels a tap but no rub, and the front leg never aches.
 
+## Limits that may surprise a learner
+
+- A gold fiber that's cut and drawn again doesn't count for lesson 4, though it can help to make a chord. Once Undo no longer reaches the cut, only Reset brings the lesson back within reach, and the page doesn't say so. Nor does a redrawn green fiber count as one of lesson 5's three endings.
+- Painting a cut fiber that still has a pulse is an edit, so it uses up the Undo that would have mended the cut.
+- A fiber that's undone with a pulse on it leaves its junction in sight until that pulse is home, which is for as long as a pause lasts. A new line can snap to that junction.
+- One tap in an old tab can meet a lesson, and so replace all that another tab has kept. There's no warning, and Undo doesn't reach it.
+- The chart of a very busy junction is slow to paint. In software, 65 echoing loops took the page from 33 frames a second to 6 while the panel was open.
+- On a small phone held sideways, the toolbar is one row, which covers the front foot. The guide's words lie over the back hand, though it can be touched through them, and an open panel hides the front knee and wrist.
+
 ## Where the brief was silent
 
 - Firing doesn't use up a junction's recent pulses. The figure's junctions rest for 10 ticks, so they turn one pulse into a burst of three. A junction that you draw rests for 30.
@@ -175,8 +184,7 @@ The figure has these limits too:
 - A drawn fiber is from 4 to about 240 segments long, and there can be 214 fibers in all, of which the figure comes with 83. One that's cut goes at once if it has no pulse, and otherwise counts until the tick after its last pulse is home. A line is too short if fewer than 4 are left once it's been smoothed and its ends have snapped to what they join.
 - A line is refused if any part of its fiber, once smoothed and snapped, would lie outside the picture. The edge itself is inside. It shows faintly while Fiber or Blocker is in hand, on each side that has sky beyond it, and breaks off where it would cross the guide.
 - A lane of the record that has marks is labeled with how long the latest touch took to be felt there. One that has none shows its name alone.
-- The readout lies above the pointer, or below it where there's no room, and moves aside to stay in the window.
-- On a small phone held sideways, the toolbar is one row, which covers the front foot. The guide's words lie over the back hand, though it can be touched through them, and an open panel hides the front knee and wrist.
+- The readout lies above the pointer, or below it where there's no room, and moves aside to stay in the window. If the wheel slides the picture under a press, it stays with the tool until the pointer next moves.
 - Real nerves are far quicker, and their insulation makes far more difference.
 
 ## The code
