@@ -17,7 +17,7 @@ function serveSite() {
     } catch {
       response.writeHead(404).end()
     }
-  }).listen(process.env.PORT, "127.0.0.1")
+  }).listen(0, "127.0.0.1")
 }
 
 // Returns a function that sends a DevTools command, and waits for its result.
@@ -39,7 +39,7 @@ function connect(browser) {
 const [width, height, scale] = [1376, 816, 0.8]
 const buttonBits = { left: 1, right: 2, middle: 4 }
 
-async function openPage(sendToBrowser) {
+async function openPage(sendToBrowser, port) {
   const { targetId } = await sendToBrowser("Target.createTarget", { url: "about:blank" })
   const { sessionId } = await sendToBrowser("Target.attachToTarget", { targetId, flatten: true })
   const send = (method, params) => sendToBrowser(method, params, sessionId)
@@ -63,7 +63,7 @@ async function openPage(sendToBrowser) {
     source: "for (const name of ['draw', 'drawIndexed']) GPURenderPassEncoder.prototype[name] = () => {}",
   })
   await send("Emulation.setDeviceMetricsOverride", { width, height, deviceScaleFactor: 1, mobile: false })
-  await send("Page.navigate", { url: `http://127.0.0.1:${process.env.PORT}/` })
+  await send("Page.navigate", { url: `http://127.0.0.1:${port}/` })
   while (!await read("new Promise(requestAnimationFrame).then(() => !!document.querySelector('.toolbar'))"));
 
   const button = label => `[...document.querySelectorAll("button")].find(each => each.textContent == "${label}")`
@@ -85,6 +85,7 @@ async function openPage(sendToBrowser) {
 
 export async function withPage(play) {
   const server = serveSite()
+  await once(server, "listening")
   const profile = mkdtempSync(join(tmpdir(), "race-"))
   const browser = spawn(process.env.CHROME_PATH ?? process.env.CHROME ?? "chromium", [
     "--headless", "--no-sandbox", "--remote-debugging-pipe", `--user-data-dir=${profile}`,
@@ -94,7 +95,7 @@ export async function withPage(play) {
   ], { stdio: ["ignore", "ignore", "ignore", "pipe", "pipe"], timeout: 300_000 })
   const closed = once(browser, "close").then(() => server.close())
   try {
-    const page = await openPage(connect(browser))
+    const page = await openPage(connect(browser), server.address().port)
     await play(page)
     if (await page.read("document.body.innerText.includes('Something went wrong')")) throw Error("the page panicked")
   } finally {
