@@ -30,6 +30,11 @@ test "every fiber is drawn from its source to its target, with a piece for each 
   }
 }
 
+// The other tests tap these by name.
+test "the toe, the calf, the knee and the back hand are where the figure has them" {
+  expect [toe, calf, knee, numb_hand] == points([(146, 803), (520, 712), (1376, 624), (566, 460)])
+}
+
 test "the figure's junctions all rest for 10 ticks" {
   junctions = grow().network.junctions
   expect junctions.size == 10 and junctions.all(junction => junction.rest == 10)

@@ -1,4 +1,6 @@
+import shading { vec2 }
 import test_tabs { BrowserTab, css, open_tab }
+import ./anatomy { calf, knee, toe }
 import ./looking {
   brightest, brightness, color_at, drag, look, open_in_rain, open_undrawn, open_world, pass_time,
   point, readout, tap,
@@ -25,7 +27,7 @@ test "the figure stands out from the sky, and each kind of fiber has its color" 
 test "a tap flashes, and then its ache creeps up the leg" {
   set_time_limit(5m)
   tab = open_world()
-  tap(tab, 146, 803)
+  tap(tab, toe)
   look(tab)
   expect brightness(color_at(tab, 146, 803)) > 650
 
@@ -55,7 +57,7 @@ test "the gate is dark when it's open, and violet while touch holds it shut" {
   expect ring.r > 120 and ring.r > ring.b + 40
   expect brightness(color_at(tab, 920, 586)) < 200
 
-  point(tab, 440, 770)
+  point(tab, vec2(440, 770))
   tab.pointer_down()
   pass_time(tab, 1800ms)
   look(tab)
@@ -67,10 +69,10 @@ test "the record has a stripe for the bump and a later one for its ache, and say
   set_time_limit(5m)
   tab = open_world()
   expect tab.texts(css(".lanes li")) == ["Touch", "Ache", "Chord", "Stroke"]
-  tap(tab, 1186, 196)
+  tap(tab, vec2(1186, 196))
   pass_time(tab, 2s)
   expect tab.texts(css(".lanes li")) == ["Touch 0.1 s", "Ache 0.8 s", "Chord", "Stroke"]
-  tap(tab, 146, 803)
+  tap(tab, toe)
   pass_time(tab, 9s)
   look(tab)
   expect tab.texts(css(".lanes li")) == ["Touch 1.1 s", "Ache 4.9 s", "Chord", "Stroke"]
@@ -86,14 +88,14 @@ test "the record has a stripe for the bump and a later one for its ache, and say
 test "the record shows the calf's bump and then its ache, unless the spot is rubbed" {
   set_time_limit(5m)
   tab = open_world()
-  tap(tab, 520, 712)
+  tap(tab, calf)
   pass_time(tab, 500ms)
   tab.pointer_down()
   pass_time(tab, 4s)
   tab.pointer_up()
   pass_time(tab, 2s)
   expect tab.texts(css(".lanes li")) == ["Touch 0.8 s", "Ache", "Chord", "Stroke"]
-  tap(tab, 520, 712)
+  tap(tab, calf)
   pass_time(tab, 4s)
   expect tab.texts(css(".lanes li")) == ["Touch 0.8 s", "Ache 3.5 s", "Chord", "Stroke"]
 }
@@ -104,7 +106,7 @@ test "a touch lights the twigs of its ending, and then its area of the brain" {
   look(tab)
   twigs = brightest(tab, (1344, 646), (1380, 646))
   area = brightest(tab, (1030, 90), (1050, 90))
-  tap(tab, 1400, 570)
+  tap(tab, vec2(1400, 570))
   pass_time(tab, 250ms)
   look(tab)
   expect brightest(tab, (1344, 646), (1380, 646)).r > twigs.r + 60
@@ -112,7 +114,7 @@ test "a touch lights the twigs of its ending, and then its area of the brain" {
   // The light takes half a second to get from the chin to the tips of the brain's branches.
   for _ in 0..6 {
     pass_time(tab, 100ms)
-    tap(tab, 1160, 290)
+    tap(tab, vec2(1160, 290))
   }
 
   look(tab)
@@ -125,7 +127,7 @@ test "passing pulses throw sparks into the dark between the bundles" {
   look(tab)
   at_rest = greens_between_bundles(tab)
   pass_time(tab, 20ms)
-  tap(tab, 146, 803)
+  tap(tab, toe)
   pass_time(tab, 1s)
   look(tab)
   lit = greens_between_bundles(tab)
@@ -153,9 +155,9 @@ test "the page opens with a hailstone falling toward the toe, and Slow slows it"
 test "the brush thickens a fiber with beads, and the readout shows that it's quicker" {
   set_time_limit(5m)
   tab = open_world()
-  point(tab, 1076, 622)
+  point(tab, vec2(1076, 622))
   expect tab.texts(css(".readout")) == ["Fires on 3 pulses in 0.25 s"]
-  point(tab, 1440, 722)
+  point(tab, vec2(1440, 722))
   expect tab.texts(css(".readout")) == ["2.92 s from end to end"]
   look(tab)
   bare = light_across(tab, 722)
@@ -188,7 +190,7 @@ test "a fiber can be drawn in the sky, where it grows a junction, and cut again"
   expect brightest(tab, (1500, 84), (1500, 92)).r > 150
 
   tab.click("Cut")
-  tap(tab, 1400, 100)
+  tap(tab, vec2(1400, 100))
   look(tab)
   expect brightest(tab, (1400, 96), (1400, 104)).r < 50
   expect brightest(tab, (1500, 84), (1500, 92)).r < 50
@@ -197,7 +199,7 @@ test "a fiber can be drawn in the sky, where it grows a junction, and cut again"
 test "an ache that's felt washes red over the outline" {
   set_time_limit(5m)
   tab = open_world()
-  tap(tab, 146, 803)
+  tap(tab, toe)
   pass_time(tab, 5600ms)
   look(tab)
   top_of_arm = brightest(tab, (760, 376), (760, 392))
@@ -250,7 +252,7 @@ test "a fiber that doubles back, to a junction on the middle of a pixel, leaves 
 test "a junction lights one arc for its one recent pulse, clockwise from the top" {
   set_time_limit(5m)
   tab = open_world()
-  tap(tab, 1376, 624)
+  tap(tab, knee)
   pass_time(tab, 1380ms)
   look(tab)
   (first, third) = (color_at(tab, 1085, 616), color_at(tab, 1066, 616))
@@ -261,14 +263,14 @@ test "the brush shows its size, and a fiber shows while it's being drawn" {
   set_time_limit(5m)
   tab = open_world()
   tab.click("Strip")
-  point(tab, 1400, 100)
+  point(tab, vec2(1400, 100))
   look(tab)
   expect brightest(tab, (1408, 100), (1416, 100)).r > 130 and color_at(tab, 1400, 100).r < 60
 
   pass_time(tab, 20ms)
   tab.press("f")
   tab.pointer_down()
-  point(tab, 1500, 100)
+  point(tab, vec2(1500, 100))
   look(tab)
   expect brightest(tab, (1450, 96), (1450, 104)).r > 130
 }
@@ -276,7 +278,7 @@ test "the brush shows its size, and a fiber shows while it's being drawn" {
 test "a fiber glows behind a pulse, and not ahead of it" {
   set_time_limit(5m)
   tab = open_world()
-  tap(tab, 1376, 624)
+  tap(tab, knee)
   pass_time(tab, 2200ms)
   look(tab)
 
@@ -290,11 +292,11 @@ test "a mouse that's nudged while a finger is down doesn't cut what lies between
   set_time_limit(5m)
   tab = open_in_rain()
   tab.click("Cut")
-  point(tab, 1600, 720)
+  point(tab, vec2(1600, 720))
   tab.finger_down(css("canvas"), 600, 380)
-  point(tab, 1602, 720)
+  point(tab, vec2(1602, 720))
   tab.finger_up()
-  point(tab, 1440, 722)
+  point(tab, vec2(1440, 722))
   expect tab.texts(css(".readout")) == ["2.92 s from end to end"]
 }
 
@@ -302,13 +304,13 @@ test "a mouse that leaves the picture doesn't drop the fiber that a finger is dr
   set_time_limit(5m)
   tab = open_in_rain()
   tab.click("Fiber")
-  point(tab, 1600, 720)
+  point(tab, vec2(1600, 720))
   tab.finger_down(css("canvas"), 650, 50)
   tab.finger_move(css("canvas"), 700, 50)
   tab.hover("Cut")
   tab.finger_move(css("canvas"), 750, 50)
   tab.finger_up()
-  point(tab, 1400, 100)
+  point(tab, vec2(1400, 100))
   expect tab.texts(css(".readout")) == ["0.83 s from end to end"]
 }
 
@@ -316,13 +318,13 @@ test "the brush paints while its key is held down" {
   set_time_limit(5m)
   tab = open_in_rain()
   tab.key_down("i")
-  point(tab, 1422, 690)
+  point(tab, vec2(1422, 690))
   tab.pointer_down()
   tab.key_repeat("i")
-  point(tab, 1458, 756)
+  point(tab, vec2(1458, 756))
   tab.pointer_up()
   tab.key_up("i")
-  point(tab, 1440, 722)
+  point(tab, vec2(1440, 722))
   expect tab.texts(css(".readout")) == ["2.58 s from end to end"]
 }
 
@@ -333,12 +335,12 @@ test "one click on Reset loses nothing, until the learner agrees to start over" 
   drag(tab, [(1300, 100), (1500, 100)])
   tab.click("Reset")
   tab.press("escape")
-  point(tab, 1400, 100)
+  point(tab, vec2(1400, 100))
   expect tab.texts(css(".readout")) == ["0.83 s from end to end"]
 
   tab.click("Reset")
   tab.click("Start over")
-  point(tab, 1400, 100)
+  point(tab, vec2(1400, 100))
   expect tab.texts(css(".readout")) == []
 }
 
@@ -484,13 +486,13 @@ test "a right click cuts nothing" {
   tab.click("Fiber")
   drag(tab, [(700, 510), (880, 510)])
   tab.click("Cut")
-  point(tab, 860, 510)
+  point(tab, vec2(860, 510))
   tab.right_click(css("canvas"))
-  point(tab, 790, 510)
+  point(tab, vec2(790, 510))
   expect readout(tab) == "0.75 s from end to end"
 
-  tap(tab, 860, 510)
-  point(tab, 790, 510)
+  tap(tab, vec2(860, 510))
+  point(tab, vec2(790, 510))
   expect readout(tab) == ""
 }
 
@@ -514,7 +516,7 @@ test "holding Space is one press, however often the key repeats" {
 test "the race waits while its tab is hidden" {
   set_time_limit(5m)
   tab = open_world()
-  tap(tab, 146, 803)
+  tap(tab, toe)
   pass_time(tab, 2s)
   tab.hide()
   pass_time(tab, 1m)

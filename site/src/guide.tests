@@ -1,11 +1,11 @@
 import shading { Vec2 }
 import test_tabs { BoundingBox, css }
-import ./anatomy
+import ./anatomy { knee, toe }
 import ./curve
 import ./figure
 import ./looking {
   brightest, brightness, drag, look, open_dry, open_in_rain, open_world, pass_time, reload, resize,
-  rub_it_better, tap, tap_by,
+  rub_it_better, tap,
 }
 import ./work { Work }
 import ./world { World }
@@ -19,7 +19,7 @@ test "the first lesson marks the toe until it's met, and then explains and leads
   expect tab.texts(css(".guide h2")) == ["Stub the toe"] and tab.count(css(".next")) == 0
   expect brightness(brightest(tab, (146, 824), (146, 856))) > 300
 
-  tap(tab, 146, 803)
+  tap(tab, toe)
   pass_time(tab, 6s)
   look(tab)
   expect tab.has_text(css(".moral"), "The bump won.") and tab.texts(css(".met")) == ["1"]
@@ -40,7 +40,7 @@ test "the dead heat shows the three times, and a chord bursts in gold above the 
   drag(tab, [(1300, 625), (1200, 625)])
   drag(tab, [(1410, 666), (1484, 812), (1464, 818), (1384, 706), (1330, 670), (1290, 668)])
   expect tab.count(css(".finish.tied")) == 1
-  tap(tab, 1376, 624)
+  tap(tab, knee)
   pass_time(tab, 2300ms)
   look(tab)
   expect tab.has_text(css(".moral"), "Three routes, one moment.")
@@ -80,13 +80,13 @@ test "on a small phone held sideways, the shin can be rubbed, and the panel cove
   set_time_limit(5m)
   for (width, height) in [(667, 375), (640, 360)] {
     tab = open_dry()
-    camera = resize(tab, width, height)
+    resize(tab, width, height)
     tab.click("2")
-    rub_it_better(tab, camera)
+    rub_it_better(tab)
     expect tab.texts(css(".met")) == ["2"]
 
     tab.click("Watch")
-    tap_by(tab, camera, vec2(914, 586))
+    tap(tab, vec2(914, 586))
     buttons = tab.bounding_boxes(css(".toolbar button"))
     covers = [".watch", ".guide"].map(part => tab.bounding_box(css(part)))
     expect buttons.size == 15 and not buttons.any(box => covers.any(cover => cover.overlaps(box)))
@@ -111,9 +111,9 @@ test "each button shows, clear of the back leg, the rings, the guide and the pan
   reload(tab)
   tab.set_frame_rate(10)
   tab.click("Watch")
-  tap(tab, 1376, 624)
+  tap(tab, knee)
   pass_time(tab, 7s)
-  tap(tab, 1076, 622)
+  tap(tab, vec2(1076, 622))
   expect tab.has_text(css(".verdict"), "Too far apart")
 
   for (width, height) in [(667, 375), (640, 360), (740, 360), (844, 390), (390, 800), (1376, 816)] {

@@ -1,4 +1,6 @@
+import shading { vec2 }
 import test_tabs { BrowserTab, becomes_true, css, wait }
+import ./anatomy { numb_hand, toe }
 import ./looking { brightest, color_at, drag, look, open_undrawn, read_at, reload, tap }
 import ./playing
 
@@ -12,7 +14,7 @@ fn messages(tab: BrowserTab) -> List<Text> {
   tab.texts(css(".toast")).map(toast => toast.replace(" ×", ""))
 }
 
-fn draw_in_sky(tab: BrowserTab, y: F64) {
+fn draw_in_sky(tab: BrowserTab, y: Int) {
   tab.click("Fiber")
   drag(tab, [(1300, y), (1500, y)])
 }
@@ -25,11 +27,11 @@ fn open_and_work() -> BrowserTab {
   tab.click("Insulate")
   drag(tab, [(1300, 100), (1500, 100)])
   tab.click("Tune")
-  tap(tab, 1500, 100)
+  tap(tab, vec2(1500, 100))
   tab.click("Cut")
-  tap(tab, 1130, 210)
+  tap(tab, vec2(1130, 210))
   tab.click("Touch")
-  tap(tab, 146, 803)
+  tap(tab, toe)
   wait(6s)
   expect met(tab) == ["1"]
   tab
@@ -41,8 +43,8 @@ test "a reload keeps what was drawn, painted, tuned and cut, and the lesson that
   tab.click("Rain")
   tab.click("Strip")
   reload(tab)
-  expect read_at(tab, 1400, 100) == "0.17 s from end to end"
-  expect read_at(tab, 1500, 100) == "Fires on 2 pulses in 0.25 s"
+  expect read_at(tab, vec2(1400, 100)) == "0.17 s from end to end"
+  expect read_at(tab, vec2(1500, 100)) == "Fires on 2 pulses in 0.25 s"
   expect met(tab) == ["1"] and messages(tab) == []
   expect lanes(tab) == ["Touch", "Ache", "Chord", "Stroke"]
   expect ["Rain", "Touch"].all(button => tab.attribute(button, "aria-pressed") == "true")
@@ -50,7 +52,7 @@ test "a reload keeps what was drawn, painted, tuned and cut, and the lesson that
   // The first hailstone has to land and be felt before the figure is at rest.
   tab.click("Rain")
   wait(8s)
-  tap(tab, 1186, 196)
+  tap(tab, vec2(1186, 196))
   wait(2s)
   expect lanes(tab) == ["Touch 0.1 s", "Ache 4.9 s", "Chord", "Stroke"]
 }
@@ -92,7 +94,7 @@ test "an edit is kept as soon as its press ends, whatever ends it" {
       tab.finger_down(css("canvas"), 650, 50)
       tab.finger_move(css("canvas"), 750, 50)
       end_and_reload(tab, ending)
-      expect (ending, tool, read_at(tab, 1400, 100)) == (ending, tool, left)
+      expect (ending, tool, read_at(tab, vec2(1400, 100))) == (ending, tool, left)
     }
   }
 }
@@ -108,7 +110,7 @@ test "an edit by the keys is kept as soon as its press ends, whatever ends it" {
     drag(tab, [(46, 863), (246, 863)])
     reload(tab)
     tab.click("Cut")
-    expect read_at(tab, 146, 863) == "0.83 s from end to end"
+    expect read_at(tab, vec2(146, 863)) == "0.83 s from end to end"
     tab.focus("Pointer")
     tab.press("shift+down")
     tab.key_down("space")
@@ -126,7 +128,7 @@ test "an edit by the keys is kept as soon as its press ends, whatever ends it" {
     reload(tab)
     if ending != :lift { tab.key_up("space") }
     if ending == :click { tab.cancel_touch() }
-    expect (ending, read_at(tab, 146, 863)) == (ending, "")
+    expect (ending, read_at(tab, vec2(146, 863))) == (ending, "")
   }
 }
 
@@ -145,13 +147,14 @@ test "none of damaged work is used, and the page says so until there's new work"
   ] {
     tab.store(:local, storage_key, damaged)
     reload(tab)
-    expect read_at(tab, 1400, 100) == "" and read_at(tab, 1130, 210) == "0.83 s from end to end"
+    expect read_at(tab, vec2(1400, 100)) == ""
+      and read_at(tab, vec2(1130, 210)) == "0.83 s from end to end"
     expect met(tab) == [] and messages(tab) == [unreadable]
   }
 
   draw_in_sky(tab, 200)
   reload(tab)
-  expect read_at(tab, 1400, 200) == "0.83 s from end to end" and messages(tab) == []
+  expect read_at(tab, vec2(1400, 200)) == "0.83 s from end to end" and messages(tab) == []
 }
 
 test "when storage is full the tools still work, the page says so once, and it tries again" {
@@ -159,8 +162,8 @@ test "when storage is full the tools still work, the page says so once, and it t
   tab = open_undrawn()
   tab.set_frame_rate(4)
   tab.set_storage_full(true)
-  for y in [100.0, 200.0] { draw_in_sky(tab, y) }
-  expect [100.0, 200.0].all(y => read_at(tab, 1400, y) == "0.83 s from end to end")
+  for y in [100, 200] { draw_in_sky(tab, y) }
+  expect [100, 200].all(y => read_at(tab, vec2(1400, F32(y))) == "0.83 s from end to end")
   expect messages(tab) == [not_kept]
 
   wait(11s)
@@ -170,7 +173,7 @@ test "when storage is full the tools still work, the page says so once, and it t
   tab.set_storage_full(false)
   drag(tab, [(1500, 450), (1700, 450)])
   reload(tab)
-  expect [100.0, 200.0].all(y => read_at(tab, 1400, y) == "0.83 s from end to end")
+  expect [100, 200].all(y => read_at(tab, vec2(1400, F32(y))) == "0.83 s from end to end")
 }
 
 test "there's room for 131 more fibers, and still no more after a reload" {
@@ -180,7 +183,7 @@ test "there's room for 131 more fibers, and still no more after a reload" {
   no_room = "There's no room for another fiber. Cut one first."
   for k in 0..132 {
     expect messages(tab) == []
-    y = 20 + 2 * F64(k)
+    y = 20 + 2 * k
     drag(tab, [(1600, y), (1660, y)])
   }
 
@@ -191,14 +194,14 @@ test "there's room for 131 more fibers, and still no more after a reload" {
   expect messages(tab) == [no_room]
 }
 
-fn has_fiber_at(tab: BrowserTab, y: F64) -> Bool { read_at(tab, 1400, y) != "" }
+fn has_fiber_at(tab: BrowserTab, y: Int) -> Bool { read_at(tab, vec2(1400, F32(y))) != "" }
 
 test "of two tabs, the last to make an edit, meet a lesson or reset wins" {
   set_time_limit(5m)
   (first, second) = (open_undrawn(), open_undrawn())
   for tab in [first, second] { tab.set_frame_rate(4) }
   draw_in_sky(first, 100)
-  tap(first, 146, 803)
+  tap(first, toe)
   draw_in_sky(second, 200)
   witness = open_undrawn()
   expect not has_fiber_at(witness, 100) and has_fiber_at(witness, 200)
@@ -225,10 +228,10 @@ test "a tab overwrites nothing when it's left alone, used without an edit, reloa
 
   // The idle tab has a fiber that's cut, and that goes only once its pulse is home.
   draw_in_sky(idle, 100)
-  tap(idle, 1300, 100)
+  tap(idle, vec2(1300, 100))
   wait(250ms)
   idle.click("Cut")
-  tap(idle, 1400, 100)
+  tap(idle, vec2(1400, 100))
   draw_in_sky(busy, 200)
   text = kept_text(busy)
   wait(30s)
@@ -262,7 +265,7 @@ test "a lesson that's met once the rain is back is kept, but never over another 
     draw_echo(idle)
     reload(idle)
     idle.set_frame_rate(4)
-    tap(idle, 566, 460)
+    tap(idle, numb_hand)
 
     // Turning the rain on brings it back at once.
     for _ in 0..2 { idle.click("Rain") }
@@ -287,7 +290,7 @@ test "a reload silences a loop, and keeps its cutting, a Reset, and the forgetti
   tab = open_undrawn()
   tab.set_frame_rate(4)
   draw_echo(tab)
-  tap(tab, 566, 460)
+  tap(tab, numb_hand)
   wait(5s)
   expect met(tab) == ["6"]
 
@@ -298,14 +301,14 @@ test "a reload silences a loop, and keeps its cutting, a Reset, and the forgetti
   tab.click("Rain")
   wait(15s)
   expect lanes(tab) == ["Touch 1.1 s", "Ache 4.9 s", "Chord", "Stroke"] and met(tab) == ["6"]
-  tap(tab, 566, 460)
+  tap(tab, numb_hand)
   wait(5s)
-  expect read_at(tab, 850, 270) != ""
+  expect read_at(tab, vec2(850, 270)) != ""
 
   tab.click("Cut")
-  tap(tab, 850, 270)
+  tap(tab, vec2(850, 270))
   reload(tab)
-  expect read_at(tab, 850, 270) == "" and read_at(tab, 760, 410) != ""
+  expect read_at(tab, vec2(850, 270)) == "" and read_at(tab, vec2(760, 410)) != ""
 
   // A tick that was cancelled isn't there the next time.
   tab.click("Reset")
@@ -315,7 +318,7 @@ test "a reload silences a loop, and keeps its cutting, a Reset, and the forgetti
   expect tab.is_focused("Cancel") and not tab.is_checked(forget)
   tab.click("Start over")
   reload(tab)
-  expect read_at(tab, 760, 410) == "" and met(tab) == ["6"]
+  expect read_at(tab, vec2(760, 410)) == "" and met(tab) == ["6"]
   expect kept_text(tab) == Work { ..Work.of(World()), met: [:wake] }.text()
 
   tab.click("Reset")
@@ -332,7 +335,7 @@ test "a tap starts a kept loop echoing again" {
   draw_echo(tab)
   reload(tab)
   tab.set_frame_rate(4)
-  tap(tab, 566, 460)
+  tap(tab, numb_hand)
   wait(13s)
   expect met(tab) == ["6", "7"]
 }
@@ -349,12 +352,12 @@ test "the largest work opens, and is kept again after an edit" {
   tab = open_undrawn()
   tab.store(:local, storage_key, Work.of(world).text())
   reload(tab)
-  expect read_at(tab, 1400, 100) == "9.88 s from end to end"
+  expect read_at(tab, vec2(1400, 100)) == "9.88 s from end to end"
   tab.click("Insulate")
   drag(tab, [(1300, 100), (1500, 100)])
-  painted = read_at(tab, 1400, 100)
+  painted = read_at(tab, vec2(1400, 100))
   reload(tab)
-  expect painted != "9.88 s from end to end" and read_at(tab, 1400, 100) == painted
+  expect painted != "9.88 s from end to end" and read_at(tab, vec2(1400, 100)) == painted
   expect messages(tab) == []
 }
 
@@ -375,7 +378,7 @@ test "an edit is kept while it's paused, but a watch and a pause are neither kep
   first.set_frame_rate(4)
   first.click("Pause")
   first.click("Watch")
-  tap(first, 1076, 622)
+  tap(first, vec2(1076, 622))
   expect first.is_visible("Nothing yet.")
   draw_in_sky(first, 100)
   reload(first)
@@ -386,7 +389,7 @@ test "an edit is kept while it's paused, but a watch and a pause are neither kep
   draw_in_sky(second, 200)
   text = kept_text(second)
   for button in ["Rain", "Watch"] { first.click(button) }
-  tap(first, 1076, 622)
+  tap(first, vec2(1076, 622))
   for button in ["Pause", "Step", "Close the panel"] { first.click(button) }
   wait(1s)
   expect kept_text(first) == text
@@ -396,7 +399,7 @@ test "a lesson that's met by stepping is kept" {
   set_time_limit(5m)
   tab = open_undrawn()
   tab.click("Pause")
-  tap(tab, 146, 803)
+  tap(tab, toe)
   for _ in 0..99 { tab.press(".") }
   reload(tab)
   expect met(tab) == ["1"]

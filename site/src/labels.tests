@@ -1,5 +1,6 @@
 import shading { vec2 }
 import test_tabs { BrowserTab, css, wait }
+import ./anatomy { toe }
 import ./looking { drag, open_dry, readout, reload, resize, rub_it_better, tap }
 import ./playing
 import ./work { Work }
@@ -91,7 +92,7 @@ test "a lane's time goes with its last mark, so a soothed ache has none" {
   set_time_limit(5m)
   tab = open_dry()
   tab.set_frame_rate(4)
-  tap(tab, 146, 803)
+  tap(tab, toe)
   wait(10s)
   expect lanes(tab) == ["Touch 1.1 s", "Ache 4.9 s"]
   wait(8s)
@@ -103,6 +104,7 @@ test "a lane's time goes with its last mark, so a soothed ache has none" {
   wait(3s)
   expect lanes(tab) == ["Touch", "Ache"]
 
-  rub_it_better(tab, resize(tab, 1376, 816))
+  resize(tab, 1376, 816)
+  rub_it_better(tab)
   expect tab.texts(css(".met")) == ["1", "2"] and lanes(tab) == ["Touch 0.9 s", "Ache"]
 }

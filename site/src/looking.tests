@@ -1,10 +1,11 @@
 // Helpers for the page's tests. They take places in the world's units.
 import shading { Vec2, vec2 }
 import test_tabs { BrowserTab, TestColor, css, open_blank_tab, wait }
-import ./anatomy
+import ./anatomy { shin, toe }
 import ./camera { Camera }
+import ./curve
 
-// The window is half the size of the world, so a place in the world is easy to find in it.
+// A window opens at half the size of the world, and `color_at` suits only that size.
 const scale = 0.5
 
 // Drawing is slow without a real GPU, so it's off except in `look`.
@@ -53,7 +54,7 @@ pub fn open_dry() -> BrowserTab {
   tab
 }
 
-// Most helpers here suit only the first size, so this returns a camera for those that take one.
+// Returns a camera like the page's, for a test that measures where a place is in the window.
 pub fn resize(tab: BrowserTab, width: Int, height: Int) -> ignorable Camera {
   tab.resize(width, height)
   wait(200ms)
@@ -90,7 +91,13 @@ pub fn brightest(tab: BrowserTab, from: (F64, F64), to: (F64, F64)) -> TestColor
   colors.max_by(brightness) else panic("there are at least two")
 }
 
-pub fn point(tab: BrowserTab, x: F64, y: F64) { tab.point_at(css("canvas"), x * scale, y * scale) }
+// This suits a window of any size, if it isn't zoomed. The picture then just fits, in the middle.
+pub fn point(tab: BrowserTab, at: Vec2) {
+  box = tab.bounding_box(css("canvas"))
+  fit = min(box.width / 1720, box.height / 1020)
+  (x, y) = ((F64(at.x) - 860) * fit, (F64(at.y) - 510) * fit)
+  tab.point_at(css("canvas"), box.width / 2 + x, box.height / 2 + y)
+}
 
 pub fn readout(tab: BrowserTab) -> Text { tab.texts(css(".readout")).join("") }
 
@@ -99,37 +106,30 @@ pub fn reload(tab: BrowserTab) {
   wait(20ms)
 }
 
-pub fn read_at(tab: BrowserTab, x: F64, y: F64) -> Text {
-  point(tab, x, y)
+pub fn read_at(tab: BrowserTab, at: Vec2) -> Text {
+  point(tab, at)
   readout(tab)
 }
 
-pub fn tap(tab: BrowserTab, x: F64, y: F64) { drag(tab, [(x, y)]) }
-
-pub fn drag(tab: BrowserTab, through: [(F64, F64)]) {
-  point(tab, through[0].0, through[0].1)
+pub fn tap(tab: BrowserTab, at: Vec2) {
+  point(tab, at)
   tab.pointer_down()
-  for (x, y) in through[1..] { point(tab, x, y) }
   tab.pointer_up()
 }
 
-// These three suit a window of any size.
-pub fn point_by(tab: BrowserTab, camera: Camera, place: Vec2) {
-  at = camera.to_window(place)
-  tab.point_at(css("canvas"), F64(at.x), F64(at.y))
-}
-
-pub fn tap_by(tab: BrowserTab, camera: Camera, place: Vec2) {
-  point_by(tab, camera, place)
+pub fn drag(tab: BrowserTab, through: [(Int, Int)]) {
+  trail = curve.points(through)
+  point(tab, trail[0])
   tab.pointer_down()
+  for at in trail[1..] { point(tab, at) }
   tab.pointer_up()
 }
 
 // Taps the toe, and from half a second later rubs the shin for five.
-pub fn rub_it_better(tab: BrowserTab, camera: Camera) {
-  tap_by(tab, camera, anatomy.toe)
+pub fn rub_it_better(tab: BrowserTab) {
+  tap(tab, toe)
   wait(500ms)
-  point_by(tab, camera, anatomy.shin)
+  point(tab, shin)
   tab.pointer_down()
   wait(5s)
   tab.pointer_up()

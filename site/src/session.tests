@@ -1,5 +1,6 @@
 // Watching and pausing, on the page.
 import test_tabs { BoundingBox, BrowserTab, css, wait }
+import ./anatomy { knee, toe }
 import ./looking {
   brightest, brightness, color_at, look, open_dry, open_undrawn, open_world, pass_time, reset, tap,
 }
@@ -8,17 +9,17 @@ with test_tabs
 
 fn verdict(tab: BrowserTab) -> Text { tab.texts(css(".verdict")).first() else "closed" }
 
-fn watch(tab: BrowserTab, x: F64, y: F64) {
+fn watch(tab: BrowserTab, at: Vec2) {
   tab.press("w")
-  tap(tab, x, y)
+  tap(tab, at)
 }
 
 test "the picture marks the watched junction and the fiber to paint, until the panel is closed" {
   set_time_limit(5m)
   tab = open_world()
-  tap(tab, 1376, 624)
+  tap(tab, knee)
   pass_time(tab, 8s)
-  watch(tab, 1076, 622)
+  watch(tab, vec2(1076, 622))
   expect verdict(tab) == "Too far apart: the closest 3 took 1.63 s."
   look(tab)
 
@@ -79,9 +80,9 @@ fn marks(tab: BrowserTab, row: Str, first: Int) -> List<Int> {
 test "the chart shows each pulse and firing, and the recent pulses against the threshold" {
   set_time_limit(5m)
   tab = open_dry()
-  watch(tab, 914, 586)
+  watch(tab, vec2(914, 586))
   expect verdict(tab) == "Nothing yet." and tab.count(css(".chart")) == 0
-  tap(tab, 146, 803)
+  tap(tab, toe)
   wait(2s)
   expect verdict(tab) == "Too few: 0 of 1."
 
@@ -98,7 +99,7 @@ test "the chart shows each pulse and firing, and the recent pulses against the t
   // It shows the threshold that the junction had then.
   before = tab.texts(css(".watch"))
   tab.click("Tune")
-  tap(tab, 914, 586)
+  tap(tab, vec2(914, 586))
   wait(1s)
   expect tab.texts(css(".watch")) == before and tab.is_visible("Threshold 1")
   expect drawn(tab, "threshold") == "M0 -1H661"
@@ -115,7 +116,7 @@ test "a tap waits out a pause, and takes 22 Steps to reach the brain, in Slow to
   for is_slow in [false, true] {
     if is_slow { tab.click("Slow") }
     tab.click("Pause")
-    tap(tab, 146, 803)
+    tap(tab, toe)
     wait(1m)
     for _ in 0..20 { tab.press(".") }
     tab.click("Step")
@@ -135,7 +136,7 @@ test "a tap is marked in the picture for as long as it waits" {
   set_time_limit(5m)
   tab = open_world()
   tab.press("p")
-  tap(tab, 700, 900)
+  tap(tab, vec2(700, 900))
   pass_time(tab, 3s)
   look(tab)
   expect brightness(color_at(tab, 700, 900)) > 650
@@ -144,13 +145,13 @@ test "a tap is marked in the picture for as long as it waits" {
 test "a held P pauses once, a held full stop steps on, and Reset ends the pause and the watch" {
   set_time_limit(5m)
   tab = open_dry()
-  watch(tab, 1076, 622)
+  watch(tab, vec2(1076, 622))
   tab.key_down("p")
   tab.key_repeat("p")
   tab.key_up("p")
   expect is_paused(tab)
 
-  tap(tab, 1376, 624)
+  tap(tab, knee)
   tab.key_down(".")
   for _ in 0..25 { tab.key_repeat(".") }
   tab.key_up(".")
@@ -168,9 +169,9 @@ test "a held P pauses once, a held full stop steps on, and Reset ends the pause 
 test "the panel covers no junction, and neither the guide nor the toolbar" {
   set_time_limit(5m)
   tab = open_dry()
-  tap(tab, 1376, 624)
+  tap(tab, knee)
   wait(7s)
-  watch(tab, 1076, 622)
+  watch(tab, vec2(1076, 622))
   expect verdict(tab) == "Too far apart: the closest 3 took 1.63 s."
   for (width, height) in [(1376, 816), (390, 800)] {
     tab.resize(width, height)
