@@ -2,6 +2,7 @@ import shading { vec2 }
 import ./anatomy { shin, wrist }
 import ./curve
 import ./figure
+import ./places { nose, scalp }
 import ./playing { drag, finger, rub, run, tap }
 import ./world { World }
 
@@ -238,7 +239,7 @@ test "a rub on the arm counts as a stroke in the rain just when it would in the 
 
 // Taps are felt in one tick when they've waited out a pause.
 test "taps that are felt together meet just the lessons that each would alone" {
-  (nose, hand) = (vec2(1186, 196), vec2(1545, 247))
+  hand = vec2(1545, 247)
   for (places, lessons) in [
     ([toe, nose].list(), [Lesson.stub].list()),
     ([hand, toe].list(), [Lesson.stub].list()),
@@ -273,7 +274,6 @@ test "the face's bump doesn't win the race for a toe that has only its ache" {
   expect world.record.marks.map(mark => mark.sense).has(:ache) and met(world) == []
 }
 
-const scalp = vec2(1056, 53)
 const blue_tract: List<(Int, Int)> = [(984, 570), (1008, 450), (1038, 330), (1040, 230)]
 
 // What has become of the toe's bump. A `weak` one is too little to fire its junction.
@@ -334,7 +334,7 @@ test "another touch makes no difference to the toe's lessons, wherever and whene
   tap(edit alone, toe)
   run(edit alone, 800)
 
-  other = each(scalp, vec2(1186, 196), vec2(1646, 944), vec2(330, 800), anatomy.calf)
+  other = each(scalp, nose, vec2(1646, 944), vec2(330, 800), anatomy.calf)
   for lead in [-60, -35, -5, 0, 5, 35, 60] {
     var world = copy before
     tap(edit world, if lead < 0 { other } else { toe })

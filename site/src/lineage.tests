@@ -1,4 +1,5 @@
 import shading { vec2 }
+import ./anatomy { toe }
 import ./nerves { Nerves, Site }
 import ./playing { Column, Row, Strokes, play }
 import ./record
@@ -15,7 +16,7 @@ test "a lone touch owns all that reaches the brain, however the nerves are wired
   play(edit world, strokes)
   var nerves = copy world.nerves
   var own = Lineage()
-  places = [vec2(F32(x * 50), F32(y * 50)), vec2(146, 803)]
+  places = [vec2(F32(x * 50), F32(y * 50)), toe]
   var stirred = skin.stirred(nerves, places.map(at => Contact { at, is_bump: true }))
   for _ in 0..700 {
     nerves.tick(stirred)

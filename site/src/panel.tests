@@ -3,35 +3,18 @@
 import shading { Vec2, vec2 }
 import ./anatomy { knee, shin, toe }
 import ./course
+import ./places { gold_junction, red_junction, sky_ending, sky_junction, sky_line }
 import ./playing { drag, rub, run, tap }
 import ./round { Sample }
 import ./tools
 import ./work
 import ./world { World, pass_ticks, take_step }
 
-const gold = vec2(1076, 622)
-const red = vec2(914, 586)
-const sky_ending = vec2(1300, 100)
-const sky_junction = vec2(1500, 100)
-
-fn watch(edit world: World, at: Vec2) {
-  world.choose(:watch)
-  tap(edit world, at)
-}
-
 fn tune(edit world: World, at: Vec2, taps: Int) {
   world.choose(:tune)
   for _ in 0..taps { tap(edit world, at) }
   world.choose(:touch)
 }
-
-// Returns the tick in which it will be felt.
-fn bump(edit world: World, at: Vec2) -> ignorable Int {
-  tap(edit world, at)
-  world.now() + 1
-}
-
-fn draw_sky_fiber(edit world: World) { drag(edit world, :fiber, [(1300, 100), (1500, 100)]) }
 
 fn shown(world: World) -> Round? { world.nerves.rounds[try world.watch.junction] }
 
@@ -77,9 +60,9 @@ fn with_bare_ends(world: World, at: Vec2, bare: Int) -> World {
 
 test "the knee's pulses were too far apart, and the fiber to paint is highlighted" {
   var world = World()
-  first = bump(edit world, knee)
+  first = tap(edit world, knee)
   run(edit world, 2400)
-  watch(edit world, gold)
+  tap(edit world, gold_junction, using: :watch)
   expect exciting(world, first) == [155, 195, 350] and firings(world, first) == []
   expect verdict(world) == "Too far apart: the closest 3 took 1.63 s."
     and highlighted(world) == [70]
@@ -94,7 +77,7 @@ test "the knee's pulses were too far apart, and the fiber to paint is highlighte
   run(edit world, 120)
   expect shown(world) == before and highlighted(world) == [70]
 
-  second = bump(edit world, knee)
+  second = tap(edit world, knee)
   run(edit world, 600)
   expect exciting(world, second) == [70, 155, 195]
   expect verdict(world) == "Too far apart: the closest 3 took 1.04 s."
@@ -103,9 +86,9 @@ test "the knee's pulses were too far apart, and the fiber to paint is highlighte
 
 test "the gate hears the bump's blocking pulses and then the ache, and a rub holds it shut" {
   var world = World()
-  watch(edit world, red)
+  tap(edit world, red_junction, using: :watch)
   expect verdict(world) == "Nothing yet."
-  felt = bump(edit world, toe)
+  felt = tap(edit world, toe)
   run(edit world, 200)
   expect blocking(world, felt) == [129, 129, 139, 139, 149, 149, 159, 159]
   expect verdict(world) == "Too few: 0 of 1."
@@ -115,7 +98,7 @@ test "the gate hears the bump's blocking pulses and then the ache, and a rub hol
   expect firings(world, felt) == [370, 380, 390, 400, 410, 420, 430]
   expect verdict(world) == "Fired 7 times." and highlighted(world) == []
 
-  bump(edit world, toe)
+  tap(edit world, toe)
   run(edit world, 60)
   rub(edit world, shin, shin, 480)
   run(edit world, 1200)
@@ -127,9 +110,9 @@ test "an ache that's timed to meet its own bump is held shut, and one that's a l
     (16, [138, 142, 144, 146], List<Int>(), "Held shut."),
     (18, [146, 150, 152, 154], [179].list(), "Fired 1 time."),
   ] {
-    var world = with_bare_ends(World(), red, bare)
-    watch(edit world, red)
-    felt = bump(edit world, toe)
+    var world = with_bare_ends(World(), red_junction, bare)
+    tap(edit world, red_junction, using: :watch)
+    felt = tap(edit world, toe)
     run(edit world, 1200)
     expect blocking(world, felt) == [129, 129, 139, 139, 149, 149, 159, 159]
     expect exciting(world, felt) == arrivals and firings(world, felt) == fired
@@ -139,9 +122,9 @@ test "an ache that's timed to meet its own bump is held shut, and one that's a l
 
 test "two taps fire within the window, are too far apart within a round, and then begin another" {
   var world = World()
-  draw_sky_fiber(edit world)
+  drag(edit world, :fiber, sky_line())
   tune(edit world, sky_junction, 1)
-  watch(edit world, sky_junction)
+  tap(edit world, sky_junction, using: :watch)
   for (gap, words) in [
     (29, "Fired 1 time."),
     (30, "Too far apart: the closest 2 took 0.25 s."),
@@ -149,9 +132,9 @@ test "two taps fire within the window, are too far apart within a round, and the
     (360, "Too few: 1 of 2."),
   ] {
     run(edit world, 600)
-    bump(edit world, sky_ending)
+    tap(edit world, sky_ending)
     run(edit world, gap)
-    bump(edit world, sky_ending)
+    tap(edit world, sky_ending)
     run(edit world, 600)
     expect verdict(world) == words
   }
@@ -164,28 +147,28 @@ test "two taps fire within the window, are too far apart within a round, and the
 
 test "a watch lasts through changes of tool, until it's moved, closed or reset" {
   var world = World()
-  watch(edit world, gold)
+  tap(edit world, gold_junction, using: :watch)
   for tool in tools.Tool.all { world.choose(tool) }
-  bump(edit world, knee)
+  tap(edit world, knee)
   run(edit world, 200)
   expect verdict(world) == "Too few: 2 of 3."
-  watch(edit world, red)
+  tap(edit world, red_junction, using: :watch)
   expect verdict(world) == "Nothing yet."
   world.end_watch()
   expect verdict(world) == "closed"
 
-  watch(edit world, gold)
+  tap(edit world, gold_junction, using: :watch)
   world.start_over()
   expect verdict(world) == "closed"
-  watch(edit world, gold)
+  tap(edit world, gold_junction, using: :watch)
   expect verdict(world) == "Nothing yet."
 }
 
 test "a watch ends once the last pulse on its junction's last fiber is home" {
   var world = World()
-  draw_sky_fiber(edit world)
-  watch(edit world, sky_junction)
-  bump(edit world, sky_ending)
+  drag(edit world, :fiber, sky_line())
+  tap(edit world, sky_junction, using: :watch)
+  tap(edit world, sky_ending)
   world.tick()
   drag(edit world, :cut, [(1400, 50), (1400, 150)])
   run(edit world, 100)
@@ -218,12 +201,12 @@ fn next_pulse(edit world: World) {
 
 test "Next pulse stops just after each one, and a tuning between two begins a round" {
   var world = World()
-  draw_sky_fiber(edit world)
-  watch(edit world, sky_junction)
+  drag(edit world, :fiber, sky_line())
+  tap(edit world, sky_junction, using: :watch)
   world.toggle_pause()
-  felt = bump(edit world, sky_ending)
+  felt = tap(edit world, sky_ending)
   take_step(edit world)
-  bump(edit world, sky_ending)
+  tap(edit world, sky_ending)
   next_pulse(edit world)
   expect (world.watch.pace, world.now() - felt, verdict(world)) == (:paused, 100, "Fired 1 time.")
 
@@ -239,31 +222,31 @@ test "Next pulse stops just after each one, and a tuning between two begins a ro
 
   // The new junction takes the old one's place, before any tick has passed.
   drag(edit world, :cut, [(1400, 100)])
-  draw_sky_fiber(edit world)
+  drag(edit world, :fiber, sky_line())
   expect verdict(world) == "closed"
-  watch(edit world, sky_junction)
+  tap(edit world, sky_junction, using: :watch)
   expect verdict(world) == "Nothing yet."
 }
 
 test "taps that wait out a pause are felt together" {
   var world = World()
-  draw_sky_fiber(edit world)
+  drag(edit world, :fiber, sky_line())
   drag(edit world, :fiber, [(1700, 100), (1500, 100)])
   tune(edit world, sky_junction, 1)
-  watch(edit world, sky_junction)
+  tap(edit world, sky_junction, using: :watch)
   world.toggle_pause()
-  felt = bump(edit world, sky_ending)
+  felt = tap(edit world, sky_ending)
   pass_ticks(edit world, 600)
-  bump(edit world, vec2(1700, 100))
+  tap(edit world, vec2(1700, 100))
   expect world.ripples.size == 2 and world.nerves.network.launched == 0
   next_pulse(edit world)
   expect exciting(world, felt) == [100, 100] and verdict(world) == "Fired 1 time."
 }
 
 test "Next pulse stops for a blocking pulse, but not for a firing" {
-  var world = with_bare_ends(World(), red, 18)
-  watch(edit world, red)
-  felt = bump(edit world, toe)
+  var world = with_bare_ends(World(), red_junction, 18)
+  tap(edit world, red_junction, using: :watch)
+  felt = tap(edit world, toe)
   var stops = List<Int>()
   for _ in 0..9 {
     next_pulse(edit world)
@@ -277,16 +260,16 @@ type Interruption = pause | step | close | move | same_junction
 
 test "Pause, Step, and ending or moving the watch cancel Next pulse" (interruption: Interruption) {
   var world = World()
-  watch(edit world, gold)
-  bump(edit world, knee)
-  bump(edit world, toe)
+  tap(edit world, gold_junction, using: :watch)
+  tap(edit world, knee)
+  tap(edit world, toe)
   world.run_until_pulse()
   match interruption {
     :pause => world.toggle_pause()
     :step => take_step(edit world)
     :close => world.end_watch()
-    :move => watch(edit world, red)
-    :same_junction => watch(edit world, gold)
+    :move => tap(edit world, red_junction, using: :watch)
+    :same_junction => tap(edit world, gold_junction, using: :watch)
   }
 
   expect world.is_paused() == (interruption is :pause | :step)
@@ -301,12 +284,12 @@ test "a tap that waits and is stepped brings the same pulses as one that isn't, 
   var plain = World(is_raining: is_raining)
   run(edit plain, 50)
   var stepped = copy plain
-  bump(edit plain, toe)
+  tap(edit plain, toe)
   run(edit plain, 4000)
 
   stepped.toggle_pause()
-  watch(edit stepped, red)
-  bump(edit stepped, toe)
+  tap(edit stepped, red_junction, using: :watch)
+  tap(edit stepped, toe)
   pass_ticks(edit stepped, 7200)
   expect stepped.now() == 50 and stepped.nerves.network.launched == 0
   for _ in 0..22 { take_step(edit stepped) }
@@ -317,7 +300,7 @@ test "a tap that waits and is stepped brings the same pulses as one that isn't, 
   expect stepped.record.marks.first_where(mark => mark.sense == :ache and mark.origin == 51)?.tick
     == 51 + 591
 
-  watch(edit stepped, gold)
+  tap(edit stepped, gold_junction, using: :watch)
   pass_ticks(edit stepped, 4050 - stepped.now())
   expect stepped.nerves == plain.nerves and stepped.record == plain.record
   expect stepped.course.met == plain.course.met and stepped.course.met.has(:stub)

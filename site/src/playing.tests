@@ -1,7 +1,8 @@
-// Helpers for the tests that play with a world.
+// Helpers for the tests that play with a world, by its pointer and without the page.
 import shading { Vec2 }
 import ./curve
 import ./hand { Pointer }
+import ./rules/network { Sense }
 import ./tools { Tool }
 import ./world { World }
 
@@ -19,9 +20,23 @@ pub fn drag(edit world: World, tool: Tool, through: [(Int, Int)]) {
   world.release(finger)
 }
 
-pub fn tap(edit world: World, at: Vec2) {
+// It takes up the tool first, if it's given one. Returns the tick in which a bump will be felt.
+pub fn tap(edit world: World, at: Vec2, using: Tool? = none) -> ignorable Int {
+  if using is some(tool) { world.choose(tool) }
   world.press(finger, at, 7)
   world.release(finger)
+  world.now() + 1
+}
+
+// How many ticks a tap takes to be felt as a touch, and as an ache.
+pub fn delays(edit world: World, at: Vec2) -> List<Int?> {
+  origin = tap(edit world, at, using: :touch)
+  run(edit world, 840)
+  [Sense.touch, :ache].map(
+    sense => world.record.marks
+      .first_where(mark => mark.sense == sense and mark.origin == origin)
+      .map(mark => mark.delay())
+  )
 }
 
 pub fn rub(edit world: World, from: Vec2, to: Vec2, ticks: Int) {

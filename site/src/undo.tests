@@ -3,8 +3,8 @@ import shading { Vec2, vec2 }
 import ./anatomy { toe }
 import ./nerves { FiberPlan }
 import ./plan { JunctionPlan, Plan }
-import ./playing { Trail, drag, finger, run, tap }
-import ./rules/network { Sense }
+import ./places { nose, sky_ending, sky_junction, sky_line }
+import ./playing { Trail, delays, drag, finger, run, tap }
 import ./tools { Tool }
 import ./work { Work }
 import ./world { World }
@@ -12,15 +12,6 @@ import ./rules/fiber { Pulse }
 import ./curve
 import ./skin
 import ./audit
-
-const sky_ending = vec2(1300, 100)
-const sky_junction = vec2(1500, 100)
-
-fn with_sky_fiber() -> World {
-  var world = World()
-  drag(edit world, :fiber, [(1300, 100), (1500, 100)])
-  world
-}
 
 fn fibers(world: World) -> Int { world.nerves.network.links.size }
 
@@ -30,23 +21,6 @@ fn ticks_at(world: World, x: F32, y: F32) -> Int? {
 
 fn threshold_at(world: World, at: Vec2) -> Int? {
   world.nerves.network.junctions[try tools.junction_at(world.nerves, at)].threshold
-}
-
-fn tap_with(edit world: World, tool: Tool, at: Vec2) {
-  world.choose(tool)
-  tap(edit world, at)
-}
-
-// How many ticks a tap takes to be felt as a touch, and as an ache.
-fn delays(edit world: World, at: Vec2) -> List<Int?> {
-  origin = world.now() + 1
-  tap_with(edit world, :touch, at)
-  run(edit world, 600)
-  [Sense.touch, :ache].map(
-    sense => world.record.marks
-      .first_where(mark => mark.sense == sense and mark.origin == origin)
-      .map(mark => mark.delay())
-  )
 }
 
 test "a slice across the back leg is taken back, and the toe feels as it did" {
@@ -60,9 +34,8 @@ test "a slice across the back leg is taken back, and the toe feels as it did" {
 }
 
 test "a cut is taken back long after, and the record stays" {
-  nose = vec2(1186, 196)
   var world = World()
-  tap_with(edit world, :cut, vec2(1130, 210))
+  tap(edit world, vec2(1130, 210), using: :cut)
   expect delays(edit world, nose) is [some(_), none]
   before = copy world.record
   world.undo()
@@ -83,8 +56,9 @@ test "a slice that's taken back under its pulses neither loses nor repeats one" 
 }
 
 test "a fiber that was drawn goes only once its pulse is home, and the watch goes with it" {
-  var world = with_sky_fiber()
-  tap_with(edit world, :watch, sky_junction)
+  var world = World()
+  drag(edit world, :fiber, sky_line())
+  tap(edit world, sky_junction, using: :watch)
   tap(edit world, sky_ending)
   run(edit world, 50)
   world.undo()
@@ -96,10 +70,11 @@ test "a fiber that was drawn goes only once its pulse is home, and the watch goe
 }
 
 test "a junction that grew in a tuned one's place doesn't take its threshold as it goes" {
-  var world = with_sky_fiber()
-  tap_with(edit world, :tune, sky_junction)
+  var world = World()
+  drag(edit world, :fiber, sky_line())
+  tap(edit world, sky_junction, using: :tune)
   drag(edit world, :cut, [(1400, 100)])
-  drag(edit world, :fiber, [(1300, 100), (1500, 100)])
+  drag(edit world, :fiber, sky_line())
   tap(edit world, sky_ending)
   world.tick()
   world.undo()
@@ -107,7 +82,8 @@ test "a junction that grew in a tuned one's place doesn't take its threshold as 
 }
 
 test "a blocker is taken away, and the junction that it held stays" {
-  var world = with_sky_fiber()
+  var world = World()
+  drag(edit world, :fiber, sky_line())
   before = Work.of(world)
   drag(edit world, :blocker, [(1700, 100), (1500, 100)])
   expect fibers(world) == 85
@@ -116,7 +92,8 @@ test "a blocker is taken away, and the junction that it held stays" {
 }
 
 test "a press that changes nothing leaves the edit before it to be taken back" {
-  var world = with_sky_fiber()
+  var world = World()
+  drag(edit world, :fiber, sky_line())
   tap(edit world, sky_ending)
   world.tick()
   drag(edit world, :cut, [(1400, 50), (1400, 150)])
@@ -126,40 +103,42 @@ test "a press that changes nothing leaves the edit before it to be taken back" {
     drag(edit world, tool, [(1600, 400), (1615, 400)]) catch _ {}
   }
 
-  for tool in Tool.all { tap_with(edit world, tool, vec2(1600, 400)) }
-  drag(edit world, :strip, [(1300, 100), (1500, 100)])
+  for tool in Tool.all { tap(edit world, vec2(1600, 400), using: tool) }
+  drag(edit world, :strip, sky_line())
   drag(edit world, :cut, [(1400, 50), (1400, 150)])
   world.undo()
   expect ticks_at(world, 1400, 100) == 100
 }
 
 test "painting a fiber that's cut is an edit, and taking it back doesn't mend the cut" {
-  var world = with_sky_fiber()
+  var world = World()
+  drag(edit world, :fiber, sky_line())
   tap(edit world, sky_ending)
   world.tick()
   drag(edit world, :cut, [(1400, 100)])
-  drag(edit world, :insulate, [(1300, 100), (1500, 100)])
+  drag(edit world, :insulate, sky_line())
   world.undo()
   link = world.nerves.network.links[83]
   expect link.is_cut and link.fiber.travel_ticks() == 100
 }
 
 test "Undo doesn't hurry away another fiber, whose last pulse is on show" {
-  var world = with_sky_fiber()
-  tap_with(edit world, :watch, sky_junction)
+  var world = World()
+  drag(edit world, :fiber, sky_line())
+  tap(edit world, sky_junction, using: :watch)
   tap(edit world, sky_ending)
   world.tick()
   drag(edit world, :cut, [(1400, 100)])
-  drag(edit world, :fiber, [(1300, 200), (1500, 200)])
+  drag(edit world, :fiber, sky_line(y: 200))
   run(edit world, 100)
   world.undo()
   expect fibers(world) == 84 and world.watch.junction == 10
 }
 
-type Ending = lift | leave | pinch | change_of_tool | another_press
+type PressEnd = lift | leave | pinch | change_of_tool | another_press
 
-fn end_press(edit world: World, ending: Ending) {
-  match ending {
+fn end_press(edit world: World, end: PressEnd) {
+  match end {
     :lift => world.release(finger) catch _ {}
     :leave => world.leave(finger)
     :pinch => world.let_go()
@@ -171,8 +150,9 @@ fn end_press(edit world: World, ending: Ending) {
   }
 }
 
-test "a stroke is one edit however it ends, and can't be taken back before then" (ending: Ending) {
-  var world = with_sky_fiber()
+test "a stroke is one edit however it ends, and can't be taken back before then" (end: PressEnd) {
+  var world = World()
+  drag(edit world, :fiber, sky_line())
   world.choose(:insulate)
   world.press(finger, sky_ending, 7)
   for (x, ticks) in [(1300, 100), (1390, 60), (1500, 20)] {
@@ -182,7 +162,7 @@ test "a stroke is one edit however it ends, and can't be taken back before then"
     expect ticks_at(world, 1400, 100) == ticks
   }
 
-  end_press(edit world, ending)
+  end_press(edit world, end)
   world.undo()
   expect ticks_at(world, 1400, 100) == 100
 }
@@ -219,7 +199,7 @@ fn pulses(world: World) -> List<(Int, List<Pulse>)> {
 }
 
 // Each turn bumps the skin, makes a press, waits, and may then undo.
-data Turn { tool: Tool, trail: Trail, ending: Ending?, wait: u8, undoes: Bool }
+data Turn { tool: Tool, trail: Trail, end: PressEnd?, wait: u8, undoes: Bool }
 type Turns = List<Turn> where it.size <= 6
 
 // Returns whether the press changed anything. Time passes while it's down.
@@ -235,7 +215,7 @@ fn make_press(edit world: World, turn: Turn) -> Bool {
     if k < trail.size {
       world.point(finger, trail[k])
     } else {
-      end_press(edit world, turn.ending else :lift)
+      end_press(edit world, turn.end else :lift)
     }
 
     if has_changed(before, world) { is_edit = true }

@@ -1,8 +1,7 @@
 import crc
-import shading { vec2 }
 import ./anatomy { toe }
-import ./playing { Strokes, drag, play, run, tap }
-import ./rules/network { Sense }
+import ./places { nose, sky_line }
+import ./playing { Strokes, delays, drag, play, run, tap }
 
 fn parsed(text: Str) -> Work? { parse(text, Plan.of(anatomy.grow())) }
 
@@ -14,8 +13,8 @@ fn reloaded(world: World) -> World {
 // A fiber is drawn, insulated and tuned, the nose's ache is cut, and the first lesson is met.
 fn worked_world() -> World {
   var world = World()
-  drag(edit world, :fiber, [(1300, 100), (1500, 100)])
-  drag(edit world, :insulate, [(1300, 100), (1500, 100)])
+  drag(edit world, :fiber, sky_line())
+  drag(edit world, :insulate, sky_line())
   drag(edit world, :tune, [(1500, 100)])
   drag(edit world, :cut, [(1130, 210)])
   world.choose(:touch)
@@ -24,25 +23,14 @@ fn worked_world() -> World {
   world
 }
 
-// How many ticks a tap takes to be felt as a touch, and as an ache.
-fn delays(take world: World, x: F32, y: F32) -> List<Int?> {
-  origin = world.now() + 1
-  tap(edit world, vec2(x, y))
-  run(edit world, 840)
-  [Sense.touch, :ache].map(
-    sense => world.record.marks
-      .first_where(mark => mark.sense == sense and mark.origin == origin)
-      .map(mark => mark.delay())
-  )
-}
-
 test "after a reload, the nose has no ache, and the toe's times are as they were" {
   before = worked_world()
   after = reloaded(before)
   expect Work.of(after) == Work.of(before) and Work.of(after).met == [:stub]
   for world in [before, after] {
-    expect delays(world, 1186, 196) is [some(_), none]
-    expect delays(world, 146, 803) == [131, 591]
+    var one = copy world, other = copy world
+    expect delays(edit one, nose) is [some(_), none]
+    expect delays(edit other, toe) == [131, 591]
   }
 }
 

@@ -2,13 +2,14 @@ import shading { Vec2, vec2 }
 import ./anatomy { knee, numb_hand, shin, toe, wrist }
 import ./curve
 import ./nerves { ticks_per_second }
+import ./places { sky_line }
 import ./playing { Strokes, drag, finger, run }
 import ./rules/network { Sense }
 
-fn bump(edit world: World, at: Vec2) { world.touch(Contact { at, is_bump: true }) }
+// These two put their contacts straight on the skin, with no pointer, so no lesson hears of them.
+fn bump_skin(edit world: World, at: Vec2) { world.touch(Contact { at, is_bump: true }) }
 
-// Moves a finger lightly from one place to another.
-fn rub(edit world: World, from: Vec2, to: Vec2, ticks: Int) {
+fn rub_skin(edit world: World, from: Vec2, to: Vec2, ticks: Int) {
   for k in 0..ticks {
     world.touch(Contact { at: from.mix(to, F32(k) / F32(ticks)), is_bump: false })
     world.tick()
@@ -23,7 +24,7 @@ fn first_felt(world: World, sense: Sense) -> F64? {
 
 test "a bump on the toe is felt some seconds before its ache" {
   var world = World()
-  bump(edit world, toe)
+  bump_skin(edit world, toe)
   run(edit world, 840)
   expect first_felt(world, :touch) is some(touch) and 1.0 < touch < 1.4
   expect first_felt(world, :ache) is some(ache) and 4.7 < ache < 5.2
@@ -33,9 +34,9 @@ test "a bump on the toe is felt some seconds before its ache" {
 test "rubbing the shin blocks the toe's ache, and rubbing the other leg doesn't" {
   for (place, is_blocked) in [(shin, true), (vec2(1420, 810), false)] {
     var world = World()
-    bump(edit world, toe)
+    bump_skin(edit world, toe)
     run(edit world, 180)
-    rub(edit world, place, place + vec2(30, 0), 360)
+    rub_skin(edit world, place, place + vec2(30, 0), 360)
     run(edit world, 400)
     expect (first_felt(world, :ache) is none) == is_blocked
   }
@@ -43,14 +44,14 @@ test "rubbing the shin blocks the toe's ache, and rubbing the other leg doesn't"
 
 test "a light touch doesn't ache" {
   var world = World()
-  rub(edit world, toe, toe, 10)
+  rub_skin(edit world, toe, toe, 10)
   run(edit world, 840)
   expect first_felt(world, :touch) is not none and first_felt(world, :ache) is none
 }
 
 test "the knee's three pulses are too far apart to make a chord" {
   var world = World()
-  bump(edit world, knee)
+  bump_skin(edit world, knee)
   world.tick()
   runners = world.nerves.network.links.filter(link => world.nerves.route(link).kind == :chord)
   expect runners.sum(link => link.fiber.pulses.size) == 3
@@ -66,7 +67,7 @@ test "a stroke is felt when a finger goes up the arm, but not down it, or in a f
     (wrist, shoulder, 20, false),
   ] {
     var world = World()
-    rub(edit world, from, to, ticks)
+    rub_skin(edit world, from, to, ticks)
     run(edit world, 400)
     expect (first_felt(world, :stroke) is not none) == is_felt
   }
@@ -74,14 +75,14 @@ test "a stroke is felt when a finger goes up the arm, but not down it, or in a f
 
 test "the back hand is numb" {
   var world = World()
-  bump(edit world, numb_hand)
+  bump_skin(edit world, numb_hand)
   run(edit world, 5)
   expect world.nerves.network.launched == 0
 }
 
 test "the record keeps a mark for fifteen seconds" {
   var world = World()
-  bump(edit world, vec2(1160, 262))
+  bump_skin(edit world, vec2(1160, 262))
   run(edit world, 1800)
   expect not world.record.marks.is_empty()
   run(edit world, 120)
@@ -138,7 +139,7 @@ test "insulating just enough of the knee's longer fibers makes a chord" {
 test "stripping the touch fibers makes a bump late" {
   var world = World()
   drag(edit world, :strip, [(290, 782), (440, 756), (610, 742), (780, 708)])
-  bump(edit world, toe)
+  bump_skin(edit world, toe)
   run(edit world, 840)
   expect first_felt(world, :touch) is some(touch) and touch > 2.0
 }
@@ -146,26 +147,26 @@ test "stripping the touch fibers makes a bump late" {
 test "a tuned gate needs more ache than one bump gives" {
   var world = World()
   for _ in 0..4 { drag(edit world, :tune, [(914, 586)]) }
-  bump(edit world, toe)
+  bump_skin(edit world, toe)
   run(edit world, 840)
   expect first_felt(world, :ache) is none
 
   drag(edit world, :tune, [(914, 586)])
-  bump(edit world, toe)
+  bump_skin(edit world, toe)
   run(edit world, 840)
   expect first_felt(world, :ache) is not none
 }
 
 test "an ache that's on its way outlives the cutting of its fibers, but no other follows" {
   var world = World()
-  bump(edit world, toe)
+  bump_skin(edit world, toe)
   run(edit world, 60)
   drag(edit world, :cut, [(700, 650), (700, 706)])
   run(edit world, 780)
   expect first_felt(world, :ache) is not none
 
   run(edit world, 1800)
-  bump(edit world, toe)
+  bump_skin(edit world, toe)
   run(edit world, 840)
   expect first_felt(world, :touch) is not none and first_felt(world, :ache) is none
 }
@@ -176,7 +177,7 @@ test "whatever the learner does, each pulse is counted and each fiber has its ro
   var world = World()
   for (tool, trail) in strokes {
     drag(edit world, tool, trail.map(((x, y)) => (x * 50, y * 50))) catch _ {}
-    bump(edit world, curve.points([(trail[0].0 * 50, trail[0].1 * 50)])[0])
+    bump_skin(edit world, curve.points([(trail[0].0 * 50, trail[0].1 * 50)])[0])
     run(edit world, 25)
   }
 
@@ -195,6 +196,6 @@ test "a cut fiber that has no pulse goes before the next tick, and leaves room f
 
   drag(edit world, :cut, each([(1620, 20)].list(), [(1620, 0), (1620, 15)].list()))
   expect world.nerves.network.links.size == 213
-  drag(edit world, :fiber, [(1300, 100), (1500, 100)])
+  drag(edit world, :fiber, sky_line())
   expect world.nerves.network.links.size == 214 and world.now() == 0
 }
