@@ -2,9 +2,10 @@ import shading { vec2 }
 import test_tabs { BrowserTab, css, open_tab }
 import ./anatomy { calf, knee, toe }
 import ./looking {
-  brightest, brightness, color_at, drag, look, open_in_rain, open_undrawn, open_world, pass_time,
-  point, readout, tap,
+  brightest, brightness, color_at, drag, is_on, lanes, look, met, open_dry_with_picture, open_rainy,
+  open_rainy_with_picture, pass_time, point, readout, set_kept_text, tap,
 }
+import ./places { gold_junction, nose, sky_junction, sky_line, sky_middle }
 
 with test_tabs
 
@@ -14,7 +15,7 @@ test "a browser without WebGPU is told so" {
 
 test "the figure stands out from the sky, and each kind of fiber has its color" {
   set_time_limit(5m)
-  tab = open_world()
+  tab = open_dry_with_picture()
   look(tab)
   (sky, top_of_arm) = (color_at(tab, 760, 320), brightest(tab, (760, 376), (760, 392)))
   expect sky.b > 10 and top_of_arm.b > sky.b + 40
@@ -26,7 +27,7 @@ test "the figure stands out from the sky, and each kind of fiber has its color" 
 
 test "a tap flashes, and then its ache creeps up the leg" {
   set_time_limit(5m)
-  tab = open_world()
+  tab = open_dry_with_picture()
   tap(tab, toe)
   look(tab)
   expect brightness(color_at(tab, 146, 803)) > 650
@@ -41,7 +42,7 @@ test "a tap flashes, and then its ache creeps up the leg" {
 
 test "the world is drawn again after the GPU is lost" {
   set_time_limit(5m)
-  tab = open_world()
+  tab = open_dry_with_picture()
   tab.set_frame_rate(2)
   tab.set_gpu_drawing(true)
   tab.lose_gpu(missing_for: 1s)
@@ -51,7 +52,7 @@ test "the world is drawn again after the GPU is lost" {
 
 test "the gate is dark when it's open, and violet while touch holds it shut" {
   set_time_limit(5m)
-  tab = open_world()
+  tab = open_dry_with_picture()
   look(tab)
   ring = brightest(tab, (898, 586), (906, 586))
   expect ring.r > 120 and ring.r > ring.b + 40
@@ -67,15 +68,15 @@ test "the gate is dark when it's open, and violet while touch holds it shut" {
 
 test "the record has a stripe for the bump and a later one for its ache, and says how late" {
   set_time_limit(5m)
-  tab = open_world()
-  expect tab.texts(css(".lanes li")) == ["Touch", "Ache", "Chord", "Stroke"]
-  tap(tab, vec2(1186, 196))
+  tab = open_dry_with_picture()
+  expect lanes(tab) == ["Touch", "Ache", "Chord", "Stroke"]
+  tap(tab, nose)
   pass_time(tab, 2s)
-  expect tab.texts(css(".lanes li")) == ["Touch 0.1 s", "Ache 0.8 s", "Chord", "Stroke"]
+  expect lanes(tab) == ["Touch 0.1 s", "Ache 0.8 s", "Chord", "Stroke"]
   tap(tab, toe)
   pass_time(tab, 9s)
   look(tab)
-  expect tab.texts(css(".lanes li")) == ["Touch 1.1 s", "Ache 4.9 s", "Chord", "Stroke"]
+  expect lanes(tab) == ["Touch 1.1 s", "Ache 4.9 s", "Chord", "Stroke"]
 
   // The record drifts 54 units in a second, from x = 956.
   touch = brightest(tab, (526, 74), (546, 74))
@@ -87,22 +88,22 @@ test "the record has a stripe for the bump and a later one for its ache, and say
 
 test "the record shows the calf's bump and then its ache, unless the spot is rubbed" {
   set_time_limit(5m)
-  tab = open_world()
+  tab = open_dry_with_picture()
   tap(tab, calf)
   pass_time(tab, 500ms)
   tab.pointer_down()
   pass_time(tab, 4s)
   tab.pointer_up()
   pass_time(tab, 2s)
-  expect tab.texts(css(".lanes li")) == ["Touch 0.8 s", "Ache", "Chord", "Stroke"]
+  expect lanes(tab) == ["Touch 0.8 s", "Ache", "Chord", "Stroke"]
   tap(tab, calf)
   pass_time(tab, 4s)
-  expect tab.texts(css(".lanes li")) == ["Touch 0.8 s", "Ache 3.5 s", "Chord", "Stroke"]
+  expect lanes(tab) == ["Touch 0.8 s", "Ache 3.5 s", "Chord", "Stroke"]
 }
 
 test "a touch lights the twigs of its ending, and then its area of the brain" {
   set_time_limit(5m)
-  tab = open_world()
+  tab = open_dry_with_picture()
   look(tab)
   twigs = brightest(tab, (1344, 646), (1380, 646))
   area = brightest(tab, (1030, 90), (1050, 90))
@@ -123,7 +124,7 @@ test "a touch lights the twigs of its ending, and then its area of the brain" {
 
 test "passing pulses throw sparks into the dark between the bundles" {
   set_time_limit(5m)
-  tab = open_world()
+  tab = open_dry_with_picture()
   look(tab)
   at_rest = greens_between_bundles(tab)
   pass_time(tab, 20ms)
@@ -144,18 +145,18 @@ fn greens_between_bundles(tab: BrowserTab) -> List<Int> {
 
 test "the page opens with a hailstone falling toward the toe, and Slow slows it" {
   set_time_limit(5m)
-  tab = open_in_rain()
+  tab = open_rainy_with_picture()
   tab.click("Slow")
   pass_time(tab, 2s)
   look(tab)
-  expect tab.attribute("Slow", "aria-pressed") == "true"
+  expect is_on(tab, "Slow")
   expect brightness(brightest(tab, (202, 520), (214, 460))) > 700
 }
 
 test "the brush thickens a fiber with beads, and the readout shows that it's quicker" {
   set_time_limit(5m)
-  tab = open_world()
-  point(tab, vec2(1076, 622))
+  tab = open_dry_with_picture()
+  point(tab, gold_junction)
   expect tab.texts(css(".readout")) == ["Fires on 3 pulses in 0.25 s"]
   point(tab, vec2(1440, 722))
   expect tab.texts(css(".readout")) == ["2.92 s from end to end"]
@@ -163,7 +164,7 @@ test "the brush thickens a fiber with beads, and the readout shows that it's qui
   bare = light_across(tab, 722)
 
   tab.press("i")
-  expect tab.attribute("Insulate", "aria-pressed") == "true"
+  expect is_on(tab, "Insulate")
   drag(tab, [(1422, 690), (1458, 756)])
   expect tab.texts(css(".readout")) == ["2.58 s from end to end"]
   pass_time(tab, 20ms)
@@ -178,19 +179,16 @@ fn light_across(tab: BrowserTab, y: F64) -> Int {
 
 test "a fiber can be drawn in the sky, where it grows a junction, and cut again" {
   set_time_limit(5m)
-  tab = open_world()
-  tab.click("Blocker")
-  drag(tab, [(1300, 100), (1500, 100)])
+  tab = open_dry_with_picture()
+  drag(tab, sky_line(), using: "Blocker")
   expect tab.is_visible("A blocker has to end on the junction that it holds shut.")
 
-  tab.click("Fiber")
-  drag(tab, [(1300, 100), (1500, 100)])
+  drag(tab, sky_line(), using: "Fiber")
   look(tab)
   expect brightest(tab, (1400, 96), (1400, 104)).r > 110
   expect brightest(tab, (1500, 84), (1500, 92)).r > 150
 
-  tab.click("Cut")
-  tap(tab, vec2(1400, 100))
+  tap(tab, sky_middle, using: "Cut")
   look(tab)
   expect brightest(tab, (1400, 96), (1400, 104)).r < 50
   expect brightest(tab, (1500, 84), (1500, 92)).r < 50
@@ -198,7 +196,7 @@ test "a fiber can be drawn in the sky, where it grows a junction, and cut again"
 
 test "an ache that's felt washes red over the outline" {
   set_time_limit(5m)
-  tab = open_world()
+  tab = open_dry_with_picture()
   tap(tab, toe)
   pass_time(tab, 5600ms)
   look(tab)
@@ -208,7 +206,7 @@ test "an ache that's felt washes red over the outline" {
 
 test "a pinch zooms without touching the skin, the wheel zooms out, and a finger taps" {
   set_time_limit(5m)
-  tab = open_world()
+  tab = open_dry_with_picture()
   canvas = css("canvas")
   tab.finger_down(canvas, 538, 311)
   tab.finger_down(canvas, 588, 311, finger: 2)
@@ -231,19 +229,17 @@ test "a pinch zooms without touching the skin, the wheel zooms out, and a finger
 
 test "sound is off at first, and the world goes on once it's turned on" {
   set_time_limit(5m)
-  tab = open_in_rain()
+  tab = open_rainy_with_picture()
   expect tab.attribute("Sound", "aria-pressed") == "false"
   tab.click("Sound")
   pass_time(tab, 7s)
-  expect tab.attribute("Sound", "aria-pressed") == "true"
-    and tab.has_text(css(".lanes"), "Ache 4.9 s")
+  expect is_on(tab, "Sound") and tab.has_text(css(".lanes"), "Ache 4.9 s")
 }
 
 test "a fiber that doubles back, to a junction on the middle of a pixel, leaves the picture whole" {
   set_time_limit(5m)
-  tab = open_world()
-  tab.click("Fiber")
-  drag(tab, [(1301, 101), (1401, 101)])
+  tab = open_dry_with_picture()
+  drag(tab, [(1301, 101), (1401, 101)], using: "Fiber")
   drag(tab, [(1401, 101), (1426, 101), (1401, 101)])
   look(tab)
   expect color_at(tab, 1401, 101).r > 150 and color_at(tab, 1401, 130).b > 10
@@ -251,7 +247,7 @@ test "a fiber that doubles back, to a junction on the middle of a pixel, leaves 
 
 test "a junction lights one arc for its one recent pulse, clockwise from the top" {
   set_time_limit(5m)
-  tab = open_world()
+  tab = open_dry_with_picture()
   tap(tab, knee)
   pass_time(tab, 1380ms)
   look(tab)
@@ -261,23 +257,23 @@ test "a junction lights one arc for its one recent pulse, clockwise from the top
 
 test "the brush shows its size, and a fiber shows while it's being drawn" {
   set_time_limit(5m)
-  tab = open_world()
+  tab = open_dry_with_picture()
   tab.click("Strip")
-  point(tab, vec2(1400, 100))
+  point(tab, sky_middle)
   look(tab)
   expect brightest(tab, (1408, 100), (1416, 100)).r > 130 and color_at(tab, 1400, 100).r < 60
 
   pass_time(tab, 20ms)
   tab.press("f")
   tab.pointer_down()
-  point(tab, vec2(1500, 100))
+  point(tab, sky_junction)
   look(tab)
   expect brightest(tab, (1450, 96), (1450, 104)).r > 130
 }
 
 test "a fiber glows behind a pulse, and not ahead of it" {
   set_time_limit(5m)
-  tab = open_world()
+  tab = open_dry_with_picture()
   tap(tab, knee)
   pass_time(tab, 2200ms)
   look(tab)
@@ -290,7 +286,7 @@ test "a fiber glows behind a pulse, and not ahead of it" {
 
 test "a mouse that's nudged while a finger is down doesn't cut what lies between them" {
   set_time_limit(5m)
-  tab = open_in_rain()
+  tab = open_rainy_with_picture()
   tab.click("Cut")
   point(tab, vec2(1600, 720))
   tab.finger_down(css("canvas"), 600, 380)
@@ -302,7 +298,7 @@ test "a mouse that's nudged while a finger is down doesn't cut what lies between
 
 test "a mouse that leaves the picture doesn't drop the fiber that a finger is drawing" {
   set_time_limit(5m)
-  tab = open_in_rain()
+  tab = open_rainy_with_picture()
   tab.click("Fiber")
   point(tab, vec2(1600, 720))
   tab.finger_down(css("canvas"), 650, 50)
@@ -310,13 +306,13 @@ test "a mouse that leaves the picture doesn't drop the fiber that a finger is dr
   tab.hover("Cut")
   tab.finger_move(css("canvas"), 750, 50)
   tab.finger_up()
-  point(tab, vec2(1400, 100))
+  point(tab, sky_middle)
   expect tab.texts(css(".readout")) == ["0.83 s from end to end"]
 }
 
 test "the brush paints while its key is held down" {
   set_time_limit(5m)
-  tab = open_in_rain()
+  tab = open_rainy_with_picture()
   tab.key_down("i")
   point(tab, vec2(1422, 690))
   tab.pointer_down()
@@ -330,17 +326,16 @@ test "the brush paints while its key is held down" {
 
 test "one click on Reset loses nothing, until the learner agrees to start over" {
   set_time_limit(5m)
-  tab = open_in_rain()
-  tab.click("Fiber")
-  drag(tab, [(1300, 100), (1500, 100)])
+  tab = open_rainy_with_picture()
+  drag(tab, sky_line(), using: "Fiber")
   tab.click("Reset")
   tab.press("escape")
-  point(tab, vec2(1400, 100))
+  point(tab, sky_middle)
   expect tab.texts(css(".readout")) == ["0.83 s from end to end"]
 
   tab.click("Reset")
   tab.click("Start over")
-  point(tab, vec2(1400, 100))
+  point(tab, sky_middle)
   expect tab.texts(css(".readout")) == []
 }
 
@@ -359,7 +354,7 @@ fn drag_by_keys(tab: BrowserTab, tool_key: Str, arrow: Str, strides: Int) {
 
 test "the keys can draw, tune, paint, strip, block and cut, and read what's there" {
   set_time_limit(5m)
-  tab = open_in_rain()
+  tab = open_rainy_with_picture()
   tab.press("tab")
   press_keys(tab, "down", 10)
   drag_by_keys(tab, "f", "right", 5)
@@ -382,7 +377,7 @@ test "the keys can draw, tune, paint, strip, block and cut, and read what's ther
 
 test "the keys can rub an ache away, and stop when the focus moves on" {
   set_time_limit(5m)
-  tab = open_in_rain()
+  tab = open_rainy_with_picture()
   tab.press("tab")
   tab.press("space")
   tab.key_down("space")
@@ -390,17 +385,17 @@ test "the keys can rub an ache away, and stop when the focus moves on" {
   tab.press("tab")
   tab.key_up("space")
   pass_time(tab, 3s)
-  expect tab.texts(css(".met")) == ["2"]
+  expect met(tab) == ["2"]
 
   tab.press("shift+tab")
   tab.press("space")
   pass_time(tab, 6s)
-  expect tab.texts(css(".met")) == ["1", "2"]
+  expect met(tab) == ["1", "2"]
 }
 
 test "the keys zoom, and the picture follows them" {
   set_time_limit(5m)
-  tab = open_in_rain()
+  tab = open_rainy_with_picture()
   tab.press("tab")
   press_keys(tab, "+", 3)
   press_keys(tab, "shift+right", 40)
@@ -414,7 +409,7 @@ test "the keys zoom, and the picture follows them" {
 
 test "on an upright phone, a line far below the figure is refused, and leaves nothing" {
   set_time_limit(5m)
-  tab = open_undrawn()
+  tab = open_rainy()
   tab.resize(390, 800)
   pass_time(tab, 50ms)
   tab.click("Fiber")
@@ -440,7 +435,7 @@ fn light_near(tab: BrowserTab, x: F64, y: F64) -> Int {
 
 test "the picture's edge shows while Fiber or Blocker is in hand, where there's sky beyond it" {
   set_time_limit(5m)
-  tab = open_in_rain()
+  tab = open_rainy_with_picture()
 
   // Each window has places on the two edges that have sky beyond them, and on one that hasn't.
   for (width, height, tool, edges, rim) in [
@@ -463,7 +458,7 @@ test "the picture's edge shows while Fiber or Blocker is in hand, where there's 
 
 test "in a wide window, the picture's edge breaks off at the guide, for as far as that goes" {
   set_time_limit(5m)
-  tab = open_in_rain()
+  tab = open_rainy_with_picture()
   tab.resize(1500, 700)
   tab.click("6")
   look(tab)
@@ -482,9 +477,8 @@ test "in a wide window, the picture's edge breaks off at the guide, for as far a
 
 test "a right click cuts nothing" {
   set_time_limit(5m)
-  tab = open_undrawn()
-  tab.click("Fiber")
-  drag(tab, [(700, 510), (880, 510)])
+  tab = open_rainy()
+  drag(tab, [(700, 510), (880, 510)], using: "Fiber")
   tab.click("Cut")
   point(tab, vec2(860, 510))
   tab.right_click(css("canvas"))
@@ -498,7 +492,7 @@ test "a right click cuts nothing" {
 
 test "holding Space is one press, however often the key repeats" {
   set_time_limit(5m)
-  tab = open_undrawn()
+  tab = open_rainy()
   tab.set_frame_rate(10)
   tab.press("tab")
   tab.press("space")
@@ -510,27 +504,27 @@ test "holding Space is one press, however often the key repeats" {
 
   tab.key_up("space")
   pass_time(tab, 7s)
-  expect tab.texts(css(".met")) == ["2"]
+  expect met(tab) == ["2"]
 }
 
 test "the race waits while its tab is hidden" {
   set_time_limit(5m)
-  tab = open_world()
+  tab = open_dry_with_picture()
   tap(tab, toe)
   pass_time(tab, 2s)
   tab.hide()
   pass_time(tab, 1m)
   tab.show()
   pass_time(tab, 100ms)
-  expect tab.texts(css(".met")) == []
+  expect met(tab) == []
   pass_time(tab, 4s)
-  expect tab.texts(css(".met")) == ["1"]
+  expect met(tab) == ["1"]
 }
 
 test "the keys can stroke the arm, at full speed, in Slow and by stepping" {
   set_time_limit(5m)
   for (button, time) in [("Touch", 50ms), ("Slow", 200ms), ("Pause", 0s)] {
-    tab = open_undrawn()
+    tab = open_rainy()
     tab.set_frame_rate(20)
     tab.click(button)
     tab.focus("Pointer")
@@ -545,8 +539,8 @@ test "the keys can stroke the arm, at full speed, in Slow and by stepping" {
     }
 
     tab.key_up("space")
-    expect (button, tab.texts(css(".met")).join("")) == (button, "5")
-    tab.store(:local, "race-from-the-toe", none)
+    expect (button, met(tab).join("")) == (button, "5")
+    set_kept_text(tab, none)
     tab.close()
   }
 }

@@ -4,9 +4,10 @@ import ./anatomy { knee, toe }
 import ./curve
 import ./figure
 import ./looking {
-  brightest, brightness, drag, look, open_dry, open_in_rain, open_world, pass_time, reload, resize,
-  rub_it_better, tap,
+  brightest, brightness, drag, is_on, look, met, open_dry, open_dry_with_picture,
+  open_rainy_with_picture, pass_time, reload, resize, rub_it_better, set_kept_text, tap,
 }
+import ./places { gold_junction, red_junction }
 import ./work { Work }
 import ./world { World }
 
@@ -14,7 +15,7 @@ with test_tabs
 
 test "the first lesson marks the toe until it's met, and then explains and leads on" {
   set_time_limit(5m)
-  tab = open_world()
+  tab = open_dry_with_picture()
   look(tab)
   expect tab.texts(css(".guide h2")) == ["Stub the toe"] and tab.count(css(".next")) == 0
   expect brightness(brightest(tab, (146, 824), (146, 856))) > 300
@@ -22,7 +23,7 @@ test "the first lesson marks the toe until it's met, and then explains and leads
   tap(tab, toe)
   pass_time(tab, 6s)
   look(tab)
-  expect tab.has_text(css(".moral"), "The bump won.") and tab.texts(css(".met")) == ["1"]
+  expect tab.has_text(css(".moral"), "The bump won.") and met(tab) == ["1"]
   expect brightness(brightest(tab, (146, 824), (146, 856))) < 200
 
   pass_time(tab, 20ms)
@@ -32,9 +33,9 @@ test "the first lesson marks the toe until it's met, and then explains and leads
 
 test "the dead heat shows the three times, and a chord bursts in gold above the head" {
   set_time_limit(5m)
-  tab = open_world()
+  tab = open_dry_with_picture()
   tab.click("4")
-  expect tab.attribute("Insulate", "aria-pressed") == "true"
+  expect is_on(tab, "Insulate")
   expect tab.texts(css(".finish li")) == ["1.29 s", "1.63 s", "2.92 s"]
 
   drag(tab, [(1300, 625), (1200, 625)])
@@ -50,12 +51,12 @@ test "the dead heat shows the three times, and a chord bursts in gold above the 
   pass_time(tab, 20ms)
   tab.click("Reset")
   tab.click("Start over")
-  expect tab.count(css(".finish.tied")) == 0 and tab.texts(css(".met")) == ["4"]
+  expect tab.count(css(".finish.tied")) == 0 and met(tab) == ["4"]
 }
 
 test "on a phone the guide, the record's labels and the toolbar all fit, and keep apart" {
   set_time_limit(5m)
-  tab = open_in_rain()
+  tab = open_rainy_with_picture()
   tab.resize(390, 800)
   pass_time(tab, 50ms)
   tab.click("4")
@@ -69,11 +70,11 @@ test "on a phone the guide, the record's labels and the toolbar all fit, and kee
 
 test "the first lesson can be met with the keyboard alone" {
   set_time_limit(5m)
-  tab = open_in_rain()
+  tab = open_rainy_with_picture()
   tab.press("tab")
   tab.press("space")
   pass_time(tab, 6s)
-  expect tab.texts(css(".met")) == ["1"]
+  expect met(tab) == ["1"]
 }
 
 test "on a small phone held sideways, the shin can be rubbed, and the panel covers no button" {
@@ -83,14 +84,13 @@ test "on a small phone held sideways, the shin can be rubbed, and the panel cove
     resize(tab, width, height)
     tab.click("2")
     rub_it_better(tab)
-    expect tab.texts(css(".met")) == ["2"]
+    expect met(tab) == ["2"]
 
-    tab.click("Watch")
-    tap(tab, vec2(914, 586))
+    tap(tab, red_junction, using: "Watch")
     buttons = tab.bounding_boxes(css(".toolbar button"))
     covers = [".watch", ".guide"].map(part => tab.bounding_box(css(part)))
     expect buttons.size == 15 and not buttons.any(box => covers.any(cover => cover.overlaps(box)))
-    tab.store(:local, "race-from-the-toe", none)
+    set_kept_text(tab, none)
     tab.close()
   }
 }
@@ -107,13 +107,12 @@ test "each button shows, clear of the back leg, the rings, the guide and the pan
 
   // A card is at its longest once it's been met.
   tab = open_dry()
-  tab.store(:local, "race-from-the-toe", Work { ..Work.of(World()), met: Lesson.all }.text())
+  set_kept_text(tab, Work { ..Work.of(World()), met: Lesson.all }.text())
   reload(tab)
   tab.set_frame_rate(10)
-  tab.click("Watch")
-  tap(tab, knee)
+  tap(tab, knee, using: "Watch")
   pass_time(tab, 7s)
-  tap(tab, vec2(1076, 622))
+  tap(tab, gold_junction)
   expect tab.has_text(css(".verdict"), "Too far apart")
 
   for (width, height) in [(667, 375), (640, 360), (740, 360), (844, 390), (390, 800), (1376, 816)] {

@@ -1,37 +1,24 @@
 import shading { vec2 }
 import test_tabs { BrowserTab, becomes_true, css, wait }
 import ./anatomy { numb_hand, toe }
-import ./looking { brightest, color_at, drag, look, open_undrawn, read_at, reload, tap }
+import ./looking {
+  brightest, color_at, drag, is_on, kept_fibers, kept_text, lanes, look, messages, met, open_rainy,
+  read_at, reload, set_kept_text, tap,
+}
+import ./places { gold_junction, nose, sky_ending, sky_junction, sky_line, sky_middle }
 import ./playing
 
 with test_tabs
 
-fn met(tab: BrowserTab) -> List<Text> { tab.texts(css(".met")) }
-
-fn lanes(tab: BrowserTab) -> List<Text> { tab.texts(css(".lanes li")) }
-
-fn messages(tab: BrowserTab) -> List<Text> {
-  tab.texts(css(".toast")).map(toast => toast.replace(" ×", ""))
-}
-
-fn draw_in_sky(tab: BrowserTab, y: Int) {
-  tab.click("Fiber")
-  drag(tab, [(1300, y), (1500, y)])
-}
-
 // A fiber is drawn, insulated and tuned, the nose's ache is cut, and the first lesson is met.
 fn open_and_work() -> BrowserTab {
-  tab = open_undrawn()
+  tab = open_rainy()
   tab.set_frame_rate(10)
-  draw_in_sky(tab, 100)
-  tab.click("Insulate")
-  drag(tab, [(1300, 100), (1500, 100)])
-  tab.click("Tune")
-  tap(tab, vec2(1500, 100))
-  tab.click("Cut")
-  tap(tab, vec2(1130, 210))
-  tab.click("Touch")
-  tap(tab, toe)
+  drag(tab, sky_line(), using: "Fiber")
+  drag(tab, sky_line(), using: "Insulate")
+  tap(tab, sky_junction, using: "Tune")
+  tap(tab, vec2(1130, 210), using: "Cut")
+  tap(tab, toe, using: "Touch")
   wait(6s)
   expect met(tab) == ["1"]
   tab
@@ -43,26 +30,26 @@ test "a reload keeps what was drawn, painted, tuned and cut, and the lesson that
   tab.click("Rain")
   tab.click("Strip")
   reload(tab)
-  expect read_at(tab, vec2(1400, 100)) == "0.17 s from end to end"
-  expect read_at(tab, vec2(1500, 100)) == "Fires on 2 pulses in 0.25 s"
+  expect read_at(tab, sky_middle) == "0.17 s from end to end"
+  expect read_at(tab, sky_junction) == "Fires on 2 pulses in 0.25 s"
   expect met(tab) == ["1"] and messages(tab) == []
   expect lanes(tab) == ["Touch", "Ache", "Chord", "Stroke"]
-  expect ["Rain", "Touch"].all(button => tab.attribute(button, "aria-pressed") == "true")
+  expect ["Rain", "Touch"].all(button => is_on(tab, button))
 
   // The first hailstone has to land and be felt before the figure is at rest.
   tab.click("Rain")
   wait(8s)
-  tap(tab, vec2(1186, 196))
+  tap(tab, nose)
   wait(2s)
   expect lanes(tab) == ["Touch 0.1 s", "Ache 4.9 s", "Chord", "Stroke"]
 }
 
-type Ending = lift | cancel | pinch | tool_key | lesson_tab | space
+type PressEnd = lift | cancel | pinch | tool_key | lesson_tab | space
 
 // Ends the press of a finger, and then lifts whatever is left on the screen, unheard by the page
 // that was pressed.
-fn end_and_reload(tab: BrowserTab, ending: Ending) {
-  match ending {
+fn end_and_reload(tab: BrowserTab, end: PressEnd) {
+  match end {
     :lift => tab.finger_up()
     :cancel => tab.cancel_touch()
     :pinch => tab.finger_down(css("canvas"), 800, 200, finger: 2)
@@ -75,16 +62,16 @@ fn end_and_reload(tab: BrowserTab, ending: Ending) {
   }
 
   reload(tab)
-  if ending == :space { tab.key_up("space") }
-  if ending is not :lift | :cancel { tab.cancel_touch() }
+  if end == :space { tab.key_up("space") }
+  if end is not :lift | :cancel { tab.cancel_touch() }
 }
 
 // The brush and the knife edit as they go, so what they've done stays however the press ends.
 test "an edit is kept as soon as its press ends, whatever ends it" {
   set_time_limit(5m)
-  tab = open_undrawn()
-  for ending in Ending.all {
-    draw_in_sky(tab, 100)
+  tab = open_rainy()
+  for end in PressEnd.all {
+    drag(tab, sky_line(), using: "Fiber")
     for (tool, left) in [
       ("Insulate", "0.17 s from end to end"),
       ("Strip", "0.83 s from end to end"),
@@ -93,21 +80,20 @@ test "an edit is kept as soon as its press ends, whatever ends it" {
       tab.click(tool)
       tab.finger_down(css("canvas"), 650, 50)
       tab.finger_move(css("canvas"), 750, 50)
-      end_and_reload(tab, ending)
-      expect (ending, tool, read_at(tab, vec2(1400, 100))) == (ending, tool, left)
+      end_and_reload(tab, end)
+      expect (end, tool, read_at(tab, sky_middle)) == (end, tool, left)
     }
   }
 }
 
-type KeyEnding = lift | blur | click | lost_gpu
+type KeyPressEnd = lift | blur | click | lost_gpu
 
 test "an edit by the keys is kept as soon as its press ends, whatever ends it" {
   set_time_limit(5m)
-  tab = open_undrawn()
-  for ending in KeyEnding.all {
+  tab = open_rainy()
+  for end in KeyPressEnd.all {
     // The crosshair starts on the toe, and goes down across this fiber.
-    tab.click("Fiber")
-    drag(tab, [(46, 863), (246, 863)])
+    drag(tab, [(46, 863), (246, 863)], using: "Fiber")
     reload(tab)
     tab.click("Cut")
     expect read_at(tab, vec2(146, 863)) == "0.83 s from end to end"
@@ -115,7 +101,7 @@ test "an edit by the keys is kept as soon as its press ends, whatever ends it" {
     tab.press("shift+down")
     tab.key_down("space")
     tab.press("shift+down")
-    match ending {
+    match end {
       :lift => tab.key_up("space")
       :blur => tab.press("tab")
       :click => tab.finger_down(css("canvas"), 800, 200)
@@ -126,16 +112,14 @@ test "an edit by the keys is kept as soon as its press ends, whatever ends it" {
     }
 
     reload(tab)
-    if ending != :lift { tab.key_up("space") }
-    if ending == :click { tab.cancel_touch() }
-    expect (ending, read_at(tab, vec2(146, 863))) == (ending, "")
+    if end != :lift { tab.key_up("space") }
+    if end == :click { tab.cancel_touch() }
+    expect (end, read_at(tab, vec2(146, 863))) == (end, "")
   }
 }
 
 const unreadable = "Your earlier work couldn't be read, so this is the figure as it comes."
 const not_kept = "Your work isn't being kept, because this browser won't store it."
-
-fn kept_text(tab: BrowserTab) -> Text { tab.stored(:local, storage_key) else "" }
 
 test "none of damaged work is used, and the page says so until there's new work" {
   set_time_limit(5m)
@@ -145,24 +129,24 @@ test "none of damaged work is used, and the page says so until there's new work"
     text.first_bytes(text.size / 2).text(),
     text.replace(`{"excite":10}`, `{"excite":11}`),
   ] {
-    tab.store(:local, storage_key, damaged)
+    set_kept_text(tab, damaged)
     reload(tab)
-    expect read_at(tab, vec2(1400, 100)) == ""
+    expect read_at(tab, sky_middle) == ""
       and read_at(tab, vec2(1130, 210)) == "0.83 s from end to end"
     expect met(tab) == [] and messages(tab) == [unreadable]
   }
 
-  draw_in_sky(tab, 200)
+  drag(tab, sky_line(y: 200), using: "Fiber")
   reload(tab)
   expect read_at(tab, vec2(1400, 200)) == "0.83 s from end to end" and messages(tab) == []
 }
 
 test "when storage is full the tools still work, the page says so once, and it tries again" {
   set_time_limit(5m)
-  tab = open_undrawn()
+  tab = open_rainy()
   tab.set_frame_rate(4)
   tab.set_storage_full(true)
-  for y in [100, 200] { draw_in_sky(tab, y) }
+  for y in [100, 200] { drag(tab, sky_line(y: y), using: "Fiber") }
   expect [100, 200].all(y => read_at(tab, vec2(1400, F32(y))) == "0.83 s from end to end")
   expect messages(tab) == [not_kept]
 
@@ -178,7 +162,7 @@ test "when storage is full the tools still work, the page says so once, and it t
 
 test "there's room for 131 more fibers, and still no more after a reload" {
   set_time_limit(5m)
-  tab = open_undrawn()
+  tab = open_rainy()
   tab.click("Fiber")
   no_room = "There's no room for another fiber. Cut one first."
   for k in 0..132 {
@@ -189,8 +173,8 @@ test "there's room for 131 more fibers, and still no more after a reload" {
 
   expect messages(tab) == [no_room]
   reload(tab)
-  expect work.parse(kept_text(tab), Work.of(World()).plan)?.plan.fibers.size == 214
-  draw_in_sky(tab, 100)
+  expect kept_fibers(tab) == 214
+  drag(tab, sky_line(), using: "Fiber")
   expect messages(tab) == [no_room]
 }
 
@@ -198,12 +182,12 @@ fn has_fiber_at(tab: BrowserTab, y: Int) -> Bool { read_at(tab, vec2(1400, F32(y
 
 test "of two tabs, the last to make an edit, meet a lesson or reset wins" {
   set_time_limit(5m)
-  (first, second) = (open_undrawn(), open_undrawn())
+  (first, second) = (open_rainy(), open_rainy())
   for tab in [first, second] { tab.set_frame_rate(4) }
-  draw_in_sky(first, 100)
+  drag(first, sky_line(), using: "Fiber")
   tap(first, toe)
-  draw_in_sky(second, 200)
-  witness = open_undrawn()
+  drag(second, sky_line(y: 200), using: "Fiber")
+  witness = open_rainy()
   expect not has_fiber_at(witness, 100) and has_fiber_at(witness, 200)
 
   witness.set_frame_rate(4)
@@ -213,7 +197,7 @@ test "of two tabs, the last to make an edit, meet a lesson or reset wins" {
 
   // The second tab's figure is as it comes after one Reset, and the next still counts.
   for _ in 0..2 {
-    draw_in_sky(first, 60)
+    drag(first, sky_line(y: 60), using: "Fiber")
     second.click("Reset")
     second.click("Start over")
     reload(witness)
@@ -223,22 +207,20 @@ test "of two tabs, the last to make an edit, meet a lesson or reset wins" {
 
 test "a tab overwrites nothing when it's left alone, used without an edit, reloaded or closed" {
   set_time_limit(5m)
-  (idle, busy) = (open_undrawn(), open_undrawn())
+  (idle, busy) = (open_rainy(), open_rainy())
   for tab in [idle, busy] { tab.set_frame_rate(4) }
 
   // The idle tab has a fiber that's cut, and that goes only once its pulse is home.
-  draw_in_sky(idle, 100)
-  tap(idle, vec2(1300, 100))
+  drag(idle, sky_line(), using: "Fiber")
+  tap(idle, sky_ending)
   wait(250ms)
-  idle.click("Cut")
-  tap(idle, vec2(1400, 100))
-  draw_in_sky(busy, 200)
+  tap(idle, sky_middle, using: "Cut")
+  drag(busy, sky_line(y: 200), using: "Fiber")
   text = kept_text(busy)
   wait(30s)
 
   for tool in ["Touch", "Insulate", "Strip", "Blocker", "Tune", "Cut"] {
-    idle.click(tool)
-    drag(idle, [(1300, 100), (1500, 100)])
+    drag(idle, sky_line(), using: tool)
   }
 
   idle.click("Reset")
@@ -251,16 +233,15 @@ test "a tab overwrites nothing when it's left alone, used without an edit, reloa
 }
 
 fn draw_echo(tab: BrowserTab) {
-  tab.click("Fiber")
-  drag(tab, [(566, 460), (760, 410), (952, 352)])
+  drag(tab, [(566, 460), (760, 410), (952, 352)], using: "Fiber")
   drag(tab, [(952, 352), (850, 270), (780, 320), (940, 350)])
 }
 
 test "a lesson that's met once the rain is back is kept, but never over another tab's work" {
   set_time_limit(5m)
   for has_rival in [true, false] {
-    idle = open_undrawn()
-    idle.store(:local, storage_key, none)
+    idle = open_rainy()
+    set_kept_text(idle, none)
     reload(idle)
     draw_echo(idle)
     reload(idle)
@@ -270,8 +251,8 @@ test "a lesson that's met once the rain is back is kept, but never over another 
     // Turning the rain on brings it back at once.
     for _ in 0..2 { idle.click("Rain") }
     if has_rival {
-      rival = open_undrawn()
-      draw_in_sky(rival, 100)
+      rival = open_rainy()
+      drag(rival, sky_line(), using: "Fiber")
       rival.close()
     }
 
@@ -287,7 +268,7 @@ const forget = "Forget the lessons too, for the next learner"
 
 test "a reload silences a loop, and keeps its cutting, a Reset, and the forgetting of lessons" {
   set_time_limit(5m)
-  tab = open_undrawn()
+  tab = open_rainy()
   tab.set_frame_rate(4)
   draw_echo(tab)
   tap(tab, numb_hand)
@@ -305,8 +286,7 @@ test "a reload silences a loop, and keeps its cutting, a Reset, and the forgetti
   wait(5s)
   expect read_at(tab, vec2(850, 270)) != ""
 
-  tab.click("Cut")
-  tap(tab, vec2(850, 270))
+  tap(tab, vec2(850, 270), using: "Cut")
   reload(tab)
   expect read_at(tab, vec2(850, 270)) == "" and read_at(tab, vec2(760, 410)) != ""
 
@@ -331,7 +311,7 @@ test "a reload silences a loop, and keeps its cutting, a Reset, and the forgetti
 
 test "a tap starts a kept loop echoing again" {
   set_time_limit(5m)
-  tab = open_undrawn()
+  tab = open_rainy()
   draw_echo(tab)
   reload(tab)
   tab.set_frame_rate(4)
@@ -349,22 +329,21 @@ test "the largest work opens, and is kept again after an edit" {
     playing.drag(edit world, :fiber, [(20, 10 + k), (1690, 13 + k), (1600, 730 + k)])
   }
 
-  tab = open_undrawn()
-  tab.store(:local, storage_key, Work.of(world).text())
+  tab = open_rainy()
+  set_kept_text(tab, Work.of(world).text())
   reload(tab)
-  expect read_at(tab, vec2(1400, 100)) == "9.88 s from end to end"
-  tab.click("Insulate")
-  drag(tab, [(1300, 100), (1500, 100)])
-  painted = read_at(tab, vec2(1400, 100))
+  expect read_at(tab, sky_middle) == "9.88 s from end to end"
+  drag(tab, sky_line(), using: "Insulate")
+  painted = read_at(tab, sky_middle)
   reload(tab)
-  expect painted != "9.88 s from end to end" and read_at(tab, vec2(1400, 100)) == painted
+  expect painted != "9.88 s from end to end" and read_at(tab, sky_middle) == painted
   expect messages(tab) == []
 }
 
 test "the picture shows the figure and what was drawn, after a reload" {
   set_time_limit(5m)
-  tab = open_undrawn()
-  draw_in_sky(tab, 100)
+  tab = open_rainy()
+  drag(tab, sky_line(), using: "Fiber")
   tab.set_gpu_drawing(true)
   reload(tab)
   look(tab)
@@ -374,22 +353,21 @@ test "the picture shows the figure and what was drawn, after a reload" {
 
 test "an edit is kept while it's paused, but a watch and a pause are neither kept nor edits" {
   set_time_limit(5m)
-  first = open_undrawn()
+  first = open_rainy()
   first.set_frame_rate(4)
   first.click("Pause")
-  first.click("Watch")
-  tap(first, vec2(1076, 622))
+  tap(first, gold_junction, using: "Watch")
   expect first.is_visible("Nothing yet.")
-  draw_in_sky(first, 100)
+  drag(first, sky_line(), using: "Fiber")
   reload(first)
   expect has_fiber_at(first, 100) and first.count(css(".watch")) == 0
   expect first.attribute("Pause", "aria-pressed") == "false"
 
-  second = open_undrawn()
-  draw_in_sky(second, 200)
+  second = open_rainy()
+  drag(second, sky_line(y: 200), using: "Fiber")
   text = kept_text(second)
   for button in ["Rain", "Watch"] { first.click(button) }
-  tap(first, vec2(1076, 622))
+  tap(first, gold_junction)
   for button in ["Pause", "Step", "Close the panel"] { first.click(button) }
   wait(1s)
   expect kept_text(first) == text
@@ -397,7 +375,7 @@ test "an edit is kept while it's paused, but a watch and a pause are neither kep
 
 test "a lesson that's met by stepping is kept" {
   set_time_limit(5m)
-  tab = open_undrawn()
+  tab = open_rainy()
   tab.click("Pause")
   tap(tab, toe)
   for _ in 0..99 { tab.press(".") }

@@ -1,7 +1,9 @@
 import shading { vec2 }
 import test_tabs { BrowserTab, css, wait }
 import ./anatomy { toe }
-import ./looking { drag, open_dry, readout, reload, resize, rub_it_better, tap }
+import ./looking {
+  drag, lanes, met, open_dry, readout, reload, resize, rub_it_better, set_kept_text, tap,
+}
 import ./playing
 import ./work { Work }
 import ./world { World }
@@ -19,8 +21,7 @@ fn is_well_placed(tab: BrowserTab, size: (Int, Int), pointer: (F64, F64)) -> Boo
 test "the readout all shows at the toe on a phone, along the top, and at the front foot" {
   set_time_limit(5m)
   tab = open_dry()
-  tab.click("Fiber")
-  drag(tab, [(1300, 20), (1500, 20)])
+  drag(tab, [(1300, 20), (1500, 20)], using: "Fiber")
   tab.click("Insulate")
   for (size, x, y, words) in [
     ((390, 800), 200, 768, "3.08 s from end to end"),
@@ -38,7 +39,7 @@ fn open_ruled() -> BrowserTab {
   var world = World()
   for y in 10..1020 by 25 { playing.drag(edit world, :fiber, [(0, y), (1720, y)]) }
   tab = open_dry()
-  tab.store(:local, "race-from-the-toe", Work.of(world).text())
+  set_kept_text(tab, Work.of(world).text())
   reload(tab)
   tab
 }
@@ -86,25 +87,23 @@ test "the readout stays by the pointer when zooming out slides the picture under
   }
 }
 
-fn lanes(tab: BrowserTab) -> List<Text> { tab.texts(css(".lanes li"))[..2].list() }
-
 test "a lane's time goes with its last mark, so a soothed ache has none" {
   set_time_limit(5m)
   tab = open_dry()
   tab.set_frame_rate(4)
   tap(tab, toe)
   wait(10s)
-  expect lanes(tab) == ["Touch 1.1 s", "Ache 4.9 s"]
+  expect lanes(tab)[..2] == ["Touch 1.1 s", "Ache 4.9 s"]
   wait(8s)
-  expect lanes(tab) == ["Touch", "Ache 4.9 s"]
+  expect lanes(tab)[..2] == ["Touch", "Ache 4.9 s"]
   tab.click("Pause")
   wait(1m)
-  expect lanes(tab) == ["Touch", "Ache 4.9 s"]
+  expect lanes(tab)[..2] == ["Touch", "Ache 4.9 s"]
   tab.click("Pause")
   wait(3s)
-  expect lanes(tab) == ["Touch", "Ache"]
+  expect lanes(tab)[..2] == ["Touch", "Ache"]
 
   resize(tab, 1376, 816)
   rub_it_better(tab)
-  expect tab.texts(css(".met")) == ["1", "2"] and lanes(tab) == ["Touch 0.9 s", "Ache"]
+  expect met(tab) == ["1", "2"] and lanes(tab)[..2] == ["Touch 0.9 s", "Ache"]
 }

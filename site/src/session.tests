@@ -2,12 +2,12 @@
 import test_tabs { BoundingBox, BrowserTab, css, wait }
 import ./anatomy { knee, toe }
 import ./looking {
-  brightest, brightness, color_at, look, open_dry, open_undrawn, open_world, pass_time, reset, tap,
+  brightest, brightness, color_at, is_on, lanes, look, met, open_dry, open_dry_with_picture,
+  open_rainy, pass_time, reset, tap, verdict,
 }
+import ./places { gold_junction, red_junction }
 
 with test_tabs
-
-fn verdict(tab: BrowserTab) -> Text { tab.texts(css(".verdict")).first() else "closed" }
 
 fn watch(tab: BrowserTab, at: Vec2) {
   tab.press("w")
@@ -16,10 +16,10 @@ fn watch(tab: BrowserTab, at: Vec2) {
 
 test "the picture marks the watched junction and the fiber to paint, until the panel is closed" {
   set_time_limit(5m)
-  tab = open_world()
+  tab = open_dry_with_picture()
   tap(tab, knee)
   pass_time(tab, 8s)
-  watch(tab, vec2(1076, 622))
+  watch(tab, gold_junction)
   expect verdict(tab) == "Too far apart: the closest 3 took 1.63 s."
   look(tab)
 
@@ -63,7 +63,7 @@ test "a finger watches a junction, and the keys watch another and work the panel
 
 test "lessons 3 and 4 mention Watch" {
   set_time_limit(5m)
-  tab = open_undrawn()
+  tab = open_rainy()
   for lesson in ["3", "4"] {
     tab.click(lesson)
     expect tab.has_text(css(".guide"), "Watch")
@@ -80,7 +80,7 @@ fn marks(tab: BrowserTab, row: Str, first: Int) -> List<Int> {
 test "the chart shows each pulse and firing, and the recent pulses against the threshold" {
   set_time_limit(5m)
   tab = open_dry()
-  watch(tab, vec2(914, 586))
+  watch(tab, red_junction)
   expect verdict(tab) == "Nothing yet." and tab.count(css(".chart")) == 0
   tap(tab, toe)
   wait(2s)
@@ -98,16 +98,11 @@ test "the chart shows each pulse and firing, and the recent pulses against the t
 
   // It shows the threshold that the junction had then.
   before = tab.texts(css(".watch"))
-  tab.click("Tune")
-  tap(tab, vec2(914, 586))
+  tap(tab, red_junction, using: "Tune")
   wait(1s)
   expect tab.texts(css(".watch")) == before and tab.is_visible("Threshold 1")
   expect drawn(tab, "threshold") == "M0 -1H661"
 }
-
-fn is_paused(tab: BrowserTab) -> Bool { tab.attribute("Pause", "aria-pressed") == "true" }
-
-fn lanes(tab: BrowserTab) -> List<Text> { tab.texts(css(".lanes li"))[..2].list() }
 
 test "a tap waits out a pause, and takes 22 Steps to reach the brain, in Slow too" {
   set_time_limit(5m)
@@ -121,20 +116,20 @@ test "a tap waits out a pause, and takes 22 Steps to reach the brain, in Slow to
     for _ in 0..20 { tab.press(".") }
     tab.click("Step")
     wait(1s)
-    expect is_paused(tab) and lanes(tab) == ["Touch", "Ache"]
+    expect is_on(tab, "Pause") and lanes(tab)[..2] == ["Touch", "Ache"]
     tab.press(".")
-    expect lanes(tab) == ["Touch 1.1 s", "Ache"]
+    expect lanes(tab)[..2] == ["Touch 1.1 s", "Ache"]
 
     tab.press("p")
     wait(if is_slow { 20s } else { 5s })
-    expect lanes(tab) == ["Touch 1.1 s", "Ache 4.9 s"] and tab.texts(css(".met")) == ["1"]
+    expect lanes(tab)[..2] == ["Touch 1.1 s", "Ache 4.9 s"] and met(tab) == ["1"]
     reset(tab)
   }
 }
 
 test "a tap is marked in the picture for as long as it waits" {
   set_time_limit(5m)
-  tab = open_world()
+  tab = open_dry_with_picture()
   tab.press("p")
   tap(tab, vec2(700, 900))
   pass_time(tab, 3s)
@@ -145,11 +140,11 @@ test "a tap is marked in the picture for as long as it waits" {
 test "a held P pauses once, a held full stop steps on, and Reset ends the pause and the watch" {
   set_time_limit(5m)
   tab = open_dry()
-  watch(tab, vec2(1076, 622))
+  watch(tab, gold_junction)
   tab.key_down("p")
   tab.key_repeat("p")
   tab.key_up("p")
-  expect is_paused(tab)
+  expect is_on(tab, "Pause")
 
   tap(tab, knee)
   tab.key_down(".")
@@ -157,13 +152,13 @@ test "a held P pauses once, a held full stop steps on, and Reset ends the pause 
   tab.key_up(".")
   expect verdict(tab) == "Too few: 1 of 3."
   tab.click("Next pulse")
-  expect not is_paused(tab)
+  expect not is_on(tab, "Pause")
   wait(5s)
-  expect is_paused(tab) and marks(tab, "exciting", 155) == [155, 195]
+  expect is_on(tab, "Pause") and marks(tab, "exciting", 155) == [155, 195]
   expect drawn(tab, "charge") == "M0 -1H30V0H40V-1H41"
 
   reset(tab)
-  expect not is_paused(tab) and verdict(tab) == "closed"
+  expect not is_on(tab, "Pause") and verdict(tab) == "closed"
 }
 
 test "the panel covers no junction, and neither the guide nor the toolbar" {
@@ -171,7 +166,7 @@ test "the panel covers no junction, and neither the guide nor the toolbar" {
   tab = open_dry()
   tap(tab, knee)
   wait(7s)
-  watch(tab, vec2(1076, 622))
+  watch(tab, gold_junction)
   expect verdict(tab) == "Too far apart: the closest 3 took 1.63 s."
   for (width, height) in [(1376, 816), (390, 800)] {
     tab.resize(width, height)
