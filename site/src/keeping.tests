@@ -1,10 +1,7 @@
 import shading { vec2 }
 import test_tabs { BrowserTab, becomes_true, css, wait }
 import ./anatomy { numb_hand, toe }
-import ./looking {
-  brightest, color_at, drag, is_on, kept_fibers, kept_text, lanes, look, messages, met, open_rainy,
-  read_at, reload, set_kept_text, tap,
-}
+import ./looking { brightest, color_at, drag, forget, is_on, kept_fibers, kept_text, lanes, look, messages, met, open_rainy, read_at, reload, set_kept_text, tap }
 import ./places { gold_junction, nose, sky_ending, sky_junction, sky_line, sky_middle }
 import ./playing
 
@@ -263,8 +260,6 @@ test "a lesson that's met once the rain is back is kept, but never over another 
     idle.close()
   }
 }
-
-const forget = "Forget the lessons too, for the next learner"
 
 test "a reload silences a loop, and keeps its cutting, a Reset, and the forgetting of lessons" {
   set_time_limit(5m)

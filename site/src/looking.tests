@@ -101,8 +101,11 @@ pub fn rub_it_better(tab: BrowserTab) {
   tab.pointer_up()
 }
 
-pub fn reset(tab: BrowserTab) {
+pub const forget = "Forget the lessons too, for the next learner"
+
+pub fn reset(tab: BrowserTab, forgets_lessons: Bool = false) {
   tab.click("Reset")
+  if forgets_lessons { tab.click(forget) }
   tab.click("Start over")
 }
 
