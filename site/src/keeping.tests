@@ -1,7 +1,10 @@
 import shading { vec2 }
 import test_tabs { BrowserTab, becomes_true, css, wait }
 import ./anatomy { numb_hand, toe }
-import ./looking { brightest, color_at, drag, forget, is_on, kept_fibers, kept_text, lanes, look, messages, met, open_rainy, read_at, reload, set_kept_text, tap }
+import ./looking {
+  brightest, color_at, drag, forget, is_on, kept_fibers, kept_text, lanes, look, messages, met,
+  open_rainy, read_at, reload, set_kept_text, tap,
+}
 import ./places { gold_junction, nose, sky_ending, sky_junction, sky_line, sky_middle }
 import ./playing
 

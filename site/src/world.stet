@@ -1,6 +1,7 @@
 // Everything that moves, a tick at a time. None of it needs a GPU or a page.
 import shading { Vec2 }
 import ./anatomy
+import ./change { Change }
 import ./course { Course, Lesson }
 import ./hand { Hand, Pointer, Press, is_held_by_another }
 import ./nerves { Nerves, can_go_back_to, is_snapshot_of, is_wired_as, ticks_per_second }
@@ -8,7 +9,6 @@ import ./plan { is_plan_of }
 import ./rain { Rain }
 import ./record { Record, are_arrivals, is_kept }
 import ./rules/network { has_pulses_of }
-import ./sketch
 import ./skin { Contact }
 import ./tools { Tool }
 import ./watch { Watch, has_pulse_come, is_in_sight }
@@ -53,13 +53,14 @@ pub type World {
       and @record.marks == old @record.marks
   }
   // Only a stroke or a slice edits while it's down, and it goes on with one edit until it ends.
-  claim not is_editing(self)
-    or (@tool is :insulate | :strip | :cut and @hand.press?.trail.size != 1)
-  claim every method except [press, point] {
+  claim not is_editing(self) or is_brushing_or_slicing(self)
+  claim every method except [press, point, make] {
     @hand.press is none or is_editing(self) == is_editing(old self)
   }
   // Only a tool, Undo and Reset change the wiring, or what Undo would go back to.
-  claim every method except [point, release, undo, start_over] { makes_no_edit(old self, self) }
+  claim every method except [point, release, make, undo, start_over] {
+    makes_no_edit(old self, self)
+  }
 
 pub fn World.new(is_raining: Bool = false) -> World { World { nerves: anatomy.grow(), is_raining } }
 
@@ -167,22 +168,8 @@ pub fn World.point(edit self, pointer: Pointer, at: Vec2) {
 
   if not @hand.follows(pointer) { return }
   from = @hand.move(at) else return
-  if @tool is not :insulate | :strip | :cut { return }
-
-  // The first change that a press makes begins an edit, so there's nothing to do when it ends.
-  before = if @hand.press?.has_edited == true { none } else { some(@nerves.snapshot()) }
-  if @tool == :cut {
-    tools.slice(edit @nerves, from, at)
-  } else {
-    tools.brush(edit @nerves, from, at, @tool == :insulate)
-  }
-
-  if before is some(earlier) and earlier.network != @nerves.network {
-    @before_edit = earlier
-    if edit @hand.press is some(press) { press.has_edited = true }
-  }
-
-  if @tool == :cut { @sweep() }
+  change = Change.by_drag(@tool, from, at) else return
+  @make(change) catch _ { panic("only a drawn line can be refused") }
 }
 
 pub fn World.press(edit self, pointer: Pointer, at: Vec2, slop: F32) {
@@ -204,45 +191,21 @@ pub fn World.release(edit self, pointer: Pointer) {
   claim makes_no_edit(old self, self) or (not is_editing(old self) and begins_edit(old self, self))
 
   if not @hand.follows(pointer) { return }
-  if @junction_to_watch() is some(j) {
-    @hand.press = none
-    @watch.move_to(j)
-  }
-
+  to_watch = @junction_to_watch()
   press = @hand.press.take() else return
-  if press.trail.size > 1 {
-    if @tool is :fiber | :blocker {
-      before = @nerves.snapshot()
-      sketch.add_fiber(edit @nerves, press.trail, @tool == :blocker)
-      @before_edit = before
-    }
-
-    return
-  }
-
-  // A tap bumps the skin with most tools in hand, so that it's quick to try what's been made.
-  at = press.trail[0]
-  match @tool {
-    :tune => if tools.junction_at(@nerves, at) is not none {
-      @before_edit = @nerves.snapshot()
-      tools.tune(edit @nerves, at)
-    }
-    :cut => if tools.link_at(@nerves, at) is some(link) {
-      @before_edit = @nerves.snapshot()
-      @nerves.cut(link)
-      @sweep()
-    }
-    else => if press.is_tap(@now()) {
-      @touch(Contact { at, is_bump: true })
-      @course.note_bump(at, @now() + 1)
-    }
+  if to_watch is some(j) {
+    @watch.move_to(j)
+  } else if Change.by_release(@tool, press.trail, @nerves) is some(change) {
+    @make(change)
+  } else if press.is_tap(@now()) and @tool is not :tune | :cut {
+    @bump(press.trail[0])
   }
 }
 
-// A fiber that's cut with no pulse on it doesn't wait for a tick, which may be long in coming.
-fn World.sweep(edit self) {
-  @nerves.sweep()
-  @watch.end_if_lost(@nerves)
+// A tap bumps the skin with most tools in hand, so that it's quick to try what's been made.
+fn World.bump(edit self, at: Vec2) {
+  @touch(Contact { at, is_bump: true })
+  @course.note_bump(at, @now() + 1)
 }
 
 // The pointer has gone, and whatever it was doing is dropped.
@@ -255,9 +218,41 @@ pub fn World.leave(edit self, pointer: Pointer) {
 // Drops the press, whoever made it, as when it turns out to be the start of a pinch.
 pub fn World.let_go(edit self) { @hand = Hand {} }
 
-// ## Undoing
+// ## Editing and undoing
+// An edit is all that one press changed.
+
+// Every tool changes the nerves through this. The first change of a press that makes a difference
+// begins an edit, so there's nothing to do when the press ends.
+fn World.make(edit self, change: Change) {
+  proved require @hand.press is none
+    or (is_brushing_or_slicing(self) and change is :brush(_, _, _) | :slice(_, _))
+  claim if old @hand.press is none {
+    makes_no_edit(old self, self) or begins_edit(old self, self)
+  } else {
+    keeps_track_of_edit(old self, self)
+  }
+
+  before = if @hand.press?.has_edited == true { none } else { some(@nerves.snapshot()) }
+  change.apply(edit @nerves)
+  if before is some(earlier) and earlier.network != @nerves.network {
+    @before_edit = earlier
+    if edit @hand.press is some(press) { press.has_edited = true }
+  }
+
+  if change.cuts() { @sweep() }
+}
+
+// A fiber that's cut with no pulse on it doesn't wait for a tick, which may be long in coming.
+fn World.sweep(edit self) {
+  @nerves.sweep()
+  @watch.end_if_lost(@nerves)
+}
 
 spec fn is_editing(world: World) -> Bool { world.hand.press is some(press) and press.has_edited }
+
+spec fn is_brushing_or_slicing(world: World) -> Bool {
+  world.tool is :insulate | :strip | :cut and world.hand.press?.trail.size != 1
+}
 
 spec fn makes_no_edit(before: World, after: World) -> Bool {
   is_wired_as(before.nerves, after.nerves) and identical(after.before_edit, before.before_edit)
@@ -350,6 +345,10 @@ pub fn World.run_until_pulse(edit self) {
 
   @watch.run_until_pulse()
 }
+
+// ## Letting time pass
+// These two aren't methods, since World claims that none of its methods but `tick` and `start_over`
+// moves the clock. From outside, they can move it only by calling `tick`.
 
 // Lets some ticks pass, but none once it's paused.
 pub fn pass_ticks(edit world: World, ticks: Int) {
