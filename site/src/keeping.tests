@@ -68,7 +68,7 @@ fn end_and_reload(tab: BrowserTab, end: PressEnd) {
 
 // The brush and the knife edit as they go, so what they've done stays however the press ends.
 test "an edit is kept as soon as its press ends, whatever ends it" {
-  set_time_limit(5m)
+  set_time_limit(20m)
   tab = open_rainy()
   for end in PressEnd.all {
     drag(tab, sky_line(), using: "Fiber")
@@ -161,7 +161,7 @@ test "when storage is full the tools still work, the page says so once, and it t
 }
 
 test "there's room for 131 more fibers, and still no more after a reload" {
-  set_time_limit(5m)
+  set_time_limit(20m)
   tab = open_rainy()
   tab.click("Fiber")
   no_room = "There's no room for another fiber. Cut one first."

@@ -51,9 +51,6 @@ task report_unreadable_work {
   }
 }
 
-// Call this wherever a press may have ended.
-fn keep_edits() { @keeper.keep_changes(@world) }
-
 pub fn resize(width: Int, height: Int) {
   @camera.window = vec2(F32(max(width, 1)), F32(max(height, 1)))
 }
@@ -74,14 +71,17 @@ pub fn step() {
   follow_ticks(since)
 }
 
-// Keeps the lessons that were met after the tick `since`, and sounds what reached the brain.
+// Call this once the ticks after `since` have run.
 fn follow_ticks(since: Int) {
-  // Handing the world to the keeper copies it, rounds and all, which is too slow for every frame.
-  if @world.course.met.size != @keeper.work.met.size { @keeper.keep_lessons(@world) }
+  keep_new_lessons()
   if @has_sound and @audio is some(context) {
     for note in chimes.notes(@world.record, since) { chimes.play(context, note) }
   }
 }
+
+pub fn undo() { handle(:undo) }
+
+pub fn choose(tool: Tool) { handle(:choose(tool)) }
 
 pub fn open_lesson(chosen: Lesson) {
   @lesson = chosen
@@ -89,25 +89,6 @@ pub fn open_lesson(chosen: Lesson) {
 }
 
 pub fn toggle_guide() { @shows_guide = not @shows_guide }
-
-pub fn start_over(forgets_lessons: Bool) {
-  @world.start_over(forgets_lessons: forgets_lessons)
-
-  // Even if that changed nothing here, it replaces what another tab has kept.
-  @keeper.keep(@world)
-}
-
-// A press that's still down isn't kept until it ends.
-pub fn undo() {
-  @world.undo()
-  if @world.hand.press is none { keep_edits() }
-}
-
-// A key that's held chooses its tool over and over, while the press goes on.
-pub fn choose(tool: Tool) {
-  @world.choose(tool)
-  if @world.hand.press is none { keep_edits() }
-}
 
 pub fn toggle_rain() { @world.toggle_rain() }
 
@@ -124,6 +105,46 @@ pub fn run_until_pulse() { @world.run_until_pulse() }
 
 pub fn end_watch() { @world.end_watch() }
 
+// ## When work is kept
+// Only these three functions keep it: after an edit, after a lesson is met, and at Reset.
+
+// Whatever may end a press, or take an edit back.
+type Input =
+  | press(pointer: Pointer, at: Vec2, slop: F32)
+  | release(pointer: Pointer)
+  | leave(pointer: Pointer)
+  | let_go
+  | choose(tool: Tool)
+  | undo
+
+// Passes an input on to the world, and keeps the work if that has changed.
+fn handle(input: Input) {
+  match input {
+    :press(pointer, at, slop) => @world.press(pointer, at, slop)
+    :release(pointer) => @world.release(pointer) catch refusal { toasts.show(refusal.message) }
+    :leave(pointer) => @world.leave(pointer)
+    :let_go => @world.let_go()
+    :choose(tool) => @world.choose(tool)
+    :undo => @world.undo()
+  }
+
+  // A press goes on through Undo, and through a held key that chooses its tool over and over.
+  if input is :choose(_) | :undo and @world.hand.press is not none { return }
+  @keeper.keep_changes(@world)
+}
+
+fn keep_new_lessons() {
+  // Handing the world to the keeper copies it, rounds and all, which is too slow for every frame.
+  if @world.course.met.size != @keeper.work.met.size { @keeper.keep_lessons(@world) }
+}
+
+pub fn start_over(forgets_lessons: Bool) {
+  @world.start_over(forgets_lessons: forgets_lessons)
+
+  // Even if that changed nothing here, it replaces what another tab has kept.
+  @keeper.keep(@world)
+}
+
 // ## The pointer
 // One finger, or the main button, uses the tool. Two fingers, another button or the wheel move the
 // camera.
@@ -135,12 +156,10 @@ fn place_of(event: PointerEvent) -> Vec2 { @camera.to_world(vec2(F32(event.x), F
 pub fn press(event: PointerEvent) {
   @pointers.press(event)
   if event.button == 0 and @pointers.count() == 1 {
-    @world.press(:device(event.id), place_of(event), slop_pixels * @camera.pixel())
+    handle(:press(:device(event.id), place_of(event), slop_pixels * @camera.pixel()))
   } else {
-    @world.let_go()
+    handle(:let_go)
   }
-
-  keep_edits()
 }
 
 // A pen's tip counts as the main button.
@@ -152,8 +171,7 @@ pub fn move(event: PointerEvent) {
   // A browser reports only the first button to go down and the last to come up. Any other change of
   // the buttons comes as a move, and ends the press as a second finger would.
   if @world.hand.press?.pointer == :device(event.id) and not has_only_main_button(event) {
-    @world.let_go()
-    keep_edits()
+    handle(:let_go)
   }
 
   if @pointers.move(event) is some(motion) and @world.hand.press is none {
@@ -165,18 +183,12 @@ pub fn move(event: PointerEvent) {
 
 pub fn release(event: PointerEvent) {
   @pointers.lift(event)
-  lift(:device(event.id))
-}
-
-fn lift(pointer: Pointer) {
-  @world.release(pointer) catch refusal { toasts.show(refusal.message) }
-  keep_edits()
+  handle(:release(:device(event.id)))
 }
 
 pub fn leave(event: PointerEvent) {
   @pointers.cancel(event)
-  @world.leave(:device(event.id))
-  keep_edits()
+  handle(:leave(:device(event.id)))
 }
 
 pub fn turn_wheel(event: PointerEvent) {
@@ -204,17 +216,11 @@ pub fn move_crosshair(step: Vec2) {
   @world.point(:crosshair, @crosshair)
 }
 
-pub fn press_crosshair() {
-  @world.press(:crosshair, @crosshair, 0)
-  keep_edits()
-}
+pub fn press_crosshair() { handle(:press(:crosshair, @crosshair, 0)) }
 
-pub fn release_crosshair() { lift(:crosshair) }
+pub fn release_crosshair() { handle(:release(:crosshair)) }
 
-pub fn leave_crosshair() {
-  @world.leave(:crosshair)
-  keep_edits()
-}
+pub fn leave_crosshair() { handle(:leave(:crosshair)) }
 
 pub fn zoom_at_crosshair(scale: F32) {
   at = @camera.to_window(@crosshair)
