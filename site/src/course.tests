@@ -2,6 +2,7 @@ import shading { vec2 }
 import ./anatomy { shin, wrist }
 import ./curve
 import ./figure
+import ./nerves { ticks_per_second }
 import ./places { nose, scalp }
 import ./playing { drag, finger, rub, run, tap }
 import ./world { World }

@@ -4,6 +4,7 @@ import page
 import shading { vec2 }
 import widgets/tabs
 import ./course { Lesson }
+import ./course/front_knee { is_dead_heat, knee_times }
 import ./draw/touches { Clearing }
 import ./labels { in_seconds }
 import ./lessons
@@ -55,7 +56,7 @@ view LessonCard(lesson: Lesson) {
 
   <h2>{card.title}</h2>
   <p class.done={is_met}>{card.task}</p>
-  if lesson == :chord { <Finish times={course.knee_times(session.world.nerves)}/> }
+  if lesson == :chord { <Finish times={knee_times(session.world.nerves)}/> }
   <p class="moral" role="status">
     if is_met { {card.moral} }
   </p>
@@ -73,7 +74,7 @@ const full_bar = 400
 view Finish(times: [Int]) {
   first = times.min() else 0
 
-  <ul class="finish" class.tied={course.is_dead_heat(times)} aria-label="Times from the knee">
+  <ul class="finish" class.tied={is_dead_heat(times)} aria-label="Times from the knee">
     for k, ticks in times key k {
       <li>
         <span class="track">

@@ -2,7 +2,7 @@
 // is felt.
 import shading { Vec2, vec2 }
 import ./anatomy { knee, shin, toe }
-import ./course
+import ./course/front_knee { knee_times }
 import ./places { gold_junction, red_junction, sky_ending, sky_junction, sky_line }
 import ./playing { drag, rub, run, tap }
 import ./round { Sample }
@@ -73,7 +73,7 @@ test "the knee's pulses were too far apart, and the fiber to paint is highlighte
     (1397, 630), (1422, 690), (1458, 756), (1484, 812), (1464, 818), (1428, 766), (1384, 706),
     (1330, 670), (1230, 667), (1140, 662), (1100, 649), (1078, 637),
   ])
-  expect course.knee_times(world.nerves) == [155, 195, 70]
+  expect knee_times(world.nerves) == [155, 195, 70]
   run(edit world, 120)
   expect shown(world) == before and highlighted(world) == [70]
 

@@ -129,7 +129,7 @@ pub fn World.tick(edit self) {
 
   (now, arrived) = (@now(), record.arrivals(@nerves.network))
   @record.add(arrived, now)
-  @course.watch(@nerves, arrived)
+  @course.follow(@nerves, arrived)
   @ripples.retain(ripple => now - ripple.tick < ripple_ticks)
 }
 

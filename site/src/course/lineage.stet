@@ -1,8 +1,8 @@
 // Follows one touch's own pulses through the network. A pulse's origin can't do that, since touches
 // can share a tick, and a junction passes on only the latest.
-import ./rules/fiber { Pulse }
-import ./rules/junction { window }
-import ./rules/network { Link, Network, Sense, Target }
+import ../rules/fiber { Pulse }
+import ../rules/junction { window }
+import ../rules/network { Link, Network, Sense, Target }
 
 // A pulse that the link with this id delivered.
 pub data Arrival { link: Int, target: Target, tick: Int }

@@ -1,11 +1,11 @@
 import shading { vec2 }
-import ./anatomy { toe }
-import ./nerves { Nerves, Site }
-import ./playing { Column, Row, Strokes, play }
-import ./record
-import ./rules/junction { Threshold }
-import ./skin { Contact }
-import ./world { World }
+import ../anatomy { toe }
+import ../nerves { Nerves, Site }
+import ../playing { Column, Row, Strokes, play }
+import ../record
+import ../rules/junction { Threshold }
+import ../skin { Contact }
+import ../world { World }
 
 test "a lone touch owns all that reaches the brain, however the nerves are wired" (
   strokes: Strokes,
