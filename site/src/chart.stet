@@ -1,6 +1,6 @@
 // The chart of a round. In each of its drawings, x is in ticks from the first that's shown.
-import ./nerves { ticks_per_second }
 import ./round { Round, Sample }
+import ./ticks { ticks_per_second }
 
 // A mark is about this part of the chart's width.
 const marks_across = 48

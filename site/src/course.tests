@@ -2,9 +2,9 @@ import shading { vec2 }
 import ./anatomy { shin, wrist }
 import ./curve
 import ./figure
-import ./nerves { ticks_per_second }
 import ./places { nose, scalp }
 import ./playing { drag, finger, rub, run, tap }
+import ./ticks { ticks_per_second }
 import ./world { World }
 
 fn met(world: World) -> List<Lesson> { Lesson.all.filter(lesson => world.course.met.has(lesson)) }

@@ -2,10 +2,11 @@
 import shading { Vec2 }
 import widgets/floating
 import ./draw/scarf
-import ./nerves { Nerves, ticks_per_second }
+import ./nerves { Nerves }
 import ./rules/junction { window }
 import ./rules/network { Sense }
 import ./session
+import ./ticks { ticks_per_second }
 import ./tools
 
 pub fn in_seconds(ticks: Int, places: Size = 1) -> Text {

@@ -9,7 +9,6 @@ import ./rules/network {
   Link, Network, Sense, Source, Target, has_links_of, has_pulses_of, is_kept,
 }
 
-pub const ticks_per_second = 120
 pub const segment_length = 10
 const long_ago = -100_000
 

@@ -3,8 +3,9 @@
 import shading { Vec2, mix, random, sin, vec2 }
 import ./anatomy { knee, stroke_ticks, toe }
 import ./figure { world_size }
-import ./nerves { Nerves, ticks_per_second }
+import ./nerves { Nerves }
 import ./skin { Contact }
+import ./ticks { ticks_per_second }
 
 pub const fall_ticks = 110
 const spell_ticks = 26 * ticks_per_second

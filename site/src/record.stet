@@ -1,6 +1,6 @@
 // The record of what has lately reached the brain.
-import ./nerves { ticks_per_second }
 import ./rules/network { Network, Sense }
+import ./ticks { ticks_per_second }
 
 pub const kept_ticks = 15 * ticks_per_second
 

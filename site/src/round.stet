@@ -1,8 +1,8 @@
 // What one junction heard and did in a spell of activity, and why it did or didn't fire. A round
 // may go on for ever, so it keeps only its last few seconds, and a summary of the rest.
-import ./nerves { ticks_per_second }
 import ./rules/junction { Threshold, window }
 import ./rules/network { Link, Network, Target }
+import ./ticks { ticks_per_second }
 
 const quiet_ticks = 3 * ticks_per_second
 const charted_ticks = 6 * ticks_per_second

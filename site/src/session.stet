@@ -11,7 +11,7 @@ import ./figure { world_size }
 import ./hand { Pointer }
 import ./keeping { Keeper }
 import ./lessons
-import ./nerves { ticks_per_second }
+import ./ticks { ticks_per_second }
 import ./tools { Tool }
 import ./world { World, pass_ticks, take_step }
 

@@ -4,10 +4,10 @@ import ./anatomy
 import ./curve
 import ./figure { world_size }
 import ./labels { in_seconds }
-import ./nerves { ticks_per_second }
 import ./playing { finger, run, tap }
 import ./record { Record }
 import ./rules/network { Sense }
+import ./ticks { ticks_per_second }
 import ./world { World }
 
 const fresh = World()

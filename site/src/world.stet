@@ -4,12 +4,13 @@ import ./anatomy
 import ./change { Change }
 import ./course { Course, Lesson }
 import ./hand { Hand, Pointer, Press, is_held_by_another }
-import ./nerves { Nerves, can_go_back_to, is_snapshot_of, is_wired_as, ticks_per_second }
+import ./nerves { Nerves, can_go_back_to, is_snapshot_of, is_wired_as }
 import ./plan { is_plan_of }
 import ./rain { Rain }
 import ./record { Record, are_arrivals, is_kept }
 import ./rules/network { has_pulses_of }
 import ./skin { Contact }
+import ./ticks { ticks_per_second }
 import ./tools { Tool }
 import ./watch { Watch, has_pulse_come, is_in_sight }
 import ./work { Work }

@@ -1,10 +1,10 @@
 import shading { Vec2, vec2 }
 import ./anatomy { knee, numb_hand, shin, toe, wrist }
 import ./curve
-import ./nerves { ticks_per_second }
 import ./places { sky_line }
 import ./playing { Strokes, drag, finger, run }
 import ./rules/network { Sense }
+import ./ticks { ticks_per_second }
 
 // These two put their contacts straight on the skin, with no pointer, so no lesson hears of them.
 fn bump_skin(edit world: World, at: Vec2) { world.touch(Contact { at, is_bump: true }) }

@@ -1,7 +1,8 @@
 // The lessons that begin with a tap on the back hand, which comes numb.
 import ../anatomy { numb_fingers, numb_hand }
-import ../nerves { Nerves, ticks_per_second }
+import ../nerves { Nerves }
 import ../rules/network { Network }
+import ../ticks { ticks_per_second }
 import ./taps { Tap, stirred_by_taps }
 
 // For both lessons, a tap counts only at the endings that the palm or the fingers would stir.

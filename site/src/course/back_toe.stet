@@ -1,6 +1,7 @@
 // The lessons that begin with a tap on the toe.
-import ../nerves { Nerves, ticks_per_second }
+import ../nerves { Nerves }
 import ../record { Mark }
+import ../ticks { ticks_per_second }
 import ./lineage { Lineage }
 import ./taps { Tap }
 

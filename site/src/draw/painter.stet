@@ -4,7 +4,7 @@ import gpu
 import graphics as g
 import shading { Camera2d, black, transparent }
 import ../course { Lesson }
-import ../nerves { ticks_per_second }
+import ../ticks { ticks_per_second }
 import ../world { World }
 import ./beacon
 import ./bloom

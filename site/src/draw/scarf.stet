@@ -2,9 +2,9 @@
 // stripe for each pulse, which drifts to the left as it ages.
 import shading { Quad, Rgb, Rgba, Vec2, Vec4, abs, floor, fract, mix, rgb, sin, smoothstep }
 import shading { vec2, vec4 }
-import ../nerves { ticks_per_second }
 import ../record { Record, kept_ticks }
 import ../rules/network { Sense }
+import ../ticks { ticks_per_second }
 import ./palette { color_of }
 
 // Where the scarf leaves the head, and how far it drifts in a tick.
