@@ -2,9 +2,10 @@
 import shading { Vec2, saturate, vec2 }
 import ./bundle
 import ./curve { points }
-import ./nerves { Kind, Nerves, Site, brain_area }
+import ./figure { is_in_picture }
+import ./nerves { FiberPlan, Kind, Nerves, Site, brain_area, segment_length }
 import ./rules/junction { Threshold, window }
-import ./rules/network { Sense }
+import ./rules/network { Sense, Source, Target }
 
 // The places that the lessons point to.
 pub const toe = vec2(146, 803)
@@ -45,7 +46,7 @@ pub fn grow() -> Nerves {
   spare = add_junction(edit nerves, spare_junction.x, spare_junction.y, :touch)
   add_tract(edit nerves, spare, :touch, 1, [(1000, 330), (1030, 280), (1032, 215)])
 
-  nerves.pair_endings()
+  pair_endings(edit nerves)
   nerves
 }
 
@@ -59,7 +60,7 @@ fn wire_scalp_and_neck(edit nerves: Nerves) {
   throat = points([(1094, 308), (1066, 290), (1058, 230)])
   for through in [forehead, crown, back_of_head, nape, throat] {
     path = curve.smooth(through + [brain_area(:touch)], 8)
-    nerves.add_fiber(:skin, :brain(:touch), path, :touch, is_insulated: true)
+    lay_along(edit nerves, :skin, :brain(:touch), path, :touch, is_insulated: true)
   }
 }
 
@@ -101,7 +102,7 @@ fn wire_knee(edit nerves: Nerves) {
   ]
 
   for through in [points(short), points(winding), points(detour)] {
-    nerves.add_fiber(:skin, :excite(junction), curve.smooth(through, 8), :chord)
+    lay_along(edit nerves, :skin, :excite(junction), curve.smooth(through, 8), :chord)
   }
 
   add_tract(edit nerves, junction, :chord, 2, [(1052, 550), (1050, 450), (1068, 330), (1070, 230)])
@@ -164,11 +165,11 @@ fn wire_hips_and_body(edit nerves: Nerves) {
 fn wire_face(edit nerves: Nerves) {
   trunk = points([(1164, 230), (1112, 230), (1068, 200)]) + [brain_area(:touch)]
   for path in bundle.gather(points([(1173, 220), (1160, 262)]), trunk, 1) {
-    nerves.add_fiber(:skin, :brain(:touch), path, :touch, is_insulated: true)
+    lay_along(edit nerves, :skin, :brain(:touch), path, :touch, is_insulated: true)
   }
 
   nose = points([(1186, 196), (1130, 210), (1050, 204)]) + [brain_area(:ache)]
-  nerves.add_fiber(:skin, :brain(:ache), curve.smooth(nose, 8), :ache)
+  lay_along(edit nerves, :skin, :brain(:ache), curve.smooth(nose, 8), :ache)
 }
 
 // These junctions rest for a third of a window, so they pass on a pulse as a burst of three.
@@ -180,7 +181,7 @@ fn add_junction(edit nerves: Nerves, x: F32, y: F32, kind: Kind, threshold: Thre
 fn add_nerve(edit nerves: Nerves, junction: Size, endings: Points, trunk: Points) {
   Site { at, kind } = nerves.sites[junction]
   for path in bundle.gather(points(endings), points(trunk) + [at], waviness(kind)) {
-    nerves.add_fiber(:skin, :excite(junction), path, kind, is_insulated: kind == :touch)
+    lay_along(edit nerves, :skin, :excite(junction), path, kind, is_insulated: kind == :touch)
   }
 }
 
@@ -189,13 +190,45 @@ fn add_tract(edit nerves: Nerves, junction: Size, sense: Sense, count: Size, thr
   Site { at, kind } = nerves.sites[junction]
   trunk = [at] + points(through) + [brain_area(sense)]
   for path in bundle.gather(List.filled(count, at), trunk, waviness(kind)) {
-    nerves.add_fiber(:junction(junction), :brain(sense), path, kind, is_insulated: kind != :ache)
+    lay_along(
+      edit nerves,
+      :junction(junction),
+      :brain(sense),
+      path,
+      kind,
+      is_insulated: kind != :ache,
+    )
   }
 }
 
 fn add_blocker(edit nerves: Nerves, from: Size, to: Size, through: (Int, Int)) {
   path = [nerves.sites[from].at] + points([through]) + [nerves.sites[to].at]
-  nerves.add_fiber(:junction(from), :block(to), curve.smooth(path, 8), :blocker)
+  lay_along(edit nerves, :junction(from), :block(to), curve.smooth(path, 8), :blocker)
+}
+
+// Lays one of the figure's own fibers along a curve.
+pub fn lay_along(
+  edit nerves: Nerves,
+  source: Source,
+  target: Target,
+  along: [Vec2],
+  kind: Kind,
+  is_insulated: Bool = false,
+) {
+  path = curve.evenly_spaced(along, segment_length)
+  if not path.all(is_in_picture) { panic("the figure lies inside the picture") }
+  insulation = List.filled(path.size - 1, is_insulated)
+  nerves.lay_fiber(FiberPlan { source, target, kind, path, insulation })
+}
+
+// Pairs each ache's ending with the nearest ending for touch, which then feels all that could hurt
+// there.
+fn pair_endings(edit nerves: Nerves) {
+  touch_endings = nerves.endings(:touch)
+  for (_, spot) in nerves.endings(:ache) {
+    (id, _) = touch_endings.min_by(((_, at)) => (at - spot).length()) else panic("no touch endings")
+    nerves.add_tender_spot(id, spot)
+  }
 }
 
 fn waviness(kind: Kind) -> F32 {

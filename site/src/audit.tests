@@ -25,7 +25,7 @@ test "whatever scribbles are taken are allowed" (scribbles: List<(Scribble, Bool
       trail.push(at)
     }
 
-    sketch.add_fiber(edit nerves, trail, is_blocker) catch _ {}
+    sketch.draw_fiber(edit nerves, trail, is_blocker) catch _ {}
   }
 
   expect is_allowed(Plan.of(nerves))
@@ -41,7 +41,7 @@ test "the longest line is allowed as a staircase, which smoothing takes past 240
   }
 
   trail.extend([vec2(930, 376), vec2(930, 352)])
-  sketch.add_fiber(edit nerves, trail, false)
+  sketch.draw_fiber(edit nerves, trail, false)
   plan = Plan.of(nerves)
   expect plan.fibers[83].insulation.size > 240 and is_allowed(plan)
 }

@@ -56,7 +56,7 @@ pub fn Change.apply(self, edit nerves: Nerves) {
   match self {
     :brush(from, to, is_insulated) => tools.brush(edit nerves, from, to, is_insulated)
     :slice(from, to) => tools.slice(edit nerves, from, to)
-    :draw(trail, is_blocker) => sketch.add_fiber(edit nerves, trail, is_blocker)
+    :draw(trail, is_blocker) => sketch.draw_fiber(edit nerves, trail, is_blocker)
     :tune(at) => tools.tune(edit nerves, at)
     :cut(link) => nerves.cut(link)
   }

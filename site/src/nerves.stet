@@ -1,6 +1,5 @@
 // The network, laid out in the world: where each fiber runs, and where each junction sits.
 import shading { Vec2, vec2 }
-import ./curve
 import ./figure { is_in_picture }
 import ./round { Round, Sample, has_followed, is_ended, is_sample_of }
 import ./rules/fiber { Fiber, has_launched, has_moved_on, steps_per_segment }
@@ -177,29 +176,9 @@ pub fn Nerves.lay_fiber(edit self, plan: FiberPlan) {
   }
 }
 
-// Lays one of the figure's own fibers along a curve.
-pub fn Nerves.add_fiber(
-  edit self,
-  source: Source,
-  target: Target,
-  along: [Vec2],
-  kind: Kind,
-  is_insulated: Bool = false,
-) {
-  path = curve.evenly_spaced(along, segment_length)
-  if not path.all(is_in_picture) { panic("the figure lies inside the picture") }
-  insulation = List.filled(path.size - 1, is_insulated)
-  @lay_fiber(FiberPlan { source, target, kind, path, insulation })
-}
-
-// Pairs each ache's ending with the nearest ending for touch, which then feels all that could hurt
-// there.
-pub fn Nerves.pair_endings(edit self) {
-  touch_endings = @endings(:touch)
-  for (_, spot) in @endings(:ache) {
-    (id, _) = touch_endings.min_by(((_, at)) => (at - spot).length()) else panic("no touch endings")
-    if edit @routes.get(id) is some(route) { route.tender_spots.push(spot) }
-  }
+// The ending of the link with this id will feel all that could hurt at the spot.
+pub fn Nerves.add_tender_spot(edit self, id: Int, spot: Vec2) {
+  if edit @routes.get(id) is some(route) { route.tender_spots.push(spot) }
 }
 
 // The id of each link of this kind that starts in the skin, and where it starts.

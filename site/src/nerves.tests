@@ -1,7 +1,8 @@
+import ./anatomy { lay_along }
 import ./curve { points }
 
 fn add_level_fiber(edit nerves: Nerves, y: Int) {
-  nerves.add_fiber(:skin, :brain(:touch), points([(0, y), (40, y)]), :touch)
+  lay_along(edit nerves, :skin, :brain(:touch), points([(0, y), (40, y)]), :touch)
 }
 
 test "a route goes when its fiber does, and the others keep theirs" {
@@ -30,7 +31,7 @@ test "a pulse is placed along its route, which lights up as it passes" {
 test "going back to a snapshot restores a route and a threshold" {
   var nerves = Nerves()
   j = nerves.grow_junction(vec2(40, 10))
-  nerves.add_fiber(:skin, :excite(j), points([(0, 10), (40, 10)]), :drawn)
+  lay_along(edit nerves, :skin, :excite(j), points([(0, 10), (40, 10)]), :drawn)
   add_level_fiber(edit nerves, 20)
   earlier = nerves.snapshot()
   nerves.set_threshold(j, 4)

@@ -1,4 +1,5 @@
 import shading { vec2 }
+import ./anatomy { lay_along }
 import ./curve { points }
 import ./nerves { Nerves, Site }
 import ./rules/network { Target }
@@ -10,7 +11,7 @@ fn bench(threshold: Threshold, rest: Size) -> Nerves {
   j = nerves.add_junction(Site { at: vec2(40, 0), kind: :drawn }, threshold, rest)
   for k in 0..5 {
     target: Target = if k < 3 { :excite(j) } else { :block(j) }
-    nerves.add_fiber(:skin, target, points([(0, 0), (40, 0)]), :drawn, is_insulated: true)
+    lay_along(edit nerves, :skin, target, points([(0, 0), (40, 0)]), :drawn, is_insulated: true)
   }
 
   nerves

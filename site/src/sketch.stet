@@ -25,7 +25,7 @@ pub table Refusal  | message: Str {
 
 // A fiber starts at a junction, or else as a new ending. It ends at a junction or an area of the
 // brain, or else a new junction grows for it.
-pub fn add_fiber(edit nerves: Nerves, trail: [Vec2], is_blocker: Bool) {
+pub fn draw_fiber(edit nerves: Nerves, trail: [Vec2], is_blocker: Bool) {
   spec place = old nerves.network.links.size
   claim if fails { identical(nerves, old nerves) }
 

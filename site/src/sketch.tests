@@ -2,7 +2,7 @@ import ./anatomy
 import ./curve { points }
 
 fn draw(edit nerves: Nerves, trail: [(Int, Int)], is_blocker: Bool = false) -> (Source, Target) {
-  add_fiber(edit nerves, points(trail), is_blocker)
+  draw_fiber(edit nerves, points(trail), is_blocker)
   link = nerves.network.links[nerves.network.links.size - 1]
   (link.source, link.target)
 }

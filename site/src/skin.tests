@@ -1,6 +1,6 @@
 // What the figure feels as it comes, wherever it's touched.
 import shading { vec2 }
-import ./anatomy
+import ./anatomy { lay_along }
 import ./curve
 import ./figure { world_size }
 import ./labels { in_seconds }
@@ -169,7 +169,7 @@ test "a tap anywhere on the outline is felt as a touch, except on the back arm a
 // Nerves with one ending, which is at (0, 0).
 fn lone_ending() -> Nerves {
   var nerves = Nerves()
-  nerves.add_fiber(:skin, :brain(:touch), curve.points([(0, 0), (200, 0)]), :touch)
+  lay_along(edit nerves, :skin, :brain(:touch), curve.points([(0, 0), (200, 0)]), :touch)
   nerves
 }
 

@@ -1,11 +1,12 @@
 import shading { vec2 }
+import ./anatomy { lay_along }
 import ./curve { points }
 
 // Two level fibers, each of 20 segments, at y = 0 and y = 40.
 fn two_fibers() -> Nerves {
   var nerves = Nerves()
-  nerves.add_fiber(:skin, :brain(:touch), points([(0, 0), (200, 0)]), :touch)
-  nerves.add_fiber(:skin, :brain(:ache), points([(0, 40), (200, 40)]), :ache)
+  lay_along(edit nerves, :skin, :brain(:touch), points([(0, 0), (200, 0)]), :touch)
+  lay_along(edit nerves, :skin, :brain(:ache), points([(0, 40), (200, 40)]), :ache)
   nerves
 }
 
@@ -39,7 +40,7 @@ test "tuning goes round from one pulse to five, at just the junction that's tapp
   var nerves = Nerves(), seen = List<(Int, Int)>()
   for x in [100, 200] {
     j = nerves.grow_junction(vec2(F32(x), 0))
-    nerves.add_fiber(:skin, :excite(j), points([(0, 0), (x, 0)]), :drawn)
+    lay_along(edit nerves, :skin, :excite(j), points([(0, 0), (x, 0)]), :drawn)
   }
 
   for _ in 0..5 {
@@ -54,7 +55,7 @@ test "a tap on a junction's ring tunes that junction, and not an older one besid
   var nerves = Nerves()
   for x in [100, 130] {
     j = nerves.grow_junction(vec2(F32(x), 0))
-    nerves.add_fiber(:skin, :excite(j), points([(x, 100), (x, 0)]), :drawn)
+    lay_along(edit nerves, :skin, :excite(j), points([(x, 100), (x, 0)]), :drawn)
   }
 
   tune(edit nerves, vec2(120, 0))

@@ -1,5 +1,5 @@
 import shading { vec2 }
-import ../anatomy { toe }
+import ../anatomy { lay_along, toe }
 import ../nerves { Nerves, Site }
 import ../playing { Column, Row, Strokes, play }
 import ../record
@@ -34,10 +34,10 @@ fn is_passed_on(threshold: Threshold, mine: Size, others_tick: Int) -> Bool {
   var nerves = Nerves()
   j = nerves.add_junction(Site { at: vec2(100, 0), kind: :touch }, threshold, 10)
   for _ in 0..3 {
-    nerves.add_fiber(:skin, :excite(j), [vec2(0, 0), vec2(100, 0)], :touch)
+    lay_along(edit nerves, :skin, :excite(j), [vec2(0, 0), vec2(100, 0)], :touch)
   }
 
-  nerves.add_fiber(:junction(j), :brain(:touch), [vec2(100, 0), vec2(200, 0)], :touch)
+  lay_along(edit nerves, :junction(j), :brain(:touch), [vec2(100, 0), vec2(200, 0)], :touch)
 
   ids = [0, 1, 2]
   var own = Lineage(), is_felt = false
