@@ -3,7 +3,8 @@ import shading { Vec2, saturate, vec2 }
 import ./bundle
 import ./curve { points }
 import ./figure { is_in_picture }
-import ./nerves { FiberPlan, Kind, Nerves, Site, brain_area, segment_length }
+import ./nerves { FiberPlan, Nerves, Site, brain_area }
+import ./route { Kind, segment_length }
 import ./rules/junction { Threshold, window }
 import ./rules/network { Sense, Source, Target }
 

@@ -1,8 +1,9 @@
 // Says whether a plan is one that the tools could have made from the figure. If a tool learns to
 // make something new, this has to allow it, or a learner who uses it will lose their work.
 import ./figure { is_in_picture }
-import ./nerves { FiberPlan, brain_area, segment_length }
+import ./nerves { FiberPlan, brain_area }
 import ./plan { JunctionPlan, Plan }
+import ./route { segment_length }
 import ./rules/junction { window }
 import ./rules/network { Sense }
 import ./sketch { brain_reach, fewest_segments, max_fibers }

@@ -2,28 +2,14 @@
 import shading { Vec2, vec2 }
 import ./figure { is_in_picture }
 import ./round { Round, Sample, has_followed, is_ended, is_sample_of }
-import ./rules/fiber { Fiber, has_launched, has_moved_on, steps_per_segment }
+import ./route { Kind, Route }
+import ./rules/fiber { has_launched, has_moved_on }
 import ./rules/junction { Threshold, is_fresh, window }
 import ./rules/network {
   Link, Network, Sense, Source, Target, has_links_of, has_pulses_of, is_kept,
 }
 
-pub const segment_length = 10
-const long_ago = -100_000
-
-// What a fiber or a junction is for. That sets its color, and whether a light touch stirs it.
-pub type Kind = touch | ache | chord | stroke | blocker | drawn
-
-// `path` has a point at each end of each of the fiber's segments. `lit_at` has the tick at which a
-// pulse last passed each of those points. `tender_spots` are the aches' endings that this fiber's
-// ending is paired with.
-pub data Route { path: List<Vec2>, lit_at: List<Int>, kind: Kind, tender_spots: List<Vec2> = [] }
-
-// Where a pulse is, from its position in steps.
-pub fn Route.place_at(self, position: Int) -> Vec2 {
-  (segment, steps) = (position / steps_per_segment, position % steps_per_segment)
-  @path[segment].mix(@path[segment + 1], F32(steps) / steps_per_segment)
-}
+part nerves/going_back
 
 pub data Site { at: Vec2, kind: Kind }
 
@@ -65,6 +51,8 @@ pub type Nerves {
 
 pub fn Nerves.new() -> Nerves { Nerves {} }
 
+// ## Finding things
+
 pub table brain_area(sense: Sense) -> Vec2 {
   :ache   => vec2(1004, 168)
   :touch  => vec2(1040, 150)
@@ -86,6 +74,18 @@ pub fn Nerves.place_of(self, target: Target) -> Vec2 {
   }
 }
 
+// A junction that has lost all of its fibers is out of sight, until its place is used again.
+pub fn Nerves.is_wired(self, j: Size) -> Bool { @network.is_wired(j) }
+
+// The id of each link of this kind that starts in the skin, and where it starts.
+pub fn Nerves.endings(self, kind: Kind) -> List<(Int, Vec2)> {
+  @network.links
+    .filter(link => link.source is :skin and @route(link).kind == kind)
+    .map(link => (link.id, @route(link).path[0]))
+}
+
+// ## Adding junctions and fibers
+
 pub fn Nerves.add_junction(edit self, site: Site, threshold: Threshold, rest: Size) -> Size {
   claim @sites.size == result + 1 and identical(@sites, old @sites + [site])
   claim is_fresh(@network.junctions[result], threshold, rest)
@@ -96,9 +96,6 @@ pub fn Nerves.add_junction(edit self, site: Site, threshold: Threshold, rest: Si
   @rounds.push(none)
   @network.add_junction(threshold, rest)
 }
-
-// A junction that has lost all of its fibers is out of sight, until its place is used again.
-pub fn Nerves.is_wired(self, j: Size) -> Bool { @network.is_wired(j) }
 
 // A learner's junction rests for a whole window, so it passes on one pulse as one.
 pub fn Nerves.grow_junction(edit self, at: Vec2) -> Size {
@@ -123,16 +120,6 @@ pub fn Nerves.grow_junction(edit self, at: Vec2) -> Size {
   }
 
   @add_junction(site, 1, window)
-}
-
-pub fn Nerves.set_threshold(edit self, j: Size, threshold: Threshold) {
-  claim is_ended((old @rounds)[j], @rounds[j])
-  claim identical(@rounds, (old @rounds).with_item_at(j, @rounds[j]))
-  claim keeps_way_back(old self, self)
-
-  @network.set_threshold(j, threshold)
-  if edit @rounds[j] is some(latest) { latest.end_by_tuning() }
-  proof way_back_is_kept(old self, self)
 }
 
 // A fiber as the tools leave it, without its pulses. `path` and `tender_spots` are its route's.
@@ -170,7 +157,7 @@ pub fn Nerves.lay_fiber(edit self, plan: FiberPlan) {
 
   FiberPlan { source, target, kind, path, insulation, tender_spots } = plan
   id = @network.add_link(source, target, insulation.size)
-  @routes[id] = Route { path, lit_at: List.filled(path.size, long_ago), kind, tender_spots }
+  @routes[id] = Route.unlit(path, kind, tender_spots)
   for segment, is_insulated in insulation {
     @network.paint(@network.links.size - 1, segment, is_insulated)
   }
@@ -181,11 +168,16 @@ pub fn Nerves.add_tender_spot(edit self, id: Int, spot: Vec2) {
   if edit @routes.get(id) is some(route) { route.tender_spots.push(spot) }
 }
 
-// The id of each link of this kind that starts in the skin, and where it starts.
-pub fn Nerves.endings(self, kind: Kind) -> List<(Int, Vec2)> {
-  @network.links
-    .filter(link => link.source is :skin and @route(link).kind == kind)
-    .map(link => (link.id, @route(link).path[0]))
+// ## Tuning, painting and cutting
+
+pub fn Nerves.set_threshold(edit self, j: Size, threshold: Threshold) {
+  claim is_ended((old @rounds)[j], @rounds[j])
+  claim identical(@rounds, (old @rounds).with_item_at(j, @rounds[j]))
+  claim keeps_way_back(old self, self)
+
+  @network.set_threshold(j, threshold)
+  if edit @rounds[j] is some(latest) { latest.end_by_tuning() }
+  proof way_back_is_kept(old self, self)
 }
 
 pub spec fn differs_only_in_network(one: Nerves, other: Nerves) -> Bool {
@@ -220,136 +212,7 @@ pub fn Nerves.sweep(edit self) {
   proof way_back_is_kept(old self, self)
 }
 
-// A fiber that's in both has the same route.
-spec fn has_routes_of(earlier: Nerves, later: Nerves) -> Bool {
-  every was in earlier.network.links {
-    not later.network.has_link(was.id)
-      or earlier.routes.get(was.id) is some(one)
-        and later.routes.get(was.id) is some(other)
-        and identical(other, Route { ..one, lit_at: other.lit_at })
-  }
-}
-
-// Each junction that was in sight has the same site and rest.
-spec fn has_sites_of(earlier: Nerves, later: Nerves) -> Bool {
-  earlier.sites.size <= later.sites.size and every j, site in earlier.sites {
-    not earlier.is_wired(j)
-      or identical(later.sites[j], site)
-        and later.network.junctions[j].rest == earlier.network.junctions[j].rest
-  }
-}
-
-pub spec fn can_go_back_to(earlier: Nerves, later: Nerves) -> Bool {
-  opaque
-
-  network.has_come_from(earlier.network, later.network)
-    and has_routes_of(earlier, later)
-    and has_sites_of(earlier, later)
-}
-
-// Whatever `before` could go back to, so can `after`.
-pub spec fn keeps_way_back(before: Nerves, after: Nerves) -> Bool {
-  every earlier: Nerves {
-    not can_go_back_to(earlier, before) or can_go_back_to(earlier, after)
-  }
-}
-
-// That's so as long as no fiber is added, and none of them or of the junctions is moved.
-proof fn way_back_is_kept(before: Nerves, after: Nerves) {
-  require network.has_come_from(before.network, after.network) and has_routes_of(before, after)
-  require every link in after.network.links { before.network.has_link(link.id) }
-  require identical(after.sites, before.sites)
-  require every j, was in before.network.junctions { after.network.junctions[j].rest == was.rest }
-  claim keeps_way_back(before, after)
-}
-
-// The wiring, insulation and thresholds are the same.
-pub spec fn is_wired_as(earlier: Nerves, later: Nerves) -> Bool {
-  opaque
-
-  has_links_of(earlier.network, later.network)
-    and has_routes_of(earlier, later)
-    and has_sites_of(earlier, later)
-    and every j, was in earlier.network.junctions {
-      not earlier.is_wired(j) or later.network.junctions[j].threshold == was.threshold
-    }
-}
-
-pub spec fn is_snapshot_of(snapshot: Nerves, nerves: Nerves) -> Bool {
-  identical(snapshot.network, nerves.network)
-    and identical(snapshot.routes, nerves.routes)
-    and identical(snapshot.sites, nerves.sites)
-}
-
-// A copy to go back to. It leaves out the rounds, which are large.
-pub fn Nerves.snapshot(self) -> Nerves {
-  claim is_snapshot_of(result, self)
-  claim can_go_back_to(result, self)
-
-  Nerves {
-    network: @network,
-    routes: @routes,
-    sites: @sites,
-    rounds: List.filled(@sites.size, none),
-  }
-}
-
-pub fn Nerves.rewire_as(edit self, earlier: Nerves) {
-  proved require can_go_back_to(earlier, self)
-  claim is_wired_as(earlier, self) and has_pulses_of(old @network, @network)
-
-  // A round ends just if its junction's threshold changes, and is otherwise left as it is.
-  claim every j, before in old @rounds {
-    if @network.junctions[j].threshold == (old @network.junctions)[j].threshold {
-      identical(@rounds[j], before)
-    } else {
-      is_ended(before, @rounds[j])
-    }
-  }
-
-  for k, was in earlier.network.links {
-    invariant identical(self, Nerves { ..old self, routes: @routes })
-    invariant every link in @network.links {
-      identical(@routes.get(link.id), (old @routes).get(link.id))
-    }
-
-    invariant every at in 0..k {
-      each = earlier.network.links[at]
-      each.is_cut
-        or @network.has_link(each.id)
-        or identical(@routes.get(each.id), earlier.routes.get(each.id))
-    }
-
-    if not was.is_cut and not @network.has_link(was.id) { @routes[was.id] = earlier.route(was) }
-  }
-
-  @network.rewire_as(earlier.network)
-
-  // One that was out of sight may have given its place to a new junction.
-  spec rewired = self
-  prove has_routes_of(earlier, self)
-  for j, was in earlier.network.junctions {
-    invariant @network.links == rewired.network.links
-      and identical(@routes, rewired.routes)
-      and identical(@sites, rewired.sites)
-    invariant every k, before in old @network.junctions {
-      @network.junctions[k].rest == before.rest
-        and if k < j
-            and earlier.is_wired(k)
-            and before.threshold != earlier.network.junctions[k].threshold {
-              @network.junctions[k].threshold == earlier.network.junctions[k].threshold
-                and is_ended((old @rounds)[k], @rounds[k])
-            } else {
-              @network.junctions[k].threshold == before.threshold
-                and identical(@rounds[k], (old @rounds)[k])
-            }
-    }
-
-    if earlier.is_wired(j) and @network.junctions[j].threshold != was.threshold {
-      @set_threshold(j, was.threshold)
-    }
-  }
-}
+// ## Running
 
 // `touched` has the ids of the links whose endings are stirred.
 pub fn Nerves.tick(edit self, touched: [Int]) {
@@ -387,12 +250,4 @@ pub fn Nerves.tick(edit self, touched: [Int]) {
   }
 
   proof way_back_is_kept(old self, self)
-}
-
-fn Route.light(edit self, fiber: Fiber, now: Int) {
-  for pulse in fiber.pulses {
-    if pulse.position % steps_per_segment == 0 { @lit_at[pulse.position / steps_per_segment] = now }
-  }
-
-  if fiber.delivered is not none { @lit_at[@lit_at.size - 1] = now }
 }

@@ -1,6 +1,7 @@
 // The nerves as the learner has left them, without anything that's moving on them.
 import ./figure { is_in_picture }
-import ./nerves { FiberPlan, Nerves, Route, Site, is_laid_as }
+import ./nerves { FiberPlan, Nerves, Site, is_laid_as }
+import ./route { Route }
 import ./rules/junction { Threshold, is_fresh }
 import ./rules/network { Link, are_within }
 

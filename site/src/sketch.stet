@@ -2,7 +2,8 @@
 import shading { Vec2 }
 import ./curve
 import ./figure { is_in_picture }
-import ./nerves { FiberPlan, Kind, Nerves, brain_area, can_go_back_to, segment_length }
+import ./nerves { FiberPlan, Nerves, brain_area, can_go_back_to }
+import ./route { Kind, segment_length }
 import ./rules/network { Sense, Source, Target }
 import ./tools { junction_at }
 

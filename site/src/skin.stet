@@ -1,6 +1,7 @@
 // The skin, which turns contacts into pulses at the endings of the fibers that are near them.
 import shading { Vec2 }
-import ./nerves { Nerves, Route }
+import ./nerves { Nerves }
+import ./route { Route }
 import ./rules/junction { window }
 
 // How far from an ending a light touch is felt, and how far a bump is. An ending that's paired with

@@ -1,7 +1,8 @@
 // What the learner's tools do to the nerves.
 import shading { Vec2 }
 import ./curve
-import ./nerves { Nerves, differs_only_in_network, keeps_way_back, segment_length }
+import ./nerves { Nerves, differs_only_in_network, keeps_way_back }
+import ./route { segment_length }
 import ./rules/junction { max_threshold }
 
 pub table Tool | label: Str | key: Str | tip: Str {

@@ -2,7 +2,8 @@
 // glowing for a moment after a pulse has passed.
 import shading { Quad, Rgb, Rgba, Vec2, exp, mix, saturate, smoothstep }
 import ../curve
-import ../nerves { Nerves, segment_length }
+import ../nerves { Nerves }
+import ../route { segment_length }
 import ./palette { color_of, pearl }
 
 const thread_radius: F32 = 0.5

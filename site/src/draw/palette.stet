@@ -1,6 +1,6 @@
 // The colors of the nerves. site/style.css has the same ones for the labels.
 import shading { Rgb, rgb }
-import ../nerves { Kind }
+import ../route { Kind }
 import ../rules/network { Sense }
 
 pub const pearl = rgb(0.8, 0.78, 0.72)
