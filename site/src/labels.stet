@@ -13,7 +13,8 @@ pub fn in_seconds(ticks: Int, places: Size = 1) -> Text {
   "{(F64(ticks) / F64(ticks_per_second)).to_fixed(places)} s"
 }
 
-// Each lane of the record has its name, and how long its latest pulse took from the skin.
+// Each lane of the record has its name. While it has a mark, it also has how long the latest touch
+// to be felt there took to begin arriving.
 pub view LaneLabels() {
   <ul
     class="lanes"

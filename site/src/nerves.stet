@@ -6,7 +6,7 @@ import ./route { Kind, Route }
 import ./rules/fiber { has_launched, has_moved_on }
 import ./rules/junction { Threshold, is_fresh, window }
 import ./rules/network {
-  Link, Network, Sense, Source, Target, has_links_of, has_pulses_of, is_kept,
+  Link, Network, Sense, Source, Target, has_links_of, has_pulses_of, outlasts_sweep,
 }
 
 part nerves/going_back
@@ -199,7 +199,7 @@ pub fn Nerves.cut(edit self, link: Size) {
 
 // Drops the fibers that are cut and have emptied, which moves the others up the list.
 pub fn Nerves.sweep(edit self) {
-  claim @network.links == (old @network.links).filter(is_kept)
+  claim @network.links == (old @network.links).filter(outlasts_sweep)
   claim @network.junctions == old @network.junctions
   claim is_wired_as(old self, self) and keeps_way_back(old self, self)
 
@@ -216,12 +216,12 @@ pub fn Nerves.sweep(edit self) {
 
 // `touched` has the ids of the links whose endings are stirred.
 pub fn Nerves.tick(edit self, touched: [Int]) {
-  spec kept = (old @network.links).filter(is_kept)
-  claim @network.now == old @network.now + 1 and @network.links.size == kept.size
+  spec staying = (old @network.links).filter(outlasts_sweep)
+  claim @network.now == old @network.now + 1 and @network.links.size == staying.size
   claim is_wired_as(old self, self) and keeps_way_back(old self, self)
 
   // Each fiber that stays moves on by one tick, and an ending sends a pulse just when it's stirred.
-  claim every k, link in kept {
+  claim every k, link in staying {
     after = @network.links[k]
     origin = if touched.has(link.id) and not link.is_cut { some(@network.now) } else { none }
     after.id == link.id

@@ -2,7 +2,7 @@
 import ./rules/network { Network, Sense }
 import ./ticks { ticks_per_second }
 
-pub const kept_ticks = 15 * ticks_per_second
+pub const record_ticks = 15 * ticks_per_second
 
 // One pulse, which arrived at `tick` and was set off by a touch at `origin`.
 pub data Mark { sense: Sense, tick: Int, origin: Int }
@@ -44,12 +44,12 @@ pub fn arrivals(network: Network) -> List<Mark> {
 }
 
 // A mark stays for fifteen seconds.
-pub spec fn is_kept(mark: Mark, now: Int) -> Bool { now - mark.tick < 15 * ticks_per_second }
+pub spec fn is_on_record(mark: Mark, now: Int) -> Bool { now - mark.tick < 15 * ticks_per_second }
 
 pub fn Record.add(edit self, arrived: [Mark], now: Int) {
   proved require @marks.all(mark => mark.tick <= now) and arrived.all(mark => mark.tick == now)
 
-  claim @marks == (old @marks).filter(mark => is_kept(mark, now)) + arrived
+  claim @marks == (old @marks).filter(mark => is_on_record(mark, now)) + arrived
 
   // A sense's latest mark is from the latest touch to be felt in it, and only a later touch
   // replaces it.
@@ -72,8 +72,8 @@ pub fn Record.add(edit self, arrived: [Mark], now: Int) {
     }
   }
 
-  expired = @marks.partition_point(mark => mark.tick <= now - kept_ticks)
-  proof filter_none(@marks[..expired], mark => is_kept(mark, now))
+  expired = @marks.partition_point(mark => mark.tick <= now - record_ticks)
+  proof filter_none(@marks[..expired], mark => is_on_record(mark, now))
   @marks.remove_range(0, expired)
   @marks.extend(arrived)
 }

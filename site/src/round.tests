@@ -50,7 +50,8 @@ test "a firing begins a round, when a tuning lets pulses through that were alrea
 }
 
 // ## A plain model
-// It keeps every tick, and works the ticket's words out afresh from what the fibers delivered.
+// It keeps every tick, and works out README.md's rules for Watch afresh from what the fibers
+// delivered.
 
 data Entry {
   exciters: List<Int>,

@@ -7,7 +7,7 @@ import ./hand { Hand, Pointer, Press, is_held_by_another }
 import ./nerves { Nerves, can_go_back_to, is_snapshot_of, is_wired_as }
 import ./plan { is_plan_of }
 import ./rain { Rain }
-import ./record { Record, are_arrivals, is_kept }
+import ./record { Record, are_arrivals, is_on_record }
 import ./rules/network { has_pulses_of }
 import ./skin { Contact }
 import ./ticks { ticks_per_second }
@@ -99,12 +99,12 @@ pub fn World.touch(edit self, contact: Contact) {
 }
 
 pub fn World.tick(edit self) {
-  spec kept = (old @record.marks).filter(mark => is_kept(mark, old @now() + 1))
+  spec staying = (old @record.marks).filter(mark => is_on_record(mark, old @now() + 1))
   claim @now() == old @now() + 1
 
   // The record keeps its last fifteen seconds, and gains just what has reached the brain.
-  claim @record.marks.size >= kept.size and @record.marks[..kept.size] == kept
-  claim are_arrivals(@record.marks[kept.size..], @nerves.network)
+  claim @record.marks.size >= staying.size and @record.marks[..staying.size] == staying
+  claim are_arrivals(@record.marks[staying.size..], @nerves.network)
 
   // It pauses just when "Next pulse" has been waiting, and a pulse has reached that junction.
   claim @is_paused() == (old @is_paused() or has_pulse_come(old @watch, @nerves))
@@ -112,8 +112,8 @@ pub fn World.tick(edit self) {
   @hold_off_rain()
   if @is_left_to_rain() { @rain.fall(@nerves) }
 
-  // A touch is known by its tick, so a drop waits for the next one if the learner's bump has this
-  // one.
+  // A drop that's due with one of the learner's bumps waits a tick. If they landed together, an
+  // ending that both stirred would send one pulse for the two, and they'd have the same origin.
   if @contacts.is_empty() {
     @contacts = @rain.land(@now())
     @ripples += @contacts.map(contact => Ripple { contact, tick: @now() })

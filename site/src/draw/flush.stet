@@ -1,7 +1,7 @@
 // What reaches the brain washes back over the whole figure, as a wave of color from the head.
 import shading { Rgb, Vec2, black, exp, fract, vec2 }
 import ../record { Record }
-import ./scarf
+import ./palette { color_of_sense }
 
 const head = vec2(1060, 130)
 
@@ -16,7 +16,7 @@ pub fn rings(record: Record, now: Int) -> List<Rgb> {
   for mark in record.marks {
     strength: F32 = if mark.sense == :touch { 0.03 } else { 0.8 }
     if now - mark.tick < arrivals.size {
-      arrivals[now - mark.tick] += scarf.color_of_lane(Int(mark.sense)) * strength
+      arrivals[now - mark.tick] += color_of_sense(mark.sense) * strength
     }
   }
 

@@ -13,3 +13,11 @@ pub table color_of(kind: Kind) -> Rgb {
   :blocker => rgb(0.24, 0.08, 1)
   :drawn   => rgb(1, 0.3, 0.7)
 }
+
+// A sense has the color of the figure's fibers that lead to it.
+pub table color_of_sense(sense: Sense) -> Rgb {
+  :touch  => color_of(:touch)
+  :ache   => color_of(:ache)
+  :chord  => color_of(:chord)
+  :stroke => color_of(:stroke)
+}

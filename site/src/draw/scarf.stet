@@ -2,10 +2,10 @@
 // stripe for each pulse, which drifts to the left as it ages.
 import shading { Quad, Rgb, Rgba, Vec2, Vec4, abs, floor, fract, mix, rgb, sin, smoothstep }
 import shading { vec2, vec4 }
-import ../record { Record, kept_ticks }
+import ../record { Record, record_ticks }
 import ../rules/network { Sense }
 import ../ticks { ticks_per_second }
-import ./palette { color_of }
+import ./palette { color_of_sense }
 
 // Where the scarf leaves the head, and how far it drifts in a tick.
 const knot = vec2(956, 128)
@@ -13,7 +13,7 @@ const drift: F32 = 0.45
 const lane_height: F32 = 36
 
 const row_ticks = 5
-const row_count = kept_ticks / row_ticks
+const row_count = record_ticks / row_ticks
 
 // How many pulses of each sense reached the brain in each few ticks, with the newest first.
 pub fn rows(record: Record, now: Int) -> List<Vec4> {
@@ -32,11 +32,12 @@ table one_of(sense: Sense) -> Vec4 {
   :stroke => vec4(0, 0, 0, 1)
 }
 
-pub table color_of_lane(lane: Int) -> Rgb {
-  0    => color_of(:touch)
-  1    => color_of(:ache)
-  2    => color_of(:chord)
-  else => color_of(:stroke)
+// A shader has only the lane's number.
+table color_of_lane(lane: Int) -> Rgb {
+  0    => color_of_sense(:touch)
+  1    => color_of_sense(:ache)
+  2    => color_of_sense(:chord)
+  else => color_of_sense(:stroke)
 }
 
 // `seconds` sets how the scarf waves, and `lag` is how many ticks old the newest row is.
@@ -55,11 +56,11 @@ pub fn Scarf.count(self, rows: [Vec4], lane: Int, age: F32) -> F32 {
 
 // The end of a lane, where its label goes.
 pub fn label_place(sense: Sense) -> Vec2 {
-  vec2(knot.x - drift * kept_ticks, knot.y + (F32(Int(sense)) - 1.5) * lane_height)
+  vec2(knot.x - drift * record_ticks, knot.y + (F32(Int(sense)) - 1.5) * lane_height)
 }
 
 pub fn quad() -> Quad {
-  half_length = drift * kept_ticks / 2
+  half_length = drift * record_ticks / 2
   Quad { center: knot - vec2(half_length, 0), across: vec2(half_length, 0), down: vec2(0, 110) }
 }
 
@@ -84,7 +85,7 @@ pub fn Scarf.color_at(self, rows: [Vec4], at: Vec2, pixel: F32) -> Rgba? {
     + rgb(0.001, 0.002, 0.009) * (1 + 6 * smoothstep(pixel, 0, from_second))
   sheen = 1 + sin(phase + 1.2) * 0.35 * freedom
   light = @stripes(rows, lane, age) * (0.8 + 0.9 * smoothstep(160, 0, behind))
-  fade = smoothstep(0, 14, behind) * smoothstep(kept_ticks, kept_ticks - 200, age)
+  fade = smoothstep(0, 14, behind) * smoothstep(record_ticks, record_ticks - 200, age)
   ((cloth + light) * sheen).with_alpha(smoothstep(0, 1.2 * pixel, from_hem) * fade)
 }
 

@@ -4,8 +4,7 @@ import shading { Rgb, Vec2, direction, exp, random, sin, smoothstep, vec2, white
 import ../nerves { Nerves, brain_area }
 import ../record { Record }
 import ./lights { Glow, spot }
-import ./palette { color_of }
-import ./scarf
+import ./palette { color_of, color_of_sense }
 
 const life_ticks = 150
 const most_from_brain = 2000
@@ -31,7 +30,7 @@ pub fn add_from_brain(edit glows: List<Glow>, record: Record, now: Int) {
   for mark in reverse record.marks {
     if now - mark.tick >= life_ticks or glows.size > limit { return }
     (count, spread) = if mark.sense is :chord | :stroke { (170, 300) } else { (3, 170) }
-    color = scarf.color_of_lane(Int(mark.sense)) * 1.5
+    color = color_of_sense(mark.sense) * 1.5
     for k in 0..count {
       seed = mark.tick * 1009 + k * 3
       from = brain_area(mark.sense) - vec2(0, 30)

@@ -5,7 +5,7 @@ import shading { Vec2, Vec4, direction, exp, random, sqrt, vec2 }
 import ../nerves { Nerves, brain_area }
 import ../rules/network { Sense }
 import ./lights { Glow, spot }
-import ./palette { color_of }
+import ./palette { color_of, color_of_sense }
 import ./scarf { Scarf }
 
 // `depth` is how far it is from the root, along the branches, and `tree` says which root that is.
@@ -33,7 +33,7 @@ fn scatter(count: Size, center: Vec2, radii: Vec2) -> List<Vec2> {
   )
 }
 
-// A tree for each sense, which between them fill the skull.
+// A tree for each sense, in their order, which between them fill the skull.
 pub fn cortex() -> List<Twig> {
   grow(Sense.all.map(brain_area), scatter(900, vec2(1061, 124), vec2(99, 65)))
 }
@@ -45,12 +45,12 @@ pub fn add_cortex(edit glows: List<Glow>, cortex: [Twig], cloth: Scarf, rows: [V
   for twig in cortex {
     pulses = cloth.count(rows, twig.tree, twig.depth * 0.5)
       + cloth.count(rows, twig.tree, twig.depth * 0.5 + 5)
-    color = scarf.color_of_lane(twig.tree) * (0.1 + 0.6 * pulses / (1 + pulses * 0.4))
+    color = color_of_sense(Sense.all[twig.tree]) * (0.1 + 0.6 * pulses / (1 + pulses * 0.4))
     glows.push(Glow { from: twig.from, to: twig.to, radius: 0.4 + exp(twig.depth / -22), color })
   }
 
   for sense in Sense.all {
-    glows.push(spot(brain_area(sense), 5, scarf.color_of_lane(Int(sense)) * 1.4))
+    glows.push(spot(brain_area(sense), 5, color_of_sense(sense) * 1.4))
   }
 }
 

@@ -146,15 +146,16 @@ pub fn Network.cut(edit self, link: Size) {
   @links[link].is_cut = true
 }
 
-pub spec fn is_kept(link: Link) -> Bool { not link.is_cut or link.fiber.pulses.size > 0 }
+// A link goes only once it's been cut and has emptied.
+pub spec fn outlasts_sweep(link: Link) -> Bool { not link.is_cut or link.fiber.pulses.size > 0 }
 
 // Drops the links that are cut and have emptied, and keeps the rest as they are.
 pub fn Network.sweep(edit self) {
-  claim @links == (old @links).filter(is_kept)
+  claim @links == (old @links).filter(outlasts_sweep)
   claim identical(self, Network { ..old self, links: @links })
 
   for k in reverse 0..@links.size {
-    invariant @links == (old @links)[..k] + (old @links)[k..].filter(is_kept)
+    invariant @links == (old @links)[..k] + (old @links)[k..].filter(outlasts_sweep)
 
     if @links[k].is_cut and @links[k].fiber.pulses.is_empty() { _ = @links.remove(k) }
   }
