@@ -1,5 +1,6 @@
 // Helpers for the tests that play with a world, by its pointer and without the page.
 import shading { Vec2 }
+import ./course { Lesson }
 import ./curve
 import ./hand { Pointer }
 import ./rules/network { Sense }
@@ -47,6 +48,10 @@ pub fn rub(edit world: World, from: Vec2, to: Vec2, ticks: Int) {
   }
 
   world.release(finger)
+}
+
+pub fn met(world: World) -> List<Lesson> {
+  Lesson.all.filter(lesson => world.course.met.has(lesson))
 }
 
 // These are in fifties of the world's units, so that strokes often meet the nerves and each other.
