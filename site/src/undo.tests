@@ -1,17 +1,17 @@
 // Taking an edit back, played on a world.
 import shading { Vec2, vec2 }
 import ./anatomy { toe }
+import ./audit
+import ./curve
 import ./nerves { FiberPlan }
-import ./plan { JunctionPlan, Plan }
 import ./places { nose, sky_ending, sky_junction, sky_line }
+import ./plan { JunctionPlan, Plan }
 import ./playing { Trail, delays, drag, finger, run, tap }
+import ./rules/fiber { Pulse }
+import ./skin
 import ./tools { Tool }
 import ./work { Work }
 import ./world { World }
-import ./rules/fiber { Pulse }
-import ./curve
-import ./skin
-import ./audit
 
 fn fibers(world: World) -> Int { world.nerves.network.links.size }
 

@@ -22,6 +22,8 @@ fn first_felt(world: World, sense: Sense) -> F64? {
     / F64(ticks_per_second)
 }
 
+// ## The figure's circuits
+
 test "a bump on the toe is felt some seconds before its ache" {
   var world = World()
   bump_skin(edit world, toe)
@@ -80,14 +82,7 @@ test "the back hand is numb" {
   expect world.nerves.network.launched == 0
 }
 
-test "the record keeps a mark for fifteen seconds" {
-  var world = World()
-  bump_skin(edit world, vec2(1160, 262))
-  run(edit world, 1800)
-  expect not world.record.marks.is_empty()
-  run(edit world, 120)
-  expect world.record.marks.is_empty()
-}
+// ## The pointer and the tools
 
 test "a tap is a bump, but a drag or a long press is a light touch" {
   for (slip, ticks, does_ache) in [(3, 10, true), (20, 10, false), (3, 90, false)] {
@@ -100,27 +95,6 @@ test "a tap is a bump, but a drag or a long press is a light touch" {
     expect first_felt(world, :touch) is not none
     expect (first_felt(world, :ache) is not none) == does_ache
   }
-}
-
-test "rain alone brings touches, aches and strokes, and nothing piles up" {
-  var world = World(is_raining: true), felt = Set<Sense>()
-  for _ in 0..6 {
-    run(edit world, 10 * ticks_per_second)
-    for mark in world.record.marks { felt.add(mark.sense) }
-    expect world.nerves.network.traveling() < 200 and world.rain.drops.size < 120
-  }
-
-  expect felt.has(:touch) and felt.has(:ache) and felt.has(:stroke)
-}
-
-test "the rain holds off after a press, and then comes back" {
-  var world = World(is_raining: true)
-  world.press(finger, vec2(0, 0), 7)
-  world.release(finger)
-  run(edit world, 24 * ticks_per_second)
-  expect world.nerves.network.launched == 0
-  run(edit world, 3 * ticks_per_second)
-  expect world.nerves.network.launched > 0
 }
 
 test "insulating just enough of the knee's longer fibers makes a chord" {
@@ -171,6 +145,18 @@ test "an ache that's on its way outlives the cutting of its fibers, but no other
   expect first_felt(world, :touch) is not none and first_felt(world, :ache) is none
 }
 
+test "a cut fiber that has no pulse goes before the next tick, and leaves room for another" {
+  var world = World()
+  for k in 0..131 {
+    drag(edit world, :fiber, [(1600, 20 + 2 * k), (1660, 20 + 2 * k)])
+  }
+
+  drag(edit world, :cut, each([(1620, 20)].list(), [(1620, 0), (1620, 15)].list()))
+  expect world.nerves.network.links.size == 213
+  drag(edit world, :fiber, sky_line())
+  expect world.nerves.network.links.size == 214 and world.now() == 0
+}
+
 test "whatever the learner does, each pulse is counted and each fiber has its route" (
   strokes: Strokes,
 ) {
@@ -188,14 +174,34 @@ test "whatever the learner does, each pulse is counted and each fiber has its ro
   )
 }
 
-test "a cut fiber that has no pulse goes before the next tick, and leaves room for another" {
+// ## The record and the rain
+
+test "the record keeps a mark for fifteen seconds" {
   var world = World()
-  for k in 0..131 {
-    drag(edit world, :fiber, [(1600, 20 + 2 * k), (1660, 20 + 2 * k)])
+  bump_skin(edit world, vec2(1160, 262))
+  run(edit world, 1800)
+  expect not world.record.marks.is_empty()
+  run(edit world, 120)
+  expect world.record.marks.is_empty()
+}
+
+test "rain alone brings touches, aches and strokes, and nothing piles up" {
+  var world = World(is_raining: true), felt = Set<Sense>()
+  for _ in 0..6 {
+    run(edit world, 10 * ticks_per_second)
+    for mark in world.record.marks { felt.add(mark.sense) }
+    expect world.nerves.network.traveling() < 200 and world.rain.drops.size < 120
   }
 
-  drag(edit world, :cut, each([(1620, 20)].list(), [(1620, 0), (1620, 15)].list()))
-  expect world.nerves.network.links.size == 213
-  drag(edit world, :fiber, sky_line())
-  expect world.nerves.network.links.size == 214 and world.now() == 0
+  expect felt.has(:touch) and felt.has(:ache) and felt.has(:stroke)
+}
+
+test "the rain holds off after a press, and then comes back" {
+  var world = World(is_raining: true)
+  world.press(finger, vec2(0, 0), 7)
+  world.release(finger)
+  run(edit world, 24 * ticks_per_second)
+  expect world.nerves.network.launched == 0
+  run(edit world, 3 * ticks_per_second)
+  expect world.nerves.network.launched > 0
 }
