@@ -84,8 +84,6 @@ pub spec fn is_snapshot_of(snapshot: Nerves, nerves: Nerves) -> Bool {
 
 // The wiring, insulation and thresholds are the same.
 pub spec fn is_wired_as(earlier: Nerves, later: Nerves) -> Bool {
-  opaque
-
   has_links_of(earlier.network, later.network)
     and has_routes_of(earlier, later)
     and has_sites_of(earlier, later)
@@ -94,9 +92,8 @@ pub spec fn is_wired_as(earlier: Nerves, later: Nerves) -> Bool {
     }
 }
 
+// `later` has come from `earlier` by changes that `rewire_as` can take back.
 pub spec fn can_go_back_to(earlier: Nerves, later: Nerves) -> Bool {
-  opaque
-
   network.has_come_from(earlier.network, later.network)
     and has_routes_of(earlier, later)
     and has_sites_of(earlier, later)
