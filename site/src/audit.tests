@@ -1,6 +1,7 @@
 import shading { vec2 }
 import ./anatomy
 import ./nerves { Site }
+import ./places { sky_line }
 import ./playing { Strokes, drag, play }
 import ./world { World }
 
@@ -52,7 +53,7 @@ test "a figure with every fiber cut is allowed, and so is a junction in the plac
   world.tick()
   expect Plan.of(world.nerves).fibers == [] and is_allowed(Plan.of(world.nerves))
 
-  drag(edit world, :fiber, [(1300, 100), (1500, 100)])
+  drag(edit world, :fiber, sky_line())
   expect world.nerves.sites[0].kind == :drawn and is_allowed(Plan.of(world.nerves))
 }
 
@@ -144,7 +145,7 @@ fn moved(junction: JunctionPlan, x: F32, y: F32) -> JunctionPlan {
 
 test "what the tools couldn't make isn't allowed" {
   var world = World()
-  drag(edit world, :fiber, [(1300, 5), (1500, 5)])
+  drag(edit world, :fiber, sky_line(y: 5))
   drag(edit world, :fiber, [(1500, 5), (1500, 100)])
   made = Plan.of(world.nerves)
   expect is_allowed(made)

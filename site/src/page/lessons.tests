@@ -2,7 +2,7 @@
 import shading { vec2 }
 import test_tabs { css, wait }
 import ../anatomy { knee, numb_hand, toe }
-import ../looking { drag, lanes, met, open_dry, point, read_at, reset, resize, tap }
+import ./looking { drag, lanes, met, open_dry, point, read_at, reset, resize, tap }
 
 with test_tabs
 

@@ -1,11 +1,11 @@
 // Helpers for the tests that open the page. They take places in the world's units.
 import shading { Vec2, vec2 }
 import test_tabs { BrowserTab, TestColor, css, open_blank_tab, wait }
-import ./anatomy { shin, toe }
-import ./camera { Camera }
-import ./curve
-import ./work { Work }
-import ./world { World }
+import ../anatomy { shin, toe }
+import ../camera { Camera }
+import ../curve
+import ../work { Work }
+import ../world { World }
 
 // ## Opening the page
 // It opens either rainy, as a learner finds it, or dry, with the rain off and nothing moving. A

@@ -1,12 +1,10 @@
+// Where the readout lies.
 import shading { vec2 }
-import test_tabs { BrowserTab, css, wait }
-import ./anatomy { toe }
-import ./looking {
-  drag, lanes, met, open_dry, readout, reload, resize, rub_it_better, set_kept_text, tap,
-}
-import ./playing
-import ./work { Work }
-import ./world { World }
+import test_tabs { BrowserTab, css }
+import ../playing
+import ../work { Work }
+import ../world { World }
+import ./looking { drag, open_dry, readout, reload, resize, set_kept_text }
 
 with test_tabs
 
@@ -85,25 +83,4 @@ test "the readout stays by the pointer when zooming out slides the picture under
     tab.scroll_by(canvas, 0, 100)
     expect is_well_placed(tab, (860, 510), (430, 255))
   }
-}
-
-test "a lane's time goes with its last mark, so a soothed ache has none" {
-  set_time_limit(5m)
-  tab = open_dry()
-  tab.set_frame_rate(4)
-  tap(tab, toe)
-  wait(10s)
-  expect lanes(tab)[..2] == ["Touch 1.1 s", "Ache 4.9 s"]
-  wait(8s)
-  expect lanes(tab)[..2] == ["Touch", "Ache 4.9 s"]
-  tab.click("Pause")
-  wait(1m)
-  expect lanes(tab)[..2] == ["Touch", "Ache 4.9 s"]
-  tab.click("Pause")
-  wait(3s)
-  expect lanes(tab)[..2] == ["Touch", "Ache"]
-
-  resize(tab, 1376, 816)
-  rub_it_better(tab)
-  expect met(tab) == ["1", "2"] and lanes(tab)[..2] == ["Touch 0.9 s", "Ache"]
 }

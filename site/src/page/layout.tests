@@ -1,58 +1,22 @@
-import shading { Vec2 }
-import test_tabs { BoundingBox, css }
-import ./anatomy { knee, toe }
-import ./curve
-import ./figure
+// That the guide, the toolbar and the panel fit, and keep clear of each other and of the figure.
+import shading { Vec2, vec2 }
+import test_tabs { BoundingBox, css, wait }
+import ../anatomy { knee, up_the_arm }
+import ../camera { Camera }
+import ../course { Lesson }
+import ../curve
+import ../figure
+import ../lessons
+import ../places { gold_junction, red_junction }
+import ../work { Work }
+import ../world { World }
 import ./looking {
-  brightest, brightness, drag, is_on, look, met, open_dry, open_dry_with_picture,
-  open_rainy_with_picture, pass_time, reload, resize, rub_it_better, set_kept_text, tap,
+  met, open_dry, open_rainy_with_picture, pass_time, reload, resize, rub_it_better, set_kept_text,
+  tap, verdict,
 }
-import ./places { gold_junction, red_junction }
-import ./work { Work }
-import ./world { World }
+import ./watch { watch }
 
 with test_tabs
-
-test "the first lesson marks the toe until it's met, and then explains and leads on" {
-  set_time_limit(5m)
-  tab = open_dry_with_picture()
-  look(tab)
-  expect tab.texts(css(".guide h2")) == ["Stub the toe"] and tab.count(css(".next")) == 0
-  expect brightness(brightest(tab, (146, 824), (146, 856))) > 300
-
-  tap(tab, toe)
-  pass_time(tab, 6s)
-  look(tab)
-  expect tab.has_text(css(".moral"), "The bump won.") and met(tab) == ["1"]
-  expect brightness(brightest(tab, (146, 824), (146, 856))) < 200
-
-  pass_time(tab, 20ms)
-  tab.click("Next")
-  expect tab.texts(css(".guide h2")) == ["Rub it better"]
-}
-
-test "the dead heat shows the three times, and a chord bursts in gold above the head" {
-  set_time_limit(5m)
-  tab = open_dry_with_picture()
-  tab.click("4")
-  expect is_on(tab, "Insulate")
-  expect tab.texts(css(".finish li")) == ["1.29 s", "1.63 s", "2.92 s"]
-
-  drag(tab, [(1300, 625), (1200, 625)])
-  drag(tab, [(1410, 666), (1484, 812), (1464, 818), (1384, 706), (1330, 670), (1290, 668)])
-  expect tab.count(css(".finish.tied")) == 1
-  tap(tab, knee)
-  pass_time(tab, 2300ms)
-  look(tab)
-  expect tab.has_text(css(".moral"), "Three routes, one moment.")
-  above_head = [22.0, 30.0, 38.0].map(y => brightest(tab, (1000, y), (1150, y)))
-  expect above_head.any(spark => spark.r > 180 and spark.r > spark.b)
-
-  pass_time(tab, 20ms)
-  tab.click("Reset")
-  tab.click("Start over")
-  expect tab.count(css(".finish.tied")) == 0 and met(tab) == ["4"]
-}
 
 test "on a phone the guide, the record's labels and the toolbar all fit, and keep apart" {
   set_time_limit(5m)
@@ -66,15 +30,6 @@ test "on a phone the guide, the record's labels and the toolbar all fit, and kee
 
   tab.click(css("summary"))
   expect not tab.is_visible("A dead heat")
-}
-
-test "the first lesson can be met with the keyboard alone" {
-  set_time_limit(5m)
-  tab = open_rainy_with_picture()
-  tab.press("tab")
-  tab.press("space")
-  pass_time(tab, 6s)
-  expect met(tab) == ["1"]
 }
 
 test "on a small phone held sideways, the shin can be rubbed, and the panel covers no button" {
@@ -99,7 +54,7 @@ test "on a small phone held sideways, the shin can be rubbed, and the panel cove
 fn places_to_touch() -> List<Vec2> {
   curve.evenly_spaced(figure.outline(), 5).filter(at => at.x < 1000 and at.y > 600)
     + Lesson.all.map(lesson => lessons.card(lesson).place)
-    + List.filled_by(11, k => anatomy.up_the_arm(F32(k) / 10))
+    + List.filled_by(11, k => up_the_arm(F32(k) / 10))
 }
 
 test "each button shows, clear of the back leg, the rings, the guide and the panel" {
@@ -135,5 +90,35 @@ test "each button shows, clear of the back leg, the rings, the guide and the pan
 
     bars = tab.bounding_boxes(css(".toolbar > div"))
     expect (width, others.first_where(box => bars.any(bar => bar.overlaps(box)))) == (width, none)
+  }
+}
+
+test "the panel covers no junction, and neither the guide nor the toolbar" {
+  set_time_limit(5m)
+  tab = open_dry()
+  tap(tab, knee)
+  wait(7s)
+  watch(tab, gold_junction)
+  expect verdict(tab) == "Too far apart: the closest 3 took 1.63 s."
+  for (width, height) in [(1376, 816), (390, 800)] {
+    tab.resize(width, height)
+    wait(200ms)
+    panel = tab.bounding_box(css(".watch"))
+    parts = [panel].list() + tab.bounding_boxes(css(".toolbar > div"))
+    expect parts.all(box => box.x >= 0 and box.x + box.width <= F64(width))
+    expect parts.all(box => box.y >= 0 and box.y + box.height <= F64(height))
+    expect not parts[1..].any(box => box.overlaps(panel))
+
+    unzoomed = Camera { window: vec2(F32(width), F32(height)) }
+    for site in World().nerves.sites {
+      (corner, size) = (unzoomed.to_window(site.at - vec2(24, 24)), F64(48 / unzoomed.pixel()))
+      reach = BoundingBox { x: F64(corner.x), y: F64(corner.y), width: size, height: size }
+      expect not panel.overlaps(reach)
+    }
+
+    for each_lesson in 1..=7 {
+      tab.click("{each_lesson}")
+      expect not panel.overlaps(tab.bounding_box(css(".guide")))
+    }
   }
 }

@@ -1,12 +1,15 @@
+// What the browser keeps, and when.
 import shading { vec2 }
 import test_tabs { BrowserTab, becomes_true, css, wait }
-import ./anatomy { numb_hand, toe }
+import ../anatomy { numb_hand, toe }
+import ../places { gold_junction, nose, sky_ending, sky_junction, sky_line, sky_middle }
+import ../playing
+import ../work { Work }
+import ../world { World }
 import ./looking {
   brightest, color_at, drag, forget, is_on, kept_fibers, kept_text, lanes, look, messages, met,
   open_rainy, read_at, reload, set_kept_text, tap,
 }
-import ./places { gold_junction, nose, sky_ending, sky_junction, sky_line, sky_middle }
-import ./playing
 
 with test_tabs
 
@@ -23,6 +26,15 @@ fn open_and_work() -> BrowserTab {
   expect met(tab) == ["1"]
   tab
 }
+
+fn has_fiber_at(tab: BrowserTab, y: Int) -> Bool { read_at(tab, vec2(1400, F32(y))) != "" }
+
+fn draw_echo(tab: BrowserTab) {
+  drag(tab, [(566, 460), (760, 410), (952, 352)], using: "Fiber")
+  drag(tab, [(952, 352), (850, 270), (780, 320), (940, 350)])
+}
+
+// ## What's kept
 
 test "a reload keeps what was drawn, painted, tuned and cut, and the lesson that was met" {
   set_time_limit(5m)
@@ -43,6 +55,111 @@ test "a reload keeps what was drawn, painted, tuned and cut, and the lesson that
   wait(2s)
   expect lanes(tab) == ["Touch 0.1 s", "Ache 4.9 s", "Chord", "Stroke"]
 }
+
+test "a reload silences a loop, and keeps its cutting, a Reset, and the forgetting of lessons" {
+  set_time_limit(5m)
+  tab = open_rainy()
+  tab.set_frame_rate(4)
+  draw_echo(tab)
+  tap(tab, numb_hand)
+  wait(5s)
+  expect met(tab) == ["6"]
+
+  // Only the first hailstone is felt, since the rain is turned off as it falls.
+  reload(tab)
+  tab.set_frame_rate(4)
+  expect lanes(tab) == ["Touch", "Ache", "Chord", "Stroke"]
+  tab.click("Rain")
+  wait(15s)
+  expect lanes(tab) == ["Touch 1.1 s", "Ache 4.9 s", "Chord", "Stroke"] and met(tab) == ["6"]
+  tap(tab, numb_hand)
+  wait(5s)
+  expect read_at(tab, vec2(850, 270)) != ""
+
+  tap(tab, vec2(850, 270), using: "Cut")
+  reload(tab)
+  expect read_at(tab, vec2(850, 270)) == "" and read_at(tab, vec2(760, 410)) != ""
+
+  // A tick that was cancelled isn't there the next time.
+  tab.click("Reset")
+  tab.click(forget)
+  tab.click("Cancel")
+  tab.click("Reset")
+  expect tab.is_focused("Cancel") and not tab.is_checked(forget)
+  tab.click("Start over")
+  reload(tab)
+  expect read_at(tab, vec2(760, 410)) == "" and met(tab) == ["6"]
+  expect kept_text(tab) == Work { ..Work.of(World()), met: [:wake] }.text()
+
+  tab.click("Reset")
+  tab.click(forget)
+  tab.click("Start over")
+  expect met(tab) == []
+  reload(tab)
+  expect met(tab) == [] and messages(tab) == []
+}
+
+test "a tap starts a kept loop echoing again" {
+  set_time_limit(5m)
+  tab = open_rainy()
+  draw_echo(tab)
+  reload(tab)
+  tab.set_frame_rate(4)
+  tap(tab, numb_hand)
+  wait(13s)
+  expect met(tab) == ["6", "7"]
+}
+
+test "the picture shows the figure and what was drawn, after a reload" {
+  set_time_limit(5m)
+  tab = open_rainy()
+  drag(tab, sky_line(), using: "Fiber")
+  tab.set_gpu_drawing(true)
+  reload(tab)
+  look(tab)
+  expect brightest(tab, (1400, 96), (1400, 104)).r > 110 and color_at(tab, 1400, 140).r < 50
+  expect brightest(tab, (760, 376), (760, 392)).b > color_at(tab, 760, 320).b + 40
+}
+
+test "there's room for 131 more fibers, and still no more after a reload" {
+  set_time_limit(20m)
+  tab = open_rainy()
+  tab.click("Fiber")
+  no_room = "There's no room for another fiber. Cut one first."
+  for k in 0..132 {
+    expect messages(tab) == []
+    y = 20 + 2 * k
+    drag(tab, [(1600, y), (1660, y)])
+  }
+
+  expect messages(tab) == [no_room]
+  reload(tab)
+  expect kept_fibers(tab) == 214
+  drag(tab, sky_line(), using: "Fiber")
+  expect messages(tab) == [no_room]
+}
+
+test "the largest work opens, and is kept again after an edit" {
+  set_time_limit(5m)
+  var world = World()
+  for y in 0..1020 by 10 { playing.drag(edit world, :cut, [(0, y), (1720, y)]) }
+  world.tick()
+  for k in 0..214 {
+    playing.drag(edit world, :fiber, [(20, 10 + k), (1690, 13 + k), (1600, 730 + k)])
+  }
+
+  tab = open_rainy()
+  set_kept_text(tab, Work.of(world).text())
+  reload(tab)
+  expect read_at(tab, sky_middle) == "9.88 s from end to end"
+  drag(tab, sky_line(), using: "Insulate")
+  painted = read_at(tab, sky_middle)
+  reload(tab)
+  expect painted != "9.88 s from end to end" and read_at(tab, sky_middle) == painted
+  expect messages(tab) == []
+}
+
+// ## When it's kept
 
 type PressEnd = lift | cancel | pinch | tool_key | lesson_tab | space
 
@@ -118,67 +235,39 @@ test "an edit by the keys is kept as soon as its press ends, whatever ends it" {
   }
 }
 
-const unreadable = "Your earlier work couldn't be read, so this is the figure as it comes."
-const not_kept = "Your work isn't being kept, because this browser won't store it."
-
-test "none of damaged work is used, and the page says so until there's new work" {
+test "an edit is kept while it's paused, but a watch and a pause are neither kept nor edits" {
   set_time_limit(5m)
-  tab = open_and_work()
-  text = kept_text(tab)
-  for damaged in [
-    text.first_bytes(text.size / 2).text(),
-    text.replace(`{"excite":10}`, `{"excite":11}`),
-  ] {
-    set_kept_text(tab, damaged)
-    reload(tab)
-    expect read_at(tab, sky_middle) == ""
-      and read_at(tab, vec2(1130, 210)) == "0.83 s from end to end"
-    expect met(tab) == [] and messages(tab) == [unreadable]
-  }
+  first = open_rainy()
+  first.set_frame_rate(4)
+  first.click("Pause")
+  tap(first, gold_junction, using: "Watch")
+  expect first.is_visible("Nothing yet.")
+  drag(first, sky_line(), using: "Fiber")
+  reload(first)
+  expect has_fiber_at(first, 100) and first.count(css(".watch")) == 0
+  expect first.attribute("Pause", "aria-pressed") == "false"
 
-  drag(tab, sky_line(y: 200), using: "Fiber")
-  reload(tab)
-  expect read_at(tab, vec2(1400, 200)) == "0.83 s from end to end" and messages(tab) == []
+  second = open_rainy()
+  drag(second, sky_line(y: 200), using: "Fiber")
+  text = kept_text(second)
+  for button in ["Rain", "Watch"] { first.click(button) }
+  tap(first, gold_junction)
+  for button in ["Pause", "Step", "Close the panel"] { first.click(button) }
+  wait(1s)
+  expect kept_text(first) == text
 }
 
-test "when storage is full the tools still work, the page says so once, and it tries again" {
+test "a lesson that's met by stepping is kept" {
   set_time_limit(5m)
   tab = open_rainy()
-  tab.set_frame_rate(4)
-  tab.set_storage_full(true)
-  for y in [100, 200] { drag(tab, sky_line(y: y), using: "Fiber") }
-  expect [100, 200].all(y => read_at(tab, vec2(1400, F32(y))) == "0.83 s from end to end")
-  expect messages(tab) == [not_kept]
-
-  wait(11s)
-  drag(tab, [(300, 880), (100, 880)])
-  expect messages(tab) == []
-
-  tab.set_storage_full(false)
-  drag(tab, [(1500, 450), (1700, 450)])
+  tab.click("Pause")
+  tap(tab, toe)
+  for _ in 0..99 { tab.press(".") }
   reload(tab)
-  expect [100, 200].all(y => read_at(tab, vec2(1400, F32(y))) == "0.83 s from end to end")
+  expect met(tab) == ["1"]
 }
 
-test "there's room for 131 more fibers, and still no more after a reload" {
-  set_time_limit(20m)
-  tab = open_rainy()
-  tab.click("Fiber")
-  no_room = "There's no room for another fiber. Cut one first."
-  for k in 0..132 {
-    expect messages(tab) == []
-    y = 20 + 2 * k
-    drag(tab, [(1600, y), (1660, y)])
-  }
-
-  expect messages(tab) == [no_room]
-  reload(tab)
-  expect kept_fibers(tab) == 214
-  drag(tab, sky_line(), using: "Fiber")
-  expect messages(tab) == [no_room]
-}
-
-fn has_fiber_at(tab: BrowserTab, y: Int) -> Bool { read_at(tab, vec2(1400, F32(y))) != "" }
+// ## Several tabs
 
 test "of two tabs, the last to make an edit, meet a lesson or reset wins" {
   set_time_limit(5m)
@@ -232,11 +321,6 @@ test "a tab overwrites nothing when it's left alone, used without an edit, reloa
   expect text != "" and kept_text(busy) == text
 }
 
-fn draw_echo(tab: BrowserTab) {
-  drag(tab, [(566, 460), (760, 410), (952, 352)], using: "Fiber")
-  drag(tab, [(952, 352), (850, 270), (780, 320), (940, 350)])
-}
-
 test "a lesson that's met once the rain is back is kept, but never over another tab's work" {
   set_time_limit(5m)
   for has_rival in [true, false] {
@@ -264,119 +348,47 @@ test "a lesson that's met once the rain is back is kept, but never over another 
   }
 }
 
-test "a reload silences a loop, and keeps its cutting, a Reset, and the forgetting of lessons" {
+// ## When it can't be read or kept
+
+const unreadable = "Your earlier work couldn't be read, so this is the figure as it comes."
+
+const not_kept = "Your work isn't being kept, because this browser won't store it."
+
+test "none of damaged work is used, and the page says so until there's new work" {
   set_time_limit(5m)
-  tab = open_rainy()
-  tab.set_frame_rate(4)
-  draw_echo(tab)
-  tap(tab, numb_hand)
-  wait(5s)
-  expect met(tab) == ["6"]
-
-  // Only the first hailstone is felt, since the rain is turned off as it falls.
-  reload(tab)
-  tab.set_frame_rate(4)
-  expect lanes(tab) == ["Touch", "Ache", "Chord", "Stroke"]
-  tab.click("Rain")
-  wait(15s)
-  expect lanes(tab) == ["Touch 1.1 s", "Ache 4.9 s", "Chord", "Stroke"] and met(tab) == ["6"]
-  tap(tab, numb_hand)
-  wait(5s)
-  expect read_at(tab, vec2(850, 270)) != ""
-
-  tap(tab, vec2(850, 270), using: "Cut")
-  reload(tab)
-  expect read_at(tab, vec2(850, 270)) == "" and read_at(tab, vec2(760, 410)) != ""
-
-  // A tick that was cancelled isn't there the next time.
-  tab.click("Reset")
-  tab.click(forget)
-  tab.click("Cancel")
-  tab.click("Reset")
-  expect tab.is_focused("Cancel") and not tab.is_checked(forget)
-  tab.click("Start over")
-  reload(tab)
-  expect read_at(tab, vec2(760, 410)) == "" and met(tab) == ["6"]
-  expect kept_text(tab) == Work { ..Work.of(World()), met: [:wake] }.text()
-
-  tab.click("Reset")
-  tab.click(forget)
-  tab.click("Start over")
-  expect met(tab) == []
-  reload(tab)
-  expect met(tab) == [] and messages(tab) == []
-}
-
-test "a tap starts a kept loop echoing again" {
-  set_time_limit(5m)
-  tab = open_rainy()
-  draw_echo(tab)
-  reload(tab)
-  tab.set_frame_rate(4)
-  tap(tab, numb_hand)
-  wait(13s)
-  expect met(tab) == ["6", "7"]
-}
-
-test "the largest work opens, and is kept again after an edit" {
-  set_time_limit(5m)
-  var world = World()
-  for y in 0..1020 by 10 { playing.drag(edit world, :cut, [(0, y), (1720, y)]) }
-  world.tick()
-  for k in 0..214 {
-    playing.drag(edit world, :fiber, [(20, 10 + k), (1690, 13 + k), (1600, 730 + k)])
+  tab = open_and_work()
+  text = kept_text(tab)
+  for damaged in [
+    text.first_bytes(text.size / 2).text(),
+    text.replace(`{"excite":10}`, `{"excite":11}`),
+  ] {
+    set_kept_text(tab, damaged)
+    reload(tab)
+    expect read_at(tab, sky_middle) == ""
+      and read_at(tab, vec2(1130, 210)) == "0.83 s from end to end"
+    expect met(tab) == [] and messages(tab) == [unreadable]
   }
 
+  drag(tab, sky_line(y: 200), using: "Fiber")
+  reload(tab)
+  expect read_at(tab, vec2(1400, 200)) == "0.83 s from end to end" and messages(tab) == []
+}
+
+test "when storage is full the tools still work, the page says so once, and it tries again" {
+  set_time_limit(5m)
   tab = open_rainy()
-  set_kept_text(tab, Work.of(world).text())
-  reload(tab)
-  expect read_at(tab, sky_middle) == "9.88 s from end to end"
-  drag(tab, sky_line(), using: "Insulate")
-  painted = read_at(tab, sky_middle)
-  reload(tab)
-  expect painted != "9.88 s from end to end" and read_at(tab, sky_middle) == painted
+  tab.set_frame_rate(4)
+  tab.set_storage_full(true)
+  for y in [100, 200] { drag(tab, sky_line(y: y), using: "Fiber") }
+  expect [100, 200].all(y => read_at(tab, vec2(1400, F32(y))) == "0.83 s from end to end")
+  expect messages(tab) == [not_kept]
+
+  wait(11s)
+  drag(tab, [(300, 880), (100, 880)])
   expect messages(tab) == []
-}
 
-test "the picture shows the figure and what was drawn, after a reload" {
-  set_time_limit(5m)
-  tab = open_rainy()
-  drag(tab, sky_line(), using: "Fiber")
-  tab.set_gpu_drawing(true)
+  tab.set_storage_full(false)
+  drag(tab, [(1500, 450), (1700, 450)])
   reload(tab)
-  look(tab)
-  expect brightest(tab, (1400, 96), (1400, 104)).r > 110 and color_at(tab, 1400, 140).r < 50
-  expect brightest(tab, (760, 376), (760, 392)).b > color_at(tab, 760, 320).b + 40
-}
-
-test "an edit is kept while it's paused, but a watch and a pause are neither kept nor edits" {
-  set_time_limit(5m)
-  first = open_rainy()
-  first.set_frame_rate(4)
-  first.click("Pause")
-  tap(first, gold_junction, using: "Watch")
-  expect first.is_visible("Nothing yet.")
-  drag(first, sky_line(), using: "Fiber")
-  reload(first)
-  expect has_fiber_at(first, 100) and first.count(css(".watch")) == 0
-  expect first.attribute("Pause", "aria-pressed") == "false"
-
-  second = open_rainy()
-  drag(second, sky_line(y: 200), using: "Fiber")
-  text = kept_text(second)
-  for button in ["Rain", "Watch"] { first.click(button) }
-  tap(first, gold_junction)
-  for button in ["Pause", "Step", "Close the panel"] { first.click(button) }
-  wait(1s)
-  expect kept_text(first) == text
-}
-
-test "a lesson that's met by stepping is kept" {
-  set_time_limit(5m)
-  tab = open_rainy()
-  tab.click("Pause")
-  tap(tab, toe)
-  for _ in 0..99 { tab.press(".") }
-  reload(tab)
-  expect met(tab) == ["1"]
+  expect [100, 200].all(y => read_at(tab, vec2(1400, F32(y))) == "0.83 s from end to end")
 }
