@@ -16,7 +16,7 @@ Open that address in a browser that has WebGPU.
 4. Click **Insulate**. Drag along the red fibers that climb from the red junction in the hip to the brain, until they wear beads all the way.
 5. Tap the toe again, and wait five seconds. The labels now say "Touch 1.1 s" and "Ache 3.4 s". The ache takes a little longer if the brush missed a piece.
 
-The card in the corner leads you through seven short lessons, from stubbing the toe to a loop that remembers a touch. You can also leave the figure alone, and watch the rain and hail play on it. When you come back later, the browser has kept your work.
+The **guide** beside the figure leads you through seven short lessons, from stubbing the toe to a loop that remembers a touch. You can also leave the figure alone, and watch the rain and hail play on it. When you come back later, the browser has kept your work.
 
 ## How to play
 
@@ -48,7 +48,7 @@ Point at a fiber or a junction, and a **readout** gives its time or its threshol
 - One tap in an old tab can meet a lesson, and so replace all that another tab has kept. There's no warning, and Undo doesn't reach it.
 - A browser that crashes may lose its last minute of your work.
 - The chart of a very busy junction is slow to paint. In software, 65 echoing loops took the page from 33 frames a second to 6 while the panel was open.
-- On a small phone held sideways, the toolbar is one row, which covers the front foot. The lesson's words lie over the back hand, though it can be touched through them, and an open panel hides the front knee and wrist.
+- On a small phone held sideways, the toolbar is one row, which covers the front foot. The guide's words lie over the back hand, though it can be touched through them, and an open panel hides the front knee and wrist.
 
 ## What is proved, and what is only tested
 
@@ -231,10 +231,10 @@ These are only tested:
 These are only tested. The tests of the picture read pixels from a GPU that's drawn in software.
 
 - The picture shows the figure, fibers, pulses, junctions, sparks, hail, the watch's marks and a waiting tap.
-- The picture's edge shows faintly while Fiber or Blocker is in hand, on each side that has sky beyond it. It breaks off where it would cross the lessons' card, which is tried at 1500 by 700.
+- The picture's edge shows faintly while Fiber or Blocker is in hand, on each side that has sky beyond it. It breaks off where it would cross the guide, which is tried at 1500 by 700.
 - The readout shows a fiber's time. It lies above the pointer, or below it where there's no room, and moves aside to stay all in the window, from 320 by 320 up and at each end of the zoom. If the wheel slides the picture under a press, it stays with the tool until the pointer next moves.
-- With no zoom every button shows, clear of the back leg, the middle of each lesson's ring, the card and the panel, in six windows that include 667 by 375 and 640 by 360.
-- The panel keeps clear of the figure's junctions, the card and the toolbar at 1376 by 816 and 390 by 800.
+- With no zoom every button shows, clear of the back leg, the middle of each lesson's ring, the guide and the panel, in six windows that include 667 by 375 and 640 by 360.
+- The panel keeps clear of the figure's junctions, the guide and the toolbar at 1376 by 816 and 390 by 800.
 
 ## Speed
 
@@ -249,7 +249,7 @@ The program is in site/src.
 - anatomy.stet wires the figure. If you move an ending, skin.tests says whether the figure's rules still hold.
 - world.stet moves everything by a tick, and follows the pointer. It calls on the skin, the rain, the record and the course.
 - change.stet lists what the tools can do to the nerves, and tools.stet and sketch.stet do it. Each change goes through `World.make`, which decides what's an edit for Undo.
-- course.stet follows the learner's taps and rubs, and course/ has each lesson's rule: 1 to 3 in back_toe.stet, 4 in front_knee.stet, 5 in front_arm.stet, and 6 and 7 in back_hand.stet. There, lineage.stet finds a touch's own pulses. lessons.stet has the cards' words.
+- course.stet follows the learner's taps and rubs, and course/ has each lesson's rule: 1 to 3 in back_toe.stet, 4 in front_knee.stet, 5 in front_arm.stet, and 6 and 7 in back_hand.stet. There, lineage.stet finds a touch's own pulses. lessons.stet has the guide's words.
 - round.stet keeps and judges what a junction heard, and watch.stet has the watch and the pause.
 - plan.stet takes the nerves' plan and builds from one, audit.stet says whether the tools could have made it, work.stet writes it as text, and keeping.stet stores that. Kept work has to match the figure, so a change to anatomy.stet has to let the old figure through the audit. work.tests fails to remind you.
 - draw/ has the shaders. Start with painter.stet.
